@@ -1,0 +1,47 @@
+// What can be seen of one process at one instant.
+
+pub type Pid = Int where 0 < it
+
+// A pid can be reused, but not with the same start time.
+pub data ProcessId { pid: Pid, start_time: Int }
+
+pub data Process {
+  id: ProcessId,
+  parent: Int,
+  command: List<Text>,  // This is empty for a moment while a process starts a program or exits.
+  is_stopped: Bool = false,
+  cpu: Duration = 0s,
+
+  // The page faults of the children that it has waited for. This grows with every child that ends,
+  // so it gives away one that came and went between two samples.
+  child_faults: Int = 0,
+}
+
+const interpreters: List<Text> = ["sh", "bash", "dash", "python", "node", "perl", "ruby", "lua"]
+
+fn file_name(path: Str) -> Str {
+  (whole, name) = path.cut_last('/')
+  name else whole
+}
+
+// Returns what a person would call the program, which for an interpreter is its script.
+pub fn program_name(command: [Text]) -> Text {
+  program = file_name(command.first() else return "unnamed")
+  if not interpreters.has(program.trim_chars(ascii_set("0123456789."))) { return program }
+
+  for word in command[1..] {
+    if word == "-c" { break }
+    if not word.starts_with("-") { return file_name(word) }
+  }
+
+  program
+}
+
+test program_name {
+  ["/opt/rov/sonar", "--port", "9"]       => "sonar"
+  ["/usr/bin/python3.11", "-u", "a/b.py"] => "b.py"
+  ["python3", "-m", "rov.helm"]           => "rov.helm"
+  ["sh", "-c", "sonar & helm"]            => "sh"
+  ["bash"]                                => "bash"
+  []                                      => "unnamed"
+}
