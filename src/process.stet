@@ -5,6 +5,16 @@ pub type Pid = Int where 0 < it
 // A pid can be reused, but not with the same start time.
 pub data ProcessId { pid: Pid, start_time: Int }
 
+// `other` is any socket that isn't in the kernel's tables of the rest, such as a CAN socket.
+pub type Protocol = tcp | udp | unix | other
+pub type Side = listening | accepted | outgoing
+
+// What a socket is for. The address is the part that a reconnection keeps: the far end of an
+// outgoing socket and the near end of any other. It's empty if the kernel doesn't show it.
+pub data Link { protocol: Protocol, side: Side, address: Text = "" }
+
+pub type Inode = Int
+
 pub data Process {
   id: ProcessId,
   parent: Int,
@@ -15,6 +25,9 @@ pub data Process {
   // The page faults of the children that it has waited for. This grows with every child that ends,
   // so it gives away one that came and went between two samples.
   child_faults: Int = 0,
+
+  // This is none if the kernel hides them, as it does for a program with extra privileges.
+  sockets: Map<Inode, Link>? = Map<Inode, Link>(),
 }
 
 const interpreters: List<Text> = ["sh", "bash", "dash", "python", "node", "perl", "ruby", "lua"]

@@ -1,0 +1,73 @@
+// Parsers for what /proc says about sockets.
+import ./process { Inode, Link, Protocol }
+
+// What an open descriptor refers to. All sockets are on one mount of their own.
+pub data Descriptor { mount: Int, inode: Inode }
+
+// Parses /proc/PID/fdinfo/N, which has had the inode since Linux 5.14.
+pub fn parse_descriptor(text: Str) -> Descriptor? {
+  Descriptor { mount: try labeled_number(text, "mnt_id:"), inode: try labeled_number(text, "ino:") }
+}
+
+fn labeled_number(text: Str, label: Str) -> Int? {
+  for line in text.lines() {
+    if line.strip_prefix(label) is some(value) { return value.trim().to_int() }
+  }
+
+  none
+}
+
+data InternetRow { local: Text, remote: Text, inode: Inode }
+
+fn port_of(address: Str) -> Str { address.cut(':').1 else "" }
+fn InternetRow.has_peer(self) -> Bool { port_of(@remote) != "0000" }
+
+// This is none for the table's heading.
+fn parse_internet_row(line: Str) -> InternetRow? {
+  [_, local, remote, _, _, _, _, _, _, inode, ..] = line.words().list() else return none
+  InternetRow { local, remote, inode: try inode.to_int() }
+}
+
+// Parses /proc/PID/net/tcp, udp, tcp6 or udp6.
+pub fn parse_internet_table(text: Str, protocol: Protocol) -> Map<Inode, Link> {
+  rows = text.lines().filter_map(line => parse_internet_row(line))
+  listeners = Set.of(rows.filter(row => not row.has_peer()).map(row => copy port_of(row.local)))
+  Map.of(rows, row => {
+    link = if not row.has_peer() {
+      Link { protocol, side: :listening, address: row.local }
+    } else if protocol is :tcp and listeners.has(port_of(row.local)) {
+      Link { protocol, side: :accepted, address: row.local }
+    } else {
+      Link { protocol, side: :outgoing, address: row.remote }
+    }
+
+    (row.inode, link)
+  })
+}
+
+const unix_connected = "03"
+
+// An accepted socket shows its listener's path, and a client's shows none.
+fn parse_unix_row(line: Str) -> (Inode, Link)? {
+  words = line.words().list()
+  [_, _, _, _, _, state, inode, ..] = words else return none
+  address = words[7..].join(" ")
+  link = Link {
+    protocol: :unix,
+    side: if address.is_empty() {
+      :outgoing
+    } else if state == unix_connected {
+      :accepted
+    } else {
+      :listening
+    },
+    address,
+  }
+
+  (try inode.to_int(), link)
+}
+
+// Parses /proc/PID/net/unix.
+pub fn parse_unix_table(text: Str) -> Map<Inode, Link> {
+  Map.of_pairs(text.lines().filter_map(line => parse_unix_row(line)))
+}
