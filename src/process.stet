@@ -19,7 +19,6 @@ pub data Process {
   id: ProcessId,
   parent: Int,
   command: List<Text>,  // This is empty for a moment while a process starts a program or exits.
-  is_stopped: Bool = false,
   cpu: Duration = 0s,
 
   // The page faults of the children that it has waited for. This grows with every child that ends,

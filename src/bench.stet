@@ -1,0 +1,46 @@
+// The test bench: everything that the tool can do to the system under test.
+import ./process { Process, ProcessId }
+
+pub port Bench {
+  // Starts the system, which mustn't be running.
+  launch() within forever -> done | failed(Text)
+
+  // Ends every process of the system. It does nothing if the system isn't running.
+  shut_down() within forever -> done | failed(Text)
+
+  // Returns the system's living processes, with each parent before its children.
+  sample() within forever -> ok(List<Process>) | failed(Text)
+
+  // Asks a process to stop. That takes effect some time later.
+  freeze(id: ProcessId) -> done | gone | failed(Text)
+  is_frozen(id: ProcessId) within forever -> yes | no | gone | failed(Text)
+  thaw(id: ProcessId) -> done | gone | failed(Text)
+}
+
+// Why the work can't go on.
+pub type Halt = interrupted | trouble(Text)
+
+pub fn launch() {
+  match Bench.launch() {
+    :done => {}
+    :failed(why) => fail Halt.trouble(why)
+    :timed_out | :canceled | :malformed => fail Halt.interrupted
+  }
+}
+
+// This works after Ctrl-C too.
+pub fn shut_down() {
+  match as_cleanup(() => Bench.shut_down()) {
+    :done => {}
+    :failed(why) => fail Halt.trouble(why)
+    :timed_out | :canceled | :malformed => fail Halt.interrupted
+  }
+}
+
+pub fn sample() -> List<Process> {
+  match Bench.sample() {
+    :ok(processes) => processes
+    :failed(why) => fail Halt.trouble(why)
+    :timed_out | :canceled | :malformed => fail Halt.interrupted
+  }
+}

@@ -1,0 +1,185 @@
+// The real bench, which runs the system as a tree of child processes and watches it through /proc.
+import exec
+import io
+import sockets
+import unix
+import ./bench { Bench }
+import ./family
+import ./proc_text { Stat }
+import ./process { Inode, Link, Pid, Process, ProcessId }
+import ./procfs
+
+// How long the system gets to exit after SIGTERM, before it's killed.
+const grace = 3s
+
+pub type Linux { command: Command, log: Path?, socket_mount: Int, tree: Tree? = none }
+
+type Tree {
+  child: exec.Child,
+
+  // The runtime's helper. It adopts the system's orphans, so that none can get away, and kills them
+  // all if this program dies.
+  keeper: Pid,
+
+  outsiders: Set<Pid>,  // These were there before the launch, so they needn't be read.
+  family: Set<ProcessId> = Set(),
+  links: Map<Inode, Link> = Map(),  // The kernel's socket tables are slow to read.
+}
+
+pub fn Linux.new(take command: Command, take log: Path?) -> Linux {
+  socket_mount = find_socket_mount() catch e { fail bench.Halt.trouble("can't read {e}") }
+  Linux {
+    command,
+    log,
+    socket_mount: socket_mount
+      else fail bench.Halt.trouble("can't see sockets in /proc, which needs Linux 5.14 or later"),
+  }
+}
+
+// /proc doesn't name the mount that sockets are on, so this opens a pair and looks.
+fn find_socket_mount() -> Int? {
+  before = procfs.descriptors(unix.Process.pid())
+  :ok(_one, _other) = Sockets.pair() else return none
+  procfs.descriptors(unix.Process.pid()).first_where(each => not before.has(each))?.mount
+}
+
+fn Linux.start(self) -> Tree {
+  outsiders = Set.of(procfs.pids())
+  options = exec.Start {
+    output: if @log is some(path) { :file(path, :append) } else { :discard },
+    error: :same_as_output,
+    group: :tree(forever),  // A launcher may exit and leave the members running.
+  }
+
+  child = match exec.start(@command, options) {
+    :started(started) => started
+    :not_runnable => fail bench.Halt.trouble("the command wasn't found, or can't be run")
+    :failed(:canceled) => fail bench.Halt.interrupted
+    :failed(cause) => fail bench.Halt.trouble("can't start the command or open its log: {cause}")
+  }
+
+  keeper = newcomers(outsiders).first_where(stat => stat.parent == unix.Process.pid())?.id.pid
+    else fail bench.Halt.trouble("the command exited at once")
+  Tree { child, keeper, outsiders }
+}
+
+fn newcomers(outsiders: Set<Pid>) -> List<Stat> { stats_of(procfs.pids(), outsiders) }
+
+fn stats_of(pids: [Pid], outsiders: Set<Pid>) -> List<Stat> {
+  pids.filter(pid => not outsiders.has(pid)).filter_map(pid => {
+    // Where /proc is mounted with hidepid, other users' processes are listed but closed.
+    procfs.stat(pid) catch io.Error { reason: :denied, .. } { none }
+  })
+}
+
+fn Tree.sample(edit self, socket_mount: Int) -> List<Process> {
+  // Once the keeper has ended, its pid may be anyone's.
+  if Exec.has_ended(@child) { return [] }
+  pids = procfs.pids()
+  @outsiders = @outsiders.intersection(Set.of(pids))
+  stats = family.descendants(@keeper, @family, stats_of(pids, @outsiders))
+  @family = Set.of(stats.map(stat => stat.id))
+
+  var processes = List<Process>(), open = Set<Inode>()
+  for stat in stats {
+    if stat.has_exited() { continue }
+    thread = procfs.living_thread(stat)
+    held = @sockets_of(thread, socket_mount)
+    if held is some(links) { open.extend(links.keys()) }
+    processes.push(Process {
+      id: stat.id,
+      parent: stat.parent,
+      command: procfs.command(thread),
+      cpu: stat.cpu,
+      child_faults: stat.child_faults,
+      sockets: held,
+    })
+  }
+
+  @links.retain((inode, _) => open.has(inode))
+  processes
+}
+
+fn Tree.sockets_of(edit self, pid: Pid, socket_mount: Int) -> Map<Inode, Link>? {
+  descriptors = procfs.descriptors(pid) catch io.Error { reason: :denied, .. } { return none }
+  inodes = descriptors.filter(each => each.mount == socket_mount).map(each => each.inode)
+  if inodes.any(inode => not @links.has(inode)) {
+    links = procfs.links(pid)
+    for inode in inodes {
+      if not @links.has(inode) and links.get(inode) is some(link) { @links[inode] = link }
+    }
+  }
+
+  // A socket that isn't listed is looked up again next time, since it may yet be connected.
+  unlisted = Link { protocol: :other, side: :outgoing }
+  Map.of(inodes, inode => (inode, @links.get(inode) else unlisted))
+}
+
+type Sent = done | gone | failed(Text)
+
+// The start time makes sure that the signal can't reach a stranger that was given the same pid.
+fn send(id: ProcessId, signal: unix.SignalKind) -> Sent {
+  match ProcessControl.signal_exact(id.pid, id.start_time, signal) {
+    :done => :done
+    :failed(:missing) => :gone
+    :failed(cause) => :failed("can't signal process {id.pid}: {cause}")
+  }
+}
+
+pub Linux is Bench {
+  fn launch(edit self) -> Bench.launch {
+    @tree = @start() catch e {
+      return match e {
+        bench.Halt(:interrupted) | io.Error(io.Error { reason: :canceled, .. }) => :canceled
+        bench.Halt(:trouble(why)) => :failed(why)
+        io.Error(error) => :failed("can't read {error}")
+      }
+    }
+
+    :done
+  }
+
+  fn shut_down(edit self) -> Bench.shut_down {
+    tree = @tree.take() else return :done
+    if exec.stop(tree.child, :term, grace) is :timed_out {
+      return :failed("part of the system is still running, and can't be killed")
+    }
+
+    :done
+  }
+
+  fn sample(edit self) -> Bench.sample {
+    edit tree = @tree else return :ok([])
+    :ok(tree.sample(@socket_mount) catch e {
+      return if e.reason is :canceled { :canceled } else { :failed("can't read {e}") }
+    })
+  }
+
+  fn freeze(self, id: ProcessId) -> Bench.freeze {
+    match send(id, :stop) {
+      :done => :done
+      :gone => :gone
+      :failed(why) => :failed(why)
+    }
+  }
+
+  fn thaw(self, id: ProcessId) -> Bench.thaw {
+    match send(id, :cont) {
+      :done => :done
+      :gone => :gone
+      :failed(why) => :failed(why)
+    }
+  }
+
+  fn is_frozen(self, id: ProcessId) -> Bench.is_frozen {
+    threads = procfs.threads(id.pid) catch e {
+      return if e.reason is :canceled { :canceled } else { :failed("can't read {e}") }
+    }
+
+    if not threads.any(thread => thread.id == id) or threads.all(thread => thread.is_dead()) {
+      return :gone
+    }
+
+    if proc_text.are_all_stopped(threads) { :yes } else { :no }
+  }
+}

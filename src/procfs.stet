@@ -1,0 +1,69 @@
+// Reads /proc, where any process may vanish between one read and the next.
+import io
+import ./proc_text { Stat }
+import ./process { Inode, Link, Pid, Protocol }
+import ./socket_text { Descriptor }
+
+// Linux says "no such process", which has no reason of its own here, if it ends during the read.
+fn has_vanished(path: Path, error: io.Error) -> Bool {
+  error.reason is :missing or not io.exists(path)
+}
+
+fn read_if_there(path: Path) -> List<u8>? {
+  io.read(path) catch e {
+    if has_vanished(path, e) { none } else { fail e }
+  }
+}
+
+fn numbered_entries(folder: Path) -> List<Int> {
+  names = io.list_names(folder) catch e {
+    if has_vanished(folder, e) { return [] } else { fail e }
+  }
+
+  names.filter_map(name => name.to_int())
+}
+
+fn read_stat(path: Path) -> Stat? {
+  proc_text.parse_stat(try read_if_there(path)) else fail io.error(path, :invalid)
+}
+
+pub fn pids() -> List<Pid> {
+  io.list_names("/proc").filter_map(name => Pid.of(try name.to_int()))
+}
+
+pub fn stat(pid: Pid) -> Stat? { read_stat("/proc/{pid}/stat") }
+
+pub fn threads(pid: Pid) -> List<Stat> {
+  numbered_entries("/proc/{pid}/task")
+    .filter_map(thread => read_stat("/proc/{pid}/task/{thread}/stat"))
+}
+
+// A process whose main thread has ended shows its command and descriptors only under the others.
+pub fn living_thread(process: Stat) -> Pid {
+  if not process.is_dead() { return process.id.pid }
+  threads(process.id.pid).first_where(thread => not thread.is_dead())?.id.pid else process.id.pid
+}
+
+pub fn command(pid: Pid) -> List<Text> {
+  proc_text.parse_command(read_if_there("/proc/{pid}/cmdline") else [])
+}
+
+// This reads fdinfo and not the links in fd, so it never touches a file that a member has open.
+pub fn descriptors(pid: Pid) -> List<Descriptor> {
+  numbered_entries("/proc/{pid}/fdinfo").filter_map(number => {
+    socket_text.parse_descriptor((try read_if_there("/proc/{pid}/fdinfo/{number}")).utf8_lossy())
+  })
+}
+
+// Returns every socket in the process's network namespace. Without IPv6, two tables are missing.
+pub fn links(pid: Pid) -> Map<Inode, Link> {
+  var found = socket_text.parse_unix_table(read_table("/proc/{pid}/net/unix"))
+  for (name, protocol) in [("tcp", Protocol.tcp), ("tcp6", :tcp), ("udp", :udp), ("udp6", :udp)] {
+    text = read_table("/proc/{pid}/net/{name}")
+    for inode, link in socket_text.parse_internet_table(text, protocol) { found[inode] = link }
+  }
+
+  found
+}
+
+fn read_table(path: Path) -> Text { (read_if_there(path) else []).utf8_lossy() }

@@ -1,0 +1,10 @@
+#!/bin/sh
+# The tool finds a system's processes even if their launcher has gone, and leaves none behind.
+set -eu
+
+"$PROGRAM" sh -c 'setsid sleep 600 & echo $! > pids; tail -f /dev/null & echo $! >> pids' > out
+grep -q sleep out
+grep -q tail out
+for pid in $(cat pids); do
+  if [ -e "/proc/$pid" ]; then echo "process $pid was left running"; exit 1; fi
+done
