@@ -1,0 +1,92 @@
+// Learns who a system's members are, and what they do when they're left alone.
+import ./process { Inode, Link, ProcessId }
+import ./recording { Life, Recording }
+
+// A process that was there for the whole quiet time.
+pub data Member {
+  name: Text,  // This is unique, and names the same part of the system in every launch.
+  program: Text,
+  command: List<Text>,
+  id: ProcessId,
+  parent: ProcessId?,
+  busiest: Int,
+  hides_sockets: Bool,
+  steady: Map<Inode, Link>,  // It kept these sockets open.
+  routine: Set<Link>,        // It opened or closed sockets like these.
+  runs_helpers: Bool,        // This is true even if they were all too quick to be seen.
+  helpers: Set<Text>,        // These programs came or went below it.
+}
+
+pub data Baseline {
+  members: List<Member>,
+  strays: Set<Text>,  // These programs came or went below no member.
+}
+
+// The programs in `ignored` are never members, and count as helpers that anyone may run.
+pub fn learn(quiet: Recording, ignored: [Text]) -> Baseline {
+  lives = quiet.lives.values()
+  stayers = lives.filter(life => quiet.is_throughout(life.seen) and not ignored.has(life.program()))
+  ids = Set.of(stayers.map(life => life.id))
+
+  var helpers = Map<ProcessId?, Set<Text>>()
+  for life in lives {
+    if ids.has(life.id) { continue }
+    helpers.get_or_insert(quiet.lives[quiet.founder(life, ids)].parent, Set()).add(life.program())
+  }
+
+  Baseline {
+    members: stayers.map(life => Member {
+      name: unique_name(life, stayers),
+      program: life.program(),
+      command: life.command,
+      id: life.id,
+      parent: life.parent,
+      busiest: life.busiest,
+      hides_sockets: life.hides_sockets,
+      steady: quiet.held_sockets(life),
+      routine: Set.of(life.sockets.filter_map((_, socket) => {
+        if quiet.is_throughout(socket.seen) { none } else { socket.link }
+      })),
+      runs_helpers: life.has_reaped or helpers.has(life.id),
+      helpers: Set.of(ignored).union(helpers.get(life.id) else Set()),
+    }),
+    strays: Set.of(ignored).union(helpers.get(none) else Set()),
+  }
+}
+
+// Copies of one program are numbered. A program's name has no slash, so "a/1" can't be another's.
+fn unique_name(life: Life, all: [Life]) -> Text {
+  copies = all.filter(other => other.program() == life.program())
+  place = copies.find_where(other => other.id == life.id) else panic("a life is among its copies")
+  if copies.size == 1 { life.program() } else { "{life.program()}/{place + 1}" }
+}
+
+// A user can name one member, or all the copies of a program.
+pub fn Member.is_called(self, name: Str) -> Bool { @name == name or @program == name }
+
+// Gives a relaunched system's members the names that they had the first time, or returns none if
+// it doesn't run the same programs. Copies may start in another order, so they're matched by their
+// arguments, and only by their order if those have changed too.
+pub fn Baseline.renamed_like(self, first: Baseline) -> Baseline? {
+  if @members.size != first.members.size { return none }
+  var unused = copy first.members, names = Map<ProcessId, Text>()
+  for must_match_arguments in [true, false] {
+    for member in @members {
+      if names.has(member.id) { continue }
+      found = unused.find_where(other => {
+        other.program == member.program
+          and (other.command == member.command or not must_match_arguments)
+      })
+
+      if found is some(at) { names[member.id] = unused.remove(at).name }
+    }
+  }
+
+  var renamed = copy self
+  for edit member in renamed.members { member.name = try names.get(member.id) }
+  renamed
+}
+
+pub fn Baseline.member(self, name: Str) -> read Member? {
+  @members.first_where(member => member.name == name)
+}

@@ -1,0 +1,101 @@
+// Boils a series of samples down to the story of each process, so that a long watch stays small.
+import ./process { Inode, Link, Process, ProcessId }
+
+// CPU use is averaged over this long. /proc counts in steps of 10 ms, so much less would be noise.
+pub const cpu_window = 200ms
+
+// The times of the first and the last sample that showed something.
+pub data Span { first: Duration, last: Duration }
+
+pub data Socket { link: Link, seen: Span }
+data CpuReading { at: Duration, used: Duration }
+
+pub data Life {
+  id: ProcessId,
+  parent: ProcessId?,  // This is the parent that it was first seen with, if that's in the system.
+  command: List<Text>,
+  seen: Span,
+  busiest: Int = 0,  // This is its greatest CPU use in any window, as a percentage of one core.
+  has_reaped: Bool = false,  // A child of its own has ended.
+  hides_sockets: Bool = false,
+  sockets: Map<Inode, Socket> = Map(),
+  child_faults: Int,
+  readings: Deque<CpuReading> = Deque(),
+}
+
+pub type Recording { pub readonly lives: Map<ProcessId, Life> = Map(), span: Span? = none }
+
+pub fn Recording.new() -> Recording { Recording {} }
+
+// `at` is the time since any fixed moment, and grows from one call to the next. Parents have to
+// come before their children.
+pub fn Recording.add(edit self, at: Duration, processes: [Process]) {
+  @span = Span { first: @span?.first else at, last: at }
+  for index, each in processes {
+    edit life = @lives.get_or_insert_by(each.id, () => Life {
+      id: each.id,
+      parent: processes[..index].first_where(other => other.id.pid == each.parent)?.id,
+      command: each.command,
+      seen: Span { first: at, last: at },
+      child_faults: each.child_faults,
+    })
+
+    life.add(at, each)
+  }
+}
+
+fn Life.add(edit self, at: Duration, sample: Process) {
+  @seen.last = at
+  if not sample.command.is_empty() { @command = sample.command }
+  if sample.child_faults != @child_faults { @has_reaped = true }
+  @add_cpu(CpuReading { at, used: sample.cpu })
+
+  sockets = sample.sockets else {
+    @hides_sockets = true
+    return
+  }
+
+  for inode, link in sockets {
+    edit socket = @sockets.get_or_insert(inode, Socket { link, seen: Span { first: at, last: at } })
+    socket.seen.last = at
+
+    // A socket drops out of the kernel's tables as it closes.
+    if link.protocol is not :other { socket.link = link }
+  }
+}
+
+fn Life.add_cpu(edit self, now: CpuReading) {
+  @readings.push_back(now)
+  while @readings.get(1) is some(next) and now.at - next.at >= cpu_window {
+    _ = @readings.pop_front()
+  }
+
+  oldest = @readings[0]
+  if now.at - oldest.at >= cpu_window {
+    @busiest = max(@busiest, (now.used - oldest.used) * 100 / (now.at - oldest.at))
+  }
+}
+
+pub fn Recording.is_throughout(self, seen: Span) -> Bool { @span == seen }
+
+// Returns the life of a process that was there in the last sample.
+pub fn Recording.survivor(self, id: ProcessId) -> read Life? {
+  life = try @lives.get(id)
+  if @span?.last == life.seen.last { life } else { none }
+}
+
+// Returns the sockets that a process had open in every sample.
+pub fn Recording.held_sockets(self, life: Life) -> Map<Inode, Link> {
+  Map.of_pairs(life.sockets.filter_map((inode, socket) => {
+    if @is_throughout(socket.seen) { (inode, socket.link) } else { none }
+  }))
+}
+
+// Returns the oldest ancestor of a process, or the process itself, that's below all of `members`.
+pub fn Recording.founder(self, life: Life, members: Set<ProcessId>) -> ProcessId {
+  var id = life.id
+  while @lives[id].parent is some(parent) and not members.has(parent) { id = parent }
+  id
+}
+
+pub fn Life.program(self) -> Text { process.program_name(@command) }
