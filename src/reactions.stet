@@ -1,4 +1,5 @@
 // Compares what a system did in a trial with what it does when it's left alone.
+import ./connections { Inventory }
 import ./quiet { Baseline, Member }
 import ./recording { Life, Recording }
 import ./trial { Kind, Reaction, Sighting }
@@ -32,5 +33,35 @@ fn judge_member(member: Member, watch: Watch) -> List<Sighting> {
     found.push(sighting(member.name, :spins, still_spins))
   }
 
+  found + judge_sockets(member, life, inventory_after(member, watch))
+}
+
+// This is none if the member has exited, or its sockets can't be seen.
+fn inventory_after(member: Member, watch: Watch) -> Inventory? {
+  late = try watch.tail.survivor(member.id)
+  if member.hides_sockets or late.hides_sockets { return none }
+  connections.take_inventory(member, watch.tail.held_sockets(late))
+}
+
+fn judge_sockets(member: Member, life: Life, inventory: Inventory?) -> List<Sighting> {
+  var found = List<Sighting>()
+  is_short = inventory?.is_short else false
+  for link in connections.retries(member, life) + (inventory?.renewed else []) {
+    kind: Kind = if link.side is :accepted { :accepts } else { :reopens }
+    found.push_unique(sighting(member.name, kind, is_short))
+  }
+
+  if is_short { found.push(sighting(member.name, :drops, true)) }
+  if inventory?.has_extra else false { found.push(sighting(member.name, :keeps_extra, true)) }
   found
+}
+
+// Returns the baseline for the next trial of a system that has recovered, whose reopened sockets
+// are now its steady ones.
+pub fn carry_over(take baseline: Baseline, watch: Watch) -> Baseline {
+  for edit member in baseline.members {
+    if inventory_after(member, watch) is some(inventory) { member.steady = inventory.steady }
+  }
+
+  baseline
 }

@@ -1,5 +1,5 @@
-import ./process { Process }
-import ./scenes { record, running }
+import ./process { Inode, Link, Process }
+import ./scenes { record, running, tcp_to }
 
 // A scene is quiet before time 0. The trial ends at 2 s, and its tail begins at 1 s.
 fn baseline_of(scene: fn(Duration) -> List<Process>) -> Baseline {
@@ -36,4 +36,74 @@ test "a short burst isn't a spin, and nor is being as busy as ever" {
   expect seen_in(at => busy(at, 100ms, 150ms)).is_empty()
   expect seen_in(at => busy(at, 100ms, 160ms)) == [passing("helm", :spins)]
   expect seen_in(at => busy(at, -1s, 2s)).is_empty()
+}
+
+fn helm_with(sockets: [(Inode, Link)]) -> List<Process> { [running(10, "helm", sockets: sockets)] }
+
+fn reconnects(at: Duration, link: Link) -> List<Process> {
+  if at < 300ms { helm_with([(1, tcp_to("sonar"))]) } else { helm_with([(2, link)]) }
+}
+
+test "a reconnection passes, even to a new address, and isn't seen again in the next trial" {
+  link = tcp_to(each("sonar", "spare sonar"))
+  expect seen_in(at => reconnects(at, link)) == [passing("helm", :reopens)]
+
+  next = carry_over(baseline_of(at => reconnects(at, link)), watch_of(at => reconnects(at, link)))
+  expect judge(next, watch_of(_ => helm_with([(2, link)]))).is_empty()
+}
+
+test "the server's end of a reconnection has a name of its own" {
+  link = Link { protocol: :tcp, side: :accepted, address: "sonar" }
+  expect seen_in(at => helm_with([(if at < 300ms { 1 } else { 2 }, link)]))
+    == [passing("helm", :accepts)]
+}
+
+test "a connection that isn't reopened is lasting damage" {
+  expect seen_in(at => helm_with(if at < 300ms { [(1, tcp_to("sonar"))] } else { [] }))
+    == [lasting("helm", :drops)]
+}
+
+test "so is reconnecting over and over" {
+  expect seen_in(at => helm_with([(max(at / 100ms, 0), tcp_to("sonar"))]))
+    == [lasting("helm", :reopens), lasting("helm", :drops)]
+}
+
+test "so is a reconnection that leaks the old socket" {
+  first = (1, tcp_to("sonar"))
+  expect seen_in(at => helm_with(if at < 300ms { [first] } else { [first, (2, tcp_to("sonar"))] }))
+    == [passing("helm", :reopens), lasting("helm", :keeps_extra)]
+}
+
+test "a routine connection isn't a reaction, and doesn't make up for a lost one" {
+  expect seen_in(at => helm_with([(1, tcp_to("sonar")), (100 + at / 90ms, tcp_to("log"))]))
+    .is_empty()
+  expect seen_in(at => {
+    if at < 0s {
+      helm_with([(1, tcp_to("sonar")), (100 + at / 90ms, tcp_to("log"))])
+    } else {
+      helm_with([(200, tcp_to("log"))])
+    }
+  }) == [lasting("helm", :drops)]
+}
+
+test "the sockets that a member closes as it exits aren't a reaction of their own" {
+  expect seen_in(at => {
+    if at < 300ms {
+      helm_with([(1, tcp_to("sonar"))])
+    } else if at < 340ms {
+      helm_with([])
+    } else {
+      []
+    }
+  }) == [lasting("helm", :exits)]
+}
+
+test "sockets that can't be seen aren't taken to be closed" {
+  expect seen_in(at => {
+    if at < 0s {
+      helm_with([(1, tcp_to("sonar"))])
+    } else {
+      [Process { ..running(10, "helm"), sockets: none }]
+    }
+  }).is_empty()
 }
