@@ -1,5 +1,7 @@
 // Compares what a system did in a trial with what it does when it's left alone.
 import ./connections { Inventory }
+import ./newcomers
+import ./process { ProcessId }
 import ./quiet { Baseline, Member }
 import ./recording { Life, Recording }
 import ./trial { Kind, Reaction, Sighting }
@@ -8,12 +10,14 @@ import ./trial { Kind, Reaction, Sighting }
 const spin_margin = 30
 
 pub data Watch {
+  paused: ProcessId?,
   whole: Recording,  // This runs from the stop to the end of the recovery.
   tail: Recording,   // This is the second half of the recovery. What shows here is lasting.
 }
 
 pub fn judge(baseline: Baseline, watch: Watch) -> List<Sighting> {
   baseline.members.flat_map(member => judge_member(member, watch))
+    + newcomers.judge(baseline, watch.paused, watch.whole, watch.tail)
 }
 
 fn sighting(who: Str, kind: Kind, is_lasting: Bool) -> Sighting {

@@ -1,13 +1,14 @@
 import ./process { Inode, Link, Process }
-import ./scenes { record, running, tcp_to }
+import ./scenes { id, record, running, tcp_to }
 
-// A scene is quiet before time 0. The trial ends at 2 s, and its tail begins at 1 s.
+// A scene is quiet before time 0. The trial ends at 2 s, and its tail begins at 1 s. The paused
+// process is number 11.
 fn baseline_of(scene: fn(Duration) -> List<Process>) -> Baseline {
   quiet.learn(record(-1s, -20ms, scene), [])
 }
 
 fn watch_of(scene: fn(Duration) -> List<Process>) -> Watch {
-  Watch { whole: record(0s, 2s, scene), tail: record(1s, 2s, scene) }
+  Watch { paused: id(11), whole: record(0s, 2s, scene), tail: record(1s, 2s, scene) }
 }
 
 fn seen_in(scene: fn(Duration) -> List<Process>) -> List<Sighting> {
@@ -105,5 +106,92 @@ test "sockets that can't be seen aren't taken to be closed" {
     } else {
       [Process { ..running(10, "helm"), sockets: none }]
     }
+  }).is_empty()
+}
+
+// A watchdog and its paused sonar, with whatever else is there from 300 ms until `end`.
+fn watched(at: Duration, end: Duration, others: [Process]) -> List<Process> {
+  all: List<Process> = [running(10, "watchdog"), running(11, "sonar", 10)]
+  if 300ms <= at < end { all + others } else { all }
+}
+
+test "a replacement is lasting if it stays beside the original" {
+  expect seen_in(at => watched(at, 1h, [running(20, "sonar", 10)]))
+    == [lasting("watchdog", :replaces("sonar"))]
+  expect seen_in(at => watched(at, 320ms, [running(20, "sonar", 10)]))
+    == [passing("watchdog", :replaces("sonar"))]
+}
+
+test "a replacement is found behind a wrapper, and after its starter has let go of it" {
+  expect seen_in(at => watched(at, 1h, [running(20, "sh -c x", 10), running(21, "sonar", 20)]))
+    == [lasting("watchdog", :replaces("sonar"))]
+  expect seen_in(at => watched(at, 1h, [running(21, "sonar", 1)]))
+    == [lasting("(unknown)", :replaces("sonar"))]
+}
+
+test "a replacement is matched to the copy that has its arguments" {
+  expect seen_in(at => {
+    if at < 300ms {
+      [running(10, "watchdog"), running(11, "motor left", 10), running(12, "motor right", 10)]
+    } else {
+      [
+        Process { ..running(10, "watchdog"), child_faults: 9 },
+        running(11, "motor left", 10),
+        running(20, "motor right", 10),
+      ]
+    }
+  }) == [lasting("motor/2", :exits), lasting("watchdog", :replaces("motor/2"))]
+}
+
+test "any other program is named if it stays long enough" {
+  expect seen_in(at => watched(at, 1h, [running(20, "surface", 10)]))
+    == [lasting("watchdog", :starts("surface"))]
+  expect seen_in(at => watched(at, 340ms, [running(20, "env", 10)]))
+    == [passing("watchdog", :runs_briefly)]
+}
+
+test "a child that no sample caught is noticed, unless it's a member that exited" {
+  expect seen_in(at => [
+    Process { ..running(10, "watchdog"), child_faults: if at < 300ms { 0 } else { 9 } },
+  ]) == [passing("watchdog", :runs_briefly)]
+  expect seen_in(at => {
+    if at < 300ms {
+      watched(at, 0s, [])
+    } else {
+      [Process { ..running(10, "watchdog"), child_faults: 9 }]
+    }
+  }) == [lasting("sonar", :exits)]
+}
+
+test "routine helpers aren't a reaction, even when one is caught before it becomes its program" {
+  expect seen_in(at => [
+    running(10, "sh loop.sh"),
+    running(11, "sh loop.sh"),
+    running(100 + at / 300ms, "sleep 0.3", 10),
+    if at == 500ms { running(20, "sh loop.sh", 10) } else { running(500 + at / 20ms, "date", 10) },
+  ]).is_empty()
+}
+
+// Each of these is something that a member may do in a cycle of 100 ms.
+data Habit { cpu_percent: u8, has_socket: Bool, cycles_socket: Bool, cycles_helper: Bool }
+
+test "a system that goes on as it was shows no reaction" (habits: [Habit; 3]) {
+  expect seen_in(at => {
+    var all = List<Process>()
+    cycle = (at + 1s) / 100ms
+    for index, habit in habits {
+      var member = running(10 + index, "node{index % 2}")
+      member.cpu = (at + 1s) * Int(habit.cpu_percent) / 100
+      var sockets = Map<Inode, Link>()
+      if habit.has_socket { sockets[1] = tcp_to("bus") }
+      if habit.cycles_socket { sockets[2 + cycle] = tcp_to("bus") }
+      member.sockets = sockets
+      all.push(member)
+      if habit.cycles_helper {
+        all.push(running(100 * (index + 1) + cycle, "node1", 10 + index))
+      }
+    }
+
+    all
   }).is_empty()
 }
