@@ -1,5 +1,5 @@
 import ./process { Inode, Link, Process }
-import ./scenes { id, record, running, tcp_to }
+import ./scenes { id, lasting, passing, record, running, tcp_to }
 
 // A scene is quiet before time 0. The trial ends at 2 s, and its tail begins at 1 s. The paused
 // process is number 11.
@@ -14,9 +14,6 @@ fn watch_of(scene: fn(Duration) -> List<Process>) -> Watch {
 fn seen_in(scene: fn(Duration) -> List<Process>) -> List<Sighting> {
   judge(baseline_of(scene), watch_of(scene))
 }
-
-fn passing(who: Str, kind: Kind) -> Sighting { sighting(who, kind, false) }
-fn lasting(who: Str, kind: Kind) -> Sighting { sighting(who, kind, true) }
 
 test "an exit is lasting, whenever it comes" {
   end = each(0s, 500ms, 2s)

@@ -27,3 +27,44 @@ pub data Trial {
 }
 
 pub fn Trial.did_lasting_harm(self) -> Bool { @sightings.any(sighting => sighting.is_lasting) }
+
+// The harm whose threshold is wanted. A reaction may pass after one pause and last after a longer
+// one, so it can have two thresholds.
+pub data Harm { reaction: Reaction, must_last: Bool }
+
+pub type Verdict = harmful | tolerated | unknown
+
+pub fn Trial.verdict(self, harm: Harm) -> Verdict {
+  claim (result is :harmful) == any sighting in @sightings {
+    sighting.reaction == harm.reaction and (sighting.is_lasting or not harm.must_last)
+  }
+
+  // A member that has died can't be said to have tolerated anything.
+  claim if result is :tolerated {
+    every sighting in @sightings {
+      not (sighting.reaction.who == harm.reaction.who and sighting.reaction.kind is :exits)
+    }
+  }
+
+  claim if @sightings.is_empty() { result is :tolerated }
+
+  if @sightings.any(
+    each => each.reaction == harm.reaction and (each.is_lasting or not harm.must_last)
+  ) {
+    return :harmful
+  }
+
+  if @sightings.any(each => each.reaction.hides(harm.reaction)) { :unknown } else { :tolerated }
+}
+
+// Whether this reaction may have taken the place of another, so that its absence shows nothing.
+fn Reaction.hides(self, other: Reaction) -> Bool {
+  @kind is :is_resumed or (@who == other.who and takes_place_of(@kind, other.kind))
+}
+
+table takes_place_of(seen: Kind, unseen: Kind) -> Bool {
+  :exits                     | _                    => true
+  :drops                     | :reopens or :accepts => true
+  :replaces(_) or :starts(_) | :runs_briefly        => true
+  _                          | _                    => false
+}
