@@ -1,0 +1,84 @@
+// A made-up system in simulated time: a sonar, and a helm that reacts when the sonar is stopped.
+import tasks
+import ./bench { Bench }
+import ./process { Process, ProcessId }
+import ./scenes { running, tcp_to }
+
+pub data Habits {
+  reconnects_after: Duration = forever,
+  exits_after: Duration = forever,
+  stop_delay: Duration = 0s,          // This is how long a signal takes to stop a process.
+  resumed_after: Duration = forever,  // Someone else ends a pause that's this long.
+  lifetime: Duration = forever,       // The helm exits by itself at this age.
+  good_launches: Int = 1000,          // After these, the helm doesn't start.
+}
+
+pub data Stop { id: ProcessId, from: MonotonicTime }
+
+pub shared type FakeBench {
+  pub habits: Habits,
+  pub launches: Size = 0,
+  pub launched_at: MonotonicTime? = none,
+  pub stop: Stop? = none,
+  pub stopped_for: List<Duration> = [],  // These are the true lengths of the pauses.
+  pub misuses: List<Text> = [],
+  pub connection: Int = 0,
+  pub has_helm: Bool = false,
+}
+
+pub fn FakeBench.new(habits: Habits) -> FakeBench { FakeBench { habits } }
+
+fn FakeBench.sonar(self) -> Process { running(10 * @launches + 1, "sonar") }
+
+fn FakeBench.stopped_so_far(self) -> Duration? { Clock.monotonic() - (try @stop).from }
+
+fn FakeBench.silence(self) -> Duration {
+  if @stop?.id == @sonar().id { min(@stopped_so_far() else 0s, @habits.resumed_after) } else { 0s }
+}
+
+fn FakeBench.processes(self) -> List<Process> {
+  age = Clock.monotonic() - (@launched_at else return [])
+  if not @has_helm or @silence() >= @habits.exits_after or age >= @habits.lifetime {
+    return [@sonar()]
+  }
+
+  [@sonar(), running(10 * @launches + 2, "helm", sockets: [(@connection, tcp_to("sonar"))])]
+}
+
+pub FakeBench is Bench {
+  fn launch(edit self) -> Bench.launch {
+    if @launched_at is not none { @misuses.push("launched twice") }
+    @launches += 1
+    @launched_at = Clock.monotonic()
+    @has_helm = @launches <= @habits.good_launches
+    :done
+  }
+
+  fn shut_down(edit self) -> Bench.shut_down {
+    if @stop is not none { @misuses.push("shut down while paused") }
+    @launched_at = none
+    :done
+  }
+
+  fn sample(self) -> Bench.sample { :ok(@processes()) }
+
+  fn freeze(edit self, id: ProcessId) -> Bench.freeze {
+    if @stop is not none { @misuses.push("paused two at once") }
+    if @processes().size < 2 { @misuses.push("paused a damaged system") }
+    if not @processes().any(each => each.id == id) { @misuses.push("paused a stranger") }
+    @stop = Stop { id, from: Clock.monotonic() + @habits.stop_delay }
+    :done
+  }
+
+  fn is_frozen(self, _id: ProcessId) -> Bench.is_frozen {
+    if @stopped_so_far() is some(time) and 0s <= time < @habits.resumed_after { :yes } else { :no }
+  }
+
+  fn thaw(edit self, _id: ProcessId) -> Bench.thaw {
+    if @silence() >= @habits.reconnects_after { @connection += 1 }
+    if @silence() >= @habits.exits_after { @has_helm = false }
+    if @stopped_so_far() is some(time) { @stopped_for.push(time) }
+    @stop = none
+    :done
+  }
+}

@@ -1,0 +1,157 @@
+// Runs one trial: stops a member, resumes it on time, and records the system meanwhile and after.
+import tasks
+import ./bench { Bench, Halt }
+import ./process { ProcessId }
+import ./reactions { Watch }
+import ./recording { Recording }
+
+const sample_interval = 20ms
+
+// A thread that's waiting for a device doesn't stop until that wait is over.
+const stop_patience = 5s
+
+pub data Paused {
+  length: Duration,
+  was_resumed: Bool,  // It was already running again when its pause was due to end.
+  watch: Watch,
+}
+
+// The member couldn't be paused, though others may be.
+pub data Unpausable { why: Text }
+
+type Recorder { started: MonotonicTime, whole: Recording, tail: Recording, sample_cost: Duration }
+
+fn Recorder.new() -> Recorder {
+  Recorder { started: Clock.monotonic(), whole: Recording(), tail: Recording(), sample_cost: 0s }
+}
+
+fn Recorder.sample(edit self, is_in_tail: Bool = false) {
+  before = Clock.monotonic()
+  processes = bench.sample()
+  @sample_cost = Clock.monotonic() - before
+  @whole.add(before - @started, processes)
+  if is_in_tail { @tail.add(before - @started, processes) }
+}
+
+// The first sample and the last are at least `length` apart, however slow they are.
+fn Recorder.record(edit self, length: Duration, is_in_tail: Bool = false) {
+  @sample(is_in_tail)
+  end = Clock.monotonic() + length
+  loop {
+    sleep(sample_interval)
+    is_last = Clock.monotonic() >= end
+    @sample(is_in_tail)
+    if is_last { return }
+  }
+}
+
+// Takes no sample that's likely to run past the deadline, since that would stretch the pause.
+fn Recorder.record_until(edit self, deadline: MonotonicTime) {
+  while deadline - Clock.monotonic() > sample_interval + @sample_cost * 2 {
+    sleep(sample_interval)
+    @sample()
+  }
+
+  while Clock.monotonic() < deadline { sleep(deadline - Clock.monotonic()) }
+}
+
+fn Recorder.record_recovery(take self, paused: ProcessId?, recovery: Duration) -> Watch {
+  @record(recovery / 2)
+  @record(recovery / 2, is_in_tail: true)
+  Watch { paused, whole: take @whole, tail: take @tail }
+}
+
+pub fn sleep(time: Duration) {
+  if tasks.sleep(time) is not :woke { fail Halt.interrupted }
+}
+
+// Records the system while nothing is done to it.
+pub fn observe(length: Duration) -> Recording {
+  var recorder = Recorder()
+  recorder.record(length)
+  take recorder.whole
+}
+
+// Goes through a trial of this length without pausing anyone.
+pub fn rehearse(length: Duration, recovery: Duration) -> Watch {
+  var recorder = Recorder()
+  recorder.record(length)
+  recorder.record_recovery(none, recovery)
+}
+
+pub fn run(id: ProcessId, length: Duration, recovery: Duration) -> Paused {
+  // Only this member is stopped, and it's told to go on even if the trial fails or is interrupted.
+  claim before Bench.freeze(frozen) { frozen == id }
+  claim after Bench.freeze(frozen) returned :done { Bench.thaw(frozen) called }
+
+  var recorder = Recorder()
+  recorder.sample()
+  match Bench.freeze(id) {
+    :done => {}
+    :gone => fail Unpausable { why: "it had exited" }
+    :failed(why) => fail Unpausable { why }
+  }
+
+  (stopped_at, was_resumed) = hold(id, length, edit recorder) catch e {
+    thaw(id)
+    fail e
+  }
+
+  resumed_at = Clock.monotonic()
+  thaw(id)
+  Paused {
+    length: resumed_at - stopped_at,
+    was_resumed,
+    watch: recorder.record_recovery(id, recovery),
+  }
+}
+
+// Returns when the stop was confirmed, and whether someone else has resumed the member since.
+fn hold(id: ProcessId, length: Duration, edit recorder: Recorder) -> (MonotonicTime, Bool) {
+  stopped_at = confirm_stop(id)
+  recorder.record_until(stopped_at + length)
+  (stopped_at, state_of(id) is :running)
+}
+
+fn confirm_stop(id: ProcessId) -> MonotonicTime {
+  // The pause's clock starts only after the member has been seen to be stopped.
+  claim if succeeds { last Bench.is_frozen(id) returned :yes }
+  claim if succeeds { last Clock.monotonic returned now and now == result }
+  claim if succeeds {
+    after Bench.is_frozen(_) returned :yes { Clock.monotonic called }
+  }
+
+  deadline = Clock.monotonic() + stop_patience
+  loop {
+    match state_of(id) {
+      :stopped => return Clock.monotonic()
+      :gone => fail Unpausable { why: "it exited before it had stopped" }
+      :running => {}
+    }
+
+    if Clock.monotonic() > deadline {
+      fail Unpausable { why: "its stop wasn't confirmed within {stop_patience}" }
+    }
+
+    sleep(100us)
+  }
+}
+
+type State = stopped | running | gone
+
+fn state_of(id: ProcessId) -> State {
+  match Bench.is_frozen(id) {
+    :yes => :stopped
+    :no => :running
+    :gone => :gone
+    :failed(why) => fail Halt.trouble(why)
+    :timed_out | :canceled | :malformed => fail Halt.interrupted
+  }
+}
+
+fn thaw(id: ProcessId) {
+  match Bench.thaw(id) {
+    :done | :gone => {}  // A watchdog may have killed it, which the samples will show.
+    :failed(why) => fail Halt.trouble(why)
+  }
+}

@@ -1,0 +1,48 @@
+import sim
+import ./fake_bench { FakeBench, Habits }
+
+fn launch_sonar() -> ProcessId {
+  bench.launch()
+  bench.sample()[0].id
+}
+
+test "a pause is timed from the stop, however long the signal takes"
+    with Bench = FakeBench(Habits { stop_delay: each(0s, 3ms, 700ms) }) {
+  sim.set_max_delay(0ms)
+  length = each(1ms, 35ms, 2s)
+  paused = run(launch_sonar(), length, 1s)
+  expect paused.length == length
+  expect length <= Bench.stopped_for[0] <= length + 1ms
+  expect not paused.was_resumed
+}
+
+// Here each read takes 2 ms, and the last one is made while the member is still stopped.
+test "a pause that runs late is reported as it was measured" with Bench = FakeBench(Habits {}) {
+  length = each(1ms, 35ms, 2s)
+  paused = run(launch_sonar(), length, 1s)
+  expect paused.length == length + 2ms
+  expect paused.length <= Bench.stopped_for[0]
+}
+
+test "a stop that's never confirmed isn't a trial, and is called off"
+    with Bench = FakeBench(Habits { stop_delay: 1h }) {
+  expect run(launch_sonar(), 10ms, 1s) fails Unpausable {
+    why: "its stop wasn't confirmed within 5s",
+  }
+
+  expect Bench.stop is none
+}
+
+test "a pause that someone else ends is marked"
+    with Bench = FakeBench(Habits { resumed_after: 50ms }) {
+  sonar = launch_sonar()
+  expect not run(sonar, 40ms, 1s).was_resumed
+  expect run(sonar, 60ms, 1s).was_resumed
+}
+
+test "an interrupted pause ends at once" with Bench = FakeBench(Habits {}) {
+  sim.set_max_delay(0ms)
+  sonar = launch_sonar()
+  expect tasks.limit_waits(300ms, () => run(sonar, 1h, 1s)) fails Halt.interrupted
+  expect Bench.stopped_for == [300ms]
+}
