@@ -11,6 +11,7 @@ pub data Habits {
   resumed_after: Duration = forever,  // Someone else ends a pause that's this long.
   lifetime: Duration = forever,       // The helm exits by itself at this age.
   good_launches: Int = 1000,          // After these, the helm doesn't start.
+  connected_launches: Int = 1000,     // After these, the helm starts but doesn't connect.
 }
 
 pub data Stop { id: ProcessId, from: MonotonicTime }
@@ -42,7 +43,9 @@ fn FakeBench.processes(self) -> List<Process> {
     return [@sonar()]
   }
 
-  [@sonar(), running(10 * @launches + 2, "helm", sockets: [(@connection, tcp_to("sonar"))])]
+  pid = 10 * @launches + 2
+  if @launches > @habits.connected_launches { return [@sonar(), running(pid, "helm")] }
+  [@sonar(), running(pid, "helm", sockets: [(@connection, tcp_to("sonar"))])]
 }
 
 pub FakeBench is Bench {

@@ -90,3 +90,16 @@ pub fn Baseline.renamed_like(self, first: Baseline) -> Baseline? {
 pub fn Baseline.member(self, name: Str) -> read Member? {
   @members.first_where(member => member.name == name)
 }
+
+// Names a member that hasn't made all the connections that it made in the first launch. One whose
+// sockets come and go is let off, since its count depends on when it was watched.
+pub fn Baseline.less_connected_than(self, first: Baseline) -> Text? {
+  lacking = @members.first_where(member => {
+    first.member(member.name) is some(original)
+      and member.routine.is_empty()
+      and original.routine.is_empty()
+      and member.steady.size < original.steady.size
+  })
+
+  copy lacking?.name
+}

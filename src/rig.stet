@@ -1,0 +1,110 @@
+// Keeps an undamaged copy of the system ready for each trial.
+import ./bench { Bench, Halt }
+import ./pause
+import ./quiet { Baseline }
+import ./reactions
+import ./search { Length }
+import ./trial { Reaction, Sighting, Trial }
+
+// A relaunch that's slower than the first is given this many quiet times to come up in.
+const learning_attempts = 3
+
+pub data Setup { settle: Duration, learn: Duration, recovery: Duration, ignored: List<Text> }
+
+pub type Rig {
+  setup: Setup,
+  pub readonly first: Baseline,  // This is from the first launch.
+  live: Baseline?,  // This is none once the running system can't be used for another trial.
+  launches: Size = 1,
+  trials: Size = 0,
+}
+
+fn launch_and_settle(setup: Setup) {
+  bench.launch()
+  pause.sleep(setup.settle)
+}
+
+fn learn(setup: Setup) -> Baseline { quiet.learn(pause.observe(setup.learn), setup.ignored) }
+
+pub fn Rig.start(setup: Setup) -> Rig {
+  launch_and_settle(setup)
+  first = learn(setup)
+  if first.members.is_empty() {
+    fail Halt.trouble("no process of the system stayed running. --log keeps what it prints")
+  }
+
+  Rig { setup, first, live: first }
+}
+
+// Runs the trial with no pause, which is as long as the longest one with a pause.
+pub fn Rig.rehearse(edit self, longest: Length) -> Trial {
+  baseline = @take_live()
+  sightings = reactions.judge(baseline, pause.rehearse(Duration.from_ms(longest), @setup.recovery))
+  if sightings.is_empty() { @live = baseline }
+  Trial { number: 0, launch: @launches, planned: 0, length: 0, sightings }
+}
+
+pub fn Rig.try_pause(edit self, name: Str, planned: Length) -> Trial {
+  // A system that shows lasting harm, or whose trial broke off, is given up.
+  claim if fails { @live is none }
+  claim if succeeds {
+    (@live is none) == result.sightings.any(sighting => sighting.is_lasting)
+  }
+
+  // Nobody is paused in a system that was given up, until it has been launched again.
+  claim before Bench.freeze(_) { old @live is not none or Bench.launch returned :done }
+  claim before Bench.launch() { Bench.shut_down returned :done }
+
+  baseline = @take_live()
+  member = baseline.member(name) else panic("every launch has the same names")
+  paused = pause.run(member.id, Duration.from_ms(planned), @setup.recovery)
+
+  var sightings = reactions.judge(baseline, paused.watch)
+
+  // A process has to run in order to die, so that isn't a resumption.
+  if paused.was_resumed and paused.watch.tail.survivor(member.id) is not none {
+    sightings.push(Sighting {
+      reaction: Reaction { who: name, kind: :is_resumed },
+      is_lasting: false,
+    })
+  }
+
+  @trials += 1
+  done = Trial {
+    number: @trials,
+    launch: @launches,
+    planned,
+    length: paused.length.ms(),
+    sightings,
+  }
+
+  if not done.did_lasting_harm() { @live = reactions.carry_over(baseline, paused.watch) }
+  done
+}
+
+fn Rig.take_live(edit self) -> Baseline { @live.take() else @relaunch() }
+
+fn Rig.relaunch(edit self) -> Baseline {
+  bench.shut_down()
+  @launches += 1
+  launch_and_settle(@setup)
+
+  var complaint = ""
+  for _ in 0..learning_attempts {
+    found = learn(@setup)
+    baseline = found.renamed_like(@first) else {
+      complaint = "it has {roll_call(found)} in place of {roll_call(@first)}"
+      continue
+    }
+
+    name = baseline.less_connected_than(@first) else return baseline
+    complaint = "{name} has fewer sockets than it had"
+  }
+
+  fail Halt.trouble("the system didn't come back the same when it was relaunched: {complaint}")
+}
+
+pub fn roll_call(baseline: Baseline) -> Text {
+  if baseline.members.is_empty() { return "no members" }
+  baseline.members.map(member => member.name).join(", ")
+}

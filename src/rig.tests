@@ -1,0 +1,67 @@
+import ./fake_bench { FakeBench, Habits }
+import ./scenes { lasting, passing }
+
+fn started() -> Rig {
+  Rig.start(Setup { settle: 1s, learn: 1s, recovery: 1s, ignored: [] })
+}
+
+const touchy = Habits { reconnects_after: 100ms, exits_after: 300ms }
+
+table Pause | length: Length {
+  harmless  | 50
+  passing   | 200
+  lasting   | 400
+}
+
+type Pauses = List<Pause> where it.size <= 6
+
+test "the system is relaunched after lasting harm, and only then" (pauses: Pauses)
+    with Bench = FakeBench(touchy) {
+  var rig = started(), launch = 1
+  for each in pauses {
+    done = rig.try_pause("sonar", each.length)
+    expect done.launch == launch and Bench.launches == launch
+    expected: List<Sighting> = match each {
+      :harmless => []
+      :passing => [passing("helm", :reopens)]
+      :lasting => [lasting("helm", :exits)]
+    }
+
+    expect done.sightings == expected
+    if each is :lasting { launch += 1 }
+  }
+
+  expect Bench.misuses.is_empty()
+}
+
+test "a relaunch that lacks a member isn't used"
+    with Bench = FakeBench(Habits { ..touchy, good_launches: 1 }) {
+  var rig = started()
+  _ = rig.try_pause("sonar", 400)
+  expect rig.try_pause("sonar", 10) fails Halt.trouble(
+    "the system didn't come back the same when it was relaunched: it has sonar in place of sonar, helm"
+  )
+  expect Bench.stopped_for.size == 1
+}
+
+test "nor is one that lacks a connection"
+    with Bench = FakeBench(Habits { ..touchy, connected_launches: 1 }) {
+  var rig = started()
+  _ = rig.try_pause("sonar", 400)
+  expect rig.try_pause("sonar", 10) fails Halt.trouble(
+    "the system didn't come back the same when it was relaunched: helm has fewer sockets than it had"
+  )
+}
+
+test "the rehearsal catches what happens by itself"
+    with Bench = FakeBench(Habits { lifetime: 4s }) {
+  var rig = started()
+  expect rig.rehearse(2000).sightings == [lasting("helm", :exits)]
+  expect Bench.stopped_for.is_empty()
+}
+
+test "a pause that someone else ends is a reaction"
+    with Bench = FakeBench(Habits { resumed_after: 50ms }) {
+  var rig = started()
+  expect rig.try_pause("sonar", 100).sightings == [passing("sonar", :is_resumed)]
+}
