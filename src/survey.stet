@@ -1,0 +1,84 @@
+// The whole experiment: learn the system, rehearse, and search each chosen member's thresholds.
+import ./bench { Halt }
+import ./pause { Unpausable }
+import ./quiet { Baseline }
+import ./report { Series }
+import ./rig { Rig, Setup }
+import ./search { Plan }
+
+pub data Request {
+  setup: Setup,
+  plan: Plan,
+  chosen: List<Text>,  // If this is empty, every member is paused in turn.
+  only_lists: Bool,
+}
+
+// This is filled in as the survey goes, so that one that's cut short still has something to show.
+pub data Findings { baseline: Baseline? = none, series: List<Series> = [] }
+
+pub fn run(request: Request, edit findings: Findings, tell: fn(Str)) {
+  explore(request, edit findings, tell) catch e {
+    bench.shut_down() catch also { tell(describe(also)) }
+    fail e
+  }
+
+  bench.shut_down()
+}
+
+pub fn describe(halt: Halt) -> Text {
+  match halt {
+    :interrupted => "interrupted"
+    :trouble(why) => why
+  }
+}
+
+fn explore(request: Request, edit findings: Findings, tell: fn(Str)) {
+  tell("launching the system, and learning its quiet behavior")
+  var system = Rig.start(request.setup)
+  findings.baseline = system.first
+  if request.only_lists { return }
+  names = members_to_pause(system.first, request.chosen)
+
+  tell("rehearsing a trial with no pause")
+  rehearsal = system.rehearse(request.plan.longest)
+  if not rehearsal.sightings.is_empty() {
+    fail Halt.trouble(
+      "with no pause at all, {report.describe_all(rehearsal.sightings)}. Try a longer --settle or --learn, or --ignore a program"
+    )
+  }
+
+  for name in names {
+    var series = Series { paused: name, trials: [rehearsal], unfinished: none }
+    search_member(edit system, request.plan, edit series, tell) catch e {
+      match e {
+        Unpausable(problem) => series.unfinished = "it couldn't be paused ({problem.why})"
+        Halt(halt) => {
+          findings.series.push(Series { ..series, unfinished: describe(halt) })
+          fail halt
+        }
+      }
+    }
+
+    findings.series.push(series)
+  }
+}
+
+fn members_to_pause(baseline: Baseline, chosen: [Text]) -> List<Text> {
+  for name in chosen {
+    if not baseline.members.any(member => member.is_called(name)) {
+      fail Halt.trouble("no member is called {name}. The system has {rig.roll_call(baseline)}")
+    }
+  }
+
+  baseline.members
+    .filter(member => chosen.is_empty() or chosen.any(name => member.is_called(name)))
+    .map(member => member.name)
+}
+
+fn search_member(edit system: Rig, plan: Plan, edit series: Series, tell: fn(Str)) {
+  while search.next_pause(plan, series.trials) is some(length) {
+    done = system.try_pause(series.paused, length)
+    tell(report.progress(series.paused, done))
+    series.trials.push(done)
+  }
+}
