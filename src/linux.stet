@@ -3,7 +3,7 @@ import exec
 import io
 import sockets
 import unix
-import ./bench { Bench }
+import ./bench { Bench, Halt }
 import ./family
 import ./proc_text { Stat }
 import ./process { Inode, Link, Pid, Process, ProcessId }
@@ -27,12 +27,12 @@ type Tree {
 }
 
 pub fn Linux.new(take command: Command, take log: Path?) -> Linux {
-  socket_mount = find_socket_mount() catch e { fail bench.Halt.trouble("can't read {e}") }
+  socket_mount = find_socket_mount() catch e { fail Halt.trouble("can't read {e}") }
   Linux {
     command,
     log,
     socket_mount: socket_mount
-      else fail bench.Halt.trouble("can't see sockets in /proc, which needs Linux 5.14 or later"),
+      else fail Halt.trouble("can't see sockets in /proc, which needs Linux 5.14 or later"),
   }
 }
 
@@ -53,13 +53,14 @@ fn Linux.start(self) -> Tree {
 
   child = match exec.start(@command, options) {
     :started(started) => started
-    :not_runnable => fail bench.Halt.trouble("the command wasn't found, or can't be run")
-    :failed(:canceled) => fail bench.Halt.interrupted
-    :failed(cause) => fail bench.Halt.trouble("can't start the command or open its log: {cause}")
+    :not_runnable => fail Halt.trouble("the command isn't a program that can be run")
+    :failed(:canceled) => fail Halt.interrupted
+    :failed(cause) if @log is none => fail Halt.trouble("can't start the command: {cause}")
+    :failed(cause) => fail Halt.trouble("can't start the command or open its log: {cause}")
   }
 
   keeper = newcomers(outsiders).first_where(stat => stat.parent == unix.Process.pid())?.id.pid
-    else fail bench.Halt.trouble("the command exited at once")
+    else fail Halt.trouble("the command exited at once")
   Tree { child, keeper, outsiders }
 }
 
@@ -130,8 +131,8 @@ pub Linux is Bench {
   fn launch(edit self) -> Bench.launch {
     @tree = @start() catch e {
       return match e {
-        bench.Halt(:interrupted) | io.Error(io.Error { reason: :canceled, .. }) => :canceled
-        bench.Halt(:trouble(why)) => :failed(why)
+        Halt(:interrupted) | io.Error(io.Error { reason: :canceled, .. }) => :canceled
+        Halt(:trouble(why)) => :failed(why)
         io.Error(error) => :failed("can't read {error}")
       }
     }

@@ -1,24 +1,100 @@
 import cli
 import exec
-import tasks
-import ./bench { Bench }
+import io
+import sockets
+import system
+import ./bench { Bench, Halt }
 import ./linux { Linux }
-import ./process
+import ./recording { cpu_window }
+import ./report
+import ./rig { Setup }
+import ./search { Plan, Repeats }
+import ./survey { Findings, Request }
 
-// Launches a system, and lists its processes.
-data Options { program: cli.Setting, arguments: cli.Rest }
+type Time = Duration where it >= 0s, "can't be negative"
 
-Options is cli.Cli { program as "COMMAND", arguments as "ARGUMENT" }
+type Step = Duration
+  where it >= 1ms and it.micros() % 1000 == 0, "has to be whole milliseconds, from 1ms"
+
+// Each half of the recovery has to be long enough to measure CPU use in.
+type Watching = Duration where it >= cpu_window * 2, "has to be at least 400ms"
+
+// Launches COMMAND, freezes one of its processes at a time for growing intervals, and prints the
+// pause at which each reaction begins.
+data Options {
+  pause: List<Text>,       // pause only this member
+  ignore: List<Text>,      // neither pause nor watch this program
+  list: Bool,              // show the members and their quiet behavior, and pause nobody
+  shortest: Step = 10ms,   // the first pause
+  longest: Step = 5s,      // the longest pause
+  precision: Step = 20ms,  // narrow each range to this width
+  repeats: Repeats = 2,    // try each end of a range this many times
+  settle: Time = 1s,       // how long the system takes to start
+  learn: Watching = 2s,    // how long to learn after each launch
+  // how long to watch after a pause
+  recovery: Watching = 2s,
+  log: cli.File?,  // add the system's output to this file
+  quiet: Bool,     // don't print each trial on standard error
+  program: cli.Setting,
+  arguments: cli.Rest,
+} where shortest <= longest, "--shortest is above --longest"
+
+Options is cli.Cli {
+  pause as "-p --pause MEMBER",
+  ignore as "--ignore PROGRAM",
+  quiet as "-q --quiet",
+  program as "COMMAND",
+  arguments as "ARGUMENT"
+}
+
+fn Options.request(self) -> Request {
+  Request {
+    setup: Setup { settle: @settle, learn: @learn, recovery: @recovery, ignored: @ignore },
+    plan: Plan {
+      shortest: @shortest.ms(),
+      longest: @longest.ms(),
+      precision: @precision.ms(),
+      repeats: @repeats,
+    },
+    chosen: @pause,
+    only_lists: @list,
+  }
+}
+
+fn tell(message: Str) { Log.line("stallprobe: {system.unquoted_line(message)}") }
+
+// Returns what stopped the survey, if anything did.
+fn run(options: Options, edit findings: Findings) -> Halt? {
+  command = exec.any_program(options.program.setting(), options.arguments.texts())
+  real = Linux(command, options.log?.path()) catch halt { return halt }
+  with Bench = take real {
+    survey.run(options.request(), edit findings, message => if not options.quiet {
+      tell(message)
+    }) catch halt {
+      return halt
+    }
+  }
+
+  none
+}
+
+fn print(findings: Findings) {
+  if findings.baseline is some(baseline) {
+    io.write_stdout("Quiet behavior\n{report.quiet_table(baseline)}")
+  }
+
+  if not findings.series.is_empty() {
+    io.write_stdout("\nTolerances\n{report.tolerance_table(findings.series)}")
+  }
+}
 
 fn main() -> u8 {
   options = cli.read<Options>("stallprobe") catch e { return cli.report(e) }
-  command = exec.any_program(options.program.setting(), options.arguments.texts())
-  with Bench = Linux(command, none) {
-    bench.launch()
-    _ = tasks.sleep(1s)
-    for each in bench.sample() { Console.print(process.program_name(each.command)) }
-    bench.shut_down()
-  }
+  var findings = Findings {}
+  (halt, signal) = sockets.until_signal([:int, :term, :hup], 10s, () => run(options, edit findings))
 
-  0
+  print(findings) catch e { return io.report(3, "stallprobe: the report was lost: {e}") }
+  if halt is some(why) { tell(survey.describe(why)) }
+  if signal is some(received) { Signals.exit_with_signal(received) }
+  if halt is none and findings.series.all(series => series.unfinished is none) { 0 } else { 1 }
 }

@@ -2,7 +2,7 @@
 # The tool finds a system's processes even if their launcher has gone, and leaves none behind.
 set -eu
 
-"$PROGRAM" sh -c 'setsid sleep 600 & echo $! > pids; tail -f /dev/null & echo $! >> pids' > out
+"$PROGRAM" --list --settle 200ms --learn 400ms sh -c 'setsid sleep 600 & echo $! > pids; tail -f /dev/null & echo $! >> pids' > out
 grep -q sleep out
 grep -q tail out
 for pid in $(cat pids); do

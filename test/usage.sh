@@ -1,0 +1,30 @@
+#!/bin/sh
+# Mistakes on the command line, and systems that can't be surveyed.
+set -eu
+
+# Takes an exit code, a piece of the message, and the tool's arguments.
+expect() {
+  wanted=$1
+  message=$2
+  shift 2
+  code=0
+  "$PROGRAM" "$@" > out 2>&1 || code=$?
+  if [ "$code" != "$wanted" ] || ! grep -qF -- "$message" out; then
+    echo "$*: expected $wanted and '$message', but got $code: $(cat out)"
+    exit 1
+  fi
+}
+
+quick='--settle 200ms --learn 400ms --recovery 400ms'
+
+expect 0 usage --help
+expect 2 'too few arguments'
+expect 2 '--shortest is above --longest' --shortest 2s --longest 1s true
+expect 2 'whole milliseconds' --precision 1500us true
+expect 2 'at least 400ms' --recovery 100ms true
+expect 2 '--repeats' --repeats 0 true
+expect 1 "can't start the command: no such file" ./missing
+expect 1 'no process of the system stayed running' $quick --log log sh -c 'echo no sonar >&2'
+grep -q 'no sonar' log
+expect 1 'no member is called helm. The system has sleep' $quick --pause helm sleep 60
+expect 1 'with no pause at all, sleep exits' $quick --longest 6s sleep 5
