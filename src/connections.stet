@@ -8,12 +8,12 @@ pub data Inventory {
   // These are the old sockets that it still has, and those in the others' place.
   steady: Map<Inode, Link>,
   renewed: List<Link>,
-  is_short: Bool,
+  missing: List<Link>,
   has_extra: Bool,
 }
 
 // A replacement may listen on another port, so the address needn't be the same.
-fn is_alike(one: Link, other: Link) -> Bool {
+pub fn is_alike(one: Link, other: Link) -> Bool {
   one.protocol == other.protocol and one.side == other.side
 }
 
@@ -24,7 +24,7 @@ pub fn take_inventory(member: Member, held: Map<Inode, Link>) -> Inventory {
     if member.steady.has(inode) { steady[inode] = link } else { spare.push((inode, link)) }
   }
 
-  var is_short = false
+  var missing = List<Link>()
   for inode, lost in member.steady {
     if held.has(inode) { continue }
     heir = spare.find_where(((_, link)) => link == lost)
@@ -34,14 +34,14 @@ pub fn take_inventory(member: Member, held: Map<Inode, Link>) -> Inventory {
       steady[new_inode] = link
       renewed.push(link)
     } else {
-      is_short = true
+      missing.push(lost)
     }
   }
 
   Inventory {
     steady,
     renewed,
-    is_short,
+    missing,
     has_extra: spare.any(((_, link)) => not member.routine.has(link)),
   }
 }

@@ -48,14 +48,16 @@ fn inventory_after(member: Member, watch: Watch) -> Inventory? {
 }
 
 fn judge_sockets(member: Member, life: Life, inventory: Inventory?) -> List<Sighting> {
-  var found = List<Sighting>()
-  is_short = inventory?.is_short else false
+  missing = inventory?.missing else []
+  var is_lasting = Map<Kind, Bool>()
   for link in connections.retries(member, life) + (inventory?.renewed else []) {
     kind: Kind = if link.side is :accepted { :accepts } else { :reopens }
-    found.push_unique(sighting(member.name, kind, is_short))
+    edit is_in_vain = is_lasting.get_or_insert(kind, false)
+    if missing.any(lost => connections.is_alike(lost, link)) { is_in_vain = true }
   }
 
-  if is_short { found.push(sighting(member.name, :drops, true)) }
+  var found = is_lasting.map((kind, lasts) => sighting(member.name, kind, lasts))
+  if not missing.is_empty() { found.push(sighting(member.name, :drops, true)) }
   if inventory?.has_extra else false { found.push(sighting(member.name, :keeps_extra, true)) }
   found
 }

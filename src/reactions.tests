@@ -72,6 +72,17 @@ test "so is a reconnection that leaks the old socket" {
     == [passing("helm", :reopens), lasting("helm", :keeps_extra)]
 }
 
+test "a reconnection that worked isn't made lasting by the loss of another kind of socket" {
+  telemetry = (9, Link { protocol: :udp, side: :listening, address: "helm" })
+  expect seen_in(at => {
+    if at < 300ms {
+      helm_with([(1, tcp_to("sonar")), telemetry])
+    } else {
+      helm_with([(2, tcp_to("sonar"))])
+    }
+  }) == [passing("helm", :reopens), lasting("helm", :drops)]
+}
+
 test "a routine connection isn't a reaction, and doesn't make up for a lost one" {
   expect seen_in(at => helm_with([(1, tcp_to("sonar")), (100 + at / 90ms, tcp_to("log"))]))
     .is_empty()
