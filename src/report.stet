@@ -58,7 +58,7 @@ fn routine_of(member: Member) -> Text {
 pub fn quiet_table(baseline: Baseline) -> Text {
   var rows: List<List<Text>> = [["MEMBER", "PEAK CPU", "SOCKETS", "ROUTINE", "COMMAND"]]
   for member in baseline.members {
-    command = member.command.join(" ")
+    command = member.command.join(" ").words().list().join(" ")  // A script may have many lines.
     rows.push([
       member.name,
       "{member.busiest}%",

@@ -1,3 +1,4 @@
+import ./process { Process }
 import ./scenes { lasting, passing, record, running, series, tcp_to }
 
 test "the table has a row for each threshold, and names the trials that disagree" {
@@ -29,13 +30,13 @@ test "the table has a row for each threshold, and names the trials that disagree
 test "the quiet table says what each member does" {
   quiet_time = record(0s, 1s, at => [
     running(10, "helm --depth 5", sockets: [(1, tcp_to("sonar")), (2 + at / 300ms, tcp_to("log"))]),
-    running(11, "sonar"),
+    Process { ..running(11, "sonar"), command: ["sonar", "ping\n  listen"] },
     running(20 + at / 300ms, "date", 11),
   ])
   expect quiet_table(quiet.learn(quiet_time, [])) == """
     MEMBER  PEAK CPU  SOCKETS  ROUTINE        COMMAND
     helm          0%        1  opens sockets  helm --depth 5
-    sonar         0%        0  runs helpers   sonar
+    sonar         0%        0  runs helpers   sonar ping listen
 
     """
 }
