@@ -5,3 +5,6 @@ limits src/main.stet
   may read /proc
   may edit $--log
   may run anything
+  only src/procfs may use files
+  only src/linux may use ProcessControl
+  only src/pause may use src/bench.Bench.freeze
