@@ -22,19 +22,18 @@ type Watching = Duration where it >= cpu_window * 2, "has to be at least 400ms"
 // Launches COMMAND, freezes one of its processes at a time for growing intervals, and prints the
 // pause at which each reaction begins.
 data Options {
-  pause: List<Text>,       // pause only this member
-  ignore: List<Text>,      // neither pause nor watch this program
-  list: Bool,              // show the members and their quiet behavior, and pause nobody
-  shortest: Step = 10ms,   // the first pause
-  longest: Step = 5s,      // the longest pause
-  precision: Step = 20ms,  // narrow each range to this width
-  repeats: Repeats = 2,    // try each end of a range this many times
-  settle: Time = 1s,       // how long the system takes to start
-  learn: Watching = 2s,    // how long to learn after each launch
-  // how long to watch after a pause
-  recovery: Watching = 2s,
-  log: cli.File?,  // add the system's output to this file
-  quiet: Bool,     // don't print each trial on standard error
+  pause: List<Text>,        // pause only this member
+  ignore: List<Text>,       // neither pause nor watch this program
+  list: Bool,               // show the members and their quiet behavior, and pause nobody
+  shortest: Step = 10ms,    // the first pause
+  longest: Step = 5s,       // the longest pause
+  precision: Step = 20ms,   // narrow each range to this width
+  repeats: Repeats = 2,     // try each end of a range this many times
+  settle: Time = 1s,        // how long the system takes to start
+  learn: Watching = 2s,     // how long to learn after each launch
+  recovery: Watching = 2s,  // how long to watch after a pause
+  log: cli.File?,           // add the system's output to this file
+  quiet: Bool,              // don't print each trial on standard error
   program: cli.Setting,
   arguments: cli.Rest,
 } where shortest <= longest, "--shortest is above --longest"
@@ -68,8 +67,8 @@ fn run(options: Options, edit findings: Findings) -> Halt? {
   command = exec.any_program(options.program.setting(), options.arguments.texts())
   real = Linux(command, options.log?.path()) catch halt { return halt }
   with Bench = take real {
-    survey.run(options.request(), edit findings, message => if not options.quiet {
-      tell(message)
+    survey.run(options.request(), edit findings, message => {
+      if not options.quiet { tell(message) }
     }) catch halt {
       return halt
     }
@@ -91,7 +90,11 @@ fn print(findings: Findings) {
 fn main() -> u8 {
   options = cli.read<Options>("stallprobe") catch e { return cli.report(e) }
   var findings = Findings {}
-  (halt, signal) = sockets.until_signal([:int, :term, :hup], 10s, () => run(options, edit findings))
+
+  // Ctrl-Z is swallowed, since a suspended tool couldn't end a pause on time.
+  (halt, signal) = sockets.receive_signals([:tstp], _ => {
+    sockets.until_signal([:int, :term, :hup], 10s, () => run(options, edit findings))
+  })
 
   print(findings) catch e { return io.report(3, "stallprobe: the report was lost: {e}") }
   if halt is some(why) { tell(survey.describe(why)) }

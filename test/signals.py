@@ -33,11 +33,15 @@ for ending in [signal.SIGINT, signal.SIGTERM, signal.SIGKILL]:
     options = "--shortest 2s --longest 2s --learn 400ms --recovery 400ms --log log"
     tool = subprocess.Popen(
         [os.environ["PROGRAM"], *options.split(), "python3", "-c", member],
-        stdout=subprocess.PIPE, text=True,
+        stdout=subprocess.PIPE, text=True, process_group=0,
         preexec_fn=lambda: signal.signal(signal.SIGINT, signal.SIG_DFL))
     wait_until(lambda: open("pid").read())
     pid = open("pid").read()
     wait_until(lambda: state(pid) == "T")
+
+    tool.send_signal(signal.SIGTSTP)
+    time.sleep(0.1)
+    assert state(tool.pid) != "T", "Ctrl-Z would leave the member frozen"
 
     tool.send_signal(ending)
     report = tool.communicate(timeout=30)[0]
