@@ -84,6 +84,14 @@ pub fn run(id: ProcessId, length: Duration, recovery: Duration) -> Paused {
   claim before Bench.freeze(frozen) { frozen == id }
   claim after Bench.freeze(frozen) returned :done { Bench.thaw(frozen) called }
 
+  // The length that's reported runs from the confirmed stop to a later reading of the clock.
+  claim if succeeds { confirm_stop(id) returned _ }
+  claim if succeeds {
+    after confirm_stop(_) returned start {
+      any Clock.monotonic returned now { result.length == now - start }
+    }
+  }
+
   var recorder = Recorder()
   recorder.sample()
   match Bench.freeze(id) {
