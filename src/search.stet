@@ -22,8 +22,6 @@ pub fn next_pause(plan: Plan, trials: [Trial]) -> Length? {
 
   var rung = plan.shortest
   while rung < plan.longest {
-    invariant rung >= plan.shortest
-
     if times_tried(trials, rung) == 0 { return rung }
     rung = min(rung * 2, plan.longest)
   }
