@@ -15,3 +15,22 @@
 4. Only a process that the tool launched is ever paused, and only one at a time.
 5. However the tool ends, nothing of the system is left frozen or running.
 6. What the system was seen to do when left alone is never blamed on a pause.
+
+## Other rules that a user would notice
+- A member is a process that's there for the whole quiet time. It's named for its program, or for an
+  interpreter's script. Copies are `motor/1` and `motor/2`, and `--pause motor` means all of them.
+- A pause is SIGSTOP and SIGCONT, so a member's parent can notice it at once.
+- If the trial with no pause shows a reaction, the survey is refused. That trial is the tolerated
+  end of a range whose shortest pause already did harm.
+- "Exits" includes being killed. If a paused member is killed, its pause still runs its full length.
+- A spin is 30% of a core more, over 200 ms, than the member's busiest 200 ms when quiet.
+- A replacement is a new copy of a member that's paused or has exited. Any other new program is named
+  if it lives for 200 ms. Shorter ones count only under a member that runs no helpers when quiet.
+- A trial counts neither for nor against a reaction that it may have hidden: the member exited, lost
+  the connection for good, or someone else ended the pause.
+- A member that isn't confirmed stopped within 5 s is marked unfinished, and the survey goes on.
+- A relaunch has three quiet times to show the same members, with as many steady sockets. Otherwise
+  the survey stops.
+- The system is shut down by SIGTERM, and SIGKILL 3 s later. If the tool is killed, so is the system.
+- Ctrl-Z is ignored.
+- A member whose descriptors the kernel hides shows "hidden", and has no connection reactions.
