@@ -5,11 +5,14 @@ import signal
 import subprocess
 import time
 
+# The member sleeps in short steps. If SIGTERM lands just as SIGCONT restarts a sleep, Python doesn't
+# run its handler until that sleep is over.
 member = """
 import os, signal, sys, time
 signal.signal(signal.SIGTERM, lambda *_: sys.exit("asked to exit"))
 open("pid", "w").write(str(os.getpid()))
-time.sleep(100)
+for _ in range(1000):
+    time.sleep(0.1)
 """
 
 
