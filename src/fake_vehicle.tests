@@ -1,0 +1,113 @@
+// A made-up vehicle in simulated time, whose parts do the jobs that a test gives them. Its one
+// hidden timeout is that nav exits after 300 ms without the imu.
+import ./bench { Bench }
+import ./process { Inode, Link, Pid, Process, ProcessId }
+import ./scenes { id, running, tcp_to }
+
+pub table Part | command: Str  | member: Str {
+  launcher     | "launcher"    | "launcher"
+  imu          | "imu"         | "imu"
+  nav          | "nav"         | "nav"
+  logger       | "logger"      | "logger"
+  left_motor   | "motor left"  | "motor/1"
+  right_motor  | "motor right" | "motor/2"
+}
+
+pub type Deed =
+  | computes
+  | runs(Text)
+  | runs_unseen    // Its child comes and goes between two samples.
+  | strays(Text)   // It starts a program that's never seen below it.
+  | opens_socket   // This is a second socket to the address of its steady one.
+  | closes_socket  // It does without its steady socket.
+  | is_absent
+
+// A job is timed from a launch, or from the stop in a trial. Both are numbered from 1.
+pub type Cue = launch(Int) | trial(Int)
+
+pub data Job { who: Part, deed: Deed, cue: Cue, after: Duration, length: Duration }
+
+pub shared type FakeVehicle {
+  jobs: List<Job>,
+  launches: Size = 0,
+  trials: Size = 0,
+  cues: Map<Cue, MonotonicTime> = Map(),  // These have come since the last launch.
+  frozen: ProcessId? = none,
+  has_nav: Bool = true,
+}
+
+pub fn FakeVehicle.new(take jobs: List<Job>) -> FakeVehicle { FakeVehicle { jobs } }
+
+fn FakeVehicle.pid(self, part: Part) -> Pid { 1000 * @launches + Int(part) }
+
+fn FakeVehicle.time_since(self, cue: Cue) -> Duration? { Clock.monotonic() - try @cues.get(cue) }
+
+fn FakeVehicle.nav_has_exited(self) -> Bool {
+  not @has_nav or (@frozen == id(@pid(:imu)) and (@time_since(:trial(@trials)) else 0s) >= 300ms)
+}
+
+// Returns a part's process, and then any that it has started.
+fn FakeVehicle.processes_of(self, part: Part) -> List<Process> {
+  if part is :nav and @nav_has_exited() { return [] }
+  var own = running(@pid(part), part.command, if part is :launcher { 1 } else { @pid(:launcher) })
+  usual = tcp_to("bus")
+  var sockets: Map<Inode, Link> = Map.of_pairs([(0, usual)]), started = List<Process>()
+  for index, job in @jobs {
+    if job.who != part { continue }
+    elapsed = (@time_since(job.cue) else continue) - job.after
+    if elapsed < 0s { continue }
+
+    is_over = elapsed >= job.length
+    child = @pid(:launcher) + 10 + index
+    match job.deed {
+      :computes => own.cpu += min(elapsed, job.length)
+      :runs(_) if is_over => own.child_faults += 1
+      :runs(program) => started.push(running(child, program, @pid(part)))
+      :runs_unseen => own.child_faults += 1
+      :strays(program) => if not is_over { started.push(running(child, program)) }
+      :opens_socket => if not is_over { sockets[1 + index] = usual }
+      :closes_socket => if not is_over { _ = sockets.swap_remove(0) }
+      :is_absent => if not is_over { return [] }
+    }
+  }
+
+  own.sockets = sockets
+  started.insert(0, own)
+  started
+}
+
+pub FakeVehicle is Bench {
+  fn launch(edit self) -> Bench.launch {
+    @launches += 1
+    @cues[:launch(@launches)] = Clock.monotonic()
+    @has_nav = true
+    :done
+  }
+
+  fn shut_down(edit self) -> Bench.shut_down {
+    @cues.clear()
+    :done
+  }
+
+  // The motors start in the other order in every second launch.
+  fn sample(self) -> Bench.sample {
+    var parts = copy Part.all[..]
+    if @launches % 2 == 0 { parts.swap(Int(Part.left_motor), Int(Part.right_motor)) }
+    :ok(parts.flat_map(part => @processes_of(part)))
+  }
+
+  fn freeze(edit self, frozen: ProcessId) -> Bench.freeze {
+    @trials += 1
+    @cues[:trial(@trials)] = Clock.monotonic()
+    @frozen = frozen
+    :done
+  }
+
+  fn is_frozen(self, _id: ProcessId) -> Bench.is_frozen { :yes }
+
+  fn thaw(edit self, _id: ProcessId) -> Bench.thaw {
+    @has_nav = not @nav_has_exited()
+    @frozen = none
+    :done
+  }
+}

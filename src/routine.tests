@@ -1,0 +1,150 @@
+// Surveys of a vehicle that does its routine jobs in only some of its quiet times.
+import sim
+import ./bench { Bench, Halt }
+import ./fake_vehicle { Deed, FakeVehicle, Job, Part }
+import ./report
+import ./rig { Setup }
+import ./scenes { lasting, passing }
+import ./search { Plan }
+import ./survey { Findings, Request }
+import ./trial { Trial }
+
+// This pauses the imu for 80, 160 and 320 ms in the first launch, and then for 240 and 280 ms in
+// the second. A launch's first quiet time is from 1 s to 3 s.
+const request = Request {
+  setup: Setup { settle: 1s, learn: 2s, recovery: 2s, ignored: [] },
+  plan: Plan { shortest: 80, longest: 320, precision: 20, repeats: 2 },
+  chosen: ["imu"],
+  only_lists: false,
+}
+
+fn from_launch(launch: Int, who: Part, deed: Deed, length: Duration) -> Job {
+  Job { who, deed, cue: :launch(launch), after: 0s, length }
+}
+
+fn when_quiet(launch: Int, who: Part, deed: Deed, length: Duration) -> Job {
+  Job { ..from_launch(launch, who, deed, length), after: 1200ms }
+}
+
+fn in_trial(number: Int, who: Part, deed: Deed, length: Duration, after: Duration = 20ms) -> Job {
+  Job { who, deed, cue: :trial(number), after, length }
+}
+
+fn surveyed(jobs: [Job]) -> Findings {
+  sim.set_max_delay(0ms)
+  var findings = Findings {}
+  with Bench = FakeVehicle(copy jobs) {
+    survey.run(request, edit findings, _ => {})
+  }
+
+  findings
+}
+
+fn Findings.trial(self, number: Int) -> Trial { @series[0].trials[number] }
+
+// Returns a member's row of the quiet table, with one space between its columns.
+fn Findings.quiet_row(self, name: Str) -> Text? {
+  rows = report.quiet_table(try @baseline).lines().map(row => row.words().list().join(" "))
+  copy rows.first_where(row => row.starts_with("{name} "))
+}
+
+test "a peak from the first launch isn't a spin in the second" {
+  found =
+    surveyed([when_quiet(1, :logger, :computes, 200ms), in_trial(4, :logger, :computes, 200ms)])
+  expect found.trial(4) == Trial { number: 4, launch: 2, planned: 240, length: 240, sightings: [] }
+  expect report.tolerance_table(found.series) == """
+    PAUSED  REACTION   TOLERATED  HARMFUL  AFTERWARD  CONTRADICTED
+    imu     nav exits     280 ms   300 ms  LASTING    no
+
+    """
+}
+
+test "a helper from the first launch isn't lasting harm in the second" {
+  found = surveyed([
+    when_quiet(1, :logger, :runs("df"), 300ms),
+    in_trial(4, :logger, :runs("df"), 300ms, after: 1500ms),
+  ])
+  expect found.trial(4).sightings == []
+  expect found.trial(4).launch == 2 and found.trial(5).launch == 2
+}
+
+test "a passing socket from the first launch isn't a reconnection in the second" {
+  found = surveyed([
+    when_quiet(1, :logger, :opens_socket, 500ms),
+    in_trial(4, :logger, :opens_socket, 500ms),
+  ])
+  expect found.trial(4).launch == 2 and found.trial(4).sightings == []
+}
+
+test "a passing socket doesn't excuse the loss of the steady one" {
+  found = surveyed([
+    when_quiet(1, :logger, :opens_socket, 500ms),
+    in_trial(4, :logger, :closes_socket, 1h),
+  ])
+  expect found.trial(4).sightings == [lasting("logger", :drops)]
+}
+
+test "a helper from the second launch is routine in the fourth, and is in the quiet table" {
+  found =
+    surveyed([when_quiet(2, :logger, :runs("df"), 300ms), in_trial(8, :logger, :runs("df"), 300ms)])
+  expect found.trial(8).launch == 4 and found.trial(8).sightings == []
+  expect found.quiet_row("logger") == "logger 0% 1 runs helpers logger"
+}
+
+test "a helper excuses neither another program nor another member" {
+  found = surveyed([
+    when_quiet(1, :logger, :runs("df"), 300ms),
+    in_trial(4, :logger, :runs("alarm"), 1s),
+    in_trial(4, :nav, :runs("df"), 1s),
+  ])
+  expect found.trial(4).sightings
+    == [passing("nav", :starts("df")), passing("logger", :starts("alarm"))]
+}
+
+test "a peak stays with its own copy when the copies start in another order" {
+  found = surveyed([
+    when_quiet(1, :left_motor, :computes, 200ms),
+    in_trial(4, :left_motor, :computes, 200ms),
+    in_trial(4, :right_motor, :computes, 200ms),
+  ])
+  expect found.trial(4).sightings == [passing("motor/2", :spins)]
+}
+
+test "a quiet time that's thrown away teaches nothing" {
+  found = surveyed([
+    from_launch(2, :nav, :computes, 3s),
+    from_launch(2, :imu, :is_absent, 2s),
+    in_trial(4, :nav, :computes, 200ms),
+    in_trial(4, :launcher, :runs("imu"), 1h),
+  ])
+  expect found.trial(4).sightings == [passing("nav", :spins), lasting("launcher", :replaces("imu"))]
+  expect found.quiet_row("nav") == "nav 0% 1 - nav"
+}
+
+test "a trial stands even if a later quiet time shows its job" {
+  found =
+    surveyed([in_trial(1, :logger, :computes, 200ms), when_quiet(2, :logger, :computes, 200ms)])
+  expect found.trial(1).sightings == [passing("logger", :spins)]
+}
+
+test "a passing socket in another relaunch doesn't let off one that lacks a connection" {
+  expect surveyed([
+    when_quiet(2, :logger, :opens_socket, 500ms),
+    from_launch(3, :logger, :closes_socket, 1h),
+  ]) fails Halt.trouble(
+    "the system didn't come back the same when it was relaunched: logger has fewer sockets than it had"
+  )
+}
+
+test "a survey that breaks off just after a relaunch shows what that taught"
+    with Bench = FakeVehicle([when_quiet(2, :logger, :runs("df"), 300ms)]) {
+  var findings = Findings {}
+  survey.run(request, edit findings, message => {
+    if message.starts_with("trial 3,") { Bench.is_frozen.answer_next(each(:canceled, :gone)) }
+  }) catch e {
+    expect e is :interrupted
+  }
+
+  expect findings.series[0].trials.size == 4 and findings.series[0].unfinished is not none
+  expect findings.quiet_row("logger") == "logger 0% 1 runs helpers logger"
+}
