@@ -7,7 +7,7 @@ import ./rig { Setup }
 import ./scenes { lasting, passing }
 import ./search { Plan }
 import ./survey { Findings, Request }
-import ./trial { Trial }
+import ./trial { Sighting, Trial }
 
 // This pauses the imu for 80, 160 and 320 ms in the first launch, and then for 240 and 280 ms in
 // the second. A launch's first quiet time is from 1 s to 3 s.
@@ -30,11 +30,11 @@ fn in_trial(number: Int, who: Part, deed: Deed, length: Duration, after: Duratio
   Job { who, deed, cue: :trial(number), after, length }
 }
 
-fn surveyed(jobs: [Job]) -> Findings {
+fn surveyed(jobs: [Job], plan: Plan = request.plan) -> Findings {
   sim.set_max_delay(0ms)
   var findings = Findings {}
   with Bench = FakeVehicle(copy jobs) {
-    survey.run(request, edit findings, _ => {})
+    survey.run(Request { ..request, plan }, edit findings, _ => {})
   }
 
   findings
@@ -147,4 +147,113 @@ test "a survey that breaks off just after a relaunch shows what that taught"
 
   expect findings.series[0].trials.size == 4 and findings.series[0].unfinished is not none
   expect findings.quiet_row("logger") == "logger 0% 1 runs helpers logger"
+}
+
+// The rest of this file draws the jobs, and compares the survey with a plain account of them.
+
+table Chore | deed: Deed      | length: Duration | peak: Int | is_helper: Bool {
+  half_busy | :computes       | 100ms            | 50        | false
+  busy      | :computes       | 200ms            | 100       | false
+  df        | :runs("df")     | 300ms            | 0         | true
+  alarm     | :runs("alarm")  | 300ms            | 0         | true
+  unseen    | :runs_unseen    | 0s               | 0         | true
+  cron      | :strays("cron") | 300ms            | 0         | false
+  socket    | :opens_socket   | 300ms            | 0         | false
+}
+
+type Worker = Part where it is :logger | :left_motor | :right_motor
+const workers: List<Part> = [:logger, :left_motor, :right_motor]
+
+// What was done in one quiet time, and by whom.
+type Chores = List<(Worker, Chore)> where it.size <= 4
+
+// A quiet time that's thrown away, since the imu hasn't started or hasn't connected.
+data SlowStart { has_imu: Bool, chores: Chores }
+data Relaunch { slow_start: SlowStart?, chores: Chores }
+
+// Each chore has a time of its own within the quiet time.
+fn jobs_of(chores: Chores, launch: Int, start: Duration) -> List<Job> {
+  Set.of(chores).map(((who, chore)) => Job {
+    ..from_launch(launch, who, chore.deed, chore.length),
+    after: start + 100ms + 200ms * Int(chore),
+  })
+}
+
+fn Relaunch.jobs(self, launch: Int) -> List<Job> {
+  slow = @slow_start else return jobs_of(@chores, launch, 1s)
+  var jobs = jobs_of(slow.chores, launch, 1s) + jobs_of(@chores, launch, 3s)
+  jobs.push(
+    if slow.has_imu {
+      from_launch(launch, :imu, :closes_socket, 3100ms)
+    } else {
+      from_launch(launch, :imu, :is_absent, 2s)
+    }
+  )
+
+  jobs
+}
+
+fn done_by(who: Part, seen: [(Worker, Chore)]) -> List<Chore> {
+  seen.filter(((doer, _)) => doer == who).map(((_, chore)) => chore)
+}
+
+fn peak_of(chores: [Chore]) -> Int { chores.map(chore => chore.peak).max() else 0 }
+
+// Returns how a chore should be reported in a trial, after the quiet times have shown `seen`.
+fn blame(who: Part, chore: Chore, seen: [(Worker, Chore)]) -> Sighting? {
+  own = done_by(who, seen)
+  if own.has(chore) { return none }
+  match chore {
+    :half_busy | :busy => if peak_of(own) < chore.peak { passing(who.member, :spins) } else { none }
+    :df | :alarm => passing(who.member, :starts(chore.name))
+    :socket => passing(who.member, :reopens)
+    :unseen if own.any(other => other.is_helper) => none
+    :unseen => passing(who.member, :runs_briefly)
+    :cron if seen.any(((_, other)) => other is :cron) => none
+    :cron => passing("(unknown)", :starts("cron"))
+  }
+}
+
+fn expected_row(who: Part, seen: [(Worker, Chore)]) -> Text {
+  own = done_by(who, seen)
+  routine = match (own.has(:socket), own.any(chore => chore.is_helper)) {
+    (true, true) => "opens sockets, runs helpers"
+    (true, false) => "opens sockets"
+    (false, true) => "runs helpers"
+    (false, false) => "-"
+  }
+
+  "{who.member} {peak_of(own)}% 1 {routine} {who.command}"
+}
+
+// Every worker does the same chore in a trial, so that one's routine would show if it excused
+// another.
+test "a trial blames a job unless a quiet time that was used has shown it" (
+  first: Chores,
+  relaunches: [Relaunch; 4],
+  in_trials: [Chore; 8],
+) {
+  var jobs = jobs_of(first, 1, 1s)
+  for index, relaunch in relaunches { jobs += relaunch.jobs(index + 2) }
+  for index, chore in in_trials {
+    jobs += workers.map(who => in_trial(index + 1, who, chore.deed, chore.length))
+  }
+
+  // Each of the two lengths is tried up to four times, and the longer one ends a launch.
+  found = surveyed(jobs, Plan { shortest: 160, longest: 320, precision: 160, repeats: 4 })
+  trials = found.series[0].trials[1..]
+  expect trials.any(done => done.launch == 4)
+
+  var seen: List<(Worker, Chore)> = []
+  for index, done in trials {
+    seen = first + relaunches[..done.launch - 1].flat_map(relaunch => relaunch.chores)
+    var expected = Set.of(workers.filter_map(who => blame(who, in_trials[index], seen)))
+    if done.length >= 300 { expected.add(lasting("nav", :exits)) }
+    expect Set.of(done.sightings) == expected
+  }
+
+  // The imu is left out, since a connection that it makes late looks like a passing socket.
+  for who in Part.all.filter(part => part is not :imu) {
+    expect found.quiet_row(who.member) == expected_row(who, seen)
+  }
 }
