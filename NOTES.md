@@ -14,7 +14,11 @@
 3. After a lasting reaction, the system is relaunched before the next trial.
 4. Only a process that the tool launched is ever paused, and only one at a time.
 5. However the tool ends, nothing of the system is left frozen or running.
-6. What the system was seen to do when left alone is never blamed on a pause.
+6. What the system has been seen to do in a quiet time is never blamed on a later pause, however
+   often it's relaunched. A quiet time that's thrown away teaches nothing.
+7. One member's routine never excuses another's reaction.
+8. A relaunch is checked by its own quiet time and the first launch's. What other launches taught
+   never lets it off.
 
 ## Other rules that a user would notice
 - A member is a process that's there for the whole quiet time. It's named for its program, or for an
@@ -23,14 +27,16 @@
 - If the trial with no pause shows a reaction, the survey is refused. That trial is the tolerated
   end of a range whose shortest pause already did harm.
 - "Exits" includes being killed. If a paused member is killed, its pause still runs its full length.
-- A spin is 30% of a core more, over 200 ms, than the member's busiest 200 ms when quiet.
+- A spin is 30% of a core more, over 200 ms, than the member's busiest 200 ms in any quiet time.
 - A replacement is a new copy of a member that's paused or has exited. Any other new program is named
   if it lives for 200 ms. Shorter ones count only under a member that runs no helpers when quiet.
 - A trial counts neither for nor against a reaction that it may have hidden: the member exited, lost
   the connection for good, or someone else ended the pause.
 - A member that isn't confirmed stopped within 5 s is marked unfinished, and the survey goes on.
 - A relaunch has three quiet times to show the same members, with as many steady sockets. Otherwise
-  the survey stops.
+  the survey stops. One that doesn't show them is thrown away. The count of sockets isn't checked
+  for a member that has passing ones in that quiet time or in the first launch's.
+- The quiet table's sockets and commands are those of the first launch.
 - The system is shut down by SIGTERM, and SIGKILL 3 s later. If the tool is killed, so is the system.
 - Ctrl-Z is ignored.
 - A member whose descriptors the kernel hides shows "hidden", and has no connection reactions.

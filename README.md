@@ -34,6 +34,11 @@ Each row is one reaction, which begins between its two pauses. LASTING damage wa
 second half of the recovery time, and the system is relaunched after it. Trials often disagree near
 a threshold, since a timeout starts at the last heartbeat and not at the stop.
 
+Each launch begins with a quiet time, and whatever is routine in one stays routine for the rest of
+the survey: a member's peak CPU, helpers and passing sockets, and programs that come and go below no
+member. The table of quiet behavior shows each member's highest peak, and its routines from any
+launch. A quiet time that's thrown away, because the relaunch hadn't come up yet, teaches nothing.
+
 | Option | Default | |
 |-|-|-|
 | `-p`, `--pause MEMBER` | all | Pause only this member. It can be repeated |
@@ -57,6 +62,11 @@ has been found so far.
 - A spin that uses under 60 ms of CPU, so a spin's threshold reads about that much late. Nor one in
   a single-threaded member that already uses over 70% of a core.
 - A retry by a member that has no steady connection, or one that's over between samples (20 ms).
+- That a job is routine, before any quiet time has shown it. Until then it can be blamed on a pause,
+  and those trials stand. Make `--learn` longer than the system's slowest cycle.
+- That a launch is still starting, once all its members are there. A burst of CPU or a connection
+  that comes after `--settle` is taken for routine, and can hide that member's spins, retries or
+  leaks for the rest of the survey.
 
 ## What's proved
 - A pause's reported length starts at a clock reading that's taken after the member was reported
@@ -71,7 +81,8 @@ has been found so far.
 
 ## What's only tested
 - Reading /proc, finding the system's processes, and pausing only those, one at a time.
-- Learning quiet behavior, recognizing each reaction, and deciding whether it's lasting.
+- Learning quiet behavior, and keeping each member's routine from one launch to the next.
+- Recognizing each reaction, and deciding whether it's lasting.
 - That ranges narrow to the precision, and that the table shows every range and contradiction.
 - On real processes: the demo's timeouts, the length of a pause as its threads feel it, and that
   nothing is left behind after SIGINT, SIGTERM or SIGKILL.

@@ -91,6 +91,20 @@ pub fn Baseline.member(self, name: Str) -> read Member? {
   @members.first_where(member => member.name == name)
 }
 
+// Adds what was routine in another launch, whose members have the same names.
+pub fn Baseline.with_routine_of(take self, other: Baseline) -> Baseline {
+  @strays.add_all(other.strays)
+  for edit member in @members {
+    namesake = other.member(member.name) else panic("every launch has the same names")
+    member.busiest = max(member.busiest, namesake.busiest)
+    member.routine.add_all(namesake.routine)
+    member.runs_helpers = member.runs_helpers or namesake.runs_helpers
+    member.helpers.add_all(namesake.helpers)
+  }
+
+  self
+}
+
 // Names a member that hasn't made all the connections that it made in the first launch. One whose
 // sockets come and go is let off, since its count depends on when it was watched.
 pub fn Baseline.less_connected_than(self, first: Baseline) -> Text? {

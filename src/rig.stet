@@ -13,7 +13,12 @@ pub data Setup { settle: Duration, learn: Duration, recovery: Duration, ignored:
 
 pub type Rig {
   setup: Setup,
-  pub readonly first: Baseline,  // This is from the first launch.
+
+  // A relaunch is checked against the first launch alone. The routine of others would let off
+  // members that lack a connection.
+  first: Baseline,
+
+  pub readonly learned: Baseline,  // This is the first launch, with the routine of every launch.
   live: Baseline?,  // This is none once the running system can't be used for another trial.
   launches: Size = 1,
   trials: Size = 0,
@@ -33,7 +38,7 @@ pub fn Rig.start(setup: Setup) -> Rig {
     fail Halt.trouble("no process of the system stayed running. --log keeps what it prints")
   }
 
-  Rig { setup, first, live: first }
+  Rig { setup, first, learned: first, live: first }
 }
 
 // Runs the trial with no pause, which is as long as the longest one with a pause.
@@ -97,8 +102,13 @@ fn Rig.relaunch(edit self) -> Baseline {
       continue
     }
 
-    name = baseline.less_connected_than(@first) else return baseline
-    complaint = "{name} has fewer sockets than it had"
+    if baseline.less_connected_than(@first) is some(name) {
+      complaint = "{name} has fewer sockets than it had"
+      continue
+    }
+
+    @learned = @learned.with_routine_of(baseline)
+    return baseline.with_routine_of(@learned)
   }
 
   fail Halt.trouble("the system didn't come back the same when it was relaunched: {complaint}")

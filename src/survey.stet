@@ -35,9 +35,9 @@ pub fn describe(halt: Halt) -> Text {
 fn explore(request: Request, edit findings: Findings, tell: fn(Str)) {
   tell("launching the system, and learning its quiet behavior")
   var system = Rig.start(request.setup)
-  findings.baseline = system.first
+  findings.baseline = system.learned
   if request.only_lists { return }
-  names = members_to_pause(system.first, request.chosen)
+  names = members_to_pause(system.learned, request.chosen)
 
   tell("rehearsing a trial with no pause")
   rehearsal = system.rehearse(request.plan.longest)
@@ -53,12 +53,14 @@ fn explore(request: Request, edit findings: Findings, tell: fn(Str)) {
       match e {
         Unpausable(problem) => series.unfinished = "it couldn't be paused ({problem.why})"
         Halt(halt) => {
+          findings.baseline = system.learned
           findings.series.push(Series { ..series, unfinished: describe(halt) })
           fail halt
         }
       }
     }
 
+    findings.baseline = system.learned
     findings.series.push(series)
   }
 }
