@@ -29,6 +29,7 @@ pub data Job { who: Part, deed: Deed, cue: Cue, after: Duration, length: Duratio
 
 pub shared type FakeVehicle {
   jobs: List<Job>,
+  moves_bus: Bool,  // The address that every part connects to is a new one in each launch.
   launches: Size = 0,
   trials: Size = 0,
   cues: Map<Cue, MonotonicTime> = Map(),  // These have come since the last launch.
@@ -36,7 +37,9 @@ pub shared type FakeVehicle {
   has_nav: Bool = true,
 }
 
-pub fn FakeVehicle.new(take jobs: List<Job>) -> FakeVehicle { FakeVehicle { jobs } }
+pub fn FakeVehicle.new(take jobs: List<Job>, moves_bus: Bool = false) -> FakeVehicle {
+  FakeVehicle { jobs, moves_bus }
+}
 
 fn FakeVehicle.pid(self, part: Part) -> Pid { 1000 * @launches + Int(part) }
 
@@ -50,7 +53,7 @@ fn FakeVehicle.nav_has_exited(self) -> Bool {
 fn FakeVehicle.processes_of(self, part: Part) -> List<Process> {
   if part is :nav and @nav_has_exited() { return [] }
   var own = running(@pid(part), part.command, if part is :launcher { 1 } else { @pid(:launcher) })
-  usual = tcp_to("bus")
+  usual = tcp_to(if @moves_bus { "bus:{@launches}" } else { "bus" })
   var sockets: Map<Inode, Link> = Map.of_pairs([(0, usual)]), started = List<Process>()
   for index, job in @jobs {
     if job.who != part { continue }

@@ -30,10 +30,10 @@ fn in_trial(number: Int, who: Part, deed: Deed, length: Duration, after: Duratio
   Job { who, deed, cue: :trial(number), after, length }
 }
 
-fn surveyed(jobs: [Job], plan: Plan = request.plan) -> Findings {
+fn surveyed(jobs: [Job], plan: Plan = request.plan, moves_bus: Bool = false) -> Findings {
   sim.set_max_delay(0ms)
   var findings = Findings {}
-  with Bench = FakeVehicle(copy jobs) {
+  with Bench = FakeVehicle(copy jobs, moves_bus) {
     survey.run(Request { ..request, plan }, edit findings, _ => {})
   }
 
@@ -73,6 +73,14 @@ test "a passing socket from the first launch isn't a reconnection in the second"
     when_quiet(1, :logger, :opens_socket, 500ms),
     in_trial(4, :logger, :opens_socket, 500ms),
   ])
+  expect found.trial(4).launch == 2 and found.trial(4).sightings == []
+}
+
+test "nor is it if the usual address is a new one in each launch" {
+  found = surveyed(
+    [when_quiet(1, :logger, :opens_socket, 500ms), in_trial(4, :logger, :opens_socket, 500ms)],
+    moves_bus: true,
+  )
   expect found.trial(4).launch == 2 and found.trial(4).sightings == []
 }
 
