@@ -240,6 +240,7 @@ test "a trial blames a job unless a quiet time that was used has shown it" (
   first: Chores,
   relaunches: [Relaunch; 4],
   in_trials: [Chore; 8],
+  moves_bus: Bool,
 ) {
   var jobs = jobs_of(first, 1, 1s)
   for index, relaunch in relaunches { jobs += relaunch.jobs(index + 2) }
@@ -248,7 +249,8 @@ test "a trial blames a job unless a quiet time that was used has shown it" (
   }
 
   // Each of the two lengths is tried up to four times, and the longer one ends a launch.
-  found = surveyed(jobs, Plan { shortest: 160, longest: 320, precision: 160, repeats: 4 })
+  found =
+    surveyed(jobs, Plan { shortest: 160, longest: 320, precision: 160, repeats: 4 }, moves_bus)
   trials = found.series[0].trials[1..]
   expect trials.any(done => done.launch == 4)
 
