@@ -36,6 +36,10 @@
 - A relaunch has three quiet times to show the same members, with as many steady sockets. Otherwise
   the survey stops. One that doesn't show them is thrown away. The count of sockets isn't checked
   for a member that has passing ones in that quiet time or in the first launch's.
+- Copies keep their names, and so their routines, by their arguments, or else by their order.
+- If a steady socket has a new address after a relaunch, such as a port that the kernel picked,
+  passing sockets that were routine at the old address are routine at the new one too. Where several
+  of a member's have changed, they're paired in the order of their descriptors.
 - The quiet table's sockets and commands are those of the first launch.
 - The system is shut down by SIGTERM, and SIGKILL 3 s later. If the tool is killed, so is the system.
 - Ctrl-Z is ignored.

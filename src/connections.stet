@@ -1,5 +1,5 @@
 // Follows one member's sockets through a trial.
-import ./process { Inode, Link }
+import ./process { Inode, Link, is_alike }
 import ./quiet { Member }
 import ./recording { Life }
 
@@ -10,11 +10,6 @@ pub data Inventory {
   renewed: List<Link>,
   missing: List<Link>,
   has_extra: Bool,
-}
-
-// A replacement may listen on another port, so the address needn't be the same.
-pub fn is_alike(one: Link, other: Link) -> Bool {
-  one.protocol == other.protocol and one.side == other.side
 }
 
 // `held` has the sockets that stayed open all through the tail.

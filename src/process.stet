@@ -13,6 +13,11 @@ pub type Side = listening | accepted | outgoing
 // outgoing socket and the near end of any other. It's empty if the kernel doesn't show it.
 pub data Link { protocol: Protocol, side: Side, address: Text = "" }
 
+// A replacement may listen on another port, so the address needn't be the same.
+pub fn is_alike(one: Link, other: Link) -> Bool {
+  one.protocol == other.protocol and one.side == other.side
+}
+
 pub type Inode = Int
 
 pub data Process {

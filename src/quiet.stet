@@ -1,5 +1,5 @@
 // Learns who a system's members are, and what they do when they're left alone.
-import ./process { Inode, Link, ProcessId }
+import ./process { Inode, Link, ProcessId, Protocol }
 import ./recording { Life, Recording }
 
 // A process that was there for the whole quiet time.
@@ -91,18 +91,49 @@ pub fn Baseline.member(self, name: Str) -> read Member? {
   @members.first_where(member => member.name == name)
 }
 
+fn Baseline.namesake(self, name: Str) -> read Member {
+  @member(name) else panic("every launch has the same names")
+}
+
 // Adds what was routine in another launch, whose members have the same names.
 pub fn Baseline.with_routine_of(take self, other: Baseline) -> Baseline {
+  moves = @moves_since(other)
   @strays.add_all(other.strays)
   for edit member in @members {
-    namesake = other.member(member.name) else panic("every launch has the same names")
+    namesake = other.namesake(member.name)
     member.busiest = max(member.busiest, namesake.busiest)
-    member.routine.add_all(namesake.routine)
+    for link in namesake.routine {
+      member.routine.add(link)
+      if moves.get((link.protocol, link.address)) is some(address) {
+        member.routine.add(Link { ..link, address })
+      }
+    }
+
     member.runs_helpers = member.runs_helpers or namesake.runs_helpers
     member.helpers.add_all(namesake.helpers)
   }
 
   self
+}
+
+// A port that the kernel picks is new in each launch. This pairs each member's steady sockets that
+// have changed, in order, and returns what each address of the other launch has become.
+fn Baseline.moves_since(self, other: Baseline) -> Map<(Protocol, Text), Text> {
+  var moves = Map<(Protocol, Text), Text>()
+  for member in @members {
+    before = Set.of(other.namesake(member.name).steady.values())
+    now = Set.of(member.steady.values())
+    var heirs = now.difference(before).keys()
+    for link in before.difference(now) {
+      heir = heirs.remove(heirs.find_where(each => process.is_alike(each, link)) else continue)
+
+      // A client may have connected in another order, so the listener's word counts for more.
+      place = (link.protocol, link.address)
+      if link.side is :listening or not moves.has(place) { moves[place] = heir.address }
+    }
+  }
+
+  moves
 }
 
 // Names a member that hasn't made all the connections that it made in the first launch. One whose

@@ -1,4 +1,4 @@
-import ./process { Process }
+import ./process { Link, Process }
 import ./scenes { id, record, running, tcp_to }
 
 fn learned(scene: fn(Duration) -> List<Process>) -> Baseline { learn(record(0s, 1s, scene), []) }
@@ -73,4 +73,39 @@ test "a relaunch gets the same names if it has the same programs" (one: Launch, 
     and one.count(each => each is :helm) == other.count(each => each is :helm)
   expected: List<Text>? = if is_same { names(first).sorted() } else { none }
   expect second.renamed_like(first).map(each => names(each).sorted()) == expected
+}
+
+fn listening_at(address: Str) -> Link { Link { protocol: :tcp, side: :listening, address } }
+
+// A helm with these steady connections and a passing one, and a server that listens at two ports.
+fn networked(steady: [Str], passing: Str?, ports: [Str; 2]) -> Baseline {
+  learned(at => {
+    var links = steady.map(address => tcp_to(address))
+    if passing is some(address) and at < 500ms { links.push(tcp_to(address)) }
+    [
+      running(10, "helm", sockets: List.filled_by(links.size, index => (index, links[index]))),
+      running(11, "server", sockets: [(8, listening_at(ports[0])), (9, listening_at(ports[1]))]),
+    ]
+  })
+}
+
+test "a routine socket follows its own address to the next launch, and no other" {
+  // The helm's steady connections in each launch. Only the server knows where b went in some.
+  choices: List<(List<Str>, List<Str>)> = [
+    (["a1", "b1"], ["a2", "b2"]),
+    (["a1", "b1"], ["b2", "a2"]),
+    (["a1"], ["a2"]),
+    ([], []),
+  ]
+  for (before, now) in choices {
+    first = networked(before, "b1", ["a1", "b1"])
+    second = networked(now, none, ["a2", "b2"]).with_routine_of(first)
+    expect second.members.map(member => member.routine.keys()) == [[tcp_to("b1"), tcp_to("b2")], []]
+  }
+}
+
+test "an address that's still in use hasn't moved" {
+  first = networked(["fixed", "c1"], "fixed", ["a", "b"])
+  second = networked(["c2", "fixed"], none, ["a", "b"]).with_routine_of(first)
+  expect second.members[0].routine.keys() == [tcp_to("fixed")]
 }

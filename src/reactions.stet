@@ -53,7 +53,7 @@ fn judge_sockets(member: Member, life: Life, inventory: Inventory?) -> List<Sigh
   for link in connections.retries(member, life) + (inventory?.renewed else []) {
     kind: Kind = if link.side is :accepted { :accepts } else { :reopens }
     edit is_in_vain = is_lasting.get_or_insert(kind, false)
-    if missing.any(lost => connections.is_alike(lost, link)) { is_in_vain = true }
+    if missing.any(lost => process.is_alike(lost, link)) { is_in_vain = true }
   }
 
   var found = is_lasting.map((kind, lasts) => sighting(member.name, kind, lasts))
