@@ -1,11 +1,9 @@
 # Notes
 
 ## Open questions about the spec
-- **Which trials end a range when they disagree?** The cautious ones: the harmful end is the
-  shortest pause that ever caused the reaction. Longer pauses that didn't are the contradictions.
-- **When is a reaction lasting?** When it can still be seen in the second half of the recovery time.
-- **Is a reconnection lasting?** Not if the member ends up with as many connections as it had. So
-  state that /proc can't show, such as a count of retries, may carry over to the next trial.
+- **Should a relaunch that passes the check while it's still starting teach anything?** It does,
+  since its start can't be told from a job. So a burst of CPU after `--settle` raises that member's
+  peak for the rest of the survey, and a late connection counts as a passing socket.
 
 ## Rules that must always hold
 1. A pause is timed from the moment that every thread of the member is seen to be stopped.
@@ -26,6 +24,10 @@
 - A pause is SIGSTOP and SIGCONT, so a member's parent can notice it at once.
 - If the trial with no pause shows a reaction, the survey is refused. That trial is the tolerated
   end of a range whose shortest pause already did harm.
+- When trials disagree, the harmful end of the range is the shortest pause that ever caused the
+  reaction. Longer pauses that didn't are the contradictions.
+- A reaction is lasting if it can still be seen in the second half of the recovery time.
+- A reconnection isn't lasting if the member ends up with as many connections as it had.
 - "Exits" includes being killed. If a paused member is killed, its pause still runs its full length.
 - A spin is 30% of a core more, over 200 ms, than the member's busiest 200 ms in any quiet time.
 - A replacement is a new copy of a member that's paused or has exited. Any other new program is named

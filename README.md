@@ -59,6 +59,8 @@ has been found so far.
 ## What it can't see
 - Processes that aren't descendants of the command, such as those that systemd or Docker starts.
 - Harm that doesn't show in /proc, such as a wrong output or a member that waits forever.
+- State that doesn't show in /proc, such as a count of retries. It can carry into the next trial,
+  since the system isn't relaunched after a reaction that passes, such as a clean reconnection.
 - A spin that uses under 60 ms of CPU, so a spin's threshold reads about that much late. Nor one in
   a single-threaded member that already uses over 70% of a core.
 - A retry by a member that has no steady connection, or one that's over between samples (20 ms).
@@ -84,7 +86,7 @@ has been found so far.
 - Learning quiet behavior, and keeping each member's routine from one launch to the next.
 - Recognizing each reaction, and deciding whether it's lasting.
 - That ranges narrow to the precision, and that the table shows every range and contradiction.
-- On real processes: the demo's timeouts, the length of a pause as its threads feel it, and that
-  nothing is left behind after SIGINT, SIGTERM or SIGKILL.
+- On real processes: the demo's timeouts, the length of a pause as its threads feel it, that a
+  routine outlasts a relaunch, and that nothing is left behind after SIGINT, SIGTERM or SIGKILL.
 
 Before any pause, the tool also checks that a trial with no pause shows no reaction.
