@@ -1,4 +1,5 @@
 // A made-up system in simulated time: a sonar, and a helm that reacts when the sonar is stopped.
+import sim
 import tasks
 import ./bench { Bench }
 import ./process { Process, ProcessId }
@@ -8,6 +9,7 @@ pub data Habits {
   reconnects_after: Duration = forever,
   exits_after: Duration = forever,
   stop_delay: Duration = 0s,          // This is how long a signal takes to stop a process.
+  check_time: Duration = 0s,          // This is how long it takes to see whether it has stopped.
   resumed_after: Duration = forever,  // Someone else ends a pause that's this long.
   lifetime: Duration = forever,       // The helm exits by itself at this age.
   good_launches: Int = 1000,          // After these, the helm doesn't start.
@@ -74,6 +76,7 @@ pub FakeBench is Bench {
   }
 
   fn is_frozen(self, _id: ProcessId) -> Bench.is_frozen {
+    if @habits.check_time > 0s { Sim.delay(@habits.check_time.ms()) }
     if @stopped_so_far() is some(time) and 0s <= time < @habits.resumed_after { :yes } else { :no }
   }
 

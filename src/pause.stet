@@ -92,6 +92,10 @@ pub fn run(id: ProcessId, length: Duration, recovery: Duration) -> Paused {
     }
   }
 
+  // That reading is the one that `hold` returns, and the member isn't told to go on until then.
+  claim if succeeds { last hold returned held and result.length == held.length }
+  claim before Bench.thaw(_) { hold returned _ or hold failed _ }
+
   var recorder = Recorder()
   recorder.sample()
   match Bench.freeze(id) {
@@ -100,25 +104,33 @@ pub fn run(id: ProcessId, length: Duration, recovery: Duration) -> Paused {
     :failed(why) => fail Unpausable { why }
   }
 
-  (stopped_at, was_resumed) = hold(id, length, edit recorder) catch e {
+  held = hold(id, length, edit recorder) catch e {
     thaw(id)
     fail e
   }
 
-  resumed_at = Clock.monotonic()
   thaw(id)
   Paused {
-    length: resumed_at - stopped_at,
-    was_resumed,
+    length: held.length,
+    was_resumed: held.was_resumed,
     watch: recorder.record_recovery(id, recovery),
   }
 }
 
-// Returns when the stop was confirmed, and whether someone else has resumed the member since.
-fn hold(id: ProcessId, length: Duration, edit recorder: Recorder) -> (MonotonicTime, Bool) {
+data Held { length: Duration, was_resumed: Bool }
+
+// Waits out a pause, and measures it while the member is still stopped.
+fn hold(id: ProcessId, length: Duration, edit recorder: Recorder) -> Held {
+  claim if succeeds {
+    last confirm_stop(id) returned start
+      and last Clock.monotonic returned now
+      and result.length == now - start
+  }
+
   stopped_at = confirm_stop(id)
   recorder.record_until(stopped_at + length)
-  (stopped_at, state_of(id) is :running)
+  was_resumed = state_of(id) is :running
+  Held { length: Clock.monotonic() - stopped_at, was_resumed }
 }
 
 fn confirm_stop(id: ProcessId) -> MonotonicTime {

@@ -50,6 +50,14 @@ pub fn Rig.rehearse(edit self, longest: Length) -> Trial {
 }
 
 pub fn Rig.try_pause(edit self, name: Str, planned: Length) -> Trial {
+  // The trial has the length that was measured, whatever was planned.
+  claim if succeeds {
+    last pause.run returned paused and result.length == paused.length.ms()
+  }
+
+  claim if succeeds { result.planned == planned }
+  claim before pause.run(_, length, _) { length == Duration.from_ms(planned) }
+
   // A system that shows lasting harm, or whose trial broke off, is given up.
   claim if fails { @live is none }
   claim if succeeds {

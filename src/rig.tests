@@ -1,3 +1,4 @@
+import sim
 import ./fake_bench { FakeBench, Habits }
 import ./scenes { lasting, passing }
 
@@ -64,4 +65,15 @@ test "a pause that someone else ends is a reaction"
     with Bench = FakeBench(Habits { resumed_after: 50ms }) {
   var rig = started()
   expect rig.try_pause("sonar", 100).sightings == [passing("sonar", :is_resumed)]
+}
+
+test "a trial has the length that was measured, from a slow stop to a late end"
+    with Bench = FakeBench(Habits { stop_delay: 700ms, check_time: 40ms }) {
+  sim.set_max_delay(0ms)
+  var rig = started()
+  done = rig.try_pause("sonar", 100)
+  expect (done.planned, done.length) == (100, 140)
+
+  // The stop may come just after one check has looked, and so be confirmed two checks later.
+  expect 140ms <= Bench.stopped_for[0] <= 221ms
 }
