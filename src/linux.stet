@@ -173,6 +173,20 @@ pub Linux is Bench {
   }
 
   fn is_frozen(self, id: ProcessId) -> Bench.is_frozen {
+    // A stop is confirmed only if none of the threads that were just read can still run.
+    claim if result is :yes {
+      last procfs.threads(id.pid) returned threads
+        and threads.any(thread => thread.id == id)
+        and every thread in threads { thread.state is 'T' | 't' | 'Z' | 'X' }
+    }
+
+    // And it's confirmed as soon as they're all stopped.
+    claim every procfs.threads(_) returned threads {
+      if threads.any(thread => thread.id == id) and threads.all(thread => thread.state == 'T') {
+        result is :yes
+      }
+    }
+
     threads = procfs.threads(id.pid) catch e {
       return if e.reason is :canceled { :canceled } else { :failed("can't read {e}") }
     }
