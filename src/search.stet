@@ -1,5 +1,5 @@
 // Chooses the length of each pause from the trials so far.
-import ./threshold
+import ./threshold { Threshold }
 import ./trial { Millis, Trial }
 
 pub type Length = Millis where it >= 1
@@ -9,6 +9,21 @@ pub data Plan { shortest: Length, longest: Length, precision: Length, repeats: R
   where shortest <= longest
 
 fn times_tried(trials: [Trial], length: Int) -> Int { trials.count(each => each.planned == length) }
+
+spec fn is_used_up(plan: Plan, trials: [Trial], length: Int) -> Bool {
+  not (plan.shortest <= length <= plan.longest)
+    or trials.count(each => each.planned == length) >= plan.repeats
+}
+
+// Both ends of a range have been repeated. It's narrow enough, or else its middle is out of bounds
+// or has been tried in vain, as when pauses run late or another reaction hides this one.
+spec fn is_settled(plan: Plan, trials: [Trial], range: Threshold) -> Bool {
+  (low, high) = (range.tolerated, range.harmful)
+  is_used_up(plan, trials, low.planned)
+    and is_used_up(plan, trials, high.planned)
+    and (high.length - low.length <= plan.precision
+      or is_used_up(plan, trials, (low.length + high.length) / 2))
+}
 
 // Returns none when the search is over. Pauses first double all the way up to the longest, since
 // one reaction doesn't rule out another further on. Then each range is narrowed.
@@ -20,8 +35,38 @@ pub fn next_pause(plan: Plan, trials: [Trial]) -> Length? {
   claim if result is some(length) { trials.count(each => each.planned == length) < plan.repeats }
   claim if result is none { trials.any(each => each.planned == plan.longest) }
 
+  // Pauses grow: they start at the shortest, and none is more than twice one that's been tried.
+  claim if result is some(length) {
+    length == plan.shortest or trials.any(each => length <= 2 * each.planned)
+  }
+
+  // The search isn't over until the doubling has left no gap.
+  claim if result is none {
+    every length in plan.shortest..=plan.longest {
+      any each in trials { length <= each.planned < 2 * length }
+    }
+  }
+
+  // Nor is it over until every range has been narrowed.
+  claim if result is none {
+    every harm in threshold.harms(trials) {
+      if threshold.find(trials, harm) is some(range) { is_settled(plan, trials, range) }
+    }
+  }
+
+  // A member is only called harmless once its longest pause has been repeated.
+  claim if result is none and threshold.harms(trials).is_empty() {
+    is_used_up(plan, trials, plan.longest)
+  }
+
   var rung = plan.shortest
   while rung < plan.longest {
+    invariant plan.shortest <= rung <= plan.longest
+    invariant rung == plan.shortest or trials.any(each => rung <= 2 * each.planned)
+    invariant every length in plan.shortest..=rung {
+      rung < 2 * length or any each in trials { length <= each.planned < 2 * length }
+    }
+
     if times_tried(trials, rung) == 0 { return rung }
     rung = min(rung * 2, plan.longest)
   }
@@ -36,13 +81,27 @@ pub fn next_pause(plan: Plan, trials: [Trial]) -> Length? {
   none
 }
 
+spec fn has_doubts(plan: Plan, lengths: [Int], range: Threshold) -> Bool {
+  (low, high) = (range.tolerated, range.harmful)
+  lengths.has(low.planned)
+    and lengths.has(high.planned)
+    and (high.length - low.length <= plan.precision or lengths.has((low.length + high.length) / 2))
+}
+
 // Returns the lengths that are worth trying: the middle of each wide range, and then its ends.
 fn doubts(plan: Plan, trials: [Trial]) -> List<Int> {
+  claim if threshold.harms(trials).is_empty() { result.has(plan.longest) }
+  claim every harm in threshold.harms(trials) {
+    if threshold.find(trials, harm) is some(range) { has_doubts(plan, result, range) }
+  }
+
   ranges = threshold.harms(trials).filter_map(harm => threshold.find(trials, harm))
   if ranges.is_empty() { return [plan.longest] }
 
   var lengths = List<Int>()
-  for range in ranges {
+  for done, range in ranges {
+    invariant every earlier in ranges[..done] { has_doubts(plan, lengths, earlier) }
+
     (low, high) = (range.tolerated, range.harmful)
     if high.length - low.length > plan.precision { lengths.push((low.length + high.length) / 2) }
     lengths.push(high.planned)

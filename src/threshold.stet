@@ -1,5 +1,5 @@
 // Turns the trials of one member into the range in which a harm begins.
-import ./trial { Harm, Trial }
+import ./trial { Harm, Sighting, Trial }
 
 pub data Threshold {
   tolerated: Trial,
@@ -58,18 +58,69 @@ pub fn find(trials: [Trial], harm: Harm) -> Threshold? {
   }
 }
 
+// The harms cover a sighting if they have its reaction, as lasting if it lasted, and one of them
+// was done by a pause that was no longer.
+spec fn covers(found: [Harm], trials: [Trial], length: Int, sighting: Sighting) -> Bool {
+  (not sighting.is_lasting or found.has(Harm { reaction: sighting.reaction, must_last: true }))
+    and any harm in found {
+      harm.reaction == sighting.reaction and is_done_by(trials, harm, length)
+    }
+}
+
+spec fn is_done_by(trials: [Trial], harm: Harm, length: Int) -> Bool {
+  any each in trials {
+    each.length <= length
+      and each.sightings.has(Sighting { reaction: harm.reaction, is_lasting: harm.must_last })
+  }
+}
+
 // Returns each harm that was seen. A reaction that was lasting from its very threshold is listed
 // only as lasting, since the other range would be the same.
 pub fn harms(trials: [Trial]) -> List<Harm> {
+  // No reaction is left out, or made to look as if it began later than it did.
+  claim every each in trials {
+    every sighting in each.sightings { covers(result, trials, each.length, sighting) }
+  }
+
+  // Nothing is made up.
+  claim every harm in result {
+    any each in trials { each.verdict(harm) is :harmful }
+  }
+
   var found = List<Harm>()
-  for each in trials.sorted_by(each => each.length) {
-    for sighting in each.sightings {
-      lasting = Harm { reaction: sighting.reaction, must_last: true }
-      if not found.has(lasting) {
-        found.push_unique(Harm { ..lasting, must_last: sighting.is_lasting })
-      }
+  by_length = trials.sorted_by(each => each.length)
+  for done, each in by_length {
+    invariant every harm in found {
+      done > 0 and is_done_by(trials, harm, by_length[done - 1].length)
     }
+
+    invariant every earlier in by_length[..done] {
+      every sighting in earlier.sightings { covers(found, trials, earlier.length, sighting) }
+    }
+
+    prove trials.has(each)
+    add_harms(edit found, each)
   }
 
   found
+}
+
+fn add_harms(edit found: List<Harm>, latest: Trial) {
+  claim every harm in old found { found.has(harm) }
+  claim every harm in found {
+    (old found).has(harm)
+      or latest.sightings.has(Sighting { reaction: harm.reaction, is_lasting: harm.must_last })
+  }
+
+  claim every sighting in latest.sightings {
+    found.has(Harm { reaction: sighting.reaction, must_last: true })
+      or found.has(Harm { reaction: sighting.reaction, must_last: sighting.is_lasting })
+  }
+
+  for sighting in latest.sightings {
+    lasting = Harm { reaction: sighting.reaction, must_last: true }
+    if not found.has(lasting) {
+      found.push_unique(Harm { ..lasting, must_last: sighting.is_lasting })
+    }
+  }
 }
