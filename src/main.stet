@@ -78,6 +78,12 @@ fn run(options: Options, edit findings: Findings) -> Halt? {
 }
 
 fn print(findings: Findings) {
+  claim if succeeds and not findings.series.is_empty() {
+    last report.tolerance_table(findings.series) returned text
+      and last io.write_stdout(written) returned _
+      and written == "\nTolerances\n{text}".bytes
+  }
+
   if findings.baseline is some(baseline) {
     io.write_stdout("Quiet behavior\n{report.quiet_table(baseline)}")
   }

@@ -76,40 +76,109 @@ pub fn quiet_table(baseline: Baseline) -> Text {
 }
 
 pub fn tolerance_table(all: [Series]) -> Text {
-  var rows: List<List<Text>> = [
+  // The text is a heading, the rows of every series, and then all their notes.
+  claim before unicode.format_table(rows, _) {
+    rows.size > 0 and rows[1..] == all.flat_map(series => rows_of(series))
+  }
+
+  claim last unicode.format_table returned laid_out
+    and result == laid_out + printable(all.flat_map(series => notes_of(series)))
+
+  heading: List<List<Text>> = [
     ["PAUSED", "REACTION", "TOLERATED", "HARMFUL", "AFTERWARD", "CONTRADICTED"],
   ]
-  var notes = List<Text>()
-  for series in all {
-    harms = threshold.harms(series.trials)
-    if harms.is_empty() and series.trials.max_by(each => each.length) is some(longest) {
-      rows.push([series.paused, "none seen", length_of(longest), "-", "-", "-"])
-    }
+  rows = heading + all.flat_map(series => rows_of(series))
+  unicode.format_table(rows, [:left, :left, :right, :right])
+    + printable(all.flat_map(series => notes_of(series)))
+}
 
-    for harm in harms {
-      range = threshold.find(series.trials, harm) else panic("the trial with no pause did no harm")
-      rows.push([
-        series.paused,
-        describe(harm.reaction),
-        length_of(range.tolerated),
-        length_of(range.harmful),
-        if harm.must_last { "LASTING" } else { "passes" },
-        if range.contradictions.is_empty() {
-          "no"
-        } else {
-          "by {range.contradictions.size.with_noun("trial", "trials")}"
-        },
-      ])
-      if not range.contradictions.is_empty() { notes += contradiction_lines(series, harm, range) }
-    }
+fn printable(lines: [Text]) -> Text {
+  lines.map(line => "{printf.replace_control_chars(line)}\n").join("")
+}
 
-    if series.unfinished is some(why) {
-      notes += ["", "The search for {series.paused} is unfinished: {why}."]
+spec fn shows_length(cell: Str, trial: Trial) -> Bool {
+  if trial.length == 0 { cell == "no pause" } else { cell == "{trial.length} ms" }
+}
+
+spec fn shows_range(row: [Text], paused: Str, harm: Harm, range: Threshold) -> Bool {
+  row.size == 6
+    and row[0] == paused
+    and row[1] == describe(harm.reaction)
+    and shows_length(row[2], range.tolerated)
+    and shows_length(row[3], range.harmful)
+    and (row[4] == "LASTING") == harm.must_last
+    and (row[5] == "no") == range.contradictions.is_empty()
+}
+
+fn rows_of(series: Series) -> List<List<Text>> {
+  // Each harm has a row, which shows the range that `threshold.find` gives, and there's no other.
+  claim threshold.harms(series.trials).is_empty()
+    or result.size == threshold.harms(series.trials).size
+  claim every at, harm in threshold.harms(series.trials) {
+    threshold.find(series.trials, harm) is some(range)
+      and shows_range(result[at], series.paused, harm, range)
+  }
+
+  // "None seen" is only said of a member whose trials showed nothing, up to a length that was
+  // tried.
+  claim if threshold.harms(series.trials).is_empty() {
+    every row in result {
+      row.size == 6
+        and row[0] == series.paused
+        and row[1] == "none seen"
+        and series.trials.all(each => each.sightings.is_empty())
+        and any each in series.trials { shows_length(row[2], each) }
     }
   }
 
-  unicode.format_table(rows, [:left, :left, :right, :right])
-    + notes.map(line => "{printf.replace_control_chars(line)}\n").join("")
+  harms = threshold.harms(series.trials)
+  if harms.is_empty() and series.trials.max_by(each => each.length) is some(longest) {
+    return [[series.paused, "none seen", length_of(longest), "-", "-", "-"]]
+  }
+
+  harms.map(harm => range_row(series.paused, harm, range_of(series, harm)))
+}
+
+fn range_of(series: Series, harm: Harm) -> Threshold {
+  threshold.find(series.trials, harm) else panic("the trial with no pause did no harm")
+}
+
+fn range_row(paused: Str, harm: Harm, range: Threshold) -> List<Text> {
+  claim shows_range(result, paused, harm, range)
+
+  [
+    paused,
+    describe(harm.reaction),
+    length_of(range.tolerated),
+    length_of(range.harmful),
+    if harm.must_last { "LASTING" } else { "passes" },
+    if range.contradictions.is_empty() {
+      "no"
+    } else {
+      "by {range.contradictions.size.with_noun("trial", "trials")}"
+    },
+  ]
+}
+
+fn notes_of(series: Series) -> List<Text> {
+  // The trials that contradict a range are listed below the table.
+  claim every harm in threshold.harms(series.trials) {
+    if threshold.find(series.trials, harm) is some(range) and not range.contradictions.is_empty() {
+      result.has("  no after {listed(range.contradictions)}")
+    }
+  }
+
+  var notes = List<Text>()
+  for harm in threshold.harms(series.trials) {
+    range = range_of(series, harm)
+    if not range.contradictions.is_empty() { notes += contradiction_lines(series, harm, range) }
+  }
+
+  if series.unfinished is some(why) {
+    notes += ["", "The search for {series.paused} is unfinished: {why}."]
+  }
+
+  notes
 }
 
 // Shows the contradictory trials beside the harmful ones that they contradict.
@@ -127,9 +196,11 @@ fn contradiction_lines(series: Series, harm: Harm, range: Threshold) -> List<Tex
   ]
 }
 
-fn listed(trials: [Trial]) -> Text {
-  trials
-    .sorted_by(each => each.length)
-    .map(each => "{length_of(each)} (trial {each.number})")
-    .join(", ")
+fn listed(trials: [Trial]) -> Text { mentions(trials).join(", ") }
+
+fn mentions(trials: [Trial]) -> List<Text> {
+  claim result.size == trials.size
+  claim every each in trials { result.has("{length_of(each)} (trial {each.number})") }
+
+  trials.sorted_by(each => each.length).map(each => "{length_of(each)} (trial {each.number})")
 }
