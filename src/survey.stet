@@ -32,7 +32,23 @@ pub fn describe(halt: Halt) -> Text {
   }
 }
 
+spec fn are_all_kept(findings: Findings) -> Bool {
+  every Rig.try_pause(_, name, _) returned done {
+    any series in findings.series { series.paused == name and series.trials.has(done) }
+  }
+}
+
 fn explore(request: Request, edit findings: Findings, tell: fn(Str)) {
+  // Every trial that's made reaches the findings, even if the survey breaks off.
+  claim are_all_kept(findings)
+
+  // A series isn't shown as finished unless its search is over.
+  claim every series in findings.series {
+    (old findings.series).has(series)
+      or series.unfinished is not none
+      or search.next_pause(request.plan, series.trials) is none
+  }
+
   tell("launching the system, and learning its quiet behavior")
   var system = Rig.start(request.setup)
   findings.baseline = system.learned
@@ -48,6 +64,8 @@ fn explore(request: Request, edit findings: Findings, tell: fn(Str)) {
   }
 
   for name in names {
+    invariant are_all_kept(findings)
+
     var series = Series { paused: name, trials: [rehearsal], unfinished: none }
     search_member(edit system, request.plan, edit series, tell) catch e {
       match e {
@@ -78,6 +96,21 @@ fn members_to_pause(baseline: Baseline, chosen: [Text]) -> List<Text> {
 }
 
 fn search_member(edit system: Rig, plan: Plan, edit series: Series, tell: fn(Str)) {
+  // Every trial that's made is kept, under the name of the member that was paused, and no other is.
+  claim series.paused == old series.paused
+  claim every each in old series.trials { series.trials.has(each) }
+  claim every Rig.try_pause(_, name, _) returned done {
+    name == series.paused and series.trials.has(done)
+  }
+
+  claim every each in series.trials {
+    (old series.trials).has(each) or any Rig.try_pause(_, _, _) returned done { done == each }
+  }
+
+  // The search chooses every pause, and is followed to its end.
+  claim before Rig.try_pause(_, _, length) { last search.next_pause(plan, _) returned some(length) }
+  claim if succeeds { search.next_pause(plan, series.trials) is none }
+
   while search.next_pause(plan, series.trials) is some(length) {
     done = system.try_pause(series.paused, length)
     tell(report.progress(series.paused, done))
