@@ -44,6 +44,14 @@ fn find_socket_mount() -> Int? {
 }
 
 fn Linux.start(self) -> Tree {
+  // The tree's root is a child of this program, and nobody is known to be in it yet.
+  claim if succeeds {
+    result.family.is_empty()
+      and last unix.Process.pid returned own
+      and last newcomers returned stats
+      and stats.any(stat => stat.id.pid == result.keeper and stat.parent == own)
+  }
+
   outsiders = Set.of(procfs.pids())
   options = exec.Start {
     output: if @log is some(path) { :file(path, :append) } else { :discard },
@@ -59,7 +67,8 @@ fn Linux.start(self) -> Tree {
     :failed(cause) => fail Halt.trouble("can't start the command or open its log: {cause}")
   }
 
-  keeper = newcomers(outsiders).first_where(stat => stat.parent == unix.Process.pid())?.id.pid
+  own_pid = unix.Process.pid()
+  keeper = newcomers(outsiders).first_where(stat => stat.parent == own_pid)?.id.pid
     else fail Halt.trouble("the command exited at once")
   Tree { child, keeper, outsiders }
 }
@@ -73,7 +82,19 @@ fn stats_of(pids: [Pid], outsiders: Set<Pid>) -> List<Stat> {
   })
 }
 
+spec fn was_found(id: ProcessId) -> Bool {
+  last family.descendants returned stats and stats.any(stat => stat.id == id)
+}
+
 fn Tree.sample(edit self, socket_mount: Int) -> List<Process> {
+  // Only the keeper's descendants are listed, or remembered as its family.
+  claim @keeper == old @keeper
+  claim before family.descendants(root, known, _) { root == old @keeper and known == old @family }
+  claim every id in @family { (old @family).has(id) or was_found(id) }
+  claim if succeeds {
+    every process in result { was_found(process.id) }
+  }
+
   // Once the keeper has ended, its pid may be anyone's.
   if Exec.has_ended(@child) { return [] }
   pids = procfs.pids()
@@ -150,6 +171,10 @@ pub Linux is Bench {
   }
 
   fn sample(edit self) -> Bench.sample {
+    claim if result is :ok(processes) {
+      processes.is_empty() or (last Tree.sample returned listed and identical(listed, processes))
+    }
+
     edit tree = @tree else return :ok([])
     :ok(tree.sample(@socket_mount) catch e {
       return if e.reason is :canceled { :canceled } else { :failed("can't read {e}") }
@@ -157,6 +182,12 @@ pub Linux is Bench {
   }
 
   fn freeze(self, id: ProcessId) -> Bench.freeze {
+    claim before ProcessControl.signal_exact(pid, start_time, signal) {
+      pid == id.pid and start_time == id.start_time and signal is :stop
+    }
+
+    claim if result is :done { ProcessControl.signal_exact returned :done }
+
     match send(id, :stop) {
       :done => :done
       :gone => :gone
@@ -165,6 +196,12 @@ pub Linux is Bench {
   }
 
   fn thaw(self, id: ProcessId) -> Bench.thaw {
+    claim before ProcessControl.signal_exact(pid, start_time, signal) {
+      pid == id.pid and start_time == id.start_time and signal is :cont
+    }
+
+    claim if result is :done { ProcessControl.signal_exact returned :done }
+
     match send(id, :cont) {
       :done => :done
       :gone => :gone

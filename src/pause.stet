@@ -84,6 +84,11 @@ pub fn run(id: ProcessId, length: Duration, recovery: Duration) -> Paused {
   claim before Bench.freeze(frozen) { frozen == id }
   claim after Bench.freeze(frozen) returned :done { Bench.thaw(frozen) called }
 
+  // The bench has just listed it as one of the system's processes.
+  claim before Bench.freeze(frozen) {
+    last Bench.sample returned :ok(processes) and processes.any(each => each.id == frozen)
+  }
+
   // The length that's reported runs from the confirmed stop to a later reading of the clock.
   claim if succeeds { confirm_stop(id) returned _ }
   claim if succeeds {
@@ -98,6 +103,8 @@ pub fn run(id: ProcessId, length: Duration, recovery: Duration) -> Paused {
 
   var recorder = Recorder()
   recorder.sample()
+  if not recorder.whole.lives.has(id) { fail Unpausable { why: "it had exited" } }
+
   match Bench.freeze(id) {
     :done => {}
     :gone => fail Unpausable { why: "it had exited" }

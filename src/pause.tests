@@ -46,3 +46,10 @@ test "an interrupted pause ends at once" with Bench = FakeBench(Habits {}) {
   expect tasks.limit_waits(300ms, () => run(sonar, 1h, 1s)) fails Halt.interrupted
   expect Bench.stopped_for == [300ms]
 }
+
+test "a process that the bench doesn't list isn't signaled" with Bench = FakeBench(Habits {}) {
+  sonar = launch_sonar()
+  stranger = each(ProcessId { ..sonar, pid: 999 }, ProcessId { ..sonar, start_time: 999 })
+  expect run(stranger, 10ms, 1s) fails Unpausable { why: "it had exited" }
+  expect Bench.freeze never called
+}

@@ -30,6 +30,8 @@ pub fn Recording.new() -> Recording { Recording {} }
 // `at` is the time since any fixed moment, and grows from one call to the next. Parents have to
 // come before their children.
 pub fn Recording.add(edit self, at: Duration, processes: [Process]) {
+  claim every id, _ in @lives { (old @lives).has(id) or processes.any(each => each.id == id) }
+
   @span = Span { first: @span?.first else at, last: at }
   for index, each in processes {
     edit life = @lives.get_or_insert_by(each.id, () => Life {

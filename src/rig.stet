@@ -50,6 +50,12 @@ pub fn Rig.rehearse(edit self, longest: Length) -> Trial {
 }
 
 pub fn Rig.try_pause(edit self, name: Str, planned: Length) -> Trial {
+  // The process that's paused is the member of that name in the launch that's running.
+  claim before Bench.freeze(id) {
+    last Rig.take_live returned running
+      and running.members.any(member => member.name == name and member.id == id)
+  }
+
   // The trial has the length that was measured, whatever was planned.
   claim if succeeds {
     last pause.run returned paused and result.length == paused.length.ms()

@@ -1,5 +1,5 @@
 // The whole experiment: learn the system, rehearse, and search each chosen member's thresholds.
-import ./bench { Halt }
+import ./bench { Bench, Halt }
 import ./pause { Unpausable }
 import ./quiet { Baseline }
 import ./report { Series }
@@ -17,6 +17,9 @@ pub data Request {
 pub data Findings { baseline: Baseline? = none, series: List<Series> = [] }
 
 pub fn run(request: Request, edit findings: Findings, tell: fn(Str)) {
+  // Every pause is a trial's, so the claims about trials cover them all.
+  claim never uses Bench.freeze except [Rig.try_pause]
+
   explore(request, edit findings, tell) catch e {
     bench.shut_down() catch also { tell(describe(also)) }
     fail e
@@ -39,6 +42,12 @@ spec fn are_all_kept(findings: Findings) -> Bool {
 }
 
 fn explore(request: Request, edit findings: Findings, tell: fn(Str)) {
+  // Only the members that the user chose are paused, and nobody is for a listing.
+  claim before Rig.try_pause(_, name, _) {
+    not request.only_lists
+      and any Rig.start(_) returned first { is_chosen(first.learned, request.chosen, name) }
+  }
+
   // Every trial that's made reaches the findings, even if the survey breaks off.
   claim are_all_kept(findings)
 
@@ -83,7 +92,24 @@ fn explore(request: Request, edit findings: Findings, tell: fn(Str)) {
   }
 }
 
+spec fn is_chosen(baseline: Baseline, chosen: [Text], name: Str) -> Bool {
+  any member in baseline.members {
+    member.name == name
+      and (chosen.is_empty() or chosen.has(member.name) or chosen.has(member.program))
+  }
+}
+
 fn members_to_pause(baseline: Baseline, chosen: [Text]) -> List<Text> {
+  claim if succeeds {
+    every name in result { is_chosen(baseline, chosen, name) }
+  }
+
+  claim if succeeds {
+    every member in baseline.members {
+      if is_chosen(baseline, chosen, member.name) { result.has(member.name) }
+    }
+  }
+
   for name in chosen {
     if not baseline.members.any(member => member.is_called(name)) {
       fail Halt.trouble("no member is called {name}. The system has {rig.roll_call(baseline)}")
