@@ -79,6 +79,12 @@ pub fn rehearse(length: Duration, recovery: Duration) -> Watch {
   recorder.record_recovery(none, recovery)
 }
 
+pub spec fn are_all_thawed() -> Bool {
+  after Bench.freeze(id) returned :done {
+    Bench.thaw(id) returned :done or Bench.thaw(id) returned :gone
+  }
+}
+
 pub fn run(id: ProcessId, length: Duration, recovery: Duration) -> Paused {
   // Only this member is stopped, and it's told to go on even if the trial fails or is interrupted.
   claim before Bench.freeze(frozen) { frozen == id }

@@ -24,6 +24,8 @@ pub type Rig {
   trials: Size = 0,
 }
 
+pub spec fn Rig.is_given_up(self) -> Bool { @live is none }
+
 fn launch_and_settle(setup: Setup) {
   bench.launch()
   pause.sleep(setup.settle)

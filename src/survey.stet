@@ -17,6 +17,9 @@ pub data Request {
 pub data Findings { baseline: Baseline? = none, series: List<Series> = [] }
 
 pub fn run(request: Request, edit findings: Findings, tell: fn(Str)) {
+  // However the survey ends, the system is shut down after its last launch.
+  claim after Bench.launch() returned _ { Bench.shut_down called }
+
   // Every pause is a trial's, so the claims about trials cover them all.
   claim never uses Bench.freeze except [Rig.try_pause]
 
@@ -35,6 +38,12 @@ pub fn describe(halt: Halt) -> Text {
   }
 }
 
+spec fn is_undamaged() -> Bool {
+  after Rig.try_pause(_, _, _) returned done {
+    not done.did_lasting_harm() or Bench.launch returned :done
+  }
+}
+
 spec fn are_all_kept(findings: Findings) -> Bool {
   every Rig.try_pause(_, name, _) returned done {
     any series in findings.series { series.paused == name and series.trials.has(done) }
@@ -47,6 +56,12 @@ fn explore(request: Request, edit findings: Findings, tell: fn(Str)) {
     not request.only_lists
       and any Rig.start(_) returned first { is_chosen(first.learned, request.chosen, name) }
   }
+
+  // Nobody is paused while another member may still be frozen.
+  claim before Bench.freeze(_) { pause.are_all_thawed() }
+
+  // After a lasting reaction, nobody is paused until the system has been launched again.
+  claim before Bench.freeze(_) { is_undamaged() }
 
   // Every trial that's made reaches the findings, even if the survey breaks off.
   claim are_all_kept(findings)
@@ -74,6 +89,7 @@ fn explore(request: Request, edit findings: Findings, tell: fn(Str)) {
 
   for name in names {
     invariant are_all_kept(findings)
+    invariant system.is_given_up() or is_undamaged()
 
     var series = Series { paused: name, trials: [rehearsal], unfinished: none }
     search_member(edit system, request.plan, edit series, tell) catch e {
@@ -121,6 +137,10 @@ fn members_to_pause(baseline: Baseline, chosen: [Text]) -> List<Text> {
     .map(member => member.name)
 }
 
+spec fn is_fit(was_given_up: Bool) -> Bool {
+  is_undamaged() and (not was_given_up or Bench.launch returned :done)
+}
+
 fn search_member(edit system: Rig, plan: Plan, edit series: Series, tell: fn(Str)) {
   // Every trial that's made is kept, under the name of the member that was paused, and no other is.
   claim series.paused == old series.paused
@@ -137,7 +157,13 @@ fn search_member(edit system: Rig, plan: Plan, edit series: Series, tell: fn(Str
   claim before Rig.try_pause(_, _, length) { last search.next_pause(plan, _) returned some(length) }
   claim if succeeds { search.next_pause(plan, series.trials) is none }
 
+  // Damage from this search or an earlier one is put right before anyone is paused.
+  claim before Bench.freeze(_) { is_fit((old system).is_given_up()) }
+  claim system.is_given_up() or is_fit((old system).is_given_up())
+
   while search.next_pause(plan, series.trials) is some(length) {
+    invariant system.is_given_up() or is_fit((old system).is_given_up())
+
     done = system.try_pause(series.paused, length)
     tell(report.progress(series.paused, done))
     series.trials.push(done)

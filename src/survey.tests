@@ -78,3 +78,40 @@ test "an interruption at any time leaves nothing frozen or running" (after_ms: u
 
   expect is_left_clean()
 }
+
+table Breakdown | why: Text {
+  launching     | "can't start the command"
+  sampling      | "can't read /proc"
+  checking      | "can't read a thread"
+}
+
+test "a bench that fails after any trial stops the survey, and leaves nothing behind" {
+  (breakdown, number) = (each(Breakdown.all), each(1, 4))
+  var findings = Findings {}
+  expect run(request, edit findings, message => {
+    if message.starts_with("trial {number},") {
+      match breakdown {
+        :launching => Bench.launch.answer_next(:failed(breakdown.why))
+        :sampling => Bench.sample.answer_next(:failed(breakdown.why))
+        :checking => Bench.is_frozen.answer_next(:failed(breakdown.why))
+      }
+    }
+  }) fails Halt.trouble(breakdown.why)
+
+  expect findings.series.map(series => series.unfinished) == [breakdown.why]
+  expect is_left_clean()
+}
+
+test "nobody else is paused after a member can't be resumed" {
+  Bench.thaw.answer_next(:failed("access is denied"))
+  var findings = Findings {}
+  expect run(request, edit findings, _ => {}) fails Halt.trouble("access is denied")
+  expect Bench.freeze.calls.size == 1 and Bench.launched_at is none
+}
+
+test "a system that can't be shut down isn't launched again" {
+  Bench.shut_down.answer_next(:failed("it can't be killed"))
+  var findings = Findings {}
+  expect run(request, edit findings, _ => {}) fails Halt.trouble("it can't be killed")
+  expect Bench.launches == 1 and is_left_clean()
+}
