@@ -4,6 +4,9 @@
 - **Should a relaunch that passes the check while it's still starting teach anything?** It does,
   since its start can't be told from a job. So a burst of CPU after `--settle` raises that member's
   peak for the rest of the survey, and a late connection counts as a passing socket.
+- **If a member routinely swaps a connection for a new one, should losing it for good be reported?**
+  It isn't, in that launch or a later one, since a trial may end between the two sockets and rule 6
+  comes first. Its real reconnections to that address are hidden too.
 
 ## Rules that must always hold
 1. A pause is timed from the moment that every thread of the member is seen to be stopped.
@@ -42,6 +45,8 @@
 - If a steady socket has a new address after a relaunch, such as a port that the kernel picked,
   passing sockets that were routine at the old address are routine at the new one too. Where several
   of a member's have changed, they're paired in the order of their descriptors.
+- Once a quiet time has shown a member closing a socket, it only has to keep as many like it as stayed
+  open then. Any more are passing sockets, even if they last through a later quiet time.
 - The quiet table's sockets and commands are those of the first launch.
 - The system is shut down by SIGTERM, and SIGKILL 3 s later. If the tool is killed, so is the system.
 - Ctrl-Z is ignored.

@@ -19,9 +19,14 @@ pub fn take_inventory(member: Member, held: Map<Inode, Link>) -> Inventory {
     if member.steady.has(inode) { steady[inode] = link } else { spare.push((inode, link)) }
   }
 
-  var missing = List<Link>()
+  var missing = List<Link>(), passed = List<Link>()
   for inode, lost in member.steady {
     if held.has(inode) { continue }
+    if passed.count(link => link == lost) < member.passing_count(lost) {
+      passed.push(lost)
+      continue
+    }
+
     heir = spare.find_where(((_, link)) => link == lost)
       else spare.find_where(((_, link)) => is_alike(link, lost) and not member.routine.has(link))
     if heir is some(at) {
@@ -31,6 +36,12 @@ pub fn take_inventory(member: Member, held: Map<Inode, Link>) -> Inventory {
     } else {
       missing.push(lost)
     }
+  }
+
+  // There's no telling a new steady socket from a passing one beside it, so both are kept. It's
+  // then their count that matters.
+  for (inode, link) in spare {
+    if member.closes.has(link) and (passed.has(link) or renewed.has(link)) { steady[inode] = link }
   }
 
   Inventory {

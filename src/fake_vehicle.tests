@@ -20,6 +20,7 @@ pub type Deed =
   | strays(Text)   // It starts a program that's never seen below it.
   | opens_socket   // This is a second socket to the address of its steady one.
   | closes_socket  // It does without its steady socket.
+  | reconnects     // It swaps its steady socket for a new one.
   | is_absent
 
 // A job is timed from a launch, or from the stop in a trial. Both are numbered from 1.
@@ -70,6 +71,7 @@ fn FakeVehicle.processes_of(self, part: Part) -> List<Process> {
       :strays(program) => if not is_over { started.push(running(child, program)) }
       :opens_socket => if not is_over { sockets[1 + index] = usual }
       :closes_socket => if not is_over { _ = sockets.swap_remove(0) }
+      :reconnects => if sockets.swap_remove(0) is some(link) { sockets[1 + index] = link }
       :is_absent => if not is_over { return [] }
     }
   }

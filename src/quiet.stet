@@ -13,6 +13,7 @@ pub data Member {
   hides_sockets: Bool,
   steady: Map<Inode, Link>,  // It kept these sockets open.
   routine: Set<Link>,        // It opened or closed sockets like these.
+  closes: Map<Link, Size>,   // It closed sockets like these, and kept this many like them open.
   runs_helpers: Bool,        // This is true even if they were all too quick to be seen.
   helpers: Set<Text>,        // These programs came or went below it.
 }
@@ -47,11 +48,28 @@ pub fn learn(quiet: Recording, ignored: [Text]) -> Baseline {
       routine: Set.of(life.sockets.filter_map((_, socket) => {
         if quiet.is_throughout(socket.seen) { none } else { socket.link }
       })),
+      closes: closings(quiet, life),
       runs_helpers: life.has_reaped or helpers.has(life.id),
       helpers: Set.of(ignored).union(helpers.get(life.id) else Set()),
     }),
     strays: Set.of(ignored).union(helpers.get(none) else Set()),
   }
+}
+
+fn closings(quiet: Recording, life: Life) -> Map<Link, Size> {
+  closed = Set.of(life.sockets.filter_map((_, socket) => {
+    if socket.seen.last < life.seen.last { socket.link } else { none }
+  }))
+
+  held = quiet.held_sockets(life)
+  Map.of(closed.keys(), link => (link, held.count((_, other) => other == link)))
+}
+
+// A passing socket looks steady if it lasts through one quiet time. This returns how many of the
+// steady ones like `link` are of that kind, since another quiet time showed them closing.
+pub fn Member.passing_count(self, link: Link) -> Int {
+  kept = @closes.get(link) else return 0
+  max(@steady.count((_, other) => other == link) - kept, 0)
 }
 
 // Copies of one program are numbered. A program's name has no slash, so "a/1" can't be another's.
@@ -104,9 +122,12 @@ pub fn Baseline.with_routine_of(take self, other: Baseline) -> Baseline {
     member.busiest = max(member.busiest, namesake.busiest)
     for link in namesake.routine {
       member.routine.add(link)
-      if moves.get((link.protocol, link.address)) is some(address) {
-        member.routine.add(Link { ..link, address })
-      }
+      member.routine.add(moved(link, moves))
+    }
+
+    for link, kept in namesake.closes {
+      keep_fewest(edit member.closes, link, kept)
+      keep_fewest(edit member.closes, moved(link, moves), kept)
     }
 
     member.runs_helpers = member.runs_helpers or namesake.runs_helpers
@@ -116,10 +137,20 @@ pub fn Baseline.with_routine_of(take self, other: Baseline) -> Baseline {
   self
 }
 
+fn keep_fewest(edit closes: Map<Link, Size>, link: Link, kept: Size) {
+  closes[link] = min(closes.get(link) else kept, kept)
+}
+
+type Moves = Map<(Protocol, Text), Text>
+
+fn moved(link: Link, moves: Moves) -> Link {
+  Link { ..link, address: moves.get((link.protocol, link.address)) else link.address }
+}
+
 // A port that the kernel picks is new in each launch. This pairs each member's steady sockets that
 // have changed, in order, and returns what each address of the other launch has become.
-fn Baseline.moves_since(self, other: Baseline) -> Map<(Protocol, Text), Text> {
-  var moves = Map<(Protocol, Text), Text>()
+fn Baseline.moves_since(self, other: Baseline) -> Moves {
+  var moves: Moves = Map()
   for member in @members {
     before = Set.of(other.namesake(member.name).steady.values())
     now = Set.of(member.steady.values())

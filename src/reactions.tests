@@ -203,3 +203,59 @@ test "a system that goes on as it was shows no reaction" (habits: [Habit; 3]) {
     all
   }).is_empty()
 }
+
+type Tenths = Int where 1 <= it <= 40
+type Few = Int where 0 <= it <= 2
+
+// Beside its steady sockets, the helm opens another to the same address once in each period.
+data SocketJob { steady: Few, open_for: Tenths, closed_for: Few }
+
+fn SocketJob.scene(self, at: Duration, has_reconnected: Bool = false) -> List<Process> {
+  period = 100ms * @open_for + 700ms * @closed_for
+  var sockets = List<(Inode, Link)>()
+  if at - period * (at / period) < 100ms * @open_for {
+    sockets.push((100 + at / period, tcp_to("bus")))
+  }
+
+  for number in 0..@steady {
+    sockets.push((if has_reconnected { 10 + number } else { number }, tcp_to("bus")))
+  }
+
+  helm_with(sockets)
+}
+
+// The first quiet time shows a socket closing. The second may begin anywhere in the period.
+fn SocketJob.learned(self, start: Duration) -> Baseline {
+  closing = 100ms * @open_for
+  first = quiet.learn(record(closing - 100ms, closing + 900ms, at => @scene(at)), [])
+  quiet.learn(record(start, start + 1s, at => @scene(at)), []).with_routine_of(first)
+}
+
+test "a socket's routine isn't blamed, whatever part of it the next launch's quiet time sees" (
+  job: SocketJob,
+  phase: Tenths,
+) {
+  var start = 100ms * phase, baseline = job.learned(start)
+  for _ in 0..4 {
+    start += 2s
+    watch = watch_of(at => job.scene(start - 1s + at))
+    expect judge(baseline, watch) == []
+    baseline = carry_over(baseline, watch)
+  }
+}
+
+test "nor is it after a real reconnection to the same address" (
+  open_for: Tenths,
+  closed_for: Few,
+  phase: Tenths,
+) {
+  job = SocketJob { steady: 1, open_for, closed_for }
+  var start = 100ms * phase, baseline = job.learned(start)
+  baseline = carry_over(baseline, watch_of(at => job.scene(start + 1s + at, at >= 300ms)))
+  for _ in 0..4 {
+    start += 2s
+    watch = watch_of(at => job.scene(start + 1s + at, true))
+    expect judge(baseline, watch) == []
+    baseline = carry_over(baseline, watch)
+  }
+}

@@ -92,6 +92,35 @@ test "a passing socket doesn't excuse the loss of the steady one" {
   expect found.trial(4).sightings == [lasting("logger", :drops)]
 }
 
+test "a reconnection from the first launch isn't blamed in the second, and excuses nobody else" {
+  after = each(20ms, 1500ms)  // The later one is in the second half of the recovery.
+  found = surveyed(
+    [
+      when_quiet(1, :logger, :reconnects, 0s),
+      in_trial(4, :logger, :reconnects, 0s, after),
+      in_trial(4, :left_motor, :reconnects, 0s),
+    ],
+    moves_bus: each(false, true),
+  )
+  expect found.trial(4).launch == 2 and found.trial(4).sightings == [passing("motor/1", :reopens)]
+}
+
+test "a passing socket that outlasts a later quiet time isn't a lost connection when it closes" {
+  jobs: List<Job> = [
+    when_quiet(1, :logger, :opens_socket, 500ms),
+    from_launch(2, :logger, :opens_socket, 3500ms),
+  ]
+  expect surveyed(jobs).trial(4).sightings == []
+  expect surveyed(jobs + [in_trial(4, :logger, :closes_socket, 1h)]).trial(4).sightings
+    == [lasting("logger", :drops)]
+}
+
+test "a connection that was only made late doesn't excuse a reconnection" {
+  found =
+    surveyed([from_launch(1, :logger, :closes_socket, 2s), in_trial(4, :logger, :reconnects, 0s)])
+  expect found.trial(4).sightings == [passing("logger", :reopens)]
+}
+
 test "a helper from the second launch is routine in the fourth, and is in the quiet table" {
   found =
     surveyed([when_quiet(2, :logger, :runs("df"), 300ms), in_trial(8, :logger, :runs("df"), 300ms)])
