@@ -113,28 +113,88 @@ fn Baseline.namesake(self, name: Str) -> read Member {
   @member(name) else panic("every launch has the same names")
 }
 
+// All that's routine for `other` is routine for this member.
+pub spec fn Member.knows(self, other: Member) -> Bool {
+  @name == other.name
+    and @busiest >= other.busiest
+    and (@runs_helpers or not other.runs_helpers)
+    and (every program in other.helpers { @helpers.has(program) })
+    and (every link in other.routine { @routine.has(link) })
+    and every link, kept in other.closes { @closes.get(link) is some(own) and own <= kept }
+}
+
+// Each member knows the routine of its namesake in `other`, and the strays are known too.
+pub spec fn Baseline.knows(self, other: Baseline) -> Bool {
+  (every program in other.strays { @strays.has(program) }) and every member in @members {
+    any namesake in other.members { member.knows(namesake) }
+  }
+}
+
+// This is the same process as `before`, and has forgotten nothing.
+pub spec fn Member.follows(self, before: Member) -> Bool {
+  @id == before.id and @program == before.program and @knows(before)
+}
+
+pub spec fn Baseline.follows(self, before: Baseline) -> Bool {
+  @members.size == before.members.size
+    and (every program in before.strays { @strays.has(program) })
+    and every at, member in @members { member.follows(before.members[at]) }
+}
+
+// Nothing is routine for this member unless it was for one of the two, perhaps at another address.
+spec fn Member.knows_only(self, one: Member, other: Member) -> Bool {
+  @busiest <= max(one.busiest, other.busiest)
+    and (not @runs_helpers or one.runs_helpers or other.runs_helpers)
+    and (every program in @helpers { one.helpers.has(program) or other.helpers.has(program) })
+    and (every link in @routine {
+      one.routine.has(link) or any known in other.routine { process.is_alike(link, known) }
+    })
+    and every link, kept in @closes {
+      one.closes.get(link) == kept
+        or any known, count in other.closes { process.is_alike(link, known) and count == kept }
+    }
+}
+
 // Adds what was routine in another launch, whose members have the same names.
 pub fn Baseline.with_routine_of(take self, other: Baseline) -> Baseline {
-  moves = @moves_since(other)
-  @strays.add_all(other.strays)
-  for edit member in @members {
-    namesake = other.namesake(member.name)
-    member.busiest = max(member.busiest, namesake.busiest)
-    for link in namesake.routine {
-      member.routine.add(link)
-      member.routine.add(moved(link, moves))
-    }
+  // Nothing that either launch showed is lost.
+  claim result.follows(old self) and result.knows(other)
 
-    for link, kept in namesake.closes {
-      keep_fewest(edit member.closes, link, kept)
-      keep_fewest(edit member.closes, moved(link, moves), kept)
-    }
-
-    member.runs_helpers = member.runs_helpers or namesake.runs_helpers
-    member.helpers.add_all(namesake.helpers)
+  // A member learns from nobody but its namesake.
+  claim every at, member in result.members {
+    other.member(member.name) is some(namesake) and member.knows_only((old @members)[at], namesake)
   }
 
+  claim every program in result.strays { (old @strays).has(program) or other.strays.has(program) }
+
+  moves = @moves_since(other)
+  @strays.add_all(other.strays)
+  for edit member in @members { member.learn_from(other.namesake(member.name), moves) }
   self
+}
+
+fn Member.learn_from(edit self, namesake: Member, moves: Moves) {
+  claim @follows(old self)
+  claim if @name == namesake.name { @knows(namesake) }
+  claim @knows_only(old self, namesake)
+
+  @busiest = max(@busiest, namesake.busiest)
+  for link in namesake.routine {
+    @routine.add(link)
+    @routine.add(moved(link, moves))
+  }
+
+  for link, kept in namesake.closes {
+    invariant every done, count in namesake.closes {
+      _rest.has(done) or (@closes.get(done) is some(own) and own <= count)
+    }
+
+    keep_fewest(edit @closes, link, kept)
+    keep_fewest(edit @closes, moved(link, moves), kept)
+  }
+
+  @runs_helpers = @runs_helpers or namesake.runs_helpers
+  @helpers.add_all(namesake.helpers)
 }
 
 fn keep_fewest(edit closes: Map<Link, Size>, link: Link, kept: Size) {

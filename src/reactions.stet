@@ -65,6 +65,9 @@ fn judge_sockets(member: Member, life: Life, inventory: Inventory?) -> List<Sigh
 // Returns the baseline for the next trial of a system that has recovered, whose reopened sockets
 // are now its steady ones.
 pub fn carry_over(take baseline: Baseline, watch: Watch) -> Baseline {
+  // A trial neither teaches a routine nor undoes one.
+  claim result.follows(old baseline) and (old baseline).follows(result)
+
   for edit member in baseline.members {
     if inventory_after(member, watch) is some(inventory) { member.steady = inventory.steady }
   }

@@ -23,6 +23,9 @@ pub type Rig {
   launches: Size = 1,
   trials: Size = 0,
 }
+  // The launch that's running knows all that has been learned, and none of that is ever forgotten.
+  claim if @live is some(running) { running.knows(@learned) }
+  claim every method { @learned.follows(old @learned) }
 
 pub spec fn Rig.is_given_up(self) -> Bool { @live is none }
 
@@ -56,6 +59,14 @@ pub fn Rig.try_pause(edit self, name: Str, planned: Length) -> Trial {
   claim before Bench.freeze(id) {
     last Rig.take_live returned running
       and running.members.any(member => member.name == name and member.id == id)
+  }
+
+  // The trial is judged by all that has been learned.
+  claim if succeeds {
+    last reactions.judge(baseline, _) returned found
+      and baseline.knows(@learned)
+      and (every each in found { result.sightings.has(each) })
+      and every each in result.sightings { found.has(each) or each.reaction.kind is :is_resumed }
   }
 
   // The trial has the length that was measured, whatever was planned.
@@ -103,9 +114,18 @@ pub fn Rig.try_pause(edit self, name: Str, planned: Length) -> Trial {
   done
 }
 
-fn Rig.take_live(edit self) -> Baseline { @live.take() else @relaunch() }
+fn Rig.take_live(edit self) -> Baseline {
+  claim @live is none
+  claim if succeeds { result.knows(@learned) }
+
+  @live.take() else @relaunch()
+}
 
 fn Rig.relaunch(edit self) -> Baseline {
+  proved require @live is none
+  claim @live is none
+  claim if succeeds { result.knows(@learned) }
+
   bench.shut_down()
   @launches += 1
   launch_and_settle(@setup)
