@@ -90,6 +90,10 @@ pub fn run(id: ProcessId, length: Duration, recovery: Duration) -> Paused {
   claim before Bench.freeze(frozen) { frozen == id }
   claim after Bench.freeze(frozen) returned :done { Bench.thaw(frozen) called }
 
+  // The survey only goes on if that worked.
+  claim Bench.freeze.calls.size <= 1
+  claim if succeeds or fails Unpausable(_) { are_all_thawed() }
+
   // The bench has just listed it as one of the system's processes.
   claim before Bench.freeze(frozen) {
     last Bench.sample returned :ok(processes) and processes.any(each => each.id == frozen)

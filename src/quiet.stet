@@ -82,27 +82,52 @@ fn unique_name(life: Life, all: [Life]) -> Text {
 // A user can name one member, or all the copies of a program.
 pub fn Member.is_called(self, name: Str) -> Bool { @name == name or @program == name }
 
+spec fn Baseline.runs(self, program: Str, name: Str) -> Bool {
+  any member in @members { member.program == program and member.name == name }
+}
+
 // Gives a relaunched system's members the names that they had the first time, or returns none if
 // it doesn't run the same programs. Copies may start in another order, so they're matched by their
 // arguments, and only by their order if those have changed too.
 pub fn Baseline.renamed_like(self, first: Baseline) -> Baseline? {
+  // Only the names change, and each is one that the same program had in the first launch.
+  claim if result is some(renamed) {
+    renamed.members.size == @members.size == first.members.size
+      and identical(renamed.strays, @strays)
+      and every at, member in renamed.members {
+        identical(member, Member { ..@members[at], name: member.name })
+          and first.runs(member.program, member.name)
+      }
+  }
+
   if @members.size != first.members.size { return none }
-  var unused = copy first.members, names = Map<ProcessId, Text>()
+  var unused = copy first.members, names = Map<Int, Text>()
   for must_match_arguments in [true, false] {
-    for member in @members {
-      if names.has(member.id) { continue }
+    invariant are_fair(names, unused, self, first)
+
+    for place, member in @members {
+      invariant are_fair(names, unused, self, first)
+
+      if names.has(place) { continue }
       found = unused.find_where(other => {
         other.program == member.program
           and (other.command == member.command or not must_match_arguments)
       })
 
-      if found is some(at) { names[member.id] = unused.remove(at).name }
+      if found is some(at) { names[place] = unused.remove(at).name }
     }
   }
 
   var renamed = copy self
-  for edit member in renamed.members { member.name = try names.get(member.id) }
+  for place, edit member in renamed.members { member.name = try names.get(place) }
   renamed
+}
+
+spec fn are_fair(names: Map<Int, Text>, unused: [Member], now: Baseline, first: Baseline) -> Bool {
+  (every member in unused { first.runs(member.program, member.name) })
+    and every place, name in names {
+      now.members.get(place) is some(member) and first.runs(member.program, name)
+    }
 }
 
 pub fn Baseline.member(self, name: Str) -> read Member? {
@@ -139,6 +164,17 @@ pub spec fn Baseline.follows(self, before: Baseline) -> Bool {
   @members.size == before.members.size
     and (every program in before.strays { @strays.has(program) })
     and every at, member in @members { member.follows(before.members[at]) }
+}
+
+pub proof fn still_knows(later: Baseline, earlier: Baseline, other: Baseline) {
+  require later.follows(earlier), earlier.knows(other)
+  claim later.knows(other)
+
+  prove every at in 0..later.members.size {
+    every namesake in other.members {
+      if earlier.members[at].knows(namesake) { later.members[at].knows(namesake) }
+    }
+  }
 }
 
 // Nothing is routine for this member unless it was for one of the two, perhaps at another address.
@@ -230,6 +266,13 @@ fn Baseline.moves_since(self, other: Baseline) -> Moves {
 // Names a member that hasn't made all the connections that it made in the first launch. One whose
 // sockets come and go is let off, since its count depends on when it was watched.
 pub fn Baseline.less_connected_than(self, first: Baseline) -> Text? {
+  // Nothing lets a member off but passing sockets of its own, in one of these two quiet times.
+  claim (result is none) == every member in @members {
+    if first.member(member.name) is some(original) and member.steady.size < original.steady.size {
+      member.routine.size + original.routine.size > 0
+    }
+  }
+
   lacking = @members.first_where(member => {
     first.member(member.name) is some(original)
       and member.routine.is_empty()

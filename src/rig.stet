@@ -26,6 +26,7 @@ pub type Rig {
   // The launch that's running knows all that has been learned, and none of that is ever forgotten.
   claim if @live is some(running) { running.knows(@learned) }
   claim every method { @learned.follows(old @learned) }
+  claim every method { identical(@first, old @first) }
 
 pub spec fn Rig.is_given_up(self) -> Bool { @live is none }
 
@@ -37,6 +38,12 @@ fn launch_and_settle(setup: Setup) {
 fn learn(setup: Setup) -> Baseline { quiet.learn(pause.observe(setup.learn), setup.ignored) }
 
 pub fn Rig.start(setup: Setup) -> Rig {
+  claim if succeeds {
+    last learn returned found
+      and identical(result.first, found)
+      and identical(result.learned, found)
+  }
+
   launch_and_settle(setup)
   first = learn(setup)
   if first.members.is_empty() {
@@ -68,6 +75,9 @@ pub fn Rig.try_pause(edit self, name: Str, planned: Length) -> Trial {
       and (every each in found { result.sightings.has(each) })
       and every each in result.sightings { found.has(each) or each.reaction.kind is :is_resumed }
   }
+
+  // Only a relaunch teaches anything.
+  claim Rig.relaunch called or identical(@learned, old @learned)
 
   // The trial has the length that was measured, whatever was planned.
   claim if succeeds {
@@ -110,7 +120,13 @@ pub fn Rig.try_pause(edit self, name: Str, planned: Length) -> Trial {
     sightings,
   }
 
-  if not done.did_lasting_harm() { @live = reactions.carry_over(baseline, paused.watch) }
+  if not done.did_lasting_harm() {
+    spec judged_by = baseline
+    next = reactions.carry_over(baseline, paused.watch)
+    proof quiet.still_knows(next, judged_by, @learned)
+    @live = next
+  }
+
   done
 }
 
@@ -125,6 +141,25 @@ fn Rig.relaunch(edit self) -> Baseline {
   proved require @live is none
   claim @live is none
   claim if succeeds { result.knows(@learned) }
+
+  // The last quiet time passed the check, with no help from any launch but the first. It's what the
+  // trials will run on, and it's all that's learned.
+  claim if succeeds {
+    last learn returned found
+      and found.renamed_like(@first) is some(named)
+      and named.less_connected_than(@first) is none
+      and result.follows(named)
+      and @learned.knows(named)
+      and identical(@learned, (old @learned).with_routine_of(named))
+  }
+
+  // A quiet time that's thrown away teaches nothing, and one that passes isn't thrown away.
+  claim if fails { identical(@learned, old @learned) }
+  claim every learn(_) returned found {
+    succeeds
+      or found.renamed_like(@first) is not some(named)
+      or named.less_connected_than(@first) is not none
+  }
 
   bench.shut_down()
   @launches += 1

@@ -88,7 +88,7 @@ fn explore(request: Request, edit findings: Findings, tell: fn(Str)) {
   }
 
   for name in names {
-    invariant are_all_kept(findings)
+    invariant are_all_kept(findings) and pause.are_all_thawed()
     invariant system.is_given_up() or is_undamaged()
 
     var series = Series { paused: name, trials: [rehearsal], unfinished: none }
@@ -156,6 +156,9 @@ fn search_member(edit system: Rig, plan: Plan, edit series: Series, tell: fn(Str
   // The search chooses every pause, and is followed to its end.
   claim before Rig.try_pause(_, _, length) { last search.next_pause(plan, _) returned some(length) }
   claim if succeeds { search.next_pause(plan, series.trials) is none }
+
+  claim before Bench.freeze(_) { pause.are_all_thawed() }
+  claim if succeeds or fails Unpausable(_) { pause.are_all_thawed() }
 
   // Damage from this search or an earlier one is put right before anyone is paused.
   claim before Bench.freeze(_) { is_fit((old system).is_given_up()) }
