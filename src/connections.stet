@@ -12,16 +12,50 @@ pub data Inventory {
   has_extra: Bool,
 }
 
+// More of its steady sockets of some kind are gone than any quiet time has shown to be passing.
+pub spec fn is_short(member: Member, held: Map<Inode, Link>) -> Bool {
+  gone =
+    member.steady.entry_list().filter(entry => not held.has(entry.key)).map(entry => entry.value)
+  any link in gone {
+    gone.count(each => each == link) > member.passing_count(link)
+  }
+}
+
 // `held` has the sockets that stayed open all through the tail.
 pub fn take_inventory(member: Member, held: Map<Inode, Link>) -> Inventory {
+  // Sockets that routinely come or go count neither as lost nor as extra.
+  claim result.missing.size + result.renewed.size == 0 or is_short(member, held)
+  claim if result.has_extra {
+    any inode, link in held {
+      not member.steady.has(inode) and not member.routine.has(link)
+    }
+  }
+
   var steady = Map<Inode, Link>(), spare = List<(Inode, Link)>(), renewed = List<Link>()
   for inode, link in held {
+    invariant every (other, its_link) in spare {
+      held.get(other) == its_link and not member.steady.has(other)
+    }
+
     if member.steady.has(inode) { steady[inode] = link } else { spare.push((inode, link)) }
   }
 
   var missing = List<Link>(), passed = List<Link>()
-  for inode, lost in member.steady {
-    if held.has(inode) { continue }
+  gone =
+    member.steady.entry_list().filter(entry => not held.has(entry.key)).map(entry => entry.value)
+  for done, lost in gone {
+    invariant every (inode, link) in spare {
+      held.get(inode) == link and not member.steady.has(inode)
+    }
+
+    invariant every link: Link {
+      passed.count(each => each == link) <= gone[..done].count(each => each == link)
+    }
+
+    invariant missing.size + renewed.size == 0 or any link in gone {
+      gone.count(each => each == link) > member.passing_count(link)
+    }
+
     if passed.count(link => link == lost) < member.passing_count(lost) {
       passed.push(lost)
       continue
@@ -55,6 +89,10 @@ pub fn take_inventory(member: Member, held: Map<Inode, Link>) -> Inventory {
 // Returns the sockets that were opened in place of a steady one, or beside it to the same address,
 // even if they were closed again.
 pub fn retries(member: Member, life: Life) -> List<Link> {
+  claim result.is_empty() or any inode, socket in life.sockets {
+    not member.steady.has(inode) and not member.routine.has(socket.link)
+  }
+
   life.sockets.filter_map((inode, fresh) => {
     if member.steady.has(inode) or member.routine.has(fresh.link) { return none }
     is_retry = member.steady.any((old_inode, link) => {

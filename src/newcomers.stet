@@ -13,7 +13,16 @@ const unknown = "(unknown)"
 // A new process that has no new parent, and all of its descendants.
 data Brood { starter: Member?, lives: List<Life> }
 
+spec fn Brood.is_from(self, baseline: Baseline, whole: Recording) -> Bool {
+  (@starter is not some(starter) or any member in baseline.members { identical(member, starter) })
+    and every life in @lives {
+      any _, recorded in whole.lives { recorded.command == life.command }
+    }
+}
+
 fn broods(baseline: Baseline, whole: Recording) -> List<Brood> {
+  claim every brood in result { brood.is_from(baseline, whole) }
+
   ids = Set.of(baseline.members.map(member => member.id))
   var by_founder = Map<ProcessId, Brood>()
   for id, life in whole.lives {
@@ -35,24 +44,53 @@ fn replaced_by(life: Life, absent: [Member], starter: Member?) -> Text? {
   copy original?.name
 }
 
+// `helpers` lacks a program that ran, and that's the one that's named if any is.
+spec fn ran_other_than(helpers: Set<Text>, kind: Kind, whole: Recording) -> Bool {
+  any _, life in whole.lives { is_about(kind, life) and not helpers.has(life.program()) }
+}
+
+spec fn is_about(kind: Kind, life: Life) -> Bool {
+  kind is :replaces(_) or (kind is :starts(program) and program == life.program())
+}
+
+// Whoever is blamed for a new process was never seen to run one like it in a quiet time.
+pub spec fn is_unusual(baseline: Baseline, reaction: Reaction, whole: Recording) -> Bool {
+  (reaction.who == unknown and ran_other_than(baseline.strays, reaction.kind, whole))
+    or any member in baseline.members {
+      member.name == reaction.who and is_unusual_for(member, reaction.kind, whole)
+    }
+}
+
+spec fn is_unusual_for(member: Member, kind: Kind, whole: Recording) -> Bool {
+  (kind is :runs_briefly and not member.runs_helpers) or ran_other_than(member.helpers, kind, whole)
+}
+
 pub fn judge(
   baseline: Baseline,
   paused: ProcessId?,
   whole: Recording,
   tail: Recording,
 ) -> List<Sighting> {
+  claim every each in result { is_unusual(baseline, each.reaction, whole) }
+
   absent =
     baseline.members.filter(member => member.id == paused or tail.survivor(member.id) is none)
   var found = Map<Reaction, Bool>()
   for brood in broods(baseline, whole) {
+    invariant every reaction, _ in found { is_unusual(baseline, reaction, whole) }
+
     who = brood.starter?.name else unknown
     for (kind, life) in brood.purposes(baseline, absent) {
+      invariant every reaction, _ in found { is_unusual(baseline, reaction, whole) }
+
       edit is_lasting = found.get_or_insert(Reaction { who, kind }, false)
       if tail.lives.has(life.id) { is_lasting = true }
     }
   }
 
   for member in baseline.members {
+    invariant every reaction, _ in found { is_unusual(baseline, reaction, whole) }
+
     if not found.any((reaction, _) => reaction.who == member.name)
         and ran_unseen(member, absent, whole) {
       found[Reaction { who: member.name, kind: :runs_briefly }] = ran_unseen(member, [], tail)
@@ -64,21 +102,35 @@ pub fn judge(
 
 // Says what each process that matters in a brood is for. Routine helpers are left out.
 fn Brood.purposes(self, baseline: Baseline, absent: [Member]) -> List<(Kind, Life)> {
-  helpers = @starter?.helpers else baseline.strays
-  is_often_starting = @starter?.runs_helpers else true
-  unusual = @lives.filter(life => {
-    not helpers.has(life.program()) and (is_settled(life) or not is_often_starting)
-  })
+  claim every purpose in result {
+    (purpose.0 is :runs_briefly and @starter is some(member) and not member.runs_helpers)
+      or any life in @lives {
+        is_about(purpose.0, life)
+          and not (@starter?.helpers else baseline.strays).has(life.program())
+      }
+  }
 
+  // A program that stays is only excused by its own starter's helpers.
+  claim if @starter is some(member) and @lives.first() is some(first) {
+    member.helpers.has(first.program()) or not is_settled(first) or result.size > 0
+  }
+
+  unusual = @lives.filter(life => not @is_routine(baseline, life))
   replacements =
     unusual.filter_map(life => (Kind.replaces(try replaced_by(life, absent, @starter)), life))
   if not replacements.is_empty() { return replacements }
 
   // What a routine helper runs is routine too.
   founder = @lives[0]
-  if not unusual.any(life => life.id == founder.id) { return [] }
+  if @is_routine(baseline, founder) { return [] }
   kind: Kind = if is_settled(founder) { :starts(founder.program()) } else { :runs_briefly }
   @lives.map(life => (kind, life))
+}
+
+fn Brood.is_routine(self, baseline: Baseline, life: Life) -> Bool {
+  helpers = @starter?.helpers else baseline.strays
+  is_often_starting = @starter?.runs_helpers else true
+  helpers.has(life.program()) or (is_often_starting and not is_settled(life))
 }
 
 fn is_settled(life: Life) -> Bool { life.seen.last - life.seen.first >= settled_after }

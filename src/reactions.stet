@@ -15,7 +15,50 @@ pub data Watch {
   tail: Recording,   // This is the second half of the recovery. What shows here is lasting.
 }
 
+spec fn is_busier_than_ever(member: Member, recorded: Recording) -> Bool {
+  recorded.lives.get(member.id) is some(life) and life.busiest > member.busiest
+}
+
+// The member did something that none of its quiet times showed.
+spec fn is_unusual(member: Member, kind: Kind, watch: Watch) -> Bool {
+  match kind {
+    :exits => watch.tail.survivor(member.id) is none
+    :spins => is_busier_than_ever(member, watch.whole) or is_busier_than_ever(member, watch.tail)
+    :reopens | :accepts => opened_unusual(member, watch.whole) or lost_steady(member, watch.tail)
+    :drops => lost_steady(member, watch.tail)
+    :keeps_extra => opened_unusual(member, watch.tail)
+    :replaces(_) | :starts(_) | :runs_briefly | :is_resumed => false
+  }
+}
+
+spec fn opened_unusual(member: Member, recorded: Recording) -> Bool {
+  recorded.lives.get(member.id) is some(life) and any inode, socket in life.sockets {
+    not member.steady.has(inode) and not member.routine.has(socket.link)
+  }
+}
+
+spec fn lost_steady(member: Member, recorded: Recording) -> Bool {
+  recorded.lives.get(member.id) is some(life)
+    and connections.is_short(member, recorded.held_sockets(life))
+}
+
 pub fn judge(baseline: Baseline, watch: Watch) -> List<Sighting> {
+  // Nothing that's routine is blamed.
+  claim every each in result {
+    newcomers.is_unusual(baseline, each.reaction, watch.whole) or any member in baseline.members {
+      member.name == each.reaction.who and is_unusual(member, each.reaction.kind, watch)
+    }
+  }
+
+  // A member's exit, CPU use and sockets are judged with no sight of anyone else's routine.
+  claim every member in baseline.members {
+    every each in judge_member(member, watch) { result.has(each) }
+  }
+
+  claim every each in newcomers.judge(baseline, watch.paused, watch.whole, watch.tail) {
+    result.has(each)
+  }
+
   baseline.members.flat_map(member => judge_member(member, watch))
     + newcomers.judge(baseline, watch.paused, watch.whole, watch.tail)
 }
@@ -27,6 +70,19 @@ fn sighting(who: Str, kind: Kind, is_lasting: Bool) -> Sighting {
 fn is_spinning(member: Member, life: Life) -> Bool { life.busiest >= member.busiest + spin_margin }
 
 fn judge_member(member: Member, watch: Watch) -> List<Sighting> {
+  claim every each in result {
+    each.reaction.who == member.name and is_unusual(member, each.reaction.kind, watch)
+  }
+
+  // An exit is always reported, and so is 30% of a core above the member's own peak.
+  claim if watch.tail.survivor(member.id) is none {
+    result.has(sighting(member.name, :exits, true))
+  }
+
+  claim if watch.whole.lives.get(member.id) is some(life) and life.busiest >= member.busiest + 30 {
+    result.any(each => each.reaction.kind is :spins)
+  }
+
   var found = List<Sighting>()
   survivor = watch.tail.survivor(member.id)
   if survivor is none { found.push(sighting(member.name, :exits, true)) }
@@ -42,12 +98,27 @@ fn judge_member(member: Member, watch: Watch) -> List<Sighting> {
 
 // This is none if the member has exited, or its sockets can't be seen.
 fn inventory_after(member: Member, watch: Watch) -> Inventory? {
+  claim if result is some(inventory) {
+    (inventory.missing.size + inventory.renewed.size == 0 or lost_steady(member, watch.tail))
+      and (not inventory.has_extra or opened_unusual(member, watch.tail))
+  }
+
   late = try watch.tail.survivor(member.id)
   if member.hides_sockets or late.hides_sockets { return none }
   connections.take_inventory(member, watch.tail.held_sockets(late))
 }
 
 fn judge_sockets(member: Member, life: Life, inventory: Inventory?) -> List<Sighting> {
+  claim every each in result {
+    each.reaction.who == member.name and match each.reaction.kind {
+      :reopens | :accepts => connections.retries(member, life).size > 0
+        or (inventory is some(after) and after.renewed.size > 0)
+      :drops => inventory is some(after) and after.missing.size > 0
+      :keeps_extra => inventory is some(after) and after.has_extra
+      else => false
+    }
+  }
+
   missing = inventory?.missing else []
   var is_lasting = Map<Kind, Bool>()
   for link in connections.retries(member, life) + (inventory?.renewed else []) {
