@@ -23,8 +23,32 @@ pub data Baseline {
   strays: Set<Text>,  // These programs came or went below no member.
 }
 
+// The member has the peak and the passing sockets that this process showed, and no others.
+spec fn Member.describes(self, life: Life, quiet: Recording) -> Bool {
+  @id == life.id
+    and @program == life.program()
+    and @busiest == life.busiest
+    and (@runs_helpers or not life.has_reaped)
+    and (every _, socket in life.sockets {
+      quiet.is_throughout(socket.seen) or @routine.has(socket.link)
+    })
+    and (every link in @routine {
+      any _, socket in life.sockets { socket.link == link }
+    })
+    and every _, socket in life.sockets {
+      socket.seen.last >= life.seen.last or @closes.has(socket.link)
+    }
+}
+
 // The programs in `ignored` are never members, and count as helpers that anyone may run.
 pub fn learn(quiet: Recording, ignored: [Text]) -> Baseline {
+  // Each member is one process that stayed, and is named for its program.
+  claim every member in result.members {
+    member.name.starts_with(member.program) and any _, life in quiet.lives {
+      quiet.is_throughout(life.seen) and member.describes(life, quiet)
+    }
+  }
+
   lives = quiet.lives.values()
   stayers = lives.filter(life => quiet.is_throughout(life.seen) and not ignored.has(life.program()))
   ids = Set.of(stayers.map(life => life.id))
@@ -36,27 +60,45 @@ pub fn learn(quiet: Recording, ignored: [Text]) -> Baseline {
   }
 
   Baseline {
-    members: stayers.map(life => Member {
-      name: unique_name(life, stayers),
-      program: life.program(),
-      command: life.command,
-      id: life.id,
-      parent: life.parent,
-      busiest: life.busiest,
-      hides_sockets: life.hides_sockets,
-      steady: quiet.held_sockets(life),
-      routine: Set.of(life.sockets.filter_map((_, socket) => {
-        if quiet.is_throughout(socket.seen) { none } else { socket.link }
-      })),
-      closes: closings(quiet, life),
-      runs_helpers: life.has_reaped or helpers.has(life.id),
-      helpers: Set.of(ignored).union(helpers.get(life.id) else Set()),
+    members: stayers.map(life => {
+      member_of(life, quiet, unique_name(life, stayers), helpers.get(life.id) else Set(), ignored)
     }),
     strays: Set.of(ignored).union(helpers.get(none) else Set()),
   }
 }
 
+fn member_of(
+  life: Life,
+  quiet: Recording,
+  name: Str,
+  helpers: Set<Text>,
+  ignored: [Text],
+) -> Member {
+  claim result.name == name and result.describes(life, quiet)
+
+  Member {
+    name,
+    program: life.program(),
+    command: life.command,
+    id: life.id,
+    parent: life.parent,
+    busiest: life.busiest,
+    hides_sockets: life.hides_sockets,
+    steady: quiet.held_sockets(life),
+    routine: Set.of(life.sockets.filter_map((_, socket) => {
+      if quiet.is_throughout(socket.seen) { none } else { socket.link }
+    })),
+    closes: closings(quiet, life),
+    runs_helpers: life.has_reaped or not helpers.is_empty(),
+    helpers: Set.of(ignored).union(helpers),
+  }
+}
+
 fn closings(quiet: Recording, life: Life) -> Map<Link, Size> {
+  claim every _, socket in life.sockets {
+    socket.seen.last >= life.seen.last or result.has(socket.link)
+  }
+
   closed = Set.of(life.sockets.filter_map((_, socket) => {
     if socket.seen.last < life.seen.last { socket.link } else { none }
   }))
@@ -68,12 +110,19 @@ fn closings(quiet: Recording, life: Life) -> Map<Link, Size> {
 // A passing socket looks steady if it lasts through one quiet time. This returns how many of the
 // steady ones like `link` are of that kind, since another quiet time showed them closing.
 pub fn Member.passing_count(self, link: Link) -> Int {
+  claim if not @closes.has(link) { result == 0 }
+  claim if @closes.get(link) is some(kept) {
+    result + kept >= @steady.count((_, other) => other == link)
+  }
+
   kept = @closes.get(link) else return 0
   max(@steady.count((_, other) => other == link) - kept, 0)
 }
 
 // Copies of one program are numbered. A program's name has no slash, so "a/1" can't be another's.
 fn unique_name(life: Life, all: [Life]) -> Text {
+  claim result.starts_with(life.program())
+
   copies = all.filter(other => other.program() == life.program())
   place = copies.find_where(other => other.id == life.id) else panic("a life is among its copies")
   if copies.size == 1 { life.program() } else { "{life.program()}/{place + 1}" }

@@ -24,6 +24,17 @@ test "only what stays is a member, and what comes and goes is a helper" {
   expect baseline.members.map(member => member.runs_helpers) == [true, false]
 }
 
+test "a helper belongs to the nearest member above it, however deep it is, and to no other" {
+  baseline = learned(at => {
+    all: List<Process> = [running(10, "launcher"), running(11, "helm", 10), running(12, "log", 10)]
+    passing: List<Process> = [running(20, "sh", 11), running(21, "df", 20), running(22, "cron")]
+    if at < 500ms { all + passing } else { all }
+  })
+
+  expect baseline.members.map(member => member.helpers.keys()) == [[], ["sh", "df"], []]
+  expect baseline.strays.keys() == ["cron"]
+}
+
 test "an ignored program is a helper however long it stays" {
   baseline = learn(record(0s, 1s, _ => [running(10, "helm"), running(11, "log", 10)]), ["log"])
   expect names(baseline) == ["helm"]
