@@ -30,6 +30,8 @@ pub fn descendants(root: Pid, known: Set<ProcessId>, everyone: [Stat]) -> List<S
   var family = children.swap_remove(root) else [], next = 0
   while next < family.size {
     invariant are_filed(children, root, known, everyone)
+
+    // The family grows only by the children of those who are already in it.
     invariant every at, stat in family {
       everyone.has(stat) and is_related(root, known, family[..at], stat)
     }

@@ -155,8 +155,6 @@ pub fn Baseline.renamed_like(self, first: Baseline) -> Baseline? {
     invariant are_fair(names, unused, self, first)
 
     for place, member in @members {
-      invariant are_fair(names, unused, self, first)
-
       if names.has(place) { continue }
       found = unused.find_where(other => {
         other.program == member.program
@@ -218,12 +216,6 @@ pub spec fn Baseline.follows(self, before: Baseline) -> Bool {
 pub proof fn still_knows(later: Baseline, earlier: Baseline, other: Baseline) {
   require later.follows(earlier), earlier.knows(other)
   claim later.knows(other)
-
-  prove every at in 0..later.members.size {
-    every namesake in other.members {
-      if earlier.members[at].knows(namesake) { later.members[at].knows(namesake) }
-    }
-  }
 }
 
 // Nothing is routine for this member unless it was for one of the two, perhaps at another address.

@@ -62,7 +62,6 @@ pub fn next_pause(plan: Plan, trials: [Trial]) -> Length? {
   var rung = plan.shortest
   while rung < plan.longest {
     invariant plan.shortest <= rung <= plan.longest
-    invariant rung == plan.shortest or trials.any(each => rung <= 2 * each.planned)
     invariant every length in plan.shortest..=rung {
       rung < 2 * length or any each in trials { length <= each.planned < 2 * length }
     }

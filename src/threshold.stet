@@ -98,7 +98,6 @@ pub fn harms(trials: [Trial]) -> List<Harm> {
       every sighting in earlier.sightings { covers(found, trials, earlier.length, sighting) }
     }
 
-    prove trials.has(each)
     add_harms(edit found, each)
   }
 
