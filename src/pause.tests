@@ -1,5 +1,6 @@
 import sim
 import ./fake_bench { FakeBench, Habits }
+import ./recording
 
 fn launch_sonar() -> ProcessId {
   bench.launch()
@@ -22,6 +23,13 @@ test "a pause that runs late is reported as it was measured" with Bench = FakeBe
   paused = run(launch_sonar(), length, 1s)
   expect paused.length == length + 2ms
   expect paused.length <= Bench.stopped_for[0]
+}
+
+test "the system is watched for the whole recovery" with Bench = FakeBench(Habits {}) {
+  sim.set_max_delay(0ms)
+  sonar = launch_sonar()
+  watch = run(sonar, 100ms, 1s).watch
+  expect watch.tail.lives[sonar].seen == recording.Span { first: 600ms, last: 1100ms }
 }
 
 test "a stop that's never confirmed isn't a trial, and is called off"

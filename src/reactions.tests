@@ -95,6 +95,13 @@ test "a routine connection isn't a reaction, and doesn't make up for a lost one"
   }) == [lasting("helm", :drops)]
 }
 
+test "a brief connection to somewhere else isn't a reconnection" {
+  steady = (1, tcp_to("sonar"))
+  expect seen_in(
+    at => helm_with(if 300ms <= at < 400ms { [steady, (2, tcp_to("log"))] } else { [steady] })
+  ).is_empty()
+}
+
 test "the sockets that a member closes as it exits aren't a reaction of their own" {
   expect seen_in(at => {
     if at < 300ms {
@@ -169,6 +176,20 @@ test "a child that no sample caught is noticed, unless it's a member that exited
       [Process { ..running(10, "watchdog"), child_faults: 9 }]
     }
   }) == [lasting("sonar", :exits)]
+}
+
+test "a process that shows anywhere in the tail is lasting, even if no sample caught it" {
+  expect seen_in(at => watched(at, 1100ms, [running(20, "surface", 10)]))
+    == [lasting("watchdog", :starts("surface"))]
+  expect seen_in(at => [
+    Process { ..running(10, "watchdog"), child_faults: if at < 1100ms { 0 } else { 9 } },
+  ]) == [lasting("watchdog", :runs_briefly)]
+}
+
+test "an ignored program isn't a reaction, even if no quiet time showed it" {
+  others = [running(20, "backup", each(10, 1))]
+  baseline = quiet.learn(record(-1s, -20ms, at => watched(at, 1h, others)), ["backup"])
+  expect judge(baseline, watch_of(at => watched(at, 1h, others))).is_empty()
 }
 
 test "routine helpers aren't a reaction, even when one is caught before it becomes its program" {
@@ -258,4 +279,22 @@ test "nor is it after a real reconnection to the same address" (
     expect judge(baseline, watch) == []
     baseline = carry_over(baseline, watch)
   }
+}
+
+test "a passing socket that outlasts a trial doesn't excuse a reconnection in the next" {
+  job = SocketJob { steady: 1, open_for: 40, closed_for: 2 }  // It's open from 5.4 s to 9.4 s.
+  baseline = carry_over(job.learned(4200ms), watch_of(at => job.scene(5200ms + at)))
+  expect judge(baseline, watch_of(at => job.scene(7200ms + at, at >= 300ms)))
+    == [passing("helm", :reopens)]
+}
+
+test "only the sockets to one address count toward its passing ones" {
+  sonar = (1, tcp_to("sonar"))
+  bus = (2, tcp_to("bus"))
+  job = (3, tcp_to("bus"))
+  first = baseline_of(at => helm_with(if at < -500ms { [sonar, bus, job] } else { [sonar, bus] }))
+  baseline = baseline_of(_ => helm_with([sonar, bus, job])).with_routine_of(first)
+  expect judge(baseline, watch_of(_ => helm_with([sonar, bus]))) == []
+  expect judge(baseline, watch_of(_ => helm_with([sonar]))) == [lasting("helm", :drops)]
+  expect judge(baseline, watch_of(_ => helm_with([bus, job]))) == [lasting("helm", :drops)]
 }

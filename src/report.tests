@@ -84,6 +84,12 @@ test "a pause that ran late is shown by its measured length, wherever it's named
     """
 }
 
+test "a harmful trial is listed beside a tolerated one of the same length" {
+  trials = series([(200, [passing("helm", :spins)]), (200, [])])
+  expect tolerance_table([Series { paused: "sonar", trials, unfinished: none }])
+    .ends_with("  yes after 200 ms (trial 1)\n  no after 200 ms (trial 2)\n")
+}
+
 test verb {
   :accepts     => "accepts a new connection"
   :keeps_extra => "keeps an extra connection"

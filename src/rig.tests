@@ -59,6 +59,7 @@ test "the rehearsal catches what happens by itself"
   var rig = started()
   expect rig.rehearse(2000).sightings == [lasting("helm", :exits)]
   expect Bench.stopped_for.is_empty()
+  expect rig.try_pause("sonar", 10).launch == 2
 }
 
 test "a pause that someone else ends is a reaction"
@@ -76,4 +77,11 @@ test "a trial has the length that was measured, from a slow stop to a late end"
 
   // The stop may come just after one check has looked, and so be confirmed two checks later.
   expect 140ms <= Bench.stopped_for[0] <= 221ms
+}
+
+test "a member that's killed in its pause has exited, and wasn't resumed"
+    with Bench = FakeBench(Habits { resumed_after: 50ms, lifetime: 2300ms }) {
+  sim.set_max_delay(0ms)
+  var rig = started()
+  expect rig.try_pause("helm", 500).sightings == [lasting("helm", :exits)]
 }

@@ -173,6 +173,11 @@ test "a passing socket in another relaunch doesn't let off one that lacks a conn
   )
 }
 
+test "a relaunch has three quiet times to come up in" {
+  expect surveyed([from_launch(2, :imu, :is_absent, 4500ms)]).trial(4).launch == 2
+  expect surveyed([from_launch(2, :imu, :is_absent, 5500ms)]) fails Halt.trouble(_)
+}
+
 test "a survey that breaks off just after a relaunch shows what that taught"
     with Bench = FakeVehicle([when_quiet(2, :logger, :runs("df"), 300ms)]) {
   var findings = Findings {}

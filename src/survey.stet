@@ -57,6 +57,15 @@ fn explore(request: Request, edit findings: Findings, tell: fn(Str)) {
       and any Rig.start(_) returned first { is_chosen(first.learned, request.chosen, name) }
   }
 
+  // And a survey that finishes has a series for each of them.
+  claim if succeeds and not request.only_lists {
+    any members_to_pause(_, _) returned names {
+      every name in names {
+        any series in findings.series { series.paused == name }
+      }
+    }
+  }
+
   // Nobody is paused while another member may still be frozen.
   claim before Bench.freeze(_) { pause.are_all_thawed() }
 
@@ -87,7 +96,11 @@ fn explore(request: Request, edit findings: Findings, tell: fn(Str)) {
     )
   }
 
-  for name in names {
+  for done, name in names {
+    invariant every earlier in names[..done] {
+      any series in findings.series { series.paused == earlier }
+    }
+
     invariant are_all_kept(findings) and pause.are_all_thawed()
     invariant system.is_given_up() or is_undamaged()
 

@@ -1,5 +1,5 @@
 import ./scenes { lasting, passing, series }
-import ./trial { Reaction }
+import ./trial { Kind, Reaction }
 
 const spin = Harm { reaction: Reaction { who: "helm", kind: :spins }, must_last: false }
 const lasting_spin = Harm { ..spin, must_last: true }
@@ -32,6 +32,19 @@ test "a trial in which the member died, or the pause was cut short, shows nothin
   hiding = each(lasting("helm", :exits), passing("sonar", :is_resumed))
   trials = series([(20, []), (30, [hiding]), (40, [passing("helm", :spins)]), (80, [hiding])])
   expect range(trials, spin) == (20, 40, [])
+}
+
+test "a reaction that took another's place counts neither for nor against it" {
+  (seen, unseen) = each(
+    (Kind.drops, Kind.reopens),
+    (Kind.drops, Kind.accepts),
+    (Kind.replaces("sonar"), Kind.runs_briefly),
+    (Kind.starts("alarm"), Kind.runs_briefly),
+  )
+  hiding = lasting("helm", seen)
+  trials = series([(20, []), (30, [hiding]), (40, [passing("helm", unseen)]), (80, [hiding])])
+  harm = Harm { reaction: Reaction { who: "helm", kind: unseen }, must_last: false }
+  expect range(trials, harm) == (20, 40, [])
 }
 
 test "a reaction that only lasts after longer pauses has two thresholds" {
