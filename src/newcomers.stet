@@ -44,25 +44,36 @@ fn replaced_by(life: Life, absent: [Member], starter: Member?) -> Text? {
   copy original?.name
 }
 
-// `helpers` lacks a program that ran, and that's the one that's named if any is.
-spec fn ran_other_than(helpers: Set<Text>, kind: Kind, whole: Recording) -> Bool {
-  any _, life in whole.lives { is_about(kind, life) and not helpers.has(life.program()) }
+// `helpers` lacks a program that ran, which is the one that's named or that of the member replaced.
+spec fn ran_other_than(
+  helpers: Set<Text>,
+  kind: Kind,
+  whole: Recording,
+  members: [Member],
+) -> Bool {
+  any _, life in whole.lives {
+    is_about(kind, life, members) and not helpers.has(life.program())
+  }
 }
 
-spec fn is_about(kind: Kind, life: Life) -> Bool {
-  kind is :replaces(_) or (kind is :starts(program) and program == life.program())
+spec fn is_about(kind: Kind, life: Life, members: [Member]) -> Bool {
+  (kind is :starts(program) and program == life.program())
+    or (kind is :replaces(name)
+      and any member in members { member.name == name and member.program == life.program() })
 }
 
 // Whoever is blamed for a new process was never seen to run one like it in a quiet time.
 pub spec fn is_unusual(baseline: Baseline, reaction: Reaction, whole: Recording) -> Bool {
-  (reaction.who == unknown and ran_other_than(baseline.strays, reaction.kind, whole))
+  (reaction.who == unknown
+      and ran_other_than(baseline.strays, reaction.kind, whole, baseline.members))
     or any member in baseline.members {
-      member.name == reaction.who and is_unusual_for(member, reaction.kind, whole)
+      member.name == reaction.who and is_unusual_for(member, reaction.kind, whole, baseline.members)
     }
 }
 
-spec fn is_unusual_for(member: Member, kind: Kind, whole: Recording) -> Bool {
-  (kind is :runs_briefly and not member.runs_helpers) or ran_other_than(member.helpers, kind, whole)
+spec fn is_unusual_for(member: Member, kind: Kind, whole: Recording, members: [Member]) -> Bool {
+  (kind is :runs_briefly and not member.runs_helpers)
+    or ran_other_than(member.helpers, kind, whole, members)
 }
 
 pub fn judge(
@@ -105,7 +116,7 @@ fn Brood.purposes(self, baseline: Baseline, absent: [Member]) -> List<(Kind, Lif
   claim every purpose in result {
     (purpose.0 is :runs_briefly and @starter is some(member) and not member.runs_helpers)
       or any life in @lives {
-        is_about(purpose.0, life)
+        is_about(purpose.0, life, absent)
           and not (@starter?.helpers else baseline.strays).has(life.program())
       }
   }

@@ -42,6 +42,8 @@ pub fn Rig.start(setup: Setup) -> Rig {
     last learn returned found
       and identical(result.first, found)
       and identical(result.learned, found)
+      and result.live is some(running)
+      and identical(running, found)
   }
 
   launch_and_settle(setup)
@@ -76,7 +78,15 @@ pub fn Rig.try_pause(edit self, name: Str, planned: Length) -> Trial {
       and every each in result.sightings { found.has(each) or each.reaction.kind is :is_resumed }
   }
 
-  // Only a relaunch teaches anything.
+  // Nothing is added to that, for this trial or the next. Only a relaunch teaches anything.
+  claim before reactions.judge(baseline, _) {
+    last Rig.take_live returned running and identical(baseline, running)
+  }
+
+  claim if @live is some(next) {
+    last Rig.take_live returned running and running.follows(next)
+  }
+
   claim Rig.relaunch called or identical(@learned, old @learned)
 
   // The trial has the length that was measured, whatever was planned.
@@ -133,6 +143,10 @@ pub fn Rig.try_pause(edit self, name: Str, planned: Length) -> Trial {
 fn Rig.take_live(edit self) -> Baseline {
   claim @live is none
   claim if succeeds { result.knows(@learned) }
+  claim if succeeds {
+    (old @live is some(running) and identical(result, running))
+      or (last Rig.relaunch returned relaunched and identical(result, relaunched))
+  }
 
   @live.take() else @relaunch()
 }
@@ -148,7 +162,7 @@ fn Rig.relaunch(edit self) -> Baseline {
     last learn returned found
       and found.renamed_like(@first) is some(named)
       and named.less_connected_than(@first) is none
-      and result.follows(named)
+      and identical(result, named.with_routine_of(@learned))
       and @learned.knows(named)
       and identical(@learned, (old @learned).with_routine_of(named))
   }
