@@ -33,8 +33,9 @@
 - A reconnection isn't lasting if the member ends up with as many connections as it had.
 - "Exits" includes being killed. If a paused member is killed, its pause still runs its full length.
 - A spin is 30% of a core more, over 200 ms, than the member's busiest 200 ms in any quiet time.
-- A replacement is a new copy of a member that's paused or has exited. Any other new program is named
-  if it lives for 200 ms. Shorter ones count only under a member that runs no helpers when quiet.
+- A replacement is a new copy of a member that's paused or has exited. Any other new program is
+  named if it lives for 200 ms. Shorter ones count only under a member that runs no helpers when
+  quiet.
 - A trial counts neither for nor against a reaction that it may have hidden: the member exited, lost
   the connection for good, or someone else ended the pause.
 - A member that isn't confirmed stopped within 5 s is marked unfinished, and the survey goes on.
@@ -45,9 +46,10 @@
 - If a steady socket has a new address after a relaunch, such as a port that the kernel picked,
   passing sockets that were routine at the old address are routine at the new one too. Where several
   of a member's have changed, they're paired in the order of their descriptors.
-- Once a quiet time has shown a member closing a socket, it only has to keep as many like it as stayed
-  open then. Any more are passing sockets, even if they last through a later quiet time.
+- Once a quiet time has shown a member closing a socket, it only has to keep as many like it as
+  stayed open then. Any more are passing sockets, even if they last through a later quiet time.
 - The quiet table's sockets and commands are those of the first launch.
-- The system is shut down by SIGTERM, and SIGKILL 3 s later. If the tool is killed, so is the system.
+- The system is shut down by SIGTERM, and SIGKILL 3 s later. If the tool is killed, so is the
+  system.
 - Ctrl-Z is ignored.
 - A member whose descriptors the kernel hides shows "hidden", and has no connection reactions.

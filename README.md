@@ -54,7 +54,8 @@ launch. A quiet time that's thrown away, because the relaunch hadn't come up yet
 
 It exits with 0 if the survey finished, whatever it found, 1 if it couldn't finish, 2 for a wrong
 command line and 3 if the report couldn't be written. Ctrl-C shuts the system down and prints what
-has been found so far.
+has been found so far. If the tool is killed, its helper process, stet-exec, kills the system. If
+that helper is killed too, parts of the system can be left behind.
 
 ## What it can't see
 - Processes that aren't descendants of the command, such as those that systemd or Docker starts.
@@ -64,6 +65,7 @@ has been found so far.
 - A spin that uses under 60 ms of CPU, so a spin's threshold reads about that much late. Nor one in
   a single-threaded member that already uses over 70% of a core.
 - A retry by a member that has no steady connection, or one that's over between samples (20 ms).
+- The loss or reopening of a connection that a quiet time has shown the member closing by itself.
 - That a job is routine, before any quiet time has shown it. Until then it can be blamed on a pause,
   and those trials stand. Make `--learn` longer than the system's slowest cycle.
 - That a launch is still starting, once all its members are there. A burst of CPU or a connection
@@ -71,22 +73,61 @@ has been found so far.
   leaks for the rest of the survey.
 
 ## What's proved
-- A pause's reported length starts at a clock reading that's taken after the member was reported
-  stopped, and that report needs every living thread that was listed to be stopped.
-- A trial that stops a member also tells it to go on, even if the trial fails or is interrupted.
-- A range runs from a real trial without the reaction to a longer one with it. No shorter pause
-  showed that reaction, and every longer pause that tolerated it is among the contradictions.
-- After a trial with a lasting reaction, or one that broke off, the next trial shuts the system down
-  and launches it again before it pauses anyone.
-- Every pause that's asked for is between `--shortest` and `--longest`, and no length is asked for
-  more than `--repeats` times for one member. The real pause may run a little over.
+The numbers are those of the rules in NOTES.md. The proofs take the kernel's word, and stop at the
+text of /proc.
+
+1. **Timing.** A stop is confirmed only if every thread that was read is stopped or dead. A trial's
+   length runs from a clock reading after that to one before the member is told to go on, and that
+   measured length is the one that's recorded and shown. Listing and reading the threads, and
+   holding the pause for as long as was planned, are only tested.
+2. **Ranges.** Every trial that's made is kept, and every reaction in one has a row in the table.
+   The row shows a trial without the reaction and a longer one with it. No shorter pause showed that
+   reaction, and every longer pause that tolerated it is listed as a contradiction. "None seen"
+   means that no trial showed anything. A member's search isn't shown as finished until:
+   - its pauses have doubled from `--shortest` to `--longest`, with no gap
+   - both ends of each range have been asked for `--repeats` times, unless the end is "no pause"
+   - each range is within `--precision`, or else its middle is out of bounds or has been asked for
+     `--repeats` times, as happens when pauses run late or another reaction hides this one
+
+   No pause is asked for outside those bounds, or more often. The wording of the reactions, the
+   layout of the text, the "yes after" lists, and which reactions hide others are only tested.
+3. **Relaunches.** After a trial with a lasting reaction, or one that broke off, the system is shut
+   down and launched again before anyone is paused. Deciding what's lasting is only tested.
+4. **Who's paused.** Only members that were chosen are paused, and none while another is frozen. The
+   process that's signaled, by its pid and start time, is the one with that name in the running
+   launch, and a name always goes to the same program. It's checked before every pause that the
+   latest sample lists it, and a sample lists only descendants of a child of the tool. That names
+   are unique, and that each copy of a program keeps its own, are only tested.
+5. **Cleanup.** A trial that stops a member also tells it to go on, and a survey asks for its last
+   launch to be shut down, even if it fails or is interrupted. That the processes then really end,
+   and what happens if the tool is killed, are only tested.
+6. **Routine isn't blamed.** A member's peak and passing sockets are those that its own process
+   showed. What a launch teaches is never forgotten, and every later trial is judged by it. A spin
+   needs more CPU than that peak, a program that's started has to be outside its starter's helpers,
+   and a connection's reaction needs a socket that isn't routine, or the loss of more than are. A
+   quiet time that's thrown away teaches nothing. Measuring CPU, finding whose helper a process is,
+   counting the sockets that stay open, and following an address to the next launch are only tested.
+7. **A routine stays with its member.** A member learns only from the member of the same name. Its
+   exit, CPU and sockets are judged with no sight of anyone else's routine, and an exit or 30% of a
+   core above its own peak is always reported. That every lost connection and new program is
+   reported is only tested.
+8. **The relaunch check.** A relaunch is used only if its own quiet time passes the check against
+   the first launch's, which never changes. It has as many members, running the first launch's
+   programs. None has fewer steady sockets, unless it has passing ones in one of those two quiet
+   times.
 
 ## What's only tested
-- Reading /proc, finding the system's processes, and pausing only those, one at a time.
-- Learning quiet behavior, and keeping each member's routine from one launch to the next.
-- Recognizing each reaction, and deciding whether it's lasting.
-- That ranges narrow to the precision, and that the table shows every range and contradiction.
-- On real processes: the demo's timeouts, the length of a pause as its threads feel it, that a
-  routine outlasts a relaunch, and that nothing is left behind after SIGINT, SIGTERM or SIGKILL.
+- The parts that are named above, reading /proc, and the way from the command line to the survey and
+  from its findings to the report.
+- That each kind of reaction is recognized, apart from exits and spins.
+- That the search ends, and that its ranges really bracket a hidden timeout.
+- On real processes:
+  - the demo's timeouts
+  - the length of a pause as its threads feel it, even if one thread is slow to stop or never does,
+    or the tool itself is stalled
+  - that only the named copy is paused, and no stranger with the same command
+  - that a routine helper, socket or burst of CPU outlasts a relaunch, and that the burst doesn't
+    excuse another member's
+  - that nothing is left behind after SIGINT, SIGTERM, SIGHUP, SIGQUIT or SIGKILL
 
 Before any pause, the tool also checks that a trial with no pause shows no reaction.

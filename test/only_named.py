@@ -45,7 +45,8 @@ def start_stranger():
 
 
 # One stranger is older than the system, and one is younger. The tool's parent started both.
-options = "-p motor.py/1 --shortest 800ms --longest 800ms --repeats 2 --learn 400ms --recovery 400ms"
+options = ("-p motor.py/1 --shortest 800ms --longest 800ms --repeats 2"
+           " --learn 400ms --recovery 400ms")
 strangers = [start_stranger()]
 tool = subprocess.Popen([os.environ["PROGRAM"], *options.split(), "python3", "launch.py"],
                         stdout=subprocess.PIPE, stderr=subprocess.STDOUT, text=True)

@@ -46,7 +46,7 @@ def wait_until(condition):
 
 
 def survey(slow_thread, pause, meddle):
-    """Runs one trial, and calls `meddle` once it has begun. Returns the exit code and the output."""
+    """Runs one trial, and calls `meddle` once it has begun. Returns its exit code and output."""
     open("pid", "w").close()
     open("log", "w").close()
     options = (f"-p member.py/1 --shortest {pause}ms --longest {pause}ms --repeats 1"
