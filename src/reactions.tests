@@ -201,6 +201,30 @@ test "routine helpers aren't a reaction, even when one is caught before it becom
   ]).is_empty()
 }
 
+test "a routine helper isn't blamed by a trial that begins after its starter has ended" {
+  expect seen_in(at => {
+    if -900ms <= at < -800ms {
+      [running(10, "logger"), running(20, "sh", 10), running(21, "upload", 20)]
+    } else if -800ms <= at < 500ms {
+      [running(10, "logger"), running(21, "upload")]
+    } else {
+      [running(10, "logger")]
+    }
+  }) == []
+}
+
+test "nor by one that ends before it has become its last program" {
+  expect seen_in(at => {
+    if -900ms <= at < -400ms {
+      [running(10, "logger"), running(20, if at < -500ms { "sh job.sh" } else { "upload" }, 10)]
+    } else if at >= 1700ms {
+      [running(10, "logger"), running(21, "sh job.sh", 10)]
+    } else {
+      [running(10, "logger")]
+    }
+  }) == []
+}
+
 // Each of these is something that a member may do in a cycle of 100 ms.
 data Habit { cpu_percent: u8, has_socket: Bool, cycles_socket: Bool, cycles_helper: Bool }
 
