@@ -53,10 +53,15 @@ pub fn learn(quiet: Recording, ignored: [Text]) -> Baseline {
   stayers = lives.filter(life => quiet.is_throughout(life.seen) and not ignored.has(life.program()))
   ids = Set.of(stayers.map(life => life.id))
 
+  // A trial may see any part of a helper's life, so every owner learns every name that it had.
   var helpers = Map<ProcessId?, Set<Text>>()
   for life in lives {
     if ids.has(life.id) { continue }
-    helpers.get_or_insert(quiet.lives[quiet.founder(life, ids)].parent, Set()).add(life.program())
+    for owner in quiet.owners(life, ids) {
+      edit programs = helpers.get_or_insert(owner, Set())
+      programs.add_all(life.former_programs)
+      programs.add(life.program())
+    }
   }
 
   Baseline {

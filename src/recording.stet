@@ -13,12 +13,15 @@ data CpuReading { at: Duration, used: Duration }
 pub data Life {
   id: ProcessId,
   parent: ProcessId?,  // This is the parent that it was first seen with, if that's in the system.
+  adopters: List<ProcessId?> = [],  // These are the parents that it had after that one ended.
   command: List<Text>,
+  former_programs: Set<Text> = Set(),  // It ran as these before, as a wrapper script does.
   seen: Span,
   busiest: Int = 0,  // This is its greatest CPU use in any window, as a percentage of one core.
   has_reaped: Bool = false,  // A child of its own has ended.
   hides_sockets: Bool = false,
   sockets: Map<Inode, Socket> = Map(),
+  parent_pid: Int,
   child_faults: Int,
   readings: Deque<CpuReading> = Deque(),
 }
@@ -36,19 +39,34 @@ pub fn Recording.add(edit self, at: Duration, processes: [Process]) {
   for index, each in processes {
     edit life = @lives.get_or_insert_by(each.id, () => Life {
       id: each.id,
-      parent: processes[..index].first_where(other => other.id.pid == each.parent)?.id,
+      parent: parent_of(each, processes[..index]),
       command: each.command,
       seen: Span { first: at, last: at },
+      parent_pid: each.parent,
       child_faults: each.child_faults,
     })
 
-    life.add(at, each)
+    life.add(at, each, processes[..index])
   }
 }
 
-fn Life.add(edit self, at: Duration, sample: Process) {
+fn parent_of(child: Process, elders: [Process]) -> ProcessId? {
+  elders.first_where(other => other.id.pid == child.parent)?.id
+}
+
+fn Life.add(edit self, at: Duration, sample: Process, elders: [Process]) {
+  if sample.parent != @parent_pid {
+    @parent_pid = sample.parent
+    @adopters.push(parent_of(sample, elders))
+  }
+
+  if not sample.command.is_empty() and sample.command != @command {
+    // In its first sample, a process may still have had the command of its parent.
+    if @seen.last > @seen.first { @former_programs.add(@program()) }
+    @command = sample.command
+  }
+
   @seen.last = at
-  if not sample.command.is_empty() { @command = sample.command }
   if sample.child_faults != @child_faults { @has_reaped = true }
   @add_cpu(CpuReading { at, used: sample.cpu })
 
@@ -98,6 +116,21 @@ pub fn Recording.founder(self, life: Life, members: Set<ProcessId>) -> ProcessId
   var id = life.id
   while @lives[id].parent is some(parent) and not members.has(parent) { id = parent }
   id
+}
+
+// Returns each member that has been the nearest one above a process, and none if it has been below
+// no member. An adoption, of it or of an ancestor, gives it another owner.
+pub fn Recording.owners(self, life: Life, members: Set<ProcessId>) -> Set<ProcessId?> {
+  var found = Set<ProcessId?>()
+  for parent in [life.parent] + life.adopters {
+    if parent is some(id) and not members.has(id) {
+      found.add_all(@owners(@lives[id], members))
+    } else {
+      found.add(parent)
+    }
+  }
+
+  found
 }
 
 pub fn Life.program(self) -> Text { process.program_name(@command) }
