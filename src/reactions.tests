@@ -225,6 +225,16 @@ test "nor by one that ends before it has become its last program" {
   }) == []
 }
 
+test "a new program isn't excused by the routine shell that runs it" {
+  expect seen_in(at => {
+    if -900ms <= at < -800ms {
+      watched(at, 0s, []) + [running(20, "sh -c df", 10), running(21, "df", 20)]
+    } else {
+      watched(at, 1h, [running(22, "sh -c surface", 10), running(23, "surface", 22)])
+    }
+  }) == [lasting("watchdog", :starts("surface"))]
+}
+
 // Each of these is something that a member may do in a cycle of 100 ms.
 data Habit { cpu_percent: u8, has_socket: Bool, cycles_socket: Bool, cycles_helper: Bool }
 
