@@ -59,3 +59,23 @@ test "a job that a quiet time has shown isn't blamed, whatever part of it a tria
     expect judge(baseline, id(launcher), whole, tail) == []
   }
 }
+
+test "a new program is named, whichever step of a routine job starts it" (job: Job) {
+  baseline = quiet.learn(record(0s, 2s, at => job.scene(at)), [])
+  for index in 0..job.steps.size {
+    for start in [3s, 3112ms] {
+      whole = record(start, start + 2s, at => job.scene_with_alarm(at, index))
+      tail = record(start + 1s, start + 2s, at => job.scene_with_alarm(at, index))
+      expect judge(baseline, id(launcher), whole, tail)
+          .map(each => (each.reaction.kind, each.is_lasting))
+        == [(Kind.starts("alarm"), true)]
+    }
+  }
+}
+
+// In the job's second run, one step also starts an alarm, which stays and runs a siren.
+fn Job.scene_with_alarm(self, at: Duration, step: Int) -> List<Process> {
+  age = at - period - 110ms
+  if age < 0s { return @scene(at) }
+  @scene(at) + [running(50, "alarm", @parent_of(step + 1, 200, age)), running(51, "siren", 50)]
+}
