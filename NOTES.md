@@ -37,7 +37,7 @@
   named if it lives for 200 ms. Shorter ones count only under a member that runs no helpers when
   quiet.
 - A helper is routine under every name that it ran as. If it outlives its starter, it's routine for
-  whoever adopts it too.
+  whoever adopts it too. It doesn't excuse a new program that it runs, but an ignored program does.
 - A trial counts neither for nor against a reaction that it may have hidden: the member exited, lost
   the connection for good, or someone else ended the pause.
 - A member that isn't confirmed stopped within 5 s is marked unfinished, and the survey goes on.

@@ -11,7 +11,11 @@ const settled_after = 200ms
 const unknown = "(unknown)"
 
 // A new process that has no new parent, and all of its descendants.
-data Brood { starter: Member?, lives: List<Life> }
+data Brood {
+  starter: Member?,
+  lives: List<Life>,
+  excused: Set<ProcessId> = Set(),  // These descendants aren't the starter's to answer for.
+}
 
 spec fn Brood.is_from(self, baseline: Baseline, whole: Recording) -> Bool {
   (@starter is not some(starter) or any member in baseline.members { identical(member, starter) })
@@ -30,11 +34,23 @@ fn broods(baseline: Baseline, whole: Recording) -> List<Brood> {
 
     // The founder was recorded first, so it's the first of the brood.
     starter = copy baseline.members.first_where(member => member.id == life.parent)
-    by_founder.get_or_insert(whole.founder(life, ids), Brood { starter, lives: [] }).lives
-      .push(life)
+    ancestors = whole.ancestors(life, ids)
+    edit brood = by_founder.get_or_insert(ancestors.last() else id, Brood { starter, lives: [] })
+    brood.lives.push(life)
+    if ancestors.any(elder => baseline.ignored.has(whole.lives[elder].program()))
+        or whole.owners(life, ids).any(owner => is_helper_of(owner, life, baseline)) {
+      brood.excused.add(id)
+    }
   }
 
   by_founder.values()
+}
+
+// A helper that's let go of at once may only ever have been seen below whoever adopts it.
+fn is_helper_of(owner: ProcessId?, life: Life, baseline: Baseline) -> Bool {
+  (baseline.members.first_where(member => member.id == owner)?.helpers else baseline.strays).has(
+    life.program()
+  )
 }
 
 // Returns the member that a new process stands in for, among those that are paused or have exited.
@@ -121,9 +137,14 @@ fn Brood.purposes(self, baseline: Baseline, absent: [Member]) -> List<(Kind, Lif
       }
   }
 
-  // A program that stays is only excused by its own starter's helpers.
-  claim if @starter is some(member) and @lives.first() is some(first) {
-    member.helpers.has(first.program()) or not is_settled(first) or result.size > 0
+  // A program that stays is only excused by its own starter's helpers, whatever is above it, unless
+  // that's ignored or has let go of it.
+  claim if @starter is some(member) {
+    result.size > 0 or every at, life in @lives {
+      member.helpers.has(life.program())
+        or not is_settled(life)
+        or (at > 0 and @excused.has(life.id))
+    }
   }
 
   unusual = @lives.filter(life => not @is_routine(baseline, life))
@@ -131,11 +152,18 @@ fn Brood.purposes(self, baseline: Baseline, absent: [Member]) -> List<(Kind, Lif
     unusual.filter_map(life => (Kind.replaces(try replaced_by(life, absent, @starter)), life))
   if not replacements.is_empty() { return replacements }
 
-  // What a routine helper runs is routine too.
-  founder = @lives[0]
-  if @is_routine(baseline, founder) { return [] }
-  kind: Kind = if is_settled(founder) { :starts(founder.program()) } else { :runs_briefly }
-  @lives.map(life => (kind, life))
+  // What a new program runs counts as part of it.
+  var found = List<(Kind, Life)>()
+  for at, life in @lives {
+    if @is_routine(baseline, life) or (at > 0 and @excused.has(life.id)) { continue }
+    if found.first_where(((_, elder)) => elder.id == life.parent) is some((:starts(program), _)) {
+      found.push((:starts(program), life))
+    } else {
+      found.push((if is_settled(life) { :starts(life.program()) } else { :runs_briefly }, life))
+    }
+  }
+
+  found
 }
 
 fn Brood.is_routine(self, baseline: Baseline, life: Life) -> Bool {

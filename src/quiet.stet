@@ -21,6 +21,7 @@ pub data Member {
 pub data Baseline {
   members: List<Member>,
   strays: Set<Text>,  // These programs came or went below no member.
+  ignored: Set<Text>,
 }
 
 // The member has the peak and the passing sockets that this process showed, and no others.
@@ -69,6 +70,7 @@ pub fn learn(quiet: Recording, ignored: [Text]) -> Baseline {
       member_of(life, quiet, unique_name(life, stayers), helpers.get(life.id) else Set(), ignored)
     }),
     strays: Set.of(ignored).union(helpers.get(none) else Set()),
+    ignored: Set.of(ignored),
   }
 }
 

@@ -192,6 +192,12 @@ test "an ignored program isn't a reaction, even if no quiet time showed it" {
   expect judge(baseline, watch_of(at => watched(at, 1h, others))).is_empty()
 }
 
+test "nor is what an ignored program runs" {
+  others = [running(20, "backup", 10), running(21, "sh", 20), running(22, "tar", 21)]
+  baseline = quiet.learn(record(-1s, -20ms, at => watched(at, 1h, others)), ["backup"])
+  expect judge(baseline, watch_of(at => watched(at, 1h, others))).is_empty()
+}
+
 test "routine helpers aren't a reaction, even when one is caught before it becomes its program" {
   expect seen_in(at => [
     running(10, "sh loop.sh"),

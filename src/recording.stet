@@ -111,11 +111,15 @@ pub fn Recording.held_sockets(self, life: Life) -> Map<Inode, Link> {
   }))
 }
 
-// Returns the oldest ancestor of a process, or the process itself, that's below all of `members`.
-pub fn Recording.founder(self, life: Life, members: Set<ProcessId>) -> ProcessId {
-  var id = life.id
-  while @lives[id].parent is some(parent) and not members.has(parent) { id = parent }
-  id
+// Returns the ancestors of a process that are below all of `members`, with its parent first.
+pub fn Recording.ancestors(self, life: Life, members: Set<ProcessId>) -> List<ProcessId> {
+  var found = List<ProcessId>(), next = life.parent
+  while next is some(id) and not members.has(id) {
+    found.push(id)
+    next = @lives[id].parent
+  }
+
+  found
 }
 
 // Returns each member that has been the nearest one above a process, and none if it has been below
