@@ -137,6 +137,14 @@ test "a replacement is lasting if it stays beside the original" {
     == [passing("watchdog", :replaces("sonar"))]
 }
 
+test "a replacement that gives up at once counts, even if its starter runs helpers" {
+  expect seen_in(at => {
+    var all = watched(at, 360ms, [running(20, "sonar", 10)])
+    all[0].child_faults = at / 100ms
+    all
+  }) == [passing("watchdog", :replaces("sonar"))]
+}
+
 test "a replacement is found behind a wrapper, and after its starter has let go of it" {
   expect seen_in(at => watched(at, 1h, [running(20, "sh -c x", 10), running(21, "sonar", 20)]))
     == [lasting("watchdog", :replaces("sonar"))]
