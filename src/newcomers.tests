@@ -79,3 +79,61 @@ fn Job.scene_with_alarm(self, at: Duration, step: Int) -> List<Process> {
   if age < 0s { return @scene(at) }
   @scene(at) + [running(50, "alarm", @parent_of(step + 1, 200, age)), running(51, "siren", 50)]
 }
+
+// How a process comes to be below the watchdog.
+type Route = direct | through_shell | let_go
+
+data Visit { route: Route, stay: Stay, is_late: Bool }
+
+fn Visit.start(self) -> Duration {
+  if @is_late { 1960ms } else { 300ms }
+}
+
+// The paused member is the first of two motors. Those that are `busy` run helpers too quick to see.
+fn Visit.seen(self, command: Str, busy: [Pid], starter: Pid = 10) -> List<Sighting> {
+  baseline = quiet.learn(record(-1s, -20ms, at => @scene(at, command, busy, starter)), [])
+  whole = record(0s, 2s, at => @scene(at, command, busy, starter))
+  judge(baseline, id(11), whole, record(1s, 2s, at => @scene(at, command, busy, starter)))
+}
+
+fn Visit.scene(self, at: Duration, command: Str, busy: [Pid], starter: Pid) -> List<Process> {
+  var all: List<Process> = [
+    running(10, "watchdog"),
+    running(11, "motor left", 10),
+    running(12, "motor right", 10),
+  ]
+  for edit member in all {
+    if busy.has(member.id.pid) { member.child_faults = at / 100ms }
+  }
+
+  if not (@start() <= at < @start() + @stay.time) { return all }
+  match @route {
+    :direct => all + [running(21, command, starter)]
+    :through_shell => all + [running(20, "sh -c x", starter), running(21, command, 20)]
+    :let_go => all + [running(21, command)]
+  }
+}
+
+test "a second copy of the paused member is a replacement, however short its life" (
+  visit: Visit,
+  has_helpers: Bool,
+) {
+  busy: List<Pid> = if has_helpers { [10, 12] } else { [] }
+  reaction = Reaction {
+    who: if visit.route is :let_go { "(unknown)" } else { "watchdog" },
+    kind: :replaces("motor/1"),
+  }
+
+  is_lasting = visit.start() + visit.stay.time > 1s
+  expect visit.seen("motor left", busy) == [Sighting { reaction, is_lasting }]
+}
+
+test "a short helper isn't one, even if it looks like a member until it becomes its program" (
+  route: Route,
+  is_late: Bool,
+) {
+  visit = Visit { route, stay: :brief, is_late }
+  expect visit.seen("motor left", [11], starter: 11) == []
+  expect visit.seen("motor right", [12], starter: 12) == []
+  expect visit.seen("motor --version", [10]) == []
+}
