@@ -34,8 +34,8 @@
 - "Exits" includes being killed. If a paused member is killed, its pause still runs its full length.
 - A spin is 30% of a core more, over 200 ms, than the member's busiest 200 ms in any quiet time.
 - A replacement is a new copy of a member that's paused or has exited. Any other new program is
-  named if it lives for 200 ms. Shorter ones count only under a member that runs no helpers when
-  quiet.
+  named if it lives for 200 ms. A shorter process counts only under a member that runs no helpers
+  when quiet, or if it has the whole command of a paused or exited member that runs none.
 - A helper is routine under every name that it ran as. If it outlives its starter, it's routine for
   whoever adopts it too. It doesn't excuse a new program that it runs, but an ignored program does.
 - A trial counts neither for nor against a reaction that it may have hidden: the member exited, lost

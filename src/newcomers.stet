@@ -147,7 +147,11 @@ fn Brood.purposes(self, baseline: Baseline, absent: [Member]) -> List<(Kind, Lif
     }
   }
 
-  unusual = @lives.filter(life => not @is_routine(baseline, life))
+  unusual = @lives.filter(life => {
+    not @is_routine(baseline, life)
+      or (is_twin(life, baseline, absent) and not @knows(baseline, life))
+  })
+
   replacements =
     unusual.filter_map(life => (Kind.replaces(try replaced_by(life, absent, @starter)), life))
   if not replacements.is_empty() { return replacements }
@@ -166,10 +170,20 @@ fn Brood.purposes(self, baseline: Baseline, absent: [Member]) -> List<(Kind, Lif
   found
 }
 
+fn Brood.knows(self, baseline: Baseline, life: Life) -> Bool {
+  (@starter?.helpers else baseline.strays).has(life.program())
+}
+
 fn Brood.is_routine(self, baseline: Baseline, life: Life) -> Bool {
-  helpers = @starter?.helpers else baseline.strays
   is_often_starting = @starter?.runs_helpers else true
-  helpers.has(life.program()) or (is_often_starting and not is_settled(life))
+  @knows(baseline, life) or (is_often_starting and not is_settled(life))
+}
+
+// However short its life, this is no helper, since it has the very command of an absent member. But
+// a member's own helpers do have that, until they become their programs.
+fn is_twin(life: Life, baseline: Baseline, absent: [Member]) -> Bool {
+  absent.any(member => member.command == life.command)
+    and not baseline.members.any(member => member.runs_helpers and member.command == life.command)
 }
 
 fn is_settled(life: Life) -> Bool { life.seen.last - life.seen.first >= settled_after }
