@@ -194,6 +194,28 @@ test "a process that shows anywhere in the tail is lasting, even if no sample ca
   ]) == [lasting("watchdog", :runs_briefly)]
 }
 
+// A watchdog that runs `program` from 300 ms to `end`, and collects a child at each of `reapings`.
+fn reaping(at: Duration, program: Str, end: Duration, reapings: [Duration]) -> List<Process> {
+  var all = watched(at, end, [running(20, program, 10)])
+  all[0].child_faults = reapings.count(time => time <= at)
+  all
+}
+
+test "quick processes in the tail are lasting, even if an earlier one was caught" {
+  expect seen_in(at => reaping(at, "ping", 400ms, [400ms, 800ms, 1200ms, 1600ms]))
+    == [lasting("watchdog", :runs_briefly)]
+}
+
+test "a child that's only collected in the tail isn't another one" {
+  expect seen_in(at => reaping(at, "alarm", 700ms, [1500ms]))
+    == [passing("watchdog", :starts("alarm"))]
+}
+
+test "the end of an ignored program isn't a short-lived process" {
+  baseline = quiet.learn(record(-1s, -20ms, at => watched(at, 0s, [])), ["backup"])
+  expect judge(baseline, watch_of(at => reaping(at, "backup", 700ms, [700ms]))) == []
+}
+
 test "an ignored program isn't a reaction, even if no quiet time showed it" {
   others = [running(20, "backup", each(10, 1))]
   baseline = quiet.learn(record(-1s, -20ms, at => watched(at, 1h, others)), ["backup"])
