@@ -137,3 +137,45 @@ test "a short helper isn't one, even if it looks like a member until it becomes 
   expect visit.seen("motor right", [12], starter: 12) == []
   expect visit.seen("motor --version", [10]) == []
 }
+
+table Errand | program: Str | time: Duration {
+  unseen     | "true"       | 0s
+  brief      | "ping"       | 100ms
+  alarm      | "alarm"      | 260ms
+  ignored    | "backup"     | 260ms
+}
+
+// A watchdog with no helpers runs up to three errands before the tail, and three in it.
+fn errand_start(slot: Int) -> Duration {
+  110ms + 300ms * slot + if slot < 3 { 0s } else { 50ms }
+}
+
+fn errands_scene(at: Duration, errands: [Errand?]) -> List<Process> {
+  var all: List<Process> = [running(10, "watchdog")]
+  for slot, errand in errands {
+    done = errand else continue
+    if at >= errand_start(slot) + done.time {
+      all[0].child_faults += 1
+    } else if at >= errand_start(slot) {
+      all.push(running(20 + slot, done.program, 10))
+    }
+  }
+
+  all
+}
+
+test "each child is blamed by itself, whatever its starter's others do" (errands: [Errand?; 6]) {
+  var expected = Map<Kind, Bool>()
+  for slot, errand in errands {
+    match errand else :ignored {
+      :unseen | :brief => expected[:runs_briefly] = slot >= 3
+      :alarm => expected[:starts("alarm")] = slot >= 3
+      :ignored => {}
+    }
+  }
+
+  baseline = quiet.learn(record(-1s, -20ms, at => errands_scene(at, errands)), ["backup"])
+  whole = record(0s, 2s, at => errands_scene(at, errands))
+  found = judge(baseline, none, whole, record(1s, 2s, at => errands_scene(at, errands)))
+  expect Map.of(found, each => (each.reaction.kind, each.is_lasting)) == expected
+}
