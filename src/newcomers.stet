@@ -118,10 +118,11 @@ pub fn judge(
   for member in baseline.members {
     invariant every reaction, _ in found { is_unusual(baseline, reaction, whole) }
 
-    if not found.any((reaction, _) => reaction.who == member.name)
-        and ran_unseen(member, absent, whole) {
-      found[Reaction { who: member.name, kind: :runs_briefly }] = ran_unseen(member, [], tail)
-    }
+    if member.runs_helpers { continue }
+    unseen = unseen_children(member, absent, whole, tail)
+    if unseen is :no { continue }
+    edit is_lasting = found.get_or_insert(Reaction { who: member.name, kind: :runs_briefly }, false)
+    if unseen is :in_tail { is_lasting = true }
   }
 
   found.map((reaction, is_lasting) => Sighting { reaction, is_lasting })
@@ -188,10 +189,27 @@ fn is_twin(life: Life, baseline: Baseline, absent: [Member]) -> Bool {
 
 fn is_settled(life: Life) -> Bool { life.seen.last - life.seen.first >= settled_after }
 
-// A member that never had a child end has had one, and it wasn't another member.
-fn ran_unseen(member: Member, absent: [Member], recorded: Recording) -> Bool {
-  life = recorded.lives.get(member.id) else return false
-  life.has_reaped
-    and not member.runs_helpers
-    and not absent.any(other => other.parent == member.id and recorded.survivor(other.id) is none)
+type Unseen = no | before_tail | in_tail
+
+// Says whether a member has collected more children than were seen to end.
+fn unseen_children(member: Member, absent: [Member], whole: Recording, tail: Recording) -> Unseen {
+  reapings = whole.lives.get(member.id)?.reapings else 0
+  if reapings == 0 { return :no }
+
+  // There's no telling how many processes another member took with it.
+  if absent.any(other => other.parent == member.id and whole.survivor(other.id) is none) {
+    return :no
+  }
+
+  ended = whole.lives.filter_map((id, life) => {
+    is_child = life.parent == member.id or life.adopters.has(member.id)
+    if is_child and whole.survivor(id) is none { id } else { none }
+  })
+
+  // A child that ends early may only be collected in the tail.
+  late_reapings = tail.lives.get(member.id)?.reapings else 0
+  (early_reapings, ended_early) =
+    (reapings - late_reapings, ended.count(id => not tail.lives.has(id)))
+  if late_reapings > ended.size - min(early_reapings, ended_early) { return :in_tail }
+  if early_reapings > ended_early { :before_tail } else { :no }
 }

@@ -29,7 +29,7 @@ spec fn Member.describes(self, life: Life, quiet: Recording) -> Bool {
   @id == life.id
     and @program == life.program()
     and @busiest == life.busiest
-    and (@runs_helpers or not life.has_reaped)
+    and (@runs_helpers or life.reapings == 0)
     and (every _, socket in life.sockets {
       quiet.is_throughout(socket.seen) or @routine.has(socket.link)
     })
@@ -96,7 +96,7 @@ fn member_of(
       if quiet.is_throughout(socket.seen) { none } else { socket.link }
     })),
     closes: closings(quiet, life),
-    runs_helpers: life.has_reaped or not helpers.is_empty(),
+    runs_helpers: life.reapings > 0 or not helpers.is_empty(),
     helpers: Set.of(ignored).union(helpers),
   }
 }

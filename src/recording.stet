@@ -17,8 +17,8 @@ pub data Life {
   command: List<Text>,
   former_programs: Set<Text> = Set(),  // It ran as these before, as a wrapper script does.
   seen: Span,
-  busiest: Int = 0,  // This is its greatest CPU use in any window, as a percentage of one core.
-  has_reaped: Bool = false,  // A child of its own has ended.
+  busiest: Int = 0,    // This is its greatest CPU use in any window, as a percentage of one core.
+  reapings: Size = 0,  // This many samples showed that it had collected another ended child.
   hides_sockets: Bool = false,
   sockets: Map<Inode, Socket> = Map(),
   parent_pid: Int,
@@ -67,7 +67,8 @@ fn Life.add(edit self, at: Duration, sample: Process, elders: [Process]) {
   }
 
   @seen.last = at
-  if sample.child_faults != @child_faults { @has_reaped = true }
+  if sample.child_faults != @child_faults { @reapings += 1 }
+  @child_faults = sample.child_faults
   @add_cpu(CpuReading { at, used: sample.cpu })
 
   sockets = sample.sockets else {
