@@ -1,23 +1,56 @@
 #!/usr/bin/env python3
-"""A member that turns into a new program is reported, though it keeps its pid."""
+"""A member that starts over is reported, though it keeps its pid, unless that's its routine."""
 import os
 import re
 import subprocess
 
-with open("helm.py", "w") as file:
-    file.write("""
-import os, select, subprocess, sys
-sonar = subprocess.Popen(["sh", "-c", "while echo; do sleep 0.02; done"], stdout=subprocess.PIPE)
-while select.select([sonar.stdout], [], [], 0.4)[0]:
-    os.read(sonar.stdout.fileno(), 4096)
-os.set_inheritable(sonar.stdout.fileno(), True)
-os.execvp("tail", ["tail", "-f", "/dev/null"])
-""")
+system = {
+    "launch.py": """
+import signal, subprocess, sys
+sonar = subprocess.Popen(["sleep", "600"])
+for way in ["other", "same", "thread", "routine", "title"]:
+    subprocess.Popen([sys.executable, "-S", f"{way}.py", str(sonar.pid)])
+signal.pause()
+""",
+    "common.py": """
+import os, sys, time
+def wait_until_sonar_is(state):
+    while open(f"/proc/{sys.argv[1]}/stat").read().rpartition(") ")[2][0] != state:
+        time.sleep(0.02)
+def wait_for_a_pause():
+    wait_until_sonar_is("T")
+    wait_until_sonar_is("S")
+def start_over():
+    os.execv(sys.executable, [sys.executable, "-S", *sys.argv])
+""",
+    "other.py": "wait_for_a_pause(); os.execvp('tail', ['tail', '-f', '/dev/null'])",
+    "same.py": "wait_for_a_pause(); start_over()",
+    "thread.py": """
+import threading
+threading.Thread(target=lambda: (wait_for_a_pause(), start_over())).start()
+time.sleep(600)
+""",
+    "routine.py": "time.sleep(0.5); start_over()",
+    # This only rewrites its command, as a program that shows its state there does.
+    "title.py": """
+import ctypes
+wait_for_a_pause()
+arguments = int(open("/proc/self/stat").read().rpartition(") ")[2].split()[45])
+ctypes.memmove(arguments, b"stalled\\0", 8)
+time.sleep(600)
+""",
+}
+for name, source in system.items():
+    with open(name, "w") as file:
+        file.write(source if name == "common.py" else "from common import *\n" + source)
 
-options = "-p sh --shortest 800ms --longest 800ms --repeats 2 --learn 400ms --recovery 400ms"
-run = subprocess.run([os.environ["PROGRAM"], *options.split(), "python3", "helm.py"],
+options = "-p sleep --shortest 400ms --longest 400ms --repeats 2 --learn 1500ms --recovery 1s"
+run = subprocess.run([os.environ["PROGRAM"], *options.split(), "python3", "launch.py"],
                      capture_output=True, text=True, timeout=60)
 print(run.stderr, run.stdout)
 assert run.returncode == 0
-trials = re.findall(r"launch (\d+): sh paused for \d+ ms: (.*)", run.stderr)
-assert trials == [(launch, "helm.py restarts as tail (lasting)") for launch in "12"]
+
+expected = ("other.py restarts as tail (lasting), same.py restarts as same.py (lasting), "
+            "thread.py restarts as thread.py (lasting)")
+trials = re.findall(r"launch (\d+): sleep paused for \d+ ms: (.*)", run.stderr)
+assert trials == [("1", expected), ("2", expected)]
