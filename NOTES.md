@@ -32,14 +32,16 @@
 - A reaction is lasting if it can still be seen in the second half of the recovery time.
 - A reconnection isn't lasting if the member ends up with as many connections as it had.
 - "Exits" includes being killed. If a paused member is killed, its pause still runs its full length.
+- A member that calls exec "restarts as" its new program. That's always lasting, unless a quiet time
+  has shown it restarting, which makes every restart of its own routine.
 - A spin is 30% of a core more, over 200 ms, than the member's busiest 200 ms in any quiet time.
 - A replacement is a new copy of a member that's paused or has exited. Any other new program is
   named if it lives for 200 ms. A shorter process counts only under a member that runs no helpers
   when quiet, or if it has the whole command of a paused or exited member that runs none.
 - A helper is routine under every name that it ran as. If it outlives its starter, it's routine for
   whoever adopts it too. It doesn't excuse a new program that it runs, but an ignored program does.
-- A trial counts neither for nor against a reaction that it may have hidden: the member exited, lost
-  the connection for good, or someone else ended the pause.
+- A trial counts neither for nor against a reaction that it may have hidden: the member exited,
+  restarted or lost the connection for good, or someone else ended the pause.
 - A member that isn't confirmed stopped within 5 s is marked unfinished, and the survey goes on.
 - A relaunch has three quiet times to show the same members, with as many steady sockets. Otherwise
   the survey stops. One that doesn't show them is thrown away. The count of sockets isn't checked

@@ -6,6 +6,7 @@ fn stat(pid: Pid, parent: Int, start_time: Int = 0) -> Stat {
     child_faults: 0,
     cpu: 0s,
     threads: 1,
+    stack: 0,
   }
 }
 

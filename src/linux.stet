@@ -114,6 +114,7 @@ fn Tree.sample(edit self, socket_mount: Int) -> List<Process> {
       command: procfs.command(thread),
       cpu: stat.cpu,
       child_faults: stat.child_faults,
+      stack: stat.stack,
       sockets: held,
     })
   }

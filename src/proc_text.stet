@@ -12,6 +12,7 @@ pub data Stat {
   child_faults: Int,
   cpu: Duration,
   threads: Int,
+  stack: Int,
 }
 
 pub fn Stat.is_dead(self) -> Bool { @state is 'Z' | 'X' }
@@ -48,6 +49,7 @@ pub fn parse_stat(text: [u8]) -> Stat? {
     child_faults: try stat_number(fields, 11),
     cpu: tick * (try stat_number(fields, 14)) + tick * (try stat_number(fields, 15)),
     threads: try stat_number(fields, 20),
+    stack: try stat_number(fields, 28),
   }
 }
 

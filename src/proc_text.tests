@@ -2,7 +2,8 @@ fn stat_line(name: [u8], state: Str = "S", threads: Int = 1) -> List<u8> {
   concat([
     "2217 (",
     name,
-    ") {state} 2214 2214 1419 0 -1 4194304 2927 6637 2 0 5 1 3 0 20 0 {threads} 0 10280 171 34\n",
+    ") {state} 2214 2214 1419 0 -1 4194304 2927 6637 2 0 5 1 3 0 20 0 {threads} 0 10280 171 34",
+    " 18446744073709551615 94371840 94392320 140725123456768 0 0\n",
   ])
 }
 
@@ -18,6 +19,7 @@ test "a stat line is read the same whatever the program calls itself" (name: Lis
     child_faults: 6637,
     cpu: 60ms,
     threads: 1,
+    stack: 140725123456768,
   }
 
   expect parse_stat(stat_line(name)) == expected

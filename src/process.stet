@@ -30,6 +30,10 @@ pub data Process {
   // so it gives away one that came and went between two samples.
   child_faults: Int = 0,
 
+  // Where its stack begins, or 0 if that's hidden or it has none. The kernel picks a new place for
+  // each program, so this gives away a call of exec, which keeps the id and maybe the command.
+  stack: Int = 0,
+
   // This is none if the kernel hides them, as it does for a program with extra privileges.
   sockets: Map<Inode, Link>? = Map<Inode, Link>(),
 }

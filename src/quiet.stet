@@ -10,6 +10,7 @@ pub data Member {
   id: ProcessId,
   parent: ProcessId?,
   busiest: Int,
+  restarts: Bool,
   hides_sockets: Bool,
   steady: Map<Inode, Link>,  // It kept these sockets open.
   routine: Set<Link>,        // It opened or closed sockets like these.
@@ -29,6 +30,7 @@ spec fn Member.describes(self, life: Life, quiet: Recording) -> Bool {
   @id == life.id
     and @program == life.program()
     and @busiest == life.busiest
+    and @restarts == life.has_restarted
     and (@runs_helpers or life.reapings == 0)
     and (every _, socket in life.sockets {
       quiet.is_throughout(socket.seen) or @routine.has(socket.link)
@@ -90,6 +92,7 @@ fn member_of(
     id: life.id,
     parent: life.parent,
     busiest: life.busiest,
+    restarts: life.has_restarted,
     hides_sockets: life.hides_sockets,
     steady: quiet.held_sockets(life),
     routine: Set.of(life.sockets.filter_map((_, socket) => {
@@ -196,6 +199,7 @@ fn Baseline.namesake(self, name: Str) -> read Member {
 pub spec fn Member.knows(self, other: Member) -> Bool {
   @name == other.name
     and @busiest >= other.busiest
+    and (@restarts or not other.restarts)
     and (@runs_helpers or not other.runs_helpers)
     and (every program in other.helpers { @helpers.has(program) })
     and (every link in other.routine { @routine.has(link) })
@@ -228,6 +232,7 @@ pub proof fn still_knows(later: Baseline, earlier: Baseline, other: Baseline) {
 // Nothing is routine for this member unless it was for one of the two, perhaps at another address.
 spec fn Member.knows_only(self, one: Member, other: Member) -> Bool {
   @busiest <= max(one.busiest, other.busiest)
+    and (not @restarts or one.restarts or other.restarts)
     and (not @runs_helpers or one.runs_helpers or other.runs_helpers)
     and (every program in @helpers { one.helpers.has(program) or other.helpers.has(program) })
     and (every link in @routine {
@@ -263,6 +268,7 @@ fn Member.learn_from(edit self, namesake: Member, moves: Moves) {
   claim @knows_only(old self, namesake)
 
   @busiest = max(@busiest, namesake.busiest)
+  @restarts = @restarts or namesake.restarts
   for link in namesake.routine {
     @routine.add(link)
     @routine.add(moved(link, moves))

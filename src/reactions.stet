@@ -23,6 +23,7 @@ spec fn is_busier_than_ever(member: Member, recorded: Recording) -> Bool {
 spec fn is_unusual(member: Member, kind: Kind, watch: Watch) -> Bool {
   match kind {
     :exits => watch.tail.survivor(member.id) is none
+    :restarts(_) => not member.restarts
     :spins => is_busier_than_ever(member, watch.whole) or is_busier_than_ever(member, watch.tail)
     :reopens | :accepts => opened_unusual(member, watch.whole) or lost_steady(member, watch.tail)
     :drops => lost_steady(member, watch.tail)
@@ -83,11 +84,22 @@ fn judge_member(member: Member, watch: Watch) -> List<Sighting> {
     result.any(each => each.reaction.kind is :spins)
   }
 
+  // So is a restart that isn't routine, unless the member has exited too.
+  claim if watch.whole.lives.get(member.id) is some(life) and life.has_restarted {
+    member.restarts
+      or watch.tail.survivor(member.id) is none
+      or result.has(sighting(member.name, :restarts(life.program()), true))
+  }
+
   var found = List<Sighting>()
   survivor = watch.tail.survivor(member.id)
   if survivor is none { found.push(sighting(member.name, :exits, true)) }
 
   life = watch.whole.lives.get(member.id) else return found
+  if life.has_restarted and not member.restarts and survivor is not none {
+    found.push(sighting(member.name, :restarts(life.program()), true))
+  }
+
   still_spins = survivor is some(late) and is_spinning(member, late)
   if still_spins or is_spinning(member, life) {
     found.push(sighting(member.name, :spins, still_spins))

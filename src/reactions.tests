@@ -21,6 +21,26 @@ test "an exit is lasting, whenever it comes" {
     == [lasting("helm", :exits)]
 }
 
+test "so is a restart, unless a quiet time of any launch has shown one" {
+  expect seen_in(at => restarting(at, 300ms)) == [lasting("helm", :restarts("helm"))]
+
+  routine = baseline_of(at => restarting(at, -300ms))
+  baseline = baseline_of(at => restarting(at, 300ms)).with_routine_of(routine)
+  expect judge(baseline, watch_of(at => restarting(at, 300ms))) == []
+}
+
+// A process has no stack for a moment as it restarts.
+fn restarting(at: Duration, time: Duration) -> List<Process> {
+  [Process { ..running(10, "helm"), stack: if at < time { 1 } else if at == time { 0 } else { 2 } }]
+}
+
+test "a stack that's hidden for a while isn't a restart" {
+  expect seen_in(at => [Process { ..running(10, "helm"), stack: if at < 300ms { 0 } else { 1 } }])
+    == []
+  expect seen_in(at => [Process { ..running(10, "helm"), stack: if at < 300ms { 1 } else { 0 } }])
+    == []
+}
+
 fn busy(at: Duration, from: Duration, to: Duration) -> List<Process> {
   [Process { ..running(10, "helm"), cpu: at.clamp(from, to) - from }]
 }

@@ -17,12 +17,14 @@ pub data Life {
   command: List<Text>,
   former_programs: Set<Text> = Set(),  // It ran as these before, as a wrapper script does.
   seen: Span,
-  busiest: Int = 0,    // This is its greatest CPU use in any window, as a percentage of one core.
+  busiest: Int = 0,  // This is its greatest CPU use in any window, as a percentage of one core.
   reapings: Size = 0,  // This many samples showed that it had collected another ended child.
+  has_restarted: Bool = false,  // It has called exec.
   hides_sockets: Bool = false,
   sockets: Map<Inode, Socket> = Map(),
   parent_pid: Int,
   child_faults: Int,
+  stack: Int = 0,
   readings: Deque<CpuReading> = Deque(),
 }
 
@@ -69,6 +71,11 @@ fn Life.add(edit self, at: Duration, sample: Process, elders: [Process]) {
   @seen.last = at
   if sample.child_faults != @child_faults { @reapings += 1 }
   @child_faults = sample.child_faults
+  if sample.stack != 0 {
+    if @stack != 0 and @stack != sample.stack { @has_restarted = true }
+    @stack = sample.stack
+  }
+
   @add_cpu(CpuReading { at, used: sample.cpu })
 
   sockets = sample.sockets else {

@@ -17,6 +17,7 @@ const command_width = 60
 fn verb(kind: Kind) -> Text {
   match kind {
     :exits => "exits"
+    :restarts(program) => "restarts as {program}"
     :spins => "spins"
     :reopens => "reopens a connection"
     :accepts => "accepts a new connection"
@@ -52,6 +53,7 @@ fn routine_of(member: Member) -> Text {
   var habits = List<Text>()
   if not member.routine.is_empty() { habits.push("opens sockets") }
   if member.runs_helpers { habits.push("runs helpers") }
+  if member.restarts { habits.push("restarts") }
   if habits.is_empty() { "-" } else { habits.join(", ") }
 }
 

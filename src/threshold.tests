@@ -29,7 +29,8 @@ test "a tie and a longer tolerated pause are both contradictions" {
 }
 
 test "a trial in which the member died, or the pause was cut short, shows nothing else" {
-  hiding = each(lasting("helm", :exits), passing("sonar", :is_resumed))
+  hiding =
+    each(lasting("helm", :exits), lasting("helm", :restarts("helm")), passing("sonar", :is_resumed))
   trials = series([(20, []), (30, [hiding]), (40, [passing("helm", :spins)]), (80, [hiding])])
   expect range(trials, spin) == (20, 40, [])
 }

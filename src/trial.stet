@@ -5,6 +5,7 @@ pub type Millis = Size
 
 pub type Kind =
   | exits
+  | restarts(Text)  // It turned into this program, which may be the one that it was.
   | spins
   | reopens         // It made a connection again, or opened a listener again.
   | accepts         // It took a new connection for one that it had.
@@ -63,7 +64,7 @@ fn Reaction.hides(self, other: Reaction) -> Bool {
 }
 
 table takes_place_of(seen: Kind, unseen: Kind) -> Bool {
-  :exits                     | _                    => true
+  :exits or :restarts(_)     | _                    => true
   :drops                     | :reopens or :accepts => true
   :replaces(_) or :starts(_) | :runs_briefly        => true
   _                          | _                    => false
