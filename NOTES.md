@@ -50,6 +50,7 @@
 - If a steady socket has a new address after a relaunch, such as a port that the kernel picked,
   passing sockets that were routine at the old address are routine at the new one too. Where several
   of a member's have changed, they're paired in the order of their descriptors.
+- UDP ports in the range that the kernel picks from aren't told apart.
 - Once a quiet time has shown a member closing a socket, it only has to keep as many like it as
   stayed open then. Any more are passing sockets, even if they last through a later quiet time.
 - The quiet table's sockets and commands are those of the first launch.

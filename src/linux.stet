@@ -8,6 +8,7 @@ import ./family
 import ./proc_text { Stat }
 import ./process { Inode, Link, Pid, Process, ProcessId }
 import ./procfs
+import ./socket_text { PickedPorts }
 
 // How long the system gets to exit after SIGTERM, before it's killed.
 const grace = 3s
@@ -22,6 +23,7 @@ type Tree {
   keeper: Pid,
 
   outsiders: Set<Pid>,  // These were there before the launch, so they needn't be read.
+  picked_ports: PickedPorts,
   family: Set<ProcessId> = Set(),
   links: Map<Inode, Link> = Map(),  // The kernel's socket tables are slow to read.
 }
@@ -52,6 +54,7 @@ fn Linux.start(self) -> Tree {
       and stats.any(stat => stat.id.pid == result.keeper and stat.parent == own)
   }
 
+  picked_ports = procfs.picked_ports()
   outsiders = Set.of(procfs.pids())
   options = exec.Start {
     output: if @log is some(path) { :file(path, :append) } else { :discard },
@@ -70,7 +73,7 @@ fn Linux.start(self) -> Tree {
   own_pid = unix.Process.pid()
   keeper = newcomers(outsiders).first_where(stat => stat.parent == own_pid)?.id.pid
     else fail Halt.trouble("the command exited at once")
-  Tree { child, keeper, outsiders }
+  Tree { child, keeper, outsiders, picked_ports }
 }
 
 fn newcomers(outsiders: Set<Pid>) -> List<Stat> { stats_of(procfs.pids(), outsiders) }
@@ -127,7 +130,7 @@ fn Tree.sockets_of(edit self, pid: Pid, socket_mount: Int) -> Map<Inode, Link>? 
   descriptors = procfs.descriptors(pid) catch io.Error { reason: :denied, .. } { return none }
   inodes = descriptors.filter(each => each.mount == socket_mount).map(each => each.inode)
   if inodes.any(inode => not @links.has(inode)) {
-    links = procfs.links(pid)
+    links = procfs.links(pid, @picked_ports)
     for inode in inodes {
       if not @links.has(inode) and links.get(inode) is some(link) { @links[inode] = link }
     }

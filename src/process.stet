@@ -10,7 +10,7 @@ pub type Protocol = tcp | udp | unix | other
 pub type Side = listening | accepted | outgoing
 
 // What a socket is for. The address is the part that a reconnection keeps: the far end of an
-// outgoing socket and the near end of any other. It's empty if the kernel doesn't show it.
+// outgoing socket and the near end of any other. It's empty if there's no such part.
 pub data Link { protocol: Protocol, side: Side, address: Text = "" }
 
 // A replacement may listen on another port, so the address needn't be the same.

@@ -2,7 +2,7 @@
 import io
 import ./proc_text { Stat }
 import ./process { Inode, Link, Pid, Protocol }
-import ./socket_text { Descriptor }
+import ./socket_text { Descriptor, PickedPorts }
 
 // Linux says "no such process", which has no reason of its own here, if it ends during the read.
 fn has_vanished(path: Path, error: io.Error) -> Bool {
@@ -55,12 +55,19 @@ pub fn descriptors(pid: Pid) -> List<Descriptor> {
   })
 }
 
+pub fn picked_ports() -> PickedPorts {
+  path: Path = "/proc/sys/net/ipv4/ip_local_port_range"
+  socket_text.parse_picked_ports(io.read_text(path)) else fail io.error(path, :invalid)
+}
+
 // Returns every socket in the process's network namespace. Without IPv6, two tables are missing.
-pub fn links(pid: Pid) -> Map<Inode, Link> {
+pub fn links(pid: Pid, picked: PickedPorts) -> Map<Inode, Link> {
   var found = socket_text.parse_unix_table(read_table("/proc/{pid}/net/unix"))
   for (name, protocol) in [("tcp", Protocol.tcp), ("tcp6", :tcp), ("udp", :udp), ("udp6", :udp)] {
     text = read_table("/proc/{pid}/net/{name}")
-    for inode, link in socket_text.parse_internet_table(text, protocol) { found[inode] = link }
+    for inode, link in socket_text.parse_internet_table(text, protocol, picked) {
+      found[inode] = link
+    }
   }
 
   found

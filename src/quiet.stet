@@ -291,10 +291,25 @@ fn keep_fewest(edit closes: Map<Link, Size>, link: Link, kept: Size) {
   closes[link] = min(closes.get(link) else kept, kept)
 }
 
+// These are 0.0.0.0 and ::, as /proc shows them.
+const any_hosts: List<Text> = ["0".repeat(8), "0".repeat(32)]
+
 type Moves = Map<(Protocol, Text), Text>
 
 fn moved(link: Link, moves: Moves) -> Link {
-  Link { ..link, address: moves.get((link.protocol, link.address)) else link.address }
+  claim process.is_alike(result, link)
+
+  if moves.get((link.protocol, link.address)) is some(address) { return Link { ..link, address } }
+
+  // A listener on every host is reached at any of them, by its port.
+  (host, some(port)) = link.address.cut(':') else return link
+  for any_host in any_hosts {
+    if moves.get((link.protocol, "{any_host}:{port}"))?.cut(':') is some((_, some(new_port))) {
+      return Link { ..link, address: "{host}:{new_port}" }
+    }
+  }
+
+  link
 }
 
 // A port that the kernel picks is new in each launch. This pairs each member's steady sockets that

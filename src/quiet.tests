@@ -115,6 +115,13 @@ test "a routine socket follows its own address to the next launch, and no other"
   }
 }
 
+test "it follows a listener on every host by its port" {
+  any_host = "0".repeat(each(8, 32))
+  first = networked([], "0100007F:B001", ["{any_host}:A001", "{any_host}:B001"])
+  second = networked([], none, ["{any_host}:A002", "{any_host}:B002"]).with_routine_of(first)
+  expect second.members[0].routine.keys() == [tcp_to("0100007F:B001"), tcp_to("0100007F:B002")]
+}
+
 test "an address that's still in use hasn't moved" {
   first = networked(["fixed", "c1"], "fixed", ["a", "b"])
   second = networked(["c2", "fixed"], none, ["a", "b"]).with_routine_of(first)

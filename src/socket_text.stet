@@ -17,6 +17,19 @@ fn labeled_number(text: Str, label: Str) -> Int? {
   none
 }
 
+// The ports that the kernel picks from, for a socket that doesn't ask for one.
+pub data PickedPorts { low: Int, high: Int }
+
+// Parses /proc/sys/net/ipv4/ip_local_port_range, which holds for IPv6 too.
+pub fn parse_picked_ports(text: Str) -> PickedPorts? {
+  [low, high] = text.words().list() else return none
+  PickedPorts { low: try low.to_int(), high: try high.to_int() }
+}
+
+fn PickedPorts.has(self, address: Str) -> Bool {
+  port_of(address).parse_digits(16) is some(number) and @low <= number <= @high
+}
+
 data InternetRow { local: Text, remote: Text, inode: Inode }
 
 fn port_of(address: Str) -> Str { address.cut(':').1 else "" }
@@ -28,15 +41,23 @@ fn parse_internet_row(line: Str) -> InternetRow? {
   InternetRow { local, remote, inode: try inode.to_int() }
 }
 
-// Parses /proc/PID/net/tcp, udp, tcp6 or udp6.
-pub fn parse_internet_table(text: Str, protocol: Protocol) -> Map<Inode, Link> {
+// Parses /proc/PID/net/tcp, udp, tcp6 or udp6. A UDP socket gets a port just by sending, and the
+// next one for the same job gets another, so a picked port is left out of a UDP address.
+pub fn parse_internet_table(
+  text: Str,
+  protocol: Protocol,
+  picked: PickedPorts,
+) -> Map<Inode, Link> {
   rows = text.lines().filter_map(line => parse_internet_row(line))
   listeners = Set.of(rows.filter(row => not row.has_peer()).map(row => copy port_of(row.local)))
   Map.of(rows, row => {
     link = if not row.has_peer() {
-      Link { protocol, side: :listening, address: row.local }
+      is_nameless = protocol is :udp and picked.has(row.local)
+      Link { protocol, side: :listening, address: if is_nameless { "" } else { row.local } }
     } else if protocol is :tcp and listeners.has(port_of(row.local)) {
       Link { protocol, side: :accepted, address: row.local }
+    } else if protocol is :udp and picked.has(row.remote) {
+      Link { protocol, side: :outgoing, address: row.remote.cut(':').0 }
     } else {
       Link { protocol, side: :outgoing, address: row.remote }
     }
