@@ -6,12 +6,19 @@ import subprocess
 
 with open("helm.py", "w") as file:
     file.write("""
-import os, subprocess, time
+import os, subprocess, sys, time
 from socket import *
+kinds = {
+    "netlink": (AF_NETLINK, SOCK_RAW, 600),  # Like a CAN socket, this is in none of the tables.
+    "unconnected": (AF_INET, SOCK_STREAM, 600),
+    "ever new": (AF_UNIX, SOCK_STREAM, 0.1),
+}
+family, style, life = kinds[sys.argv[1]]
 for _ in range(60):
     if os.fork() == 0:
-        held = socket(AF_NETLINK, SOCK_RAW)  # Like a CAN socket, this is in none of the tables.
-        time.sleep(600)
+        while True:
+            with socket(family, style):
+                time.sleep(life)
 
 sonar = subprocess.Popen(["sleep", "600"])
 server = create_server(("127.0.0.1", 0))
@@ -27,10 +34,14 @@ while True:
     wait_until_sonar_is("S")
 """)
 
-options = "-p sleep --shortest 400ms --longest 400ms --repeats 3 --learn 400ms --recovery 400ms"
-run = subprocess.run([os.environ["PROGRAM"], *options.split(), "python3", "helm.py"],
-                     capture_output=True, text=True, timeout=60)
-print(run.stderr)
-assert run.returncode == 0
-trials = re.findall(r"sleep paused for \d+ ms: (.*)", run.stderr)
-assert trials == ["helm.py/1 reopens a connection"] * 3
+options = "-p sleep --shortest 400ms --longest 400ms --repeats 2 --learn 400ms --recovery 400ms"
+missed = []
+for kind in ["netlink", "unconnected", "ever new"]:
+    run = subprocess.run([os.environ["PROGRAM"], *options.split(), "python3", "helm.py", kind],
+                         capture_output=True, text=True, timeout=60)
+    print(run.stderr)
+    assert run.returncode == 0
+    trials = re.findall(r"sleep paused for \d+ ms: (.*)", run.stderr)
+    if trials != ["helm.py/1 reopens a connection"] * 2:
+        missed.append(kind)
+assert not missed, missed
