@@ -7,7 +7,7 @@ import ./bench { Bench, Halt }
 import ./family
 import ./proc_text { Stat }
 import ./process { Inode, Link, Pid, Process, ProcessId }
-import ./procfs
+import ./procfs { Network }
 import ./socket_text { PickedPorts }
 
 // How long the system gets to exit after SIGTERM, before it's killed.
@@ -105,11 +105,11 @@ fn Tree.sample(edit self, socket_mount: Int) -> List<Process> {
   stats = family.descendants(@keeper, @family, stats_of(pids, @outsiders))
   @family = Set.of(stats.map(stat => stat.id))
 
-  var processes = List<Process>(), open = Set<Inode>()
+  var processes = List<Process>(), open = Set<Inode>(), tables: Tables = Map()
   for stat in stats {
     if stat.has_exited() { continue }
     thread = procfs.living_thread(stat)
-    held = @sockets_of(thread, socket_mount)
+    held = @sockets_of(thread, socket_mount, edit tables)
     if held is some(links) { open.extend(links.keys()) }
     processes.push(Process {
       id: stat.id,
@@ -126,11 +126,19 @@ fn Tree.sample(edit self, socket_mount: Int) -> List<Process> {
   processes
 }
 
-fn Tree.sockets_of(edit self, pid: Pid, socket_mount: Int) -> Map<Inode, Link>? {
+// The socket tables that one sample has read. Members share them, since a read takes milliseconds.
+type Tables = Map<Network, Map<Inode, Link>>
+
+fn Tree.sockets_of(
+  edit self,
+  pid: Pid,
+  socket_mount: Int,
+  edit tables: Tables,
+) -> Map<Inode, Link>? {
   descriptors = procfs.descriptors(pid) catch io.Error { reason: :denied, .. } { return none }
   inodes = descriptors.filter(each => each.mount == socket_mount).map(each => each.inode)
-  if inodes.any(inode => not @links.has(inode)) {
-    links = procfs.links(pid, @picked_ports)
+  if inodes.any(inode => not @links.has(inode)) and procfs.network(pid) is some(network) {
+    links = tables.get_or_insert_by(network, () => procfs.links(pid, @picked_ports))
     for inode in inodes {
       if not @links.has(inode) and links.get(inode) is some(link) { @links[inode] = link }
     }

@@ -60,6 +60,16 @@ pub fn picked_ports() -> PickedPorts {
   socket_text.parse_picked_ports(io.read_text(path)) else fail io.error(path, :invalid)
 }
 
+// Identifies a network namespace, by the inode of a table that each has its own copy of.
+pub type Network = Int
+
+pub fn network(pid: Pid) -> Network? {
+  path: Path = "/proc/{pid}/net/unix"
+  io.stat(path)?.inode catch e {
+    if has_vanished(path, e) { none } else { fail e }
+  }
+}
+
 // Returns every socket in the process's network namespace. Without IPv6, two tables are missing.
 pub fn links(pid: Pid, picked: PickedPorts) -> Map<Inode, Link> {
   var found = socket_text.parse_unix_table(read_table("/proc/{pid}/net/unix"))
