@@ -1,0 +1,49 @@
+#!/usr/bin/env python3
+"""If the tool's helper process is killed, the survey stops, blames nobody and leaves nothing."""
+import os
+import signal
+import subprocess
+import time
+
+
+def stat(pid):
+    try:
+        return open(f"/proc/{pid}/stat").read().rpartition(") ")[2].split()
+    except (FileNotFoundError, ProcessLookupError):
+        return ["X"]
+
+
+def wait_until(condition):
+    deadline = time.monotonic() + 20
+    while not condition():
+        assert time.monotonic() < deadline
+        time.sleep(0.01)
+
+
+def launched():
+    """Returns the helper's pid and the two members' of every launch."""
+    return [[int(pid) for pid in line.split()] for line in open("pids")]
+
+
+system = "sleep 60 & sonar=$!; setsid tail -f /dev/null & echo $PPID $sonar $! >> pids; wait"
+options = "-p sleep --shortest 1s --longest 1s --settle 300ms --learn 1s --recovery 1s"
+
+open("pids", "w").close()
+tool = subprocess.Popen([os.environ["PROGRAM"], *options.split(), "sh", "-c", system],
+                        stdout=subprocess.PIPE, stderr=subprocess.STDOUT, text=True)
+try:
+    wait_until(launched)
+    helper, sonar, _ = launched()[0]
+    wait_until(lambda: stat(sonar)[0] == "T")
+    os.kill(helper, signal.SIGKILL)
+    output = tool.communicate(timeout=30)[0]
+    print(output)
+    assert tool.returncode == 1 and "stet-exec was killed" in output
+    assert "exits" not in output and len(launched()) == 1
+    wait_until(lambda: all(stat(pid)[0] in "ZX" for pid in launched()[0]))
+finally:
+    tool.kill()
+    for _, *members in launched():
+        for pid in members:
+            if stat(pid)[0] not in "ZX":
+                os.kill(pid, signal.SIGKILL)
