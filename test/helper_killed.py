@@ -28,22 +28,38 @@ def launched():
 system = "sleep 60 & sonar=$!; setsid tail -f /dev/null & echo $PPID $sonar $! >> pids; wait"
 options = "-p sleep --shortest 1s --longest 1s --settle 300ms --learn 1s --recovery 1s"
 
-open("pids", "w").close()
-tool = subprocess.Popen([os.environ["PROGRAM"], *options.split(), "sh", "-c", system],
-                        stdout=subprocess.PIPE, stderr=subprocess.STDOUT, text=True)
-try:
-    wait_until(launched)
-    helper, sonar, _ = launched()[0]
+
+def in_the_rehearsal(tool, sonar):
+    while "rehearsing" not in tool.stdout.readline():
+        assert tool.poll() is None
+
+
+def in_a_pause(tool, sonar):
     wait_until(lambda: stat(sonar)[0] == "T")
-    os.kill(helper, signal.SIGKILL)
-    output = tool.communicate(timeout=30)[0]
-    print(output)
-    assert tool.returncode == 1 and "stet-exec was killed" in output
-    assert "exits" not in output and len(launched()) == 1
-    wait_until(lambda: all(stat(pid)[0] in "ZX" for pid in launched()[0]))
-finally:
-    tool.kill()
-    for _, *members in launched():
-        for pid in members:
-            if stat(pid)[0] not in "ZX":
-                os.kill(pid, signal.SIGKILL)
+
+
+def in_a_recovery(tool, sonar):
+    in_a_pause(tool, sonar)
+    wait_until(lambda: stat(sonar)[0] != "T")
+
+
+for wait_for_moment in [in_the_rehearsal, in_a_pause, in_a_recovery]:
+    open("pids", "w").close()
+    tool = subprocess.Popen([os.environ["PROGRAM"], *options.split(), "sh", "-c", system],
+                            stdout=subprocess.PIPE, stderr=subprocess.STDOUT, text=True)
+    try:
+        wait_until(launched)
+        helper, sonar, _ = launched()[0]
+        wait_for_moment(tool, sonar)
+        os.kill(helper, signal.SIGKILL)
+        output = tool.communicate(timeout=30)[0]
+        print(output)
+        assert tool.returncode == 1 and "stet-exec was killed" in output
+        assert "exits" not in output and len(launched()) == 1
+        wait_until(lambda: all(stat(pid)[0] in "ZX" for pid in launched()[0]))
+    finally:
+        tool.kill()
+        for _, *members in launched():
+            for pid in members:
+                if stat(pid)[0] not in "ZX":
+                    os.kill(pid, signal.SIGKILL)
