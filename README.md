@@ -55,7 +55,8 @@ launch. A quiet time that's thrown away, because the relaunch hadn't come up yet
 It exits with 0 if the survey finished, whatever it found, 1 if it couldn't finish, 2 for a wrong
 command line and 3 if the report couldn't be written. Ctrl-C shuts the system down and prints what
 has been found so far. If the tool is killed, its helper process, stet-exec, kills the system. If
-that helper is killed too, parts of the system can be left behind.
+that helper is killed, the tool stops and kills the processes that it has seen. Parts of the system
+can be left behind if both are killed, or if the helper is killed during `--settle`.
 
 ## What it can't see
 - Processes that aren't descendants of the command, such as those that systemd or Docker starts.

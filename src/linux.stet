@@ -149,6 +149,13 @@ fn Tree.sockets_of(
   Map.of(inodes, inode => (inode, @links.get(inode) else unlisted))
 }
 
+// The keeper waits for the whole system, so a process only outlives it if it was killed.
+fn Tree.has_lost_keeper(self) -> Bool {
+  Exec.has_ended(@child) and @family.any(id => {
+    procfs.stat(id.pid) is some(stat) and stat.id == id and not stat.has_exited()
+  })
+}
+
 type Sent = done | gone | failed(Text)
 
 // The start time makes sure that the signal can't reach a stranger that was given the same pid.
@@ -175,11 +182,12 @@ pub Linux is Bench {
 
   fn shut_down(edit self) -> Bench.shut_down {
     tree = @tree.take() else return :done
-    if exec.stop(tree.child, :term, grace) is :timed_out {
-      return :failed("part of the system is still running, and can't be killed")
-    }
+    has_ended = exec.stop(tree.child, :term, grace) is not :timed_out
 
-    :done
+    // These are all gone by now, unless the keeper was killed.
+    sent = tree.family.map(id => send(id, :kill))
+    if has_ended and sent.all(each => each is not :failed(_)) { return :done }
+    :failed("part of the system is still running, and can't be killed")
   }
 
   fn sample(edit self) -> Bench.sample {
@@ -188,9 +196,16 @@ pub Linux is Bench {
     }
 
     edit tree = @tree else return :ok([])
-    :ok(tree.sample(@socket_mount) catch e {
-      return if e.reason is :canceled { :canceled } else { :failed("can't read {e}") }
-    })
+    {
+      processes = tree.sample(@socket_mount)
+      if processes.is_empty() and tree.has_lost_keeper() {
+        return :failed("the helper process stet-exec was killed, so the system can't be watched")
+      }
+
+      :ok(processes)
+    } catch e {
+      if e.reason is :canceled { :canceled } else { :failed("can't read {e}") }
+    }
   }
 
   fn freeze(self, id: ProcessId) -> Bench.freeze {
