@@ -63,6 +63,8 @@ test program_name {
   ["/usr/bin/python3.11", "-u", "a/b.py"] => "b.py"
   ["python3", "-m", "rov.helm"]           => "rov.helm"
   ["sh", "-c", "sonar & helm"]            => "sh"
+  ["python3", "-W", "ignore", "sonar.py"] => "sonar.py"
+  ["bash", "-lc", "cd /rov/; ./sonar &"]  => "bash"
   ["bash"]                                => "bash"
   []                                      => "unnamed"
 }
