@@ -38,7 +38,38 @@ pub data Process {
   sockets: Map<Inode, Link>? = Map<Inode, Link>(),
 }
 
-const interpreters: List<Text> = ["sh", "bash", "dash", "python", "node", "perl", "ruby", "lua"]
+// The letters of the options that put code on the command line, and of those that take a value.
+table Interpreter | coding: Str | valued: Str {
+  sh              | "c"         | "o"
+  bash            | "c"         | "oO"
+  dash            | "c"         | "o"
+  python          | "c"         | "WX"
+  node            | "ep"        | "rC"
+  perl            | "eE"        | "IMm"
+  ruby            | "e"         | "CEIr"
+  lua             | "e"         | "l"
+}
+
+// What an option makes of the word after it.
+type NextWord = code | value | unaffected
+
+table after_long_option(option: Str) -> NextWord {
+  "--eval" or "--print" => :code
+  "--rcfile" or "--init-file" or "--require" or "--import" or "--loader" => :value
+  else                  => :unaffected
+}
+
+fn Interpreter.after(self, option: Str) -> NextWord {
+  if option.starts_with("--") { return after_long_option(option) }
+  for at, letter in option.bytes {
+    if @coding.bytes.has(letter) { return :code }
+    if @valued.bytes.has(letter) {
+      return if at == option.size - 1 { :value } else { :unaffected }
+    }
+  }
+
+  :unaffected
+}
 
 fn file_name(path: Str) -> Str {
   (whole, name) = path.cut_last('/')
@@ -48,11 +79,19 @@ fn file_name(path: Str) -> Str {
 // Returns what a person would call the program, which for an interpreter is its script.
 pub fn program_name(command: [Text]) -> Text {
   program = file_name(command.first() else return "unnamed")
-  if not interpreters.has(program.trim_chars(ascii_set("0123456789."))) { return program }
+  interpreter =
+    Interpreter.from_name(program.trim_chars(ascii_set("0123456789."))) else return program
 
+  var next = NextWord.unaffected
   for word in command[1..] {
-    if word == "-c" { break }
-    if not word.starts_with("-") { return file_name(word) }
+    next = match next {
+      :code => break
+      :value => :unaffected
+      :unaffected if interpreter is :python and word.starts_with("-m") and word != "-m" =>
+        return word[2..]
+      :unaffected if word.starts_with("-") or word.starts_with("+") => interpreter.after(word)
+      :unaffected => return file_name(word)
+    }
   }
 
   program
@@ -62,6 +101,7 @@ test program_name {
   ["/opt/rov/sonar", "--port", "9"]       => "sonar"
   ["/usr/bin/python3.11", "-u", "a/b.py"] => "b.py"
   ["python3", "-m", "rov.helm"]           => "rov.helm"
+  ["python3", "-mrov.helm", "9"]          => "rov.helm"
   ["sh", "-c", "sonar & helm"]            => "sh"
   ["python3", "-W", "ignore", "sonar.py"] => "sonar.py"
   ["bash", "-lc", "cd /rov/; ./sonar &"]  => "bash"
