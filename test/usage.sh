@@ -23,6 +23,8 @@ expect 2 '--shortest is above --longest' --shortest 2s --longest 1s true
 expect 2 'whole milliseconds' --precision 1500us true
 expect 2 'at least 400ms' --recovery 100ms true
 expect 2 '--repeats' --repeats 0 true
+expect 2 'no slash' $quick --list --ignore /bin/sleep /bin/sleep 60
+expect 2 'no slash' $quick --list --ignore sleep/1 sh -c 'sleep 60 & sleep 60'
 expect 1 "can't start the command: no such file" ./missing
 expect 1 'no process of the system stayed running' $quick --log log sh -c 'echo no sonar >&2'
 grep -q 'no sonar' log
