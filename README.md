@@ -48,7 +48,7 @@ launch. A quiet time that's thrown away, because the relaunch hadn't come up yet
 | `--settle` | 1s | How long the system takes to start |
 | `--learn` | 2s | How long to learn after each launch. Make it longer than the system's slowest cycle |
 | `--recovery` | 2s | How long to watch after a pause. A later reaction is blamed on the next trial |
-| `--ignore PROGRAM` | | Neither pause nor watch this program, such as a script's long `sleep` |
+| `--ignore PROGRAM` | | Neither pause nor watch this program, such as a script's long `sleep`. Give its name, and not its path |
 | `--log FILE` | | Add the system's output to this file. Otherwise it's discarded |
 | `-q`, `--quiet` | | Don't print each trial |
 

@@ -19,11 +19,14 @@ type Step = Duration
 // Each half of the recovery has to be long enough to measure CPU use in.
 type Watching = Duration where it >= cpu_window * 2, "has to be at least 400ms"
 
+// A path, or the name of one copy, would match nothing, and the program would be paused after all.
+type Program = Text where not it.has('/'), "has to be a program's name, with no slash"
+
 // Launches COMMAND, freezes one of its processes at a time for growing intervals, and prints the
 // pause at which each reaction begins.
 data Options {
   pause: List<Text>,        // pause only this member
-  ignore: List<Text>,       // neither pause nor watch this program
+  ignore: List<Program>,    // neither pause nor watch this program
   list: Bool,               // show the members and their quiet behavior, and pause nobody
   shortest: Step = 10ms,    // the first pause
   longest: Step = 5s,       // the longest pause
