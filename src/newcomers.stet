@@ -48,9 +48,8 @@ fn broods(baseline: Baseline, whole: Recording) -> List<Brood> {
 
 // A helper that's let go of at once may only ever have been seen below whoever adopts it.
 fn is_helper_of(owner: ProcessId?, life: Life, baseline: Baseline) -> Bool {
-  (baseline.members.first_where(member => member.id == owner)?.helpers else baseline.strays).has(
-    life.program()
-  )
+  helpers = baseline.members.first_where(member => member.id == owner)?.helpers else baseline.strays
+  helpers.has(life.program())
 }
 
 // Returns the member that a new process stands in for, among those that are paused or have exited.
