@@ -7,6 +7,17 @@
 - **If a member routinely swaps a connection for a new one, should losing it for good be reported?**
   It isn't, in that launch or a later one, since a trial may end between the two sockets and rule 6
   comes first. Its real reconnections to that address are hidden too.
+- **Should serial ports and pipes count as connections?** Only sockets do. A member that closes its
+  serial port for good shows no reaction, and the system isn't relaunched.
+- **Should it be a reaction if one member leaves another stopped?** It isn't, though /proc shows it,
+  so the next trial runs with that member still stopped.
+- **Should helpers be told apart by their arguments?** They go by their program alone, since
+  arguments often change. So a watchdog that routinely runs `sonar --check` can start a second
+  `sonar` unnoticed.
+- **Should a job that listens on a new TCP port each time be routine?** It isn't, since TCP ports
+  are told apart. If it keeps one through a recovery's second half, that's an extra connection.
+- **Should one clean reconnection in the second half of the recovery be lasting?** It is, and shows
+  as a lost connection too, since it could be one of many. A longer `--recovery` settles it.
 
 ## Rules that must always hold
 1. A pause is timed from the moment that every thread of the member is seen to be stopped.
@@ -30,7 +41,8 @@
 - When trials disagree, the harmful end of the range is the shortest pause that ever caused the
   reaction. Longer pauses that didn't are the contradictions.
 - A reaction is lasting if it can still be seen in the second half of the recovery time.
-- A reconnection isn't lasting if the member ends up with as many connections as it had.
+- A reconnection isn't lasting if the member keeps as many connections as it had, all through that
+  second half.
 - "Exits" includes being killed. If a paused member is killed, its pause still runs its full length.
 - A member that calls exec "restarts as" its new program. That's always lasting, unless a quiet time
   has shown it restarting, which makes every restart of its own routine.

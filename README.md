@@ -2,8 +2,8 @@
 
 How long a pause does your system survive? stallprobe launches it, learns its quiet behavior, and
 then freezes one process at a time for growing intervals. Through /proc it watches for members that
-exit, spin, reopen connections or start a replacement, and narrows down the pause at which each
-reaction begins. It needs Linux 5.14 or later, and no privileges.
+exit, restart, spin, reopen connections or start a replacement, and narrows down the pause at which
+each reaction begins. It needs Linux 5.14 or later, and no privileges.
 
 It really stops and kills processes, so use it on a bench and not on a vehicle in the water.
 
@@ -35,9 +35,10 @@ second half of the recovery time, and the system is relaunched after it. Trials 
 a threshold, since a timeout starts at the last heartbeat and not at the stop.
 
 Each launch begins with a quiet time, and whatever is routine in one stays routine for the rest of
-the survey: a member's peak CPU, helpers and passing sockets, and programs that come and go below no
-member. The table of quiet behavior shows each member's highest peak, and its routines from any
-launch. A quiet time that's thrown away, because the relaunch hadn't come up yet, teaches nothing.
+the survey: a member's peak CPU, helpers, restarts and passing sockets, and programs that come and
+go below no member. The table of quiet behavior shows each member's highest peak, and its routines
+from any launch. A quiet time that's thrown away, because the relaunch hadn't come up yet, teaches
+nothing.
 
 | Option | Default | |
 |-|-|-|
@@ -61,11 +62,18 @@ can be left behind if both are killed, or if the helper is killed during `--sett
 ## What it can't see
 - Processes that aren't descendants of the command, such as those that systemd or Docker starts.
 - Harm that doesn't show in /proc, such as a wrong output or a member that waits forever.
+- Serial ports and pipes, since only sockets count as connections. Nor a member that another one
+  leaves stopped.
 - State that doesn't show in /proc, such as a count of retries. It can carry into the next trial,
   since the system isn't relaunched after a reaction that passes, such as a clean reconnection.
 - A spin that uses under 60 ms of CPU, so a spin's threshold reads about that much late. Nor one in
   a single-threaded member that already uses over 70% of a core.
-- A retry by a member that has no steady connection, or one that's over between samples (20 ms).
+- A retry by a member that has no steady connection, or one that's over between samples. Those are
+  20 ms apart, or more if the system has hundreds of processes or descriptors.
+- A replacement whose starter routinely runs the same program, or one that's gone within 200 ms if
+  both its starter and the original run helpers.
+- The name of a process that's over between samples, so `--ignore` can't excuse one.
+- A restart of a member whose sockets are hidden, or maybe of one that runs under a debugger.
 - The loss or reopening of a connection that a quiet time has shown the member closing by itself.
 - That a job is routine, before any quiet time has shown it. Until then it can be blamed on a pause,
   and those trials stand. Make `--learn` longer than the system's slowest cycle.
@@ -74,8 +82,9 @@ can be left behind if both are killed, or if the helper is killed during `--sett
   leaks for the rest of the survey.
 
 ## What's proved
-The numbers are those of the rules in NOTES.md. The proofs take the kernel's word, and stop at the
-text of /proc.
+The numbers are those of the rules in NOTES.md. The proofs take the kernel's word. They also take as
+given what was worked out from the samples: which processes stayed, exited or restarted, how much
+CPU they used and which sockets they had. That work is only tested.
 
 1. **Timing.** A stop is confirmed only if every thread that was read is stopped or dead. A trial's
    length runs from a clock reading after that to one before the member is told to go on, and that
@@ -83,8 +92,9 @@ text of /proc.
    holding the pause for as long as was planned, are only tested.
 2. **Ranges.** Every trial that's made is kept, and every reaction in one has a row in the table.
    The row shows a trial without the reaction and a longer one with it. No shorter pause showed that
-   reaction, and every longer pause that tolerated it is listed as a contradiction. "None seen"
-   means that no trial showed anything. A member's search isn't shown as finished until:
+   reaction, and every longer pause that tolerated it is listed as a contradiction. For a LASTING
+   row, a trial in which the reaction passed counts as one without it. "None seen" means that no
+   trial showed anything. A member's search isn't shown as finished until:
    - its pauses have doubled from `--shortest` to `--longest`, with no gap
    - both ends of each range have been asked for `--repeats` times, unless the end is "no pause"
    - each range is within `--precision`, or else its middle is out of bounds or has been asked for
@@ -102,16 +112,17 @@ text of /proc.
 5. **Cleanup.** A trial that stops a member also tells it to go on, and a survey asks for its last
    launch to be shut down, even if it fails or is interrupted. That the processes then really end,
    and what happens if the tool is killed, are only tested.
-6. **Routine isn't blamed.** A member's peak and passing sockets are those that its own process
-   showed. What a launch teaches is never forgotten, and every later trial is judged by it. A spin
-   needs more CPU than that peak, a program that's started has to be outside its starter's helpers,
-   and a connection's reaction needs a socket that isn't routine, or the loss of more than are. A
-   quiet time that's thrown away teaches nothing. Measuring CPU, finding whose helper a process is,
-   counting the sockets that stay open, and following an address to the next launch are only tested.
+6. **Routine isn't blamed.** A member's peak, restarts and passing sockets are those that its own
+   process showed. What a launch teaches is never forgotten, and every later trial is judged by it.
+   A spin needs more CPU than that peak, and a restart needs a member that never restarted when
+   quiet. A program that's started has to be outside its starter's helpers, and a connection's
+   reaction needs a socket that isn't routine, or the loss of more than are. A quiet time that's
+   thrown away teaches nothing. Finding whose helper a process is, counting the sockets that stay
+   open, and knowing a socket again under another address are only tested.
 7. **A routine stays with its member.** A member learns only from the member of the same name. Its
-   exit, CPU and sockets are judged with no sight of anyone else's routine, and an exit or 30% of a
-   core above its own peak is always reported. That every lost connection and new program is
-   reported is only tested.
+   exit, restart, CPU and sockets are judged with no sight of anyone else's routine. An exit is
+   always reported, and so are 30% of a core above its own peak, and a restart that it survives and
+   that isn't routine. That every lost connection and new program is reported is only tested.
 8. **The relaunch check.** A relaunch is used only if its own quiet time passes the check against
    the first launch's, which never changes. It has as many members, running the first launch's
    programs. None has fewer steady sockets, unless it has passing ones in one of those two quiet
@@ -120,7 +131,7 @@ text of /proc.
 ## What's only tested
 - The parts that are named above, reading /proc, and the way from the command line to the survey and
   from its findings to the report.
-- That each kind of reaction is recognized, apart from exits and spins.
+- That each kind of reaction is recognized in the samples.
 - That the search ends, and that its ranges really bracket a hidden timeout.
 - On real processes:
   - the demo's timeouts
@@ -129,6 +140,9 @@ text of /proc.
   - that only the named copy is paused, and no stranger with the same command
   - that a routine helper, socket or burst of CPU outlasts a relaunch, and that the burst doesn't
     excuse another member's
-  - that nothing is left behind after SIGINT, SIGTERM, SIGHUP, SIGQUIT or SIGKILL
+  - that a routine socket isn't blamed when the kernel picks another port for it
+  - that a restart is seen, and so is a brief reconnection among 60 other members with sockets
+  - that nothing is left behind after SIGINT, SIGTERM, SIGHUP, SIGQUIT or SIGKILL, or if stet-exec
+    is killed
 
 Before any pause, the tool also checks that a trial with no pause shows no reaction.
