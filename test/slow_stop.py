@@ -75,7 +75,9 @@ def release():
 def check_length(outcome, at_least):
     code, output = outcome
     assert code == 0
-    reported = int(re.search(r"none seen +(\d+) ms", output)[1])
+    # Once it's released, the child that the thread was waiting for becomes sleep.
+    [row] = output.split("CONTRADICTED\n")[1].splitlines()
+    reported = int(re.search(r"member.py/2 restarts as sleep +no pause +(\d+) ms", row)[1])
     stopped_for = (float(open("log").read()) - released_at) * 1000
     assert at_least <= reported <= stopped_for <= reported + 150, (reported, stopped_for)
 
