@@ -147,13 +147,8 @@ fn Brood.purposes(self, baseline: Baseline, absent: [Member]) -> List<(Kind, Lif
     }
   }
 
-  unusual = @lives.filter(life => {
-    not @is_routine(baseline, life)
-      or (is_twin(life, baseline, absent) and not @knows(baseline, life))
-  })
-
   replacements =
-    unusual.filter_map(life => (Kind.replaces(try replaced_by(life, absent, @starter)), life))
+    @lives.filter_map(life => (Kind.replaces(try @stands_in_for(life, baseline, absent)), life))
   if not replacements.is_empty() { return replacements }
 
   // What a new program runs counts as part of it.
@@ -168,6 +163,17 @@ fn Brood.purposes(self, baseline: Baseline, absent: [Member]) -> List<(Kind, Lif
   }
 
   found
+}
+
+fn Brood.stands_in_for(self, life: Life, baseline: Baseline, absent: [Member]) -> Text? {
+  claim if result is some(name) {
+    is_about(:replaces(name), life, absent)
+      and not (@starter?.helpers else baseline.strays).has(life.program())
+  }
+
+  if @knows(baseline, life) { return none }
+  if @is_routine(baseline, life) and not is_twin(life, baseline, absent) { return none }
+  replaced_by(life, absent, @starter)
 }
 
 fn Brood.knows(self, baseline: Baseline, life: Life) -> Bool {
