@@ -1,0 +1,85 @@
+"""Surveys a vehicle whose members are a few lines of Python each. The scripts here import this.
+
+A survey is two pauses of 400 ms, so that a busy machine can't change its outcome. With FULL_SEARCH
+set, as slow/thresholds.sh does, it's a whole search, and each range is checked too.
+"""
+import os
+import re
+import subprocess
+import tempfile
+
+is_full = "FULL_SEARCH" in os.environ
+timing = "--learn 1s --recovery 600ms " + (
+    "--shortest 40ms --longest 700ms --settle 400ms" if is_full
+    else "--shortest 400ms --longest 400ms --settle 1s")
+
+launcher = """
+import os, signal, subprocess, sys
+with open("launches", "a") as file:
+    file.write(".")
+pipe = os.pipe()
+os.environ.update(LAUNCH=str(os.path.getsize("launches")), PIPE="%d %d" % pipe)
+members = [subprocess.Popen([sys.executable, "-S", name], pass_fds=pipe) for name in sys.argv[1:]]
+signal.pause()
+"""
+
+# Every member begins with this.
+prelude = """
+import os, select, signal, socket, sys, time, tty
+from time import monotonic, sleep
+launch = int(os.environ["LAUNCH"])
+beats, heart = map(int, os.environ["PIPE"].split())
+def publish(name, value):
+    os.symlink(str(value), f"{name}.{launch}")
+def look_up(name):
+    while not os.path.islink(f"{name}.{launch}"):
+        sleep(0.005)
+    return os.readlink(f"{name}.{launch}")
+def beat(end=heart):
+    while True:
+        os.write(end, b".")
+        sleep(0.005)
+def hears(timeout, end=beats):
+    return bool(select.select([end], [], [], timeout)[0] and os.read(end, 4096))
+def wait_for_silence(timeout=0.2, end=beats):
+    hears(None, end)
+    while hears(timeout, end):
+        pass
+def idle():
+    while True:
+        sleep(600)
+"""
+
+
+class Survey:
+    def __init__(self, paused, members, options=timing):
+        self.folder = tempfile.mkdtemp(dir=".")
+        for name, source in members.items():
+            with open(f"{self.folder}/{name}", "w") as file:
+                file.write(f"{prelude}{source}\nidle()\n")
+        with open(f"{self.folder}/launch", "w") as file:
+            file.write(launcher)
+        command = [os.environ["PROGRAM"], "-p", paused, "--log", "log", *options.split(),
+                   "python3", "-S", "launch", *members]
+        run = subprocess.run(command, cwd=self.folder, capture_output=True, text=True, timeout=300)
+        self.log = open(f"{self.folder}/log").read()
+        print(run.stderr, run.stdout, self.log)
+        assert run.returncode == 0 and "Traceback" not in self.log
+
+        tables = run.stdout.removeprefix("Quiet behavior\n").split("\nTolerances\n")
+        quiet, self.rows = [[re.split(r"  +", line) for line in each.split("\n\n")[0].splitlines()[1:]]
+                            for each in tables]
+        self.sockets = {row[0]: row[2] for row in quiet}
+        self.trials = [(int(launch), int(length), seen) for launch, length, seen
+                       in re.findall(r"launch (\d+): .* paused for (\d+) ms: (.*)", run.stderr)]
+
+    def expect(self, reactions, at=200):
+        """`reactions` has "LASTING" or "passes" for each row, and is empty for "none seen"."""
+        found = sorted((row[1], row[4]) for row in self.rows)
+        assert found == sorted((reactions or {"none seen": "-"}).items()), found
+        for (launch, _, seen), (next_launch, _, _) in zip(self.trials, self.trials[1:]):
+            assert next_launch == launch + ("(lasting)" in seen), seen
+        for _, length, seen in self.trials:
+            assert length < at + 40 or all(reaction in seen for reaction in reactions), seen
+        for row in self.rows if is_full and reactions else []:
+            assert all(abs(int(end.split()[0]) - at) <= 30 for end in row[2:4]), row
