@@ -45,6 +45,11 @@ def wait_for_silence(timeout=0.2, end=beats):
     hears(None, end)
     while hears(timeout, end):
         pass
+def is_stopped(name):
+    return open(f"/proc/{look_up(name)}/stat").read().rpartition(") ")[2][0] == "T"
+def wait_for_stop(name):
+    while not is_stopped(name):
+        sleep(0.02)
 def idle():
     while True:
         sleep(600)
