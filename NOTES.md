@@ -7,8 +7,6 @@
 - **If a member routinely swaps a connection for a new one, should losing it for good be reported?**
   It isn't, in that launch or a later one, since a trial may end between the two sockets and rule 6
   comes first. Its real reconnections to that address are hidden too.
-- **Should serial ports and pipes count as connections?** Only sockets do. A member that closes its
-  serial port for good shows no reaction, and the system isn't relaunched.
 - **Should it be a reaction if one member leaves another stopped?** It isn't, though /proc shows it,
   so the next trial runs with that member still stopped.
 - **Should helpers be told apart by their arguments?** They go by their program alone, since
@@ -31,6 +29,7 @@
 7. One member's routine never excuses another's reaction.
 8. A relaunch is checked by its own quiet time and the first launch's. What other launches taught
    never lets it off.
+9. The tool never opens, reads, writes or configures a member's serial port.
 
 ## Other rules that a user would notice
 - A member is a process that's there for the whole quiet time. It's named for its program, or for an
@@ -62,6 +61,8 @@
 - If a steady socket has a new address after a relaunch, such as a port that the kernel picked,
   passing sockets that were routine at the old address are routine at the new one too. Where several
   of a member's have changed, they're paired in the order of their descriptors.
+- A terminal that a member holds open counts as one socket, under however many descriptors, and
+  each end of a pseudo-terminal as one. A passing pseudo-terminal is routine under any number.
 - UDP ports in the range that the kernel picks from aren't told apart.
 - Once a quiet time has shown a member closing a socket, it only has to keep as many like it as
   stayed open then. Any more are passing sockets, even if they last through a later quiet time.

@@ -5,6 +5,9 @@ then freezes one process at a time for growing intervals. Through /proc it watch
 exit, restart, spin, reopen connections or start a replacement, and narrows down the pause at which
 each reaction begins. It needs Linux 5.14 or later, and no privileges.
 
+A connection is a socket or a terminal, such as a serial port or a pseudo-terminal. What's said of
+sockets, here and in the tool's output, goes for terminals too. The tool never opens one.
+
 It really stops and kills processes, so use it on a bench and not on a vehicle in the water.
 
 ## Running it
@@ -62,8 +65,9 @@ can be left behind if both are killed, or if the helper is killed during `--sett
 ## What it can't see
 - Processes that aren't descendants of the command, such as those that systemd or Docker starts.
 - Harm that doesn't show in /proc, such as a wrong output or a member that waits forever.
-- Serial ports and pipes, since only sockets count as connections. Nor a member that another one
-  leaves stopped.
+- Pipes, or a member that another one leaves stopped.
+- A terminal that's reopened between two samples, or opened again while it's still held. Nor one
+  whose device file isn't directly in /dev or /dev/pts, though a link to it may be anywhere.
 - State that doesn't show in /proc, such as a count of retries. It can carry into the next trial,
   since the system isn't relaunched after a reaction that passes, such as a clean reconnection.
 - A spin that uses under 60 ms of CPU, so a spin's threshold reads about that much late. Nor one in
@@ -127,6 +131,8 @@ CPU they used and which sockets they had. That work is only tested.
    the first launch's, which never changes. It has as many members, running the first launch's
    programs. None has fewer steady sockets, unless it has passing ones in one of those two quiet
    times.
+9. **Serial ports.** The code that looks in /dev only opens a folder, lists it and asks what each
+   name is. That no other code touches a port is only tested.
 
 ## What's only tested
 - The parts that are named above, reading /proc, and the way from the command line to the survey and
@@ -141,8 +147,12 @@ CPU they used and which sockets they had. That work is only tested.
   - that a routine helper, socket or burst of CPU outlasts a relaunch, and that the burst doesn't
     excuse another member's
   - that a routine socket isn't blamed when the kernel picks another port for it
+  - that each kind of terminal is followed, and no other file
   - that a restart is seen, and so is a brief reconnection among 60 other members with sockets
   - that nothing is left behind after SIGINT, SIGTERM, SIGHUP, SIGQUIT or SIGKILL, or if stet-exec
     is killed
 
 Before any pause, the tool also checks that a trial with no pause shows no reaction.
+
+`PROGRAM=$PWD/out/stallprobe slow/thresholds.sh` checks more ranges against real timeouts. It needs
+an idle machine, so `stet test` doesn't run it.

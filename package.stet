@@ -2,9 +2,9 @@ stet 55 sha384:26ddffcae810c9e652173bd82c143449b901fbec22662ef3d37be99e9c436ea6b
 
 // All that this program may access. If its code needs more, stet check says what to add.
 limits src/main.stet
-  may read /proc
+  may read /proc, /dev
   may edit $--log
   may run anything
-  only src/procfs may use files
+  only src/procfs, src/devfs may use files
   only src/linux may use ProcessControl
   only src/pause may use src/bench.Bench.freeze

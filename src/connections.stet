@@ -17,7 +17,7 @@ pub spec fn is_short(member: Member, held: Map<Inode, Link>) -> Bool {
   gone =
     member.steady.entry_list().filter(entry => not held.has(entry.key)).map(entry => entry.value)
   any link in gone {
-    gone.count(each => each == link) > member.passing_count(link)
+    gone.count(each => each.pattern() == link.pattern()) > member.passing_count(link.pattern())
   }
 }
 
@@ -26,9 +26,7 @@ pub fn take_inventory(member: Member, held: Map<Inode, Link>) -> Inventory {
   // Sockets that routinely come or go count neither as lost nor as extra.
   claim result.missing.size + result.renewed.size == 0 or is_short(member, held)
   claim if result.has_extra {
-    any inode, link in held {
-      not member.steady.has(inode) and not member.routine.has(link)
-    }
+    any inode, link in held { not member.steady.has(inode) and not member.is_routine(link) }
   }
 
   var steady = Map<Inode, Link>(), spare = List<(Inode, Link)>(), renewed = List<Link>()
@@ -48,21 +46,26 @@ pub fn take_inventory(member: Member, held: Map<Inode, Link>) -> Inventory {
       held.get(inode) == link and not member.steady.has(inode)
     }
 
-    invariant every link: Link {
-      passed.count(each => each == link) <= gone[..done].count(each => each == link)
+    invariant every pattern: Link {
+      passed.count(each => each.pattern() == pattern)
+        <= gone[..done].count(each => each.pattern() == pattern)
     }
 
     invariant missing.size + renewed.size == 0 or any link in gone {
-      gone.count(each => each == link) > member.passing_count(link)
+      gone.count(each => each.pattern() == link.pattern()) > member.passing_count(link.pattern())
     }
 
-    if passed.count(link => link == lost) < member.passing_count(lost) {
+    if passed.count(link => link.pattern() == lost.pattern())
+        < member.passing_count(lost.pattern()) {
       passed.push(lost)
       continue
     }
 
+    // This one is among those that are gone, and is one more than may pass.
+    spec pattern = lost.pattern()
+    prove gone.count(each => each.pattern() == pattern) > member.passing_count(pattern)
     heir = spare.find_where(((_, link)) => link == lost)
-      else spare.find_where(((_, link)) => is_alike(link, lost) and not member.routine.has(link))
+      else spare.find_where(((_, link)) => is_alike(link, lost) and not member.is_routine(link))
     if heir is some(at) {
       (new_inode, link) = spare.remove(at)
       steady[new_inode] = link
@@ -75,14 +78,16 @@ pub fn take_inventory(member: Member, held: Map<Inode, Link>) -> Inventory {
   // There's no telling a new steady socket from a passing one beside it, so both are kept. It's
   // then their count that matters.
   for (inode, link) in spare {
-    if member.closes.has(link) and (passed.has(link) or renewed.has(link)) { steady[inode] = link }
+    if member.closes.has(link.pattern()) and (passed.has(link) or renewed.has(link)) {
+      steady[inode] = link
+    }
   }
 
   Inventory {
     steady,
     renewed,
     missing,
-    has_extra: spare.any(((_, link)) => not member.routine.has(link)),
+    has_extra: spare.any(((_, link)) => not member.is_routine(link)),
   }
 }
 
@@ -90,11 +95,11 @@ pub fn take_inventory(member: Member, held: Map<Inode, Link>) -> Inventory {
 // even if they were closed again.
 pub fn retries(member: Member, life: Life) -> List<Link> {
   claim result.is_empty() or any inode, socket in life.sockets {
-    not member.steady.has(inode) and not member.routine.has(socket.link)
+    not member.steady.has(inode) and not member.is_routine(socket.link)
   }
 
   life.sockets.filter_map((inode, fresh) => {
-    if member.steady.has(inode) or member.routine.has(fresh.link) { return none }
+    if member.steady.has(inode) or member.is_routine(fresh.link) { return none }
     is_retry = member.steady.any((old_inode, link) => {
       was_closed_first =
         life.sockets.get(old_inode) is not some(earlier) or earlier.seen.last < fresh.seen.last

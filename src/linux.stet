@@ -9,6 +9,7 @@ import ./proc_text { Stat }
 import ./process { Inode, Link, Pid, Process, ProcessId }
 import ./procfs { Network }
 import ./socket_text { PickedPorts }
+import ./terminals { Terminals }
 
 // How long the system gets to exit after SIGTERM, before it's killed.
 const grace = 3s
@@ -26,6 +27,7 @@ type Tree {
   picked_ports: PickedPorts,
   family: Set<ProcessId> = Set(),
   links: Map<Inode, Link> = Map(),  // The kernel's socket tables are slow to read.
+  terminals: Terminals = Terminals(),
 }
 
 pub fn Linux.new(take command: Command, take log: Path?) -> Linux {
@@ -109,7 +111,7 @@ fn Tree.sample(edit self, socket_mount: Int) -> List<Process> {
   for stat in stats {
     if stat.has_exited() { continue }
     thread = procfs.living_thread(stat)
-    held = @sockets_of(thread, socket_mount, edit tables)
+    held = @sockets_of(stat.id, thread, socket_mount, edit tables)
     if held is some(links) { open.extend(links.keys()) }
     processes.push(Process {
       id: stat.id,
@@ -123,6 +125,7 @@ fn Tree.sample(edit self, socket_mount: Int) -> List<Process> {
   }
 
   @links.retain((inode, _) => open.has(inode))
+  @terminals.forget_all_but(@family)
   processes
 }
 
@@ -131,6 +134,7 @@ type Tables = Map<Network, Map<Inode, Link>>
 
 fn Tree.sockets_of(
   edit self,
+  id: ProcessId,
   pid: Pid,
   socket_mount: Int,
   edit tables: Tables,
@@ -146,7 +150,10 @@ fn Tree.sockets_of(
 
   // A socket that isn't listed is looked up again next time, since it may yet be connected.
   unlisted = Link { protocol: :other, side: :outgoing }
-  Map.of(inodes, inode => (inode, @links.get(inode) else unlisted))
+  var held = Map.of(inodes, inode => (inode, @links.get(inode) else unlisted))
+  ports = descriptors.filter_map(each => @terminals.link_of(pid, each))
+  for inode, link in @terminals.follow(id, ports) { held[inode] = link }
+  held
 }
 
 // The keeper waits for the whole system, so a process only outlives it if it was killed.

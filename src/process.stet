@@ -5,13 +5,24 @@ pub type Pid = Int where 0 < it
 // A pid can be reused, but not with the same start time.
 pub data ProcessId { pid: Pid, start_time: Int }
 
-// `other` is any socket that isn't in the kernel's tables of the rest, such as a CAN socket.
-pub type Protocol = tcp | udp | unix | other
+// `other` is any socket that isn't in the kernel's tables of the rest, such as a CAN socket. A
+// terminal is treated as a socket throughout. A pseudo-terminal's master is its listening side.
+pub type Protocol = tcp | udp | unix | other | terminal
 pub type Side = listening | accepted | outgoing
 
 // What a socket is for. The address is the part that a reconnection keeps: the far end of an
 // outgoing socket and the near end of any other. It's empty if there's no such part.
-pub data Link { protocol: Protocol, side: Side, address: Text = "" }
+pub data Link {
+  protocol: Protocol,
+  side: Side,
+  address: Text = "",
+  is_picked: Bool = false,  // The kernel may have picked the number after the address's colon.
+}
+
+// A routine is known by this, since the next socket for the same job may get another number.
+pub fn Link.pattern(self) -> Link {
+  if @is_picked { Link { ..self, address: @address.cut(':').0 } } else { self }
+}
 
 // A replacement may listen on another port, so the address needn't be the same.
 pub fn is_alike(one: Link, other: Link) -> Bool {

@@ -3,6 +3,7 @@ import io
 import ./proc_text { Stat }
 import ./process { Inode, Link, Pid, Protocol }
 import ./socket_text { Descriptor, PickedPorts }
+import ./terminal_text { Driver, Mount }
 
 // Linux says "no such process", which has no reason of its own here, if it ends during the read.
 fn has_vanished(path: Path, error: io.Error) -> Bool {
@@ -81,6 +82,18 @@ pub fn links(pid: Pid, picked: PickedPorts) -> Map<Inode, Link> {
   }
 
   found
+}
+
+// This is none if the process has ended, since it then has no mounts to show. One that has mounts
+// of its own may still hold a file from before that.
+pub fn mount(pid: Pid, id: Int) -> Mount? {
+  text = read_table("/proc/{pid}/mountinfo") catch io.Error { reason: :invalid, .. } { "" }
+  if text.is_empty() { return none }
+  terminal_text.find_mount(text + read_table("/proc/self/mountinfo"), id)
+}
+
+pub fn terminal_drivers() -> List<Driver> {
+  terminal_text.parse_drivers(read_table("/proc/tty/drivers"))
 }
 
 fn read_table(path: Path) -> Text { (read_if_there(path) else []).utf8_lossy() }

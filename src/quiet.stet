@@ -13,7 +13,7 @@ pub data Member {
   restarts: Bool,
   hides_sockets: Bool,
   steady: Map<Inode, Link>,  // It kept these sockets open.
-  routine: Set<Link>,        // It opened or closed sockets like these.
+  routine: Set<Link>,        // It opened or closed sockets with these patterns.
   closes: Map<Link, Size>,   // It closed sockets like these, and kept this many like them open.
   runs_helpers: Bool,        // This is true even if they were all too quick to be seen.
   helpers: Set<Text>,        // These programs came or went below it.
@@ -33,13 +33,13 @@ spec fn Member.describes(self, life: Life, quiet: Recording) -> Bool {
     and @restarts == life.has_restarted
     and (@runs_helpers or life.reapings == 0)
     and (every _, socket in life.sockets {
-      quiet.is_throughout(socket.seen) or @routine.has(socket.link)
+      quiet.is_throughout(socket.seen) or @routine.has(socket.link.pattern())
     })
     and (every link in @routine {
-      any _, socket in life.sockets { socket.link == link }
+      any _, socket in life.sockets { socket.link.pattern() == link }
     })
     and every _, socket in life.sockets {
-      socket.seen.last >= life.seen.last or @closes.has(socket.link)
+      socket.seen.last >= life.seen.last or @closes.has(socket.link.pattern())
     }
 }
 
@@ -96,7 +96,7 @@ fn member_of(
     hides_sockets: life.hides_sockets,
     steady: quiet.held_sockets(life),
     routine: Set.of(life.sockets.filter_map((_, socket) => {
-      if quiet.is_throughout(socket.seen) { none } else { socket.link }
+      if quiet.is_throughout(socket.seen) { none } else { socket.link.pattern() }
     })),
     closes: closings(quiet, life),
     runs_helpers: life.reapings > 0 or not helpers.is_empty(),
@@ -106,28 +106,30 @@ fn member_of(
 
 fn closings(quiet: Recording, life: Life) -> Map<Link, Size> {
   claim every _, socket in life.sockets {
-    socket.seen.last >= life.seen.last or result.has(socket.link)
+    socket.seen.last >= life.seen.last or result.has(socket.link.pattern())
   }
 
   closed = Set.of(life.sockets.filter_map((_, socket) => {
-    if socket.seen.last < life.seen.last { socket.link } else { none }
+    if socket.seen.last < life.seen.last { socket.link.pattern() } else { none }
   }))
 
   held = quiet.held_sockets(life)
-  Map.of(closed.keys(), link => (link, held.count((_, other) => other == link)))
+  Map.of(closed.keys(), link => (link, held.count((_, other) => other.pattern() == link)))
 }
 
 // A passing socket looks steady if it lasts through one quiet time. This returns how many of the
-// steady ones like `link` are of that kind, since another quiet time showed them closing.
-pub fn Member.passing_count(self, link: Link) -> Int {
-  claim if not @closes.has(link) { result == 0 }
-  claim if @closes.get(link) is some(kept) {
-    result + kept >= @steady.count((_, other) => other == link)
+// steady ones with a pattern are of that kind, since another quiet time showed them closing.
+pub fn Member.passing_count(self, pattern: Link) -> Int {
+  claim if not @closes.has(pattern) { result == 0 }
+  claim if @closes.get(pattern) is some(kept) {
+    result + kept >= @steady.count((_, link) => link.pattern() == pattern)
   }
 
-  kept = @closes.get(link) else return 0
-  max(@steady.count((_, other) => other == link) - kept, 0)
+  kept = @closes.get(pattern) else return 0
+  max(@steady.count((_, link) => link.pattern() == pattern) - kept, 0)
 }
+
+pub fn Member.is_routine(self, link: Link) -> Bool { @routine.has(link.pattern()) }
 
 // Copies of one program are numbered. A program's name has no slash, so "a/1" can't be another's.
 fn unique_name(life: Life, all: [Life]) -> Text {

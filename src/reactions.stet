@@ -34,7 +34,7 @@ spec fn is_unusual(member: Member, kind: Kind, watch: Watch) -> Bool {
 
 spec fn opened_unusual(member: Member, recorded: Recording) -> Bool {
   recorded.lives.get(member.id) is some(life) and any inode, socket in life.sockets {
-    not member.steady.has(inode) and not member.routine.has(socket.link)
+    not member.steady.has(inode) and not member.is_routine(socket.link)
   }
 }
 

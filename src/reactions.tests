@@ -388,3 +388,20 @@ test "only the sockets to one address count toward its passing ones" {
   expect judge(baseline, watch_of(_ => helm_with([sonar]))) == [lasting("helm", :drops)]
   expect judge(baseline, watch_of(_ => helm_with([bus, job]))) == [lasting("helm", :drops)]
 }
+
+fn pseudo_terminal(number: Int) -> Link {
+  Link { protocol: :terminal, side: :outgoing, address: "pts:{number}", is_picked: true }
+}
+
+test "a passing pseudo-terminal is routine under any number, and doesn't make up for a lost one" {
+  steady = (-1, pseudo_terminal(1))
+  baseline = baseline_of(at => {
+    helm_with(if -800ms <= at < -500ms { [steady, (-2, pseudo_terminal(2))] } else { [steady] })
+  })
+
+  job = (-3, pseudo_terminal(3))
+  expect judge(baseline, watch_of(_ => helm_with([steady, job]))) == []
+  expect judge(baseline, watch_of(_ => helm_with([job]))) == [lasting("helm", :drops)]
+  expect judge(baseline, watch_of(_ => helm_with([(-4, pseudo_terminal(1)), job])))
+    == [passing("helm", :reopens)]
+}

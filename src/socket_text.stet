@@ -2,11 +2,19 @@
 import ./process { Inode, Link, Protocol }
 
 // What an open descriptor refers to. All sockets are on one mount of their own.
-pub data Descriptor { mount: Int, inode: Inode }
+pub data Descriptor {
+  mount: Int,
+  inode: Inode,
+  master_of: Int? = none,  // The masters of all pseudo-terminals share one inode.
+}
 
 // Parses /proc/PID/fdinfo/N, which has had the inode since Linux 5.14.
 pub fn parse_descriptor(text: Str) -> Descriptor? {
-  Descriptor { mount: try labeled_number(text, "mnt_id:"), inode: try labeled_number(text, "ino:") }
+  Descriptor {
+    mount: try labeled_number(text, "mnt_id:"),
+    inode: try labeled_number(text, "ino:"),
+    master_of: labeled_number(text, "tty-index:"),
+  }
 }
 
 fn labeled_number(text: Str, label: Str) -> Int? {

@@ -1,6 +1,7 @@
 expect parse_descriptor("pos:\t0\nflags:\t02000002\nmnt_id:\t14\nino:\t4533\n")
   == Descriptor { mount: 14, inode: 4533 }
 
+expect parse_descriptor("mnt_id:\t28\nino:\t85\ntty-index:\t4\n")?.master_of == 4
 expect parse_descriptor("pos:\t0\nflags:\t02\nmnt_id:\t14\n") is none
 
 const picked = PickedPorts { low: 32768, high: 60999 }
