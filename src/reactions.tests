@@ -405,3 +405,73 @@ test "a passing pseudo-terminal is routine under any number, and doesn't make up
   expect judge(baseline, watch_of(_ => helm_with([(-4, pseudo_terminal(1)), job])))
     == [passing("helm", :reopens)]
 }
+
+// The time from closing one socket to opening the next, which may come first.
+table Gap  | time: Duration {
+  overlap  | -160ms
+  at_once  | 0s
+  brief    | 80ms
+  too_long | 100ms
+  long     | 400ms
+}
+
+// What a launch's quiet time shows of the helm's swapped connection.
+type Showing = swaps(Gap, phase: Tenths) | holds | lacks
+
+// The bus has a new address in each launch. The helm's `steady` sockets to it are never swapped.
+fn Showing.scene(self, at: Duration, launch: Int, steady: Few) -> List<Process> {
+  bus = tcp_to("bus{launch}")
+  var sockets = List.filled_by(steady, number => (number, bus))
+  match self {
+    :swaps(gap, phase) => for run in -1..10 {
+      age = at + 1s + 20ms * phase - 600ms * run
+      if 0s <= age < 600ms - gap.time { sockets.push((100 + run, bus)) }
+    }
+    :holds => sockets.push((100, bus))
+    :lacks => {}
+  }
+
+  helm_with(sockets)
+}
+
+fn Showing.is_short(self) -> Bool { self is :lacks | :swaps(:too_long | :long, _) }
+
+type Showings = List<Showing> where it.size <= 2
+
+test "a swapped connection's loss is lasting, unless a quiet time did without it for 100 ms" (
+  gap: Gap,
+  phase: Tenths,
+  others: Showings,
+  place: Few,
+  steady: Few,
+) {
+  swapping = Showing.swaps(gap, phase)
+  var launches: List<Showing> = others
+  launches.insert(min(place, others.size), swapping)
+
+  var learned = baseline_of(at => launches[0].scene(at, 0, steady)), live = copy learned
+  for launch in 1..launches.size {
+    found = baseline_of(at => launches[launch].scene(at, launch, steady))
+    learned = learned.with_routine_of(found)
+    live = found.with_routine_of(learned)
+  }
+
+  last = launches.size - 1
+  expect judge(live, watch_of(at => launches[last].scene(at, last, steady))) == []
+
+  is_needed = not launches.any(each => each.is_short())
+  for is_back in [false, true] {
+    seen = judge(live, watch_of(at => {
+      showing = if at < 300ms or (is_back and at >= 1400ms) { launches[last] } else { :lacks }
+      showing.scene(at, last, steady)
+    }))
+
+    expected: List<Sighting> = if is_needed and not is_back {
+      [lasting("helm", :drops)]
+    } else {
+      []
+    }
+
+    expect seen == expected
+  }
+}
