@@ -4,9 +4,6 @@
 - **Should a relaunch that passes the check while it's still starting teach anything?** It does,
   since its start can't be told from a job. So a burst of CPU after `--settle` raises that member's
   peak for the rest of the survey, and a late connection counts as a passing socket.
-- **If a member routinely swaps a connection for a new one, should losing it for good be reported?**
-  It isn't, in that launch or a later one, since a trial may end between the two sockets and rule 6
-  comes first. Its real reconnections to that address are hidden too.
 - **Should it be a reaction if one member leaves another stopped?** It isn't, though /proc shows it,
   so the next trial runs with that member still stopped.
 - **Should helpers be told apart by their arguments?** They go by their program alone, since
@@ -14,8 +11,6 @@
   `sonar` unnoticed.
 - **Should a job that listens on a new TCP port each time be routine?** It isn't, since TCP ports
   are told apart. If it keeps one through a recovery's second half, that's an extra connection.
-- **Should one clean reconnection in the second half of the recovery be lasting?** It is, and shows
-  as a lost connection too, since it could be one of many. A longer `--recovery` settles it.
 
 ## Rules that must always hold
 1. A pause is timed from the moment that every thread of the member is seen to be stopped.
@@ -41,7 +36,7 @@
   reaction. Longer pauses that didn't are the contradictions.
 - A reaction is lasting if it can still be seen in the second half of the recovery time.
 - A reconnection isn't lasting if the member keeps as many connections as it had, all through that
-  second half.
+  second half. So one clean reconnection in it is lasting, and shows as a lost connection too.
 - "Exits" includes being killed. If a paused member is killed, its pause still runs its full length.
 - A member that calls exec "restarts as" its new program. That's always lasting, unless a quiet time
   has shown it restarting, which makes every restart of its own routine.
@@ -58,14 +53,16 @@
   the survey stops. One that doesn't show them is thrown away. The count of sockets isn't checked
   for a member that has passing ones in that quiet time or in the first launch's.
 - Copies keep their names, and so their routines, by their arguments, or else by their order.
-- If a steady socket has a new address after a relaunch, such as a port that the kernel picked,
-  passing sockets that were routine at the old address are routine at the new one too. Where several
-  of a member's have changed, they're paired in the order of their descriptors.
+- If a steady or swapped socket has a new address after a relaunch, such as a port that the kernel
+  picked, what was routine at the old address is routine at the new one too. Where several of a
+  member's have changed, they're paired in the order of their descriptors, with steady ones first.
 - A terminal that a member holds open counts as one socket, under however many descriptors, and
   each end of a pseudo-terminal as one. A passing pseudo-terminal is routine under any number.
 - UDP ports in the range that the kernel picks from aren't told apart.
 - Once a quiet time has shown a member closing a socket, it only has to keep as many like it as
   stayed open then. Any more are passing sockets, even if they last through a later quiet time.
+- If a quiet time has shown a member replacing a connection, and none has shown it short of that
+  connection for 100 ms, then being short of it all through the second half is a lasting loss.
 - The quiet table's sockets and commands are those of the first launch.
 - The system is shut down by SIGTERM, and SIGKILL 3 s later. If the tool is killed, so is the
   system.

@@ -78,7 +78,8 @@ can be left behind if both are killed, or if the helper is killed during `--sett
   both its starter and the original run helpers.
 - The name of a process that's over between samples, so `--ignore` can't excuse one.
 - A restart of a member whose sockets are hidden, or maybe of one that runs under a debugger.
-- The loss or reopening of a connection that a quiet time has shown the member closing by itself.
+- The reopening of a connection that a quiet time has shown the member closing by itself. Nor its
+  loss, unless one has shown it replaced, and none has shown the member without it for 100 ms.
 - That a job is routine, before any quiet time has shown it. Until then it can be blamed on a pause,
   and those trials stand. Make `--learn` longer than the system's slowest cycle.
 - That a launch is still starting, once all its members are there. A burst of CPU or a connection
@@ -120,9 +121,10 @@ CPU they used and which sockets they had. That work is only tested.
    process showed. What a launch teaches is never forgotten, and every later trial is judged by it.
    A spin needs more CPU than that peak, and a restart needs a member that never restarted when
    quiet. A program that's started has to be outside its starter's helpers, and a connection's
-   reaction needs a socket that isn't routine, or the loss of more than are. A quiet time that's
-   thrown away teaches nothing. Finding whose helper a process is, counting the sockets that stay
-   open, and knowing a socket again under another address are only tested.
+   reaction needs a socket that isn't routine, the loss of more than are, or the lapse of a swapped
+   one. A quiet time that's thrown away teaches nothing. Finding whose helper a process is, counting
+   the sockets that stay open, recognizing a swap and its lapse, and knowing a socket again under
+   another address are only tested.
 7. **A routine stays with its member.** A member learns only from the member of the same name. Its
    exit, restart, CPU and sockets are judged with no sight of anyone else's routine. An exit is
    always reported, and so are 30% of a core above its own peak, and a restart that it survives and

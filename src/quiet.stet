@@ -1,6 +1,7 @@
 // Learns who a system's members are, and what they do when they're left alone.
 import ./process { Inode, Link, ProcessId, Protocol }
 import ./recording { Life, Recording }
+import ./upkeep { Upkeep }
 
 // A process that was there for the whole quiet time.
 pub data Member {
@@ -15,8 +16,9 @@ pub data Member {
   steady: Map<Inode, Link>,  // It kept these sockets open.
   routine: Set<Link>,        // It opened or closed sockets with these patterns.
   closes: Map<Link, Size>,   // It closed sockets like these, and kept this many like them open.
-  runs_helpers: Bool,        // This is true even if they were all too quick to be seen.
-  helpers: Set<Text>,        // These programs came or went below it.
+  upkeep: Map<Link, Upkeep>,
+  runs_helpers: Bool,  // This is true even if they were all too quick to be seen.
+  helpers: Set<Text>,  // These programs came or went below it.
 }
 
 pub data Baseline {
@@ -99,6 +101,7 @@ fn member_of(
       if quiet.is_throughout(socket.seen) { none } else { socket.link.pattern() }
     })),
     closes: closings(quiet, life),
+    upkeep: upkeep.learn(quiet, life),
     runs_helpers: life.reapings > 0 or not helpers.is_empty(),
     helpers: Set.of(ignored).union(helpers),
   }
@@ -205,7 +208,15 @@ pub spec fn Member.knows(self, other: Member) -> Bool {
     and (@runs_helpers or not other.runs_helpers)
     and (every program in other.helpers { @helpers.has(program) })
     and (every link in other.routine { @routine.has(link) })
-    and every link, kept in other.closes { @closes.get(link) is some(own) and own <= kept }
+    and (every link, kept in other.closes { @closes.get(link) is some(own) and own <= kept })
+    and asks_no_more(@upkeep, other.upkeep)
+}
+
+// The addresses may be those of two launches.
+spec fn asks_no_more(one: Map<Link, Upkeep>, other: Map<Link, Upkeep>) -> Bool {
+  every link, own in one {
+    any known, theirs in other { process.is_alike(link, known) and own.count <= theirs.count }
+  }
 }
 
 // Each member knows the routine of its namesake in `other`, and the strays are known too.
@@ -285,12 +296,21 @@ fn Member.learn_from(edit self, namesake: Member, moves: Moves) {
     keep_fewest(edit @closes, moved(link, moves), kept)
   }
 
+  @upkeep = upkeep.common(@upkeep, with_moves(namesake.upkeep, moves))
   @runs_helpers = @runs_helpers or namesake.runs_helpers
   @helpers.add_all(namesake.helpers)
 }
 
 fn keep_fewest(edit closes: Map<Link, Size>, link: Link, kept: Size) {
   closes[link] = min(closes.get(link) else kept, kept)
+}
+
+fn with_moves(known: Map<Link, Upkeep>, moves: Moves) -> Map<Link, Upkeep> {
+  claim asks_no_more(result, known)
+
+  var found = copy known
+  for link, kept in known { found[moved(link, moves)] = kept }
+  found
 }
 
 // These are 0.0.0.0 and ::, as /proc shows them.
@@ -314,13 +334,13 @@ fn moved(link: Link, moves: Moves) -> Link {
   link
 }
 
-// A port that the kernel picks is new in each launch. This pairs each member's steady sockets that
+// A port that the kernel picks is new in each launch. This pairs each member's lasting links that
 // have changed, in order, and returns what each address of the other launch has become.
 fn Baseline.moves_since(self, other: Baseline) -> Moves {
   var moves: Moves = Map()
   for member in @members {
-    before = Set.of(other.namesake(member.name).steady.values())
-    now = Set.of(member.steady.values())
+    before = other.namesake(member.name).lasting_links()
+    now = member.lasting_links()
     var heirs = now.difference(before).keys()
     for link in before.difference(now) {
       heir = heirs.remove(heirs.find_where(each => process.is_alike(each, link)) else continue)
@@ -332,6 +352,11 @@ fn Baseline.moves_since(self, other: Baseline) -> Moves {
   }
 
   moves
+}
+
+// A pattern that leaves out a picked number is no address, so it can't move.
+fn Member.lasting_links(self) -> Set<Link> {
+  Set.of(@steady.values() + @upkeep.keys().filter(link => not link.is_picked))
 }
 
 // Names a member that hasn't made all the connections that it made in the first launch. One whose

@@ -5,6 +5,7 @@ import ./process { ProcessId }
 import ./quiet { Baseline, Member }
 import ./recording { Life, Recording }
 import ./trial { Kind, Reaction, Sighting }
+import ./upkeep
 
 // A member spins if it uses this much more of a core, in percent, than it ever did when quiet.
 const spin_margin = 30
@@ -26,7 +27,7 @@ spec fn is_unusual(member: Member, kind: Kind, watch: Watch) -> Bool {
     :restarts(_) => not member.restarts
     :spins => is_busier_than_ever(member, watch.whole) or is_busier_than_ever(member, watch.tail)
     :reopens | :accepts => opened_unusual(member, watch.whole) or lost_steady(member, watch.tail)
-    :drops => lost_steady(member, watch.tail)
+    :drops => lost_steady(member, watch.tail) or lost_swapped(member, watch.tail)
     :keeps_extra => opened_unusual(member, watch.tail)
     :replaces(_) | :starts(_) | :runs_briefly | :is_resumed => false
   }
@@ -41,6 +42,10 @@ spec fn opened_unusual(member: Member, recorded: Recording) -> Bool {
 spec fn lost_steady(member: Member, recorded: Recording) -> Bool {
   recorded.lives.get(member.id) is some(life)
     and connections.is_short(member, recorded.held_sockets(life))
+}
+
+spec fn lost_swapped(member: Member, recorded: Recording) -> Bool {
+  recorded.lives.get(member.id) is some(life) and upkeep.has_lapsed(member.upkeep, recorded, life)
 }
 
 pub fn judge(baseline: Baseline, watch: Watch) -> List<Sighting> {
@@ -105,7 +110,15 @@ fn judge_member(member: Member, watch: Watch) -> List<Sighting> {
     found.push(sighting(member.name, :spins, still_spins))
   }
 
-  found + judge_sockets(member, life, inventory_after(member, watch))
+  inventory = inventory_after(member, watch)
+  found += judge_sockets(member, life, inventory)
+  if inventory is not none
+      and survivor is some(late)
+      and upkeep.has_lapsed(member.upkeep, watch.tail, late) {
+    found.push_unique(sighting(member.name, :drops, true))
+  }
+
+  found
 }
 
 // This is none if the member has exited, or its sockets can't be seen.

@@ -431,7 +431,7 @@ fn Showing.scene(self, at: Duration, launch: Int, steady: Few) -> List<Process> 
     :lacks => {}
   }
 
-  helm_with(sockets)
+  helm_with(sockets) + [running(12, "bus", sockets: [(1, Link { ..bus, side: :listening })])]
 }
 
 fn Showing.is_short(self) -> Bool { self is :lacks | :swaps(:too_long | :long, _) }
@@ -474,4 +474,22 @@ test "a swapped connection's loss is lasting, unless a quiet time did without it
 
     expect seen == expected
   }
+}
+
+test "a swapped connection is followed to its new address, even if no member listens there" {
+  first = baseline_of(at => helm_with([(if at < -500ms { 1 } else { 2 }, tcp_to("bus1"))]))
+  second = baseline_of(_ => helm_with([(1, tcp_to("bus2"))])).with_routine_of(first)
+  expect judge(second, watch_of(at => helm_with([(1 + at / 700ms, tcp_to("bus2"))]))) == []
+  expect judge(second, watch_of(_ => helm_with([]))) == [lasting("helm", :drops)]
+}
+
+test "a connection that closes as a quiet time ends wasn't swapped, whatever jobs came before" {
+  baseline = baseline_of(at => {
+    var sockets = List<(Inode, Link)>()
+    if at < -60ms { sockets.push((1, tcp_to("bus"))) }
+    if -800ms <= at < -400ms { sockets.push((100 + at / 200ms, tcp_to("bus"))) }
+    helm_with(sockets)
+  })
+
+  expect judge(baseline, watch_of(_ => helm_with([]))) == []
 }

@@ -7,6 +7,8 @@ pub const cpu_window = 200ms
 // The times of the first and the last sample that showed something.
 pub data Span { first: Duration, last: Duration }
 
+pub fn Span.has(self, at: Duration) -> Bool { @first <= at <= @last }
+
 pub data Socket { link: Link, seen: Span }
 data CpuReading { at: Duration, used: Duration }
 
@@ -28,7 +30,10 @@ pub data Life {
   readings: Deque<CpuReading> = Deque(),
 }
 
-pub type Recording { pub readonly lives: Map<ProcessId, Life> = Map(), span: Span? = none }
+pub type Recording {
+  pub readonly lives: Map<ProcessId, Life> = Map(),
+  pub readonly times: List<Duration> = [],  // Each sample has one.
+}
 
 pub fn Recording.new() -> Recording { Recording {} }
 
@@ -37,7 +42,7 @@ pub fn Recording.new() -> Recording { Recording {} }
 pub fn Recording.add(edit self, at: Duration, processes: [Process]) {
   claim every id, _ in @lives { (old @lives).has(id) or processes.any(each => each.id == id) }
 
-  @span = Span { first: @span?.first else at, last: at }
+  @times.push(at)
   for index, each in processes {
     edit life = @lives.get_or_insert_by(each.id, () => Life {
       id: each.id,
@@ -104,12 +109,14 @@ fn Life.add_cpu(edit self, now: CpuReading) {
   }
 }
 
-pub fn Recording.is_throughout(self, seen: Span) -> Bool { @span == seen }
+pub fn Recording.is_throughout(self, seen: Span) -> Bool {
+  @times.first() == seen.first and @times.last() == seen.last
+}
 
 // Returns the life of a process that was there in the last sample.
 pub fn Recording.survivor(self, id: ProcessId) -> read Life? {
   life = try @lives.get(id)
-  if @span?.last == life.seen.last { life } else { none }
+  if @times.last() == life.seen.last { life } else { none }
 }
 
 // Returns the sockets that a process had open in every sample.
