@@ -4,8 +4,6 @@
 - **Should a relaunch that passes the check while it's still starting teach anything?** It does,
   since its start can't be told from a job. So a burst of CPU after `--settle` raises that member's
   peak for the rest of the survey, and a late connection counts as a passing socket.
-- **Should it be a reaction if one member leaves another stopped?** It isn't, though /proc shows it,
-  so the next trial runs with that member still stopped.
 - **Should helpers be told apart by their arguments?** They go by their program alone, since
   arguments often change. So a watchdog that routinely runs `sonar --check` can start a second
   `sonar` unnoticed.
@@ -40,6 +38,8 @@
 - "Exits" includes being killed. If a paused member is killed, its pause still runs its full length.
 - A member that calls exec "restarts as" its new program. That's always lasting, unless a quiet time
   has shown it restarting, which makes every restart of its own routine.
+- A member "is stopped" if a sample finds it so, apart from the tool's own pause. That's routine for
+  a member that any quiet time has shown stopped, and the quiet table then says that it "stops".
 - A spin is 30% of a core more, over 200 ms, than the member's busiest 200 ms in any quiet time.
 - A replacement is a new copy of a member that's paused or has exited. Any other new program is
   named if it lives for 200 ms. A shorter process counts only under a member that runs no helpers

@@ -2,8 +2,8 @@
 
 How long a pause does your system survive? stallprobe launches it, learns its quiet behavior, and
 then freezes one process at a time for growing intervals. Through /proc it watches for members that
-exit, restart, spin, reopen connections or start a replacement, and narrows down the pause at which
-each reaction begins. It needs Linux 5.14 or later, and no privileges.
+exit, restart, spin, get stopped, reopen connections or start a replacement, and narrows down the
+pause at which each reaction begins. It needs Linux 5.14 or later, and no privileges.
 
 A connection is a socket or a terminal, such as a serial port or a pseudo-terminal. What's said of
 sockets, here and in the tool's output, goes for terminals too. The tool never opens one.
@@ -38,10 +38,10 @@ second half of the recovery time, and the system is relaunched after it. Trials 
 a threshold, since a timeout starts at the last heartbeat and not at the stop.
 
 Each launch begins with a quiet time, and whatever is routine in one stays routine for the rest of
-the survey: a member's peak CPU, helpers, restarts and passing sockets, and programs that come and
-go below no member. The table of quiet behavior shows each member's highest peak, and its routines
-from any launch. A quiet time that's thrown away, because the relaunch hadn't come up yet, teaches
-nothing.
+the survey: a member's peak CPU, helpers, restarts, stops and passing sockets, and programs that
+come and go below no member. The table of quiet behavior shows each member's highest peak, and its
+routines from any launch. A quiet time that's thrown away, because the relaunch hadn't come up yet,
+teaches nothing.
 
 | Option | Default | |
 |-|-|-|
@@ -65,7 +65,8 @@ can be left behind if both are killed, or if the helper is killed during `--sett
 ## What it can't see
 - Processes that aren't descendants of the command, such as those that systemd or Docker starts.
 - Harm that doesn't show in /proc, such as a wrong output or a member that waits forever.
-- Pipes, or a member that another one leaves stopped.
+- Pipes.
+- That a member is left stopped, if any quiet time has shown it stopped, or it runs under a debugger.
 - A terminal that's reopened between two samples, or opened again while it's still held. Nor one
   whose device file isn't directly in /dev or /dev/pts, though a link to it may be anywhere.
 - State that doesn't show in /proc, such as a count of retries. It can carry into the next trial,
@@ -88,7 +89,7 @@ can be left behind if both are killed, or if the helper is killed during `--sett
 
 ## What's proved
 The numbers are those of the rules in NOTES.md. The proofs take the kernel's word. They also take as
-given what was worked out from the samples: which processes stayed, exited or restarted, how much
+given what was worked out from the samples: which processes stayed, exited, restarted or stopped, how much
 CPU they used and which sockets they had. That work is only tested.
 
 1. **Timing.** A stop is confirmed only if every thread that was read is stopped or dead. A trial's
@@ -117,18 +118,18 @@ CPU they used and which sockets they had. That work is only tested.
 5. **Cleanup.** A trial that stops a member also tells it to go on, and a survey asks for its last
    launch to be shut down, even if it fails or is interrupted. That the processes then really end,
    and what happens if the tool is killed, are only tested.
-6. **Routine isn't blamed.** A member's peak, restarts and passing sockets are those that its own
+6. **Routine isn't blamed.** A member's peak, restarts, stops and passing sockets are those that its own
    process showed. What a launch teaches is never forgotten, and every later trial is judged by it.
-   A spin needs more CPU than that peak, and a restart needs a member that never restarted when
-   quiet. A program that's started has to be outside its starter's helpers, and a connection's
+   A spin needs more CPU than that peak, and a restart or a stop needs a member that never had one
+   when quiet. A program that's started has to be outside its starter's helpers, and a connection's
    reaction needs a socket that isn't routine, the loss of more than are, or the lapse of a swapped
    one. A quiet time that's thrown away teaches nothing. Finding whose helper a process is, counting
    the sockets that stay open, recognizing a swap and its lapse, and knowing a socket again under
    another address are only tested.
 7. **A routine stays with its member.** A member learns only from the member of the same name. Its
-   exit, restart, CPU and sockets are judged with no sight of anyone else's routine. An exit is
-   always reported, and so are 30% of a core above its own peak, and a restart that it survives and
-   that isn't routine. That every lost connection and new program is reported is only tested.
+   exit, restart, stop, CPU and sockets are judged with no sight of anyone else's routine. An exit is
+   always reported, and so are 30% of a core above its own peak, and a stop or a restart that isn't
+   routine, if it survives the restart. The tool's own pause is never taken for a stop. That every lost connection and new program is reported is only tested.
 8. **The relaunch check.** A relaunch is used only if its own quiet time passes the check against
    the first launch's, which never changes. It has as many members, running the first launch's
    programs. None has fewer steady sockets, unless it has passing ones in one of those two quiet

@@ -21,6 +21,7 @@ pub type Deed =
   | opens_socket   // This is a second socket to the address of its steady one.
   | closes_socket  // It does without its steady socket.
   | reconnects     // It swaps its steady socket for a new one.
+  | is_stopped
   | is_absent
 
 // A job is timed from a launch, or from the stop in a trial. Both are numbered from 1.
@@ -54,6 +55,7 @@ fn FakeVehicle.nav_has_exited(self) -> Bool {
 fn FakeVehicle.processes_of(self, part: Part) -> List<Process> {
   if part is :nav and @nav_has_exited() { return [] }
   var own = running(@pid(part), part.command, if part is :launcher { 1 } else { @pid(:launcher) })
+  own.is_stopped = @frozen == own.id
   usual = tcp_to(if @moves_bus { "bus:{@launches}" } else { "bus" })
   var sockets: Map<Inode, Link> = Map.of_pairs([(0, usual)]), started = List<Process>()
   for index, job in @jobs {
@@ -72,6 +74,7 @@ fn FakeVehicle.processes_of(self, part: Part) -> List<Process> {
       :opens_socket => if not is_over { sockets[1 + index] = usual }
       :closes_socket => if not is_over { _ = sockets.swap_remove(0) }
       :reconnects => if sockets.swap_remove(0) is some(link) { sockets[1 + index] = link }
+      :is_stopped => if not is_over { own.is_stopped = true }
       :is_absent => if not is_over { return [] }
     }
   }

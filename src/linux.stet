@@ -111,13 +111,14 @@ fn Tree.sample(edit self, socket_mount: Int) -> List<Process> {
   for stat in stats {
     if stat.has_exited() { continue }
     thread = procfs.living_thread(stat)
-    held = @sockets_of(stat.id, thread, socket_mount, edit tables)
+    held = @sockets_of(stat.id, thread.id.pid, socket_mount, edit tables)
     if held is some(links) { open.extend(links.keys()) }
     processes.push(Process {
       id: stat.id,
       parent: stat.parent,
-      command: procfs.command(thread),
+      command: procfs.command(thread.id.pid),
       cpu: stat.cpu,
+      is_stopped: thread.state == 'T',
       child_faults: stat.child_faults,
       stack: stat.stack,
       sockets: held,

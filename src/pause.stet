@@ -19,28 +19,35 @@ pub data Paused {
 // The member couldn't be paused, though others may be.
 pub data Unpausable { why: Text }
 
-type Recorder { started: MonotonicTime, whole: Recording, tail: Recording, sample_cost: Duration }
-
-fn Recorder.new() -> Recorder {
-  Recorder { started: Clock.monotonic(), whole: Recording(), tail: Recording(), sample_cost: 0s }
+type Recorder {
+  started: MonotonicTime,
+  whole: Recording = Recording(),
+  recovery: Recording = Recording(),
+  tail: Recording = Recording(),
+  sample_cost: Duration = 0s,
 }
 
-fn Recorder.sample(edit self, is_in_tail: Bool = false) {
+type Phase = before_recovery | early_recovery | tail
+
+fn Recorder.new() -> Recorder { Recorder { started: Clock.monotonic() } }
+
+fn Recorder.sample(edit self, phase: Phase = :before_recovery) {
   before = Clock.monotonic()
   processes = bench.sample()
   @sample_cost = Clock.monotonic() - before
   @whole.add(before - @started, processes)
-  if is_in_tail { @tail.add(before - @started, processes) }
+  if phase is not :before_recovery { @recovery.add(before - @started, processes) }
+  if phase is :tail { @tail.add(before - @started, processes) }
 }
 
 // The first sample and the last are at least `length` apart, however slow they are.
-fn Recorder.record(edit self, length: Duration, is_in_tail: Bool = false) {
-  @sample(is_in_tail)
+fn Recorder.record(edit self, length: Duration, phase: Phase = :before_recovery) {
+  @sample(phase)
   end = Clock.monotonic() + length
   loop {
     sleep(sample_interval)
     is_last = Clock.monotonic() >= end
-    @sample(is_in_tail)
+    @sample(phase)
     if is_last { return }
   }
 }
@@ -56,9 +63,9 @@ fn Recorder.record_until(edit self, deadline: MonotonicTime) {
 }
 
 fn Recorder.record_recovery(take self, paused: ProcessId?, recovery: Duration) -> Watch {
-  @record(recovery / 2)
-  @record(recovery / 2, is_in_tail: true)
-  Watch { paused, whole: take @whole, tail: take @tail }
+  @record(recovery / 2, :early_recovery)
+  @record(recovery / 2, :tail)
+  Watch { paused, whole: take @whole, recovery: take @recovery, tail: take @tail }
 }
 
 pub fn sleep(time: Duration) {

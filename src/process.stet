@@ -36,6 +36,7 @@ pub data Process {
   parent: Int,
   command: List<Text>,  // This is empty for a moment while a process starts a program or exits.
   cpu: Duration = 0s,
+  is_stopped: Bool = false,  // This leaves out a tracer's stops, which come at every system call.
 
   // The page faults of the children that it has waited for. This grows with every child that ends,
   // so it gives away one that came and went between two samples.

@@ -39,10 +39,10 @@ pub fn threads(pid: Pid) -> List<Stat> {
     .filter_map(thread => read_stat("/proc/{pid}/task/{thread}/stat"))
 }
 
-// A process whose main thread has ended shows its command and descriptors only under the others.
-pub fn living_thread(process: Stat) -> Pid {
-  if not process.is_dead() { return process.id.pid }
-  threads(process.id.pid).first_where(thread => not thread.is_dead())?.id.pid else process.id.pid
+// A process whose main thread has ended shows its state, command and files only under the others.
+pub fn living_thread(process: Stat) -> Stat {
+  if not process.is_dead() { return process }
+  threads(process.id.pid).first_where(thread => not thread.is_dead()) else process
 }
 
 pub fn command(pid: Pid) -> List<Text> {

@@ -12,6 +12,7 @@ pub data Member {
   parent: ProcessId?,
   busiest: Int,
   restarts: Bool,
+  stops: Bool,
   hides_sockets: Bool,
   steady: Map<Inode, Link>,  // It kept these sockets open.
   routine: Set<Link>,        // It opened or closed sockets with these patterns.
@@ -33,6 +34,7 @@ spec fn Member.describes(self, life: Life, quiet: Recording) -> Bool {
     and @program == life.program()
     and @busiest == life.busiest
     and @restarts == life.has_restarted
+    and @stops == life.was_stopped
     and (@runs_helpers or life.reapings == 0)
     and (every _, socket in life.sockets {
       quiet.is_throughout(socket.seen) or @routine.has(socket.link.pattern())
@@ -95,6 +97,7 @@ fn member_of(
     parent: life.parent,
     busiest: life.busiest,
     restarts: life.has_restarted,
+    stops: life.was_stopped,
     hides_sockets: life.hides_sockets,
     steady: quiet.held_sockets(life),
     routine: Set.of(life.sockets.filter_map((_, socket) => {
@@ -205,6 +208,7 @@ pub spec fn Member.knows(self, other: Member) -> Bool {
   @name == other.name
     and @busiest >= other.busiest
     and (@restarts or not other.restarts)
+    and (@stops or not other.stops)
     and (@runs_helpers or not other.runs_helpers)
     and (every program in other.helpers { @helpers.has(program) })
     and (every link in other.routine { @routine.has(link) })
@@ -246,6 +250,7 @@ pub proof fn still_knows(later: Baseline, earlier: Baseline, other: Baseline) {
 spec fn Member.knows_only(self, one: Member, other: Member) -> Bool {
   @busiest <= max(one.busiest, other.busiest)
     and (not @restarts or one.restarts or other.restarts)
+    and (not @stops or one.stops or other.stops)
     and (not @runs_helpers or one.runs_helpers or other.runs_helpers)
     and (every program in @helpers { one.helpers.has(program) or other.helpers.has(program) })
     and (every link in @routine {
@@ -282,6 +287,7 @@ fn Member.learn_from(edit self, namesake: Member, moves: Moves) {
 
   @busiest = max(@busiest, namesake.busiest)
   @restarts = @restarts or namesake.restarts
+  @stops = @stops or namesake.stops
   for link in namesake.routine {
     @routine.add(link)
     @routine.add(moved(link, moves))

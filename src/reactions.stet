@@ -12,8 +12,9 @@ const spin_margin = 30
 
 pub data Watch {
   paused: ProcessId?,
-  whole: Recording,  // This runs from the stop to the end of the recovery.
-  tail: Recording,   // This is the second half of the recovery. What shows here is lasting.
+  whole: Recording,     // This runs from the stop to the end of the recovery.
+  recovery: Recording,  // This begins once the paused member has been told to go on.
+  tail: Recording,      // This is the second half of the recovery. What shows here is lasting.
 }
 
 spec fn is_busier_than_ever(member: Member, recorded: Recording) -> Bool {
@@ -25,11 +26,21 @@ spec fn is_unusual(member: Member, kind: Kind, watch: Watch) -> Bool {
   match kind {
     :exits => watch.tail.survivor(member.id) is none
     :restarts(_) => not member.restarts
+    :is_stopped => not member.stops and is_found_stopped(member, watch)
     :spins => is_busier_than_ever(member, watch.whole) or is_busier_than_ever(member, watch.tail)
     :reopens | :accepts => opened_unusual(member, watch.whole) or lost_steady(member, watch.tail)
     :drops => lost_steady(member, watch.tail) or lost_swapped(member, watch.tail)
     :keeps_extra => opened_unusual(member, watch.tail)
     :replaces(_) | :starts(_) | :runs_briefly | :is_resumed => false
+  }
+}
+
+// The paused member's stop only counts once its pause is over.
+spec fn is_found_stopped(member: Member, watch: Watch) -> Bool {
+  if watch.paused == member.id {
+    watch.recovery.lives.get(member.id) is some(life) and life.was_stopped
+  } else {
+    watch.whole.lives.get(member.id) is some(life) and life.was_stopped
   }
 }
 
@@ -75,6 +86,10 @@ fn sighting(who: Str, kind: Kind, is_lasting: Bool) -> Sighting {
 
 fn is_spinning(member: Member, life: Life) -> Bool { life.busiest >= member.busiest + spin_margin }
 
+fn shows_stopped(recorded: Recording, member: Member) -> Bool {
+  recorded.lives.get(member.id) is some(life) and life.was_stopped
+}
+
 fn judge_member(member: Member, watch: Watch) -> List<Sighting> {
   claim every each in result {
     each.reaction.who == member.name and is_unusual(member, each.reaction.kind, watch)
@@ -96,6 +111,14 @@ fn judge_member(member: Member, watch: Watch) -> List<Sighting> {
       or result.has(sighting(member.name, :restarts(life.program()), true))
   }
 
+  // And so is a stop that isn't routine, which is lasting if the tail shows it.
+  claim if watch.whole.lives.has(member.id)
+      and is_found_stopped(member, watch)
+      and not member.stops {
+    is_in_tail = watch.tail.lives.get(member.id) is some(late) and late.was_stopped
+    result.has(sighting(member.name, :is_stopped, is_in_tail))
+  }
+
   var found = List<Sighting>()
   survivor = watch.tail.survivor(member.id)
   if survivor is none { found.push(sighting(member.name, :exits, true)) }
@@ -103,6 +126,11 @@ fn judge_member(member: Member, watch: Watch) -> List<Sighting> {
   life = watch.whole.lives.get(member.id) else return found
   if life.has_restarted and not member.restarts and survivor is not none {
     found.push(sighting(member.name, :restarts(life.program()), true))
+  }
+
+  unpaused = if watch.paused == member.id { watch.recovery } else { watch.whole }
+  if shows_stopped(unpaused, member) and not member.stops {
+    found.push(sighting(member.name, :is_stopped, shows_stopped(watch.tail, member)))
   }
 
   still_spins = survivor is some(late) and is_spinning(member, late)

@@ -8,7 +8,8 @@ fn baseline_of(scene: fn(Duration) -> List<Process>) -> Baseline {
 }
 
 fn watch_of(scene: fn(Duration) -> List<Process>) -> Watch {
-  Watch { paused: id(11), whole: record(0s, 2s, scene), tail: record(1s, 2s, scene) }
+  whole = record(0s, 2s, scene)
+  Watch { paused: id(11), whole, recovery: whole, tail: record(1s, 2s, scene) }
 }
 
 fn seen_in(scene: fn(Duration) -> List<Process>) -> List<Sighting> {
@@ -39,6 +40,12 @@ test "a stack that's hidden for a while isn't a restart" {
     == []
   expect seen_in(at => [Process { ..running(10, "helm"), stack: if at < 300ms { 1 } else { 0 } }])
     == []
+}
+
+test "a stop is lasting only if the tail shows it" {
+  end = each(600ms, 1s, 1020ms, 1h)
+  expect seen_in(at => [Process { ..running(10, "helm"), is_stopped: 300ms <= at < end }])
+    == [Sighting { ..passing("helm", :is_stopped), is_lasting: end > 1s }]
 }
 
 fn busy(at: Duration, from: Duration, to: Duration) -> List<Process> {

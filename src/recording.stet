@@ -22,6 +22,7 @@ pub data Life {
   busiest: Int = 0,  // This is its greatest CPU use in any window, as a percentage of one core.
   reapings: Size = 0,  // This many samples showed that it had collected another ended child.
   has_restarted: Bool = false,  // It has called exec.
+  was_stopped: Bool = false,
   hides_sockets: Bool = false,
   sockets: Map<Inode, Socket> = Map(),
   parent_pid: Int,
@@ -74,6 +75,7 @@ fn Life.add(edit self, at: Duration, sample: Process, elders: [Process]) {
   }
 
   @seen.last = at
+  if sample.is_stopped { @was_stopped = true }
   if sample.child_faults != @child_faults { @reapings += 1 }
   @child_faults = sample.child_faults
   if sample.stack != 0 {

@@ -19,6 +19,7 @@ fn verb(kind: Kind) -> Text {
     :exits => "exits"
     :restarts(program) => "restarts as {program}"
     :spins => "spins"
+    :is_stopped => "is stopped"
     :reopens => "reopens a connection"
     :accepts => "accepts a new connection"
     :drops => "loses a connection"
@@ -54,6 +55,7 @@ fn routine_of(member: Member) -> Text {
   if not member.routine.is_empty() { habits.push("opens sockets") }
   if member.runs_helpers { habits.push("runs helpers") }
   if member.restarts { habits.push("restarts") }
+  if member.stops { habits.push("stops") }
   if habits.is_empty() { "-" } else { habits.join(", ") }
 }
 

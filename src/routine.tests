@@ -201,6 +201,7 @@ table Chore | deed: Deed      | length: Duration | peak: Int | is_helper: Bool {
   unseen    | :runs_unseen    | 0s               | 0         | true
   cron      | :strays("cron") | 300ms            | 0         | false
   socket    | :opens_socket   | 300ms            | 0         | false
+  stop      | :is_stopped     | 300ms            | 0         | false
 }
 
 type Worker = Part where it is :logger | :left_motor | :right_motor
@@ -248,6 +249,7 @@ fn blame(who: Part, chore: Chore, seen: [(Worker, Chore)]) -> Sighting? {
   match chore {
     :half_busy | :busy => if peak_of(own) < chore.peak { passing(who.member, :spins) } else { none }
     :df | :alarm => passing(who.member, :starts(chore.name))
+    :stop => passing(who.member, :is_stopped)
     :socket => passing(who.member, :reopens)
     :unseen if own.any(other => other.is_helper) => none
     :unseen => passing(who.member, :runs_briefly)
@@ -258,13 +260,11 @@ fn blame(who: Part, chore: Chore, seen: [(Worker, Chore)]) -> Sighting? {
 
 fn expected_row(who: Part, seen: [(Worker, Chore)]) -> Text {
   own = done_by(who, seen)
-  routine = match (own.has(:socket), own.any(chore => chore.is_helper)) {
-    (true, true) => "opens sockets, runs helpers"
-    (true, false) => "opens sockets"
-    (false, true) => "runs helpers"
-    (false, false) => "-"
-  }
-
+  var habits = List<Text>()
+  if own.has(:socket) { habits.push("opens sockets") }
+  if own.any(chore => chore.is_helper) { habits.push("runs helpers") }
+  if own.has(:stop) { habits.push("stops") }
+  routine: Text = if habits.is_empty() { "-" } else { habits.join(", ") }
   "{who.member} {peak_of(own)}% 1 {routine} {who.command}"
 }
 

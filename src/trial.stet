@@ -7,6 +7,7 @@ pub type Kind =
   | exits
   | restarts(Text)  // It turned into this program, which may be the one that it was.
   | spins
+  | is_stopped      // Something other than the pause stopped it.
   | reopens         // It made a connection again, or opened a listener again.
   | accepts         // It took a new connection for one that it had.
   | drops           // It ended up without a socket that it had.
