@@ -7,6 +7,6 @@ tests=$(cd "$(dirname "$0")/../test" && pwd)
 folder=$(mktemp -d)
 trap 'rm -r "$folder"' EXIT
 cd "$folder"
-for name in serial_ports swaps stopped; do
+for name in serial_ports swaps stopped checks; do
   FULL_SEARCH=1 "$tests/$name.py"
 done
