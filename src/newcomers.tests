@@ -179,3 +179,53 @@ test "each child is blamed by itself, whatever its starter's others do" (errands
   found = judge(baseline, none, whole, record(1s, 2s, at => errands_scene(at, errands)))
   expect Map.of(found, each => (each.reaction.kind, each.is_lasting)) == expected
 }
+
+// Something that's run below a member in a quiet time, perhaps before it becomes another program.
+data Habit { by_watchdog: Bool, is_whole: Bool, becomes_other: Bool, in_first_launch: Bool }
+
+type Habits = List<Habit> where it.size <= 3
+
+fn Habit.command(self) -> Str {
+  if @is_whole { "motor left" } else { "motor --check" }
+}
+
+// The watchdog always checks the motors. The habits are its own, or else the other motor's.
+fn with_habits(habits: Habits, route: Route, is_first_launch: Bool) -> Baseline {
+  quiet_time = record(0s, 1s, at => {
+    var all = Visit { route, stay: :brief, is_late: false }.scene(at, "motor --check", [], 10)
+    for index, habit in habits {
+      if habit.in_first_launch == is_first_launch and 500ms <= at < 800ms {
+        command = if habit.becomes_other and at >= 700ms { "log" } else { habit.command() }
+        own_parent = if route is :let_go { 1 } else { 10 }
+        all.push(running(30 + index, command, if habit.by_watchdog { own_parent } else { 12 }))
+      }
+    }
+
+    all
+  })
+
+  quiet.learn(quiet_time, [])
+}
+
+test "a copy that stays is a replacement, unless its starter ran that whole command when quiet" (
+  habits: Habits,
+  route: Route,
+  stay: Stay,
+  is_whole: Bool,
+) {
+  baseline = with_habits(habits, route, false).with_routine_of(with_habits(habits, route, true))
+  visit = Visit { route, stay, is_late: false }
+  command = if is_whole { "motor left" } else { "motor --check 7" }
+  whole = record(0s, 2s, at => visit.scene(at, command, [], 10))
+  seen = judge(baseline, id(11), whole, record(1s, 2s, at => visit.scene(at, command, [], 10)))
+
+  if is_whole
+      and stay.time >= 200ms
+      and not habits.any(each => each.by_watchdog and each.is_whole) {
+    who = if route is :let_go { "(unknown)" } else { "watchdog" }
+    reaction = Reaction { who, kind: :replaces("motor/1") }
+    expect seen == [Sighting { reaction, is_lasting: stay is :long }]
+  } else {
+    expect seen == []
+  }
+}
