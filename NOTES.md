@@ -4,9 +4,6 @@
 - **Should a relaunch that passes the check while it's still starting teach anything?** It does,
   since its start can't be told from a job. So a burst of CPU after `--settle` raises that member's
   peak for the rest of the survey, and a late connection counts as a passing socket.
-- **Should helpers be told apart by their arguments?** They go by their program alone, since
-  arguments often change. So a watchdog that routinely runs `sonar --check` can start a second
-  `sonar` unnoticed.
 - **Should a job that listens on a new TCP port each time be routine?** It isn't, since TCP ports
   are told apart. If it keeps one through a recovery's second half, that's an extra connection.
 
@@ -44,6 +41,9 @@
 - A replacement is a new copy of a member that's paused or has exited. Any other new program is
   named if it lives for 200 ms. A shorter process counts only under a member that runs no helpers
   when quiet, or if it has the whole command of a paused or exited member that runs none.
+- Helpers go by their program alone. But a new process that lives for 200 ms with the whole command
+  of a paused or exited member is its replacement, even if that member started it, unless a quiet
+  time has shown its starter running that whole command as a helper.
 - A helper is routine under every name that it ran as. If it outlives its starter, it's routine for
   whoever adopts it too. It doesn't excuse a new program that it runs, but an ignored program does.
 - A trial counts neither for nor against a reaction that it may have hidden: the member exited,

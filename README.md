@@ -75,8 +75,9 @@ can be left behind if both are killed, or if the helper is killed during `--sett
   a single-threaded member that already uses over 70% of a core.
 - A retry by a member that has no steady connection, or one that's over between samples. Those are
   20 ms apart, or more if the system has hundreds of processes or descriptors.
-- A replacement whose starter routinely runs the same program, or one that's gone within 200 ms if
-  both its starter and the original run helpers.
+- A replacement whose starter routinely runs the same program, if it has other arguments than the
+  original, is gone within 200 ms or has a whole command that's routine too. Nor any that's gone
+  within 200 ms, if both its starter and the original run helpers.
 - The name of a process that's over between samples, so `--ignore` can't excuse one.
 - A restart of a member whose sockets are hidden, or maybe of one that runs under a debugger.
 - The reopening of a connection that a quiet time has shown the member closing by itself. Nor its
@@ -121,7 +122,7 @@ CPU they used and which sockets they had. That work is only tested.
 6. **Routine isn't blamed.** A member's peak, restarts, stops and passing sockets are those that its own
    process showed. What a launch teaches is never forgotten, and every later trial is judged by it.
    A spin needs more CPU than that peak, and a restart or a stop needs a member that never had one
-   when quiet. A program that's started has to be outside its starter's helpers, and a connection's
+   when quiet. A program that's started has to be outside its starter's helpers, or have a member's whole command that is, and a connection's
    reaction needs a socket that isn't routine, the loss of more than are, or the lapse of a swapped
    one. A quiet time that's thrown away teaches nothing. Finding whose helper a process is, counting
    the sockets that stay open, recognizing a swap and its lapse, and knowing a socket again under

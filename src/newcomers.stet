@@ -1,5 +1,5 @@
 // Works out who started the processes that appeared in a trial, and what they're for.
-import ./process { ProcessId }
+import ./process { ProcessId, Words }
 import ./quiet { Baseline, Member }
 import ./recording { Life, Recording }
 import ./trial { Kind, Reaction, Sighting }
@@ -60,15 +60,33 @@ fn replaced_by(life: Life, absent: [Member], starter: Member?) -> Text? {
 }
 
 // `helpers` lacks a program that ran, which is the one that's named or that of the member replaced.
+// Or else `commands` lacks the whole command of that member, and a process ran with it.
 spec fn ran_other_than(
   helpers: Set<Text>,
+  commands: Set<Words>,
   kind: Kind,
   whole: Recording,
   members: [Member],
 ) -> Bool {
-  any _, life in whole.lives {
-    is_about(kind, life, members) and not helpers.has(life.program())
-  }
+  any _, life in whole.lives { is_new_to(helpers, commands, kind, life, members) }
+}
+
+spec fn is_new_to(
+  helpers: Set<Text>,
+  commands: Set<Words>,
+  kind: Kind,
+  life: Life,
+  members: [Member],
+) -> Bool {
+  (is_about(kind, life, members) and not helpers.has(life.program()))
+    or (kind is :replaces(name)
+      and not commands.has(life.command)
+      and any member in members { member.name == name and member.command == life.command })
+}
+
+spec fn Brood.is_new(self, baseline: Baseline, kind: Kind, life: Life, absent: [Member]) -> Bool {
+  helpers = @starter?.helpers else baseline.strays
+  is_new_to(helpers, @starter?.helper_commands else baseline.stray_commands, kind, life, absent)
 }
 
 spec fn is_about(kind: Kind, life: Life, members: [Member]) -> Bool {
@@ -80,7 +98,9 @@ spec fn is_about(kind: Kind, life: Life, members: [Member]) -> Bool {
 // Whoever is blamed for a new process was never seen to run one like it in a quiet time.
 pub spec fn is_unusual(baseline: Baseline, reaction: Reaction, whole: Recording) -> Bool {
   (reaction.who == unknown
-      and ran_other_than(baseline.strays, reaction.kind, whole, baseline.members))
+      and ran_other_than(
+        baseline.strays, baseline.stray_commands, reaction.kind, whole, baseline.members,
+      ))
     or any member in baseline.members {
       member.name == reaction.who and is_unusual_for(member, reaction.kind, whole, baseline.members)
     }
@@ -88,7 +108,7 @@ pub spec fn is_unusual(baseline: Baseline, reaction: Reaction, whole: Recording)
 
 spec fn is_unusual_for(member: Member, kind: Kind, whole: Recording, members: [Member]) -> Bool {
   (kind is :runs_briefly and not member.runs_helpers)
-    or ran_other_than(member.helpers, kind, whole, members)
+    or ran_other_than(member.helpers, member.helper_commands, kind, whole, members)
 }
 
 pub fn judge(
@@ -109,6 +129,7 @@ pub fn judge(
     for (kind, life) in brood.purposes(baseline, absent) {
       invariant every reaction, _ in found { is_unusual(baseline, reaction, whole) }
 
+      proof is_fair_blame(baseline, brood, kind, absent, whole)
       edit is_lasting = found.get_or_insert(Reaction { who, kind }, false)
       if tail.lives.has(life.id) { is_lasting = true }
     }
@@ -127,15 +148,29 @@ pub fn judge(
   found.map((reaction, is_lasting) => Sighting { reaction, is_lasting })
 }
 
+spec fn Brood.can_be_blamed(self, baseline: Baseline, kind: Kind, absent: [Member]) -> Bool {
+  (kind is :runs_briefly and @starter is some(member) and not member.runs_helpers)
+    or any life in @lives { @is_new(baseline, kind, life, absent) }
+}
+
+proof fn is_fair_blame(
+  baseline: Baseline,
+  brood: Brood,
+  kind: Kind,
+  absent: [Member],
+  whole: Recording,
+) {
+  require brood.is_from(baseline, whole), brood.can_be_blamed(baseline, kind, absent)
+  require every each in absent {
+    any member in baseline.members { identical(member, each) }
+  }
+
+  claim is_unusual(baseline, Reaction { who: brood.starter?.name else unknown, kind }, whole)
+}
+
 // Says what each process that matters in a brood is for. Routine helpers are left out.
 fn Brood.purposes(self, baseline: Baseline, absent: [Member]) -> List<(Kind, Life)> {
-  claim every purpose in result {
-    (purpose.0 is :runs_briefly and @starter is some(member) and not member.runs_helpers)
-      or any life in @lives {
-        is_about(purpose.0, life, absent)
-          and not (@starter?.helpers else baseline.strays).has(life.program())
-      }
-  }
+  claim every purpose in result { @can_be_blamed(baseline, purpose.0, absent) }
 
   // A program that stays is only excused by its own starter's helpers, whatever is above it, unless
   // that's ignored or has let go of it.
@@ -166,9 +201,13 @@ fn Brood.purposes(self, baseline: Baseline, absent: [Member]) -> List<(Kind, Lif
 }
 
 fn Brood.stands_in_for(self, life: Life, baseline: Baseline, absent: [Member]) -> Text? {
-  claim if result is some(name) {
-    is_about(:replaces(name), life, absent)
-      and not (@starter?.helpers else baseline.strays).has(life.program())
+  claim if result is some(name) { @is_new(baseline, :replaces(name), life, absent) }
+
+  // A starter that routinely runs the same program, as a check does, isn't excused by that.
+  if is_settled(life)
+      and not (@starter?.helper_commands else baseline.stray_commands).has(life.command)
+      and absent.first_where(member => member.command == life.command) is some(original) {
+    return original.name
   }
 
   if @knows(baseline, life) { return none }

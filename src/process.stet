@@ -31,6 +31,9 @@ pub fn is_alike(one: Link, other: Link) -> Bool {
 
 pub type Inode = Int
 
+// A whole command: a program and its arguments.
+pub type Words = List<Text>
+
 pub data Process {
   id: ProcessId,
   parent: Int,

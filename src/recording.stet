@@ -1,5 +1,5 @@
 // Boils a series of samples down to the story of each process, so that a long watch stays small.
-import ./process { Inode, Link, Process, ProcessId }
+import ./process { Inode, Link, Process, ProcessId, Words }
 
 // CPU use is averaged over this long. /proc counts in steps of 10 ms, so much less would be noise.
 pub const cpu_window = 200ms
@@ -17,7 +17,7 @@ pub data Life {
   parent: ProcessId?,  // This is the parent that it was first seen with, if that's in the system.
   adopters: List<ProcessId?> = [],  // These are the parents that it had after that one ended.
   command: List<Text>,
-  former_programs: Set<Text> = Set(),  // It ran as these before, as a wrapper script does.
+  former_commands: Set<Words> = Set(),  // It ran as these before, as a wrapper script does.
   seen: Span,
   busiest: Int = 0,  // This is its greatest CPU use in any window, as a percentage of one core.
   reapings: Size = 0,  // This many samples showed that it had collected another ended child.
@@ -70,7 +70,7 @@ fn Life.add(edit self, at: Duration, sample: Process, elders: [Process]) {
 
   if not sample.command.is_empty() and sample.command != @command {
     // In its first sample, a process may still have had the command of its parent.
-    if @seen.last > @seen.first { @former_programs.add(@program()) }
+    if @seen.last > @seen.first { @former_commands.add(@command) }
     @command = sample.command
   }
 
