@@ -3,10 +3,10 @@
 # its timeout. That takes minutes, and needs an idle machine. PROGRAM is the built tool's full path.
 set -eu
 
-tests=$(cd "$(dirname "$0")/../test" && pwd)
+top=$(cd "$(dirname "$0")/.." && pwd)
 folder=$(mktemp -d)
 trap 'rm -r "$folder"' EXIT
 cd "$folder"
-for name in serial_ports swaps stopped checks; do
-  FULL_SEARCH=1 "$tests/$name.py"
+for name in test/serial_ports test/swaps test/stopped test/checks slow/late_burst; do
+  FULL_SEARCH=1 PYTHONPATH="$top/test" "$top/$name.py"
 done

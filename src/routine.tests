@@ -59,6 +59,13 @@ test "a peak from the first launch isn't a spin in the second" {
     """
 }
 
+test "a relaunch that's still computing after it has settled doesn't hide an endless spin" {
+  found =
+    surveyed([from_launch(2, :nav, :computes, 1300ms), in_trial(4, :nav, :computes, 1h, 200ms)])
+  expect found.trial(4).launch == 2 and found.trial(4).sightings == [lasting("nav", :spins)]
+  expect found.trial(5).launch == 3
+}
+
 test "a helper from the first launch isn't lasting harm in the second" {
   found = surveyed([
     when_quiet(1, :logger, :runs("df"), 300ms),
