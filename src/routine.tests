@@ -30,11 +30,17 @@ fn in_trial(number: Int, who: Part, deed: Deed, length: Duration, after: Duratio
   Job { who, deed, cue: :trial(number), after, length }
 }
 
-fn surveyed(jobs: [Job], plan: Plan = request.plan, moves_bus: Bool = false) -> Findings {
+fn surveyed(
+  jobs: [Job],
+  plan: Plan = request.plan,
+  moves_bus: Bool = false,
+  recovery: Duration = 2s,
+) -> Findings {
   sim.set_max_delay(0ms)
   var findings = Findings {}
   with Bench = FakeVehicle(copy jobs, moves_bus) {
-    survey.run(Request { ..request, plan }, edit findings, _ => {})
+    setup = Setup { ..request.setup, recovery }
+    survey.run(Request { ..request, setup, plan }, edit findings, _ => {})
   }
 
   findings
@@ -196,6 +202,55 @@ test "a survey that breaks off just after a relaunch shows what that taught"
 
   expect findings.series[0].trials.size == 4 and findings.series[0].unfinished is not none
   expect findings.quiet_row("logger") == "logger 0% 1 runs helpers logger"
+}
+
+// Each of these two trials ends its launch.
+const two_launches = Plan { shortest: 320, longest: 320, precision: 320, repeats: 2 }
+
+type Tenths = Int where 0 <= it <= 20
+type Burst = Int where 2 <= it <= 12  // In tenths of a second. Even the shortest is a peak of 100%.
+
+// Half of the longer recovery is more than a quiet time. The logger's work in the trial is timed
+// in twentieths of the recovery. The motor's burst is the longest, and excuses only the motor.
+test "a member spins if its recovery is 30% of a core busier than any long stretch was when quiet" (
+  bursts: [Burst; 2],
+  start: Tenths,
+  length: Tenths,
+  is_long: Bool,
+) {
+  recovery = if is_long { 6s } else { 2s }
+  var jobs = List<Job>()
+  for index, burst in bursts {
+    jobs.push(when_quiet(index + 1, :logger, :computes, 100ms * burst))
+  }
+
+  jobs.push(from_launch(1, :left_motor, :computes, 3s))
+  for who in [Part.logger, :left_motor] {
+    jobs.push(in_trial(2, who, :computes, recovery * length / 20, 320ms + recovery * start / 20))
+  }
+
+  usual = min(max(bursts[0], bursts[1]) * if is_long { 5 } else { 10 }, 100)
+  end = min(start + length, 20)
+  var expected: List<Sighting> = [lasting("nav", :exits)]
+  if (end - start) * 5 >= usual + 30 {
+    is_lasting = (end - max(start, 10)) * 10 >= usual + 30
+    expected.push(Sighting { ..passing("logger", :spins), is_lasting })
+  }
+
+  expect surveyed(jobs, two_launches, recovery: recovery).trial(2).sightings == expected
+}
+
+test "a member that computes for 1 s in every 1.9 s is never blamed" (phases: [Tenths; 2]) {
+  var jobs = List<Job>()
+  for index, phase in phases {
+    for run in -1..6 {
+      job = from_launch(index + 1, :logger, :computes, 1s)
+      jobs.push(Job { ..job, after: 1900ms * run + 95ms * phase })
+    }
+  }
+
+  found = surveyed(jobs, two_launches)
+  expect [1, 2].all(number => found.trial(number).sightings == [lasting("nav", :exits)])
 }
 
 // The rest of this file draws the jobs, and compares the survey with a plain account of them.
