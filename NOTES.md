@@ -1,9 +1,6 @@
 # Notes
 
 ## Open questions about the spec
-- **Should a relaunch that passes the check while it's still starting teach anything?** It does,
-  since its start can't be told from a job. So a burst of CPU after `--settle` raises that member's
-  peak for the rest of the survey, and a late connection counts as a passing socket.
 - **Should a job that listens on a new TCP port each time be routine?** It isn't, since TCP ports
   are told apart. If it keeps one through a recovery's second half, that's an extra connection.
 
@@ -38,6 +35,10 @@
 - A member "is stopped" if a sample finds it so, apart from the tool's own pause. That's routine for
   a member that any quiet time has shown stopped, and the quiet table then says that it "stops".
 - A spin is 30% of a core more, over 200 ms, than the member's busiest 200 ms in any quiet time.
+- So is 30% more, averaged over the whole recovery, than its busiest stretch of half that length in
+  any quiet time, or than a whole quiet time if that's shorter. It's lasting if the second half
+  alone is that busy too.
+- A relaunch that passes the check while it's still starting teaches, as any other does.
 - A replacement is a new copy of a member that's paused or has exited. Any other new program is
   named if it lives for 200 ms. A shorter process counts only under a member that runs no helpers
   when quiet, or if it has the whole command of a paused or exited member that runs none.

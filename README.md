@@ -85,8 +85,8 @@ can be left behind if both are killed, or if the helper is killed during `--sett
 - That a job is routine, before any quiet time has shown it. Until then it can be blamed on a pause,
   and those trials stand. Make `--learn` longer than the system's slowest cycle.
 - That a launch is still starting, once all its members are there. A burst of CPU or a connection
-  that comes after `--settle` is taken for routine, and can hide that member's spins, retries or
-  leaks for the rest of the survey.
+  that comes after `--settle` is taken for routine, and can hide that member's short spins, retries
+  or leaks for the rest of the survey. A burst of over 35% of `--recovery` hides an endless spin too.
 
 ## What's proved
 The numbers are those of the rules in NOTES.md. The proofs take the kernel's word. They also take as
@@ -121,7 +121,7 @@ CPU they used and which sockets they had. That work is only tested.
    and what happens if the tool is killed, are only tested.
 6. **Routine isn't blamed.** A member's peak, restarts, stops and passing sockets are those that its own
    process showed. What a launch teaches is never forgotten, and every later trial is judged by it.
-   A spin needs more CPU than that peak, and a restart or a stop needs a member that never had one
+   A spin needs more CPU than that peak, or a recovery that's busier than its busiest long stretch, and a restart or a stop needs a member that never had one
    when quiet. A program that's started has to be outside its starter's helpers, or have a member's whole command that is, and a connection's
    reaction needs a socket that isn't routine, the loss of more than are, or the lapse of a swapped
    one. A quiet time that's thrown away teaches nothing. Finding whose helper a process is, counting
@@ -129,7 +129,7 @@ CPU they used and which sockets they had. That work is only tested.
    another address are only tested.
 7. **A routine stays with its member.** A member learns only from the member of the same name. Its
    exit, restart, stop, CPU and sockets are judged with no sight of anyone else's routine. An exit is
-   always reported, and so are 30% of a core above its own peak, and a stop or a restart that isn't
+   always reported, and so are 30% of a core above its own peak or, over the recovery, above its busiest long stretch, and a stop or a restart that isn't
    routine, if it survives the restart. The tool's own pause is never taken for a stop. That every lost connection and new program is reported is only tested.
 8. **The relaunch check.** A relaunch is used only if its own quiet time passes the check against
    the first launch's, which never changes. It has as many members, running the first launch's

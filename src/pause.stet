@@ -72,9 +72,9 @@ pub fn sleep(time: Duration) {
   if tasks.sleep(time) is not :woke { fail Halt.interrupted }
 }
 
-// Records the system while nothing is done to it.
-pub fn observe(length: Duration) -> Recording {
-  var recorder = Recorder()
+// Records the system while nothing is done to it. `stretch` is as for a Recording.
+pub fn observe(length: Duration, stretch: Duration) -> Recording {
+  var recorder = Recorder { ..Recorder(), whole: Recording(stretch) }
   recorder.record(length)
   take recorder.whole
 }

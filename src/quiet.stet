@@ -11,6 +11,7 @@ pub data Member {
   id: ProcessId,
   parent: ProcessId?,
   busiest: Int,
+  sustained: Int,  // This is its CPU use in its busiest stretch of half a recovery.
   restarts: Bool,
   stops: Bool,
   hides_sockets: Bool,
@@ -30,11 +31,12 @@ pub data Baseline {
   ignored: Set<Text>,
 }
 
-// The member has the peak and the passing sockets that this process showed, and no others.
+// The member has the peaks and the passing sockets that this process showed, and no others.
 spec fn Member.describes(self, life: Life, quiet: Recording) -> Bool {
   @id == life.id
     and @program == life.program()
-    and @busiest == life.busiest
+    and @busiest == life.busiest()
+    and @sustained == quiet.sustained_cpu(life)
     and @restarts == life.has_restarted
     and @stops == life.was_stopped
     and (@runs_helpers or life.reapings == 0)
@@ -103,7 +105,8 @@ fn member_of(
     command: life.command,
     id: life.id,
     parent: life.parent,
-    busiest: life.busiest,
+    busiest: life.busiest(),
+    sustained: quiet.sustained_cpu(life),
     restarts: life.has_restarted,
     stops: life.was_stopped,
     hides_sockets: life.hides_sockets,
@@ -217,6 +220,7 @@ fn Baseline.namesake(self, name: Str) -> read Member {
 pub spec fn Member.knows(self, other: Member) -> Bool {
   @name == other.name
     and @busiest >= other.busiest
+    and @sustained >= other.sustained
     and (@restarts or not other.restarts)
     and (@stops or not other.stops)
     and (@runs_helpers or not other.runs_helpers)
@@ -265,6 +269,7 @@ pub proof fn still_knows(later: Baseline, earlier: Baseline, other: Baseline) {
 // Nothing is routine for this member unless it was for one of the two, perhaps at another address.
 spec fn Member.knows_only(self, one: Member, other: Member) -> Bool {
   @busiest <= max(one.busiest, other.busiest)
+    and @sustained <= max(one.sustained, other.sustained)
     and (not @restarts or one.restarts or other.restarts)
     and (not @stops or one.stops or other.stops)
     and (not @runs_helpers or one.runs_helpers or other.runs_helpers)
@@ -309,6 +314,7 @@ fn Member.learn_from(edit self, namesake: Member, moves: Moves) {
   claim @knows_only(old self, namesake)
 
   @busiest = max(@busiest, namesake.busiest)
+  @sustained = max(@sustained, namesake.sustained)
   @restarts = @restarts or namesake.restarts
   @stops = @stops or namesake.stops
   for link in namesake.routine {

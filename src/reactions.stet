@@ -18,7 +18,11 @@ pub data Watch {
 }
 
 spec fn is_busier_than_ever(member: Member, recorded: Recording) -> Bool {
-  recorded.lives.get(member.id) is some(life) and life.busiest > member.busiest
+  recorded.lives.get(member.id) is some(life) and life.busiest() > member.busiest
+}
+
+spec fn is_busy_for_longer(member: Member, recorded: Recording) -> Bool {
+  recorded.lives.get(member.id) is some(life) and recorded.average_cpu(life) > member.sustained
 }
 
 // The member did something that none of its quiet times showed.
@@ -27,7 +31,9 @@ spec fn is_unusual(member: Member, kind: Kind, watch: Watch) -> Bool {
     :exits => watch.tail.survivor(member.id) is none
     :restarts(_) => not member.restarts
     :is_stopped => not member.stops and is_found_stopped(member, watch)
-    :spins => is_busier_than_ever(member, watch.whole) or is_busier_than_ever(member, watch.tail)
+    :spins => is_busier_than_ever(member, watch.whole)
+      or is_busier_than_ever(member, watch.tail)
+      or is_busy_for_longer(member, watch.recovery)
     :reopens | :accepts => opened_unusual(member, watch.whole) or lost_steady(member, watch.tail)
     :drops => lost_steady(member, watch.tail) or lost_swapped(member, watch.tail)
     :keeps_extra => opened_unusual(member, watch.tail)
@@ -84,7 +90,15 @@ fn sighting(who: Str, kind: Kind, is_lasting: Bool) -> Sighting {
   Sighting { reaction: Reaction { who, kind }, is_lasting }
 }
 
-fn is_spinning(member: Member, life: Life) -> Bool { life.busiest >= member.busiest + spin_margin }
+fn is_spinning(member: Member, life: Life) -> Bool {
+  life.busiest() >= member.busiest + spin_margin
+}
+
+// One burst in a quiet time can fill the short window, but it doesn't fill a long one.
+fn is_spinning_throughout(member: Member, recorded: Recording) -> Bool {
+  recorded.lives.get(member.id) is some(life)
+    and recorded.average_cpu(life) >= member.sustained + spin_margin
+}
 
 fn shows_stopped(recorded: Recording, member: Member) -> Bool {
   recorded.lives.get(member.id) is some(life) and life.was_stopped
@@ -100,7 +114,15 @@ fn judge_member(member: Member, watch: Watch) -> List<Sighting> {
     result.has(sighting(member.name, :exits, true))
   }
 
-  claim if watch.whole.lives.get(member.id) is some(life) and life.busiest >= member.busiest + 30 {
+  claim if watch.whole.lives.get(member.id) is some(life)
+      and life.busiest() >= member.busiest + 30 {
+    result.any(each => each.reaction.kind is :spins)
+  }
+
+  // So is a recovery that's 30% above its busiest long stretch, whatever its peak.
+  claim if watch.whole.lives.has(member.id)
+      and watch.recovery.lives.get(member.id) is some(life)
+      and watch.recovery.average_cpu(life) >= member.sustained + 30 {
     result.any(each => each.reaction.kind is :spins)
   }
 
@@ -133,8 +155,10 @@ fn judge_member(member: Member, watch: Watch) -> List<Sighting> {
     found.push(sighting(member.name, :is_stopped, shows_stopped(watch.tail, member)))
   }
 
-  still_spins = survivor is some(late) and is_spinning(member, late)
-  if still_spins or is_spinning(member, life) {
+  spins_throughout = is_spinning_throughout(member, watch.recovery)
+  still_spins = (survivor is some(late) and is_spinning(member, late))
+    or (spins_throughout and is_spinning_throughout(member, watch.tail))
+  if still_spins or spins_throughout or is_spinning(member, life) {
     found.push(sighting(member.name, :spins, still_spins))
   }
 

@@ -63,6 +63,11 @@ test "a short burst isn't a spin, and nor is being as busy as ever" {
   expect seen_in(at => busy(at, -1s, 2s)).is_empty()
 }
 
+test "the last moments of a member that exits aren't averaged as if they were the whole recovery" {
+  expect seen_in(at => if at <= 20ms { busy(at, 0s, 20ms) } else { [] })
+    == [lasting("helm", :exits)]
+}
+
 fn helm_with(sockets: [(Inode, Link)]) -> List<Process> { [running(10, "helm", sockets: sockets)] }
 
 fn reconnects(at: Duration, link: Link) -> List<Process> {

@@ -12,6 +12,9 @@ pub fn Span.has(self, at: Duration) -> Bool { @first <= at <= @last }
 pub data Socket { link: Link, seen: Span }
 data CpuReading { at: Duration, used: Duration }
 
+// Finds the greatest CPU use in any window of one length, as a percentage of one core.
+data Meter { window: Duration, readings: Deque<CpuReading> = Deque(), peak: Int? = none }
+
 pub data Life {
   id: ProcessId,
   parent: ProcessId?,  // This is the parent that it was first seen with, if that's in the system.
@@ -19,7 +22,6 @@ pub data Life {
   command: List<Text>,
   former_commands: Set<Words> = Set(),  // It ran as these before, as a wrapper script does.
   seen: Span,
-  busiest: Int = 0,  // This is its greatest CPU use in any window, as a percentage of one core.
   reapings: Size = 0,  // This many samples showed that it had collected another ended child.
   has_restarted: Bool = false,  // It has called exec.
   was_stopped: Bool = false,
@@ -28,15 +30,20 @@ pub data Life {
   parent_pid: Int,
   child_faults: Int,
   stack: Int = 0,
-  readings: Deque<CpuReading> = Deque(),
+  first_cpu: Duration,
+  last_cpu: Duration,
+  bursts: Meter = Meter { window: cpu_window },
+  stretches: Meter?,
 }
 
 pub type Recording {
+  stretch: Duration?,
   pub readonly lives: Map<ProcessId, Life> = Map(),
   pub readonly times: List<Duration> = [],  // Each sample has one.
 }
 
-pub fn Recording.new() -> Recording { Recording {} }
+// `stretch` is a longer time to average CPU use over, for `sustained_cpu`.
+pub fn Recording.new(stretch: Duration? = none) -> Recording { Recording { stretch } }
 
 // `at` is the time since any fixed moment, and grows from one call to the next. Parents have to
 // come before their children.
@@ -52,6 +59,9 @@ pub fn Recording.add(edit self, at: Duration, processes: [Process]) {
       seen: Span { first: at, last: at },
       parent_pid: each.parent,
       child_faults: each.child_faults,
+      first_cpu: each.cpu,
+      last_cpu: each.cpu,
+      stretches: @stretch.map(window => Meter { window }),
     })
 
     life.add(at, each, processes[..index])
@@ -83,7 +93,10 @@ fn Life.add(edit self, at: Duration, sample: Process, elders: [Process]) {
     @stack = sample.stack
   }
 
-  @add_cpu(CpuReading { at, used: sample.cpu })
+  @last_cpu = sample.cpu
+  reading = CpuReading { at, used: sample.cpu }
+  @bursts.add(reading)
+  if edit @stretches is some(meter) { meter.add(reading) }
 
   sockets = sample.sockets else {
     @hides_sockets = true
@@ -99,16 +112,29 @@ fn Life.add(edit self, at: Duration, sample: Process, elders: [Process]) {
   }
 }
 
-fn Life.add_cpu(edit self, now: CpuReading) {
+fn Meter.add(edit self, now: CpuReading) {
   @readings.push_back(now)
-  while @readings.get(1) is some(next) and now.at - next.at >= cpu_window {
-    _ = @readings.pop_front()
-  }
+  while @readings.get(1) is some(next) and now.at - next.at >= @window { _ = @readings.pop_front() }
 
   oldest = @readings[0]
-  if now.at - oldest.at >= cpu_window {
-    @busiest = max(@busiest, (now.used - oldest.used) * 100 / (now.at - oldest.at))
+  if now.at - oldest.at >= @window {
+    @peak = max(@peak else 0, (now.used - oldest.used) * 100 / (now.at - oldest.at))
   }
+}
+
+// Returns its greatest CPU use in any `cpu_window`. This and the next two are percentages of a
+// core.
+pub fn Life.busiest(self) -> Int { @bursts.peak else 0 }
+
+// Averages over the whole recording, even if the process was there for only a part of it.
+pub fn Recording.average_cpu(self, life: Life) -> Int {
+  [first, .., last] = @times else return 0
+  (life.last_cpu - life.first_cpu) * 100 / (last - first)
+}
+
+// Returns the CPU use of a process's busiest stretch, or of the whole recording if that's shorter.
+pub fn Recording.sustained_cpu(self, life: Life) -> Int {
+  life.stretches?.peak else @average_cpu(life)
 }
 
 pub fn Recording.is_throughout(self, seen: Span) -> Bool {

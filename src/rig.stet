@@ -35,7 +35,9 @@ fn launch_and_settle(setup: Setup) {
   pause.sleep(setup.settle)
 }
 
-fn learn(setup: Setup) -> Baseline { quiet.learn(pause.observe(setup.learn), setup.ignored) }
+fn learn(setup: Setup) -> Baseline {
+  quiet.learn(pause.observe(setup.learn, stretch: setup.recovery / 2), setup.ignored)
+}
 
 pub fn Rig.start(setup: Setup) -> Rig {
   claim if succeeds {
