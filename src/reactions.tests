@@ -1,5 +1,6 @@
 import ./process { Inode, Link, Process }
 import ./scenes { id, lasting, passing, record, running, tcp_to }
+import ./socket_text
 
 // A scene is quiet before time 0. The trial ends at 2 s, and its tail begins at 1 s. The paused
 // process is number 11.
@@ -504,4 +505,48 @@ test "a connection that closes as a quiet time ends wasn't swapped, whatever job
   })
 
   expect judge(baseline, watch_of(_ => helm_with([]))) == []
+}
+
+// Returns the sockets of listeners at these ports, as the kernel's table would show them.
+fn listening(ports: [Int]) -> List<(Inode, Link)> {
+  rows = ports.map(port => "0: 0100007F:{port.hex(4)} 00000000:0000 0A 0:0 0:0 0 0 0 {port}\n")
+  picked = socket_text.PickedPorts { low: 32768, high: 60999 }
+  socket_text.parse_internet_table(rows.join(""), :tcp, picked).map((inode, link) => (inode, link))
+}
+
+// The job and the steady listener each have another port of their kind each time.
+table PortKind | first: Int {
+  low          | 8000
+  picked       | 32768
+  high         | 61000
+}
+
+test "a passing listener is routine on any picked port, and a steady one is still missed" (
+  job: PortKind,
+  in_trial: PortKind,
+  steady: PortKind,
+  outlasts_quiet_time: Bool,
+  loses_steady: Bool,
+) {
+  first = baseline_of(at => {
+    helm_with(listening(if at < -500ms { [steady.first, job.first + 1] } else { [steady.first] }))
+  })
+
+  // In the second launch, a job on a picked port may look steady.
+  var ports: List<Int> = [steady.first + 2]
+  if outlasts_quiet_time and job is :picked { ports.push(job.first + 3) }
+  baseline = baseline_of(_ => helm_with(listening(ports))).with_routine_of(first)
+
+  var held: List<Int> = [in_trial.first + 4], expected = List<Sighting>()
+  is_routine = job is :picked and in_trial is :picked
+  if not loses_steady { held.push(steady.first + 2) }
+  match (loses_steady, is_routine) {
+    (false, false) => expected.push(lasting("helm", :keeps_extra))
+    (false, true) => {}
+    (true, false) => expected.push(passing("helm", :reopens))
+    (true, true) => expected.push(lasting("helm", :drops))
+  }
+
+  seen = judge(baseline, watch_of(_ => helm_with(listening(held))))
+  expect seen == expected
 }
