@@ -1,8 +1,7 @@
 # Notes
 
 ## Open questions about the spec
-- **Should a job that listens on a new TCP port each time be routine?** It isn't, since TCP ports
-  are told apart. If it keeps one through a recovery's second half, that's an extra connection.
+None.
 
 ## Rules that must always hold
 1. A pause is timed from the moment that every thread of the member is seen to be stopped.
@@ -60,6 +59,8 @@
 - A terminal that a member holds open counts as one socket, under however many descriptors, and
   each end of a pseudo-terminal as one. A passing pseudo-terminal is routine under any number.
 - UDP ports in the range that the kernel picks from aren't told apart.
+- A passing TCP listener on a port in that range is routine on any such port of the same host. It
+  doesn't make up for a steady listener that's lost.
 - Once a quiet time has shown a member closing a socket, it only has to keep as many like it as
   stayed open then. Any more are passing sockets, even if they last through a later quiet time.
 - If a quiet time has shown a member replacing a connection, and none has shown it short of that

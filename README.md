@@ -82,6 +82,9 @@ can be left behind if both are killed, or if the helper is killed during `--sett
 - A restart of a member whose sockets are hidden, or maybe of one that runs under a debugger.
 - The reopening of a connection that a quiet time has shown the member closing by itself. Nor its
   loss, unless one has shown it replaced, and none has shown the member without it for 100 ms.
+- That a connection to a passing listener is routine, if that has a new port each time. Nor which
+  listener on a picked port was lost, while a passing one that outlasted a quiet time is still open.
+- An extra listener on a picked port, or an extra pseudo-terminal, in a member with passing ones.
 - That a job is routine, before any quiet time has shown it. Until then it can be blamed on a pause,
   and those trials stand. Make `--learn` longer than the system's slowest cycle.
 - That a launch is still starting, once all its members are there. A burst of CPU or a connection

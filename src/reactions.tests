@@ -541,12 +541,15 @@ test "a passing listener is routine on any picked port, and a steady one is stil
   is_routine = job is :picked and in_trial is :picked
   if not loses_steady { held.push(steady.first + 2) }
   match (loses_steady, is_routine) {
-    (false, false) => expected.push(lasting("helm", :keeps_extra))
+    (false, false) => {
+      // As for any socket, a new one that isn't routine may be in the place of one that closed.
+      if ports.size > 1 { expected.push(passing("helm", :reopens)) }
+      expected.push(lasting("helm", :keeps_extra))
+    }
     (false, true) => {}
     (true, false) => expected.push(passing("helm", :reopens))
     (true, true) => expected.push(lasting("helm", :drops))
   }
 
-  seen = judge(baseline, watch_of(_ => helm_with(listening(held))))
-  expect seen == expected
+  expect judge(baseline, watch_of(_ => helm_with(listening(held)))) == expected
 }

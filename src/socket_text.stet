@@ -50,7 +50,8 @@ fn parse_internet_row(line: Str) -> InternetRow? {
 }
 
 // Parses /proc/PID/net/tcp, udp, tcp6 or udp6. A UDP socket gets a port just by sending, and the
-// next one for the same job gets another, so a picked port is left out of a UDP address.
+// next one for the same job gets another, so a picked port is left out of a UDP address. A TCP
+// listener's is only marked, so that a steady one can be told from a passing one beside it.
 pub fn parse_internet_table(
   text: Str,
   protocol: Protocol,
@@ -59,9 +60,10 @@ pub fn parse_internet_table(
   rows = text.lines().filter_map(line => parse_internet_row(line))
   listeners = Set.of(rows.filter(row => not row.has_peer()).map(row => copy port_of(row.local)))
   Map.of(rows, row => {
-    link = if not row.has_peer() {
-      is_nameless = protocol is :udp and picked.has(row.local)
-      Link { protocol, side: :listening, address: if is_nameless { "" } else { row.local } }
+    link = if not row.has_peer() and protocol is :udp and picked.has(row.local) {
+      Link { protocol, side: :listening }
+    } else if not row.has_peer() {
+      Link { protocol, side: :listening, address: row.local, is_picked: picked.has(row.local) }
     } else if protocol is :tcp and listeners.has(port_of(row.local)) {
       Link { protocol, side: :accepted, address: row.local }
     } else if protocol is :udp and picked.has(row.remote) {
