@@ -21,11 +21,12 @@ def wait_until(condition):
 
 
 def launched():
-    """Returns the helper's pid and the two members' of every launch."""
+    """Returns the helper's pid and the members' of every launch."""
     return [[int(pid) for pid in line.split()] for line in open("pids")]
 
 
-system = "sleep 60 & sonar=$!; setsid tail -f /dev/null & echo $PPID $sonar $! >> pids; wait"
+larger = "sleep 60 & sonar=$!; setsid tail -f /dev/null & echo $PPID $sonar $! >> pids; wait"
+alone = "echo $PPID $$ >> pids; exec sleep 23"
 options = "-p sleep --shortest 1s --longest 1s --settle 300ms --learn 1s --recovery 1s"
 
 
@@ -43,13 +44,19 @@ def in_a_recovery(tool, sonar):
     wait_until(lambda: stat(sonar)[0] != "T")
 
 
-for wait_for_moment in [in_the_rehearsal, in_a_pause, in_a_recovery]:
+def in_the_second_recovery(tool, sonar):
+    in_a_recovery(tool, sonar)
+    in_a_recovery(tool, sonar)
+
+
+cases = [(larger, moment) for moment in [in_the_rehearsal, in_a_pause, in_a_recovery]]
+for system, wait_for_moment in [*cases, (alone, in_the_second_recovery)]:
     open("pids", "w").close()
     tool = subprocess.Popen([os.environ["PROGRAM"], *options.split(), "sh", "-c", system],
                             stdout=subprocess.PIPE, stderr=subprocess.STDOUT, text=True)
     try:
         wait_until(launched)
-        helper, sonar, _ = launched()[0]
+        helper, sonar, *_ = launched()[0]
         wait_for_moment(tool, sonar)
         os.kill(helper, signal.SIGKILL)
         output = tool.communicate(timeout=30)[0]
