@@ -27,7 +27,8 @@ def launched():
 
 larger = "sleep 60 & sonar=$!; setsid tail -f /dev/null & echo $PPID $sonar $! >> pids; wait"
 alone = "echo $PPID $$ >> pids; exec sleep 23"
-options = "-p sleep --shortest 1s --longest 1s --settle 300ms --learn 1s --recovery 1s"
+after_an_orphan = "(true &); " + alone
+options = "-p sleep --shortest 1s --longest 1s --settle 300ms --learn 400ms --recovery 1s"
 
 
 def in_the_rehearsal(tool, sonar):
@@ -49,24 +50,35 @@ def in_the_second_recovery(tool, sonar):
     in_a_recovery(tool, sonar)
 
 
-cases = [(larger, moment) for moment in [in_the_rehearsal, in_a_pause, in_a_recovery]]
-for system, wait_for_moment in [*cases, (alone, in_the_second_recovery)]:
+def survey(system, wait_for_moment, victim, ending):
+    """Signals one of the pids that the system wrote, and returns the exit code and the output."""
     open("pids", "w").close()
     tool = subprocess.Popen([os.environ["PROGRAM"], *options.split(), "sh", "-c", system],
                             stdout=subprocess.PIPE, stderr=subprocess.STDOUT, text=True)
     try:
         wait_until(launched)
-        helper, sonar, *_ = launched()[0]
-        wait_for_moment(tool, sonar)
-        os.kill(helper, signal.SIGKILL)
+        wait_for_moment(tool, launched()[0][1])
+        os.kill(launched()[0][victim], ending)
         output = tool.communicate(timeout=30)[0]
         print(output)
-        assert tool.returncode == 1 and "stet-exec was killed" in output
-        assert "exits" not in output and len(launched()) == 1
-        wait_until(lambda: all(stat(pid)[0] in "ZX" for pid in launched()[0]))
+        wait_until(lambda: all(stat(pid)[0] in "ZX" for pids in launched() for pid in pids))
+        return tool.returncode, output
     finally:
         tool.kill()
         for _, *members in launched():
             for pid in members:
                 if stat(pid)[0] not in "ZX":
                     os.kill(pid, signal.SIGKILL)
+
+
+moments = [in_the_rehearsal, in_a_pause, in_a_recovery]
+cases = [(system, moment) for system in [larger, alone] for moment in moments]
+for system, moment in [*cases, (alone, in_the_second_recovery), (after_an_orphan, in_a_recovery)]:
+    code, output = survey(system, moment, 0, signal.SIGKILL)
+    assert code == 1 and "stet-exec was killed" in output
+    assert "exits" not in output and len(launched()) == 1
+
+# The helper ends with the last member too, and that's a finding.
+for ending in [signal.SIGKILL, signal.SIGTERM]:
+    code, output = survey(alone, in_a_recovery, 1, ending)
+    assert code == 0 and "sleep exits" in output and "stet-exec" not in output
