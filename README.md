@@ -157,7 +157,7 @@ CPU they used and which sockets they had. That work is only tested.
   - that each kind of terminal is followed, and no other file
   - that a restart is seen, and so is a brief reconnection among 60 other members with sockets
   - that nothing is left behind after SIGINT, SIGTERM, SIGHUP, SIGQUIT or SIGKILL, or if stet-exec
-    is killed
+    is killed, and that a killed stet-exec is told from the exit of a system's only process
 
 Before any pause, the tool also checks that a trial with no pause shows no reaction.
 

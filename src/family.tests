@@ -7,6 +7,7 @@ fn stat(pid: Pid, parent: Int, start_time: Int = 0) -> Stat {
     cpu: 0s,
     threads: 1,
     stack: 0,
+    exit_status: 0,
   }
 }
 

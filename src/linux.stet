@@ -157,11 +157,12 @@ fn Tree.sockets_of(
   held
 }
 
-// The keeper waits for the whole system, so a process only outlives it if it was killed.
+// The command dies with the keeper, and the runtime reports that as if the command was killed. But
+// a keeper that ends by itself exits with 0, and stays in /proc until the shutdown waits for it.
 fn Tree.has_lost_keeper(self) -> Bool {
-  Exec.has_ended(@child) and @family.any(id => {
-    procfs.stat(id.pid) is some(stat) and stat.id == id and not stat.has_exited()
-  })
+  if not Exec.has_ended(@child) { return false }
+  keeper = procfs.stat(@keeper) else return true
+  keeper.parent != unix.Process.pid() or keeper.exit_status != 0
 }
 
 type Sent = done | gone | failed(Text)
@@ -206,7 +207,7 @@ pub Linux is Bench {
     edit tree = @tree else return :ok([])
     {
       processes = tree.sample(@socket_mount)
-      if processes.is_empty() and tree.has_lost_keeper() {
+      if tree.has_lost_keeper() {
         return :failed("the helper process stet-exec was killed, so the system can't be watched")
       }
 

@@ -13,6 +13,7 @@ pub data Stat {
   cpu: Duration,
   threads: Int,
   stack: Int,
+  exit_status: Int,  // This is as wait(2) would give it, or 0 while it runs.
 }
 
 pub fn Stat.is_dead(self) -> Bool { @state is 'Z' | 'X' }
@@ -50,6 +51,7 @@ pub fn parse_stat(text: [u8]) -> Stat? {
     cpu: tick * (try stat_number(fields, 14)) + tick * (try stat_number(fields, 15)),
     threads: try stat_number(fields, 20),
     stack: try stat_number(fields, 28),
+    exit_status: try stat_number(fields, 52),
   }
 }
 

@@ -3,7 +3,8 @@ fn stat_line(name: [u8], state: Str = "S", threads: Int = 1) -> List<u8> {
     "2217 (",
     name,
     ") {state} 2214 2214 1419 0 -1 4194304 2927 6637 2 0 5 1 3 0 20 0 {threads} 0 10280 171 34",
-    " 18446744073709551615 94371840 94392320 140725123456768 0 0\n",
+    " 18446744073709551615 94371840 94392320 140725123456768 0 0",
+    " 0 0 0 0 0 0 0 17 1 0 0 0 0 0 0 0 0 0 0 0 0 9\n",
   ])
 }
 
@@ -20,6 +21,7 @@ test "a stat line is read the same whatever the program calls itself" (name: Lis
     cpu: 60ms,
     threads: 1,
     stack: 140725123456768,
+    exit_status: 9,
   }
 
   expect parse_stat(stat_line(name)) == expected
