@@ -123,8 +123,6 @@ pub fn judge(
     baseline.members.filter(member => member.id == paused or tail.survivor(member.id) is none)
   var found = Map<Reaction, Bool>()
   for brood in broods(baseline, whole) {
-    invariant every reaction, _ in found { is_unusual(baseline, reaction, whole) }
-
     who = brood.starter?.name else unknown
     for (kind, life) in brood.purposes(baseline, absent) {
       invariant every reaction, _ in found { is_unusual(baseline, reaction, whole) }
