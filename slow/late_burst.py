@@ -1,5 +1,9 @@
 #!/usr/bin/env python3
 """A burst of CPU in one launch's quiet time doesn't hide an endless spin, on real processes."""
+import os
+import sys
+
+sys.path.append(os.path.join(os.path.dirname(os.path.abspath(__file__)), "..", "test"))
 from rov import Survey
 
 options = "--shortest 80ms --longest 700ms"

@@ -7,6 +7,6 @@ top=$(cd "$(dirname "$0")/.." && pwd)
 folder=$(mktemp -d)
 trap 'rm -r "$folder"' EXIT
 cd "$folder"
-for name in test/serial_ports test/swaps test/stopped test/checks slow/late_burst test/listeners; do
-  FULL_SEARCH=1 PYTHONPATH="$top/test" "$top/$name.py"
+for name in test/serial_ports test/swaps test/stopped test/checks test/listeners slow/late_burst; do
+  FULL_SEARCH=1 "$top/$name.py"
 done

@@ -56,6 +56,10 @@ def idle():
 """
 
 
+def rows_of(table):
+    return [re.split(r"  +", line) for line in table.split("\n\n")[0].splitlines()[1:]]
+
+
 class Survey:
     def __init__(self, paused, members, options=timing):
         self.folder = tempfile.mkdtemp(dir=".")
@@ -72,8 +76,7 @@ class Survey:
         assert run.returncode == 0 and "Traceback" not in self.log
 
         tables = run.stdout.removeprefix("Quiet behavior\n").split("\nTolerances\n")
-        quiet, self.rows = [[re.split(r"  +", line) for line in each.split("\n\n")[0].splitlines()[1:]]
-                            for each in tables]
+        quiet, self.rows = map(rows_of, tables)
         self.sockets = {row[0]: row[2] for row in quiet}
         self.trials = [(int(launch), int(length), seen) for launch, length, seen
                        in re.findall(r"launch (\d+): .* paused for (\d+) ms: (.*)", run.stderr)]

@@ -1,5 +1,5 @@
 #!/usr/bin/env python3
-"""However a member comes to be stopped, it's reported, unless that's the pause or its own routine."""
+"""However a member comes to be stopped, it's reported, unless that's the pause or its routine."""
 from rov import Survey
 
 stop = "os.kill(os.getpid(), signal.%s)"
