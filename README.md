@@ -65,8 +65,8 @@ can be left behind if both are killed, or if the helper is killed during `--sett
 ## What it can't see
 - Processes that aren't descendants of the command, such as those that systemd or Docker starts.
 - Harm that doesn't show in /proc, such as a wrong output or a member that waits forever.
-- Pipes.
-- That a member is left stopped, if any quiet time has shown it stopped, or it runs under a debugger.
+- Pipes, since only sockets and terminals count as connections.
+- That a member is left stopped, if any quiet time has shown it stopped or it's under a debugger.
 - A terminal that's reopened between two samples, or opened again while it's still held. Nor one
   whose device file isn't directly in /dev or /dev/pts, though a link to it may be anywhere.
 - State that doesn't show in /proc, such as a count of retries. It can carry into the next trial,
@@ -89,12 +89,13 @@ can be left behind if both are killed, or if the helper is killed during `--sett
   and those trials stand. Make `--learn` longer than the system's slowest cycle.
 - That a launch is still starting, once all its members are there. A burst of CPU or a connection
   that comes after `--settle` is taken for routine, and can hide that member's short spins, retries
-  or leaks for the rest of the survey. A burst of over 35% of `--recovery` hides an endless spin too.
+  or leaks for the rest of the survey. A burst hides an endless spin too, if it fills over 70% of
+  half a recovery, or of a quiet time if that's shorter.
 
 ## What's proved
 The numbers are those of the rules in NOTES.md. The proofs take the kernel's word. They also take as
-given what was worked out from the samples: which processes stayed, exited, restarted or stopped, how much
-CPU they used and which sockets they had. That work is only tested.
+given what was worked out from the samples: which processes stayed, exited, restarted or stopped,
+how much CPU they used and which sockets they had. That work is only tested.
 
 1. **Timing.** A stop is confirmed only if every thread that was read is stopped or dead. A trial's
    length runs from a clock reading after that to one before the member is told to go on, and that
@@ -122,18 +123,26 @@ CPU they used and which sockets they had. That work is only tested.
 5. **Cleanup.** A trial that stops a member also tells it to go on, and a survey asks for its last
    launch to be shut down, even if it fails or is interrupted. That the processes then really end,
    and what happens if the tool is killed, are only tested.
-6. **Routine isn't blamed.** A member's peak, restarts, stops and passing sockets are those that its own
-   process showed. What a launch teaches is never forgotten, and every later trial is judged by it.
-   A spin needs more CPU than that peak, or a recovery that's busier than its busiest long stretch, and a restart or a stop needs a member that never had one
-   when quiet. A program that's started has to be outside its starter's helpers, or have a member's whole command that is, and a connection's
-   reaction needs a socket that isn't routine, the loss of more than are, or the lapse of a swapped
-   one. A quiet time that's thrown away teaches nothing. Finding whose helper a process is, counting
-   the sockets that stay open, recognizing a swap and its lapse, and knowing a socket again under
-   another address are only tested.
+6. **Routine isn't blamed.** A member's peaks, restarts, stops and passing sockets are those that
+   its own process showed. No routine that a launch teaches is forgotten, and every later trial is
+   judged by it. A quiet time that's thrown away teaches nothing. To be blamed:
+   - a spin needs more CPU than the member's peak, or a recovery busier than its busiest stretch
+   - a restart or a stop needs a member that never had one when quiet
+   - a new process needs a program, or a member's whole command, that its starter never ran then
+   - a connection's reaction needs a socket that isn't routine, the loss of more than are, or the
+     lapse of a swapped one
+
+   Finding whose helper a process is, counting the sockets that stay open, recognizing a swap and
+   its lapse, knowing a socket again under another address, and telling the tool's own pause from
+   another stop are only tested.
 7. **A routine stays with its member.** A member learns only from the member of the same name. Its
-   exit, restart, stop, CPU and sockets are judged with no sight of anyone else's routine. An exit is
-   always reported, and so are 30% of a core above its own peak or, over the recovery, above its busiest long stretch, and a stop or a restart that isn't
-   routine, if it survives the restart. The tool's own pause is never taken for a stop. That every lost connection and new program is reported is only tested.
+   exit, restart, stop, CPU and sockets are judged with no sight of anyone else's routine. These are
+   always reported:
+   - an exit
+   - 30% of a core above its own peak, or a recovery that's 30% above its own busiest stretch
+   - a stop that isn't routine, and a restart that isn't routine and that it survives
+
+   That every lost connection and new program is reported is only tested.
 8. **The relaunch check.** A relaunch is used only if its own quiet time passes the check against
    the first launch's, which never changes. It has as many members, running the first launch's
    programs. None has fewer steady sockets, unless it has passing ones in one of those two quiet
@@ -154,7 +163,9 @@ CPU they used and which sockets they had. That work is only tested.
   - that a routine helper, socket or burst of CPU outlasts a relaunch, and that the burst doesn't
     excuse another member's
   - that a routine socket isn't blamed when the kernel picks another port for it
-  - that each kind of terminal is followed, and no other file
+  - that each kind of terminal is followed, and no other file, though no test has a real serial port
+  - that a member is seen to be stopped, to lose a connection that it swaps, or to be replaced by a
+    watchdog that also checks it
   - that a restart is seen, and so is a brief reconnection among 60 other members with sockets
   - that nothing is left behind after SIGINT, SIGTERM, SIGHUP, SIGQUIT or SIGKILL, or if stet-exec
     is killed, and that a killed stet-exec is told from the exit of a system's only process
