@@ -1,7 +1,11 @@
 # Notes
 
 ## Open questions about the spec
-None.
+- Should an alarm sound if another process writes to the same stream between two pieces of its text?
+  It doesn't now, since the text then isn't in the stream, and a pipe doesn't say who wrote what.
+  Output and error are searched apart, so a logger on the other one doesn't get in the way.
+- Should a member that exits or loses a connection during a trial's round be that trial's reaction?
+  It may be a late reaction or the check's doing. It now gets a note and a relaunch, but no row.
 
 ## Rules that must always hold
 1. A pause is timed from the moment that every thread of the member is seen to be stopped.
@@ -16,6 +20,13 @@ None.
 8. A relaunch is checked by its own quiet time and the first launch's. What other launches taught
    never lets it off.
 9. The tool never opens, reads, writes or configures a member's serial port.
+10. Nobody is paused until every check has passed in that launch, since the last pause. No check
+    runs during a pause, a recovery or a quiet time.
+11. However the tool ends, nothing that a check started is left running.
+12. What a check makes the system do in a round is neither blamed on a pause nor learned as routine.
+13. An alarm that sounds in a trial or its round is that trial's lasting reaction. One in a quiet
+    time that's used, or in its round, stops the survey. No other sounds.
+14. Watching the output doesn't hold a member up, stretch a pause or use ever more memory.
 
 ## Other rules that a user would notice
 - A member is a process that's there for the whole quiet time. It's named for its program, or for an
@@ -47,11 +58,13 @@ None.
 - A helper is routine under every name that it ran as. If it outlives its starter, it's routine for
   whoever adopts it too. It doesn't excuse a new program that it runs, but an ignored program does.
 - A trial counts neither for nor against a reaction that it may have hidden: the member exited,
-  restarted or lost the connection for good, or someone else ended the pause.
+  restarted or lost the connection for good, or someone else ended the pause. Only the last of those
+  hides a failed check or an alarm.
 - A member that isn't confirmed stopped within 5 s is marked unfinished, and the survey goes on.
-- A relaunch has three quiet times to show the same members, with as many steady sockets. Otherwise
-  the survey stops. One that doesn't show them is thrown away. The count of sockets isn't checked
-  for a member that has passing ones in that quiet time or in the first launch's.
+- A relaunch has three quiet times to show the same members, with as many steady sockets, and then
+  to pass its checks. Otherwise the survey stops. One that doesn't is thrown away. The count of
+  sockets isn't checked for a member that has passing ones in that quiet time or in the first
+  launch's.
 - Copies keep their names, and so their routines, by their arguments, or else by their order.
 - If a steady or swapped socket has a new address after a relaunch, such as a port that the kernel
   picked, what was routine at the old address is routine at the new one too. Where several of a
@@ -70,3 +83,12 @@ None.
   system.
 - Ctrl-Z is ignored.
 - A member whose descriptors the kernel hides shows "hidden", and has no connection reactions.
+- A check's NAME has only ASCII letters. A carriage return in an alarm's TEXT is a line break.
+- A trial whose round is interrupted is dropped whole, with whatever its recovery showed.
+- The sockets that a member has after a round count as its steady ones. A process that the system
+  started in a round is never a member or a reaction, unless it stands in for a member that exited.
+- A member that exits in a quiet time's round counts as a failed check does there.
+- A check that can't be started, or whose stet-exec is killed, stops the survey and is no finding.
+- An alarm that's written in pieces sounds when its last piece is written. Pieces in two launches,
+  or in output and error, don't join.
+- With an alarm, the log is written by the tool, and the survey stops if that fails.
