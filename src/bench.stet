@@ -15,7 +15,12 @@ pub port Bench {
   freeze(id: ProcessId) -> done | gone | failed(Text)
   is_frozen(id: ProcessId) within forever -> yes | no | gone | failed(Text)
   thaw(id: ProcessId) -> done | gone | failed(Text)
+
+  // Runs a line for sh. Nothing that it started is left when this returns.
+  run_check(command: Str, timeout: Duration) within forever -> ended(Ending) | failed(Text)
 }
+
+pub type Ending = exited(Int) | killed(Int) | ran_out
 
 // Why the work can't go on.
 pub type Halt = interrupted | trouble(Text)
@@ -40,6 +45,14 @@ pub fn shut_down() {
 pub fn sample() -> List<Process> {
   match Bench.sample() {
     :ok(processes) => processes
+    :failed(why) => fail Halt.trouble(why)
+    :timed_out | :canceled | :malformed => fail Halt.interrupted
+  }
+}
+
+pub fn run_check(command: Str, timeout: Duration) -> Ending {
+  match Bench.run_check(command, timeout) {
+    :ended(ending) => ending
     :failed(why) => fail Halt.trouble(why)
     :timed_out | :canceled | :malformed => fail Halt.interrupted
   }

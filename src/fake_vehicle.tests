@@ -1,5 +1,6 @@
 // A made-up vehicle in simulated time, whose parts do the jobs that a test gives them. Its one
 // hidden timeout is that nav exits after 300 ms without the imu.
+import sim
 import ./bench { Bench }
 import ./process { Inode, Link, Pid, Process, ProcessId }
 import ./scenes { id, running, tcp_to }
@@ -23,6 +24,7 @@ pub type Deed =
   | reconnects     // It swaps its steady socket for a new one.
   | is_stopped
   | is_absent
+  | answers_wrongly  // The check `depth` exits with 4.
 
 // A job is timed from a launch, or from the stop in a trial. Both are numbered from 1.
 pub type Cue = launch(Int) | trial(Int)
@@ -46,6 +48,14 @@ pub fn FakeVehicle.new(take jobs: List<Job>, moves_bus: Bool = false) -> FakeVeh
 fn FakeVehicle.pid(self, part: Part) -> Pid { 1000 * @launches + Int(part) }
 
 fn FakeVehicle.time_since(self, cue: Cue) -> Duration? { Clock.monotonic() - try @cues.get(cue) }
+
+fn FakeVehicle.is_doing(self, deed: Deed) -> Bool {
+  @jobs.any(
+    job => job.deed == deed
+      and @time_since(job.cue) is some(time)
+      and job.after <= time < job.after + job.length
+  )
+}
 
 fn FakeVehicle.nav_has_exited(self) -> Bool {
   not @has_nav or (@frozen == id(@pid(:imu)) and (@time_since(:trial(@trials)) else 0s) >= 300ms)
@@ -76,6 +86,7 @@ fn FakeVehicle.processes_of(self, part: Part) -> List<Process> {
       :reconnects => if sockets.swap_remove(0) is some(link) { sockets[1 + index] = link }
       :is_stopped => if not is_over { own.is_stopped = true }
       :is_absent => if not is_over { return [] }
+      :answers_wrongly => {}
     }
   }
 
@@ -102,6 +113,24 @@ pub FakeVehicle is Bench {
     var parts = copy Part.all[..]
     if @launches % 2 == 0 { parts.swap(Int(Part.left_motor), Int(Part.right_motor)) }
     :ok(parts.flat_map(part => @processes_of(part)))
+  }
+
+  // `depth` asks nav a question, which takes 150 ms.
+  fn run_check(edit self, command: Str, timeout: Duration) -> Bench.run_check {
+    match command {
+      "true" => :ended(:exited(0))
+      "exit 3" => :ended(:exited(3))
+      "kill $$" => :ended(:killed(15))
+      "depth" if @nav_has_exited() => :ended(:exited(1))
+      "depth" => {
+        Sim.delay(150)
+        :ended(:exited(if @is_doing(:answers_wrongly) { 4 } else { 0 }))
+      }
+      else => {
+        Sim.delay(timeout.ms())
+        :ended(:ran_out)
+      }
+    }
   }
 
   fn freeze(edit self, frozen: ProcessId) -> Bench.freeze {

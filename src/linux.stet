@@ -2,8 +2,9 @@
 import exec
 import io
 import sockets
+import tasks
 import unix
-import ./bench { Bench, Halt }
+import ./bench { Bench, Ending, Halt }
 import ./family
 import ./proc_text { Stat }
 import ./process { Inode, Link, Pid, Process, ProcessId }
@@ -47,6 +48,10 @@ fn find_socket_mount() -> Int? {
   procfs.descriptors(unix.Process.pid()).first_where(each => not before.has(each))?.mount
 }
 
+fn Linux.logged(self) -> exec.Stdio {
+  if @log is some(path) { :file(path, :append) } else { :discard }
+}
+
 fn Linux.start(self) -> Tree {
   // The tree's root is a child of this program, and nobody is known to be in it yet.
   claim if succeeds {
@@ -59,7 +64,7 @@ fn Linux.start(self) -> Tree {
   picked_ports = procfs.picked_ports()
   outsiders = Set.of(procfs.pids())
   options = exec.Start {
-    output: if @log is some(path) { :file(path, :append) } else { :discard },
+    output: @logged(),
     error: :same_as_output,
     group: :tree(forever),  // A launcher may exit and leave the members running.
   }
@@ -214,6 +219,28 @@ pub Linux is Bench {
       :ok(processes)
     } catch e {
       if e.reason is :canceled { :canceled } else { :failed("can't read {e}") }
+    }
+  }
+
+  fn run_check(self, command: Str, timeout: Duration) -> Bench.run_check {
+    options = exec.Start { output: @logged(), error: :same_as_output, group: :tree(0s) }
+    child = match exec.start(exec.any_program("sh", ["-c", "--", command]), options) {
+      :started(started) => started
+      :not_runnable => return :failed("can't start sh for a check")
+      :failed(:canceled) => return :canceled
+      :failed(cause) => return :failed("can't start sh for a check: {cause}")
+    }
+
+    match tasks.limit_waits(timeout, () => exec.wait_for_end(child)) {
+      :exited(code) => :ended(:exited(code))
+      :killed(signal) => :ended(:killed(signal))
+      :gone | :timed_out => {
+        if exec.stop(child, :kill, 0s) is :timed_out {
+          return :failed("part of a check is still running, and can't be killed")
+        }
+
+        if tasks.is_canceled() { :canceled } else { :ended(:ran_out) }
+      }
     }
   }
 

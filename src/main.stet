@@ -8,6 +8,7 @@ import ./linux { Linux }
 import ./recording { cpu_window }
 import ./report
 import ./rig { Setup }
+import ./round { Check }
 import ./search { Plan, Repeats }
 import ./survey { Findings, Request }
 
@@ -22,28 +23,54 @@ type Watching = Duration where it >= cpu_window * 2, "has to be at least 400ms"
 // A path, or the name of one copy, would match nothing, and the program would be paused after all.
 type Program = Text where not it.has('/'), "has to be a program's name, with no slash"
 
+type Timeout = Duration where it > 0s, "has to be above zero"
+
+type CheckOption = Text
+  where parse_check(it) is not none,
+    "has to be NAME=COMMAND, with a NAME of letters, digits, - and _"
+
+fn parse_check(text: Str) -> Check? {
+  (name, some(command)) = text.cut('=') else return none
+  is_name = name.bytes.all(each => each.is_letter() or each.is_digit() or each is '-' | '_')
+  if name.is_empty() or not is_name or command.is_empty() { return none }
+  Check { name, command }
+}
+
+fn checks_of(options: [CheckOption]) -> List<Check> {
+  options.filter_map(each => parse_check(each))
+}
+
+fn are_named_apart(checks: [Check]) -> Bool {
+  Set.of(checks.map(each => each.name)).size == checks.size
+}
+
 // Launches COMMAND, freezes one of its processes at a time for growing intervals, and prints the
 // pause at which each reaction begins.
 data Options {
-  pause: List<Text>,        // pause only this member
-  ignore: List<Program>,    // neither pause nor watch this program
-  list: Bool,               // show the members and their quiet behavior, and pause nobody
-  shortest: Step = 10ms,    // the first pause
-  longest: Step = 5s,       // the longest pause
-  precision: Step = 20ms,   // narrow each range to this width
-  repeats: Repeats = 2,     // try each end of a range this many times
-  settle: Time = 1s,        // how long the system takes to start
-  learn: Watching = 2s,     // how long to learn after each launch
-  recovery: Watching = 2s,  // how long to watch after a pause
-  log: cli.File?,           // add the system's output to this file
-  quiet: Bool,              // don't print each trial on standard error
+  pause: List<Text>,            // pause only this member
+  ignore: List<Program>,        // neither pause nor watch this program
+  list: Bool,                   // show the members and their quiet behavior, and pause nobody
+  shortest: Step = 10ms,        // the first pause
+  longest: Step = 5s,           // the longest pause
+  precision: Step = 20ms,       // narrow each range to this width
+  repeats: Repeats = 2,         // try each end of a range this many times
+  settle: Time = 1s,            // how long the system takes to start
+  learn: Watching = 2s,         // how long to learn after each launch
+  recovery: Watching = 2s,      // how long to watch after a pause
+  check: List<CheckOption>,     // a line for sh that has to pass after each trial
+  check_timeout: Timeout = 2s,  // how long a check may take
+  log: cli.File?,               // add the system's output to this file
+  quiet: Bool,                  // don't print each trial on standard error
   program: cli.Setting,
   arguments: cli.Rest,
-} where shortest <= longest, "--shortest is above --longest"
+}
+  where shortest <= longest, "--shortest is above --longest",
+    are_named_apart(checks_of(check)), "two checks have the same NAME"
 
 Options is cli.Cli {
   pause as "-p --pause MEMBER",
   ignore as "--ignore PROGRAM",
+  check as "--check NAME=COMMAND",
   quiet as "-q --quiet",
   program as "COMMAND",
   arguments as "ARGUMENT"
@@ -51,7 +78,14 @@ Options is cli.Cli {
 
 fn Options.request(self) -> Request {
   Request {
-    setup: Setup { settle: @settle, learn: @learn, recovery: @recovery, ignored: @ignore },
+    setup: Setup {
+      settle: @settle,
+      learn: @learn,
+      recovery: @recovery,
+      ignored: @ignore,
+      checks: checks_of(@check),
+      check_timeout: @check_timeout,
+    },
     plan: Plan {
       shortest: @shortest.ms(),
       longest: @longest.ms(),

@@ -3,13 +3,21 @@ import ./bench { Bench, Halt }
 import ./pause
 import ./quiet { Baseline }
 import ./reactions
+import ./round { Check }
 import ./search { Length }
 import ./trial { Reaction, Sighting, Trial }
 
 // A relaunch that's slower than the first is given this many quiet times to come up in.
 const learning_attempts = 3
 
-pub data Setup { settle: Duration, learn: Duration, recovery: Duration, ignored: List<Text> }
+pub data Setup {
+  settle: Duration,
+  learn: Duration,
+  recovery: Duration,
+  ignored: List<Text>,
+  checks: List<Check> = [],
+  check_timeout: Duration = forever,
+}
 
 pub type Rig {
   setup: Setup,
@@ -39,7 +47,8 @@ fn learn(setup: Setup) -> Baseline {
   quiet.learn(pause.observe(setup.learn, stretch: setup.recovery / 2), setup.ignored)
 }
 
-pub fn Rig.start(setup: Setup) -> Rig {
+// `shown` gets the quiet behavior as soon as it's known, even if the system is then refused.
+pub fn Rig.start(setup: Setup, edit shown: Baseline?) -> Rig {
   claim if succeeds {
     last learn returned found
       and identical(result.first, found)
@@ -52,6 +61,12 @@ pub fn Rig.start(setup: Setup) -> Rig {
   first = learn(setup)
   if first.members.is_empty() {
     fail Halt.trouble("no process of the system stayed running. --log keeps what it prints")
+  }
+
+  shown = first
+  complaints = round.run(setup.checks, setup.check_timeout).complaints()
+  if not complaints.is_empty() {
+    fail Halt.trouble("before any pause, {complaints.join(", ")}")
   }
 
   Rig { setup, first, learned: first, live: first }

@@ -3,7 +3,8 @@ import ./fake_bench { FakeBench, Habits }
 import ./scenes { lasting, passing }
 
 fn started() -> Rig {
-  Rig.start(Setup { settle: 1s, learn: 1s, recovery: 1s, ignored: [] })
+  var shown: Baseline? = none
+  Rig.start(Setup { settle: 1s, learn: 1s, recovery: 1s, ignored: [] }, edit shown)
 }
 
 const touchy = Habits { reconnects_after: 100ms, exits_after: 300ms }

@@ -54,7 +54,7 @@ fn explore(request: Request, edit findings: Findings, tell: fn(Str)) {
   // Only the members that the user chose are paused, and nobody is for a listing.
   claim before Rig.try_pause(_, name, _) {
     not request.only_lists
-      and any Rig.start(_) returned first { is_chosen(first.learned, request.chosen, name) }
+      and any Rig.start(_, _) returned first { is_chosen(first.learned, request.chosen, name) }
   }
 
   // And a survey that finishes has a series for each of them.
@@ -83,8 +83,7 @@ fn explore(request: Request, edit findings: Findings, tell: fn(Str)) {
   }
 
   tell("launching the system, and learning its quiet behavior")
-  var system = Rig.start(request.setup)
-  findings.baseline = system.learned
+  var system = Rig.start(request.setup, edit findings.baseline)
   if request.only_lists { return }
   names = members_to_pause(system.learned, request.chosen)
 

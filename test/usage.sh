@@ -30,3 +30,25 @@ expect 1 'no process of the system stayed running' $quick --log log sh -c 'echo 
 grep -q 'no sonar' log
 expect 1 'no member is called helm. The system has sleep' $quick --pause helm sleep 60
 expect 1 'with no pause at all, sleep exits' $quick --longest 6s sleep 5
+
+for check in depth =true depth= 'a b=true'; do
+  expect 2 'NAME=COMMAND' --check "$check" touch launched
+done
+expect 2 'same NAME' --check a=true --check a=false touch launched
+expect 2 'above zero' --check-timeout 0s touch launched
+expect 2 '--check-timeout' --check-timeout -1s touch launched
+[ ! -e launched ]
+
+expect 0 sleep $quick --list --check 'mode=test a=b = a=b' --check 'A-b_1=! read line' sleep 60
+for list in --list ''; do
+  expect 1 'check depth exited with 3' $quick $list --check 'depth=exit 3' sleep 60
+  expect 1 'check slow ran out of time' $quick $list --check 'slow=echo $$ > pid; exec sleep 9' \
+    --check-timeout 300ms sleep 60
+  [ ! -e "/proc/$(cat pid)" ]
+done
+
+# A check's output goes only to the log.
+expect 0 sleep $quick --list --check 'a=echo loud; echo louder >&2' sleep 60
+if grep loud out; then exit 1; fi
+expect 0 sleep $quick --list --log said --check 'a=echo one >&2' --check 'b=echo two' sleep 60
+[ "$(xargs < said)" = 'one two' ]

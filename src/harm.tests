@@ -1,0 +1,75 @@
+// Surveys of a vehicle whose team has said what harm looks like.
+import sim
+import ./bench { Bench, Halt }
+import ./fake_vehicle { Deed, FakeVehicle, Job, Part }
+import ./rig { Setup }
+import ./round { Check }
+import ./search { Plan }
+import ./survey { Findings, Request }
+
+const depth = Check { name: "depth", command: "depth" }
+const fine = Check { name: "fine", command: "true" }
+
+// A launch's first quiet time is from 400 ms to 1400 ms.
+fn request_with(checks: [Check]) -> Request {
+  Request {
+    setup: Setup {
+      settle: 400ms,
+      learn: 1s,
+      recovery: 600ms,
+      ignored: [],
+      checks: copy checks,
+      check_timeout: 500ms,
+    },
+    plan: Plan { shortest: 40, longest: 700, precision: 20, repeats: 2 },
+    chosen: ["imu"],
+    only_lists: false,
+  }
+}
+
+data Outcome { findings: Findings, halt: Halt? }
+
+fn surveyed(request: Request) -> Outcome {
+  sim.set_max_delay(0ms)
+  var findings = Findings {}
+  survey.run(request, edit findings, _ => {}) catch halt { return Outcome { findings, halt } }
+  Outcome { findings, halt: none }
+}
+
+fn from_launch(launch: Int, who: Part, deed: Deed, length: Duration, after: Duration = 0s) -> Job {
+  Job { who, deed, cue: :launch(launch), after, length }
+}
+
+with Bench = FakeVehicle([])
+
+test "a check that fails after the first quiet time stops a survey or a listing" {
+  (command, ending) = each(
+    ("exit 3", "exited with 3"),
+    ("kill $$", "was killed by signal 15"),
+    ("sleep 9", "ran out of time"),
+  )
+  checks: List<Check> = [Check { name: "first", command }, fine]
+  outcome = surveyed(Request { ..request_with(checks), only_lists: each(false, true) })
+  expect outcome.halt == Halt.trouble("before any pause, check first {ending}")
+  expect outcome.findings.baseline is not none and outcome.findings.series.is_empty()
+  expect Bench.run_check.calls.map(call => call.args.command) == [command, "true"]
+  expect Bench.freeze never called
+}
+
+test "a listing runs one round, which ends with a rest" {
+  started = Clock.monotonic()
+  expect surveyed(Request { ..request_with([depth, fine]), only_lists: true }).halt is none
+  expect Clock.monotonic() - started == 400ms + 1s + 150ms + 200ms
+}
+
+test "with no checks, there's no rest" {
+  started = Clock.monotonic()
+  expect surveyed(Request { ..request_with([]), only_lists: true }).halt is none
+  expect Clock.monotonic() - started == 400ms + 1s
+}
+
+test "every check that fails is named"
+    with Bench = FakeVehicle([from_launch(1, :nav, :answers_wrongly, 1h)]) {
+  expect surveyed(request_with([depth, fine, Check { name: "last", command: "exit 3" }])).halt
+    == Halt.trouble("before any pause, check depth exited with 4, check last exited with 3")
+}
