@@ -7,6 +7,7 @@ top=$(cd "$(dirname "$0")/.." && pwd)
 folder=$(mktemp -d)
 trap 'rm -r "$folder"' EXIT
 cd "$folder"
-for name in test/serial_ports test/swaps test/stopped test/checks test/listeners slow/late_burst; do
+for name in test/serial_ports test/swaps test/stopped test/checks test/listeners slow/late_burst \
+    test/hangs; do
   FULL_SEARCH=1 "$top/$name.py"
 done

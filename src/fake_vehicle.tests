@@ -1,5 +1,5 @@
-// A made-up vehicle in simulated time, whose parts do the jobs that a test gives them. Its one
-// hidden timeout is that nav exits after 300 ms without the imu.
+// A made-up vehicle in simulated time, whose parts do the jobs that a test gives them. Its
+// hidden timeouts are nav's, which by default only exits after 300 ms without the imu.
 import sim
 import ./bench { Bench }
 import ./process { Inode, Link, Pid, Process, ProcessId }
@@ -31,18 +31,26 @@ pub type Cue = launch(Int) | trial(Int)
 
 pub data Job { who: Part, deed: Deed, cue: Cue, after: Duration, length: Duration }
 
+// How long nav has to go without the imu.
+pub data Timeouts { exits_after: Duration = 300ms, hangs_after: Duration = forever }
+
 pub shared type FakeVehicle {
+  timeouts: Timeouts,
   jobs: List<Job>,
   moves_bus: Bool,  // The address that every part connects to is a new one in each launch.
   launches: Size = 0,
   trials: Size = 0,
   cues: Map<Cue, MonotonicTime> = Map(),  // These have come since the last launch.
   frozen: ProcessId? = none,
-  has_nav: Bool = true,
+  longest_silence: Duration = 0s,  // This is the imu's longest finished pause in this launch.
 }
 
-pub fn FakeVehicle.new(take jobs: List<Job>, moves_bus: Bool = false) -> FakeVehicle {
-  FakeVehicle { jobs, moves_bus }
+pub fn FakeVehicle.new(
+  take jobs: List<Job>,
+  moves_bus: Bool = false,
+  timeouts: Timeouts = Timeouts {},
+) -> FakeVehicle {
+  FakeVehicle { timeouts, jobs, moves_bus }
 }
 
 fn FakeVehicle.pid(self, part: Part) -> Pid { 1000 * @launches + Int(part) }
@@ -57,9 +65,12 @@ fn FakeVehicle.is_doing(self, deed: Deed) -> Bool {
   )
 }
 
-fn FakeVehicle.nav_has_exited(self) -> Bool {
-  not @has_nav or (@frozen == id(@pid(:imu)) and (@time_since(:trial(@trials)) else 0s) >= 300ms)
+fn FakeVehicle.silence(self) -> Duration {
+  if @frozen != id(@pid(:imu)) { return @longest_silence }
+  max(@longest_silence, @time_since(:trial(@trials)) else 0s)
 }
+
+fn FakeVehicle.nav_has_exited(self) -> Bool { @silence() >= @timeouts.exits_after }
 
 // Returns a part's process, and then any that it has started.
 fn FakeVehicle.processes_of(self, part: Part) -> List<Process> {
@@ -99,7 +110,7 @@ pub FakeVehicle is Bench {
   fn launch(edit self) -> Bench.launch {
     @launches += 1
     @cues[:launch(@launches)] = Clock.monotonic()
-    @has_nav = true
+    @longest_silence = 0s
     :done
   }
 
@@ -122,7 +133,7 @@ pub FakeVehicle is Bench {
       "exit 3" => :ended(:exited(3))
       "kill $$" => :ended(:killed(15))
       "depth" if @nav_has_exited() => :ended(:exited(1))
-      "depth" => {
+      "depth" if @silence() < @timeouts.hangs_after => {
         Sim.delay(150)
         :ended(:exited(if @is_doing(:answers_wrongly) { 4 } else { 0 }))
       }
@@ -143,7 +154,7 @@ pub FakeVehicle is Bench {
   fn is_frozen(self, _id: ProcessId) -> Bench.is_frozen { :yes }
 
   fn thaw(edit self, _id: ProcessId) -> Bench.thaw {
-    @has_nav = not @nav_has_exited()
+    @longest_silence = @silence()
     @frozen = none
     :done
   }

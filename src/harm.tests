@@ -1,11 +1,14 @@
 // Surveys of a vehicle whose team has said what harm looks like.
 import sim
+import tasks
 import ./bench { Bench, Halt }
-import ./fake_vehicle { Deed, FakeVehicle, Job, Part }
+import ./fake_vehicle { Deed, FakeVehicle, Job, Part, Timeouts }
+import ./report
 import ./rig { Setup }
 import ./round { Check }
 import ./search { Plan }
 import ./survey { Findings, Request }
+import ./trial { Trial }
 
 const depth = Check { name: "depth", command: "depth" }
 const fine = Check { name: "fine", command: "true" }
@@ -35,6 +38,9 @@ fn surveyed(request: Request) -> Outcome {
   survey.run(request, edit findings, _ => {}) catch halt { return Outcome { findings, halt } }
   Outcome { findings, halt: none }
 }
+
+fn Outcome.trials(self) -> List<Trial> { copy @findings.series[0].trials[1..] }
+fn Outcome.text(self) -> Text { report.tolerance_table(@findings.series) }
 
 fn from_launch(launch: Int, who: Part, deed: Deed, length: Duration, after: Duration = 0s) -> Job {
   Job { who, deed, cue: :launch(launch), after, length }
@@ -72,4 +78,55 @@ test "every check that fails is named"
     with Bench = FakeVehicle([from_launch(1, :nav, :answers_wrongly, 1h)]) {
   expect surveyed(request_with([depth, fine, Check { name: "last", command: "exit 3" }])).halt
     == Halt.trouble("before any pause, check depth exited with 4, check last exited with 3")
+}
+
+const hangs = Timeouts { exits_after: forever, hangs_after: 200ms }
+const sturdy = Timeouts { exits_after: forever }
+
+test "a check finds a hang, and the system is relaunched after each"
+    with Bench = FakeVehicle([], timeouts: hangs) {
+  outcome = surveyed(request_with([depth, fine]))
+  expect outcome.halt is none and outcome.text() == """
+    PAUSED  REACTION           TOLERATED  HARMFUL  AFTERWARD  CONTRADICTED
+    imu     check depth fails     180 ms   200 ms  LASTING    no
+
+    """
+
+  var launch = 1
+  for done in outcome.trials() {
+    expect done.launch == launch
+    if done.length >= 200 { launch += 1 }
+  }
+}
+
+test "a round follows a trial in which a member exits, and that hides no check" {
+  outcome = surveyed(request_with([depth, Check { name: "nav", command: "true" }]))
+  expect outcome.text() == """
+    PAUSED  REACTION           TOLERATED  HARMFUL  AFTERWARD  CONTRADICTED
+    imu     nav exits             280 ms   300 ms  LASTING    no
+    imu     check depth fails     280 ms   300 ms  LASTING    no
+
+    """
+}
+
+test "a check that fails with no pause refuses the survey"
+    with Bench = FakeVehicle([from_launch(1, :nav, :answers_wrongly, 1h, after: 2s)]) {
+  expect surveyed(request_with([depth])).halt == Halt.trouble(
+    "with no pause at all, check depth fails (lasting). Try a longer --settle or --learn, or --ignore a program"
+  )
+  expect Bench.freeze never called
+}
+
+test "a round that's interrupted is no finding, even if a check has failed"
+    with Bench = FakeVehicle([], timeouts: hangs) {
+  sim.set_max_delay(0ms)
+  request = Request {
+    ..request_with([depth, depth]),
+    plan: Plan { shortest: 200, longest: 200, precision: 200, repeats: 1 },
+  }
+
+  // The trial's round is from 4000 ms to 5200 ms, of which the last 200 ms are its rest.
+  outcome = tasks.limit_waits(each(4100ms, 4600ms, 5100ms), () => surveyed(request))
+  expect outcome.halt == Halt.interrupted and outcome.trials().is_empty()
+  expect Bench.thaw called and Bench.run_check.calls.size > 4
 }

@@ -28,6 +28,7 @@ fn verb(kind: Kind) -> Text {
     :starts(program) => "starts {program}"
     :runs_briefly => "runs a short-lived process"
     :is_resumed => "is resumed by another process"
+    :check_fails => "fails"
   }
 }
 

@@ -3,7 +3,7 @@ import ./bench { Bench, Halt }
 import ./pause
 import ./quiet { Baseline }
 import ./reactions
-import ./round { Check }
+import ./round { Check, Round }
 import ./search { Length }
 import ./trial { Reaction, Sighting, Trial }
 
@@ -47,6 +47,8 @@ fn learn(setup: Setup) -> Baseline {
   quiet.learn(pause.observe(setup.learn, stretch: setup.recovery / 2), setup.ignored)
 }
 
+fn run_round(setup: Setup) -> Round { round.run(setup.checks, setup.check_timeout) }
+
 // `shown` gets the quiet behavior as soon as it's known, even if the system is then refused.
 pub fn Rig.start(setup: Setup, edit shown: Baseline?) -> Rig {
   claim if succeeds {
@@ -64,7 +66,7 @@ pub fn Rig.start(setup: Setup, edit shown: Baseline?) -> Rig {
   }
 
   shown = first
-  complaints = round.run(setup.checks, setup.check_timeout).complaints()
+  complaints = run_round(setup).complaints()
   if not complaints.is_empty() {
     fail Halt.trouble("before any pause, {complaints.join(", ")}")
   }
@@ -75,7 +77,8 @@ pub fn Rig.start(setup: Setup, edit shown: Baseline?) -> Rig {
 // Runs the trial with no pause, which is as long as the longest one with a pause.
 pub fn Rig.rehearse(edit self, longest: Length) -> Trial {
   baseline = @take_live()
-  sightings = reactions.judge(baseline, pause.rehearse(Duration.from_ms(longest), @setup.recovery))
+  watch = pause.rehearse(Duration.from_ms(longest), @setup.recovery)
+  sightings = reactions.judge(baseline, watch) + run_round(@setup).sightings()
   if sightings.is_empty() { @live = baseline }
   Trial { number: 0, launch: @launches, planned: 0, length: 0, sightings }
 }
@@ -91,8 +94,11 @@ pub fn Rig.try_pause(edit self, name: Str, planned: Length) -> Trial {
   claim if succeeds {
     last reactions.judge(baseline, _) returned found
       and baseline.knows(@learned)
-      and (every each in found { result.sightings.has(each) })
-      and every each in result.sightings { found.has(each) or each.reaction.kind is :is_resumed }
+      and last Round.sightings returned told
+      and (every each in found + told { result.sightings.has(each) })
+      and every each in result.sightings {
+        found.has(each) or told.has(each) or each.reaction.kind is :is_resumed
+      }
   }
 
   // Nothing is added to that, for this trial or the next. Only a relaunch teaches anything.
@@ -138,6 +144,7 @@ pub fn Rig.try_pause(edit self, name: Str, planned: Length) -> Trial {
     })
   }
 
+  sightings += run_round(@setup).sightings()
   @trials += 1
   done = Trial {
     number: @trials,

@@ -1,6 +1,7 @@
 // Runs the team's checks, which look for harm that doesn't show in /proc.
 import ./bench { Bench, Ending }
 import ./pause
+import ./trial { Reaction, Sighting }
 
 // The system gets this long to finish what the checks made it do.
 const rest = 200ms
@@ -32,3 +33,11 @@ fn Failure.describe(self) -> Text {
 
 // Returns each reason why the quiet time before this round can't be used.
 pub fn Round.complaints(self) -> List<Text> { @failures.map(each => each.describe()) }
+
+// Returns what this round adds to the trial before it.
+pub fn Round.sightings(self) -> List<Sighting> {
+  @failures.map(each => Sighting {
+    reaction: Reaction { who: "check {each.name}", kind: :check_fails },
+    is_lasting: true,
+  })
+}

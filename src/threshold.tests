@@ -60,3 +60,9 @@ test "a reaction that lasts from the start has one" {
   expect harms(trials) == [lasting_spin]
   expect range(trials, lasting_spin) == (0, 40, [80])
 }
+
+test "a member's exit hides no check, even if the member has the check's name" {
+  failure = lasting("check depth", :check_fails)
+  trials = series([(100, [lasting("check depth", :exits)]), (200, [failure])])
+  expect find(trials, Harm { reaction: failure.reaction, must_last: true })?.tolerated.length == 100
+}

@@ -5,6 +5,7 @@ set, as slow/thresholds.sh does, it's a whole search, and each range is checked 
 """
 import os
 import re
+import shlex
 import subprocess
 import tempfile
 
@@ -68,7 +69,7 @@ class Survey:
                 file.write(f"{prelude}{source}\nidle()\n")
         with open(f"{self.folder}/launch", "w") as file:
             file.write(launcher)
-        command = [os.environ["PROGRAM"], "-p", paused, "--log", "log", *options.split(),
+        command = [os.environ["PROGRAM"], "-p", paused, "--log", "log", *shlex.split(options),
                    "python3", "-S", "launch", *members]
         run = subprocess.run(command, cwd=self.folder, capture_output=True, text=True, timeout=300)
         self.log = open(f"{self.folder}/log").read()
@@ -78,6 +79,7 @@ class Survey:
         tables = run.stdout.removeprefix("Quiet behavior\n").split("\nTolerances\n")
         quiet, self.rows = map(rows_of, tables)
         self.sockets = {row[0]: row[2] for row in quiet}
+        self.routines = {row[0]: row[3] for row in quiet}
         self.trials = [(int(launch), int(length), seen) for launch, length, seen
                        in re.findall(r"launch (\d+): .* paused for (\d+) ms: (.*)", run.stderr)]
 
