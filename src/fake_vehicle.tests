@@ -24,7 +24,7 @@ pub type Deed =
   | reconnects     // It swaps its steady socket for a new one.
   | is_stopped
   | is_absent
-  | answers_wrongly  // The check `depth` exits with 4.
+  | answers_wrongly  // The checks `depth` and `gauge` exit with 4.
 
 // A job is timed from a launch, or from the stop in a trial. Both are numbered from 1.
 pub type Cue = launch(Int) | trial(Int)
@@ -126,12 +126,13 @@ pub FakeVehicle is Bench {
     :ok(parts.flat_map(part => @processes_of(part)))
   }
 
-  // `depth` asks nav a question, which takes 150 ms.
+  // `depth` asks nav a question, which takes 150 ms. `gauge` passes even if nav is gone.
   fn run_check(edit self, command: Str, timeout: Duration) -> Bench.run_check {
     match command {
       "true" => :ended(:exited(0))
       "exit 3" => :ended(:exited(3))
       "kill $$" => :ended(:killed(15))
+      "gauge" => :ended(:exited(if @is_doing(:answers_wrongly) { 4 } else { 0 }))
       "depth" if @nav_has_exited() => :ended(:exited(1))
       "depth" if @silence() < @timeouts.hangs_after => {
         Sim.delay(150)

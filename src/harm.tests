@@ -3,6 +3,7 @@ import sim
 import tasks
 import ./bench { Bench, Halt }
 import ./fake_vehicle { Deed, FakeVehicle, Job, Part, Timeouts }
+import ./quiet { Member }
 import ./report
 import ./rig { Setup }
 import ./round { Check }
@@ -11,6 +12,7 @@ import ./survey { Findings, Request }
 import ./trial { Trial }
 
 const depth = Check { name: "depth", command: "depth" }
+const gauge = Check { name: "gauge", command: "gauge" }
 const fine = Check { name: "fine", command: "true" }
 
 // A launch's first quiet time is from 400 ms to 1400 ms.
@@ -129,4 +131,51 @@ test "a round that's interrupted is no finding, even if a check has failed"
   outcome = tasks.limit_waits(each(4100ms, 4600ms, 5100ms), () => surveyed(request))
   expect outcome.halt == Halt.interrupted and outcome.trials().is_empty()
   expect Bench.thaw called and Bench.run_check.calls.size > 4
+}
+
+const exits_only = """
+  PAUSED  REACTION   TOLERATED  HARMFUL  AFTERWARD  CONTRADICTED
+  imu     nav exits     180 ms   200 ms  LASTING    no
+
+  """
+
+const frail = Timeouts { exits_after: 200ms }
+
+fn Outcome.nav(self) -> Member {
+  @findings.baseline?.member("nav") else panic("nav is a member")
+}
+
+test "a relaunch whose check fails once gets a second quiet time, and the first teaches nothing"
+    with Bench = FakeVehicle(
+      [from_launch(2, :nav, :answers_wrongly, 2s), from_launch(2, :nav, :computes, 1s)],
+      timeouts: frail,
+    ) {
+  outcome = surveyed(request_with([gauge]))
+  expect outcome.halt is none and outcome.text() == exits_only
+  expect outcome.nav().busiest == 0
+  expect Bench.run_check.calls.count(call => call.result != :ended(:exited(0))) == 1
+}
+
+test "a relaunch whose check always fails stops the survey after three quiet times"
+    with Bench = FakeVehicle([from_launch(2, :nav, :answers_wrongly, 1h)], timeouts: frail) {
+  outcome = surveyed(request_with([gauge]))
+  why = "the system didn't come back the same when it was relaunched: check gauge exited with 4"
+  expect outcome.halt == Halt.trouble(why)
+  expect outcome.text() == """
+    PAUSED  REACTION   TOLERATED  HARMFUL  AFTERWARD  CONTRADICTED
+    imu     nav exits     160 ms   320 ms  LASTING    no
+
+    The search for imu is unfinished: {why}.
+
+    """
+  expect Bench.run_check.calls.count(call => call.result != :ended(:exited(0))) == 3
+}
+
+test "a quiet time that lacks a member has no round, and counts among the same three"
+    with Bench = FakeVehicle(
+      [from_launch(2, :imu, :is_absent, 2s), from_launch(2, :nav, :answers_wrongly, 1h)],
+      timeouts: frail,
+    ) {
+  expect surveyed(request_with([gauge])).halt is not none
+  expect Bench.run_check.calls.count(call => call.result != :ended(:exited(0))) == 1
 }

@@ -193,10 +193,12 @@ fn Rig.relaunch(edit self) -> Baseline {
 
   // A quiet time that's thrown away teaches nothing, and one that passes isn't thrown away.
   claim if fails { identical(@learned, old @learned) }
-  claim every learn(_) returned found {
+  claim after learn(_) returned found {
     succeeds
       or found.renamed_like(@first) is not some(named)
       or named.less_connected_than(@first) is not none
+      or run_round failed _
+      or any Round.complaints(_) returned complaints { not complaints.is_empty() }
   }
 
   bench.shut_down()
@@ -213,6 +215,12 @@ fn Rig.relaunch(edit self) -> Baseline {
 
     if baseline.less_connected_than(@first) is some(name) {
       complaint = "{name} has fewer sockets than it had"
+      continue
+    }
+
+    complaints = run_round(@setup).complaints()
+    if not complaints.is_empty() {
+      complaint = complaints.join(", ")
       continue
     }
 
