@@ -26,8 +26,8 @@ pub type Deed =
   | is_absent
   | answers_wrongly  // The checks `depth` and `gauge` exit with 4.
 
-// A job is timed from a launch, or from the stop in a trial. Both are numbered from 1.
-pub type Cue = launch(Int) | trial(Int)
+// A job is timed from a launch, the stop in a trial or a check's question. Each is numbered from 1.
+pub type Cue = launch(Int) | trial(Int) | question(Int)
 
 pub data Job { who: Part, deed: Deed, cue: Cue, after: Duration, length: Duration }
 
@@ -40,6 +40,7 @@ pub shared type FakeVehicle {
   moves_bus: Bool,  // The address that every part connects to is a new one in each launch.
   launches: Size = 0,
   trials: Size = 0,
+  questions: Size = 0,
   cues: Map<Cue, MonotonicTime> = Map(),  // These have come since the last launch.
   frozen: ProcessId? = none,
   longest_silence: Duration = 0s,  // This is the imu's longest finished pause in this launch.
@@ -135,6 +136,8 @@ pub FakeVehicle is Bench {
       "gauge" => :ended(:exited(if @is_doing(:answers_wrongly) { 4 } else { 0 }))
       "depth" if @nav_has_exited() => :ended(:exited(1))
       "depth" if @silence() < @timeouts.hangs_after => {
+        @questions += 1
+        @cues[:question(@questions)] = Clock.monotonic()
         Sim.delay(150)
         :ended(:exited(if @is_doing(:answers_wrongly) { 4 } else { 0 }))
       }

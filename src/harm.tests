@@ -7,6 +7,7 @@ import ./quiet { Member }
 import ./report
 import ./rig { Setup }
 import ./round { Check }
+import ./scenes { lasting, passing }
 import ./search { Plan }
 import ./survey { Findings, Request }
 import ./trial { Trial }
@@ -178,4 +179,60 @@ test "a quiet time that lacks a member has no round, and counts among the same t
     ) {
   expect surveyed(request_with([gauge])).halt is not none
   expect Bench.run_check.calls.count(call => call.result != :ended(:exited(0))) == 1
+}
+
+fn when_asked(number: Int, who: Part, deed: Deed, length: Duration) -> Job {
+  Job { who, deed, cue: :question(number), after: 0s, length }
+}
+
+fn in_trial(number: Int, who: Part, deed: Deed, length: Duration) -> Job {
+  Job { who, deed, cue: :trial(number), after: 20ms, length }
+}
+
+// Each of these is over within its round, or else stays for good.
+table Effect    | deed: Deed      | length: Duration {
+  computing     | :computes       | 300ms
+  brief_socket  | :opens_socket   | 300ms
+  kept_socket   | :opens_socket   | 1h
+  reconnection  | :reconnects     | 0s
+  brief_helper  | :runs("df")     | 300ms
+  kept_helper   | :runs("df")     | 1h
+  copy_of_imu   | :runs("imu")    | 1h
+  unseen_helper | :runs_unseen    | 0s
+  orphan        | :strays("cron") | 1h
+  stop          | :is_stopped     | 300ms
+}
+
+// The second launch's first round fails, so that its next quiet time can have leftovers too.
+test "what a check makes the system do is neither blamed nor learned" (effects: [Effect?; 12]) {
+  var jobs: List<Job> = [from_launch(2, :nav, :answers_wrongly, 2s)]
+  for index, each in effects {
+    if each is some(effect) {
+      jobs.push(when_asked(index + 1, :nav, effect.deed, effect.length))
+    }
+  }
+
+  with Bench = FakeVehicle(jobs) {
+    outcome = surveyed(request_with([depth]))
+    expect outcome.halt is none
+    for done in outcome.trials() {
+      expect done.sightings.is_empty() == (done.length < 300)
+      expect done.sightings.all(each => each.reaction.kind is :exits | :check_fails)
+    }
+
+    quiet_rows = report.quiet_table(outcome.findings.baseline else panic("it was learned")).lines()
+    expect quiet_rows[1..].all(row => row.words().list()[1..4] == ["0%", "1", "-"])
+  }
+}
+
+test "a program that a check has caused is still blamed when a pause causes it"
+    with Bench =
+      FakeVehicle([when_asked(1, :nav, :runs("df"), 1h), in_trial(2, :nav, :runs("df"), 250ms)]) {
+  trials = surveyed(request_with([depth])).trials()
+  expect trials[0].sightings == [] and trials[1].sightings == [passing("nav", :starts("df"))]
+}
+
+test "a connection that a check has caused is followed through later pauses"
+    with Bench = FakeVehicle([when_asked(2, :nav, :opens_socket, 1500ms)]) {
+  expect surveyed(request_with([depth])).trials()[1].sightings == [lasting("nav", :drops)]
 }

@@ -171,11 +171,12 @@ fn Brood.purposes(self, baseline: Baseline, absent: [Member]) -> List<(Kind, Lif
   claim every purpose in result { @can_be_blamed(baseline, purpose.0, absent) }
 
   // A program that stays is only excused by its own starter's helpers, whatever is above it, unless
-  // that's ignored or has let go of it.
+  // that's ignored or has let go of it, or a round of checks left it there.
   claim if @starter is some(member) {
     result.size > 0 or every at, life in @lives {
       member.helpers.has(life.program())
         or not is_settled(life)
+        or baseline.bystanders.has(life.id)
         or (at > 0 and @excused.has(life.id))
     }
   }
@@ -187,6 +188,7 @@ fn Brood.purposes(self, baseline: Baseline, absent: [Member]) -> List<(Kind, Lif
   // What a new program runs counts as part of it.
   var found = List<(Kind, Life)>()
   for at, life in @lives {
+    if baseline.bystanders.has(life.id) { continue }
     if @is_routine(baseline, life) or (at > 0 and @excused.has(life.id)) { continue }
     if found.first_where(((_, elder)) => elder.id == life.parent) is some((:starts(program), _)) {
       found.push((:starts(program), life))
@@ -200,6 +202,8 @@ fn Brood.purposes(self, baseline: Baseline, absent: [Member]) -> List<(Kind, Lif
 
 fn Brood.stands_in_for(self, life: Life, baseline: Baseline, absent: [Member]) -> Text? {
   claim if result is some(name) { @is_new(baseline, :replaces(name), life, absent) }
+
+  if baseline.bystanders.has(life.id) { return none }
 
   // A starter that routinely runs the same program, as a check does, isn't excused by that.
   if is_settled(life)

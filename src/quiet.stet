@@ -29,6 +29,7 @@ pub data Baseline {
   strays: Set<Text>,  // These programs came or went below no member.
   stray_commands: Set<Words>,
   ignored: Set<Text>,
+  bystanders: Set<ProcessId> = Set(),  // The system started these in a round of checks.
 }
 
 // The member has the peaks and the passing sockets that this process showed, and no others.
@@ -52,7 +53,8 @@ spec fn Member.describes(self, life: Life, quiet: Recording) -> Bool {
 }
 
 // The programs in `ignored` are never members, and count as helpers that anyone may run.
-pub fn learn(quiet: Recording, ignored: [Text]) -> Baseline {
+// A bystander that stays is neither a member nor a helper.
+pub fn learn(quiet: Recording, ignored: [Text], bystanders: [ProcessId] = []) -> Baseline {
   // Each member is one process that stayed, and is named for its program.
   claim every member in result.members {
     member.name.starts_with(member.program) and any _, life in quiet.lives {
@@ -61,6 +63,7 @@ pub fn learn(quiet: Recording, ignored: [Text]) -> Baseline {
   }
 
   lives = quiet.lives.values()
+    .filter(life => not (bystanders.has(life.id) and quiet.is_throughout(life.seen)))
   stayers = lives.filter(life => quiet.is_throughout(life.seen) and not ignored.has(life.program()))
   ids = Set.of(stayers.map(life => life.id))
 
@@ -83,6 +86,7 @@ pub fn learn(quiet: Recording, ignored: [Text]) -> Baseline {
     strays: Set.of(ignored).union(programs_of(stray_commands)),
     stray_commands,
     ignored: Set.of(ignored),
+    bystanders: Set.of(bystanders),
   }
 }
 

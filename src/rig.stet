@@ -1,6 +1,7 @@
 // Keeps an undamaged copy of the system ready for each trial.
 import ./bench { Bench, Halt }
 import ./pause
+import ./process { ProcessId }
 import ./quiet { Baseline }
 import ./reactions
 import ./round { Check, Round }
@@ -43,8 +44,8 @@ fn launch_and_settle(setup: Setup) {
   pause.sleep(setup.settle)
 }
 
-fn learn(setup: Setup) -> Baseline {
-  quiet.learn(pause.observe(setup.learn, stretch: setup.recovery / 2), setup.ignored)
+fn learn(setup: Setup, bystanders: [ProcessId] = []) -> Baseline {
+  quiet.learn(pause.observe(setup.learn, stretch: setup.recovery / 2), setup.ignored, bystanders)
 }
 
 fn run_round(setup: Setup) -> Round { round.run(setup.checks, setup.check_timeout) }
@@ -56,7 +57,8 @@ pub fn Rig.start(setup: Setup, edit shown: Baseline?) -> Rig {
       and identical(result.first, found)
       and identical(result.learned, found)
       and result.live is some(running)
-      and identical(running, found)
+      and last run_round returned checked
+      and identical(running, checked.carry_over(found))
   }
 
   launch_and_settle(setup)
@@ -66,20 +68,22 @@ pub fn Rig.start(setup: Setup, edit shown: Baseline?) -> Rig {
   }
 
   shown = first
-  complaints = run_round(setup).complaints()
+  checked = run_round(setup)
+  complaints = checked.complaints()
   if not complaints.is_empty() {
     fail Halt.trouble("before any pause, {complaints.join(", ")}")
   }
 
-  Rig { setup, first, learned: first, live: first }
+  Rig { setup, first, learned: first, live: checked.carry_over(first) }
 }
 
 // Runs the trial with no pause, which is as long as the longest one with a pause.
 pub fn Rig.rehearse(edit self, longest: Length) -> Trial {
   baseline = @take_live()
   watch = pause.rehearse(Duration.from_ms(longest), @setup.recovery)
-  sightings = reactions.judge(baseline, watch) + run_round(@setup).sightings()
-  if sightings.is_empty() { @live = baseline }
+  checked = run_round(@setup)
+  sightings = reactions.judge(baseline, watch) + checked.sightings()
+  if sightings.is_empty() { @live = checked.carry_over(baseline) }
   Trial { number: 0, launch: @launches, planned: 0, length: 0, sightings }
 }
 
@@ -133,6 +137,7 @@ pub fn Rig.try_pause(edit self, name: Str, planned: Length) -> Trial {
   baseline = @take_live()
   member = baseline.member(name) else panic("every launch has the same names")
   paused = pause.run(member.id, Duration.from_ms(planned), @setup.recovery)
+  checked = run_round(@setup)
 
   var sightings = reactions.judge(baseline, paused.watch)
 
@@ -144,7 +149,7 @@ pub fn Rig.try_pause(edit self, name: Str, planned: Length) -> Trial {
     })
   }
 
-  sightings += run_round(@setup).sightings()
+  sightings += checked.sightings()
   @trials += 1
   done = Trial {
     number: @trials,
@@ -156,7 +161,7 @@ pub fn Rig.try_pause(edit self, name: Str, planned: Length) -> Trial {
 
   if not done.did_lasting_harm() {
     spec judged_by = baseline
-    next = reactions.carry_over(baseline, paused.watch)
+    next = checked.carry_over(reactions.carry_over(baseline, paused.watch))
     proof quiet.still_knows(next, judged_by, @learned)
     @live = next
   }
@@ -186,7 +191,8 @@ fn Rig.relaunch(edit self) -> Baseline {
     last learn returned found
       and found.renamed_like(@first) is some(named)
       and named.less_connected_than(@first) is none
-      and identical(result, named.with_routine_of(@learned))
+      and last run_round returned checked
+      and identical(result, checked.carry_over(named.with_routine_of(@learned)))
       and @learned.knows(named)
       and identical(@learned, (old @learned).with_routine_of(named))
   }
@@ -205,9 +211,9 @@ fn Rig.relaunch(edit self) -> Baseline {
   @launches += 1
   launch_and_settle(@setup)
 
-  var complaint = ""
+  var complaint = "", bystanders = List<ProcessId>()
   for _ in 0..learning_attempts {
-    found = learn(@setup)
+    found = learn(@setup, bystanders)
     baseline = found.renamed_like(@first) else {
       complaint = "it has {roll_call(found)} in place of {roll_call(@first)}"
       continue
@@ -218,14 +224,16 @@ fn Rig.relaunch(edit self) -> Baseline {
       continue
     }
 
-    complaints = run_round(@setup).complaints()
+    checked = run_round(@setup)
+    complaints = checked.complaints()
     if not complaints.is_empty() {
       complaint = complaints.join(", ")
+      bystanders += checked.started.map(each => each.id)
       continue
     }
 
     @learned = @learned.with_routine_of(baseline)
-    return baseline.with_routine_of(@learned)
+    return checked.carry_over(baseline.with_routine_of(@learned))
   }
 
   fail Halt.trouble("the system didn't come back the same when it was relaunched: {complaint}")

@@ -16,3 +16,10 @@ def compute():
 survey = Survey("imu", {"imu": "beat()", "nav": computes}, options)
 survey.expect({})
 assert survey.routines["nav"] == "-" and survey.trials[-1][0] == 1
+
+# Nor is what an answer leaves behind.
+hoards = "import subprocess; kept = []" + answering % (
+    'kept.append((client.dup(), subprocess.Popen(["sleep", "600"])))')
+survey = Survey("imu", {"imu": "beat()", "nav": hoards}, options)
+survey.expect({})
+assert survey.routines["nav"] == "-" and survey.sockets["nav"] == "1"
