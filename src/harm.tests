@@ -236,3 +236,43 @@ test "a connection that a check has caused is followed through later pauses"
     with Bench = FakeVehicle([when_asked(2, :nav, :opens_socket, 1500ms)]) {
   expect surveyed(request_with([depth])).trials()[1].sightings == [lasting("nav", :drops)]
 }
+
+test "damage in a trial's round gets a note and a relaunch, but no row" {
+  (deed, words) = each((Deed.is_absent, "exits"), (Deed.closes_socket, "loses a connection"))
+  with Bench = FakeVehicle([when_asked(3, :logger, deed, 1h)], timeouts: sturdy) {
+    outcome = surveyed(request_with([depth]))
+    expect outcome.halt is none and outcome.text() == """
+      PAUSED  REACTION   TOLERATED  HARMFUL  AFTERWARD  CONTRADICTED
+      imu     none seen     700 ms        -  -          -
+
+      In the checks after trial 1 of imu (40 ms), logger {words}.
+      That isn't blamed on the pause. If no check did it, try a longer --recovery.
+
+      """
+    expect outcome.trials()[1..].all(done => done.launch == 2)
+  }
+}
+
+test "nor is anyone paused in a system that was damaged in the rehearsal's round"
+    with Bench = FakeVehicle([when_asked(2, :logger, :is_absent, 1h)], timeouts: sturdy) {
+  expect surveyed(request_with([depth]))
+    .trials()
+    .all(done => done.launch == 2 and done.sightings.is_empty())
+}
+
+test "a member that exits in the first round stops the survey"
+    with Bench = FakeVehicle([when_asked(1, :logger, :is_absent, 1h)]) {
+  expect surveyed(request_with([depth])).halt
+    == Halt.trouble("before any pause, logger exited during the checks")
+}
+
+test "one that exits in a relaunch's round costs a quiet time, and its successor is a member"
+    with Bench = FakeVehicle([
+      when_asked(6, :logger, :is_absent, 1h),
+      when_asked(6, :launcher, :runs("logger"), 1h),
+    ]) {
+  // This successor has no socket, so it's a member but not a good one.
+  expect surveyed(request_with([depth])).halt == Halt.trouble(
+    "the system didn't come back the same when it was relaunched: logger has fewer sockets than it had"
+  )
+}

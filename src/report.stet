@@ -179,6 +179,16 @@ fn notes_of(series: Series) -> List<Text> {
     if not range.contradictions.is_empty() { notes += contradiction_lines(series, harm, range) }
   }
 
+  for each in series.trials {
+    if each.unblamed.is_empty() { continue }
+    damage = each.unblamed.map(reaction => describe(reaction)).join(", ")
+    notes += [
+      "",
+      "In the checks after trial {each.number} of {series.paused} ({length_of(each)}), {damage}.",
+      "That isn't blamed on the pause. If no check did it, try a longer --recovery.",
+    ]
+  }
+
   if series.unfinished is some(why) {
     notes += ["", "The search for {series.paused} is unfinished: {why}."]
   }

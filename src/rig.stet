@@ -69,7 +69,7 @@ pub fn Rig.start(setup: Setup, edit shown: Baseline?) -> Rig {
 
   shown = first
   checked = run_round(setup)
-  complaints = checked.complaints()
+  complaints = checked.complaints(first)
   if not complaints.is_empty() {
     fail Halt.trouble("before any pause, {complaints.join(", ")}")
   }
@@ -83,8 +83,9 @@ pub fn Rig.rehearse(edit self, longest: Length) -> Trial {
   watch = pause.rehearse(Duration.from_ms(longest), @setup.recovery)
   checked = run_round(@setup)
   sightings = reactions.judge(baseline, watch) + checked.sightings()
-  if sightings.is_empty() { @live = checked.carry_over(baseline) }
-  Trial { number: 0, launch: @launches, planned: 0, length: 0, sightings }
+  unblamed = checked.damage(baseline)
+  if sightings.is_empty() and unblamed.is_empty() { @live = checked.carry_over(baseline) }
+  Trial { number: 0, launch: @launches, planned: 0, length: 0, sightings, unblamed }
 }
 
 pub fn Rig.try_pause(edit self, name: Str, planned: Length) -> Trial {
@@ -124,10 +125,12 @@ pub fn Rig.try_pause(edit self, name: Str, planned: Length) -> Trial {
   claim if succeeds { result.planned == planned }
   claim before pause.run(_, length, _) { length == Duration.from_ms(planned) }
 
-  // A system that shows lasting harm, or whose trial broke off, is given up.
+  // A system that shows lasting harm, or is damaged in a round, or whose trial broke off, is given
+  // up.
   claim if fails { @live is none }
   claim if succeeds {
-    (@live is none) == result.sightings.any(sighting => sighting.is_lasting)
+    (@live is none)
+      == (result.sightings.any(sighting => sighting.is_lasting) or not result.unblamed.is_empty())
   }
 
   // Nobody is paused in a system that was given up, until it has been launched again.
@@ -151,7 +154,7 @@ pub fn Rig.try_pause(edit self, name: Str, planned: Length) -> Trial {
 
   sightings += checked.sightings()
   @trials += 1
-  done = Trial {
+  var done = Trial {
     number: @trials,
     launch: @launches,
     planned,
@@ -159,9 +162,12 @@ pub fn Rig.try_pause(edit self, name: Str, planned: Length) -> Trial {
     sightings,
   }
 
-  if not done.did_lasting_harm() {
-    spec judged_by = baseline
-    next = checked.carry_over(reactions.carry_over(baseline, paused.watch))
+  if done.did_lasting_harm() { return done }
+  spec judged_by = baseline
+  recovered = reactions.carry_over(baseline, paused.watch)
+  done.unblamed = checked.damage(recovered)
+  if done.unblamed.is_empty() {
+    next = checked.carry_over(recovered)
     proof quiet.still_knows(next, judged_by, @learned)
     @live = next
   }
@@ -204,7 +210,7 @@ fn Rig.relaunch(edit self) -> Baseline {
       or found.renamed_like(@first) is not some(named)
       or named.less_connected_than(@first) is not none
       or run_round failed _
-      or any Round.complaints(_) returned complaints { not complaints.is_empty() }
+      or any Round.complaints(_, _) returned complaints { not complaints.is_empty() }
   }
 
   bench.shut_down()
@@ -225,10 +231,10 @@ fn Rig.relaunch(edit self) -> Baseline {
     }
 
     checked = run_round(@setup)
-    complaints = checked.complaints()
+    complaints = checked.complaints(baseline)
     if not complaints.is_empty() {
       complaint = complaints.join(", ")
-      bystanders += checked.started.map(each => each.id)
+      bystanders += checked.bystanders(baseline)
       continue
     }
 

@@ -2,7 +2,7 @@
 import ./bench { Bench, Ending }
 import ./connections
 import ./pause
-import ./process { Inode, Link, Process }
+import ./process { Inode, Link, Process, ProcessId }
 import ./quiet { Baseline, Member }
 import ./trial { Reaction, Sighting }
 
@@ -16,7 +16,7 @@ pub data Failure { name: Text, ending: Ending }
 pub data Round {
   failures: List<Failure>,
   started: List<Process> = [],  // These came during the round, and were still there at its end.
-  end: List<Process> = [],
+  end: List<Process>? = none,   // This is none if there are no checks.
 }
 
 // With no checks, this takes no time.
@@ -43,7 +43,34 @@ fn Failure.describe(self) -> Text {
 }
 
 // Returns each reason why the quiet time before this round can't be used.
-pub fn Round.complaints(self) -> List<Text> { @failures.map(each => each.describe()) }
+pub fn Round.complaints(self, baseline: Baseline) -> List<Text> {
+  @failures.map(each => each.describe())
+    + @exited(baseline).map(member => "{member.name} exited during the checks")
+}
+
+fn Round.exited(self, baseline: Baseline) -> List<Member> {
+  end = @end else return []
+  baseline.members.filter(member => not end.any(each => each.id == member.id))
+}
+
+// Returns the processes that the next quiet time has to overlook. One may be a member's successor.
+pub fn Round.bystanders(self, baseline: Baseline) -> List<ProcessId> {
+  vacant = @exited(baseline).map(member => member.program)
+  @started.filter(each => not vacant.has(process.program_name(each.command))).map(each => each.id)
+}
+
+// Returns the exits and lost connections. Each may be a check's doing or a late reaction.
+pub fn Round.damage(self, baseline: Baseline) -> List<Reaction> {
+  var found = @exited(baseline).map(member => Reaction { who: member.name, kind: :exits })
+  for member in baseline.members {
+    held = @sockets_of(member) else continue
+    if not connections.take_inventory(member, held).missing.is_empty() {
+      found.push(Reaction { who: member.name, kind: :drops })
+    }
+  }
+
+  found
+}
 
 // Returns what this round adds to the trial before it.
 pub fn Round.sightings(self) -> List<Sighting> {
@@ -56,7 +83,7 @@ pub fn Round.sightings(self) -> List<Sighting> {
 // This is none if the member has exited, or its sockets can't be seen.
 fn Round.sockets_of(self, member: Member) -> Map<Inode, Link>? {
   if member.hides_sockets { return none }
-  copy @end.first_where(each => each.id == member.id)?.sockets
+  copy (try @end).first_where(each => each.id == member.id)?.sockets
 }
 
 // Returns the baseline for the next trial, which takes the system as this round has left it.
