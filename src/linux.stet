@@ -15,6 +15,8 @@ import ./terminals { Terminals }
 // How long the system gets to exit after SIGTERM, before it's killed.
 const grace = 3s
 
+const follow_interval = 20ms
+
 pub type Linux { command: Command, log: Path?, socket_mount: Int, tree: Tree? = none }
 
 type Tree {
@@ -53,6 +55,43 @@ fn Linux.logged(self) -> exec.Stdio {
 }
 
 fn Linux.start(self) -> Tree {
+  // A launcher may exit and leave the members running.
+  @plant(@command, exec.Start { output: @logged(), error: :same_as_output, group: :tree(forever) })
+}
+
+fn Linux.check(edit self, command: Str, timeout: Duration) -> Ending {
+  options = exec.Start { output: @logged(), error: :same_as_output, group: :tree(0s) }
+  var tree = @plant(exec.any_program("sh", ["-c", "--", command]), options)
+  has_ended = @wait_for(edit tree, timeout) catch e {
+    _ = tree.stop(:kill, 0s)
+    fail e
+  }
+
+  outcome = tree.stop(:kill, 0s) else fail Halt.trouble("part of it can't be killed")
+  match outcome {
+    :exited(code) if has_ended => :exited(code)
+    :killed(signal) if has_ended => :killed(signal)
+    else => :ran_out
+  }
+}
+
+// Returns whether a check has ended in time. Its processes and the system's are followed meanwhile,
+// so that they can be killed even if their keepers are.
+fn Linux.wait_for(edit self, edit check: Tree, timeout: Duration) -> Bool {
+  deadline = Clock.monotonic() + timeout
+  loop {
+    wait = min(deadline - Clock.monotonic(), follow_interval)
+    _ = tasks.limit_waits(wait, () => Exec.wait_without_reaping(check.child))
+    if tasks.is_canceled() { fail Halt.interrupted }
+    has_ended = Exec.has_ended(check.child)
+    if check.has_lost_keeper() { fail Halt.trouble("its helper process stet-exec was killed") }
+    if has_ended or Clock.monotonic() >= deadline { return has_ended }
+    _ = check.follow()
+    if edit @tree is some(system) { _ = system.follow() }
+  }
+}
+
+fn Linux.plant(self, command: Command, options: exec.Start) -> Tree {
   // The tree's root is a child of this program, and nobody is known to be in it yet.
   claim if succeeds {
     result.family.is_empty()
@@ -63,13 +102,7 @@ fn Linux.start(self) -> Tree {
 
   picked_ports = procfs.picked_ports()
   outsiders = Set.of(procfs.pids())
-  options = exec.Start {
-    output: @logged(),
-    error: :same_as_output,
-    group: :tree(forever),  // A launcher may exit and leave the members running.
-  }
-
-  child = match exec.start(@command, options) {
+  child = match exec.start(command, options) {
     :started(started) => started
     :not_runnable => fail Halt.trouble("the command isn't a program that can be run")
     :failed(:canceled) => fail Halt.interrupted
@@ -96,6 +129,26 @@ spec fn was_found(id: ProcessId) -> Bool {
   last family.descendants returned stats and stats.any(stat => stat.id == id)
 }
 
+// Returns the keeper's descendants, and remembers them as its family.
+fn Tree.follow(edit self) -> List<Stat> {
+  // Once the keeper has ended, its pid may be anyone's.
+  if Exec.has_ended(@child) { return [] }
+  pids = procfs.pids()
+  @outsiders = @outsiders.intersection(Set.of(pids))
+  stats = family.descendants(@keeper, @family, stats_of(pids, @outsiders))
+  @family = Set.of(stats.map(stat => stat.id))
+  stats
+}
+
+// Returns how the command ended, or none if part of the tree is still running.
+fn Tree.stop(self, signal: unix.SignalKind, patience: Duration) -> exec.StopResult? {
+  outcome = exec.stop(@child, signal, patience)
+
+  // These are all gone by now, unless the keeper was killed.
+  sent = @family.map(id => send(id, :kill))
+  if outcome is :timed_out or sent.any(each => each is :failed(_)) { none } else { outcome }
+}
+
 fn Tree.sample(edit self, socket_mount: Int) -> List<Process> {
   // Only the keeper's descendants are listed, or remembered as its family.
   claim @keeper == old @keeper
@@ -105,13 +158,7 @@ fn Tree.sample(edit self, socket_mount: Int) -> List<Process> {
     every process in result { was_found(process.id) }
   }
 
-  // Once the keeper has ended, its pid may be anyone's.
-  if Exec.has_ended(@child) { return [] }
-  pids = procfs.pids()
-  @outsiders = @outsiders.intersection(Set.of(pids))
-  stats = family.descendants(@keeper, @family, stats_of(pids, @outsiders))
-  @family = Set.of(stats.map(stat => stat.id))
-
+  stats = @follow()
   var processes = List<Process>(), open = Set<Inode>(), tables: Tables = Map()
   for stat in stats {
     if stat.has_exited() { continue }
@@ -196,11 +243,7 @@ pub Linux is Bench {
 
   fn shut_down(edit self) -> Bench.shut_down {
     tree = @tree.take() else return :done
-    has_ended = exec.stop(tree.child, :term, grace) is not :timed_out
-
-    // These are all gone by now, unless the keeper was killed.
-    sent = tree.family.map(id => send(id, :kill))
-    if has_ended and sent.all(each => each is not :failed(_)) { return :done }
+    if tree.stop(:term, grace) is not none { return :done }
     :failed("part of the system is still running, and can't be killed")
   }
 
@@ -222,24 +265,12 @@ pub Linux is Bench {
     }
   }
 
-  fn run_check(self, command: Str, timeout: Duration) -> Bench.run_check {
-    options = exec.Start { output: @logged(), error: :same_as_output, group: :tree(0s) }
-    child = match exec.start(exec.any_program("sh", ["-c", "--", command]), options) {
-      :started(started) => started
-      :not_runnable => return :failed("can't start sh for a check")
-      :failed(:canceled) => return :canceled
-      :failed(cause) => return :failed("can't start sh for a check: {cause}")
-    }
-
-    match tasks.limit_waits(timeout, () => exec.wait_for_end(child)) {
-      :exited(code) => :ended(:exited(code))
-      :killed(signal) => :ended(:killed(signal))
-      :gone | :timed_out => {
-        if exec.stop(child, :kill, 0s) is :timed_out {
-          return :failed("part of a check is still running, and can't be killed")
-        }
-
-        if tasks.is_canceled() { :canceled } else { :ended(:ran_out) }
+  fn run_check(edit self, command: Str, timeout: Duration) -> Bench.run_check {
+    :ended(@check(command, timeout)) catch e {
+      match e {
+        Halt(:interrupted) | io.Error(io.Error { reason: :canceled, .. }) => :canceled
+        Halt(:trouble(why)) => :failed("a check couldn't be run: {why}")
+        io.Error(error) => :failed("can't read {error}")
       }
     }
   }
