@@ -91,4 +91,4 @@
 - A check that can't be started, or whose stet-exec is killed, stops the survey and is no finding.
 - An alarm that's written in pieces sounds when its last piece is written. Pieces in two launches,
   or in output and error, don't join.
-- With an alarm, the log is written by the tool, and the survey stops if that fails.
+- With an alarm, the log is written by `cat`. If that fails, the survey goes on, and exits with 1.

@@ -6,6 +6,7 @@ import tasks
 import unix
 import ./bench { Bench, Ending, Halt }
 import ./family
+import ./output { Output }
 import ./proc_text { Stat }
 import ./process { Inode, Link, Pid, Process, ProcessId }
 import ./procfs { Network }
@@ -56,7 +57,14 @@ fn Linux.logged(self) -> exec.Stdio {
 
 fn Linux.start(self) -> Tree {
   // A launcher may exit and leave the members running.
-  @plant(@command, exec.Start { output: @logged(), error: :same_as_output, group: :tree(forever) })
+  options = exec.Start { output: @logged(), error: :same_as_output, group: :tree(forever) }
+  if not Output.is_wanted() { return @plant(@command, options) }
+
+  // With a pipe each, what's written to one stream can't come between the pieces on the other.
+  tree = @plant(@command, exec.Start { ..options, output: :pipe, error: :pipe })
+  streams: List<exec.Stream> = [:output, :error]
+  Output.attach(streams.map(each => Exec.stream(tree.child, each) else panic("it's a pipe")))
+  tree
 }
 
 fn Linux.check(edit self, command: Str, timeout: Duration) -> Ending {
@@ -116,10 +124,15 @@ fn Linux.plant(self, command: Command, options: exec.Start) -> Tree {
   Tree { child, keeper, outsiders, picked_ports }
 }
 
+// Reading a file blocks every task, and a large system's sample takes longer than a pipe to fill.
+fn let_output_be_read() { _ = tasks.yield_now() }
+
 fn newcomers(outsiders: Set<Pid>) -> List<Stat> { stats_of(procfs.pids(), outsiders) }
 
 fn stats_of(pids: [Pid], outsiders: Set<Pid>) -> List<Stat> {
   pids.filter(pid => not outsiders.has(pid)).filter_map(pid => {
+    let_output_be_read()
+
     // Where /proc is mounted with hidepid, other users' processes are listed but closed.
     procfs.stat(pid) catch io.Error { reason: :denied, .. } { none }
   })
@@ -162,6 +175,7 @@ fn Tree.sample(edit self, socket_mount: Int) -> List<Process> {
   var processes = List<Process>(), open = Set<Inode>(), tables: Tables = Map()
   for stat in stats {
     if stat.has_exited() { continue }
+    let_output_be_read()
     thread = procfs.living_thread(stat)
     held = @sockets_of(stat.id, thread.id.pid, socket_mount, edit tables)
     if held is some(links) { open.extend(links.keys()) }
@@ -243,7 +257,9 @@ pub Linux is Bench {
 
   fn shut_down(edit self) -> Bench.shut_down {
     tree = @tree.take() else return :done
-    if tree.stop(:term, grace) is not none { return :done }
+    has_ended = tree.stop(:term, grace) is not none
+    Output.detach()
+    if has_ended { return :done }
     :failed("part of the system is still running, and can't be killed")
   }
 

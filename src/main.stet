@@ -3,8 +3,10 @@ import exec
 import io
 import sockets
 import system
+import tasks
 import ./bench { Bench, Halt }
 import ./linux { Linux }
+import ./output { Listener, Output }
 import ./recording { cpu_window }
 import ./report
 import ./rig { Setup }
@@ -24,6 +26,9 @@ type Watching = Duration where it >= cpu_window * 2, "has to be at least 400ms"
 type Program = Text where not it.has('/'), "has to be a program's name, with no slash"
 
 type Timeout = Duration where it > 0s, "has to be above zero"
+
+type Alarm = Text
+  where not (it.is_empty() or it.has('\n') or it.has('\r')), "has to be some text on one line"
 
 type CheckOption = Text
   where parse_check(it) is not none,
@@ -59,6 +64,7 @@ data Options {
   recovery: Watching = 2s,      // how long to watch after a pause
   check: List<CheckOption>,     // a line for sh that has to pass after each trial
   check_timeout: Timeout = 2s,  // how long a check may take
+  alarm: List<Alarm>,           // text in the system's output that means harm
   log: cli.File?,               // add the system's output to this file
   quiet: Bool,                  // don't print each trial on standard error
   program: cli.Setting,
@@ -71,6 +77,7 @@ Options is cli.Cli {
   pause as "-p --pause MEMBER",
   ignore as "--ignore PROGRAM",
   check as "--check NAME=COMMAND",
+  alarm as "--alarm TEXT",
   quiet as "-q --quiet",
   program as "COMMAND",
   arguments as "ARGUMENT"
@@ -114,6 +121,30 @@ fn run(options: Options, edit findings: Findings) -> Halt? {
   none
 }
 
+fn run_and_listen(options: Options, edit findings: Findings) -> Halt? {
+  var scribe: exec.Child? = none
+  if options.log is some(log) and not options.alarm.is_empty() {
+    scribe = output.start_scribe(log.path()) catch halt { return halt }
+  }
+
+  with Output = Listener(options.alarm) {
+    (halt, is_logged) = tasks.all(
+      () => {
+        halt = run(options, edit findings)
+        Output.close()
+        halt
+      },
+      () => output.relay(scribe),
+    )
+
+    if is_logged {
+      halt
+    } else {
+      halt else Halt.trouble("part of the log couldn't be written")
+    }
+  }
+}
+
 fn print(findings: Findings) {
   claim if succeeds and not findings.series.is_empty() {
     last report.tolerance_table(findings.series) returned text
@@ -136,7 +167,7 @@ fn main() -> u8 {
 
   // Ctrl-Z is swallowed, since a suspended tool couldn't end a pause on time.
   (halt, signal) = sockets.receive_signals([:tstp], _ => {
-    sockets.until_signal([:int, :term, :hup], 10s, () => run(options, edit findings))
+    sockets.until_signal([:int, :term, :hup], 10s, () => run_and_listen(options, edit findings))
   })
 
   print(findings) catch e { return io.report(3, "stallprobe: the report was lost: {e}") }

@@ -52,3 +52,10 @@ expect 0 sleep $quick --list --check 'a=echo loud; echo louder >&2' sleep 60
 if grep loud out; then exit 1; fi
 expect 0 sleep $quick --list --log said --check 'a=echo one >&2' --check 'b=echo two' sleep 60
 [ "$(xargs < said)" = 'one two' ]
+
+for alarm in '' "$(printf 'a\nb')" "$(printf 'a\rb')"; do
+  expect 2 'on one line' --alarm "$alarm" touch launched
+done
+expect 1 'open the log' --alarm FAILSAFE --log missing/log touch launched
+[ ! -e launched ]
+expect 1 "log couldn't be written" $quick --list --alarm FAILSAFE --log /dev/full sh -c 'echo hi; sleep 60'
