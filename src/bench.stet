@@ -18,6 +18,9 @@ pub port Bench {
 
   // Runs a line for sh. Nothing that it started is left when this returns.
   run_check(command: Str, timeout: Duration) within forever -> ended(Ending) | failed(Text)
+
+  // Returns the alarms that the system has written since the last call.
+  take_alarms() -> List<Text>
 }
 
 pub type Ending = exited(Int) | killed(Int) | ran_out

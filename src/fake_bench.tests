@@ -69,6 +69,8 @@ pub FakeBench is Bench {
 
   fn run_check(self, _command: Str, _timeout: Duration) -> Bench.run_check { :ended(:exited(0)) }
 
+  fn take_alarms(self) -> List<Text> { [] }
+
   fn freeze(edit self, id: ProcessId) -> Bench.freeze {
     if @stop is not none { @misuses.push("paused two at once") }
     if @processes().size < 2 { @misuses.push("paused a damaged system") }

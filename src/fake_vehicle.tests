@@ -24,6 +24,7 @@ pub type Deed =
   | reconnects     // It swaps its steady socket for a new one.
   | is_stopped
   | is_absent
+  | says(Text)       // It writes this alarm, once.
   | answers_wrongly  // The checks `depth` and `gauge` exit with 4.
 
 // A job is timed from a launch, the stop in a trial or a check's question. Each is numbered from 1.
@@ -32,7 +33,11 @@ pub type Cue = launch(Int) | trial(Int) | question(Int)
 pub data Job { who: Part, deed: Deed, cue: Cue, after: Duration, length: Duration }
 
 // How long nav has to go without the imu.
-pub data Timeouts { exits_after: Duration = 300ms, hangs_after: Duration = forever }
+pub data Timeouts {
+  exits_after: Duration = 300ms,
+  hangs_after: Duration = forever,
+  warns_after: Duration = forever,
+}
 
 pub shared type FakeVehicle {
   timeouts: Timeouts,
@@ -41,6 +46,8 @@ pub shared type FakeVehicle {
   launches: Size = 0,
   trials: Size = 0,
   questions: Size = 0,
+  said: Set<Int> = Set(),  // These jobs have written their alarms.
+  unread: Set<Text> = Set(),
   cues: Map<Cue, MonotonicTime> = Map(),  // These have come since the last launch.
   frozen: ProcessId? = none,
   longest_silence: Duration = 0s,  // This is the imu's longest finished pause in this launch.
@@ -98,13 +105,22 @@ fn FakeVehicle.processes_of(self, part: Part) -> List<Process> {
       :reconnects => if sockets.swap_remove(0) is some(link) { sockets[1 + index] = link }
       :is_stopped => if not is_over { own.is_stopped = true }
       :is_absent => if not is_over { return [] }
-      :answers_wrongly => {}
+      :says(_) | :answers_wrongly => {}
     }
   }
 
   own.sockets = sockets
   started.insert(0, own)
   started
+}
+
+fn FakeVehicle.write_alarms(edit self) {
+  for index, job in @jobs {
+    :says(text) = job.deed else continue
+    if @time_since(job.cue) is some(time) and time >= job.after and @said.add(index) {
+      @unread.add(text)
+    }
+  }
 }
 
 pub FakeVehicle is Bench {
@@ -116,8 +132,14 @@ pub FakeVehicle is Bench {
   }
 
   fn shut_down(edit self) -> Bench.shut_down {
+    @write_alarms()
     @cues.clear()
     :done
+  }
+
+  fn take_alarms(edit self) -> List<Text> {
+    @write_alarms()
+    replace(edit @unread, Set()).keys()
   }
 
   // The motors start in the other order in every second launch.
@@ -158,6 +180,7 @@ pub FakeVehicle is Bench {
   fn is_frozen(self, _id: ProcessId) -> Bench.is_frozen { :yes }
 
   fn thaw(edit self, _id: ProcessId) -> Bench.thaw {
+    if @longest_silence < @timeouts.warns_after <= @silence() { @unread.add("FAILSAFE") }
     @longest_silence = @silence()
     @frozen = none
     :done

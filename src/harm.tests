@@ -276,3 +276,88 @@ test "one that exits in a relaunch's round costs a quiet time, and its successor
     "the system didn't come back the same when it was relaunched: logger has fewer sockets than it had"
   )
 }
+
+const failsafe = Deed.says("FAILSAFE")
+
+test "an alarm has a row, whatever is said as the system starts"
+    with Bench = FakeVehicle(
+      List.filled_by(9, index => from_launch(index + 1, :nav, failsafe, 0s, after: 399ms)),
+      timeouts: Timeouts { ..sturdy, warns_after: 200ms },
+    ) {
+  expect surveyed(request_with(each([], [fine]))).text() == """
+    PAUSED  REACTION                TOLERATED  HARMFUL  AFTERWARD  CONTRADICTED
+    imu     output says "FAILSAFE"     180 ms   200 ms  LASTING    no
+
+    """
+}
+
+test "an exit hides neither an alarm nor a check"
+    with Bench = FakeVehicle([], timeouts: Timeouts { exits_after: 400ms, warns_after: 200ms }) {
+  expect surveyed(request_with([depth])).text() == """
+    PAUSED  REACTION                TOLERATED  HARMFUL  AFTERWARD  CONTRADICTED
+    imu     output says "FAILSAFE"     180 ms   200 ms  LASTING    no
+    imu     nav exits                  380 ms   400 ms  LASTING    no
+    imu     check depth fails          380 ms   400 ms  LASTING    no
+
+    """
+}
+
+test "an alarm that a longer pause doesn't sound is contradicted"
+    with Bench = FakeVehicle([in_trial(2, :nav, failsafe, 0s)], timeouts: sturdy) {
+  text = surveyed(request_with([])).text()
+  expect text.contains("Trials of imu disagree on whether output says \"FAILSAFE\" (lasting):")
+}
+
+test "an alarm in the first quiet time stops a survey or a listing"
+    with Bench = FakeVehicle([from_launch(1, :nav, :says("tick"), 0s, after: 500ms)]) {
+  outcome = surveyed(Request { ..request_with([]), only_lists: each(false, true) })
+  expect outcome.halt == Halt.trouble("before any pause, alarm \"tick\" sounded")
+  expect outcome.findings.baseline is not none and Bench.freeze never called
+}
+
+// What becomes of an alarm, by when it sounds. The times are in milliseconds from a launch, and
+// each stretch ends just after its time. A round takes 350 ms, and a pause 320 ms.
+table Stretch   | launch: Int | until: Int {
+  first_settle  | 1           | 400
+  first_quiet   | 1           | 1750
+  rehearsal     | 1           | 3020
+  first_trial   | 1           | 4140  // nav has exited, so this round is only a rest.
+  second_settle | 2           | 400
+  thrown_away   | 2           | 1750
+  second_quiet  | 2           | 3100
+  second_trial  | 2           | 4220
+}
+
+type Hundredths = Int where 0 <= it <= 100
+
+test "an alarm counts by when it's written" (stretch: Stretch, part: Hundredths) {
+  from = if stretch is :first_settle | :second_settle {
+    0
+  } else {
+    Stretch.all[Int(stretch) - 1].until
+  }
+
+  at = Duration.from_ms(from + 1 + (stretch.until - from - 1) * part / 100)
+  jobs: List<Job> = [
+    from_launch(2, :nav, :answers_wrongly, 2s),
+    from_launch(stretch.launch, :nav, failsafe, 0s, after: at),
+  ]
+
+  with Bench = FakeVehicle(jobs) {
+    plan = Plan { shortest: 320, longest: 320, precision: 320, repeats: 2 }
+    outcome = surveyed(Request { ..request_with([depth]), plan })
+    expected: Text? = match stretch {
+      :first_quiet => "before any pause, alarm \"FAILSAFE\" sounded"
+      :rehearsal => "with no pause at all, output says \"FAILSAFE\" (lasting). Try a longer --settle or --learn, or --ignore a program"
+      :second_quiet => "in a relaunch's quiet time, alarm \"FAILSAFE\" sounded"
+      else => none
+    }
+
+    expect outcome.halt == expected.map(why => Halt.trouble(why))
+    expect outcome.text().contains("unfinished") == (stretch is :second_quiet)
+    for done in outcome.findings.series.flat_map(series => series.trials[1..]) {
+      is_its_own = stretch == if done.number == 1 { Stretch.first_trial } else { :second_trial }
+      expect done.sightings.has(lasting("output", :says("FAILSAFE"))) == is_its_own
+    }
+  }
+}

@@ -291,6 +291,8 @@ pub Linux is Bench {
     }
   }
 
+  fn take_alarms(self) -> List<Text> { Output.take_sounded() }
+
   fn freeze(self, id: ProcessId) -> Bench.freeze {
     claim before ProcessControl.signal_exact(pid, start_time, signal) {
       pid == id.pid and start_time == id.start_time and signal is :stop

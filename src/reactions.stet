@@ -37,7 +37,7 @@ spec fn is_unusual(member: Member, kind: Kind, watch: Watch) -> Bool {
     :reopens | :accepts => opened_unusual(member, watch.whole) or lost_steady(member, watch.tail)
     :drops => lost_steady(member, watch.tail) or lost_swapped(member, watch.tail)
     :keeps_extra => opened_unusual(member, watch.tail)
-    :replaces(_) | :starts(_) | :runs_briefly | :is_resumed | :check_fails => false
+    :replaces(_) | :starts(_) | :runs_briefly | :is_resumed | :check_fails | :says(_) => false
   }
 }
 

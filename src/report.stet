@@ -29,6 +29,7 @@ fn verb(kind: Kind) -> Text {
     :runs_briefly => "runs a short-lived process"
     :is_resumed => "is resumed by another process"
     :check_fails => "fails"
+    :says(text) => "says \"{text}\""
   }
 }
 

@@ -45,10 +45,14 @@ fn launch_and_settle(setup: Setup) {
 }
 
 fn learn(setup: Setup, bystanders: [ProcessId] = []) -> Baseline {
+  // These came during a shutdown, a launch or a quiet time that was thrown away.
+  _ = Bench.take_alarms()
   quiet.learn(pause.observe(setup.learn, stretch: setup.recovery / 2), setup.ignored, bystanders)
 }
 
 fn run_round(setup: Setup) -> Round { round.run(setup.checks, setup.check_timeout) }
+
+fn sounded(alarms: [Text]) -> List<Text> { alarms.map(text => "alarm \"{text}\" sounded") }
 
 // `shown` gets the quiet behavior as soon as it's known, even if the system is then refused.
 pub fn Rig.start(setup: Setup, edit shown: Baseline?) -> Rig {
@@ -64,12 +68,13 @@ pub fn Rig.start(setup: Setup, edit shown: Baseline?) -> Rig {
   launch_and_settle(setup)
   first = learn(setup)
   if first.members.is_empty() {
-    fail Halt.trouble("no process of the system stayed running. --log keeps what it prints")
+    reasons = sounded(Bench.take_alarms()) + ["no process of the system stayed running"]
+    fail Halt.trouble("{reasons.join(", ")}. --log keeps what it prints")
   }
 
   shown = first
   checked = run_round(setup)
-  complaints = checked.complaints(first)
+  complaints = checked.complaints(first) + sounded(checked.alarms)
   if not complaints.is_empty() {
     fail Halt.trouble("before any pause, {complaints.join(", ")}")
   }
@@ -210,6 +215,7 @@ fn Rig.relaunch(edit self) -> Baseline {
       or found.renamed_like(@first) is not some(named)
       or named.less_connected_than(@first) is not none
       or run_round failed _
+      or (any run_round(_) returned checked { not checked.alarms.is_empty() })
       or any Round.complaints(_, _) returned complaints { not complaints.is_empty() }
   }
 
@@ -236,6 +242,10 @@ fn Rig.relaunch(edit self) -> Baseline {
       complaint = complaints.join(", ")
       bystanders += checked.bystanders(baseline)
       continue
+    }
+
+    if not checked.alarms.is_empty() {
+      fail Halt.trouble("in a relaunch's quiet time, {sounded(checked.alarms).join(", ")}")
     }
 
     @learned = @learned.with_routine_of(baseline)

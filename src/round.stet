@@ -1,10 +1,10 @@
-// Runs the team's checks, which look for harm that doesn't show in /proc.
+// Runs the team's checks and collects its alarms, which show the harm that /proc doesn't.
 import ./bench { Bench, Ending }
 import ./connections
 import ./pause
 import ./process { Inode, Link, Process, ProcessId }
 import ./quiet { Baseline, Member }
-import ./trial { Reaction, Sighting }
+import ./trial { Kind, Reaction, Sighting }
 
 // The system gets this long to finish what the checks made it do.
 const rest = 200ms
@@ -15,14 +15,15 @@ pub data Failure { name: Text, ending: Ending }
 // The system isn't watched during a round. It's only sampled on either side, to see what's left.
 pub data Round {
   failures: List<Failure>,
+  alarms: List<Text>,  // These sounded in the round, or in the trial or quiet time before it.
   started: List<Process> = [],  // These came during the round, and were still there at its end.
-  end: List<Process>? = none,   // This is none if there are no checks.
+  end: List<Process>? = none,  // This is none if there are no checks.
 }
 
 // With no checks, this takes no time.
 pub fn run(checks: [Check], timeout: Duration) -> Round {
   var failures = List<Failure>()
-  if checks.is_empty() { return Round { failures } }
+  if checks.is_empty() { return Round { failures, alarms: Bench.take_alarms() } }
   before = Set.of(bench.sample().map(each => each.id))
   for check in checks {
     ending = bench.run_check(check.command, timeout)
@@ -31,7 +32,12 @@ pub fn run(checks: [Check], timeout: Duration) -> Round {
 
   pause.sleep(rest)
   end = bench.sample()
-  Round { failures, started: end.filter(each => not before.has(each.id)), end }
+  Round {
+    failures,
+    alarms: Bench.take_alarms(),
+    started: end.filter(each => not before.has(each.id)),
+    end,
+  }
 }
 
 fn Failure.describe(self) -> Text {
@@ -74,10 +80,12 @@ pub fn Round.damage(self, baseline: Baseline) -> List<Reaction> {
 
 // Returns what this round adds to the trial before it.
 pub fn Round.sightings(self) -> List<Sighting> {
-  @failures.map(each => Sighting {
-    reaction: Reaction { who: "check {each.name}", kind: :check_fails },
-    is_lasting: true,
-  })
+  @failures.map(each => lasting("check {each.name}", :check_fails))
+    + @alarms.map(text => lasting("output", :says(text)))
+}
+
+fn lasting(who: Str, kind: Kind) -> Sighting {
+  Sighting { reaction: Reaction { who, kind }, is_lasting: true }
 }
 
 // This is none if the member has exited, or its sockets can't be seen.

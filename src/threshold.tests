@@ -61,8 +61,8 @@ test "a reaction that lasts from the start has one" {
   expect range(trials, lasting_spin) == (0, 40, [80])
 }
 
-test "a member's exit hides no check, even if the member has the check's name" {
-  failure = lasting("check depth", :check_fails)
-  trials = series([(100, [lasting("check depth", :exits)]), (200, [failure])])
-  expect find(trials, Harm { reaction: failure.reaction, must_last: true })?.tolerated.length == 100
+test "a member's exit hides no check or alarm, even if the member has its name" {
+  harm = each(lasting("check depth", :check_fails), lasting("output", :says("FAILSAFE")))
+  trials = series([(100, [lasting(harm.reaction.who, :exits)]), (200, [harm])])
+  expect find(trials, Harm { reaction: harm.reaction, must_last: true })?.tolerated.length == 100
 }

@@ -17,6 +17,7 @@ pub type Kind =
   | runs_briefly    // It started a process that was gone too soon to tell what it was.
   | is_resumed      // Someone else ended its pause.
   | check_fails     // This one is a check's, and not a member's.
+  | says(Text)      // And this is the output's, which had this alarm in it.
 
 pub data Reaction { who: Text, kind: Kind }
 pub data Sighting { reaction: Reaction, is_lasting: Bool }
@@ -44,14 +45,14 @@ pub fn Trial.verdict(self, harm: Harm) -> Verdict {
   }
 
   // A member that has died can't be said to have tolerated anything.
-  claim if result is :tolerated and harm.reaction.kind is not :check_fails {
+  claim if result is :tolerated and harm.reaction.kind is not :check_fails | :says(_) {
     every sighting in @sightings {
       not (sighting.reaction.who == harm.reaction.who and sighting.reaction.kind is :exits)
     }
   }
 
-  // But no member's reaction hides a failed check, whatever the member is called.
-  claim if result is :unknown and harm.reaction.kind is :check_fails {
+  // But no member's reaction hides a failed check or an alarm, whatever the member is called.
+  claim if result is :unknown and harm.reaction.kind is :check_fails | :says(_) {
     any sighting in @sightings { sighting.reaction.kind is :is_resumed }
   }
 
@@ -72,9 +73,9 @@ fn Reaction.hides(self, other: Reaction) -> Bool {
 }
 
 table takes_place_of(seen: Kind, unseen: Kind) -> Bool {
-  _                          | :check_fails         => false
-  :exits or :restarts(_)     | _                    => true
-  :drops                     | :reopens or :accepts => true
-  :replaces(_) or :starts(_) | :runs_briefly        => true
-  _                          | _                    => false
+  _                          | :check_fails or :says(_) => false
+  :exits or :restarts(_)     | _                        => true
+  :drops                     | :reopens or :accepts     => true
+  :replaces(_) or :starts(_) | :runs_briefly            => true
+  _                          | _                        => false
 }
