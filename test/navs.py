@@ -1,4 +1,4 @@
-"""A nav that answers questions on a socket, and the check that asks it."""
+"""Navs whose harm doesn't show in /proc, and a check that asks one a question."""
 import shlex
 
 # This takes what nav does before it answers, which is where it may hang.
@@ -23,3 +23,13 @@ link.send(b"?")
 assert link.recv(1)
 """
 depth = " --check " + shlex.quote(f"depth=python3 -S -c {shlex.quote(question)} 2> /dev/null")
+
+
+def warning(stream):
+    """Writes an alarm once in a launch, in two pieces."""
+    return f"""
+wait_for_silence()
+os.write({stream}, b"FAIL")
+sleep(0.05)
+os.write({stream}, b"SAFE: dropping ballast\\n")
+"""

@@ -62,19 +62,24 @@ def rows_of(table):
 
 
 class Survey:
-    def __init__(self, paused, members, options=timing):
+    def __init__(self, paused, members, options=timing, log="", code=0):
+        """`log` is what the log holds at first, or None for no log."""
         self.folder = tempfile.mkdtemp(dir=".")
+        with open(f"{self.folder}/log", "w") as file:
+            file.write(log or "")
+        options += "" if log is None else " --log log"
         for name, source in members.items():
             with open(f"{self.folder}/{name}", "w") as file:
                 file.write(f"{prelude}{source}\nidle()\n")
         with open(f"{self.folder}/launch", "w") as file:
             file.write(launcher)
-        command = [os.environ["PROGRAM"], "-p", paused, "--log", "log", *shlex.split(options),
+        command = [os.environ["PROGRAM"], "-p", paused, *shlex.split(options),
                    "python3", "-S", "launch", *members]
         run = subprocess.run(command, cwd=self.folder, capture_output=True, text=True, timeout=300)
         self.log = open(f"{self.folder}/log").read()
         print(run.stderr, run.stdout, self.log)
-        assert run.returncode == 0 and "Traceback" not in self.log
+        assert run.returncode == code and "Traceback" not in self.log
+        self.report, self.message = run.stdout, run.stderr.splitlines()[-1]
 
         tables = run.stdout.removeprefix("Quiet behavior\n").split("\nTolerances\n")
         quiet, self.rows = map(rows_of, tables)
@@ -83,13 +88,16 @@ class Survey:
         self.trials = [(int(launch), int(length), seen) for launch, length, seen
                        in re.findall(r"launch (\d+): .* paused for (\d+) ms: (.*)", run.stderr)]
 
-    def expect(self, reactions, at=200):
-        """`reactions` has "LASTING" or "passes" for each row, and is empty for "none seen"."""
+    def expect(self, reactions, at={}):
+        """`reactions` has "LASTING" or "passes" for each row, and is empty for "none seen".
+
+        Each begins at 200 ms, unless `at` has another time for it.
+        """
         found = sorted((row[1], row[4]) for row in self.rows)
         assert found == sorted((reactions or {"none seen": "-"}).items()), found
         for (launch, _, seen), (next_launch, _, _) in zip(self.trials, self.trials[1:]):
             assert next_launch == launch + ("(lasting)" in seen), seen
         for _, length, seen in self.trials:
-            assert length < at + 40 or all(reaction in seen for reaction in reactions), seen
+            assert all(length < at.get(each, 200) + 40 or each in seen for each in reactions), seen
         for row in self.rows if is_full and reactions else []:
-            assert all(abs(int(end.split()[0]) - at) <= 30 for end in row[2:4]), row
+            assert all(abs(int(end.split()[0]) - at.get(row[1], 200)) <= 30 for end in row[2:4]), row

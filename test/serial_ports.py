@@ -43,4 +43,4 @@ while True:
     sleep(0.4)
 """,
     "helm": "wait_for_silence(0.3); sys.exit()",
-}).expect({"helm exits": "LASTING"}, at=300)
+}).expect({"helm exits": "LASTING"}, at={"helm exits": 300})

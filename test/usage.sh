@@ -59,3 +59,11 @@ done
 expect 1 'open the log' --alarm FAILSAFE --log missing/log touch launched
 [ ! -e launched ]
 expect 1 "log couldn't be written" $quick --list --alarm FAILSAFE --log /dev/full sh -c 'echo hi; sleep 60'
+
+for list in --list ''; do
+  expect 1 'before any pause, alarm "tick"' $quick $list --alarm tick --ignore sleep \
+    sh -c 'while sleep 0.1; do echo tick; done'
+done
+expect 1 'alarm "last words" sounded, no process' --settle 0s --learn 2s --alarm 'last words' \
+  sh -c 'sleep 0.5; echo last words'
+expect 0 sleep $quick --list --alarm FAILSAFE sh -c 'while sleep 0.1; do printf FAIL; printf SAFE >&2; done & sleep 60'
