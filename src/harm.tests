@@ -238,7 +238,7 @@ test "a connection that a check has caused is followed through later pauses"
 }
 
 test "damage in a trial's round gets a note and a relaunch, but no row" {
-  (deed, words) = each((Deed.is_absent, "exits"), (Deed.closes_socket, "loses a connection"))
+  (deed, words) = each((Deed.is_absent, "exited"), (Deed.closes_socket, "lost a connection"))
   with Bench = FakeVehicle([when_asked(3, :logger, deed, 1h)], timeouts: sturdy) {
     outcome = surveyed(request_with([depth]))
     expect outcome.halt is none and outcome.text() == """

@@ -182,7 +182,7 @@ fn notes_of(series: Series) -> List<Text> {
 
   for each in series.trials {
     if each.unblamed.is_empty() { continue }
-    damage = each.unblamed.map(reaction => describe(reaction)).join(", ")
+    damage = each.unblamed.join(", ")
     notes += [
       "",
       "In the checks after trial {each.number} of {series.paused} ({length_of(each)}), {damage}.",

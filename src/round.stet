@@ -66,12 +66,12 @@ pub fn Round.bystanders(self, baseline: Baseline) -> List<ProcessId> {
 }
 
 // Returns the exits and lost connections. Each may be a check's doing or a late reaction.
-pub fn Round.damage(self, baseline: Baseline) -> List<Reaction> {
-  var found = @exited(baseline).map(member => Reaction { who: member.name, kind: :exits })
+pub fn Round.damage(self, baseline: Baseline) -> List<Text> {
+  var found = @exited(baseline).map(member => "{member.name} exited")
   for member in baseline.members {
     held = @sockets_of(member) else continue
     if not connections.take_inventory(member, held).missing.is_empty() {
-      found.push(Reaction { who: member.name, kind: :drops })
+      found.push("{member.name} lost a connection")
     }
   }
 

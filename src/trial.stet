@@ -28,7 +28,7 @@ pub data Trial {
   planned: Millis,
   length: Millis,  // This is what was measured, and is the only length that's reported.
   sightings: List<Sighting>,
-  unblamed: List<Reaction> = [],  // This damage came during its round, so a check may have done it.
+  unblamed: List<Text> = [],  // This damage came during its round, so a check may have done it.
 }
 
 pub fn Trial.did_lasting_harm(self) -> Bool { @sightings.any(sighting => sighting.is_lasting) }
