@@ -63,14 +63,17 @@ pub fn learn(quiet: Recording, ignored: [Text], bystanders: [ProcessId] = []) ->
   }
 
   lives = quiet.lives.values()
-    .filter(life => not (bystanders.has(life.id) and quiet.is_throughout(life.seen)))
-  stayers = lives.filter(life => quiet.is_throughout(life.seen) and not ignored.has(life.program()))
+  stayers = lives.filter(
+    life => quiet.is_throughout(life.seen)
+      and not ignored.has(life.program())
+      and not bystanders.has(life.id)
+  )
   ids = Set.of(stayers.map(life => life.id))
 
   // A trial may see any part of a helper's life, so every owner learns every command it had.
   var helpers = Map<ProcessId?, Set<Words>>()
   for life in lives {
-    if ids.has(life.id) { continue }
+    if ids.has(life.id) or (bystanders.has(life.id) and quiet.is_throughout(life.seen)) { continue }
     for owner in quiet.owners(life, ids) {
       edit commands = helpers.get_or_insert(owner, Set())
       commands.add_all(life.former_commands)

@@ -249,7 +249,10 @@ fn Rig.relaunch(edit self) -> Baseline {
     }
 
     @learned = @learned.with_routine_of(baseline)
-    return checked.carry_over(baseline.with_routine_of(@learned))
+    spec taught = baseline.with_routine_of(@learned)
+    running = checked.carry_over(baseline.with_routine_of(@learned))
+    proof quiet.still_knows(running, taught, @learned)
+    return running
   }
 
   fail Halt.trouble("the system didn't come back the same when it was relaunched: {complaint}")
