@@ -8,3 +8,4 @@ limits src/main.stet
   only src/procfs, src/devfs may use files
   only src/linux may use ProcessControl
   only src/pause may use src/bench.Bench.freeze
+  only src/round may use src/bench.run_check

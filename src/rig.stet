@@ -21,7 +21,7 @@ pub data Setup {
 }
 
 pub type Rig {
-  setup: Setup,
+  pub readonly setup: Setup,
 
   // A relaunch is checked against the first launch alone. The routine of others would let off
   // members that lack a connection.
@@ -35,7 +35,7 @@ pub type Rig {
   // The launch that's running knows all that has been learned, and none of that is ever forgotten.
   claim if @live is some(running) { running.knows(@learned) }
   claim every method { @learned.follows(old @learned) }
-  claim every method { identical(@first, old @first) }
+  claim every method { identical(@first, old @first) and @setup == old @setup }
 
 pub spec fn Rig.is_given_up(self) -> Bool { @live is none }
 
@@ -50,7 +50,11 @@ fn learn(setup: Setup, bystanders: [ProcessId] = []) -> Baseline {
   quiet.learn(pause.observe(setup.learn, stretch: setup.recovery / 2), setup.ignored, bystanders)
 }
 
-fn run_round(setup: Setup) -> Round { round.run(setup.checks, setup.check_timeout) }
+fn run_round(setup: Setup) -> Round {
+  claim if succeeds and result.failures.is_empty() { round.have_passed(setup.checks) }
+
+  round.run(setup.checks, setup.check_timeout)
+}
 
 fn sounded(alarms: [Text]) -> List<Text> { alarms.map(text => "alarm \"{text}\" sounded") }
 
@@ -63,6 +67,15 @@ pub fn Rig.start(setup: Setup, edit shown: Baseline?) -> Rig {
       and result.live is some(running)
       and last run_round returned checked
       and identical(running, checked.carry_over(found))
+  }
+
+  // It's only used if every check has passed, and no alarm has sounded.
+  claim if succeeds {
+    result.setup == setup and round.is_launch_checked(setup.checks)
+  }
+
+  claim if succeeds {
+    last run_round returned checked and checked.alarms.is_empty()
   }
 
   launch_and_settle(setup)
@@ -84,6 +97,12 @@ pub fn Rig.start(setup: Setup, edit shown: Baseline?) -> Rig {
 
 // Runs the trial with no pause, which is as long as the longest one with a pause.
 pub fn Rig.rehearse(edit self, longest: Length) -> Trial {
+  claim if @live is not none { round.is_launch_checked(@setup.checks) }
+  claim if succeeds {
+    last run_round returned checked
+      and every each in checked.sightings() { result.sightings.has(each) }
+  }
+
   baseline = @take_live()
   watch = pause.rehearse(Duration.from_ms(longest), @setup.recovery)
   checked = run_round(@setup)
@@ -104,10 +123,10 @@ pub fn Rig.try_pause(edit self, name: Str, planned: Length) -> Trial {
   claim if succeeds {
     last reactions.judge(baseline, _) returned found
       and baseline.knows(@learned)
-      and last Round.sightings returned told
-      and (every each in found + told { result.sightings.has(each) })
+      and last run_round returned checked
+      and (every each in found + checked.sightings() { result.sightings.has(each) })
       and every each in result.sightings {
-        found.has(each) or told.has(each) or each.reaction.kind is :is_resumed
+        found.has(each) or checked.sightings().has(each) or each.reaction.kind is :is_resumed
       }
   }
 
@@ -140,7 +159,21 @@ pub fn Rig.try_pause(edit self, name: Str, planned: Length) -> Trial {
 
   // Nobody is paused in a system that was given up, until it has been launched again.
   claim before Bench.freeze(_) { old @live is not none or Bench.launch returned :done }
+  claim if succeeds { old @live is not none or Bench.launch returned :done }
   claim before Bench.launch() { Bench.shut_down returned :done }
+
+  // Nor until every check has passed in that launch, since the last pause.
+  claim before Bench.freeze(_) {
+    round.is_checked(old @setup.checks)
+      and (old @live is not none or round.have_passed(old @setup.checks))
+  }
+
+  claim if @live is not none {
+    round.is_checked(@setup.checks) and round.have_passed(@setup.checks)
+  }
+
+  // No check runs while the member is frozen.
+  claim before Bench.run_check(_, _) { pause.are_all_thawed() }
 
   baseline = @take_live()
   member = baseline.member(name) else panic("every launch has the same names")
@@ -168,6 +201,7 @@ pub fn Rig.try_pause(edit self, name: Str, planned: Length) -> Trial {
   }
 
   if done.did_lasting_harm() { return done }
+  prove checked.failures.is_empty()
   spec judged_by = baseline
   recovered = reactions.carry_over(baseline, paused.watch)
   done.unblamed = checked.damage(recovered)
@@ -188,6 +222,11 @@ fn Rig.take_live(edit self) -> Baseline {
       or (last Rig.relaunch returned relaunched and identical(result, relaunched))
   }
 
+  claim if succeeds {
+    round.is_launch_checked(@setup.checks)
+      and (old @live is not none or round.have_passed(@setup.checks))
+  }
+
   @live.take() else @relaunch()
 }
 
@@ -206,6 +245,15 @@ fn Rig.relaunch(edit self) -> Baseline {
       and identical(result, checked.carry_over(named.with_routine_of(@learned)))
       and @learned.knows(named)
       and identical(@learned, (old @learned).with_routine_of(named))
+  }
+
+  // Every check has passed after it, and no alarm has sounded.
+  claim if succeeds {
+    round.is_launch_checked(@setup.checks) and round.have_passed(@setup.checks)
+  }
+
+  claim if succeeds {
+    last run_round returned checked and checked.alarms.is_empty()
   }
 
   // A quiet time that's thrown away teaches nothing, and one that passes isn't thrown away.

@@ -20,8 +20,46 @@ pub data Round {
   end: List<Process>? = none,  // This is none if there are no checks.
 }
 
+pub spec fn have_passed(checks: [Check]) -> Bool {
+  every check in checks { Bench.run_check(check.command) returned :ended(:exited(0)) }
+}
+
+pub spec fn is_launch_checked(checks: [Check]) -> Bool {
+  after Bench.launch() returned _ { have_passed(checks) }
+}
+
+// Every check has passed since the last launch, and since the last pause.
+pub spec fn is_checked(checks: [Check]) -> Bool {
+  is_launch_checked(checks) and after Bench.freeze(_) returned _ { have_passed(checks) }
+}
+
 // With no checks, this takes no time.
 pub fn run(checks: [Check], timeout: Duration) -> Round {
+  // Each check runs once, in order, and only one that doesn't exit with 0 is a failure.
+  claim if succeeds {
+    Bench.run_check.calls.map(call => call.args.command) == checks.map(check => check.command)
+  }
+
+  claim before Bench.run_check(_, limit) { limit == timeout }
+  claim if succeeds and result.failures.is_empty() { have_passed(checks) }
+  claim if succeeds {
+    every failure in result.failures {
+      failure.ending != :exited(0) and any check in checks {
+        check.name == failure.name
+          and Bench.run_check(check.command) returned :ended(failure.ending)
+      }
+    }
+  }
+
+  // The alarms are collected once, when the last check is over.
+  claim if succeeds {
+    last Bench.take_alarms returned alarms and alarms == result.alarms
+  }
+
+  claim Bench.take_alarms.calls.size <= 1
+  claim before Bench.run_check(_, _) { Bench.take_alarms never called }
+  claim if checks.is_empty() { pause.sleep never called and Bench.sample never called }
+
   var failures = List<Failure>()
   if checks.is_empty() { return Round { failures, alarms: Bench.take_alarms() } }
   before = Set.of(bench.sample().map(each => each.id))
@@ -80,6 +118,16 @@ pub fn Round.damage(self, baseline: Baseline) -> List<Text> {
 
 // Returns what this round adds to the trial before it.
 pub fn Round.sightings(self) -> List<Sighting> {
+  // Each failed check and each alarm is a lasting reaction, and there's no other.
+  claim result.size == @failures.size + @alarms.size and result.all(each => each.is_lasting)
+  claim every failure in @failures {
+    result.any(
+      each => each.reaction == Reaction { who: "check {failure.name}", kind: :check_fails }
+    )
+  }
+
+  claim every text in @alarms { result.any(each => each.reaction.kind == :says(text)) }
+
   @failures.map(each => lasting("check {each.name}", :check_fails))
     + @alarms.map(text => lasting("output", :says(text)))
 }

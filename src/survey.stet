@@ -4,6 +4,7 @@ import ./pause { Unpausable }
 import ./quiet { Baseline }
 import ./report { Series }
 import ./rig { Rig, Setup }
+import ./round { Check }
 import ./search { Plan }
 
 pub data Request {
@@ -72,6 +73,9 @@ fn explore(request: Request, edit findings: Findings, tell: fn(Str)) {
   // After a lasting reaction, nobody is paused until the system has been launched again.
   claim before Bench.freeze(_) { is_undamaged() }
 
+  // Nor until every check has passed in that launch, since the last pause.
+  claim before Bench.freeze(_) { round.is_checked(request.setup.checks) }
+
   // Every trial that's made reaches the findings, even if the survey breaks off.
   claim are_all_kept(findings)
 
@@ -102,6 +106,8 @@ fn explore(request: Request, edit findings: Findings, tell: fn(Str)) {
 
     invariant are_all_kept(findings) and pause.are_all_thawed()
     invariant system.is_given_up() or is_undamaged()
+    invariant system.setup == request.setup
+    invariant system.is_given_up() or round.is_checked(request.setup.checks)
 
     var series = Series { paused: name, trials: [rehearsal], unfinished: none }
     search_member(edit system, request.plan, edit series, tell) catch e {
@@ -153,6 +159,10 @@ spec fn is_fit(was_given_up: Bool) -> Bool {
   is_undamaged() and (not was_given_up or Bench.launch returned :done)
 }
 
+spec fn is_cleared(checks: [Check], was_given_up: Bool) -> Bool {
+  round.is_checked(checks) and (not was_given_up or round.have_passed(checks))
+}
+
 fn search_member(edit system: Rig, plan: Plan, edit series: Series, tell: fn(Str)) {
   // Every trial that's made is kept, under the name of the member that was paused, and no other is.
   claim series.paused == old series.paused
@@ -176,8 +186,18 @@ fn search_member(edit system: Rig, plan: Plan, edit series: Series, tell: fn(Str
   claim before Bench.freeze(_) { is_fit((old system).is_given_up()) }
   claim system.is_given_up() or is_fit((old system).is_given_up())
 
+  // And the checks have passed since then.
+  claim system.setup == old system.setup
+  claim before Bench.freeze(_) {
+    is_cleared((old system).setup.checks, (old system).is_given_up())
+  }
+
+  claim system.is_given_up() or is_cleared((old system).setup.checks, (old system).is_given_up())
+
   while search.next_pause(plan, series.trials) is some(length) {
     invariant system.is_given_up() or is_fit((old system).is_given_up())
+    invariant system.setup == old system.setup
+    invariant system.is_given_up() or is_cleared(system.setup.checks, (old system).is_given_up())
 
     done = system.try_pause(series.paused, length)
     tell(report.progress(series.paused, done))
