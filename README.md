@@ -3,7 +3,8 @@
 How long a pause does your system survive? stallprobe launches it, learns its quiet behavior, and
 then freezes one process at a time for growing intervals. Through /proc it watches for members that
 exit, restart, spin, get stopped, reopen connections or start a replacement, and narrows down the
-pause at which each reaction begins. It needs Linux 5.14 or later, and no privileges.
+pause at which each reaction begins. Your own checks and alarms can show it other harm. It needs Linux
+5.14 or later, and no privileges.
 
 A connection is a socket or a terminal, such as a serial port or a pseudo-terminal. What's said of
 sockets, here and in the tool's output, goes for terminals too. The tool never opens one.
@@ -53,18 +54,69 @@ teaches nothing.
 | `--learn` | 2s | How long to learn after each launch. Make it longer than the system's slowest cycle |
 | `--recovery` | 2s | How long to watch after a pause. A later reaction is blamed on the next trial |
 | `--ignore PROGRAM` | | Neither pause nor watch this program, such as a script's long `sleep`. Give its name, and not its path |
-| `--log FILE` | | Add the system's output to this file. Otherwise it's discarded |
+| `--check NAME=COMMAND` | | A line for `sh` that has to pass after each trial. It can be repeated |
+| `--check-timeout` | 2s | How long a check may take |
+| `--alarm TEXT` | | Text in the system's output that means harm. It can be repeated. If it begins with a dash, write `--alarm=TEXT` |
+| `--log FILE` | | Add the output of the system and the checks to this file. Otherwise it's discarded |
 | `-q`, `--quiet` | | Don't print each trial |
 
 It exits with 0 if the survey finished, whatever it found, 1 if it couldn't finish, 2 for a wrong
 command line and 3 if the report couldn't be written. Ctrl-C shuts the system down and prints what
 has been found so far. If the tool is killed, its helper process, stet-exec, kills the system. If
 that helper is killed, the tool stops and kills the processes that it has seen. Parts of the system
-can be left behind if both are killed, or if the helper is killed during `--settle`.
+can be left behind if both are killed, or if the helper is killed during `--settle` or a round's
+rest. Each check has a helper of its own, which works in the same way.
+
+## Checks and alarms
+The worst harm doesn't show in /proc. This demo's nav drops its ballast after 200 ms without the
+imu, and hangs after 400 ms. Each example takes under a minute.
+
+A **check** is a command that exits with 0 if all is well:
+
+    out/stallprobe -p imu.py --shortest 100ms --longest 600ms \
+      --check 'depth=python3 demo/ask_depth.py' sh -c 'python3 demo/imu.py | python3 demo/nav.py'
+
+    PAUSED  REACTION           TOLERATED  HARMFUL  AFTERWARD  CONTRADICTED
+    imu.py  check depth fails     389 ms   401 ms  LASTING    no
+
+NAME is letters, digits, `-` and `_`. COMMAND gets no input, and its output goes only to `--log`.
+When it exits or runs out of time, all that it started is killed. A *round* runs every check once,
+in order, and then rests for 200 ms. What that makes the system do is neither blamed nor learned.
+
+An **alarm** is text that appears, with its case, in the system's standard output or error:
+
+    out/stallprobe -p imu.py --shortest 100ms --longest 600ms \
+      --alarm FAILSAFE sh -c 'python3 demo/imu.py | python3 demo/nav.py'
+
+    PAUSED  REACTION                TOLERATED  HARMFUL  AFTERWARD  CONTRADICTED
+    imu.py  output says "FAILSAFE"     188 ms   201 ms  LASTING    no
+
+| When | A check that fails | An alarm that sounds |
+|-|-|-|
+| A trial, and the round after it | is a LASTING reaction | is a LASTING reaction |
+| The first quiet time and its round, even with `--list` | stops the tool with 1 | stops the tool with 1 |
+| A relaunch's quiet time and its round | throws that quiet time away | stops the tool with 1, unless it's thrown away |
+| `--settle` and shutdown | isn't run | is ignored |
+
+Their limits:
+- A check misses harm that's over before its round.
+- What a check causes after the rest can be blamed on the next pause, as when a member closes the
+  check's connection a second later.
+- Only checks and alarms watch a round, so a reaction that comes after `--recovery` can go unseen
+  there. If a member exits or loses a connection in a trial's round, a note under the table says so,
+  and the system is relaunched.
+- Text counts when it's written, and a program may buffer its output, since that's a pipe. An alarm
+  then comes in a later trial, or never. Have the program flush, or run it with `stdbuf -oL`, or for
+  Python with `python3 -u` or `PYTHONUNBUFFERED=1`.
+- An alarm can be written in pieces, but it's missed if another process writes to the same stream
+  between them. Write it at once, or to standard error if the chatter is on standard output.
+- With an alarm, the log has each stream in order, but lines from two streams that were written at
+  almost the same moment can change places. If the tool is killed, the log can lack the last of them.
 
 ## What it can't see
 - Processes that aren't descendants of the command, such as those that systemd or Docker starts.
-- Harm that doesn't show in /proc, such as a wrong output or a member that waits forever.
+- Harm that doesn't show in /proc, such as a wrong output or a member that waits forever, unless a
+  check or an alarm shows it.
 - Pipes, since only sockets and terminals count as connections.
 - That a member is left stopped, if any quiet time has shown it stopped or it's under a debugger.
 - A terminal that's reopened between two samples, or opened again while it's still held. Nor one
@@ -137,7 +189,7 @@ how much CPU they used and which sockets they had. That work is only tested.
    another stop are only tested.
 7. **A routine stays with its member.** A member learns only from the member of the same name. Its
    exit, restart, stop, CPU and sockets are judged with no sight of anyone else's routine. These are
-   always reported:
+   always reported, from a pause to the end of its recovery:
    - an exit
    - 30% of a core above its own peak, or a recovery that's 30% above its own busiest stretch
    - a stop that isn't routine, and a restart that isn't routine and that it survives
@@ -149,6 +201,19 @@ how much CPU they used and which sockets they had. That work is only tested.
    times.
 9. **Serial ports.** The code that looks in /dev only opens a folder, lists it and asks what each
    name is. That no other code touches a port is only tested.
+10. **Checks.** Nobody is paused until every check has exited with 0 in that launch, since the last
+    pause. A round runs each check once, in order, and a trial's round begins only once its member
+    has been told to go on. A failed check is a lasting reaction of its trial, and no member's exit
+    hides it. That no check runs in a recovery or a quiet time, the rest, and running and timing a
+    command are only tested.
+11. **A check's processes.** That they're killed is only tested.
+12. **What a check causes.** A round changes no member's routine. That nothing it leaves in the
+    system is blamed, or learned by a later quiet time, is only tested.
+13. **Alarms.** Each alarm that's collected after a trial is a lasting reaction of that trial, and no
+    member's exit hides it. A launch isn't used if one is collected after its last quiet time. Finding
+    the text, and dropping what came during `--settle` or a shutdown, are only tested.
+14. **A chatty system.** The search for an alarm keeps less of a stream than that alarm's length.
+    The pipes, the log and the effect on a pause are only tested.
 
 ## What's only tested
 - The parts that are named above, reading /proc, and the way from the command line to the survey and
@@ -166,11 +231,14 @@ how much CPU they used and which sockets they had. That work is only tested.
   - that each kind of terminal is followed, and no other file, though no test has a real serial port
   - that a member is seen to be stopped, to lose a connection that it swaps, or to be replaced by a
     watchdog that also checks it
+  - that a check finds a hang, and leaves nothing running after SIGINT, SIGTERM or SIGKILL, or if its
+    stet-exec is killed
+  - that an alarm is found beside a logger that writes 1 MB a second, and the log gets everything
   - that a restart is seen, and so is a brief reconnection among 60 other members with sockets
   - that nothing is left behind after SIGINT, SIGTERM, SIGHUP, SIGQUIT or SIGKILL, or if stet-exec
     is killed, and that a killed stet-exec is told from the exit of a system's only process
 
 Before any pause, the tool also checks that a trial with no pause shows no reaction.
 
-`PROGRAM=$PWD/out/stallprobe slow/thresholds.sh` checks more ranges against real timeouts. It needs
-an idle machine, so `stet test` doesn't run it.
+`PROGRAM=$PWD/out/stallprobe slow/thresholds.sh` checks more ranges against real timeouts, a flood
+of output, and the two examples above. It needs an idle machine, so `stet test` doesn't run it.
