@@ -3,8 +3,8 @@
 How long a pause does your system survive? stallprobe launches it, learns its quiet behavior, and
 then freezes one process at a time for growing intervals. Through /proc it watches for members that
 exit, restart, spin, get stopped, reopen connections or start a replacement, and narrows down the
-pause at which each reaction begins. Your own checks and alarms can show it other harm. It needs Linux
-5.14 or later, and no privileges.
+pause at which each reaction begins. Your own checks and alarms can show it other harm. It needs
+Linux 5.14 or later, and no privileges.
 
 A connection is a socket or a terminal, such as a serial port or a pseudo-terminal. What's said of
 sockets, here and in the tool's output, goes for terminals too. The tool never opens one.
@@ -111,7 +111,8 @@ Their limits:
 - An alarm can be written in pieces, but it's missed if another process writes to the same stream
   between them. Write it at once, or to standard error if the chatter is on standard output.
 - With an alarm, the log has each stream in order, but lines from two streams that were written at
-  almost the same moment can change places. If the tool is killed, the log can lack the last of them.
+  almost the same moment can change places. If the tool is killed, the log can lack the last of
+  them.
 
 ## What it can't see
 - Processes that aren't descendants of the command, such as those that systemd or Docker starts.
@@ -202,16 +203,15 @@ how much CPU they used and which sockets they had. That work is only tested.
 9. **Serial ports.** The code that looks in /dev only opens a folder, lists it and asks what each
    name is. That no other code touches a port is only tested.
 10. **Checks.** Nobody is paused until every check has exited with 0 in that launch, since the last
-    pause. A round runs each check once, in order, and a trial's round begins only once its member
-    has been told to go on. A failed check is a lasting reaction of its trial, and no member's exit
-    hides it. That no check runs in a recovery or a quiet time, the rest, and running and timing a
-    command are only tested.
+    pause. A round runs each check once, in order, and none runs while a member is frozen. A failed
+    check is a lasting reaction of its trial, and no member's exit hides it. That no check runs in a
+    recovery or a quiet time, the rest, and running and timing a command are only tested.
 11. **A check's processes.** That they're killed is only tested.
 12. **What a check causes.** A round changes no member's routine. That nothing it leaves in the
     system is blamed, or learned by a later quiet time, is only tested.
-13. **Alarms.** Each alarm that's collected after a trial is a lasting reaction of that trial, and no
-    member's exit hides it. A launch isn't used if one is collected after its last quiet time. Finding
-    the text, and dropping what came during `--settle` or a shutdown, are only tested.
+13. **Alarms.** Each alarm that's collected after a trial is a lasting reaction of that trial, and
+    no member's exit hides it. A launch isn't used if one is collected after its last quiet time.
+    Finding the text, and dropping what came during `--settle` or a shutdown, are only tested.
 14. **A chatty system.** The search for an alarm keeps less of a stream than that alarm's length.
     The pipes, the log and the effect on a pause are only tested.
 

@@ -35,13 +35,20 @@ pub spec fn is_checked(checks: [Check]) -> Bool {
 
 // With no checks, this takes no time.
 pub fn run(checks: [Check], timeout: Duration) -> Round {
-  // Each check runs once, in order, and only one that doesn't exit with 0 is a failure.
+  // Each check runs once, in order, and the failures are just those that don't exit with 0.
   claim if succeeds {
     Bench.run_check.calls.map(call => call.args.command) == checks.map(check => check.command)
   }
 
   claim before Bench.run_check(_, limit) { limit == timeout }
   claim if succeeds and result.failures.is_empty() { have_passed(checks) }
+  claim if succeeds {
+    every check in checks {
+      Bench.run_check(check.command) returned :ended(:exited(0))
+        or result.failures.any(failure => failure.name == check.name)
+    }
+  }
+
   claim if succeeds {
     every failure in result.failures {
       failure.ending != :exited(0) and any check in checks {
