@@ -6,9 +6,10 @@ import subprocess
 import time
 
 options = "-p sleep --shortest 10ms --longest 640ms --repeats 1 --recovery 400ms --alarm FAILSAFE"
+system = "yes SAFE | tr -d '\\n' & sleep 60"
 for log in [[], ["--log", "/dev/null"]]:
     tool = subprocess.Popen(
-        [os.environ["PROGRAM"], *options.split(), *log, "sh", "-c", "yes SAFE | tr -d '\\n' & sleep 60"],
+        [os.environ["PROGRAM"], *options.split(), *log, "sh", "-c", system],
         stderr=subprocess.PIPE, text=True)
     peak = 0
     while tool.poll() is None:

@@ -5,7 +5,8 @@ import re
 import subprocess
 
 top = os.path.join(os.path.dirname(os.path.abspath(__file__)), "..")
-examples = re.findall(r"^    out/stallprobe (.*\\\n.*)\n\n.*\n +(.*)", open(f"{top}/README.md").read(), re.M)
+readme = open(f"{top}/README.md").read()
+examples = re.findall(r"^    out/stallprobe (.*\\\n.*)\n\n.*\n +(.*)", readme, re.M)
 assert len(examples) == 2
 for arguments, shown in examples:
     report = subprocess.check_output(f'"$PROGRAM" {arguments}', shell=True, cwd=top, text=True)

@@ -20,7 +20,8 @@ lines = survey.log.splitlines()
 assert lines[0] == "failsafe from yesterday"
 assert lines.count("FAILSAFE is armed") == lines.count("FAILSAFE is off") == launches
 assert lines.count("failsafe") == launches + 1 + len(survey.trials)
-assert lines.count("FAILSAFE: dropping ballast") == sum("says" in seen for *_, seen in survey.trials)
+warnings = sum("says" in seen for *_, seen in survey.trials)
+assert lines.count("FAILSAFE: dropping ballast") == warnings
 
 # An exit hides neither an alarm nor a check.
 gives_up = answering % "" + warning(1) + "hears(0.15) or os._exit(1)"

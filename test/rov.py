@@ -98,6 +98,7 @@ class Survey:
         for (launch, _, seen), (next_launch, _, _) in zip(self.trials, self.trials[1:]):
             assert next_launch == launch + ("(lasting)" in seen), seen
         for _, length, seen in self.trials:
-            assert all(length < at.get(each, 200) + 40 or each in seen for each in reactions), seen
+            due = [each for each in reactions if length >= at.get(each, 200) + 40]
+            assert all(each in seen for each in due), seen
         for row in self.rows if is_full and reactions else []:
             assert all(abs(int(end.split()[0]) - at.get(row[1], 200)) <= 30 for end in row[2:4]), row

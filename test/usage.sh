@@ -58,7 +58,8 @@ for alarm in '' "$(printf 'a\nb')" "$(printf 'a\rb')"; do
 done
 expect 1 'open the log' --alarm FAILSAFE --log missing/log touch launched
 [ ! -e launched ]
-expect 1 "log couldn't be written" $quick --list --alarm FAILSAFE --log /dev/full sh -c 'echo hi; sleep 60'
+expect 1 "log couldn't be written" $quick --list --alarm FAILSAFE --log /dev/full \
+  sh -c 'echo hi; sleep 60'
 
 for list in --list ''; do
   expect 1 'before any pause, alarm "tick"' $quick $list --alarm tick --ignore sleep \
@@ -66,4 +67,5 @@ for list in --list ''; do
 done
 expect 1 'alarm "last words" sounded, no process' --settle 0s --learn 2s --alarm 'last words' \
   sh -c 'sleep 0.5; echo last words'
-expect 0 sleep $quick --list --alarm FAILSAFE sh -c 'while sleep 0.1; do printf FAIL; printf SAFE >&2; done & sleep 60'
+expect 0 sleep $quick --list --alarm FAILSAFE \
+  sh -c 'while sleep 0.1; do printf FAIL; printf SAFE >&2; done & sleep 60'
