@@ -1,11 +1,7 @@
 # Notes
 
 ## Open questions about the spec
-- Should an alarm sound if another process writes to the same stream between two pieces of its text?
-  It doesn't now, since the text then isn't in the stream, and a pipe doesn't say who wrote what.
-  Output and error are searched apart, so a logger on the other one doesn't get in the way.
-- Should a member that exits or loses a connection during a trial's round be that trial's reaction?
-  It may be a late reaction or the check's doing. It now gets a note and a relaunch, but no row.
+None.
 
 ## Rules that must always hold
 1. A pause is timed from the moment that every thread of the member is seen to be stopped.
@@ -27,6 +23,9 @@
 13. An alarm that sounds in a trial or its round is that trial's lasting reaction. One in a quiet
     time that's used, or in its round, stops the survey. No other sounds.
 14. Watching the output doesn't hold a member up, stretch a pause or use ever more memory.
+15. An expected reaction that a trial showed is always mentioned in the report. It has no threshold,
+    so it gets no row or list of contradictions, and no pause is spent on its range.
+16. Without `--expect`, every reaction has its threshold.
 
 ## Other rules that a user would notice
 - A member is a process that's there for the whole quiet time. It's named for its program, or for an
@@ -87,8 +86,16 @@
 - A trial whose round is interrupted is dropped whole, with whatever its recovery showed.
 - The sockets that a member has after a round count as its steady ones. A process that the system
   started in a round is never a member or a reaction, unless it stands in for a member that exited.
+- An exit or a lost connection in a trial's round gets a note and a relaunch, but no row.
 - A member that exits in a quiet time's round counts as a failed check does there.
 - A check that can't be started, or whose stet-exec is killed, stops the survey and is no finding.
 - An alarm that's written in pieces sounds when its last piece is written. Pieces in two launches,
-  or in output and error, don't join.
+  or in output and error, don't join. It's missed if another writer comes between its pieces on the
+  same stream.
 - With an alarm, the log is written by `cat`. If that fails, the survey goes on, and exits with 1.
+- `--expect` goes by the text as the table prints it, where a control character is U+FFFD.
+- An expected reaction still hides others, and is still followed by a relaunch if it's lasting.
+- The "Expected" lines come first under the table, by member and then in the order of the options.
+  "Never seen" goes by the trials that were made, even if the survey is unfinished.
+- A survey that stops before it turns to its first member has no table, and so no "Expected" lines.
+  If the trial with no pause showed an expected reaction, it's the refusal that names it.
