@@ -3,7 +3,7 @@ import printf
 import unicode
 import ./quiet { Baseline, Member }
 import ./threshold { Threshold }
-import ./trial { Harm, Kind, Reaction, Sighting, Trial }
+import ./trial { Harm, Kind, Reaction, Sighting, Trial, describe }
 
 // All the trials of one member, beginning with the one that had no pause.
 pub data Series {
@@ -13,27 +13,6 @@ pub data Series {
 }
 
 const command_width = 60
-
-fn verb(kind: Kind) -> Text {
-  match kind {
-    :exits => "exits"
-    :restarts(program) => "restarts as {program}"
-    :spins => "spins"
-    :is_stopped => "is stopped"
-    :reopens => "reopens a connection"
-    :accepts => "accepts a new connection"
-    :drops => "loses a connection"
-    :keeps_extra => "keeps an extra connection"
-    :replaces(name) => "starts a replacement for {name}"
-    :starts(program) => "starts {program}"
-    :runs_briefly => "runs a short-lived process"
-    :is_resumed => "is resumed by another process"
-    :check_fails => "fails"
-    :says(text) => "says \"{text}\""
-  }
-}
-
-fn describe(reaction: Reaction) -> Text { "{reaction.who} {verb(reaction.kind)}" }
 
 fn lasting_mark(is_lasting: Bool) -> Str {
   if is_lasting { " (lasting)" } else { "" }

@@ -90,12 +90,6 @@ test "a harmful trial is listed beside a tolerated one of the same length" {
     .ends_with("  yes after 200 ms (trial 1)\n  no after 200 ms (trial 2)\n")
 }
 
-test verb {
-  :accepts     => "accepts a new connection"
-  :keeps_extra => "keeps an extra connection"
-  :is_resumed  => "is resumed by another process"
-}
-
 type Spin = absent | passing | lasting
 type Steps = Int where 1 <= it <= 6  // There are few lengths, so that they often tie.
 

@@ -79,3 +79,24 @@ table takes_place_of(seen: Kind, unseen: Kind) -> Bool {
   :replaces(_) or :starts(_) | :runs_briefly            => true
   _                          | _                        => false
 }
+
+fn verb(kind: Kind) -> Text {
+  match kind {
+    :exits => "exits"
+    :restarts(program) => "restarts as {program}"
+    :spins => "spins"
+    :is_stopped => "is stopped"
+    :reopens => "reopens a connection"
+    :accepts => "accepts a new connection"
+    :drops => "loses a connection"
+    :keeps_extra => "keeps an extra connection"
+    :replaces(name) => "starts a replacement for {name}"
+    :starts(program) => "starts {program}"
+    :runs_briefly => "runs a short-lived process"
+    :is_resumed => "is resumed by another process"
+    :check_fails => "fails"
+    :says(text) => "says \"{text}\""
+  }
+}
+
+pub fn describe(reaction: Reaction) -> Text { "{reaction.who} {verb(reaction.kind)}" }
