@@ -5,8 +5,13 @@ import ./trial { Millis, Trial }
 pub type Length = Millis where it >= 1
 pub type Repeats = Int where it >= 1
 
-pub data Plan { shortest: Length, longest: Length, precision: Length, repeats: Repeats }
-  where shortest <= longest
+pub data Plan {
+  shortest: Length,
+  longest: Length,
+  precision: Length,
+  repeats: Repeats,
+  expected: List<Text> = [],  // The reactions with these labels get no range.
+} where shortest <= longest
 
 fn times_tried(trials: [Trial], length: Int) -> Int { trials.count(each => each.planned == length) }
 
@@ -49,13 +54,13 @@ pub fn next_pause(plan: Plan, trials: [Trial]) -> Length? {
 
   // Nor is it over until every range has been narrowed.
   claim if result is none {
-    every harm in threshold.harms(trials) {
+    every harm in threshold.surprises(trials, plan.expected) {
       if threshold.find(trials, harm) is some(range) { is_settled(plan, trials, range) }
     }
   }
 
-  // A member is only called harmless once its longest pause has been repeated.
-  claim if result is none and threshold.harms(trials).is_empty() {
+  // A member is only said to bring no surprise once its longest pause has been repeated.
+  claim if result is none and threshold.surprises(trials, plan.expected).is_empty() {
     is_used_up(plan, trials, plan.longest)
   }
 
@@ -89,12 +94,13 @@ spec fn has_doubts(plan: Plan, lengths: [Int], range: Threshold) -> Bool {
 
 // Returns the lengths that are worth trying: the middle of each wide range, and then its ends.
 fn doubts(plan: Plan, trials: [Trial]) -> List<Int> {
-  claim if threshold.harms(trials).is_empty() { result.has(plan.longest) }
-  claim every harm in threshold.harms(trials) {
+  claim if threshold.surprises(trials, plan.expected).is_empty() { result.has(plan.longest) }
+  claim every harm in threshold.surprises(trials, plan.expected) {
     if threshold.find(trials, harm) is some(range) { has_doubts(plan, result, range) }
   }
 
-  ranges = threshold.harms(trials).filter_map(harm => threshold.find(trials, harm))
+  ranges =
+    threshold.surprises(trials, plan.expected).filter_map(harm => threshold.find(trials, harm))
   if ranges.is_empty() { return [plan.longest] }
 
   var lengths = List<Int>()

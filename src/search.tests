@@ -4,9 +4,13 @@ import ./trial { Harm, Reaction, Sighting }
 const plan = Plan { shortest: 10, longest: 1000, precision: 5, repeats: 2 }
 
 // Runs a whole search. `react` is given the trial's number and its length.
-fn search(react: fn(Int, Int) -> List<Sighting>, overshoot: u8 = 0) -> List<Trial> {
+fn search(
+  react: fn(Int, Int) -> List<Sighting>,
+  overshoot: u8 = 0,
+  expected: [Text] = [],
+) -> List<Trial> {
   var trials = series([])
-  while next_pause(plan, trials) is some(planned) {
+  while next_pause(Plan { ..plan, expected: copy expected }, trials) is some(planned) {
     length = planned + overshoot
     sightings = react(trials.size, length)
     trials.push(Trial { number: trials.size, launch: 1, planned, length, sightings })
@@ -62,4 +66,44 @@ test "the search ends when reactions are random and pauses run late" (coins: u64
   }, overshoot)
 
   expect trials.size <= 100
+}
+
+fn exit_from(timeout: Timeout?, length: Int) -> List<Sighting> {
+  if timeout is some(least) and length >= least { [lasting("sonar", :exits)] } else { [] }
+}
+
+test "the pauses are those of a system without the expected reaction" (
+  begins: Timeout,
+  lasts: Timeout,
+  exits: Timeout?,
+) {
+  trials = search(
+    (_, length) => {
+      var seen = exit_from(exits, length)
+      if length >= begins {
+        seen.push(Sighting { ..passing("helm", :spins), is_lasting: length >= lasts })
+      }
+
+      seen
+    },
+    expected: ["helm spins"],
+  )
+
+  without = search((_, length) => exit_from(exits, length))
+  expect trials.map(each => each.planned) == without.map(each => each.planned)
+}
+
+test "a surprise in a repeat of the longest pause is still narrowed" {
+  exit = lasting("sonar", :exits)
+  trials = search(
+    (number, length) => if number > 8 and length > 900 {
+      [exit]
+    } else {
+      [passing("helm", :spins)]
+    },
+    expected: ["helm spins"],
+  )
+
+  range = range_of(trials, exit)
+  expect range.tolerated.length <= 900 < range.harmful.length <= 905
 }

@@ -104,6 +104,11 @@ pub fn harms(trials: [Trial]) -> List<Harm> {
   found
 }
 
+// Returns the harms that need a range, which are those that the user didn't expect.
+pub fn surprises(trials: [Trial], expected: [Text]) -> List<Harm> {
+  harms(trials).filter(harm => not expected.has(harm.reaction.label()))
+}
+
 fn add_harms(edit found: List<Harm>, latest: Trial) {
   claim every harm in old found { found.has(harm) }
   claim every harm in found {

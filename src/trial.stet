@@ -1,4 +1,5 @@
 // What one pause did to the system.
+import printf
 
 // A length of time in whole milliseconds. Zero stands for a trial with no pause.
 pub type Millis = Size
@@ -100,3 +101,10 @@ fn verb(kind: Kind) -> Text {
 }
 
 pub fn describe(reaction: Reaction) -> Text { "{reaction.who} {verb(reaction.kind)}" }
+
+// Returns the text in the table's REACTION column, which is what `--expect` goes by. The table
+// leaves out three invisible marks, and replaces any other character that's unsafe to print.
+pub fn Reaction.label(self) -> Text {
+  visible = describe(self).replace("\u{200E}", "").replace("\u{200F}", "").replace("\u{061C}", "")
+  printf.replace_control_chars(visible)
+}
