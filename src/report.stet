@@ -3,7 +3,7 @@ import printf
 import unicode
 import ./quiet { Baseline, Member }
 import ./threshold { Threshold }
-import ./trial { Harm, Kind, Reaction, Sighting, Trial, describe }
+import ./trial { Harm, Reaction, Sighting, Trial, describe }
 
 // All the trials of one member, beginning with the one that had no pause.
 pub data Series {
@@ -60,21 +60,25 @@ pub fn quiet_table(baseline: Baseline) -> Text {
   unicode.format_table(rows, [:left, :right, :right])
 }
 
-pub fn tolerance_table(all: [Series]) -> Text {
-  // The text is a heading, the rows of every series, and then all their notes.
+pub fn tolerance_table(all: [Series], expected: [Text] = []) -> Text {
+  // The text is a heading, the rows of every series, what was expected, and then all their notes.
   claim before unicode.format_table(rows, _) {
-    rows.size > 0 and rows[1..] == all.flat_map(series => rows_of(series))
+    rows.size > 0 and rows[1..] == all.flat_map(series => rows_of(series, expected))
   }
 
   claim last unicode.format_table returned laid_out
-    and result == laid_out + printable(all.flat_map(series => notes_of(series)))
+    and result
+      == laid_out
+        + printable(expected_lines(all, expected))
+        + printable(all.flat_map(series => notes_of(series, expected)))
 
   heading: List<List<Text>> = [
     ["PAUSED", "REACTION", "TOLERATED", "HARMFUL", "AFTERWARD", "CONTRADICTED"],
   ]
-  rows = heading + all.flat_map(series => rows_of(series))
+  rows = heading + all.flat_map(series => rows_of(series, expected))
   unicode.format_table(rows, [:left, :left, :right, :right])
-    + printable(all.flat_map(series => notes_of(series)))
+    + printable(expected_lines(all, expected))
+    + printable(all.flat_map(series => notes_of(series, expected)))
 }
 
 fn printable(lines: [Text]) -> Text {
@@ -95,30 +99,39 @@ spec fn shows_range(row: [Text], paused: Str, harm: Harm, range: Threshold) -> B
     and (row[5] == "no") == range.contradictions.is_empty()
 }
 
-fn rows_of(series: Series) -> List<List<Text>> {
-  // Each harm has a row, which shows the range that `threshold.find` gives, and there's no other.
-  claim threshold.harms(series.trials).is_empty()
-    or result.size == threshold.harms(series.trials).size
-  claim every at, harm in threshold.harms(series.trials) {
+fn rows_of(series: Series, expected: [Text]) -> List<List<Text>> {
+  // Each surprise has a row, with the range that `threshold.find` gives, and there's no other.
+  claim threshold.surprises(series.trials, expected).is_empty()
+    or result.size == threshold.surprises(series.trials, expected).size
+  claim every at, harm in threshold.surprises(series.trials, expected) {
     threshold.find(series.trials, harm) is some(range)
       and shows_range(result[at], series.paused, harm, range)
   }
 
-  // "None seen" is only said of a member whose trials showed nothing, up to a length that was
-  // tried.
-  claim if threshold.harms(series.trials).is_empty() {
+  // "None seen" is only said of a member whose trials showed nothing, and "only expected" of one
+  // whose trials showed something but no surprise, up to a length that was tried.
+  claim if threshold.surprises(series.trials, expected).is_empty() {
     every row in result {
       row.size == 6
         and row[0] == series.paused
-        and row[1] == "none seen"
-        and series.trials.all(each => each.sightings.is_empty())
+        and row[1]
+          == (if series.trials.all(each => each.sightings.is_empty()) {
+            "none seen"
+          } else {
+            "only expected"
+          })
+        and series.trials.all(
+          each => each.sightings.all(seen => expected.has(seen.reaction.label()))
+        )
         and any each in series.trials { shows_length(row[2], each) }
     }
   }
 
-  harms = threshold.harms(series.trials)
+  harms = threshold.surprises(series.trials, expected)
   if harms.is_empty() and series.trials.max_by(each => each.length) is some(longest) {
-    return [[series.paused, "none seen", length_of(longest), "-", "-", "-"]]
+    is_calm = series.trials.all(each => each.sightings.is_empty())
+    summary = if is_calm { "none seen" } else { "only expected" }
+    return [[series.paused, summary, length_of(longest), "-", "-", "-"]]
   }
 
   harms.map(harm => range_row(series.paused, harm, range_of(series, harm)))
@@ -145,16 +158,45 @@ fn range_row(paused: Str, harm: Harm, range: Threshold) -> List<Text> {
   ]
 }
 
-fn notes_of(series: Series) -> List<Text> {
+// Accounts for each expected text, under every member whose trials showed it, or as never seen.
+fn expected_lines(all: [Series], expected: [Text]) -> List<Text> {
+  if expected.is_empty() { return [] }
+  texts = Set.of(expected).keys()
+  shown = Set.of(all.flat_map(series => labels_of(series)))
+  [""]
+    + all.flat_map(series => tallies(series, texts))
+    + texts.filter(text => not shown.has(text)).map(text => "Expected, but never seen: {text}.")
+}
+
+fn labels_of(series: Series) -> List<Text> {
+  series.trials.flat_map(each => each.sightings.map(seen => seen.reaction.label()))
+}
+
+fn tallies(series: Series, texts: [Text]) -> List<Text> {
+  shown = Set.of(labels_of(series))
+  texts.filter(text => shown.has(text)).map(text => tally(series, text))
+}
+
+fn tally(series: Series, text: Str) -> Text {
+  showed = series.trials.count(each => each.sightings.any(seen => seen.reaction.label() == text))
+  lasted = series.trials.count(each => {
+    each.sightings.any(seen => seen.is_lasting and seen.reaction.label() == text)
+  })
+
+  ending = if lasted == 0 { "" } else { " ({lasted} lasting)" }
+  "Expected: {text}, in {showed.with_noun("trial", "trials")} of {series.paused}{ending}."
+}
+
+fn notes_of(series: Series, expected: [Text]) -> List<Text> {
   // The trials that contradict a range are listed below the table.
-  claim every harm in threshold.harms(series.trials) {
+  claim every harm in threshold.surprises(series.trials, expected) {
     if threshold.find(series.trials, harm) is some(range) and not range.contradictions.is_empty() {
       result.has("  no after {listed(range.contradictions)}")
     }
   }
 
   var notes = List<Text>()
-  for harm in threshold.harms(series.trials) {
+  for harm in threshold.surprises(series.trials, expected) {
     range = range_of(series, harm)
     if not range.contradictions.is_empty() { notes += contradiction_lines(series, harm, range) }
   }

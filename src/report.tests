@@ -149,3 +149,113 @@ test "the printed ranges and contradictions are those of a plain account" (
   expect lines.filter(line => line.starts_with("sonar helm")) == accounts.map(each => each.0)
   expect lines.filter(line => line.starts_with("no after")) == accounts.filter_map(each => each.1)
 }
+
+test "an expected reaction has a line for each member, in place of its rows and contradictions" {
+  (spins, still_spins) = (passing("helm", :spins), lasting("helm", :spins))
+  exits = lasting("sonar", :exits)
+  sonar = series([(100, [spins]), (200, []), (400, [still_spins]), (800, [still_spins, exits])])
+  all: List<Series> = [
+    Series { paused: "sonar", trials: sonar, unfinished: none },
+    Series { paused: "helm", trials: series([(10, [spins]), (20, [])]), unfinished: "interrupted" },
+    Series { paused: "watchdog", trials: series([(10, [])]), unfinished: none },
+  ]
+
+  expect tolerance_table(all, ["helm spin", "helm spins", "helm spin", "helm spins"]) == """
+    PAUSED    REACTION       TOLERATED  HARMFUL  AFTERWARD  CONTRADICTED
+    sonar     sonar exits       400 ms   800 ms  LASTING    no
+    helm      only expected      20 ms        -  -          -
+    watchdog  none seen          10 ms        -  -          -
+
+    Expected: helm spins, in 3 trials of sonar (2 lasting).
+    Expected: helm spins, in 1 trial of helm.
+    Expected, but never seen: helm spin.
+
+    The search for helm is unfinished: interrupted.
+
+    """
+}
+
+fn report_on(outcomes: [(Size, List<Sighting>)], expected: [Text]) -> Text {
+  tolerance_table(
+    [Series { paused: "sonar", trials: series(outcomes), unfinished: none }],
+    expected,
+  )
+}
+
+test "only a reaction's whole text matches it" {
+  text = each("helm", "spins", "Helm spins", "helm spins ", "helm  spins", "helm spins (lasting)")
+  outcomes: List<(Size, List<Sighting>)> = [(100, [lasting("helm", :spins)])]
+  expect report_on(outcomes, [text])
+    == report_on(outcomes, []) + "\nExpected, but never seen: {text}.\n"
+}
+
+test "a control character is matched as the table shows it, and is never printed" {
+  text = report_on(
+    [(100, [lasting("output", :says("a\tb"))])],
+    ["output says \"a\u{FFFD}b\"", "two\nlines"],
+  )
+  expect text.lines()[1..] == [
+    "sonar   only expected     100 ms        -  -          -",
+    "",
+    "Expected: output says \"a\u{FFFD}b\", in 1 trial of sonar (1 lasting).",
+    "Expected, but never seen: two\u{FFFD}lines.",
+  ]
+}
+
+test "an expected exit still hides what the member might have done" {
+  text = report_on(
+    [(100, []), (150, [lasting("helm", :exits)]), (200, [passing("helm", :spins)])],
+    ["helm exits"],
+  )
+  expect text.lines()[1] == "sonar   helm spins     100 ms   200 ms  passes     no"
+}
+
+table Doing | sighting: Sighting       | text: Str {
+  spinning  | passing("helm", :spins)  | "helm spins"
+  stuck     | lasting("helm", :spins)  | "helm spins"
+  exiting   | lasting("helm", :exits)  | "helm exits"
+  accepting | passing("dvl", :accepts) | "dvl accepts a new connection"
+}
+
+fn squeezed(text: Str) -> List<Text> { text.lines().map(line => line.words().list().join(" ")) }
+
+test "expecting some reactions counts their trials, and leaves the other rows as they were" (
+  outcomes: List<(Steps, List<Doing>)>,
+  designed: List<Doing>,
+) {
+  expected = designed.map(each => copy each.text)
+  made = outcomes.map(((length, doings)) => (Size(length), doings.map(each => each.sighting)))
+  (before, after) = (squeezed(report_on(made, [])), squeezed(report_on(made, expected)))
+
+  var rows = before.filter(
+    line => line.starts_with("sonar ") and not expected.any(text => line.contains(text))
+  )
+  if rows.is_empty() {
+    longest = outcomes.map(each => each.0).max() else panic("a reaction was seen")
+    rows.push("sonar only expected {longest} ms - - -")
+  }
+
+  expect after.filter(line => line.starts_with("sonar ")) == rows
+  expect after.filter(line => line.starts_with("Trials of")) == before.filter(
+    line => line.starts_with("Trials of") and not expected.any(text => line.contains(text))
+  )
+
+  var lines = List<Text>()
+  for text in expected {
+    var showed = 0, lasted = 0
+    for (_, doings) in outcomes {
+      own = doings.filter(each => each.text == text)
+      if not own.is_empty() { showed += 1 }
+      if own.any(each => each is :stuck | :exiting) { lasted += 1 }
+    }
+
+    start = "Expected: {text}, in {showed} trial{if showed == 1 { "" } else { "s" }} of sonar"
+    lines.push_unique(match (showed, lasted) {
+      (0, _) => "Expected, but never seen: {text}."
+      (_, 0) => "{start}."
+      else => "{start} ({lasted} lasting)."
+    })
+  }
+
+  expect after.filter(line => line.starts_with("Expected")).sorted() == lines.sorted()
+}
