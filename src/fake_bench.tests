@@ -2,12 +2,14 @@
 import sim
 import tasks
 import ./bench { Bench }
-import ./process { Process, ProcessId }
+import ./process { Link, Process, ProcessId }
 import ./scenes { running, tcp_to }
 
 pub data Habits {
   reconnects_after: Duration = forever,
   exits_after: Duration = forever,
+  spins_after: Duration = forever,    // The helm spins from then until the sonar is back.
+  sonar_accepts: Bool = false,        // The sonar has the other end of the helm's connection.
   stop_delay: Duration = 0s,          // This is how long a signal takes to stop a process.
   check_time: Duration = 0s,          // This is how long it takes to see whether it has stopped.
   resumed_after: Duration = forever,  // Someone else ends a pause that's this long.
@@ -27,17 +29,24 @@ pub shared type FakeBench {
   pub misuses: List<Text> = [],
   pub connection: Int = 0,
   pub has_helm: Bool = false,
+  pub spun: Duration = 0s,  // This is the helm's CPU time in the pauses that are over.
 }
 
 pub fn FakeBench.new(habits: Habits) -> FakeBench { FakeBench { habits } }
 
-fn FakeBench.sonar(self) -> Process { running(10 * @launches + 1, "sonar") }
+fn FakeBench.sonar(self) -> Process {
+  pid = 10 * @launches + 1
+  if not @habits.sonar_accepts { return running(pid, "sonar") }
+  running(pid, "sonar", sockets: [(@connection, Link { ..tcp_to("sonar"), side: :accepted })])
+}
 
 fn FakeBench.stopped_so_far(self) -> Duration? { Clock.monotonic() - (try @stop).from }
 
 fn FakeBench.silence(self) -> Duration {
   if @stop?.id == @sonar().id { min(@stopped_so_far() else 0s, @habits.resumed_after) } else { 0s }
 }
+
+fn FakeBench.helm_cpu(self) -> Duration { @spun + max(@silence() - @habits.spins_after, 0s) }
 
 fn FakeBench.processes(self) -> List<Process> {
   age = Clock.monotonic() - (@launched_at else return [])
@@ -47,7 +56,8 @@ fn FakeBench.processes(self) -> List<Process> {
 
   pid = 10 * @launches + 2
   if @launches > @habits.connected_launches { return [@sonar(), running(pid, "helm")] }
-  [@sonar(), running(pid, "helm", sockets: [(@connection, tcp_to("sonar"))])]
+  helm = running(pid, "helm", sockets: [(@connection, tcp_to("sonar"))])
+  [@sonar(), Process { ..helm, cpu: @helm_cpu() }]
 }
 
 pub FakeBench is Bench {
@@ -88,6 +98,7 @@ pub FakeBench is Bench {
     if @silence() >= @habits.reconnects_after { @connection += 1 }
     if @silence() >= @habits.exits_after { @has_helm = false }
     if @stopped_so_far() is some(time) { @stopped_for.push(time) }
+    @spun = @helm_cpu()
     @stop = none
     :done
   }

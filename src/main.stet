@@ -30,6 +30,8 @@ type Timeout = Duration where it > 0s, "has to be above zero"
 type Alarm = Text
   where not (it.is_empty() or it.has('\n') or it.has('\r')), "has to be some text on one line"
 
+type Expected = Text where not it.is_empty(), "can't be empty"
+
 type CheckOption = Text
   where parse_check(it) is not none,
     "has to be NAME=COMMAND, with a NAME of letters, digits, - and _"
@@ -65,6 +67,7 @@ data Options {
   check: List<CheckOption>,     // a line for sh that has to pass after each trial
   check_timeout: Timeout = 2s,  // how long a check may take
   alarm: List<Alarm>,           // text in the system's output that means harm
+  expected: List<Expected>,     // a reaction that's by design, as the table words it
   log: cli.File?,               // add the system's output to this file
   quiet: Bool,                  // don't print each trial on standard error
   program: cli.Setting,
@@ -78,6 +81,7 @@ Options is cli.Cli {
   ignore as "--ignore PROGRAM",
   check as "--check NAME=COMMAND",
   alarm as "--alarm TEXT",
+  expected as "--expect REACTION",
   quiet as "-q --quiet",
   program as "COMMAND",
   arguments as "ARGUMENT"
@@ -98,6 +102,7 @@ fn Options.request(self) -> Request {
       longest: @longest.ms(),
       precision: @precision.ms(),
       repeats: @repeats,
+      expected: @expected,
     },
     chosen: @pause,
     only_lists: @list,
@@ -145,9 +150,9 @@ fn run_and_listen(options: Options, edit findings: Findings) -> Halt? {
   }
 }
 
-fn print(findings: Findings) {
+fn print(findings: Findings, expected: [Text]) {
   claim if succeeds and not findings.series.is_empty() {
-    last report.tolerance_table(findings.series) returned text
+    last report.tolerance_table(findings.series, expected) returned text
       and last io.write_stdout(written) returned _
       and written == "\nTolerances\n{text}".bytes
   }
@@ -157,7 +162,7 @@ fn print(findings: Findings) {
   }
 
   if not findings.series.is_empty() {
-    io.write_stdout("\nTolerances\n{report.tolerance_table(findings.series)}")
+    io.write_stdout("\nTolerances\n{report.tolerance_table(findings.series, expected)}")
   }
 }
 
@@ -170,7 +175,10 @@ fn main() -> u8 {
     sockets.until_signal([:int, :term, :hup], 10s, () => run_and_listen(options, edit findings))
   })
 
-  print(findings) catch e { return io.report(3, "stallprobe: the report was lost: {e}") }
+  print(findings, options.expected) catch e {
+    return io.report(3, "stallprobe: the report was lost: {e}")
+  }
+
   if halt is some(why) { tell(survey.describe(why)) }
   if signal is some(received) { Signals.exit_with_signal(received) }
   if halt is none and findings.series.all(series => series.unfinished is none) { 0 } else { 1 }

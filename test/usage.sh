@@ -69,3 +69,10 @@ expect 1 'alarm "last words" sounded, no process' --settle 0s --learn 2s --alarm
   sh -c 'sleep 0.5; echo last words'
 expect 0 sleep $quick --list --alarm FAILSAFE \
   sh -c 'while sleep 0.1; do printf FAIL; printf SAFE >&2; done & sleep 60'
+
+expect 2 "can't be empty" --expect '' touch launched
+[ ! -e launched ]
+expect 0 sleep $quick --list sleep 60
+tr -d '0-9 ' < out > plain  # The peak CPU may differ.
+expect 0 sleep $quick --list --expect 'nav spins' sleep 60
+tr -d '0-9 ' < out | cmp - plain
