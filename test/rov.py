@@ -81,8 +81,8 @@ class Survey:
         assert run.returncode == code and "Traceback" not in self.log
         self.report, self.message = run.stdout, run.stderr.splitlines()[-1]
 
-        tables = run.stdout.removeprefix("Quiet behavior\n").split("\nTolerances\n")
-        quiet, self.rows = map(rows_of, tables)
+        above, _, below = run.stdout.removeprefix("Quiet behavior\n").partition("\nTolerances\n")
+        quiet, self.rows = rows_of(above), rows_of(below)
         self.sockets = {row[0]: row[2] for row in quiet}
         self.routines = {row[0]: row[3] for row in quiet}
         self.trials = [(int(launch), int(length), seen) for launch, length, seen
