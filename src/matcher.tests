@@ -21,3 +21,8 @@ test "a text is found in just the pieces where it ends" (word: Word, pieces: Lis
     expect matcher.add(piece.map(letter => u8(letter))) == has_ended
   }
 }
+
+test "a text is missed if another writer comes between its pieces" {
+  var matcher = Matcher(copy "FAILSAFE".bytes)
+  expect ["FAIL", "depth 5\n", "SAFE"].map(piece => matcher.add(piece)) == [false, false, false]
+}
