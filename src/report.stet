@@ -158,21 +158,95 @@ fn range_row(paused: Str, harm: Harm, range: Threshold) -> List<Text> {
   ]
 }
 
+spec fn has_shown(series: Series, text: Str) -> Bool {
+  any each in series.trials {
+    any seen in each.sightings { seen.reaction.label() == text }
+  }
+}
+
 // Accounts for each expected text, under every member whose trials showed it, or as never seen.
 fn expected_lines(all: [Series], expected: [Text]) -> List<Text> {
+  // An expected reaction that a trial showed is always mentioned, under the member that was paused.
+  claim every series in all {
+    every text in expected {
+      if has_shown(series, text) { result.has(tally(series, text)) }
+    }
+  }
+
+  // So is a text that no trial showed.
+  claim every text in expected {
+    (any series in all { has_shown(series, text) })
+      or result.has("Expected, but never seen: {text}.")
+  }
+
+  // Nothing else is said, and nothing at all if nothing is expected.
+  claim if expected.is_empty() { result.is_empty() }
+  claim every line in result {
+    line == "" or any text in expected {
+      if any series in all { has_shown(series, text) } {
+        any series in all { has_shown(series, text) and line == tally(series, text) }
+      } else {
+        line == "Expected, but never seen: {text}."
+      }
+    }
+  }
+
   if expected.is_empty() { return [] }
   texts = Set.of(expected).keys()
-  shown = Set.of(all.flat_map(series => labels_of(series)))
-  [""]
-    + all.flat_map(series => tallies(series, texts))
-    + texts.filter(text => not shown.has(text)).map(text => "Expected, but never seen: {text}.")
+  prove every text in expected { texts.has(text) }
+  prove every text in texts { expected.has(text) }
+  var lines: List<Text> = [""]
+  for done, series in all {
+    invariant every earlier in all[..done] {
+      every text in texts {
+        if has_shown(earlier, text) { lines.has(tally(earlier, text)) }
+      }
+    }
+
+    invariant every line in lines {
+      line == "" or any earlier in all {
+        any text in texts { has_shown(earlier, text) and line == tally(earlier, text) }
+      }
+    }
+
+    lines += tallies(series, texts)
+  }
+
+  lines + absences(all, texts)
 }
 
 fn labels_of(series: Series) -> List<Text> {
+  claim every text: Text { result.has(text) == has_shown(series, text) }
+
   series.trials.flat_map(each => each.sightings.map(seen => seen.reaction.label()))
 }
 
+fn absences(all: [Series], texts: [Text]) -> List<Text> {
+  claim every text in texts {
+    (any series in all { has_shown(series, text) })
+      or result.has("Expected, but never seen: {text}.")
+  }
+
+  claim every line in result {
+    any text in texts {
+      line == "Expected, but never seen: {text}."
+        and not any series in all { has_shown(series, text) }
+    }
+  }
+
+  shown = Set.of(all.flat_map(series => labels_of(series)))
+  texts.filter(text => not shown.has(text)).map(text => "Expected, but never seen: {text}.")
+}
+
 fn tallies(series: Series, texts: [Text]) -> List<Text> {
+  claim every text in texts {
+    if has_shown(series, text) { result.has(tally(series, text)) }
+  }
+
+  claim every line in result {
+    any text in texts { has_shown(series, text) and line == tally(series, text) }
+  }
+
   shown = Set.of(labels_of(series))
   texts.filter(text => shown.has(text)).map(text => tally(series, text))
 }

@@ -30,6 +30,29 @@ spec fn is_settled(plan: Plan, trials: [Trial], range: Threshold) -> Bool {
       or is_used_up(plan, trials, (low.length + high.length) / 2))
 }
 
+// The first try of one of the pauses that double.
+spec fn is_new_rung(plan: Plan, trials: [Trial], length: Int) -> Bool {
+  trials.all(each => each.planned != length)
+    and (length == plan.shortest
+      or length == plan.longest
+      or trials.any(each => length == 2 * each.planned))
+}
+
+// The length is an end or the middle of the range of a reaction that isn't expected. If there's no
+// such range, it's the longest pause.
+spec fn looks_for_surprise(plan: Plan, trials: [Trial], length: Int) -> Bool {
+  surprises = threshold.surprises(trials, plan.expected)
+  (length == plan.longest and every harm in surprises { threshold.find(trials, harm) is none })
+    or any harm in surprises {
+      threshold.find(trials, harm) is some(range) and is_end_or_middle(range, length)
+    }
+}
+
+spec fn is_end_or_middle(range: Threshold, length: Int) -> Bool {
+  (low, high) = (range.tolerated, range.harmful)
+  length == low.planned or length == high.planned or length == (low.length + high.length) / 2
+}
+
 // Returns none when the search is over. Pauses first double all the way up to the longest, since
 // one reaction doesn't rule out another further on. Then each range is narrowed.
 pub fn next_pause(plan: Plan, trials: [Trial]) -> Length? {
@@ -64,9 +87,17 @@ pub fn next_pause(plan: Plan, trials: [Trial]) -> Length? {
     is_used_up(plan, trials, plan.longest)
   }
 
+  // No pause is spent on the range of an expected reaction.
+  claim if result is some(length) {
+    is_new_rung(plan, trials, length) or looks_for_surprise(plan, trials, length)
+  }
+
   var rung = plan.shortest
   while rung < plan.longest {
     invariant plan.shortest <= rung <= plan.longest
+    invariant rung == plan.shortest
+      or rung == plan.longest
+      or trials.any(each => rung == 2 * each.planned)
     invariant every length in plan.shortest..=rung {
       rung < 2 * length or any each in trials { length <= each.planned < 2 * length }
     }
@@ -99,6 +130,8 @@ fn doubts(plan: Plan, trials: [Trial]) -> List<Int> {
     if threshold.find(trials, harm) is some(range) { has_doubts(plan, result, range) }
   }
 
+  claim every length in result { looks_for_surprise(plan, trials, length) }
+
   ranges =
     threshold.surprises(trials, plan.expected).filter_map(harm => threshold.find(trials, harm))
   if ranges.is_empty() { return [plan.longest] }
@@ -106,6 +139,9 @@ fn doubts(plan: Plan, trials: [Trial]) -> List<Int> {
   var lengths = List<Int>()
   for done, range in ranges {
     invariant every earlier in ranges[..done] { has_doubts(plan, lengths, earlier) }
+    invariant every length in lengths {
+      any earlier in ranges { is_end_or_middle(earlier, length) }
+    }
 
     (low, high) = (range.tolerated, range.harmful)
     if high.length - low.length > plan.precision { lengths.push((low.length + high.length) / 2) }

@@ -106,6 +106,18 @@ pub fn harms(trials: [Trial]) -> List<Harm> {
 
 // Returns the harms that need a range, which are those that the user didn't expect.
 pub fn surprises(trials: [Trial], expected: [Text]) -> List<Harm> {
+  // Only what's expected is left out, so with nothing expected, these are all the harms.
+  claim if expected.is_empty() { result == harms(trials) }
+  claim every each in trials {
+    every sighting in each.sightings {
+      expected.has(sighting.reaction.label()) or covers(result, trials, each.length, sighting)
+    }
+  }
+
+  claim every harm in result {
+    harms(trials).has(harm) and not expected.has(harm.reaction.label())
+  }
+
   harms(trials).filter(harm => not expected.has(harm.reaction.label()))
 }
 
