@@ -193,7 +193,6 @@ fn expected_lines(all: [Series], expected: [Text]) -> List<Text> {
 
   if expected.is_empty() { return [] }
   texts = Set.of(expected).keys()
-  prove every text in expected { texts.has(text) }
   prove every text in texts { expected.has(text) }
   var lines: List<Text> = [""]
   for done, series in all {

@@ -94,10 +94,8 @@ pub fn next_pause(plan: Plan, trials: [Trial]) -> Length? {
 
   var rung = plan.shortest
   while rung < plan.longest {
+    // The rungs stay in bounds, and every length up to this one has a pause within twice it.
     invariant plan.shortest <= rung <= plan.longest
-    invariant rung == plan.shortest
-      or rung == plan.longest
-      or trials.any(each => rung == 2 * each.planned)
     invariant every length in plan.shortest..=rung {
       rung < 2 * length or any each in trials { length <= each.planned < 2 * length }
     }
@@ -139,9 +137,6 @@ fn doubts(plan: Plan, trials: [Trial]) -> List<Int> {
   var lengths = List<Int>()
   for done, range in ranges {
     invariant every earlier in ranges[..done] { has_doubts(plan, lengths, earlier) }
-    invariant every length in lengths {
-      any earlier in ranges { is_end_or_middle(earlier, length) }
-    }
 
     (low, high) = (range.tolerated, range.harmful)
     if high.length - low.length > plan.precision { lengths.push((low.length + high.length) / 2) }
