@@ -57,6 +57,7 @@ teaches nothing.
 | `--check NAME=COMMAND` | | A line for `sh` that has to pass after each trial. It can be repeated |
 | `--check-timeout` | 2s | How long a check may take |
 | `--alarm TEXT` | | Text in the system's output that means harm. It can be repeated. If it begins with a dash, write `--alarm=TEXT` |
+| `--expect REACTION` | | A reaction that's by design, and needs no range. It can be repeated |
 | `--log FILE` | | Add the output of the system and the checks to this file. Otherwise it's discarded |
 | `-q`, `--quiet` | | Don't print each trial |
 
@@ -66,6 +67,34 @@ has been found so far. If the tool is killed, its helper process, stet-exec, kil
 that helper is killed, the tool stops and kills the processes that it has seen. Parts of the system
 can be left behind if both are killed, or if the helper is killed during `--settle` or a round's
 rest. Each check has a helper of its own, which works in the same way.
+
+## Expected reactions
+In the demo, helm is meant to reconnect, and the launcher is meant to replace a silent sonar. Say
+so, and the time and the table go to the surprises. This takes about half as many trials, and under
+a minute:
+
+    out/stallprobe -p sonar.py --longest 2s \
+      --expect 'helm.py reopens a connection' --expect 'sonar.py accepts a new connection' \
+      --expect 'sonar.py exits' --expect 'launch.py starts a replacement for sonar.py' \
+      python3 demo/launch.py
+
+    PAUSED    REACTION       TOLERATED  HARMFUL  AFTERWARD  CONTRADICTED
+    sonar.py  helm.py spins     200 ms   220 ms  passes     no
+
+    Expected: helm.py reopens a connection, in 3 trials of sonar.py.
+    Expected: sonar.py accepts a new connection, in 1 trial of sonar.py.
+    Expected: sonar.py exits, in 2 trials of sonar.py (2 lasting).
+    Expected: launch.py starts a replacement for sonar.py, in 2 trials of sonar.py (2 lasting).
+
+REACTION is the whole text in that column, with its case, and it matches whoever was paused. Such a
+reaction gets a line like these in place of its rows, and no pause is spent on its range. Pauses
+still double up to `--longest`. A member whose trials showed nothing else gets a row that says "only
+expected", with its longest pause. A text that no trial showed gets
+`Expected, but never seen: TEXT.`
+
+Standard error still shows every reaction, the system is still relaunched after a lasting one, and
+one in the trial with no pause still refuses the survey. An expected reaction can still hide a
+surprise, since a member that has exited can't show what it would have done next.
 
 ## Checks and alarms
 The worst harm doesn't show in /proc. This demo's nav drops its ballast after 200 ms without the
@@ -154,11 +183,11 @@ how much CPU they used and which sockets they had. That work is only tested.
    length runs from a clock reading after that to one before the member is told to go on, and that
    measured length is the one that's recorded and shown. Listing and reading the threads, and
    holding the pause for as long as was planned, are only tested.
-2. **Ranges.** Every trial that's made is kept, and every reaction in one has a row in the table.
-   The row shows a trial without the reaction and a longer one with it. No shorter pause showed that
-   reaction, and every longer pause that tolerated it is listed as a contradiction. For a LASTING
-   row, a trial in which the reaction passed counts as one without it. "None seen" means that no
-   trial showed anything. A member's search isn't shown as finished until:
+2. **Ranges.** Every trial that's made is kept, and every reaction in one has a row in the table,
+   unless it's expected. The row shows a trial without the reaction and a longer one with it. No
+   shorter pause showed that reaction, and every longer pause that tolerated it is listed as a
+   contradiction. For a LASTING row, a trial in which the reaction passed counts as one without it.
+   "None seen" means that no trial showed anything. A member's search isn't shown as finished until:
    - its pauses have doubled from `--shortest` to `--longest`, with no gap
    - both ends of each range have been asked for `--repeats` times, unless the end is "no pause"
    - each range is within `--precision`, or else its middle is out of bounds or has been asked for
@@ -214,6 +243,14 @@ how much CPU they used and which sockets they had. That work is only tested.
     Finding the text, and dropping what came during `--settle` or a shutdown, are only tested.
 14. **A chatty system.** The search for an alarm keeps less of a stream than that alarm's length.
     The pipes, the log and the effect on a pause are only tested.
+15. **Expected reactions.** One has no row, but has a line under the table for each member whose
+    trials showed it. A text is called "never seen" just when none of the table's trials showed it.
+    "Only expected" means that the member's trials showed something, and all of it was expected.
+    Each pause is the first try of one that doubles, an end or the middle of another reaction's
+    range, or the longest if there's no such range. The wording and counts in a member's line, that
+    there's no list of trials that disagree, and that the text is matched as the table prints it are
+    only tested.
+16. **Without `--expect`.** No reaction is left out of the search or the table, and no line is added.
 
 ## What's only tested
 - The parts that are named above, reading /proc, and the way from the command line to the survey and
@@ -234,6 +271,7 @@ how much CPU they used and which sockets they had. That work is only tested.
   - that a check finds a hang, and leaves nothing running after SIGINT, SIGTERM or SIGKILL, or if its
     stet-exec is killed
   - that an alarm is found beside a logger that writes 1 MB a second, and the log gets everything
+  - that expected reactions are left out and counted, even if the survey is interrupted
   - that a restart is seen, and so is a brief reconnection among 60 other members with sockets
   - that nothing is left behind after SIGINT, SIGTERM, SIGHUP, SIGQUIT or SIGKILL, or if stet-exec
     is killed, and that a killed stet-exec is told from the exit of a system's only process
@@ -241,4 +279,5 @@ how much CPU they used and which sockets they had. That work is only tested.
 Before any pause, the tool also checks that a trial with no pause shows no reaction.
 
 `PROGRAM=$PWD/out/stallprobe slow/thresholds.sh` checks more ranges against real timeouts, a flood
-of output, and the two examples above. It needs an idle machine, so `stet test` doesn't run it.
+of output, and the examples of `--expect`, `--check` and `--alarm`. It needs an idle machine, so
+`stet test` doesn't run it.
