@@ -175,26 +175,31 @@ Their limits:
   half a recovery, or of a quiet time if that's shorter.
 
 ## What's proved
-The numbers are those of the rules in NOTES.md. The proofs take the kernel's word. They also take as
-given what was worked out from the samples: which processes stayed, exited, restarted or stopped,
-how much CPU they used and which sockets they had. That work is only tested.
+The numbers are those of the rules in NOTES.md.
+
+The tool watches by taking samples of /proc, and the proofs begin with what it made of them: which
+processes stayed, exited, restarted or stopped, how much CPU they used and which sockets they had.
+That work is only tested, and so is sampling for the whole of a pause and its recovery. So it isn't
+proved that a pause shown as tolerated did no harm. REVIEWS.md has cases where harm was missed.
 
 1. **Timing.** A stop is confirmed only if every thread that was read is stopped or dead. A trial's
    length runs from a clock reading after that to one before the member is told to go on, and that
    measured length is the one that's recorded and shown. Listing and reading the threads, and
-   holding the pause for as long as was planned, are only tested.
-2. **Ranges.** Every trial that's made is kept, and every reaction in one has a row in the table,
+   holding the pause for as long as was planned, are only tested. It isn't proved that the member
+   stays stopped: if another process resumes it, the trial still has its full length.
+2. **Ranges.** Every completed trial is kept, and every reaction in one has a row in the table,
    unless it's expected. The row shows a trial without the reaction and a longer one with it. No
    shorter pause showed that reaction, and every longer pause that tolerated it is listed as a
    contradiction. For a LASTING row, a trial in which the reaction passed counts as one without it.
-   "None seen" means that no trial showed anything. A member's search isn't shown as finished until:
+   "None seen" means that no trial showed anything. A member's search isn't finished until:
    - its pauses have doubled from `--shortest` to `--longest`, with no gap
    - both ends of each range have been asked for `--repeats` times, unless the end is "no pause"
    - each range is within `--precision`, or else its middle is out of bounds or has been asked for
      `--repeats` times, as happens when pauses run late or another reaction hides this one
 
-   No pause is asked for outside those bounds, or more often. The wording of the reactions, the
-   layout of the text, the "yes after" lists, and which reactions hide others are only tested.
+   No pause is asked for outside those bounds, or more than `--repeats` times. These are only
+   tested: the wording and layout, the "yes after" lists, the note that a search is unfinished,
+   which reactions hide others, and that a member with no range gets a row with its longest pause.
 3. **Relaunches.** After a trial with a lasting reaction, or one that broke off, the system is shut
    down and launched again before anyone is paused. Deciding what's lasting is only tested.
 4. **Who's paused.** Only members that were chosen are paused, and none while another is frozen. The
@@ -219,12 +224,12 @@ how much CPU they used and which sockets they had. That work is only tested.
    another stop are only tested.
 7. **A routine stays with its member.** A member learns only from the member of the same name. Its
    exit, restart, stop, CPU and sockets are judged with no sight of anyone else's routine. These are
-   always reported, from a pause to the end of its recovery:
+   always reported if a trial's samples show them in a member, though not in one of its helpers:
    - an exit
    - 30% of a core above its own peak, or a recovery that's 30% above its own busiest stretch
    - a stop that isn't routine, and a restart that isn't routine and that it survives
 
-   That every lost connection and new program is reported is only tested.
+   Reporting a lost, reopened or extra connection, or a new program, is only tested.
 8. **The relaunch check.** A relaunch is used only if its own quiet time passes the check against
    the first launch's, which never changes. It has as many members, running the first launch's
    programs. None has fewer steady sockets, unless it has passing ones in one of those two quiet
@@ -243,14 +248,14 @@ how much CPU they used and which sockets they had. That work is only tested.
     Finding the text, and dropping what came during `--settle` or a shutdown, are only tested.
 14. **A chatty system.** The search for an alarm keeps less of a stream than that alarm's length.
     The pipes, the log and the effect on a pause are only tested.
-15. **Expected reactions.** One has no row, but has a line under the table for each member whose
-    trials showed it. A text is called "never seen" just when none of the table's trials showed it.
-    "Only expected" means that the member's trials showed something, and all of it was expected.
-    Each pause is the first try of one that doubles, an end or the middle of another reaction's
-    range, or the longest if there's no such range. The wording and counts in a member's line, that
-    there's no list of trials that disagree, and that the text is matched as the table prints it are
-    only tested.
-16. **Without `--expect`.** No reaction is left out of the search or the table, and no line is added.
+15. **Expected reactions.** An expected reaction has no row, and no pause is spent on narrowing or
+    repeating its range. It has a line under the table for each paused member whose trials showed
+    it, and is called "never seen" just when none did. "Only expected" means that the member's
+    trials showed something, and all of it was expected. These are only tested: the wording and
+    counts in a member's line, leaving out the list of trials that disagree, and matching the text
+    as the table prints it.
+16. **Without `--expect`.** No reaction is left out of the search or the table, and there are no
+    "Expected" lines.
 
 ## What's only tested
 - The parts that are named above, reading /proc, and the way from the command line to the survey and
