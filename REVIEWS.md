@@ -97,3 +97,126 @@ README.md gives these, but each survey says "none seen" up to 700 ms, with no wa
 
 And if the whole system exits at 200 ms, and those exits are expected, the row shows 700 ms as
 TOLERATED. The ticket asks for that, and the lines under the table do say "lasting".
+
+## 2027-01-09, a second review, of 88c2cd1
+
+The code is the same, so the four bugs above are still open. I looked where that review didn't: at
+reactions that never end, children that nobody waits for, recovery scripts, members' names, the log,
+and size. Nothing was wrong with 800 members, 3,000 sockets that reconnect at once, a member that
+churns through processes, threads and terminals, a system under strace, an ignored launcher,
+`nohup`, `setsid`, `kill 0`, a log behind a link, or the arguments and environment that the system
+gets. I too tried no real serial port and no unprivileged user.
+
+The options and the system are those of the review above, unless a case says otherwise. Each nav
+begins like this:
+
+    import os, select, socket, subprocess, sys, time
+    def wait_for_timeout():
+        os.read(0, 99)
+        while select.select([0], [], [], 0.2)[0]: os.read(0, 99)
+
+### Bugs, worst first
+
+**5. Endless retries "pass", so there's no relaunch, and every later pause is blamed for them.**
+This nav keeps its connection. From its timeout on, it opens another to the same address ten times a
+second, for good:
+
+    def connect():
+        s = socket.socket(socket.AF_INET, socket.SOCK_DGRAM)
+        s.connect(("127.0.0.1", 9999))
+        return s
+    steady = connect()
+    wait_for_timeout()
+    while True:
+        with connect(): time.sleep(0.1)
+        os.read(0, 9999)
+
+- Right: LASTING, at 200 ms, with a relaunch after each. The retries go on all through the second
+  half of the recovery, and SPEC.md asks for damage that outlasts the pause. NOTES.md lets off a
+  reconnection if the member keeps as many connections as it had, but this one is never over.
+- Seen: "nav.py reopens a connection", "passes", and 22 trials in launch 1. With the default times
+  and `--longest 1s`, the range is from "no pause" to 10 ms, contradicted by 5 trials. Two surveys
+  with the short times gave 80 to 81 ms, and "no pause" to 40 ms.
+- An unrelated `sleep 999` that's paused next gets the same row, from "no pause" to 40 ms, with "no"
+  under CONTRADICTED.
+
+**6. A new program isn't reported if the script that starts it also starts a replacement.** Here nav
+is the command. It starts imu and reads its output. At its timeout it starts `sh recover.sh`, in
+which ballast.py runs for good:
+
+    python3 imu.py > /dev/null &
+    python3 ballast.py &
+    wait
+
+- Right: a row for the replacement, and one for ballast.py or its script. NOTES.md says that any
+  other new program is named if it lives for 200 ms. There are two rows if nav starts both itself.
+- Seen: only "nav.py starts a replacement for imu.py", in the table and on standard error.
+- With `--expect` for that replacement, as in the README's example, the row says "only expected",
+  with 701 ms as TOLERATED. ballast.py ran in four trials, and nothing mentions it.
+
+**7. A quick program is missed if its starter doesn't wait for it.** This nav runs no helpers when
+it's quiet:
+
+    while True:
+        wait_for_timeout()
+        os.posix_spawnp("touch", ["touch", "ballast-dropped"], os.environ)
+
+- Right: "nav.py runs a short-lived process", at 200 ms. That's the answer if nav calls `waitpid`.
+  NOTES.md says that a short process counts under such a member, and README.md says only that its
+  name can't be seen.
+- Seen: "none seen", up to 701 ms, though the program ran in four trials. It's the same if nav
+  ignores SIGCHLD.
+
+**8. What's in the log is lost when a script writes to /dev/stderr.** Put a line in the file `log`,
+and run `--list --log log sh -c 'echo one; echo warn > /dev/stderr; echo two; sleep 9'`.
+
+- Right: the old line, and then three more. README.md says that the output is added to the file.
+- Seen: the file has only "warn" and "two", and nothing says so.
+- A check does it too, even with an alarm. After 11 trials with `--alarm FAILSAFE` and
+  `--check 'a=echo fine > /dev/stderr'`, the log was the one line "fine". What it had before was
+  gone, and so was the output of seven launches. The tool exited with 0.
+
+**9. A restart is missed where addresses aren't randomized.** At its timeout, nav calls
+`os.execv(sys.executable, [sys.executable, "nav.py"])`. Put `setarch -R` before the command.
+
+- Right: "nav.py restarts as nav.py", LASTING, at 200 ms, as it is without `setarch`. README.md
+  excepts only a member with hidden sockets, or under a debugger, and this is neither.
+- Seen: "none seen", up to 700 ms, though nav restarted in four trials. I'd expect the same on any
+  bench that has randomization turned off.
+
+**10. A script that's a folder can get an empty name.** Run nav as `python3 nav/`, with its code in
+`nav/__main__.py`, and let it exit at its timeout.
+
+- Right: a name, such as "nav". NOTES.md says that a member is named for its script.
+- Seen: its MEMBER cell is blank, and its row says " exits", with nobody before it.
+
+### Gaps for the owner to decide
+
+README.md doesn't give these as limits:
+- **Spins that share a core.** Four members on one core all spin for good after their timeout, so
+  each gets only a quarter of it. The table says "none seen". A small computer could do this.
+- **A leak beside routine logging.** nav briefly opens a Unix socket to a logger four times a
+  second, and leaks a Unix connection to another path at each timeout. The table says "none seen".
+- **A dead connection that stays open.** At its timeout, nav calls `shutdown` on its TCP connection,
+  and neither end closes it. The table says "none seen".
+- **Damage that outlasts a relaunch.** nav spins after its timeout, and leaves a file that makes it
+  spin from the start of the next launch. That's learned as routine, with no note. The row says 300
+  to 320 ms, contradicted by 3 trials.
+- **A member whose title changes,** as in "nav: 261 frames". The first relaunch "didn't come back
+  the same", so the survey stops with 1 and no range is narrowed.
+
+README.md or NOTES.md gives these, but the table misleads:
+- **A routine job that's too quick for any sample.** Once a second, nav asks dvl a question, on a
+  second connection or through a small C program. It has no timeout, so pausing dvl only makes
+  the job wait. Yet the table says "nav.py reopens a connection" at 140 to 160 ms, contradicted by 2
+  trials, or "nav.py starts ask" at 1120 to 1121 ms, uncontradicted. That's with `--learn 10s`, so
+  the README's advice didn't help.
+- **A count of timeouts.** nav exits at its third timeout of 200 ms. The row says 685 to 700 ms,
+  uncontradicted.
+- **Copies with the same command.** Two imus differ only in their partners' timeouts, of 200 and
+  500 ms, and start in the other order in each launch. imu.py/1's range is 300 to 320 ms, which is
+  neither's, contradicted by 1 trial.
+- **A terminal that's closed and opened again at once,** which is the plain way to reopen a serial
+  port. The table says "none seen", though nav did it in four trials.
+- **A burst of 160 ms each second** gives nav a peak of 73%. Its spin from 200 ms on then reads as
+  380 to 400 ms, contradicted by 3 trials.
