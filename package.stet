@@ -8,4 +8,5 @@ limits src/main.stet
   only src/procfs, src/devfs may use files
   only src/linux may use ProcessControl
   only src/pause may use src/bench.Bench.freeze
+  only src/pause may use src/bench.Bench.thaw
   only src/round may use src/bench.run_check

@@ -336,6 +336,11 @@ pub Linux is Bench {
       }
     }
 
+    // A member only counts as running if a stop has reached none of its threads.
+    claim if result is :no {
+      last procfs.threads(id.pid) returned threads and threads.all(thread => thread.state != 'T')
+    }
+
     threads = procfs.threads(id.pid) catch e {
       return if e.reason is :canceled { :canceled } else { :failed("can't read {e}") }
     }

@@ -97,7 +97,11 @@ pub fn run(id: ProcessId, length: Duration, recovery: Duration) -> Paused {
   claim before Bench.freeze(frozen) { frozen == id }
   claim after Bench.freeze(frozen) returned :done { Bench.thaw(frozen) called }
 
-  // The survey only goes on if that worked.
+  // Only its own stop is undone, so nobody is set running that was found stopped.
+  claim before Bench.freeze(frozen) { last Bench.is_frozen(frozen) returned :no }
+  claim before Bench.thaw(thawed) { Bench.freeze(thawed) returned :done }
+
+  // The survey only goes on once the member has been told to.
   claim Bench.freeze.calls.size <= 1
   claim if succeeds or fails Unpausable(_) { are_all_thawed() }
 
