@@ -26,6 +26,7 @@ None.
 15. An expected reaction that a trial showed is always mentioned in the report. It has no threshold,
     so it gets no row or list of contradictions, and no pause is spent on its range.
 16. Without `--expect`, every reaction has its threshold.
+17. A trial never sets running a member that it found stopped.
 
 ## Other rules that a user would notice
 - A member is a process that's there for the whole quiet time. It's named for its program, or for an
@@ -60,6 +61,8 @@ None.
   restarted or lost the connection for good, or someone else ended the pause. Only the last of those
   hides a failed check or an alarm.
 - A member that isn't confirmed stopped within 5 s is marked unfinished, and the survey goes on.
+- One that's already stopped when its pause is due, in even one thread, gets 5 s to run again. If it
+  doesn't, it's sent no signal and is marked unfinished. The system is relaunched after either.
 - A relaunch has three quiet times to show the same members, with as many steady sockets, and then
   to pass its checks. Otherwise the survey stops. One that doesn't is thrown away. The count of
   sockets isn't checked for a member that has passing ones in that quiet time or in the first

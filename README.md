@@ -149,6 +149,9 @@ Their limits:
   check or an alarm shows it.
 - Pipes, since only sockets and terminals count as connections.
 - That a member is left stopped, if any quiet time has shown it stopped or it's under a debugger.
+- A stop that the system sends to a member during its pause, or at the same moment. The end of the
+  pause undoes that too. A member that's stopped already is left alone, and its search is unfinished
+  unless it runs again within 5 s.
 - A terminal that's reopened between two samples, or opened again while it's still held. Nor one
   whose device file isn't directly in /dev or /dev/pts, though a link to it may be anywhere.
 - State that doesn't show in /proc, such as a count of retries. It can carry into the next trial,
@@ -256,6 +259,9 @@ proved that a pause shown as tolerated did no harm. REVIEWS.md has cases where h
     as the table prints it.
 16. **Without `--expect`.** No reaction is left out of the search or the table, and there are no
     "Expected" lines.
+17. **A stopped member.** A member is only sent a stop if the last look at its threads found it
+    running, with none stopped by a signal, and it's only told to go on after that stop. The 5 s
+    that it gets are only tested.
 
 ## What's only tested
 - The parts that are named above, reading /proc, and the way from the command line to the survey and
@@ -273,6 +279,7 @@ proved that a pause shown as tolerated did no harm. REVIEWS.md has cases where h
   - that each kind of terminal is followed, and no other file, though no test has a real serial port
   - that a member is seen to be stopped, to lose a connection that it swaps, or to be replaced by a
     watchdog that also checks it
+  - that a standby which is kept stopped stays stopped
   - that a check finds a hang, and leaves nothing running after SIGINT, SIGTERM or SIGKILL, or if its
     stet-exec is killed
   - that an alarm is found beside a logger that writes 1 MB a second, and the log gets everything

@@ -8,6 +8,7 @@ folder=$(mktemp -d)
 trap 'rm -r "$folder"' EXIT
 cd "$folder"
 for name in test/serial_ports test/swaps test/stopped test/checks test/listeners slow/late_burst \
-    test/hangs test/alarms test/relaunch_checks test/chatty test/expected slow/flood slow/readme; do
+    test/hangs test/alarms test/relaunch_checks test/chatty test/expected slow/flood slow/readme \
+    test/standby; do
   FULL_SEARCH=1 "$top/$name.py"
 done

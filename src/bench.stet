@@ -13,7 +13,10 @@ pub port Bench {
 
   // Asks a process to stop. That takes effect some time later.
   freeze(id: ProcessId) -> done | gone | failed(Text)
-  is_frozen(id: ProcessId) within forever -> yes | no | gone | failed(Text)
+
+  // `partly` means that a stop has reached only some of its threads.
+  is_frozen(id: ProcessId) within forever -> yes | partly | no | gone | failed(Text)
+
   thaw(id: ProcessId) -> done | gone | failed(Text)
 
   // Runs a line for sh. Nothing that it started is left when this returns.

@@ -177,7 +177,11 @@ pub FakeVehicle is Bench {
     :done
   }
 
-  fn is_frozen(self, _id: ProcessId) -> Bench.is_frozen { :yes }
+  fn is_frozen(self, asked: ProcessId) -> Bench.is_frozen {
+    all = Part.all.flat_map(part => @processes_of(part))
+    found = all.first_where(each => each.id == asked) else return :gone
+    if found.is_stopped { :yes } else { :no }
+  }
 
   fn thaw(edit self, _id: ProcessId) -> Bench.thaw {
     if @longest_silence < @timeouts.warns_after <= @silence() { @unread.add("FAILSAFE") }

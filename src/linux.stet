@@ -349,6 +349,7 @@ pub Linux is Bench {
       return :gone
     }
 
-    if proc_text.are_all_stopped(threads) { :yes } else { :no }
+    if proc_text.are_all_stopped(threads) { return :yes }
+    if threads.any(thread => thread.state == 'T') { :partly } else { :no }
   }
 }

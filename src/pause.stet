@@ -10,6 +10,9 @@ const sample_interval = 20ms
 // A thread that's waiting for a device doesn't stop until that wait is over.
 const stop_patience = 5s
 
+// A member that the system has stopped gets this long to run again.
+const start_patience = 5s
+
 pub data Paused {
   length: Duration,
   was_resumed: Bool,  // It was already running again when its pause was due to end.
@@ -125,6 +128,7 @@ pub fn run(id: ProcessId, length: Duration, recovery: Duration) -> Paused {
   var recorder = Recorder()
   recorder.sample()
   if not recorder.whole.lives.has(id) { fail Unpausable { why: "it had exited" } }
+  wait_until_running(id)
 
   match Bench.freeze(id) {
     :done => {}
@@ -145,6 +149,22 @@ pub fn run(id: ProcessId, length: Duration, recovery: Duration) -> Paused {
   }
 }
 
+fn wait_until_running(id: ProcessId) {
+  claim if succeeds { last Bench.is_frozen(id) returned :no }
+
+  deadline = Clock.monotonic() + start_patience
+  loop {
+    match state_of(id) {
+      :running => return
+      :gone => fail Unpausable { why: "it had exited" }
+      :stopped | :partly_stopped => {}
+    }
+
+    if Clock.monotonic() >= deadline { fail Unpausable { why: "it was already stopped" } }
+    sleep(1ms)
+  }
+}
+
 data Held { length: Duration, was_resumed: Bool }
 
 // Waits out a pause, and measures it while the member is still stopped.
@@ -157,7 +177,7 @@ fn hold(id: ProcessId, length: Duration, edit recorder: Recorder) -> Held {
 
   stopped_at = confirm_stop(id)
   recorder.record_until(stopped_at + length)
-  was_resumed = state_of(id) is :running
+  was_resumed = state_of(id) is :running | :partly_stopped
   Held { length: Clock.monotonic() - stopped_at, was_resumed }
 }
 
@@ -174,7 +194,7 @@ fn confirm_stop(id: ProcessId) -> MonotonicTime {
     match state_of(id) {
       :stopped => return Clock.monotonic()
       :gone => fail Unpausable { why: "it exited before it had stopped" }
-      :running => {}
+      :running | :partly_stopped => {}
     }
 
     if Clock.monotonic() > deadline {
@@ -185,11 +205,12 @@ fn confirm_stop(id: ProcessId) -> MonotonicTime {
   }
 }
 
-type State = stopped | running | gone
+type State = stopped | partly_stopped | running | gone
 
 fn state_of(id: ProcessId) -> State {
   match Bench.is_frozen(id) {
     :yes => :stopped
+    :partly => :partly_stopped
     :no => :running
     :gone => :gone
     :failed(why) => fail Halt.trouble(why)

@@ -1,5 +1,6 @@
 import sim
 import ./fake_bench { FakeBench, Habits }
+import ./fake_vehicle { FakeVehicle, Job, Part }
 import ./recording
 
 fn launch_sonar() -> ProcessId {
@@ -59,5 +60,30 @@ test "a process that the bench doesn't list isn't signaled" with Bench = FakeBen
   sonar = launch_sonar()
   stranger = each(ProcessId { ..sonar, pid: 999 }, ProcessId { ..sonar, start_time: 999 })
   expect run(stranger, 10ms, 1s) fails Unpausable { why: "it had exited" }
+  expect Bench.freeze never called
+}
+
+test "a member that's stopped gets 5 s to run again, or else no signal" {
+  sim.set_max_delay(0ms)
+  length = each(1ms, 3s, 5s, 5001ms, 1h)
+  job = Job { who: :imu, deed: :is_stopped, cue: :launch(1), after: 0s, length }
+  with Bench = FakeVehicle([job]) {
+    bench.launch()
+    imu = bench.sample()[Int(Part.imu)].id
+    if length <= 5s {
+      expect run(imu, 40ms, 400ms).length == 40ms
+    } else {
+      expect run(imu, 40ms, 400ms) fails Unpausable { why: "it was already stopped" }
+      expect Bench.freeze never called and Bench.thaw never called
+    }
+  }
+}
+
+test "nor is one signaled while a stop has reached only some of its threads"
+    with Bench = FakeBench(Habits {}) {
+  sonar = launch_sonar()
+  Bench.is_frozen.answer_next(:partly)
+  Bench.is_frozen.answer_next(:gone)
+  expect run(sonar, 10ms, 1s) fails Unpausable { why: "it had exited" }
   expect Bench.freeze never called
 }
