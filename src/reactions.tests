@@ -99,6 +99,11 @@ test "so is reconnecting over and over" {
     == [lasting("helm", :reopens), lasting("helm", :drops)]
 }
 
+test "and retrying for good beside a connection that's kept" {
+  expect seen_in(at => helm_with([(0, tcp_to("sonar")), (max(at / 100ms, 0), tcp_to("sonar"))]))
+    == [lasting("helm", :reopens)]
+}
+
 test "so is a reconnection that leaks the old socket" {
   first = (1, tcp_to("sonar"))
   expect seen_in(at => helm_with(if at < 300ms { [first] } else { [first, (2, tcp_to("sonar"))] }))

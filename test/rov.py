@@ -85,8 +85,12 @@ class Survey:
         quiet, self.rows = rows_of(above), rows_of(below)
         self.sockets = {row[0]: row[2] for row in quiet}
         self.routines = {row[0]: row[3] for row in quiet}
-        self.trials = [(int(launch), int(length), seen) for launch, length, seen
-                       in re.findall(r"launch (\d+): .* paused for (\d+) ms: (.*)", run.stderr)]
+        self.progress = run.stderr
+        self.trials = self.trials_of(".*")
+
+    def trials_of(self, paused):
+        return [(int(launch), int(length), seen) for launch, length, seen
+                in re.findall(rf"launch (\d+): {paused} paused for (\d+) ms: (.*)", self.progress)]
 
     def expect(self, reactions, at={}):
         """`reactions` has "LASTING" or "passes" for each row, and is empty for "none seen".
