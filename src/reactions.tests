@@ -104,7 +104,32 @@ test "and retrying for good beside a connection that's kept" {
     == [lasting("helm", :reopens)]
 }
 
-test "so is a reconnection that leaks the old socket" {
+type Sample = Int where 0 <= it <= 99  // These are the trial's samples, but for its last.
+type Retries = List<(Sample, Sample)> where 1 <= it.size <= 4
+
+test "retries are lasting just if one is opened in the tail, however many connections are kept" (
+  retries: Retries,
+  spares: Few,
+  is_server: Bool,
+  has_reconnected: Bool,
+) {
+  link = Link { ..tcp_to("sonar"), side: if is_server { :accepted } else { :outgoing } }
+  spans = retries.map(((one, other)) => (20ms * min(one, other), 20ms * max(one, other)))
+  seen = seen_in(at => {
+    first = if has_reconnected and at >= 300ms { 10 } else { 0 }
+    var sockets = List.filled_by(1 + spares, number => (first + number, link))
+    for index, (from, to) in spans {
+      if from <= at <= to { sockets.push((100 + index, link)) }
+    }
+
+    helm_with(sockets)
+  })
+
+  retrying = passing("helm", if is_server { :accepts } else { :reopens })
+  expect seen == [Sighting { ..retrying, is_lasting: spans.any(((from, _)) => from >= 1s) }]
+}
+
+test "a reconnection that leaks the old socket is lasting damage" {
   first = (1, tcp_to("sonar"))
   expect seen_in(at => helm_with(if at < 300ms { [first] } else { [first, (2, tcp_to("sonar"))] }))
     == [passing("helm", :reopens), lasting("helm", :keeps_extra)]
