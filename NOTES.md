@@ -37,8 +37,9 @@ None.
 - When trials disagree, the harmful end of the range is the shortest pause that ever caused the
   reaction. Longer pauses that didn't are the contradictions.
 - A reaction is lasting if it can still be seen in the second half of the recovery time.
-- A reconnection isn't lasting if the member keeps as many connections as it had, all through that
-  second half. So one clean reconnection in it is lasting, and shows as a lost connection too.
+- A retry that's opened or accepted in that second half is lasting, however many connections the
+  member keeps. An earlier one isn't, if the member has as many as it had all through that half. One
+  clean reconnection in it shows as a lost connection too.
 - "Exits" includes being killed. If a paused member is killed, its pause still runs its full length.
 - A member that calls exec "restarts as" its new program. That's always lasting, unless a quiet time
   has shown it restarting, which makes every restart of its own routine.

@@ -279,6 +279,7 @@ proved that a pause shown as tolerated did no harm. REVIEWS.md has cases where h
   - that each kind of terminal is followed, and no other file, though no test has a real serial port
   - that a member is seen to be stopped, to lose a connection that it swaps, or to be replaced by a
     watchdog that also checks it
+  - that endless retries beside a steady connection are lasting, and aren't blamed on another member
   - that a standby which is kept stopped stays stopped
   - that a check finds a hang, and leaves nothing running after SIGINT, SIGTERM or SIGKILL, or if its
     stet-exec is killed

@@ -1,7 +1,7 @@
 // Follows one member's sockets through a trial.
 import ./process { Inode, Link, is_alike }
 import ./quiet { Member }
-import ./recording { Life }
+import ./recording { Life, Socket }
 
 // How the sockets that a member has after a trial compare with those that it had before.
 pub data Inventory {
@@ -93,7 +93,7 @@ pub fn take_inventory(member: Member, held: Map<Inode, Link>) -> Inventory {
 
 // Returns the sockets that were opened in place of a steady one, or beside it to the same address,
 // even if they were closed again.
-pub fn retries(member: Member, life: Life) -> List<Link> {
+pub fn retries(member: Member, life: Life) -> List<Socket> {
   claim result.is_empty() or any inode, socket in life.sockets {
     not member.steady.has(inode) and not member.is_routine(socket.link)
   }
@@ -107,6 +107,6 @@ pub fn retries(member: Member, life: Life) -> List<Link> {
         or (link == fresh.link and not link.address.is_empty())
     })
 
-    if is_retry { fresh.link } else { none }
+    if is_retry { fresh } else { none }
   })
 }

@@ -163,7 +163,7 @@ fn judge_member(member: Member, watch: Watch) -> List<Sighting> {
   }
 
   inventory = inventory_after(member, watch)
-  found += judge_sockets(member, life, inventory)
+  found += judge_sockets(member, life, inventory, watch.tail)
   if inventory is not none
       and survivor is some(late)
       and upkeep.has_lapsed(member.upkeep, watch.tail, late) {
@@ -185,7 +185,12 @@ fn inventory_after(member: Member, watch: Watch) -> Inventory? {
   connections.take_inventory(member, watch.tail.held_sockets(late))
 }
 
-fn judge_sockets(member: Member, life: Life, inventory: Inventory?) -> List<Sighting> {
+fn judge_sockets(
+  member: Member,
+  life: Life,
+  inventory: Inventory?,
+  tail: Recording,
+) -> List<Sighting> {
   claim every each in result {
     each.reaction.who == member.name and match each.reaction.kind {
       :reopens | :accepts => connections.retries(member, life).size > 0
@@ -197,11 +202,13 @@ fn judge_sockets(member: Member, life: Life, inventory: Inventory?) -> List<Sigh
   }
 
   missing = inventory?.missing else []
+  attempts = connections.retries(member, life)
+    .map(retry => (retry.link, tail.has_begun_by(retry.seen.first)))
   var is_lasting = Map<Kind, Bool>()
-  for link in connections.retries(member, life) + (inventory?.renewed else []) {
+  for (link, is_late) in attempts + (inventory?.renewed else []).map(link => (link, false)) {
     kind: Kind = if link.side is :accepted { :accepts } else { :reopens }
-    edit is_in_vain = is_lasting.get_or_insert(kind, false)
-    if missing.any(lost => process.is_alike(lost, link)) { is_in_vain = true }
+    edit lasts = is_lasting.get_or_insert(kind, false)
+    if is_late or missing.any(lost => process.is_alike(lost, link)) { lasts = true }
   }
 
   var found = is_lasting.map((kind, lasts) => sighting(member.name, kind, lasts))

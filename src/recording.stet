@@ -137,6 +137,10 @@ pub fn Recording.sustained_cpu(self, life: Life) -> Int {
   life.stretches?.peak else @average_cpu(life)
 }
 
+pub fn Recording.has_begun_by(self, at: Duration) -> Bool {
+  @times.first() is some(first) and first <= at
+}
+
 pub fn Recording.is_throughout(self, seen: Span) -> Bool {
   @times.first() == seen.first and @times.last() == seen.last
 }
