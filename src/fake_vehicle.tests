@@ -17,11 +17,12 @@ pub table Part | command: Str  | member: Str {
 pub type Deed =
   | computes
   | runs(Text)
-  | runs_unseen    // Its child comes and goes between two samples.
-  | strays(Text)   // It starts a program that's never seen below it.
-  | opens_socket   // This is a second socket to the address of its steady one.
-  | closes_socket  // It does without its steady socket.
-  | reconnects     // It swaps its steady socket for a new one.
+  | runs_unseen     // Its child comes and goes between two samples.
+  | strays(Text)    // It starts a program that's never seen below it.
+  | opens_socket    // This is a second socket to the address of its steady one.
+  | connects(Text)  // It opens a socket to this other address.
+  | closes_socket   // It does without its steady socket.
+  | reconnects      // It swaps its steady socket for a new one.
   | is_stopped
   | is_absent
   | says(Text)       // It writes this alarm, once.
@@ -101,6 +102,7 @@ fn FakeVehicle.processes_of(self, part: Part) -> List<Process> {
       :runs_unseen => own.child_faults += 1
       :strays(program) => if not is_over { started.push(running(child, program)) }
       :opens_socket => if not is_over { sockets[1 + index] = usual }
+      :connects(address) => if not is_over { sockets[1 + index] = tcp_to(address) }
       :closes_socket => if not is_over { _ = sockets.swap_remove(0) }
       :reconnects => if sockets.swap_remove(0) is some(link) { sockets[1 + index] = link }
       :is_stopped => if not is_over { own.is_stopped = true }
