@@ -27,6 +27,8 @@ None.
     so it gets no row or list of contradictions, and no pause is spent on its range.
 16. Without `--expect`, every reaction has its threshold.
 17. A trial never sets running a member that it found stopped.
+18. Damage that shows by the end of a recovery belongs to that trial, and the system is relaunched
+    before the next.
 
 ## Other rules that a user would notice
 - A member is a process that's there for the whole quiet time. It's named for its program, or for an
@@ -40,6 +42,9 @@ None.
 - A retry that's opened or accepted in that second half is lasting, however many connections the
   member keeps. An earlier one isn't, if the member has as many as it had all through that half. One
   clean reconnection in it shows as a lost connection too.
+- A new connection or program that isn't routine, is there when the recovery ends and lives 200 ms
+  in all is lasting. The tool watches up to 200 ms longer, but only while that could change what the
+  trial shows, and only for how long such a one lives and what it turns out to be.
 - "Exits" includes being killed. If a paused member is killed, its pause still runs its full length.
 - A member that calls exec "restarts as" its new program. That's always lasting, unless a quiet time
   has shown it restarting, which makes every restart of its own routine.

@@ -52,7 +52,7 @@ teaches nothing.
 | `--repeats` | 2 | Try each end of a range this many times |
 | `--settle` | 1s | How long the system takes to start |
 | `--learn` | 2s | How long to learn after each launch. Make it longer than the system's slowest cycle |
-| `--recovery` | 2s | How long to watch after a pause. A later reaction is blamed on the next trial |
+| `--recovery` | 2s | How long to watch after a pause, or up to 200 ms more to see whether a new connection or program stays. A later reaction is blamed on the next trial |
 | `--ignore PROGRAM` | | Neither pause nor watch this program, such as a script's long `sleep`. Give its name, and not its path |
 | `--check NAME=COMMAND` | | A line for `sh` that has to pass after each trial. It can be repeated |
 | `--check-timeout` | 2s | How long a check may take |
@@ -158,6 +158,8 @@ Their limits:
   since the system isn't relaunched after a reaction that passes, such as a clean reconnection.
 - A spin that uses under 60 ms of CPU, so a spin's threshold reads about that much late. Nor one in
   a single-threaded member that already uses over 70% of a core.
+- That a spin or the loss of a swapped connection has begun, if the recovery ends too soon to tell
+  it from routine. The next trial is then blamed, so give `--recovery` some room.
 - A retry by a member that has no steady connection, or one that's over between samples. Those are
   20 ms apart, or more if the system has hundreds of processes or descriptors.
 - A replacement whose starter routinely runs the same program, if it has other arguments than the
@@ -262,6 +264,7 @@ proved that a pause shown as tolerated did no harm. REVIEWS.md has cases where h
 17. **A stopped member.** A member is only sent a stop if the last look at its threads found it
     running, with none stopped by a signal, and it's only told to go on after that stop. The 5 s
     that it gets are only tested.
+18. **Late damage.** That a late retry, connection or program is its own trial's is only tested.
 
 ## What's only tested
 - The parts that are named above, reading /proc, and the way from the command line to the survey and
@@ -280,6 +283,7 @@ proved that a pause shown as tolerated did no harm. REVIEWS.md has cases where h
   - that a member is seen to be stopped, to lose a connection that it swaps, or to be replaced by a
     watchdog that also checks it
   - that endless retries beside a steady connection are lasting, and aren't blamed on another member
+  - that a connection or a program that comes late in a recovery is found, with or without a check
   - that a standby which is kept stopped stays stopped
   - that a check finds a hang, and leaves nothing running after SIGINT, SIGTERM or SIGKILL, or if its
     stet-exec is killed

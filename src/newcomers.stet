@@ -4,9 +4,6 @@ import ./quiet { Baseline, Member }
 import ./recording { Life, Recording }
 import ./trial { Kind, Reaction, Sighting }
 
-// A process that's gone sooner may only have been on its way to becoming another program.
-const settled_after = 200ms
-
 // This stands for the starter of a process whose parent had gone before it was seen.
 const unknown = "(unknown)"
 
@@ -175,7 +172,7 @@ fn Brood.purposes(self, baseline: Baseline, absent: [Member]) -> List<(Kind, Lif
   claim if @starter is some(member) {
     result.size > 0 or every at, life in @lives {
       member.helpers.has(life.program())
-        or not is_settled(life)
+        or not life.seen.is_settled()
         or baseline.bystanders.has(life.id)
         or (at > 0 and @excused.has(life.id))
     }
@@ -193,7 +190,9 @@ fn Brood.purposes(self, baseline: Baseline, absent: [Member]) -> List<(Kind, Lif
     if found.first_where(((_, elder)) => elder.id == life.parent) is some((:starts(program), _)) {
       found.push((:starts(program), life))
     } else {
-      found.push((if is_settled(life) { :starts(life.program()) } else { :runs_briefly }, life))
+      found.push(
+        (if life.seen.is_settled() { :starts(life.program()) } else { :runs_briefly }, life)
+      )
     }
   }
 
@@ -206,7 +205,7 @@ fn Brood.stands_in_for(self, life: Life, baseline: Baseline, absent: [Member]) -
   if baseline.bystanders.has(life.id) { return none }
 
   // A starter that routinely runs the same program, as a check does, isn't excused by that.
-  if is_settled(life)
+  if life.seen.is_settled()
       and not (@starter?.helper_commands else baseline.stray_commands).has(life.command)
       and absent.first_where(member => member.command == life.command) is some(original) {
     return original.name
@@ -223,7 +222,7 @@ fn Brood.knows(self, baseline: Baseline, life: Life) -> Bool {
 
 fn Brood.is_routine(self, baseline: Baseline, life: Life) -> Bool {
   is_often_starting = @starter?.runs_helpers else true
-  @knows(baseline, life) or (is_often_starting and not is_settled(life))
+  @knows(baseline, life) or (is_often_starting and not life.seen.is_settled())
 }
 
 // However short its life, this is no helper, since it has the very command of an absent member. But
@@ -232,8 +231,6 @@ fn is_twin(life: Life, baseline: Baseline, absent: [Member]) -> Bool {
   absent.any(member => member.command == life.command)
     and not baseline.members.any(member => member.runs_helpers and member.command == life.command)
 }
-
-fn is_settled(life: Life) -> Bool { life.seen.last - life.seen.first >= settled_after }
 
 type Unseen = no | before_tail | in_tail
 

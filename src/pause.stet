@@ -1,9 +1,10 @@
 // Runs one trial: stops a member, resumes it on time, and records the system meanwhile and after.
 import tasks
 import ./bench { Bench, Halt }
-import ./process { ProcessId }
+import ./process { Process, ProcessId }
+import ./quiet { Baseline }
 import ./reactions { Watch }
-import ./recording { Recording }
+import ./recording { Recording, settled_after }
 
 const sample_interval = 20ms
 
@@ -27,6 +28,7 @@ type Recorder {
   whole: Recording = Recording(),
   recovery: Recording = Recording(),
   tail: Recording = Recording(),
+  latest: List<Process> = [],
   sample_cost: Duration = 0s,
 }
 
@@ -41,6 +43,7 @@ fn Recorder.sample(edit self, phase: Phase = :before_recovery) {
   @whole.add(before - @started, processes)
   if phase is not :before_recovery { @recovery.add(before - @started, processes) }
   if phase is :tail { @tail.add(before - @started, processes) }
+  @latest = processes
 }
 
 // The first sample and the last are at least `length` apart, however slow they are.
@@ -65,10 +68,27 @@ fn Recorder.record_until(edit self, deadline: MonotonicTime) {
   while Clock.monotonic() < deadline { sleep(deadline - Clock.monotonic()) }
 }
 
-fn Recorder.record_recovery(take self, paused: ProcessId?, recovery: Duration) -> Watch {
+fn Recorder.record_recovery(
+  take self,
+  paused: ProcessId?,
+  recovery: Duration,
+  baseline: Baseline,
+) -> Watch {
   @record(recovery / 2, :early_recovery)
   @record(recovery / 2, :tail)
-  Watch { paused, whole: take @whole, recovery: take @recovery, tail: take @tail }
+  var at = @tail.times.last() else panic("the tail has samples")
+  var watch = Watch { paused, whole: take @whole, recovery: take @recovery, tail: take @tail }
+
+  // A socket or a process that has only just come is followed, if it matters whether it stays.
+  end = at + settled_after
+  while at < end and reactions.is_in_doubt(baseline, watch, end, @latest) {
+    sleep(min(sample_interval, @started + end - Clock.monotonic()))
+    at = Clock.monotonic() - @started
+    @latest = bench.sample()
+    watch.follow_up(at, @latest)
+  }
+
+  watch
 }
 
 pub fn sleep(time: Duration) {
@@ -83,10 +103,10 @@ pub fn observe(length: Duration, stretch: Duration) -> Recording {
 }
 
 // Goes through a trial of this length without pausing anyone.
-pub fn rehearse(length: Duration, recovery: Duration) -> Watch {
+pub fn rehearse(length: Duration, recovery: Duration, baseline: Baseline) -> Watch {
   var recorder = Recorder()
   recorder.record(length)
-  recorder.record_recovery(none, recovery)
+  recorder.record_recovery(none, recovery, baseline)
 }
 
 pub spec fn are_all_thawed() -> Bool {
@@ -95,7 +115,7 @@ pub spec fn are_all_thawed() -> Bool {
   }
 }
 
-pub fn run(id: ProcessId, length: Duration, recovery: Duration) -> Paused {
+pub fn run(id: ProcessId, length: Duration, recovery: Duration, baseline: Baseline) -> Paused {
   // Only this member is stopped, and it's told to go on even if the trial fails or is interrupted.
   claim before Bench.freeze(frozen) { frozen == id }
   claim after Bench.freeze(frozen) returned :done { Bench.thaw(frozen) called }
@@ -145,7 +165,7 @@ pub fn run(id: ProcessId, length: Duration, recovery: Duration) -> Paused {
   Paused {
     length: held.length,
     was_resumed: held.was_resumed,
-    watch: recorder.record_recovery(id, recovery),
+    watch: recorder.record_recovery(id, recovery, baseline),
   }
 }
 

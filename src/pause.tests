@@ -3,6 +3,8 @@ import ./fake_bench { FakeBench, Habits }
 import ./fake_vehicle { FakeVehicle, Job, Part }
 import ./recording
 
+const unlearned = Baseline { members: [], strays: Set(), stray_commands: Set(), ignored: Set() }
+
 fn launch_sonar() -> ProcessId {
   bench.launch()
   bench.sample()[0].id
@@ -12,7 +14,7 @@ test "a pause is timed from the stop, however long the signal takes"
     with Bench = FakeBench(Habits { stop_delay: each(0s, 3ms, 700ms) }) {
   sim.set_max_delay(0ms)
   length = each(1ms, 35ms, 2s)
-  paused = run(launch_sonar(), length, 1s)
+  paused = run(launch_sonar(), length, 1s, unlearned)
   expect paused.length == length
   expect length <= Bench.stopped_for[0] <= length + 1ms
   expect not paused.was_resumed
@@ -21,7 +23,7 @@ test "a pause is timed from the stop, however long the signal takes"
 // Here each read takes 2 ms, and the last one is made while the member is still stopped.
 test "a pause that runs late is reported as it was measured" with Bench = FakeBench(Habits {}) {
   length = each(1ms, 35ms, 2s)
-  paused = run(launch_sonar(), length, 1s)
+  paused = run(launch_sonar(), length, 1s, unlearned)
   expect paused.length == length + 2ms
   expect paused.length <= Bench.stopped_for[0]
 }
@@ -29,13 +31,13 @@ test "a pause that runs late is reported as it was measured" with Bench = FakeBe
 test "the system is watched for the whole recovery" with Bench = FakeBench(Habits {}) {
   sim.set_max_delay(0ms)
   sonar = launch_sonar()
-  watch = run(sonar, 100ms, 1s).watch
+  watch = run(sonar, 100ms, 1s, unlearned).watch
   expect watch.tail.lives[sonar].seen == recording.Span { first: 600ms, last: 1100ms }
 }
 
 test "a stop that's never confirmed isn't a trial, and is called off"
     with Bench = FakeBench(Habits { stop_delay: 1h }) {
-  expect run(launch_sonar(), 10ms, 1s) fails Unpausable {
+  expect run(launch_sonar(), 10ms, 1s, unlearned) fails Unpausable {
     why: "its stop wasn't confirmed within 5s",
   }
 
@@ -45,21 +47,21 @@ test "a stop that's never confirmed isn't a trial, and is called off"
 test "a pause that someone else ends is marked"
     with Bench = FakeBench(Habits { resumed_after: 50ms }) {
   sonar = launch_sonar()
-  expect not run(sonar, 40ms, 1s).was_resumed
-  expect run(sonar, 60ms, 1s).was_resumed
+  expect not run(sonar, 40ms, 1s, unlearned).was_resumed
+  expect run(sonar, 60ms, 1s, unlearned).was_resumed
 }
 
 test "an interrupted pause ends at once" with Bench = FakeBench(Habits {}) {
   sim.set_max_delay(0ms)
   sonar = launch_sonar()
-  expect tasks.limit_waits(300ms, () => run(sonar, 1h, 1s)) fails Halt.interrupted
+  expect tasks.limit_waits(300ms, () => run(sonar, 1h, 1s, unlearned)) fails Halt.interrupted
   expect Bench.stopped_for == [300ms]
 }
 
 test "a process that the bench doesn't list isn't signaled" with Bench = FakeBench(Habits {}) {
   sonar = launch_sonar()
   stranger = each(ProcessId { ..sonar, pid: 999 }, ProcessId { ..sonar, start_time: 999 })
-  expect run(stranger, 10ms, 1s) fails Unpausable { why: "it had exited" }
+  expect run(stranger, 10ms, 1s, unlearned) fails Unpausable { why: "it had exited" }
   expect Bench.freeze never called
 }
 
@@ -71,9 +73,9 @@ test "a member that's stopped gets 5 s to run again, or else no signal" {
     bench.launch()
     imu = bench.sample()[Int(Part.imu)].id
     if length <= 5s {
-      expect run(imu, 40ms, 400ms).length == 40ms
+      expect run(imu, 40ms, 400ms, unlearned).length == 40ms
     } else {
-      expect run(imu, 40ms, 400ms) fails Unpausable { why: "it was already stopped" }
+      expect run(imu, 40ms, 400ms, unlearned) fails Unpausable { why: "it was already stopped" }
       expect Bench.freeze never called and Bench.thaw never called
     }
   }
@@ -84,6 +86,6 @@ test "nor is one signaled while a stop has reached only some of its threads"
   sonar = launch_sonar()
   Bench.is_frozen.answer_next(:partly)
   Bench.is_frozen.answer_next(:gone)
-  expect run(sonar, 10ms, 1s) fails Unpausable { why: "it had exited" }
+  expect run(sonar, 10ms, 1s, unlearned) fails Unpausable { why: "it had exited" }
   expect Bench.freeze never called
 }

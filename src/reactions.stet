@@ -1,7 +1,7 @@
 // Compares what a system did in a trial with what it does when it's left alone.
 import ./connections { Inventory }
 import ./newcomers
-import ./process { ProcessId }
+import ./process { Process, ProcessId }
 import ./quiet { Baseline, Member }
 import ./recording { Life, Recording }
 import ./trial { Kind, Reaction, Sighting }
@@ -15,6 +15,18 @@ pub data Watch {
   whole: Recording,     // This runs from the stop to the end of the recovery.
   recovery: Recording,  // This begins once the paused member has been told to go on.
   tail: Recording,      // This is the second half of the recovery. What shows here is lasting.
+}
+
+pub fn Watch.follow_up(edit self, at: Duration, processes: [Process]) {
+  @whole.follow_up(at, processes)
+  @tail.follow_up(at, processes)
+}
+
+// Says whether the verdict would change, if the system stayed until `at` as it is in `latest`.
+pub fn is_in_doubt(baseline: Baseline, watch: Watch, at: Duration, latest: [Process]) -> Bool {
+  var supposed = copy watch
+  supposed.follow_up(at, latest)
+  judge(baseline, supposed) != judge(baseline, watch)
 }
 
 spec fn is_busier_than_ever(member: Member, recorded: Recording) -> Bool {
@@ -182,7 +194,19 @@ fn inventory_after(member: Member, watch: Watch) -> Inventory? {
 
   late = try watch.tail.survivor(member.id)
   if member.hides_sockets or late.hides_sockets { return none }
-  connections.take_inventory(member, watch.tail.held_sockets(late))
+  var held = watch.tail.held_sockets(late)
+  inventory = connections.take_inventory(member, held)
+
+  // A socket that came during the tail can't make up for a loss in it, but it can be one too many.
+  arrivals = late.sockets.filter_map((inode, socket) => {
+    has_stayed = socket.seen.last == late.seen.last and socket.seen.is_settled()
+    is_new = not (held.has(inode) or member.is_routine(socket.link))
+    if has_stayed and is_new { (inode, socket.link) } else { none }
+  })
+
+  if arrivals.is_empty() { return inventory }
+  for (inode, link) in arrivals { held[inode] = link }
+  Inventory { ..inventory, has_extra: connections.take_inventory(member, held).has_extra }
 }
 
 fn judge_sockets(

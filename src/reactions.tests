@@ -135,6 +135,23 @@ test "a reconnection that leaks the old socket is lasting damage" {
     == [passing("helm", :reopens), lasting("helm", :keeps_extra)]
 }
 
+test "a socket that comes late isn't extra if it's in the place of one that's closed" {
+  expect seen_in(at => helm_with([(if at < 1500ms { 1 } else { 2 }, tcp_to("sonar"))]))
+    == [lasting("helm", :reopens), lasting("helm", :drops)]
+}
+
+test "a routine job that's caught as it begins is known by what it turns into" {
+  job = helm_with([(2, tcp_to("log"))]) + [running(20, "df", 10)]
+  baseline = baseline_of(at => if -800ms <= at < -500ms { job } else { helm_with([]) })
+  beginning =
+    helm_with([(2, Link { protocol: :other, side: :outgoing })]) + [running(20, "helm", 10)]
+  var watch = watch_of(at => if at == 2s { beginning } else { helm_with([]) })
+  expect is_in_doubt(baseline, watch, 2200ms, beginning)
+
+  watch.follow_up(2020ms, job)
+  expect not is_in_doubt(baseline, watch, 2200ms, job) and judge(baseline, watch) == []
+}
+
 test "a reconnection that worked isn't made lasting by the loss of another kind of socket" {
   telemetry = (9, Link { protocol: :udp, side: :listening, address: "helm" })
   expect seen_in(at => {

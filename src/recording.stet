@@ -4,10 +4,19 @@ import ./process { Inode, Link, Process, ProcessId, Words }
 // CPU use is averaged over this long. /proc counts in steps of 10 ms, so much less would be noise.
 pub const cpu_window = 200ms
 
+// A process that's gone sooner may only have been on its way to becoming another program, and a
+// socket may only have been for one question.
+pub const settled_after = 200ms
+
 // The times of the first and the last sample that showed something.
-pub data Span { first: Duration, last: Duration }
+pub data Span {
+  first: Duration,
+  last: Duration,
+  followed_to: Duration? = none,  // It was still there this late, after the recording had ended.
+}
 
 pub fn Span.has(self, at: Duration) -> Bool { @first <= at <= @last }
+pub fn Span.is_settled(self) -> Bool { (@followed_to else @last) - @first >= settled_after }
 
 pub data Socket { link: Link, seen: Span }
 data CpuReading { at: Duration, used: Duration }
@@ -68,6 +77,25 @@ pub fn Recording.add(edit self, at: Duration, processes: [Process]) {
   }
 }
 
+// Takes a sample from after the recording's end, which only tells how long the processes and the
+// sockets in its last sample live on, and what they turn out to be.
+pub fn Recording.follow_up(edit self, at: Duration, processes: [Process]) {
+  end = @times.last()
+  for each in processes {
+    edit life = @lives.get(each.id) else continue
+    if life.seen.last != end { continue }
+    life.seen.followed_to = at
+    if not each.command.is_empty() { life.command = each.command }
+    sockets = each.sockets else continue
+    for inode, link in sockets {
+      edit socket = life.sockets.get(inode) else continue
+      if socket.seen.last != end { continue }
+      socket.seen.followed_to = at
+      socket.recognize(link)
+    }
+  }
+}
+
 fn parent_of(child: Process, elders: [Process]) -> ProcessId? {
   elders.first_where(other => other.id.pid == child.parent)?.id
 }
@@ -106,10 +134,13 @@ fn Life.add(edit self, at: Duration, sample: Process, elders: [Process]) {
   for inode, link in sockets {
     edit socket = @sockets.get_or_insert(inode, Socket { link, seen: Span { first: at, last: at } })
     socket.seen.last = at
-
-    // A socket drops out of the kernel's tables as it closes.
-    if link.protocol is not :other { socket.link = link }
+    socket.recognize(link)
   }
+}
+
+// A socket drops out of the kernel's tables as it closes.
+fn Socket.recognize(edit self, link: Link) {
+  if link.protocol is not :other { @link = link }
 }
 
 fn Meter.add(edit self, now: CpuReading) {

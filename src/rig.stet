@@ -104,7 +104,7 @@ pub fn Rig.rehearse(edit self, longest: Length) -> Trial {
   }
 
   baseline = @take_live()
-  watch = pause.rehearse(Duration.from_ms(longest), @setup.recovery)
+  watch = pause.rehearse(Duration.from_ms(longest), @setup.recovery, baseline)
   checked = run_round(@setup)
   sightings = reactions.judge(baseline, watch) + checked.sightings()
   unblamed = checked.damage(baseline)
@@ -147,7 +147,7 @@ pub fn Rig.try_pause(edit self, name: Str, planned: Length) -> Trial {
   }
 
   claim if succeeds { result.planned == planned }
-  claim before pause.run(_, length, _) { length == Duration.from_ms(planned) }
+  claim before pause.run(_, length, _, _) { length == Duration.from_ms(planned) }
 
   // A system that shows lasting harm, or is damaged in a round, or whose trial broke off, is given
   // up.
@@ -177,7 +177,7 @@ pub fn Rig.try_pause(edit self, name: Str, planned: Length) -> Trial {
 
   baseline = @take_live()
   member = baseline.member(name) else panic("every launch has the same names")
-  paused = pause.run(member.id, Duration.from_ms(planned), @setup.recovery)
+  paused = pause.run(member.id, Duration.from_ms(planned), @setup.recovery, baseline)
   checked = run_round(@setup)
 
   var sightings = reactions.judge(baseline, paused.watch)
