@@ -1,6 +1,6 @@
 // Draws the processes that come and go below a logger, and checks which of them are blamed.
 import ./process { Pid, Process }
-import ./scenes { id, record, running }
+import ./scenes { id, lasting, record, running }
 
 table Stay | time: Duration {
   fleeting | 5ms
@@ -228,4 +228,44 @@ test "a copy that stays is a replacement, unless its starter ran that whole comm
   } else {
     expect seen == []
   }
+}
+
+// A script runs a second sonar and, beside it, ballast. Each of those two runs a pump.
+test "a program that stays is named, even if its script starts a replacement too" (
+  script: Bool,
+  sonar: Bool,
+  ballast: Bool,
+) {
+  // Each of the three stays for good, or else ends before the tail.
+  scene = List.filled_by(101, sample => {
+    var all: List<Process> = [running(10, "nav"), running(11, "sonar", 10)]
+    is_early = sample <= 30
+    if script or is_early { all.push(running(20, "sh recover.sh", 10)) }
+    parent = if script or is_early { 20 } else { 1 }
+    if sonar or is_early {
+      all += [running(21, "sonar", parent), running(22, "pump", 21)]
+    }
+
+    if ballast or is_early {
+      all += [running(23, "ballast", parent), running(24, "pump", 23)]
+    }
+
+    all
+  })
+
+  baseline = quiet.learn(record(-1s, -20ms, _ => copy scene[0][..2]), [])
+  whole = record(0s, 2s, at => scene[at / 20ms])
+  seen = judge(baseline, id(11), whole, record(1s, 2s, at => scene[at / 20ms]))
+
+  // The script is part of the replacement for as long as that stays.
+  var expected: List<Sighting> = [
+    Sighting { ..lasting("nav", :replaces("sonar")), is_lasting: sonar },
+  ]
+  if script and not sonar {
+    expected.push(lasting("nav", :starts("recover.sh")))
+  } else if ballast {
+    expected.push(lasting("nav", :starts("ballast")))
+  }
+
+  expect seen == expected
 }
