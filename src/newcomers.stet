@@ -121,7 +121,7 @@ pub fn judge(
   var found = Map<Reaction, Bool>()
   for brood in broods(baseline, whole) {
     who = brood.starter?.name else unknown
-    for (kind, life) in brood.purposes(baseline, absent) {
+    for (kind, life) in brood.purposes(baseline, absent, whole) {
       invariant every reaction, _ in found { is_unusual(baseline, reaction, whole) }
 
       proof is_fair_blame(baseline, brood, kind, absent, whole)
@@ -164,7 +164,12 @@ proof fn is_fair_blame(
 }
 
 // Says what each process that matters in a brood is for. Routine helpers are left out.
-fn Brood.purposes(self, baseline: Baseline, absent: [Member]) -> List<(Kind, Life)> {
+fn Brood.purposes(
+  self,
+  baseline: Baseline,
+  absent: [Member],
+  whole: Recording,
+) -> List<(Kind, Life)> {
   claim every purpose in result { @can_be_blamed(baseline, purpose.0, absent) }
 
   // A program that stays is only excused by its own starter's helpers, whatever is above it, unless
@@ -180,13 +185,13 @@ fn Brood.purposes(self, baseline: Baseline, absent: [Member]) -> List<(Kind, Lif
 
   replacements =
     @lives.filter_map(life => (Kind.replaces(try @stands_in_for(life, baseline, absent)), life))
-  if not replacements.is_empty() { return replacements }
 
   // What a new program runs counts as part of it.
   var found = List<(Kind, Life)>()
   for at, life in @lives {
     if baseline.bystanders.has(life.id) { continue }
     if @is_routine(baseline, life) or (at > 0 and @excused.has(life.id)) { continue }
+    if replacements.any(((_, replacement)) => is_part_of(replacement, life, whole)) { continue }
     if found.first_where(((_, elder)) => elder.id == life.parent) is some((:starts(program), _)) {
       found.push((:starts(program), life))
     } else {
@@ -196,7 +201,17 @@ fn Brood.purposes(self, baseline: Baseline, absent: [Member]) -> List<(Kind, Lif
     }
   }
 
-  found
+  replacements + found
+}
+
+// The rest of a replacement's brood counts as part of it, except for a program that stays beside it
+// or without it.
+fn is_part_of(replacement: Life, life: Life, whole: Recording) -> Bool {
+  has_stayed = life.seen.is_settled() and whole.survivor(life.id) is not none
+  if life.id == replacement.id or not has_stayed { return true }
+  whole.survivor(replacement.id) is not none
+    and (whole.ancestors(life, Set()).has(replacement.id)
+      or whole.ancestors(replacement, Set()).has(life.id))
 }
 
 fn Brood.stands_in_for(self, life: Life, baseline: Baseline, absent: [Member]) -> Text? {
