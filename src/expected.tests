@@ -6,7 +6,7 @@ import ./fake_bench { FakeBench, Habits }
 import ./fake_vehicle { FakeVehicle, Job }
 import ./report
 import ./rig { Setup }
-import ./search { Plan }
+import ./search { Length, Plan }
 import ./survey { Findings, Request }
 
 const reopens = "helm reopens a connection"
@@ -14,11 +14,11 @@ const accepts = "sonar accepts a new connection"
 
 data Outcome { pauses: List<Int>, messages: List<Text>, text: Text, halt: Halt? }
 
-fn surveyed(expected: [Text], chosen: [Text] = ["sonar"]) -> Outcome {
+fn surveyed(expected: [Text], chosen: [Text] = ["sonar"], shortest: Length = 40) -> Outcome {
   sim.set_max_delay(0ms)
   request = Request {
     setup: Setup { settle: 400ms, learn: 1s, recovery: 600ms, ignored: [] },
-    plan: Plan { shortest: 40, longest: 700, precision: 20, repeats: 2, expected: copy expected },
+    plan: Plan { shortest, longest: 700, precision: 20, repeats: 2, expected: copy expected },
     chosen: copy chosen,
     only_lists: false,
   }
@@ -135,4 +135,28 @@ test "an expected reaction that lasts is still followed by a relaunch"
   expect surveyed(["helm exits"]).text
     .ends_with("\nExpected: helm exits, in 4 trials of sonar (4 lasting).\n")
   expect Bench.launches == 4 and Bench.misuses.is_empty()
+}
+
+test "and neither its pause nor a longer one is shown as tolerated"
+    with Bench = FakeBench(Habits { exits_after: 200ms }) {
+  outcome = surveyed(["helm exits"])
+  expect outcome.pauses == [40, 80, 160, 320, 640, 700, 700]
+  expect outcome.text.lines()[1] == "sonar   only expected     160 ms        -  -          -"
+  expect surveyed(["helm exits"], shortest: 320).text.lines()[1]
+    == "sonar   only expected   no pause        -  -          -"
+}
+
+test "nor is a pause that was cut short" with Bench = FakeBench(Habits { resumed_after: 100ms }) {
+  expect surveyed(["sonar is resumed by another process"]).text == """
+    PAUSED  REACTION       TOLERATED  HARMFUL  AFTERWARD  CONTRADICTED
+    sonar   only expected      80 ms        -  -          -
+
+    Expected: sonar is resumed by another process, in 5 trials of sonar.
+
+    """
+}
+
+test "but one whose expected spin passes is" with Bench = FakeBench(Habits { spins_after: 200ms }) {
+  expect surveyed(["helm spins"]).text.lines()[1]
+    == "sonar   only expected     700 ms        -  -          -"
 }
