@@ -13,6 +13,7 @@ pub data Habits {
   stop_delay: Duration = 0s,          // This is how long a signal takes to stop a process.
   check_time: Duration = 0s,          // This is how long it takes to see whether it has stopped.
   resumed_after: Duration = forever,  // Someone else ends a pause that's this long.
+  resumed_for: Duration = forever,    // They stop the process again after this long.
   lifetime: Duration = forever,       // The helm exits by itself at this age.
   good_launches: Int = 1000,          // After these, the helm doesn't start.
   connected_launches: Int = 1000,     // After these, the helm starts but doesn't connect.
@@ -89,9 +90,12 @@ pub FakeBench is Bench {
     :done
   }
 
-  fn is_frozen(self, _id: ProcessId) -> Bench.is_frozen {
+  fn is_frozen(self, id: ProcessId) -> Bench.is_frozen {
     if @habits.check_time > 0s { Sim.delay(@habits.check_time.ms()) }
-    if @stopped_so_far() is some(time) and 0s <= time < @habits.resumed_after { :yes } else { :no }
+    if not @processes().any(each => each.id == id) { return :gone }
+    time = @stopped_so_far() else return :no
+    if 0s <= time < @habits.resumed_after { return :yes }
+    if time - @habits.resumed_after >= @habits.resumed_for { :yes } else { :no }
   }
 
   fn thaw(edit self, _id: ProcessId) -> Bench.thaw {

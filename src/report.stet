@@ -99,6 +99,15 @@ spec fn shows_range(row: [Text], paused: Str, harm: Harm, range: Threshold) -> B
     and (row[5] == "no") == range.contradictions.is_empty()
 }
 
+// No pause up to this length was cut short, or had a lasting reaction.
+spec fn is_safe(series: Series, length: Int) -> Bool {
+  every each in series.trials {
+    each.length > length or every seen in each.sightings {
+      not seen.is_lasting and seen.reaction.kind is not :is_resumed
+    }
+  }
+}
+
 fn rows_of(series: Series, expected: [Text]) -> List<List<Text>> {
   // Each surprise has a row, with the range that `threshold.find` gives, and there's no other.
   claim threshold.surprises(series.trials, expected).is_empty()
@@ -124,6 +133,26 @@ fn rows_of(series: Series, expected: [Text]) -> List<List<Text>> {
           each => each.sightings.all(seen => expected.has(seen.reaction.label()))
         )
         and any each in series.trials { shows_length(row[2], each) }
+    }
+  }
+
+  // No row shows a pause that was cut short as tolerated.
+  claim every row in result {
+    row[2] == "no pause"
+      or any each in series.trials { shows_length(row[2], each) and not each.was_cut_short() }
+  }
+
+  // A row with no range shows the longest pause that's below all that were, or that left damage.
+  claim if threshold.surprises(series.trials, expected).is_empty() {
+    every row in result {
+      (row[2] == "no pause" and series.trials.all(each => not is_safe(series, each.length)))
+        or any shown in series.trials {
+          shows_length(row[2], shown)
+            and is_safe(series, shown.length)
+            and series.trials.all(
+              each => each.length <= shown.length or not is_safe(series, each.length)
+            )
+        }
     }
   }
 

@@ -146,6 +146,11 @@ pub fn Rig.try_pause(edit self, name: Str, planned: Length) -> Trial {
     last pause.run returned paused and result.length == paused.length.ms()
   }
 
+  // And it says so if the member didn't stay still for that long.
+  claim if succeeds {
+    last pause.run returned paused and (not paused.was_resumed or result.was_cut_short())
+  }
+
   claim if succeeds { result.planned == planned }
   claim before pause.run(_, length, _, _) { length == Duration.from_ms(planned) }
 

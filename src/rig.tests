@@ -81,8 +81,31 @@ test "a trial has the length that was measured, from a slow stop to a late end"
 }
 
 test "a member that's killed in its pause has exited, and wasn't resumed"
-    with Bench = FakeBench(Habits { resumed_after: 50ms, lifetime: 2300ms }) {
+    with Bench = FakeBench(Habits { lifetime: 2300ms }) {
   sim.set_max_delay(0ms)
   var rig = started()
   expect rig.try_pause("helm", 500).sightings == [lasting("helm", :exits)]
+}
+
+type Time = Int where 1 <= it <= 600
+
+// The helm's pause begins at 2 s. If it exits, that's at least two samples after it's resumed.
+test "a member that ran at all in its pause was resumed, whatever became of it then" (
+  length: Time,
+  resumed_after: Time,
+  resumed_for: Time?,
+  lives_on_for: Time?,
+) {
+  sim.set_max_delay(0ms)
+  habits = Habits {
+    resumed_after: 1ms * resumed_after,
+    resumed_for: resumed_for.map(time => 1ms * time) else forever,
+    lifetime: lives_on_for.map(time => 2040ms + 1ms * (resumed_after + time)) else forever,
+  }
+
+  with Bench = FakeBench(habits) {
+    var rig = started()
+    done = rig.try_pause("helm", length)
+    expect done.sightings.has(passing("helm", :is_resumed)) == (resumed_after <= length)
+  }
 }

@@ -34,6 +34,10 @@ pub data Trial {
 
 pub fn Trial.did_lasting_harm(self) -> Bool { @sightings.any(sighting => sighting.is_lasting) }
 
+pub fn Trial.was_cut_short(self) -> Bool {
+  @sightings.any(sighting => sighting.reaction.kind is :is_resumed)
+}
+
 // The harm whose threshold is wanted. A reaction may pass after one pause and last after a longer
 // one, so it can have two thresholds.
 pub data Harm { reaction: Reaction, must_last: Bool }
