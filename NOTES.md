@@ -29,6 +29,7 @@ None.
 17. A trial never sets running a member that it found stopped.
 18. Damage that shows by the end of a recovery belongs to that trial, and the system is relaunched
     before the next.
+19. A pause that's shown as TOLERATED held its member still for its whole length.
 
 ## Other rules that a user would notice
 - A member is a process that's there for the whole quiet time. It's named for its program, or for an
@@ -46,6 +47,8 @@ None.
   in all is lasting. The tool watches up to 200 ms longer, but only while that could change what the
   trial shows, and only for how long such a one lives and what it turns out to be.
 - "Exits" includes being killed. If a paused member is killed, its pause still runs its full length.
+- A member "is resumed by another process" if it ran at all during its pause, even if it was then
+  stopped again or exited. Dying isn't running.
 - A member that calls exec "restarts as" its new program. That's always lasting, unless a quiet time
   has shown it restarting, which makes every restart of its own routine.
 - A member "is stopped" if a sample finds it so, apart from the tool's own pause. That's routine for

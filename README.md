@@ -152,6 +152,8 @@ Their limits:
 - A stop that the system sends to a member during its pause, or at the same moment. The end of the
   pause undoes that too. A member that's stopped already is left alone, and its search is unfinished
   unless it runs again within 5 s.
+- That a paused member was resumed, if it then exits before the next sample. Nor if it's under a
+  debugger or strace, and is stopped again by then.
 - A terminal that's reopened between two samples, or opened again while it's still held. Nor one
   whose device file isn't directly in /dev or /dev/pts, though a link to it may be anywhere.
 - State that doesn't show in /proc, such as a count of retries. It can carry into the next trial,
@@ -284,6 +286,7 @@ proved that a pause shown as tolerated did no harm. REVIEWS.md has cases where h
     watchdog that also checks it
   - that endless retries beside a steady connection are lasting, and aren't blamed on another member
   - that a connection or a program that comes late in a recovery is found, with or without a check
+  - that a resumption is seen if the member is stopped again, and that being killed isn't one
   - that a standby which is kept stopped stays stopped
   - that a check finds a hang, and leaves nothing running after SIGINT, SIGTERM or SIGKILL, or if its
     stet-exec is killed

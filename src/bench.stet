@@ -1,5 +1,5 @@
 // The test bench: everything that the tool can do to the system under test.
-import ./process { Process, ProcessId }
+import ./process { Pid, Process, ProcessId }
 
 pub port Bench {
   // Starts the system, which mustn't be running.
@@ -14,8 +14,8 @@ pub port Bench {
   // Asks a process to stop. That takes effect some time later.
   freeze(id: ProcessId) -> done | gone | failed(Text)
 
-  // `partly` means that a stop has reached only some of its threads.
-  is_frozen(id: ProcessId) within forever -> yes | partly | no | gone | failed(Text)
+  // `partly` means that a stop has reached only some of its threads. One that's dying is gone.
+  is_frozen(id: ProcessId) within forever -> yes(StopMark?) | partly | no | gone | failed(Text)
 
   thaw(id: ProcessId) -> done | gone | failed(Text)
 
@@ -25,6 +25,11 @@ pub port Bench {
   // Returns the alarms that the system has written since the last call.
   take_alarms() -> List<Text>
 }
+
+// Tells one stop of a process from the next. A resumption wakes every thread, and each has to give
+// up the CPU once more to be stopped again. A traced process has no mark, since its tracer takes it
+// through several stops for one signal.
+pub data StopMark { thread: Pid, switches: Int }
 
 pub type Ending = exited(Int) | killed(Int) | ran_out
 

@@ -1,7 +1,7 @@
 // A made-up system in simulated time: a sonar, and a helm that reacts when the sonar is stopped.
 import sim
 import tasks
-import ./bench { Bench }
+import ./bench { Bench, StopMark }
 import ./process { Link, Process, ProcessId }
 import ./scenes { running, tcp_to }
 
@@ -94,8 +94,9 @@ pub FakeBench is Bench {
     if @habits.check_time > 0s { Sim.delay(@habits.check_time.ms()) }
     if not @processes().any(each => each.id == id) { return :gone }
     time = @stopped_so_far() else return :no
-    if 0s <= time < @habits.resumed_after { return :yes }
-    if time - @habits.resumed_after >= @habits.resumed_for { :yes } else { :no }
+    if 0s <= time < @habits.resumed_after { return :yes(StopMark { thread: id.pid, switches: 1 }) }
+    if time - @habits.resumed_after < @habits.resumed_for { return :no }
+    :yes(StopMark { thread: id.pid, switches: 2 })
   }
 
   fn thaw(edit self, _id: ProcessId) -> Bench.thaw {

@@ -182,7 +182,7 @@ pub FakeVehicle is Bench {
   fn is_frozen(self, asked: ProcessId) -> Bench.is_frozen {
     all = Part.all.flat_map(part => @processes_of(part))
     found = all.first_where(each => each.id == asked) else return :gone
-    if found.is_stopped { :yes } else { :no }
+    if found.is_stopped { :yes(none) } else { :no }
   }
 
   fn thaw(edit self, _id: ProcessId) -> Bench.thaw {

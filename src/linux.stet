@@ -4,7 +4,7 @@ import io
 import sockets
 import tasks
 import unix
-import ./bench { Bench, Ending, Halt }
+import ./bench { Bench, Ending, Halt, StopMark }
 import ./family
 import ./output { Output }
 import ./proc_text { Stat }
@@ -231,6 +231,11 @@ fn Tree.has_lost_keeper(self) -> Bool {
   keeper.parent != unix.Process.pid() or keeper.exit_status != 0
 }
 
+fn mark_of(pid: Pid, threads: [Stat]) -> StopMark? {
+  thread = try threads.first_where(each => each.state == 'T')?.id.pid
+  StopMark { thread, switches: try procfs.switches(pid, thread) }
+}
+
 type Sent = done | gone | failed(Text)
 
 // The start time makes sure that the signal can't reach a stranger that was given the same pid.
@@ -323,16 +328,16 @@ pub Linux is Bench {
 
   fn is_frozen(self, id: ProcessId) -> Bench.is_frozen {
     // A stop is confirmed only if none of the threads that were just read can still run.
-    claim if result is :yes {
+    claim if result is :yes(_) {
       last procfs.threads(id.pid) returned threads
         and threads.any(thread => thread.id == id)
         and every thread in threads { thread.state is 'T' | 't' | 'Z' | 'X' }
     }
 
     // And it's confirmed as soon as they're all stopped.
-    claim every procfs.threads(_) returned threads {
+    claim after procfs.threads(_) returned threads {
       if threads.any(thread => thread.id == id) and threads.all(thread => thread.state == 'T') {
-        result is :yes
+        result is :yes(_) or procfs.switches failed _
       }
     }
 
@@ -341,15 +346,14 @@ pub Linux is Bench {
       last procfs.threads(id.pid) returned threads and threads.all(thread => thread.state != 'T')
     }
 
-    threads = procfs.threads(id.pid) catch e {
-      return if e.reason is :canceled { :canceled } else { :failed("can't read {e}") }
+    {
+      threads = procfs.threads(id.pid)
+      if not threads.any(thread => thread.id == id) { return :gone }
+      if proc_text.are_all_stopped(threads) { return :yes(mark_of(id.pid, threads)) }
+      if threads.all(thread => thread.is_dead() or thread.is_dying) { return :gone }
+      if threads.any(thread => thread.state == 'T') { :partly } else { :no }
+    } catch e {
+      if e.reason is :canceled { :canceled } else { :failed("can't read {e}") }
     }
-
-    if not threads.any(thread => thread.id == id) or threads.all(thread => thread.is_dead()) {
-      return :gone
-    }
-
-    if proc_text.are_all_stopped(threads) { return :yes }
-    if threads.any(thread => thread.state == 'T') { :partly } else { :no }
   }
 }

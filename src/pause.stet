@@ -1,6 +1,6 @@
 // Runs one trial: stops a member, resumes it on time, and records the system meanwhile and after.
 import tasks
-import ./bench { Bench, Halt }
+import ./bench { Bench, Halt, StopMark }
 import ./process { Process, ProcessId }
 import ./quiet { Baseline }
 import ./reactions { Watch }
@@ -16,7 +16,7 @@ const start_patience = 5s
 
 pub data Paused {
   length: Duration,
-  was_resumed: Bool,  // It was already running again when its pause was due to end.
+  was_resumed: Bool,  // It ran during its pause, even if it was stopped again.
   watch: Watch,
 }
 
@@ -58,14 +58,20 @@ fn Recorder.record(edit self, length: Duration, phase: Phase = :before_recovery)
   }
 }
 
-// Takes no sample that's likely to run past the deadline, since that would stretch the pause.
-fn Recorder.record_until(edit self, deadline: MonotonicTime) {
+// Takes no sample that's likely to run past the deadline, since that would stretch the pause. It
+// looks at the member each time, which may not be there at the end, and returns whether it has run.
+fn Recorder.record_pause(edit self, stop: Stop, deadline: MonotonicTime) -> Bool {
+  var was_resumed = false
   while deadline - Clock.monotonic() > sample_interval + @sample_cost * 2 {
     sleep(sample_interval)
+    before = Clock.monotonic()
     @sample()
+    was_resumed = was_resumed or stop.is_broken()
+    @sample_cost = Clock.monotonic() - before
   }
 
   while Clock.monotonic() < deadline { sleep(deadline - Clock.monotonic()) }
+  was_resumed or stop.is_broken()
 }
 
 fn Recorder.record_recovery(
@@ -136,13 +142,18 @@ pub fn run(id: ProcessId, length: Duration, recovery: Duration, baseline: Baseli
   // The length that's reported runs from the confirmed stop to a later reading of the clock.
   claim if succeeds { confirm_stop(id) returned _ }
   claim if succeeds {
-    after confirm_stop(_) returned start {
-      any Clock.monotonic returned now { result.length == now - start }
+    after confirm_stop(_) returned stop {
+      any Clock.monotonic returned now { result.length == now - stop.at }
     }
   }
 
   // That reading is the one that `hold` returns, and the member isn't told to go on until then.
-  claim if succeeds { last hold returned held and result.length == held.length }
+  claim if succeeds {
+    last hold returned held
+      and result.length == held.length
+      and result.was_resumed == held.was_resumed
+  }
+
   claim before Bench.thaw(_) { hold returned _ or hold failed _ }
 
   var recorder = Recorder()
@@ -177,7 +188,7 @@ fn wait_until_running(id: ProcessId) {
     match state_of(id) {
       :running => return
       :gone => fail Unpausable { why: "it had exited" }
-      :stopped | :partly_stopped => {}
+      :stopped(_) | :partly_stopped => {}
     }
 
     if Clock.monotonic() >= deadline { fail Unpausable { why: "it was already stopped" } }
@@ -190,29 +201,46 @@ data Held { length: Duration, was_resumed: Bool }
 // Waits out a pause, and measures it while the member is still stopped.
 fn hold(id: ProcessId, length: Duration, edit recorder: Recorder) -> Held {
   claim if succeeds {
-    last confirm_stop(id) returned start
+    last confirm_stop(id) returned stop
       and last Clock.monotonic returned now
-      and result.length == now - start
+      and result.length == now - stop.at
   }
 
-  stopped_at = confirm_stop(id)
-  recorder.record_until(stopped_at + length)
-  was_resumed = state_of(id) is :running | :partly_stopped
-  Held { length: Clock.monotonic() - stopped_at, was_resumed }
+  // It was resumed, unless the last look found it still in the stop that was confirmed, or dead.
+  claim if succeeds and not result.was_resumed {
+    last confirm_stop(id) returned stop
+      and (last Bench.is_frozen(id) returned :gone
+        or (last Bench.is_frozen(id) returned :yes(mark) and mark == stop.mark))
+  }
+
+  stop = confirm_stop(id)
+  was_resumed = recorder.record_pause(stop, stop.at + length)
+  Held { length: Clock.monotonic() - stop.at, was_resumed }
 }
 
-fn confirm_stop(id: ProcessId) -> MonotonicTime {
+data Stop { id: ProcessId, at: MonotonicTime, mark: StopMark? }
+
+// A process has to run in order to die, so that isn't a resumption. It takes a second look to tell,
+// since the kill may have come in the middle of the first.
+fn Stop.is_broken(self) -> Bool {
+  state_of(@id) != :stopped(@mark) and state_of(@id) is not :gone
+}
+
+fn confirm_stop(id: ProcessId) -> Stop {
   // The pause's clock starts only after the member has been seen to be stopped.
-  claim if succeeds { last Bench.is_frozen(id) returned :yes }
-  claim if succeeds { last Clock.monotonic returned now and now == result }
   claim if succeeds {
-    after Bench.is_frozen(_) returned :yes { Clock.monotonic called }
+    last Bench.is_frozen(id) returned :yes(mark) and mark == result.mark
+  }
+
+  claim if succeeds { last Clock.monotonic returned now and now == result.at }
+  claim if succeeds {
+    after Bench.is_frozen(_) returned :yes(_) { Clock.monotonic called }
   }
 
   deadline = Clock.monotonic() + stop_patience
   loop {
     match state_of(id) {
-      :stopped => return Clock.monotonic()
+      :stopped(mark) => return Stop { id, at: Clock.monotonic(), mark }
       :gone => fail Unpausable { why: "it exited before it had stopped" }
       :running | :partly_stopped => {}
     }
@@ -225,11 +253,11 @@ fn confirm_stop(id: ProcessId) -> MonotonicTime {
   }
 }
 
-type State = stopped | partly_stopped | running | gone
+type State = stopped(StopMark?) | partly_stopped | running | gone
 
 fn state_of(id: ProcessId) -> State {
   match Bench.is_frozen(id) {
-    :yes => :stopped
+    :yes(mark) => :stopped(mark)
     :partly => :partly_stopped
     :no => :running
     :gone => :gone

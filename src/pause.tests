@@ -51,6 +51,13 @@ test "a pause that someone else ends is marked"
   expect run(sonar, 60ms, 1s, unlearned).was_resumed
 }
 
+test "but not if one look caught the member as it was being killed"
+    with Bench = FakeBench(Habits {}) {
+  sonar = launch_sonar()
+  for look in [Bench.is_frozen.no, :yes(none), :partly, :gone] { Bench.is_frozen.answer_next(look) }
+  expect not run(sonar, 10ms, 1s, unlearned).was_resumed
+}
+
 test "an interrupted pause ends at once" with Bench = FakeBench(Habits {}) {
   sim.set_max_delay(0ms)
   sonar = launch_sonar()

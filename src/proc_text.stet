@@ -4,6 +4,10 @@ import ./process { Pid, ProcessId }
 // Linux reports CPU time in hundredths of a second, whatever the kernel's own tick is.
 const tick = 10ms
 
+// These are the kernel's PF_EXITING and PF_SIGNALED, and SIGKILL's place in a set of signals.
+const dying_flags = 0x404
+const kill_bit = 0x100
+
 // The useful fields of /proc/PID/stat, or of a thread's own stat file.
 pub data Stat {
   id: ProcessId,
@@ -13,7 +17,8 @@ pub data Stat {
   cpu: Duration,
   threads: Int,
   stack: Int,
-  exit_status: Int,  // This is as wait(2) would give it, or 0 while it runs.
+  exit_status: Int,        // This is as wait(2) would give it, or 0 while it runs.
+  is_dying: Bool = false,  // It has been killed or is exiting, so none of its own code will run.
 }
 
 pub fn Stat.is_dead(self) -> Bool { @state is 'Z' | 'X' }
@@ -52,12 +57,20 @@ pub fn parse_stat(text: [u8]) -> Stat? {
     threads: try stat_number(fields, 20),
     stack: try stat_number(fields, 28),
     exit_status: try stat_number(fields, 52),
+    is_dying: ((try stat_number(fields, 9)) & dying_flags) != 0
+      or ((try stat_number(fields, 31)) & kill_bit) != 0,
   }
 }
 
 // `position` is the field's number in proc(5), where the first one after the name is 3.
 fn stat_number(fields: [[u8]], position: u8) -> Int? {
   (try fields.get(Int(position) - 3)).to_int()
+}
+
+// Finds how often a thread has given up the CPU, in its status file.
+pub fn parse_switches(status: [u8]) -> Int? {
+  (_, some(rest)) = status.cut_bytes("\nvoluntary_ctxt_switches:") else return none
+  (try rest.words().first()).to_int()
 }
 
 // Parses /proc/PID/cmdline. A program that rewrites its title pads it with empty words.

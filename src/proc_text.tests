@@ -37,6 +37,12 @@ test "a process is alive while any of its threads is" {
   expect not thread("T").has_exited()
 }
 
+test "a thread is dying from the moment that it's killed" {
+  (usual, killed) =
+    each((" 4194304 ", " 4194308 "), (" 4194304 ", " 4195328 "), ("768 0 0 0 ", "768 0 0 256 "))
+  expect parse_stat(stat_line("helm", "R").replace(usual, killed))?.is_dying == true
+}
+
 test "a stop needs every living thread" {
   expect are_all_stopped([thread("T"), thread("t")])
   expect are_all_stopped([thread("Z"), thread("T")])
@@ -47,3 +53,8 @@ test "a stop needs every living thread" {
 
 expect parse_command("helm\0--depth\0ten m\0\0\0") == ["helm", "--depth", "ten m"]
 expect parse_command("").is_empty()
+
+expect parse_switches("Name:\ta\nvoluntary_ctxt_switches:\t15\nnonvoluntary_ctxt_switches:\t4\n")
+  == 15
+
+expect parse_switches("Name:\ta\nnonvoluntary_ctxt_switches:\t4\n") is none

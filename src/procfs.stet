@@ -39,6 +39,17 @@ pub fn threads(pid: Pid) -> List<Stat> {
     .filter_map(thread => read_stat("/proc/{pid}/task/{thread}/stat"))
 }
 
+// Returns how often a stopped thread has given up the CPU, or none if it has ended.
+pub fn switches(pid: Pid, thread: Pid) -> Int? {
+  // A thread shows as stopped just before it does so. The kernel holds this read up until it has.
+  _ = read_if_there("/proc/{pid}/task/{thread}/syscall") catch io.Error { reason: :denied, .. } {
+    none
+  }
+
+  path: Path = "/proc/{pid}/task/{thread}/status"
+  proc_text.parse_switches(try read_if_there(path)) else fail io.error(path, :invalid)
+}
+
 // A process whose main thread has ended shows its state, command and files only under the others.
 pub fn living_thread(process: Stat) -> Stat {
   if not process.is_dead() { return process }

@@ -186,9 +186,7 @@ pub fn Rig.try_pause(edit self, name: Str, planned: Length) -> Trial {
   checked = run_round(@setup)
 
   var sightings = reactions.judge(baseline, paused.watch)
-
-  // A process has to run in order to die, so that isn't a resumption.
-  if paused.was_resumed and paused.watch.tail.survivor(member.id) is not none {
+  if paused.was_resumed {
     sightings.push(Sighting {
       reaction: Reaction { who: name, kind: :is_resumed },
       is_lasting: false,
