@@ -89,7 +89,8 @@ a minute:
 REACTION is the whole text in that column, with its case, and it matches whoever was paused. Such a
 reaction gets a line like these in place of its rows, and no pause is spent on its range. Pauses
 still double up to `--longest`. A member whose trials showed nothing else gets a row that says "only
-expected", with its longest pause. A text that no trial showed gets
+expected", with the longest pause that's shorter than all that were cut short or had a lasting
+reaction, or else "no pause". That isn't narrowed. A text that no trial showed gets
 `Expected, but never seen: TEXT.`
 
 Standard error still shows every reaction, the system is still relaunched after a lasting one, and
@@ -192,8 +193,7 @@ proved that a pause shown as tolerated did no harm. REVIEWS.md has cases where h
 1. **Timing.** A stop is confirmed only if every thread that was read is stopped or dead. A trial's
    length runs from a clock reading after that to one before the member is told to go on, and that
    measured length is the one that's recorded and shown. Listing and reading the threads, and
-   holding the pause for as long as was planned, are only tested. It isn't proved that the member
-   stays stopped: if another process resumes it, the trial still has its full length.
+   holding the pause for as long as was planned, are only tested.
 2. **Ranges.** Every completed trial is kept, and every reaction in one has a row in the table,
    unless it's expected. The row shows a trial without the reaction and a longer one with it. No
    shorter pause showed that reaction, and every longer pause that tolerated it is listed as a
@@ -206,7 +206,7 @@ proved that a pause shown as tolerated did no harm. REVIEWS.md has cases where h
 
    No pause is asked for outside those bounds, or more than `--repeats` times. These are only
    tested: the wording and layout, the "yes after" lists, the note that a search is unfinished,
-   which reactions hide others, and that a member with no range gets a row with its longest pause.
+   which reactions hide others, and that a member with no range gets a row.
 3. **Relaunches.** After a trial with a lasting reaction, or one that broke off, the system is shut
    down and launched again before anyone is paused. Deciding what's lasting is only tested.
 4. **Who's paused.** Only members that were chosen are paused, and none while another is frozen. The
@@ -267,6 +267,10 @@ proved that a pause shown as tolerated did no harm. REVIEWS.md has cases where h
     running, with none stopped by a signal, and it's only told to go on after that stop. The 5 s
     that it gets are only tested.
 18. **Late damage.** That a late retry, connection or program is its own trial's is only tested.
+19. **Tolerated pauses.** A trial shows that its member was resumed, unless the last look in its
+    pause found that member dead, or in the stop that was confirmed. No row shows such a trial as
+    tolerated. A row with no range shows the longest pause that's below all such trials, and all with
+    a lasting reaction. Telling one stop from the next, and dying from running, are only tested.
 
 ## What's only tested
 - The parts that are named above, reading /proc, and the way from the command line to the survey and

@@ -2,7 +2,7 @@
 import printf
 import unicode
 import ./quiet { Baseline, Member }
-import ./threshold { Threshold }
+import ./threshold { Threshold, is_safe }
 import ./trial { Harm, Reaction, Sighting, Trial, describe }
 
 // All the trials of one member, beginning with the one that had no pause.
@@ -99,15 +99,6 @@ spec fn shows_range(row: [Text], paused: Str, harm: Harm, range: Threshold) -> B
     and (row[5] == "no") == range.contradictions.is_empty()
 }
 
-// No pause up to this length was cut short, or had a lasting reaction.
-spec fn is_safe(series: Series, length: Int) -> Bool {
-  every each in series.trials {
-    each.length > length or every seen in each.sightings {
-      not seen.is_lasting and seen.reaction.kind is not :is_resumed
-    }
-  }
-}
-
 fn rows_of(series: Series, expected: [Text]) -> List<List<Text>> {
   // Each surprise has a row, with the range that `threshold.find` gives, and there's no other.
   claim threshold.surprises(series.trials, expected).is_empty()
@@ -145,22 +136,23 @@ fn rows_of(series: Series, expected: [Text]) -> List<List<Text>> {
   // A row with no range shows the longest pause that's below all that were, or that left damage.
   claim if threshold.surprises(series.trials, expected).is_empty() {
     every row in result {
-      (row[2] == "no pause" and series.trials.all(each => not is_safe(series, each.length)))
+      (row[2] == "no pause" and series.trials.all(each => not is_safe(series.trials, each.length)))
         or any shown in series.trials {
           shows_length(row[2], shown)
-            and is_safe(series, shown.length)
+            and is_safe(series.trials, shown.length)
             and series.trials.all(
-              each => each.length <= shown.length or not is_safe(series, each.length)
+              each => each.length <= shown.length or not is_safe(series.trials, each.length)
             )
         }
     }
   }
 
   harms = threshold.surprises(series.trials, expected)
-  if harms.is_empty() and series.trials.max_by(each => each.length) is some(longest) {
+  if harms.is_empty() and not series.trials.is_empty() {
     is_calm = series.trials.all(each => each.sightings.is_empty())
     summary = if is_calm { "none seen" } else { "only expected" }
-    return [[series.paused, summary, length_of(longest), "-", "-", "-"]]
+    tolerated = threshold.longest_safe(series.trials).map(each => length_of(each)) else "no pause"
+    return [[series.paused, summary, tolerated, "-", "-", "-"]]
   }
 
   harms.map(harm => range_row(series.paused, harm, range_of(series, harm)))

@@ -195,7 +195,7 @@ test "a control character is matched as the table shows it, and is never printed
     ["output says \"a\u{FFFD}b\"", "two\nlines"],
   )
   expect text.lines()[1..] == [
-    "sonar   only expected     100 ms        -  -          -",
+    "sonar   only expected   no pause        -  -          -",
     "",
     "Expected: output says \"a\u{FFFD}b\", in 1 trial of sonar (1 lasting).",
     "Expected, but never seen: two\u{FFFD}lines.",
@@ -210,11 +210,12 @@ test "an expected exit still hides what the member might have done" {
   expect text.lines()[1] == "sonar   helm spins     100 ms   200 ms  passes     no"
 }
 
-table Doing | sighting: Sighting       | text: Str {
-  spinning  | passing("helm", :spins)  | "helm spins"
-  stuck     | lasting("helm", :spins)  | "helm spins"
-  exiting   | lasting("helm", :exits)  | "helm exits"
-  accepting | passing("dvl", :accepts) | "dvl accepts a new connection"
+table Doing | sighting: Sighting            | text: Str {
+  spinning  | passing("helm", :spins)       | "helm spins"
+  stuck     | lasting("helm", :spins)       | "helm spins"
+  exiting   | lasting("helm", :exits)       | "helm exits"
+  accepting | passing("dvl", :accepts)      | "dvl accepts a new connection"
+  resumed   | passing("sonar", :is_resumed) | "sonar is resumed by another process"
 }
 
 fn squeezed(text: Str) -> List<Text> { text.lines().map(line => line.words().list().join(" ")) }
@@ -231,8 +232,17 @@ test "expecting some reactions counts their trials, and leaves the other rows as
     line => line.starts_with("sonar ") and not expected.any(text => line.contains(text))
   )
   if rows.is_empty() {
-    longest = outcomes.map(each => each.0).max() else panic("a reaction was seen")
-    rows.push("sonar only expected {longest} ms - - -")
+    var longest = "no pause"
+    for length in 1..=6 {
+      tried = outcomes.filter(each => each.0 == length)
+      if tried.any(((_, doings)) => doings.any(each => each is :stuck | :exiting | :resumed)) {
+        break
+      }
+
+      if not tried.is_empty() { longest = "{length} ms" }
+    }
+
+    rows.push("sonar only expected {longest} - - -")
   }
 
   expect after.filter(line => line.starts_with("sonar ")) == rows

@@ -58,6 +58,27 @@ pub fn find(trials: [Trial], harm: Harm) -> Threshold? {
   }
 }
 
+// No pause up to this length was cut short, or had a lasting reaction.
+pub spec fn is_safe(trials: [Trial], length: Int) -> Bool {
+  every each in trials {
+    each.length > length or every seen in each.sightings {
+      not seen.is_lasting and seen.reaction.kind is not :is_resumed
+    }
+  }
+}
+
+// Returns what a member with no range is said to have tolerated.
+pub fn longest_safe(trials: [Trial]) -> Trial? {
+  claim if result is some(found) { trials.has(found) and is_safe(trials, found.length) }
+  claim every each in trials {
+    if is_safe(trials, each.length) { result is some(found) and each.length <= found.length }
+  }
+
+  spoiled = trials.filter(each => each.was_cut_short() or each.did_lasting_harm())
+  safe = trials.filter(each => spoiled.all(other => each.length < other.length))
+  copy safe.max_by(each => each.length)
+}
+
 // The harms cover a sighting if they have its reaction, as lasting if it lasted, and one of them
 // was done by a pause that was no longer.
 spec fn covers(found: [Harm], trials: [Trial], length: Int, sighting: Sighting) -> Bool {
