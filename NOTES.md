@@ -106,7 +106,9 @@ None.
 - An alarm that's written in pieces sounds when its last piece is written. Pieces in two launches,
   or in output and error, don't join. It's missed if another writer comes between its pieces on the
   same stream.
-- With an alarm, the log is written by `cat`. If that fails, the survey goes on, and exits with 1.
+- With `--log`, the output of the system and the checks is a pipe, so text for /dev/stdout or
+  /dev/stderr is added like any other. Without an alarm, the log keeps the order of writing.
+- The log is written by `cat`. If that fails, the survey goes on, and exits with 1.
 - `--expect` goes by the text as the table prints it, where a control character is U+FFFD.
 - An expected reaction still hides others, and is still followed by a relaunch if it's lasting.
 - The "Expected" lines come first under the table, by member and then in the order of the options.

@@ -66,7 +66,8 @@ command line and 3 if the report couldn't be written. Ctrl-C shuts the system do
 has been found so far. If the tool is killed, its helper process, stet-exec, kills the system. If
 that helper is killed, the tool stops and kills the processes that it has seen. Parts of the system
 can be left behind if both are killed, or if the helper is killed during `--settle` or a round's
-rest. Each check has a helper of its own, which works in the same way.
+rest. Each check has a helper of its own, which works in the same way. The log passes through the
+tool, so it can lack its last lines if the tool is killed.
 
 ## Expected reactions
 In the demo, helm is meant to reconnect, and the launcher is meant to replace a silent sonar. Say
@@ -141,8 +142,7 @@ Their limits:
 - An alarm can be written in pieces, but it's missed if another process writes to the same stream
   between them. Write it at once, or to standard error if the chatter is on standard output.
 - With an alarm, the log has each stream in order, but lines from two streams that were written at
-  almost the same moment can change places. If the tool is killed, the log can lack the last of
-  them.
+  almost the same moment can change places. That goes for a check's lines too.
 
 ## What it can't see
 - Processes that aren't descendants of the command, such as those that systemd or Docker starts.
@@ -291,6 +291,7 @@ proved that a pause shown as tolerated did no harm. REVIEWS.md has cases where h
   - that endless retries beside a steady connection are lasting, and aren't blamed on another member
   - that a connection or a program that comes late in a recovery is found, with or without a check
   - that a resumption is seen if the member is stopped again, and that being killed isn't one
+  - that the log keeps what it had, and its order, however the output is opened and written to
   - that a standby which is kept stopped stays stopped
   - that a check finds a hang, and leaves nothing running after SIGINT, SIGTERM or SIGKILL, or if its
     stet-exec is killed

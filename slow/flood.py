@@ -5,11 +5,11 @@ import re
 import subprocess
 import time
 
-options = "-p sleep --shortest 10ms --longest 640ms --repeats 1 --recovery 400ms --alarm FAILSAFE"
+options = "-p sleep --shortest 10ms --longest 640ms --repeats 1 --recovery 400ms"
 system = "yes SAFE | tr -d '\\n' & sleep 60"
-for log in [[], ["--log", "/dev/null"]]:
+for watching in ["--alarm FAILSAFE", "--alarm FAILSAFE --log /dev/null", "--log /dev/null"]:
     tool = subprocess.Popen(
-        [os.environ["PROGRAM"], *options.split(), *log, "sh", "-c", system],
+        [os.environ["PROGRAM"], *options.split(), *watching.split(), "sh", "-c", system],
         stderr=subprocess.PIPE, text=True)
     peak = 0
     while tool.poll() is None:

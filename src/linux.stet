@@ -1,6 +1,7 @@
 // The real bench, which runs the system as a tree of child processes and watches it through /proc.
 import exec
 import io
+import net
 import sockets
 import tasks
 import unix
@@ -18,7 +19,12 @@ const grace = 3s
 
 const follow_interval = 20ms
 
-pub type Linux { command: Command, log: Path?, socket_mount: Int, tree: Tree? = none }
+pub type Linux {
+  command: Command,
+  log: net.ConnId?,  // This is a pipe that leads to the log.
+  socket_mount: Int,
+  tree: Tree? = none,
+}
 
 type Tree {
   child: exec.Child,
@@ -34,7 +40,7 @@ type Tree {
   terminals: Terminals = Terminals(),
 }
 
-pub fn Linux.new(take command: Command, take log: Path?) -> Linux {
+pub fn Linux.new(take command: Command, log: net.ConnId?) -> Linux {
   socket_mount = find_socket_mount() catch e { fail Halt.trouble("can't read {e}") }
   Linux {
     command,
@@ -51,25 +57,27 @@ fn find_socket_mount() -> Int? {
   procfs.descriptors(unix.Process.pid()).first_where(each => not before.has(each))?.mount
 }
 
-fn Linux.logged(self) -> exec.Stdio {
-  if @log is some(path) { :file(path, :append) } else { :discard }
+fn Linux.logged(self, group: exec.ProcessGroup) -> exec.Start {
+  options = exec.Start { output: :discard, error: :same_as_output, group }
+  pipe = @log else return options
+  exec.Start { ..options, output: :conn(pipe), input_permit: exec.any_input() }
 }
 
 fn Linux.start(self) -> Tree {
   // A launcher may exit and leave the members running.
-  options = exec.Start { output: @logged(), error: :same_as_output, group: :tree(forever) }
-  if not Output.is_wanted() { return @plant(@command, options) }
+  options = @logged(:tree(forever))
+  if not Output.is_wanted() { return plant(@command, options) }
 
   // With a pipe each, what's written to one stream can't come between the pieces on the other.
-  tree = @plant(@command, exec.Start { ..options, output: :pipe, error: :pipe })
+  tree = plant(@command, exec.Start { ..options, output: :pipe, error: :pipe })
   streams: List<exec.Stream> = [:output, :error]
   Output.attach(streams.map(each => Exec.stream(tree.child, each) else panic("it's a pipe")))
   tree
 }
 
 fn Linux.check(edit self, command: Str, timeout: Duration) -> Ending {
-  options = exec.Start { output: @logged(), error: :same_as_output, group: :tree(0s) }
-  var tree = @plant(exec.any_program("sh", ["-c", "--", command]), options)
+  options = @logged(:tree(0s))
+  var tree = plant(exec.any_program("sh", ["-c", "--", command]), options)
   has_ended = @wait_for(edit tree, timeout) catch e {
     _ = tree.stop(:kill, 0s)
     fail e
@@ -99,7 +107,7 @@ fn Linux.wait_for(edit self, edit check: Tree, timeout: Duration) -> Bool {
   }
 }
 
-fn Linux.plant(self, command: Command, options: exec.Start) -> Tree {
+fn plant(command: Command, options: exec.Start) -> Tree {
   // The tree's root is a child of this program, and nobody is known to be in it yet.
   claim if succeeds {
     result.family.is_empty()
@@ -114,8 +122,7 @@ fn Linux.plant(self, command: Command, options: exec.Start) -> Tree {
     :started(started) => started
     :not_runnable => fail Halt.trouble("the command isn't a program that can be run")
     :failed(:canceled) => fail Halt.interrupted
-    :failed(cause) if @log is none => fail Halt.trouble("can't start the command: {cause}")
-    :failed(cause) => fail Halt.trouble("can't start the command or open its log: {cause}")
+    :failed(cause) => fail Halt.trouble("can't start the command: {cause}")
   }
 
   own_pid = unix.Process.pid()

@@ -1,12 +1,13 @@
 import cli
 import exec
 import io
+import net
 import sockets
 import system
 import tasks
 import ./bench { Bench, Halt }
 import ./linux { Linux }
-import ./output { Listener, Output }
+import ./output { Listener, Logbook, Output }
 import ./recording { cpu_window }
 import ./report
 import ./rig { Setup }
@@ -112,9 +113,9 @@ fn Options.request(self) -> Request {
 fn tell(message: Str) { Log.line("stallprobe: {system.unquoted_line(message)}") }
 
 // Returns what stopped the survey, if anything did.
-fn run(options: Options, edit findings: Findings) -> Halt? {
+fn run(options: Options, log: net.ConnId?, edit findings: Findings) -> Halt? {
   command = exec.any_program(options.program.setting(), options.arguments.texts())
-  real = Linux(command, options.log?.path()) catch halt { return halt }
+  real = Linux(command, log) catch halt { return halt }
   with Bench = take real {
     survey.run(options.request(), edit findings, message => {
       if not options.quiet { tell(message) }
@@ -127,19 +128,19 @@ fn run(options: Options, edit findings: Findings) -> Halt? {
 }
 
 fn run_and_listen(options: Options, edit findings: Findings) -> Halt? {
-  var scribe: exec.Child? = none
-  if options.log is some(log) and not options.alarm.is_empty() {
-    scribe = output.start_scribe(log.path()) catch halt { return halt }
+  var log: Logbook? = none
+  if options.log is some(file) {
+    log = output.open_log(file.path()) catch halt { return halt }
   }
 
-  with Output = Listener(options.alarm) {
+  with Output = Listener(options.alarm, log?.outlet.id()) {
     (halt, is_logged) = tasks.all(
       () => {
-        halt = run(options, edit findings)
+        halt = run(options, log?.inlet.id(), edit findings)
         Output.close()
         halt
       },
-      () => output.relay(scribe),
+      () => output.relay(log),
     )
 
     if is_logged {

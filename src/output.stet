@@ -25,25 +25,31 @@ pub shared port Output = Listener {
   is_closed,
 }
 
-// It has a matcher for each alarm.
+// It has a matcher for each alarm, or none if it's only for the log.
 type Pipe { id: net.ConnId, matchers: List<Matcher> }
 
 pub type Listener {
   alarms: List<Text>,
-  pipes: List<Pipe> = [],
+  lasting: List<Pipe>,  // The log's pipe is read whichever launch is running.
+  pipes: List<Pipe>,
   sounded: Set<Text> = Set(),
   unlogged: List<u8> = [],
   is_closed: Bool = false,
 }
 
-pub fn Listener.new(alarms: [Text]) -> Listener { Listener { alarms: Set.of(alarms).keys() } }
+// What comes from `log_pipe` is logged, and sounds no alarm.
+pub fn Listener.new(alarms: [Text], log_pipe: net.ConnId? = none) -> Listener {
+  var lasting = List<Pipe>()
+  if log_pipe is some(id) { lasting.push(Pipe { id, matchers: [] }) }
+  Listener { alarms: Set.of(alarms).keys(), lasting: copy lasting, pipes: lasting }
+}
 
 fn Listener.is_wanted(self) -> Bool { not @alarms.is_empty() }
 
 // These are a new launch's streams.
 fn Listener.attach(edit self, ids: [net.ConnId]) {
   matchers = @alarms.map(alarm => Matcher(system.raw_name_bytes(alarm)))
-  @pipes = ids.map(id => Pipe { id, matchers })
+  @pipes = ids.map(id => Pipe { id, matchers }) + @lasting
   news.wake_all()
 }
 
@@ -92,15 +98,26 @@ fn read_waiting(id: net.ConnId, edit piece: List<u8>, limit: Size) -> Bool {
 fn Listener.take_unlogged(edit self) -> List<u8> { replace(edit @unlogged, []) }
 
 fn Listener.close(edit self) {
+  @detach()
   @is_closed = true
-  news.wake_all()
 }
 
 fn Listener.is_closed(self) -> Bool { @is_closed }
 
+// The checks write to `inlet`, and so does the system if there's no alarm. One pipe keeps the order
+// of writing. If they had the file itself, `> /dev/stderr` would open that again, and empty it.
+pub data Logbook { inlet: net.Conn, outlet: net.Conn, scribe: exec.Child }
+
+pub fn open_log(path: Path) -> Logbook {
+  match Exec.pipe() {
+    :ok(outlet, inlet) => Logbook { inlet, outlet, scribe: start_scribe(path) }
+    :failed(cause) => fail Halt.trouble("can't open a pipe for the log: {cause}")
+  }
+}
+
 // A child writes the log, since a write to a slow file would block this program, and stretch a
 // pause.
-pub fn start_scribe(log: Path) -> exec.Child {
+fn start_scribe(log: Path) -> exec.Child {
   options = exec.Start {
     input: :pipe,
     output: :file(log, :append),
@@ -118,9 +135,9 @@ pub fn start_scribe(log: Path) -> exec.Child {
 
 // Keeps the pipes empty until the Output is closed, and returns false if the log is incomplete. It
 // goes on after Ctrl-C, since the system may print as it's shut down.
-pub fn relay(scribe: exec.Child?) -> Bool {
+pub fn relay(log: Logbook?) -> Bool {
   tasks.uncanceled(forever, () => {
-    child = scribe else {
+    child = log?.scribe else {
       pass_on(_ => {})
       return true
     }

@@ -56,10 +56,13 @@ expect 0 sleep $quick --list --log said --check 'a=echo one >&2' --check 'b=echo
 for alarm in '' "$(printf 'a\nb')" "$(printf 'a\rb')"; do
   expect 2 'on one line' --alarm "$alarm" touch launched
 done
-expect 1 'open the log' --alarm FAILSAFE --log missing/log touch launched
-[ ! -e launched ]
-expect 1 "log couldn't be written" $quick --list --alarm FAILSAFE --log /dev/full \
-  sh -c 'echo hi; sleep 60'
+for alarm in --alarm=FAILSAFE ''; do
+  expect 1 'open the log' $alarm --log missing/log touch launched
+  [ ! -e launched ]
+  expect 1 "log couldn't be written" $quick --list $alarm --log /dev/full \
+    sh -c 'while sleep 0.1; do echo hi; done'
+  grep -q '^sh ' out  # The system isn't harmed by that.
+done
 
 for list in --list ''; do
   expect 1 'before any pause, alarm "tick"' $quick $list --alarm tick --ignore sleep \
