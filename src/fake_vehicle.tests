@@ -18,6 +18,7 @@ pub type Deed =
   | computes
   | runs(Text)
   | runs_unseen     // Its child comes and goes between two samples.
+  | waits_late      // So does this one, but it's only waited for when the job is over.
   | strays(Text)    // It starts a program that's never seen below it.
   | opens_socket    // This is a second socket to the address of its steady one.
   | connects(Text)  // It opens a socket to this other address.
@@ -100,6 +101,7 @@ fn FakeVehicle.processes_of(self, part: Part) -> List<Process> {
       :runs(_) if is_over => own.child_faults += 1
       :runs(program) => started.push(running(child, program, @pid(part)))
       :runs_unseen => own.child_faults += 1
+      :waits_late => if is_over { own.child_faults += 1 } else { own.unwaited_faults += 1 }
       :strays(program) => if not is_over { started.push(running(child, program)) }
       :opens_socket => if not is_over { sockets[1 + index] = usual }
       :connects(address) => if not is_over { sockets[1 + index] = tcp_to(address) }

@@ -189,7 +189,7 @@ fn in_trial(number: Int, who: Part, deed: Deed, length: Duration) -> Job {
   Job { who, deed, cue: :trial(number), after: 20ms, length }
 }
 
-// Each of these is over within its round, or else stays for good.
+// Each of these is over within its round, but for being waited for, or else stays for good.
 table Effect    | deed: Deed      | length: Duration {
   computing     | :computes       | 300ms
   brief_socket  | :opens_socket   | 300ms
@@ -199,6 +199,8 @@ table Effect    | deed: Deed      | length: Duration {
   kept_helper   | :runs("df")     | 1h
   copy_of_imu   | :runs("imu")    | 1h
   unseen_helper | :runs_unseen    | 0s
+  late_wait     | :waits_late     | 500ms
+  later_wait    | :waits_late     | 3s
   orphan        | :strays("cron") | 1h
   stop          | :is_stopped     | 300ms
 }

@@ -269,3 +269,47 @@ test "a program that stays is named, even if its script starts a replacement too
 
   expect seen == expected
 }
+
+// The quiet time is from -3 s to -2 s.
+table Occasion | ends_at: Duration {
+  before_quiet | -3110ms
+  round        | -210ms
+  early        | 310ms
+  tail         | 1310ms
+}
+
+type Wait = Int where 0 <= it <= 300  // This is in samples.
+data QuickChild { occasion: Occasion, wait: Wait, faults: u8 }
+type QuickChildren = List<QuickChild> where it.size <= 4
+
+// If `is_torn`, the first child is waited for in the middle of a sample.
+fn waiting_scene(at: Duration, children: [QuickChild], is_torn: Bool) -> List<Process> {
+  var nav = running(10, "nav")
+  for index, child in children {
+    if at < child.occasion.ends_at { continue }
+    since_wait = at - child.occasion.ends_at - 20ms * child.wait
+    if since_wait > 0s { nav.child_faults += 1 + Int(child.faults) }
+    if since_wait < (if is_torn and index == 0 { 20ms } else { 0s }) {
+      nav.unwaited_faults += 1 + Int(child.faults)
+    }
+  }
+
+  [nav]
+}
+
+test "a quick child counts by when it ran, whenever it's waited for" (
+  children: QuickChildren,
+  is_torn: Bool,
+) {
+  baseline = quiet.learn(record(-3s, -2s, at => waiting_scene(at, children, is_torn)), [])
+  whole = record(0s, 2s, at => waiting_scene(at, children, is_torn))
+  seen = judge(baseline, none, whole, record(1s, 2s, at => waiting_scene(at, children, is_torn)))
+
+  var expected = List<Sighting>()
+  if children.any(child => child.occasion is :early | :tail) {
+    is_lasting = children.any(child => child.occasion is :tail)
+    expected.push(Sighting { ..lasting("nav", :runs_briefly), is_lasting })
+  }
+
+  expect seen == expected and not baseline.members[0].runs_helpers
+}

@@ -45,6 +45,10 @@ pub data Process {
   // so it gives away one that came and went between two samples.
   child_faults: Int = 0,
 
+  // The same for the children that have ended, but that it has yet to wait for. One that's waited
+  // for during this sample may be in both counts, but is never in neither.
+  unwaited_faults: Int = 0,
+
   // Where its stack begins, or 0 if that's hidden or it has none. The kernel picks a new place for
   // each program, so this gives away a call of exec, which keeps the id and maybe the command.
   stack: Int = 0,
