@@ -63,6 +63,7 @@ None.
   when quiet, or if it has the whole command of a paused or exited member that runs none.
 - What's started along with a replacement counts as part of it, unless that's a program which stays
   to the end of the recovery, and isn't above or below a replacement that stays too.
+- A child counts when it ends, however late it's waited for. So one from a round is no reaction.
 - Helpers go by their program alone. But a new process that lives for 200 ms with the whole command
   of a paused or exited member is its replacement, even if that member started it, unless a quiet
   time has shown its starter running that whole command as a helper.

@@ -168,7 +168,8 @@ Their limits:
 - A replacement whose starter routinely runs the same program, if it has other arguments than the
   original, is gone within 200 ms or has a whole command that's routine too. Nor any that's gone
   within 200 ms, if both its starter and the original run helpers.
-- The name of a process that's over between samples, so `--ignore` can't excuse one.
+- The name of a process that's over between samples, so `--ignore` can't excuse one. Nor that it ran
+  at all, if its parent ignores SIGCHLD.
 - A restart of a member whose sockets are hidden, or maybe of one that runs under a debugger.
 - The reopening of a connection that a quiet time has shown the member closing by itself. Nor its
   loss, unless one has shown it replaced, and none has shown the member without it for 100 ms.
@@ -292,6 +293,7 @@ proved that a pause shown as tolerated did no harm. REVIEWS.md has cases where h
   - that a connection or a program that comes late in a recovery is found, with or without a check
   - that a resumption is seen if the member is stopped again, and that being killed isn't one
   - that the log keeps what it had, and its order, however the output is opened and written to
+  - that a child which answers a check isn't blamed when it's waited for, and hides no other
   - that a standby which is kept stopped stays stopped
   - that a check finds a hang, and leaves nothing running after SIGINT, SIGTERM or SIGKILL, or if its
     stet-exec is killed

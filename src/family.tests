@@ -3,6 +3,7 @@ fn stat(pid: Pid, parent: Int, start_time: Int = 0) -> Stat {
     id: ProcessId { pid, start_time },
     state: 'S',
     parent,
+    faults: 0,
     child_faults: 0,
     cpu: 0s,
     threads: 1,

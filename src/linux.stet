@@ -153,8 +153,12 @@ spec fn was_found(id: ProcessId) -> Bool {
 fn Tree.follow(edit self) -> List<Stat> {
   // Once the keeper has ended, its pid may be anyone's.
   if Exec.has_ended(@child) { return [] }
-  pids = procfs.pids()
-  @outsiders = @outsiders.intersection(Set.of(pids))
+  listed = Set.of(procfs.pids())
+  @outsiders = @outsiders.intersection(listed)
+
+  // Children are read before their parents, or one that's waited for meanwhile would be missed.
+  known = @family.keys().reversed().map(id => id.pid).filter(pid => listed.has(pid))
+  pids = Set.of(known + listed.keys()).keys()
   stats = family.descendants(@keeper, @family, stats_of(pids, @outsiders))
   @family = Set.of(stats.map(stat => stat.id))
   stats
@@ -179,6 +183,7 @@ fn Tree.sample(edit self, socket_mount: Int) -> List<Process> {
   }
 
   stats = @follow()
+  unwaited = unwaited_faults(stats)
   var processes = List<Process>(), open = Set<Inode>(), tables: Tables = Map()
   for stat in stats {
     if stat.has_exited() { continue }
@@ -193,6 +198,7 @@ fn Tree.sample(edit self, socket_mount: Int) -> List<Process> {
       cpu: stat.cpu,
       is_stopped: thread.state == 'T',
       child_faults: stat.child_faults,
+      unwaited_faults: unwaited.get(stat.id.pid) else 0,
       stack: stat.stack,
       sockets: held,
     })
@@ -201,6 +207,18 @@ fn Tree.sample(edit self, socket_mount: Int) -> List<Process> {
   @links.retain((inode, _) => open.has(inode))
   @terminals.forget_all_but(@family)
   processes
+}
+
+// Returns what each parent's `child_faults` will gain, once it has waited for its ended children.
+fn unwaited_faults(stats: [Stat]) -> Map<Int, Int> {
+  var by_parent = Map<Int, Int>()
+  for stat in stats {
+    if stat.has_exited() {
+      by_parent.get_or_insert(stat.parent, 0) += stat.faults + stat.child_faults
+    }
+  }
+
+  by_parent
 }
 
 // The socket tables that one sample has read. Members share them, since a read takes milliseconds.

@@ -249,10 +249,10 @@ fn is_twin(life: Life, baseline: Baseline, absent: [Member]) -> Bool {
 
 type Unseen = no | before_tail | in_tail
 
-// Says whether a member has collected more children than were seen to end.
+// Says whether more of a member's children have ended than were seen to.
 fn unseen_children(member: Member, absent: [Member], whole: Recording, tail: Recording) -> Unseen {
-  reapings = whole.lives.get(member.id)?.reapings else 0
-  if reapings == 0 { return :no }
+  endings = whole.lives.get(member.id)?.endings else 0
+  if endings == 0 { return :no }
 
   // There's no telling how many processes another member took with it.
   if absent.any(other => other.parent == member.id and whole.survivor(other.id) is none) {
@@ -264,10 +264,9 @@ fn unseen_children(member: Member, absent: [Member], whole: Recording, tail: Rec
     if is_child and whole.survivor(id) is none { id } else { none }
   })
 
-  // A child that ends early may only be collected in the tail.
-  late_reapings = tail.lives.get(member.id)?.reapings else 0
-  (early_reapings, ended_early) =
-    (reapings - late_reapings, ended.count(id => not tail.lives.has(id)))
-  if late_reapings > ended.size - min(early_reapings, ended_early) { return :in_tail }
-  if early_reapings > ended_early { :before_tail } else { :no }
+  // A child that ends early may only be counted in the tail.
+  late_endings = tail.lives.get(member.id)?.endings else 0
+  (early_endings, ended_early) = (endings - late_endings, ended.count(id => not tail.lives.has(id)))
+  if late_endings > ended.size - min(early_endings, ended_early) { return :in_tail }
+  if early_endings > ended_early { :before_tail } else { :no }
 }

@@ -13,6 +13,7 @@ pub data Stat {
   id: ProcessId,
   state: u8,
   parent: Int,
+  faults: Int,
   child_faults: Int,
   cpu: Duration,
   threads: Int,
@@ -52,6 +53,7 @@ pub fn parse_stat(text: [u8]) -> Stat? {
     },
     state: try (try fields.first()).first(),
     parent: try stat_number(fields, 4),
+    faults: try stat_number(fields, 10),
     child_faults: try stat_number(fields, 11),
     cpu: tick * (try stat_number(fields, 14)) + tick * (try stat_number(fields, 15)),
     threads: try stat_number(fields, 20),

@@ -17,6 +17,7 @@ test "a stat line is read the same whatever the program calls itself" (name: Lis
     id: ProcessId { pid: 2217, start_time: 10280 },
     state: 'S',
     parent: 2214,
+    faults: 2927,
     child_faults: 6637,
     cpu: 60ms,
     threads: 1,

@@ -41,12 +41,10 @@ pub data Process {
   cpu: Duration = 0s,
   is_stopped: Bool = false,  // This leaves out a tracer's stops, which come at every system call.
 
-  // The page faults of the children that it has waited for. This grows with every child that ends,
-  // so it gives away one that came and went between two samples.
+  // The page faults of the children that it has waited for, and of the ended ones that it hasn't.
+  // Their sum grows with every child that ends, so it gives away one that came and went between two
+  // samples. A child that's waited for during this sample may be in both.
   child_faults: Int = 0,
-
-  // The same for the children that have ended, but that it has yet to wait for. One that's waited
-  // for during this sample may be in both counts, but is never in neither.
   unwaited_faults: Int = 0,
 
   // Where its stack begins, or 0 if that's hidden or it has none. The kernel picks a new place for
@@ -56,6 +54,8 @@ pub data Process {
   // This is none if the kernel hides them, as it does for a program with extra privileges.
   sockets: Map<Inode, Link>? = Map<Inode, Link>(),
 }
+
+pub fn Process.ended_faults(self) -> Int { @child_faults + @unwaited_faults }
 
 // The letters of the options that put code on the command line, and of those that take a value.
 table Interpreter | coding: Str | valued: Str {

@@ -40,7 +40,7 @@ spec fn Member.describes(self, life: Life, quiet: Recording) -> Bool {
     and @sustained == quiet.sustained_cpu(life)
     and @restarts == life.has_restarted
     and @stops == life.was_stopped
-    and (@runs_helpers or life.reapings == 0)
+    and (@runs_helpers or life.endings == 0)
     and (every _, socket in life.sockets {
       quiet.is_throughout(socket.seen) or @routine.has(socket.link.pattern())
     })
@@ -123,7 +123,7 @@ fn member_of(
     })),
     closes: closings(quiet, life),
     upkeep: upkeep.learn(quiet, life),
-    runs_helpers: life.reapings > 0 or not helpers.is_empty(),
+    runs_helpers: life.endings > 0 or not helpers.is_empty(),
     helpers: Set.of(ignored).union(programs_of(helpers)),
     helper_commands: helpers,
   }

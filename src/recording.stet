@@ -31,13 +31,14 @@ pub data Life {
   command: List<Text>,
   former_commands: Set<Words> = Set(),  // It ran as these before, as a wrapper script does.
   seen: Span,
-  reapings: Size = 0,  // This many samples showed that it had collected another ended child.
+  endings: Size = 0,            // This many samples showed that another of its children had ended.
   has_restarted: Bool = false,  // It has called exec.
   was_stopped: Bool = false,
   hides_sockets: Bool = false,
   sockets: Map<Inode, Socket> = Map(),
   parent_pid: Int,
-  child_faults: Int,
+  ended_faults: Int,  // These are its ended children's, in the latest sample.
+  sure_faults: Int,   // This many of those are known not to be counted twice.
   stack: Int = 0,
   first_cpu: Duration,
   last_cpu: Duration,
@@ -67,7 +68,8 @@ pub fn Recording.add(edit self, at: Duration, processes: [Process]) {
       command: each.command,
       seen: Span { first: at, last: at },
       parent_pid: each.parent,
-      child_faults: each.child_faults,
+      ended_faults: each.ended_faults(),
+      sure_faults: each.ended_faults(),
       first_cpu: each.cpu,
       last_cpu: each.cpu,
       stretches: @stretch.map(window => Meter { window }),
@@ -114,8 +116,7 @@ fn Life.add(edit self, at: Duration, sample: Process, elders: [Process]) {
 
   @seen.last = at
   if sample.is_stopped { @was_stopped = true }
-  if sample.child_faults != @child_faults { @reapings += 1 }
-  @child_faults = sample.child_faults
+  @count_endings(sample)
   if sample.stack != 0 {
     if @stack != 0 and @stack != sample.stack { @has_restarted = true }
     @stack = sample.stack
@@ -136,6 +137,16 @@ fn Life.add(edit self, at: Duration, sample: Process, elders: [Process]) {
     socket.seen.last = at
     socket.recognize(link)
   }
+}
+
+// A child counts when it ends, since it may only be waited for in some later trial. One sample may
+// count it twice as that happens, so a rise that could be such a one has to show in the next too.
+fn Life.count_endings(edit self, sample: Process) {
+  now = sample.ended_faults()
+  sure = if sample.unwaited_faults == 0 { now } else { min(now, @ended_faults) }
+  if sure > @sure_faults { @endings += 1 }
+  @ended_faults = now
+  @sure_faults = sure
 }
 
 // A socket drops out of the kernel's tables as it closes.
