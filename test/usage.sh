@@ -79,3 +79,9 @@ expect 0 sleep $quick --list sleep 60
 tr -d '0-9 ' < out > plain  # The peak CPU may differ.
 expect 0 sleep $quick --list --expect 'nav spins' sleep 60
 tr -d '0-9 ' < out | cmp - plain
+
+# A quiet run says nothing, even if a check leaves a process to be killed.
+for check in 'bg=sleep 30 & true' 'bg=setsid sleep 30 & sleep 0.1'; do
+  "$PROGRAM" $quick --list -q --check "$check" sleep 60 > /dev/null 2> errors
+  if grep . errors; then exit 1; fi
+done
