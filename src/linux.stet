@@ -166,6 +166,8 @@ fn Tree.follow(edit self) -> List<Stat> {
 
 // Returns how the command ended, or none if part of the tree is still running.
 fn Tree.stop(self, signal: unix.SignalKind, patience: Duration) -> exec.StopResult? {
+  // Leftovers are meant to be killed. The runtime warns of that, unless it's been asked about them.
+  if Exec.has_ended(@child) { _ = Exec.killed_leftovers(@child) }
   outcome = exec.stop(@child, signal, patience)
 
   // These are all gone by now, unless the keeper was killed.
