@@ -79,11 +79,11 @@ fn Linux.check(edit self, command: Str, timeout: Duration) -> Ending {
   options = @logged(:tree(0s))
   var tree = plant(exec.any_program("sh", ["-c", "--", command]), options)
   has_ended = @wait_for(edit tree, timeout) catch e {
-    _ = tree.stop(:kill, 0s)
+    _ = tree.kill()
     fail e
   }
 
-  outcome = tree.stop(:kill, 0s) else fail Halt.trouble("part of it can't be killed")
+  outcome = tree.kill() else fail Halt.trouble("part of it can't be killed")
   match outcome {
     :exited(code) if has_ended => :exited(code)
     :killed(signal) if has_ended => :killed(signal)
@@ -166,13 +166,20 @@ fn Tree.follow(edit self) -> List<Stat> {
 
 // Returns how the command ended, or none if part of the tree is still running.
 fn Tree.stop(self, signal: unix.SignalKind, patience: Duration) -> exec.StopResult? {
-  // Leftovers are meant to be killed. The runtime warns of that, unless it's been asked about them.
-  if Exec.has_ended(@child) { _ = Exec.killed_leftovers(@child) }
   outcome = exec.stop(@child, signal, patience)
 
   // These are all gone by now, unless the keeper was killed.
   sent = @family.map(id => send(id, :kill))
   if outcome is :timed_out or sent.any(each => each is :failed(_)) { none } else { outcome }
+}
+
+// A check's leftovers are meant to be killed. The runtime warns of that, unless it's asked about
+// them after the check has ended.
+fn Tree.kill(self) -> exec.StopResult? {
+  _ = Exec.signal(@child, :kill, group: true)
+  _ = tasks.limit_waits(1s, () => Exec.wait_without_reaping(@child))
+  _ = Exec.killed_leftovers(@child)
+  @stop(:kill, 0s)
 }
 
 fn Tree.sample(edit self, socket_mount: Int) -> List<Process> {
