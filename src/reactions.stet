@@ -198,14 +198,15 @@ fn inventory_after(member: Member, watch: Watch) -> Inventory? {
   inventory = connections.take_inventory(member, held)
 
   // A socket that came during the tail can't make up for a loss in it, but it can be one too many.
-  arrivals = late.sockets.filter_map((inode, socket) => {
-    has_stayed = socket.seen.last == late.seen.last and socket.seen.is_settled()
-    is_new = not (held.has(inode) or member.is_routine(socket.link))
-    if has_stayed and is_new { (inode, socket.link) } else { none }
-  })
+  count = held.size
+  for inode, socket in late.sockets {
+    invariant every other, link in held { late.sockets.get(other)?.link == link }
 
-  if arrivals.is_empty() { return inventory }
-  for (inode, link) in arrivals { held[inode] = link }
+    has_stayed = socket.seen.last == late.seen.last and socket.seen.is_settled()
+    if has_stayed and not member.is_routine(socket.link) { held[inode] = socket.link }
+  }
+
+  if held.size == count { return inventory }
   Inventory { ..inventory, has_extra: connections.take_inventory(member, held).has_extra }
 }
 
@@ -230,6 +231,8 @@ fn judge_sockets(
     .map(retry => (retry.link, tail.has_begun_by(retry.seen.first)))
   var is_lasting = Map<Kind, Bool>()
   for (link, is_late) in attempts + (inventory?.renewed else []).map(link => (link, false)) {
+    invariant every kind, _ in is_lasting { kind is :reopens | :accepts }
+
     kind: Kind = if link.side is :accepted { :accepts } else { :reopens }
     edit lasts = is_lasting.get_or_insert(kind, false)
     if is_late or missing.any(lost => process.is_alike(lost, link)) { lasts = true }

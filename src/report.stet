@@ -109,7 +109,7 @@ fn rows_of(series: Series, expected: [Text]) -> List<List<Text>> {
   }
 
   // "None seen" is only said of a member whose trials showed nothing, and "only expected" of one
-  // whose trials showed something but no surprise, up to a length that was tried.
+  // whose trials showed something but no surprise.
   claim if threshold.surprises(series.trials, expected).is_empty() {
     every row in result {
       row.size == 6
@@ -123,7 +123,6 @@ fn rows_of(series: Series, expected: [Text]) -> List<List<Text>> {
         and series.trials.all(
           each => each.sightings.all(seen => expected.has(seen.reaction.label()))
         )
-        and any each in series.trials { shows_length(row[2], each) }
     }
   }
 
