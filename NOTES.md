@@ -1,7 +1,9 @@
 # Notes
 
 ## Open questions about the spec
-None.
+- Does rule 18 cover a swapped connection that's lost late in a recovery? Its own rule, below, asks
+  for a loss all through the second half, and the tool may only watch longer for a new connection or
+  program. So for now such a loss is blamed on the next trial, and README.md gives that as a limit.
 
 ## Rules that must always hold
 1. A pause is timed from the moment that every thread of the member is seen to be stopped.

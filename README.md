@@ -154,7 +154,8 @@ Their limits:
   pause undoes that too. A member that's stopped already is left alone, and its search is unfinished
   unless it runs again within 5 s.
 - That a paused member was resumed, if it then exits before the next sample. Nor if it's under a
-  debugger or strace, and is stopped again by then.
+  debugger or strace, and is stopped again by then. And where the kernel wouldn't let the tool trace
+  a member, a busy machine can very rarely make it look resumed when it wasn't.
 - A terminal that's reopened between two samples, or opened again while it's still held. Nor one
   whose device file isn't directly in /dev or /dev/pts, though a link to it may be anywhere.
 - State that doesn't show in /proc, such as a count of retries. It can carry into the next trial,
@@ -270,8 +271,8 @@ proved that a pause shown as tolerated did no harm. REVIEWS.md has cases where h
 18. **Late damage.** That a late retry, connection or program is its own trial's is only tested.
 19. **Tolerated pauses.** A trial shows that its member was resumed, unless the last look in its
     pause found that member dead, or in the stop that was confirmed. No row shows such a trial as
-    tolerated. A row with no range shows the longest pause that's below all such trials, and all with
-    a lasting reaction. Telling one stop from the next, and dying from running, are only tested.
+    tolerated. A row with no range shows the longest pause that's below all such trials, and all
+    with a lasting reaction. Telling one stop from the next, or dying from running, is only tested.
 
 ## What's only tested
 - The parts that are named above, reading /proc, and the way from the command line to the survey and

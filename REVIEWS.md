@@ -1,5 +1,8 @@
 # Reviews
 
+Bugs 1, 2, 3, 5, 6 and 8 below have been fixed, and so has 7 unless SIGCHLD is ignored. Bugs 4, 9
+and 10 are open.
+
 ## 2027-01-09, of 9ce3775
 
 I read the code, and ran the built program on real processes. I tried reactions late in the
