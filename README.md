@@ -210,7 +210,8 @@ proved that a pause shown as tolerated did no harm. REVIEWS.md has cases where h
    tested: the wording and layout, the "yes after" lists, the note that a search is unfinished,
    which reactions hide others, and that a member with no range gets a row.
 3. **Relaunches.** After a trial with a lasting reaction, or one that broke off, the system is shut
-   down and launched again before anyone is paused. Deciding what's lasting is only tested.
+   down and launched again before anyone is paused. Deciding what's lasting is only tested, and
+   so is that a late retry, connection or program is its own trial's.
 4. **Who's paused.** Only members that were chosen are paused, and none while another is frozen. The
    process that's signaled, by its pid and start time, is the one with that name in the running
    launch, and a name always goes to the same program. It's checked before every pause that the
@@ -218,7 +219,7 @@ proved that a pause shown as tolerated did no harm. REVIEWS.md has cases where h
    are unique, and that each copy of a program keeps its own, are only tested.
 5. **Cleanup.** A trial that stops a member also tells it to go on, and a survey asks for its last
    launch to be shut down, even if it fails or is interrupted. That the processes then really end,
-   and what happens if the tool is killed, are only tested.
+   that a check's are killed, and what happens if the tool is killed, are only tested.
 6. **Routine isn't blamed.** A member's peaks, restarts, stops and passing sockets are those that
    its own process showed. No routine that a launch teaches is forgotten, and every later trial is
    judged by it. A quiet time that's thrown away teaches nothing. To be blamed:
@@ -249,27 +250,24 @@ proved that a pause shown as tolerated did no harm. REVIEWS.md has cases where h
     pause. A round runs each check once, in order, and none runs while a member is frozen. A failed
     check is a lasting reaction of its trial, and no member's exit hides it. That no check runs in a
     recovery or a quiet time, the rest, and running and timing a command are only tested.
-11. **A check's processes.** That they're killed is only tested.
-12. **What a check causes.** A round changes no member's routine. That nothing it leaves in the
+11. **What a check causes.** A round changes no member's routine. That nothing it leaves in the
     system is blamed, or learned by a later quiet time, is only tested.
-13. **Alarms.** Each alarm that's collected after a trial is a lasting reaction of that trial, and
+12. **Alarms.** Each alarm that's collected after a trial is a lasting reaction of that trial, and
     no member's exit hides it. A launch isn't used if one is collected after its last quiet time.
     Finding the text, and dropping what came during `--settle` or a shutdown, are only tested.
-14. **A chatty system.** The search for an alarm keeps less of a stream than that alarm's length.
+13. **A chatty system.** The search for an alarm keeps less of a stream than that alarm's length.
     The pipes, the log and the effect on a pause are only tested.
-15. **Expected reactions.** An expected reaction has no row, and no pause is spent on narrowing or
+14. **Expected reactions.** An expected reaction has no row, and no pause is spent on narrowing or
     repeating its range. It has a line under the table for each paused member whose trials showed
     it, and is called "never seen" just when none did. "Only expected" means that the member's
     trials showed something, and all of it was expected. These are only tested: the wording and
     counts in a member's line, leaving out the list of trials that disagree, and matching the text
-    as the table prints it.
-16. **Without `--expect`.** No reaction is left out of the search or the table, and there are no
-    "Expected" lines.
-17. **A stopped member.** A member is only sent a stop if the last look at its threads found it
+    as the table prints it. Without `--expect`, it's proved that no reaction is left out of the
+    search or the table, and that there are no "Expected" lines.
+15. **A stopped member.** A member is only sent a stop if the last look at its threads found it
     running, with none stopped by a signal, and it's only told to go on after that stop. The 5 s
     that it gets are only tested.
-18. **Late damage.** That a late retry, connection or program is its own trial's is only tested.
-19. **Tolerated pauses.** A trial shows that its member was resumed, unless the last look in its
+16. **Tolerated pauses.** A trial shows that its member was resumed, unless the last look in its
     pause found that member dead, or in the stop that was confirmed. No row shows such a trial as
     tolerated. A row with no range shows the longest pause that's below all such trials, and all
     with a lasting reaction. Telling one stop from the next, or dying from running, is only tested.
