@@ -46,3 +46,22 @@ killer = start + "wait_for_stop('imu'); sleep(0.1); os.kill(imu, signal.SIGKILL)
 survey = Survey("imu", {"imu": large, "killer": killer}, "--shortest 400ms --longest 400ms"
                 " --settle 2s --learn 400ms --recovery 400ms")
 assert [seen for *_, seen in survey.trials] == ["imu exits (lasting)"] * 2
+
+# One that's resumed and then killed shows both, and only its exit is lasting.
+parent = """
+import subprocess
+imu = subprocess.Popen(["imu", "600"], executable="sleep")
+os.waitpid(imu.pid, os.WUNTRACED)
+sleep(0.1)
+imu.send_signal(signal.SIGCONT)
+sleep(0.2)
+imu.kill()
+imu.wait()
+"""
+survey = Survey("imu", {"parent": parent},
+                "--shortest 700ms --longest 700ms --settle 1s --learn 1s --recovery 600ms")
+both = f"imu exits (lasting), {resumed}"
+assert [(launch, seen) for launch, _, seen in survey.trials] == [(1, both), (2, both)]
+assert [(row[1], row[2], row[4]) for row in survey.rows] == [
+    ("imu exits", "no pause", "LASTING"), (resumed, "no pause", "passes")]
+assert all(700 <= int(row[3].split()[0]) <= 800 for row in survey.rows)

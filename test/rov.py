@@ -61,7 +61,29 @@ def rows_of(table):
     return [re.split(r"  +", line) for line in table.split("\n\n")[0].splitlines()[1:]]
 
 
-class Survey:
+class Run:
+    """Runs the tool to its end, and takes apart what it printed."""
+
+    def __init__(self, options, command, code=0, folder="."):
+        run = subprocess.run([os.environ["PROGRAM"], *shlex.split(options), *command],
+                             cwd=folder, capture_output=True, text=True, timeout=300)
+        print(run.stderr, run.stdout)
+        assert run.returncode == code
+        self.report, self.progress = run.stdout, run.stderr
+        self.message = run.stderr.splitlines()[-1]
+
+        above, _, below = run.stdout.removeprefix("Quiet behavior\n").partition("\nTolerances\n")
+        self.quiet_rows, self.rows = rows_of(above), rows_of(below)
+        self.sockets = {row[0]: row[2] for row in self.quiet_rows}
+        self.routines = {row[0]: row[3] for row in self.quiet_rows}
+        self.trials = self.trials_of(".*")
+
+    def trials_of(self, paused):
+        return [(int(launch), int(length), seen) for launch, length, seen
+                in re.findall(rf"launch (\d+): {paused} paused for (\d+) ms: (.*)", self.progress)]
+
+
+class Survey(Run):
     def __init__(self, paused, members, options=timing, log="", code=0):
         """`log` is what the log holds at first, or None for no log."""
         self.folder = tempfile.mkdtemp(dir=".")
@@ -73,24 +95,13 @@ class Survey:
                 file.write(f"{prelude}{source}\nidle()\n")
         with open(f"{self.folder}/launch", "w") as file:
             file.write(launcher)
-        command = [os.environ["PROGRAM"], "-p", paused, *shlex.split(options),
-                   "python3", "-S", "launch", *members]
-        run = subprocess.run(command, cwd=self.folder, capture_output=True, text=True, timeout=300)
-        self.log = open(f"{self.folder}/log").read()
-        print(run.stderr, run.stdout, self.log)
-        assert run.returncode == code and "Traceback" not in self.log
-        self.report, self.message = run.stdout, run.stderr.splitlines()[-1]
-
-        above, _, below = run.stdout.removeprefix("Quiet behavior\n").partition("\nTolerances\n")
-        quiet, self.rows = rows_of(above), rows_of(below)
-        self.sockets = {row[0]: row[2] for row in quiet}
-        self.routines = {row[0]: row[3] for row in quiet}
-        self.progress = run.stderr
-        self.trials = self.trials_of(".*")
-
-    def trials_of(self, paused):
-        return [(int(launch), int(length), seen) for launch, length, seen
-                in re.findall(rf"launch (\d+): {paused} paused for (\d+) ms: (.*)", self.progress)]
+        try:
+            super().__init__(f"-p {paused} {options}", ["python3", "-S", "launch", *members], code,
+                             self.folder)
+        finally:
+            self.log = open(f"{self.folder}/log").read()
+            print(self.log)
+        assert "Traceback" not in self.log
 
     def expect(self, reactions, at={}):
         """`reactions` has "LASTING" or "passes" for each row, and is empty for "none seen".

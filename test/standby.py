@@ -33,3 +33,21 @@ while True:
 """
 survey = Survey("standby", {"standby": standby, "supervisor": now_and_then})
 assert survey.trials and "unfinished" not in survey.report
+
+# The survey goes on in a new launch, and the "Expected" lines come before the note.
+supervisor = """
+import subprocess
+standby, spare = (subprocess.Popen([name, "600"], executable="sleep") for name in ["standby", "spare"])
+sleep(0.1)
+standby.send_signal(signal.SIGSTOP)
+"""
+survey = Survey("standby", {"supervisor": supervisor}, "--shortest 40ms --longest 700ms --settle 1s"
+                " --learn 1s --recovery 600ms -p spare --expect 'nav exits'", code=1)
+assert survey.trials == survey.trials_of("spare")
+assert [launch for launch, _, _ in survey.trials] == [2] * 7
+assert survey.report.endswith("""
+
+Expected, but never seen: nav exits.
+
+The search for standby is unfinished: it couldn't be paused (it was already stopped).
+""")

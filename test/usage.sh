@@ -85,3 +85,19 @@ for check in 'bg=sleep 30 & true' 'bg=setsid sleep 30 & sleep 0.1'; do
   "$PROGRAM" $quick --list -q --check "$check" sleep 60 > /dev/null 2> errors
   if grep . errors; then exit 1; fi
 done
+
+options='--shortest 40ms --longest 700ms --settle 400ms --learn 1s --recovery 600ms'
+
+# Even a quiet run says why it stopped, and it still prints the quiet table.
+code=0
+"$PROGRAM" $options -q -p helm sleep 60 > out 2> errors || code=$?
+[ "$code" = 1 ]
+[ "$(cut -d ' ' -f 1 out | tr '\n' ,)" = 'Quiet,MEMBER,sleep,' ]
+echo 'stallprobe: no member is called helm. The system has sleep' | cmp - errors
+
+# A report that can't be written has an exit code of its own, and the system is still shut down.
+code=0
+"$PROGRAM" $options --list sh -c 'echo $$ > pid; exec sleep 60' > /dev/full 2> errors || code=$?
+[ "$code" = 3 ]
+grep -q 'the report was lost' errors
+[ ! -e "/proc/$(cat pid)" ]
