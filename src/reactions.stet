@@ -1,11 +1,10 @@
 // Compares what a system did in a trial with what it does when it's left alone.
-import ./connections { Inventory }
+import ./connections
 import ./newcomers
 import ./process { Process, ProcessId }
 import ./quiet { Baseline, Member }
 import ./recording { Life, Recording }
-import ./trial { Kind, Reaction, Sighting }
-import ./upkeep
+import ./trial { Kind, Sighting, sighting }
 
 // A member spins if it uses this much more of a core, in percent, than it ever did when quiet.
 const spin_margin = 30
@@ -46,9 +45,8 @@ spec fn is_unusual(member: Member, kind: Kind, watch: Watch) -> Bool {
     :spins => is_busier_than_ever(member, watch.whole)
       or is_busier_than_ever(member, watch.tail)
       or is_busy_for_longer(member, watch.recovery)
-    :reopens | :accepts => opened_unusual(member, watch.whole) or lost_steady(member, watch.tail)
-    :drops => lost_steady(member, watch.tail) or lost_swapped(member, watch.tail)
-    :keeps_extra => opened_unusual(member, watch.tail)
+    :reopens | :accepts | :drops | :keeps_extra =>
+      connections.is_unusual(member, kind, watch.whole, watch.tail)
     :replaces(_) | :starts(_) | :runs_briefly | :is_resumed | :check_fails | :says(_) => false
   }
 }
@@ -60,21 +58,6 @@ spec fn is_found_stopped(member: Member, watch: Watch) -> Bool {
   } else {
     watch.whole.lives.get(member.id) is some(life) and life.was_stopped
   }
-}
-
-spec fn opened_unusual(member: Member, recorded: Recording) -> Bool {
-  recorded.lives.get(member.id) is some(life) and any inode, socket in life.sockets {
-    not member.steady.has(inode) and not member.is_routine(socket.link)
-  }
-}
-
-spec fn lost_steady(member: Member, recorded: Recording) -> Bool {
-  recorded.lives.get(member.id) is some(life)
-    and connections.is_short(member, recorded.held_sockets(life))
-}
-
-spec fn lost_swapped(member: Member, recorded: Recording) -> Bool {
-  recorded.lives.get(member.id) is some(life) and upkeep.has_lapsed(member.upkeep, recorded, life)
 }
 
 pub fn judge(baseline: Baseline, watch: Watch) -> List<Sighting> {
@@ -96,10 +79,6 @@ pub fn judge(baseline: Baseline, watch: Watch) -> List<Sighting> {
 
   baseline.members.flat_map(member => judge_member(member, watch))
     + newcomers.judge(baseline, watch.paused, watch.whole, watch.tail)
-}
-
-fn sighting(who: Str, kind: Kind, is_lasting: Bool) -> Sighting {
-  Sighting { reaction: Reaction { who, kind }, is_lasting }
 }
 
 fn is_spinning(member: Member, life: Life) -> Bool {
@@ -174,74 +153,7 @@ fn judge_member(member: Member, watch: Watch) -> List<Sighting> {
     found.push(sighting(member.name, :spins, still_spins))
   }
 
-  inventory = inventory_after(member, watch)
-  found += judge_sockets(member, life, inventory, watch.tail)
-  if inventory is not none
-      and survivor is some(late)
-      and upkeep.has_lapsed(member.upkeep, watch.tail, late) {
-    found.push_unique(sighting(member.name, :drops, true))
-  }
-
-  found
-}
-
-// This is none if the member has exited, or its sockets can't be seen.
-fn inventory_after(member: Member, watch: Watch) -> Inventory? {
-  claim if result is some(inventory) {
-    (inventory.missing.size + inventory.renewed.size == 0 or lost_steady(member, watch.tail))
-      and (not inventory.has_extra or opened_unusual(member, watch.tail))
-  }
-
-  late = try watch.tail.survivor(member.id)
-  if member.hides_sockets or late.hides_sockets { return none }
-  var held = watch.tail.held_sockets(late)
-  inventory = connections.take_inventory(member, held)
-
-  // A socket that came during the tail can't make up for a loss in it, but it can be one too many.
-  count = held.size
-  for inode, socket in late.sockets {
-    invariant every other, link in held { late.sockets.get(other)?.link == link }
-
-    has_stayed = socket.seen.last == late.seen.last and socket.seen.is_settled()
-    if has_stayed and not member.is_routine(socket.link) { held[inode] = socket.link }
-  }
-
-  if held.size == count { return inventory }
-  Inventory { ..inventory, has_extra: connections.take_inventory(member, held).has_extra }
-}
-
-fn judge_sockets(
-  member: Member,
-  life: Life,
-  inventory: Inventory?,
-  tail: Recording,
-) -> List<Sighting> {
-  claim every each in result {
-    each.reaction.who == member.name and match each.reaction.kind {
-      :reopens | :accepts => connections.retries(member, life).size > 0
-        or (inventory is some(after) and after.renewed.size > 0)
-      :drops => inventory is some(after) and after.missing.size > 0
-      :keeps_extra => inventory is some(after) and after.has_extra
-      else => false
-    }
-  }
-
-  missing = inventory?.missing else []
-  attempts = connections.retries(member, life)
-    .map(retry => (retry.link, tail.has_begun_by(retry.seen.first)))
-  var is_lasting = Map<Kind, Bool>()
-  for (link, is_late) in attempts + (inventory?.renewed else []).map(link => (link, false)) {
-    invariant every kind, _ in is_lasting { kind is :reopens | :accepts }
-
-    kind: Kind = if link.side is :accepted { :accepts } else { :reopens }
-    edit lasts = is_lasting.get_or_insert(kind, false)
-    if is_late or missing.any(lost => process.is_alike(lost, link)) { lasts = true }
-  }
-
-  var found = is_lasting.map((kind, lasts) => sighting(member.name, kind, lasts))
-  if not missing.is_empty() { found.push(sighting(member.name, :drops, true)) }
-  if inventory?.has_extra else false { found.push(sighting(member.name, :keeps_extra, true)) }
-  found
+  found + connections.judge(member, watch.whole, watch.tail)
 }
 
 // Returns the baseline for the next trial of a system that has recovered, whose reopened sockets
@@ -251,7 +163,7 @@ pub fn carry_over(take baseline: Baseline, watch: Watch) -> Baseline {
   claim result.follows(old baseline) and (old baseline).follows(result)
 
   for edit member in baseline.members {
-    if inventory_after(member, watch) is some(inventory) { member.steady = inventory.steady }
+    if connections.steady_after(member, watch.tail) is some(steady) { member.steady = steady }
   }
 
   baseline

@@ -140,6 +140,15 @@ test "a socket that comes late isn't extra if it's in the place of one that's cl
     == [lasting("helm", :reopens), lasting("helm", :drops)]
 }
 
+test "but a second one is, and so is one of another kind" {
+  other = each(tcp_to("sonar"), Link { protocol: :udp, side: :outgoing, address: "sonar" })
+  expect seen_in(
+    at => helm_with(
+      if at < 1500ms { [(1, tcp_to("sonar"))] } else { [(2, tcp_to("sonar")), (3, other)] }
+    )
+  ) == [lasting("helm", :reopens), lasting("helm", :drops), lasting("helm", :keeps_extra)]
+}
+
 test "a routine job that's caught as it begins is known by what it turns into" {
   job = helm_with([(2, tcp_to("log"))]) + [running(20, "df", 10)]
   baseline = baseline_of(at => if -800ms <= at < -500ms { job } else { helm_with([]) })

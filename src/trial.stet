@@ -23,6 +23,10 @@ pub type Kind =
 pub data Reaction { who: Text, kind: Kind }
 pub data Sighting { reaction: Reaction, is_lasting: Bool }
 
+pub fn sighting(who: Str, kind: Kind, is_lasting: Bool) -> Sighting {
+  Sighting { reaction: Reaction { who, kind }, is_lasting }
+}
+
 pub data Trial {
   number: Size,
   launch: Size,

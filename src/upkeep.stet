@@ -1,4 +1,5 @@
-// Counts the connections that a member keeps up, even if it swaps one socket for another to do so.
+// Learns how many connections a member keeps up when it's quiet, even if it swaps one socket for
+// another to do so.
 import ./process { Link }
 import ./recording { Life, Recording, Span }
 
@@ -61,14 +62,4 @@ pub fn common(one: Map<Link, Upkeep>, other: Map<Link, Upkeep>) -> Map<Link, Upk
   }
 
   found
-}
-
-// Says whether a member was short of a connection that it swaps, in every sample of the tail.
-pub fn has_lapsed(learned: Map<Link, Upkeep>, tail: Recording, life: Life) -> Bool {
-  learned.any((pattern, upkeep) => {
-    upkeep.is_swapped and tail.times.all(at => {
-      life.sockets.count((_, socket) => socket.seen.has(at) and socket.link.pattern() == pattern)
-        < upkeep.count
-    })
-  })
 }
