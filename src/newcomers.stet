@@ -1,5 +1,6 @@
 // Works out who started the processes that appeared in a trial, and what they're for.
-import ./process { ProcessId, Words }
+import ./helpers { Helpers }
+import ./process { ProcessId }
 import ./quiet { Baseline, Member }
 import ./recording { Life, Recording }
 import ./trial { Kind, Reaction, Sighting }
@@ -45,8 +46,8 @@ fn broods(baseline: Baseline, whole: Recording) -> List<Brood> {
 
 // A helper that's let go of at once may only ever have been seen below whoever adopts it.
 fn is_helper_of(owner: ProcessId?, life: Life, baseline: Baseline) -> Bool {
-  helpers = baseline.members.first_where(member => member.id == owner)?.helpers else baseline.strays
-  helpers.has(life.program())
+  starter = baseline.members.first_where(member => member.id == owner)
+  baseline.helpers_of(starter).programs.has(life.program())
 }
 
 // Returns the member that a new process stands in for, among those that are paused or have exited.
@@ -57,33 +58,20 @@ fn replaced_by(life: Life, absent: [Member], starter: Member?) -> Text? {
 }
 
 // `helpers` lacks a program that ran, which is the one that's named or that of the member replaced.
-// Or else `commands` lacks the whole command of that member, and a process ran with it.
-spec fn ran_other_than(
-  helpers: Set<Text>,
-  commands: Set<Words>,
-  kind: Kind,
-  whole: Recording,
-  members: [Member],
-) -> Bool {
-  any _, life in whole.lives { is_new_to(helpers, commands, kind, life, members) }
+// Or else it lacks the whole command of that member, and a process ran with it.
+spec fn ran_other_than(helpers: Helpers, kind: Kind, whole: Recording, members: [Member]) -> Bool {
+  any _, life in whole.lives { is_new_to(helpers, kind, life, members) }
 }
 
-spec fn is_new_to(
-  helpers: Set<Text>,
-  commands: Set<Words>,
-  kind: Kind,
-  life: Life,
-  members: [Member],
-) -> Bool {
-  (is_about(kind, life, members) and not helpers.has(life.program()))
+spec fn is_new_to(helpers: Helpers, kind: Kind, life: Life, members: [Member]) -> Bool {
+  (is_about(kind, life, members) and not helpers.programs.has(life.program()))
     or (kind is :replaces(name)
-      and not commands.has(life.command)
+      and not helpers.commands.has(life.command)
       and any member in members { member.name == name and member.command == life.command })
 }
 
 spec fn Brood.is_new(self, baseline: Baseline, kind: Kind, life: Life, absent: [Member]) -> Bool {
-  helpers = @starter?.helpers else baseline.strays
-  is_new_to(helpers, @starter?.helper_commands else baseline.stray_commands, kind, life, absent)
+  is_new_to(@starter?.helpers else baseline.strays, kind, life, absent)
 }
 
 spec fn is_about(kind: Kind, life: Life, members: [Member]) -> Bool {
@@ -95,9 +83,7 @@ spec fn is_about(kind: Kind, life: Life, members: [Member]) -> Bool {
 // Whoever is blamed for a new process was never seen to run one like it in a quiet time.
 pub spec fn is_unusual(baseline: Baseline, reaction: Reaction, whole: Recording) -> Bool {
   (reaction.who == unknown
-      and ran_other_than(
-        baseline.strays, baseline.stray_commands, reaction.kind, whole, baseline.members,
-      ))
+      and ran_other_than(baseline.strays, reaction.kind, whole, baseline.members))
     or any member in baseline.members {
       member.name == reaction.who and is_unusual_for(member, reaction.kind, whole, baseline.members)
     }
@@ -105,7 +91,7 @@ pub spec fn is_unusual(baseline: Baseline, reaction: Reaction, whole: Recording)
 
 spec fn is_unusual_for(member: Member, kind: Kind, whole: Recording, members: [Member]) -> Bool {
   (kind is :runs_briefly and not member.runs_helpers)
-    or ran_other_than(member.helpers, member.helper_commands, kind, whole, members)
+    or ran_other_than(member.helpers, kind, whole, members)
 }
 
 pub fn judge(
@@ -176,7 +162,7 @@ fn Brood.purposes(
   // that's ignored or has let go of it, or a round of checks left it there.
   claim if @starter is some(member) {
     result.size > 0 or every at, life in @lives {
-      member.helpers.has(life.program())
+      member.helpers.programs.has(life.program())
         or not life.seen.is_settled()
         or baseline.bystanders.has(life.id)
         or (at > 0 and @excused.has(life.id))
@@ -221,7 +207,7 @@ fn Brood.stands_in_for(self, life: Life, baseline: Baseline, absent: [Member]) -
 
   // A starter that routinely runs the same program, as a check does, isn't excused by that.
   if life.seen.is_settled()
-      and not (@starter?.helper_commands else baseline.stray_commands).has(life.command)
+      and not baseline.helpers_of(@starter).commands.has(life.command)
       and absent.first_where(member => member.command == life.command) is some(original) {
     return original.name
   }
@@ -232,7 +218,7 @@ fn Brood.stands_in_for(self, life: Life, baseline: Baseline, absent: [Member]) -
 }
 
 fn Brood.knows(self, baseline: Baseline, life: Life) -> Bool {
-  (@starter?.helpers else baseline.strays).has(life.program())
+  baseline.helpers_of(@starter).programs.has(life.program())
 }
 
 fn Brood.is_routine(self, baseline: Baseline, life: Life) -> Bool {

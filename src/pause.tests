@@ -1,9 +1,10 @@
 import sim
 import ./fake_bench { FakeBench, Habits }
 import ./fake_vehicle { FakeVehicle, Job, Part }
+import ./helpers { Helpers }
 import ./recording
 
-const unlearned = Baseline { members: [], strays: Set(), stray_commands: Set(), ignored: Set() }
+const unlearned = Baseline { members: [], strays: Helpers {}, ignored: Set() }
 
 fn launch_sonar() -> ProcessId {
   bench.launch()

@@ -1,4 +1,5 @@
 // Learns who a system's members are, and what they do when they're left alone.
+import ./helpers { Helpers }
 import ./process { Inode, Link, ProcessId, Protocol, Words }
 import ./recording { Life, Recording }
 import ./upkeep { Upkeep }
@@ -20,14 +21,12 @@ pub data Member {
   closes: Map<Link, Size>,   // It closed sockets like these, and kept this many like them open.
   upkeep: Map<Link, Upkeep>,
   runs_helpers: Bool,  // This is true even if they were all too quick to be seen.
-  helpers: Set<Text>,  // These programs came or went below it.
-  helper_commands: Set<Words>,
+  helpers: Helpers,
 }
 
 pub data Baseline {
   members: List<Member>,
-  strays: Set<Text>,  // These programs came or went below no member.
-  stray_commands: Set<Words>,
+  strays: Helpers,  // These are the helpers that came or went below no member.
   ignored: Set<Text>,
   bystanders: Set<ProcessId> = Set(),  // The system started these in a round of checks.
 }
@@ -71,39 +70,32 @@ pub fn learn(quiet: Recording, ignored: [Text], bystanders: [ProcessId] = []) ->
   ids = Set.of(stayers.map(life => life.id))
 
   // A trial may see any part of a helper's life, so every owner learns every command it had.
-  var helpers = Map<ProcessId?, Set<Words>>()
+  var ran = Map<ProcessId?, Set<Words>>()
   for life in lives {
     if ids.has(life.id) or (bystanders.has(life.id) and quiet.is_throughout(life.seen)) { continue }
     for owner in quiet.owners(life, ids) {
-      edit commands = helpers.get_or_insert(owner, Set())
+      edit commands = ran.get_or_insert(owner, Set())
       commands.add_all(life.former_commands)
       commands.add(life.command)
     }
   }
 
-  stray_commands = helpers.get(none) else Set()
   Baseline {
     members: stayers.map(life => {
-      member_of(life, quiet, unique_name(life, stayers), helpers.get(life.id) else Set(), ignored)
+      member_of(
+        life,
+        quiet,
+        unique_name(life, stayers),
+        Helpers(ran.get(life.id) else Set(), ignored),
+      )
     }),
-    strays: Set.of(ignored).union(programs_of(stray_commands)),
-    stray_commands,
+    strays: Helpers(ran.get(none) else Set(), ignored),
     ignored: Set.of(ignored),
     bystanders: Set.of(bystanders),
   }
 }
 
-fn programs_of(commands: Set<Words>) -> Set<Text> {
-  Set.of(commands.map(command => process.program_name(command)))
-}
-
-fn member_of(
-  life: Life,
-  quiet: Recording,
-  name: Str,
-  helpers: Set<Words>,
-  ignored: [Text],
-) -> Member {
+fn member_of(life: Life, quiet: Recording, name: Str, take helpers: Helpers) -> Member {
   claim result.name == name and result.describes(life, quiet)
 
   Member {
@@ -123,9 +115,8 @@ fn member_of(
     })),
     closes: closings(quiet, life),
     upkeep: upkeep.learn(quiet, life),
-    runs_helpers: life.endings > 0 or not helpers.is_empty(),
-    helpers: Set.of(ignored).union(programs_of(helpers)),
-    helper_commands: helpers,
+    runs_helpers: life.endings > 0 or not helpers.commands.is_empty(),
+    helpers,
   }
 }
 
@@ -180,7 +171,6 @@ pub fn Baseline.renamed_like(self, first: Baseline) -> Baseline? {
   claim if result is some(renamed) {
     renamed.members.size == @members.size == first.members.size
       and identical(renamed.strays, @strays)
-      and identical(renamed.stray_commands, @stray_commands)
       and every at, member in renamed.members {
         identical(member, Member { ..@members[at], name: member.name })
           and first.runs(member.program, member.name)
@@ -219,6 +209,11 @@ pub fn Baseline.member(self, name: Str) -> read Member? {
   @members.first_where(member => member.name == name)
 }
 
+// Returns what a member routinely runs, or with none, what's routinely run below no member.
+pub fn Baseline.helpers_of(self, starter: read Member?) -> read Helpers {
+  if starter is some(member) { member.helpers } else { @strays }
+}
+
 fn Baseline.namesake(self, name: Str) -> read Member {
   @member(name) else panic("every launch has the same names")
 }
@@ -231,8 +226,7 @@ pub spec fn Member.knows(self, other: Member) -> Bool {
     and (@restarts or not other.restarts)
     and (@stops or not other.stops)
     and (@runs_helpers or not other.runs_helpers)
-    and (every program in other.helpers { @helpers.has(program) })
-    and (every command in other.helper_commands { @helper_commands.has(command) })
+    and @helpers.knows(other.helpers)
     and (every link in other.routine { @routine.has(link) })
     and (every link, kept in other.closes { @closes.get(link) is some(own) and own <= kept })
     and asks_no_more(@upkeep, other.upkeep)
@@ -247,14 +241,9 @@ spec fn asks_no_more(one: Map<Link, Upkeep>, other: Map<Link, Upkeep>) -> Bool {
 
 // Each member knows the routine of its namesake in `other`, and the strays are known too.
 pub spec fn Baseline.knows(self, other: Baseline) -> Bool {
-  @knows_strays_of(other) and every member in @members {
+  @strays.knows(other.strays) and every member in @members {
     any namesake in other.members { member.knows(namesake) }
   }
-}
-
-spec fn Baseline.knows_strays_of(self, other: Baseline) -> Bool {
-  (every program in other.strays { @strays.has(program) })
-    and every command in other.stray_commands { @stray_commands.has(command) }
 }
 
 // This is the same process as `before`, and has forgotten nothing.
@@ -264,7 +253,7 @@ pub spec fn Member.follows(self, before: Member) -> Bool {
 
 pub spec fn Baseline.follows(self, before: Baseline) -> Bool {
   @members.size == before.members.size
-    and @knows_strays_of(before)
+    and @strays.knows(before.strays)
     and every at, member in @members { member.follows(before.members[at]) }
 }
 
@@ -280,10 +269,7 @@ spec fn Member.knows_only(self, one: Member, other: Member) -> Bool {
     and (not @restarts or one.restarts or other.restarts)
     and (not @stops or one.stops or other.stops)
     and (not @runs_helpers or one.runs_helpers or other.runs_helpers)
-    and (every program in @helpers { one.helpers.has(program) or other.helpers.has(program) })
-    and (every command in @helper_commands {
-      one.helper_commands.has(command) or other.helper_commands.has(command)
-    })
+    and @helpers.knows_only(one.helpers, other.helpers)
     and (every link in @routine {
       one.routine.has(link) or any known in other.routine { process.is_alike(link, known) }
     })
@@ -303,14 +289,10 @@ pub fn Baseline.with_routine_of(take self, other: Baseline) -> Baseline {
     other.member(member.name) is some(namesake) and member.knows_only((old @members)[at], namesake)
   }
 
-  claim every program in result.strays { (old @strays).has(program) or other.strays.has(program) }
-  claim every command in result.stray_commands {
-    (old @stray_commands).has(command) or other.stray_commands.has(command)
-  }
+  claim result.strays.knows_only(old @strays, other.strays)
 
   moves = @moves_since(other)
-  @strays.add_all(other.strays)
-  @stray_commands.add_all(other.stray_commands)
+  @strays.learn_from(other.strays)
   for edit member in @members { member.learn_from(other.namesake(member.name), moves) }
   self
 }
@@ -340,8 +322,7 @@ fn Member.learn_from(edit self, namesake: Member, moves: Moves) {
 
   @upkeep = upkeep.common(@upkeep, with_moves(namesake.upkeep, moves))
   @runs_helpers = @runs_helpers or namesake.runs_helpers
-  @helpers.add_all(namesake.helpers)
-  @helper_commands.add_all(namesake.helper_commands)
+  @helpers.learn_from(namesake.helpers)
 }
 
 fn keep_fewest(edit closes: Map<Link, Size>, link: Link, kept: Size) {

@@ -19,8 +19,8 @@ test "only what stays is a member, and what comes and goes is a helper" {
   })
 
   expect names(baseline) == ["loop.sh", "sonar"]
-  expect baseline.members.map(member => member.helpers.size) == [1, 0]
-  expect baseline.members[0].helpers.has("sleep")
+  expect baseline.members.map(member => member.helpers.programs.size) == [1, 0]
+  expect baseline.members[0].helpers.programs.has("sleep")
   expect baseline.members.map(member => member.runs_helpers) == [true, false]
 }
 
@@ -31,8 +31,8 @@ test "a helper belongs to the nearest member above it, however deep it is, and t
     if at < 500ms { all + passing } else { all }
   })
 
-  expect baseline.members.map(member => member.helpers.keys()) == [[], ["sh", "df"], []]
-  expect baseline.strays.keys() == ["cron"]
+  expect baseline.members.map(member => member.helpers.programs.keys()) == [[], ["sh", "df"], []]
+  expect baseline.strays.programs.keys() == ["cron"]
 }
 
 test "an ignored program is a helper however long it stays" {
