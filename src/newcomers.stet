@@ -1,4 +1,8 @@
 // Works out who started the processes that appeared in a trial, and what they're for.
+//
+// They're grouped into broods, and `Brood.role_of` says what each process is by itself. Then
+// `Brood.reactions` counts some new programs as part of another. Children that no sample caught are
+// found apart from all that, by `unseen_children`.
 import ./helpers { Helpers }
 import ./process { ProcessId }
 import ./quiet { Baseline, Member }
@@ -11,7 +15,7 @@ const unknown = "(unknown)"
 // A new process that has no new parent, and all of its descendants.
 data Brood {
   starter: Member?,
-  lives: List<Life>,
+  lives: List<Life>,                // That process, the founder, comes first.
   excused: Set<ProcessId> = Set(),  // These descendants aren't the starter's to answer for.
 }
 
@@ -48,13 +52,6 @@ fn broods(baseline: Baseline, whole: Recording) -> List<Brood> {
 fn is_helper_of(owner: ProcessId?, life: Life, baseline: Baseline) -> Bool {
   starter = baseline.members.first_where(member => member.id == owner)
   baseline.helpers_of(starter).programs.has(life.program())
-}
-
-// Returns the member that a new process stands in for, among those that are paused or have exited.
-fn replaced_by(life: Life, absent: [Member], starter: Member?) -> Text? {
-  originals = absent.filter(member => member.program == life.program() and member.id != starter?.id)
-  original = originals.first_where(member => member.command == life.command) else originals.first()
-  copy original?.name
 }
 
 // `helpers` lacks a program that ran, which is the one that's named or that of the member replaced.
@@ -107,7 +104,7 @@ pub fn judge(
   var found = Map<Reaction, Bool>()
   for brood in broods(baseline, whole) {
     who = brood.starter?.name else unknown
-    for (kind, life) in brood.purposes(baseline, absent, whole) {
+    for (kind, life) in brood.reactions(baseline, absent, whole) {
       invariant every reaction, _ in found { is_unusual(baseline, reaction, whole) }
 
       proof is_fair_blame(baseline, brood, kind, absent, whole)
@@ -149,14 +146,71 @@ proof fn is_fair_blame(
   claim is_unusual(baseline, Reaction { who: brood.starter?.name else unknown, kind }, whole)
 }
 
-// Says what each process that matters in a brood is for. Routine helpers are left out.
-fn Brood.purposes(
+type Role = blameless | replacement(Text) | new_program
+
+// The first rule that applies decides. `absent` has the members that are paused or have exited.
+fn Brood.role_of(self, at: Size, baseline: Baseline, absent: [Member]) -> Role {
+  require at < @lives.size
+  claim if result is :replacement(name) { @is_new(baseline, :replaces(name), @lives[at], absent) }
+
+  life = @lives[at]
+  helpers = baseline.helpers_of(@starter)
+
+  // A round of checks left it there.
+  if baseline.bystanders.has(life.id) { return :blameless }
+
+  // It has settled with the whole command of an absent member. A starter that routinely runs the
+  // same program, as a watchdog may to check it, is only excused if it runs that whole command.
+  if life.seen.is_settled()
+      and not helpers.commands.has(life.command)
+      and absent.first_where(member => member.command == life.command) is some(original) {
+    return :replacement(original.name)
+  }
+
+  // Its starter routinely runs this program.
+  if helpers.programs.has(life.program()) { return :blameless }
+
+  // It's a copy of an absent member's program. If it may be a helper that hadn't yet become its own
+  // program, its whole command has to rule that out.
+  may_be_helper = not life.seen.is_settled() and (@starter?.runs_helpers else true)
+  if (not may_be_helper or is_surely_a_copy(life, baseline, absent))
+      and replaced_by(life, absent, @starter) is some(name) {
+    return :replacement(name)
+  }
+
+  // It was gone too soon to be told from a helper.
+  if may_be_helper { return :blameless }
+
+  // It's below an ignored program, or is a helper of whoever adopted it. A founder has no such
+  // excuse.
+  if at > 0 and @excused.has(life.id) { return :blameless }
+
+  :new_program
+}
+
+// It has the very command of an absent member. But a member's own helpers have that too, until they
+// become their programs.
+fn is_surely_a_copy(life: Life, baseline: Baseline, absent: [Member]) -> Bool {
+  absent.any(member => member.command == life.command)
+    and not baseline.members.any(member => member.runs_helpers and member.command == life.command)
+}
+
+// Names the absent member that runs the same program, and the same command if there's one that
+// does.
+fn replaced_by(life: Life, absent: [Member], starter: Member?) -> Text? {
+  originals = absent.filter(member => member.program == life.program() and member.id != starter?.id)
+  original = originals.first_where(member => member.command == life.command) else originals.first()
+  copy original?.name
+}
+
+// Returns the reaction that each process of a brood shows, with the replacements first.
+fn Brood.reactions(
   self,
   baseline: Baseline,
   absent: [Member],
   whole: Recording,
 ) -> List<(Kind, Life)> {
-  claim every purpose in result { @can_be_blamed(baseline, purpose.0, absent) }
+  claim every shown in result { @can_be_blamed(baseline, shown.0, absent) }
 
   // A program that stays is only excused by its own starter's helpers, whatever is above it, unless
   // that's ignored or has let go of it, or a round of checks left it there.
@@ -169,68 +223,38 @@ fn Brood.purposes(
     }
   }
 
-  replacements =
-    @lives.filter_map(life => (Kind.replaces(try @stands_in_for(life, baseline, absent)), life))
-
-  // What a new program runs counts as part of it.
-  var found = List<(Kind, Life)>()
+  var replacements = List<(Kind, Life)>(), programs = List<Life>()
   for at, life in @lives {
-    if baseline.bystanders.has(life.id) { continue }
-    if @is_routine(baseline, life) or (at > 0 and @excused.has(life.id)) { continue }
-    if replacements.any(((_, replacement)) => is_part_of(replacement, life, whole)) { continue }
-    if found.first_where(((_, elder)) => elder.id == life.parent) is some((:starts(program), _)) {
-      found.push((:starts(program), life))
-    } else {
-      found.push(
-        (if life.seen.is_settled() { :starts(life.program()) } else { :runs_briefly }, life)
-      )
+    match @role_of(at, baseline, absent) {
+      :blameless => {}
+      :replacement(name) => replacements.push((:replaces(name), life))
+      :new_program => programs.push(life)
     }
   }
 
-  replacements + found
+  // A new program may count as part of a replacement, or of the new program that ran it.
+  var others = List<(Kind, Life)>()
+  for life in take programs {
+    if replacements.any(((_, replacement)) => is_part_of(replacement, life, whole)) { continue }
+    kind: Kind = match others.first_where(((_, elder)) => elder.id == life.parent) {
+      some((:starts(program), _)) => :starts(program)
+      else => if life.seen.is_settled() { :starts(life.program()) } else { :runs_briefly }
+    }
+
+    others.push((kind, life))
+  }
+
+  replacements + others
 }
 
 // The rest of a replacement's brood counts as part of it, except for a program that stays beside it
 // or without it.
 fn is_part_of(replacement: Life, life: Life, whole: Recording) -> Bool {
   has_stayed = life.seen.is_settled() and whole.survivor(life.id) is not none
-  if life.id == replacement.id or not has_stayed { return true }
+  if not has_stayed { return true }
   whole.survivor(replacement.id) is not none
     and (whole.ancestors(life, Set()).has(replacement.id)
       or whole.ancestors(replacement, Set()).has(life.id))
-}
-
-fn Brood.stands_in_for(self, life: Life, baseline: Baseline, absent: [Member]) -> Text? {
-  claim if result is some(name) { @is_new(baseline, :replaces(name), life, absent) }
-
-  if baseline.bystanders.has(life.id) { return none }
-
-  // A starter that routinely runs the same program, as a check does, isn't excused by that.
-  if life.seen.is_settled()
-      and not baseline.helpers_of(@starter).commands.has(life.command)
-      and absent.first_where(member => member.command == life.command) is some(original) {
-    return original.name
-  }
-
-  if @knows(baseline, life) { return none }
-  if @is_routine(baseline, life) and not is_twin(life, baseline, absent) { return none }
-  replaced_by(life, absent, @starter)
-}
-
-fn Brood.knows(self, baseline: Baseline, life: Life) -> Bool {
-  baseline.helpers_of(@starter).programs.has(life.program())
-}
-
-fn Brood.is_routine(self, baseline: Baseline, life: Life) -> Bool {
-  is_often_starting = @starter?.runs_helpers else true
-  @knows(baseline, life) or (is_often_starting and not life.seen.is_settled())
-}
-
-// However short its life, this is no helper, since it has the very command of an absent member. But
-// a member's own helpers do have that, until they become their programs.
-fn is_twin(life: Life, baseline: Baseline, absent: [Member]) -> Bool {
-  absent.any(member => member.command == life.command)
-    and not baseline.members.any(member => member.runs_helpers and member.command == life.command)
 }
 
 type Unseen = no | before_tail | in_tail
