@@ -5,19 +5,7 @@ import signal
 import subprocess
 import time
 
-
-def stat(pid):
-    try:
-        return open(f"/proc/{pid}/stat").read().rpartition(") ")[2].split()
-    except (FileNotFoundError, ProcessLookupError):
-        return ["X"]
-
-
-def wait_until(condition):
-    deadline = time.monotonic() + 20
-    while not condition():
-        assert time.monotonic() < deadline
-        time.sleep(0.01)
+from procs import has_ended, parent, state, wait_until
 
 
 def pids(name):
@@ -25,7 +13,7 @@ def pids(name):
 
 
 def are_gone(name):
-    return all(stat(pid)[0] in "ZX" for pid in pids(name))
+    return all(has_ended(pid) for pid in pids(name))
 
 
 def survey(check, timeout="60s"):
@@ -62,7 +50,7 @@ for victim in ["started", "system"]:
     tool = survey(stalls, "3s")
     wait_until(lambda: pids("started"))
     time.sleep(1)
-    os.kill(int(stat(pids(victim)[0])[1]), signal.SIGKILL)
+    os.kill(parent(pids(victim)[0]), signal.SIGKILL)
     output = finish(tool)
     assert tool.returncode == 1 and "stet-exec was killed" in output and "fails" not in output
 
@@ -72,7 +60,7 @@ for check, timeout, row in [
         (stalls, "1s", "check stall fails")]:
     tool = survey(check, timeout)
     wait_until(lambda: pids("started"))
-    wait_until(lambda: any(stat(pid)[0] == "T" for pid in pids("system")))
+    wait_until(lambda: any(state(pid) == "T" for pid in pids("system")))
     assert are_gone("started")
     assert row in finish(tool) and tool.returncode == 0
 

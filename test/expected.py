@@ -81,7 +81,7 @@ assert not any(165 < length < 320 for _, length, _ in survey.trials)
 interrupt = """
 def interrupt(pid=os.getpid()):
     while "--expect" not in open(f"/proc/{pid}/cmdline").read():
-        pid = int(open(f"/proc/{pid}/stat").read().rpartition(") ")[2].split()[1])
+        pid = procs.parent(pid)
     os.kill(pid, signal.SIGINT)
     idle()
 """

@@ -3,21 +3,8 @@
 import os
 import signal
 import subprocess
-import time
 
-
-def stat(pid):
-    try:
-        return open(f"/proc/{pid}/stat").read().rpartition(") ")[2].split()
-    except (FileNotFoundError, ProcessLookupError):
-        return ["X"]
-
-
-def wait_until(condition):
-    deadline = time.monotonic() + 20
-    while not condition():
-        assert time.monotonic() < deadline
-        time.sleep(0.01)
+from procs import has_ended, state, wait_until
 
 
 def launched():
@@ -37,12 +24,12 @@ def in_the_rehearsal(tool, sonar):
 
 
 def in_a_pause(tool, sonar):
-    wait_until(lambda: stat(sonar)[0] == "T")
+    wait_until(lambda: state(sonar) == "T")
 
 
 def in_a_recovery(tool, sonar):
     in_a_pause(tool, sonar)
-    wait_until(lambda: stat(sonar)[0] != "T")
+    wait_until(lambda: state(sonar) != "T")
 
 
 def in_the_second_recovery(tool, sonar):
@@ -61,13 +48,13 @@ def survey(system, wait_for_moment, victim, ending):
         os.kill(launched()[0][victim], ending)
         output = tool.communicate(timeout=30)[0]
         print(output)
-        wait_until(lambda: all(stat(pid)[0] in "ZX" for pids in launched() for pid in pids))
+        wait_until(lambda: all(has_ended(pid) for pids in launched() for pid in pids))
         return tool.returncode, output
     finally:
         tool.kill()
         for _, *members in launched():
             for pid in members:
-                if stat(pid)[0] not in "ZX":
+                if not has_ended(pid):
                     os.kill(pid, signal.SIGKILL)
 
 

@@ -4,6 +4,8 @@ import os
 import re
 import subprocess
 
+import procs  # The members import it too.
+
 system = {
     "launch.py": """
 import signal, subprocess, sys
@@ -13,9 +15,9 @@ for way in ["other", "same", "thread", "routine", "title"]:
 signal.pause()
 """,
     "common.py": """
-import os, sys, time
+import os, procs, sys, time
 def wait_until_sonar_is(state):
-    while open(f"/proc/{sys.argv[1]}/stat").read().rpartition(") ")[2][0] != state:
+    while procs.state(sys.argv[1]) != state:
         time.sleep(0.02)
 def wait_for_a_pause():
     wait_until_sonar_is("T")
@@ -35,7 +37,7 @@ time.sleep(600)
     "title.py": """
 import ctypes
 wait_for_a_pause()
-arguments = int(open("/proc/self/stat").read().rpartition(") ")[2].split()[45])
+arguments = int(procs.stat_field("self", 48))
 ctypes.memmove(arguments, b"stalled\\0", 8)
 time.sleep(600)
 """,

@@ -9,6 +9,8 @@ import shlex
 import subprocess
 import tempfile
 
+import procs  # The members import it too.
+
 is_full = "FULL_SEARCH" in os.environ
 timing = "--learn 1s --recovery 600ms " + (
     "--shortest 40ms --longest 700ms --settle 400ms" if is_full
@@ -26,7 +28,7 @@ signal.pause()
 
 # Every member begins with this.
 prelude = """
-import os, select, signal, socket, sys, time, tty
+import os, procs, select, signal, socket, sys, time, tty
 from time import monotonic, sleep
 launch = int(os.environ["LAUNCH"])
 beats, heart = map(int, os.environ["PIPE"].split())
@@ -47,7 +49,7 @@ def wait_for_silence(timeout=0.2, end=beats):
     while hears(timeout, end):
         pass
 def is_stopped(name):
-    return open(f"/proc/{look_up(name)}/stat").read().rpartition(") ")[2][0] == "T"
+    return procs.state(look_up(name)) == "T"
 def wait_for_stop(name):
     while not is_stopped(name):
         sleep(0.02)

@@ -4,9 +4,11 @@ import os
 import re
 import subprocess
 
+import procs  # The helm imports it too.
+
 with open("helm.py", "w") as file:
     file.write("""
-import os, subprocess, sys, time
+import os, procs, subprocess, sys, time
 from socket import *
 kinds = {
     "netlink": (AF_NETLINK, SOCK_RAW, 600),  # Like a CAN socket, this is in none of the tables.
@@ -24,7 +26,7 @@ sonar = subprocess.Popen(["sleep", "600"])
 server = create_server(("127.0.0.1", 0))
 steady = create_connection(server.getsockname())
 def wait_until_sonar_is(state):
-    while open(f"/proc/{sonar.pid}/stat").read().rpartition(") ")[2][0] != state:
+    while procs.state(sonar.pid) != state:
         time.sleep(0.01)
 while True:
     wait_until_sonar_is("T")

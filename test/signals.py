@@ -6,6 +6,8 @@ import signal
 import subprocess
 import time
 
+from procs import state, wait_until
+
 # The member sleeps in short steps. If SIGTERM lands just as SIGCONT restarts a sleep, Python doesn't
 # run its handler until that sleep is over. Its child leaves the session, and ignores SIGTERM.
 member = """
@@ -17,20 +19,6 @@ open("pid", "w").write(f"{os.getpid()} {runaway.pid}")
 for _ in range(1000):
     time.sleep(0.1)
 """
-
-
-def state(pid):
-    try:
-        return open(f"/proc/{pid}/stat").read().rpartition(") ")[2][0]
-    except (FileNotFoundError, ProcessLookupError):
-        return None
-
-
-def wait_until(condition):
-    deadline = time.monotonic() + 30
-    while not condition():
-        assert time.monotonic() < deadline
-        time.sleep(0.01)
 
 
 def prepare():

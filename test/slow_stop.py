@@ -6,6 +6,8 @@ import signal
 import subprocess
 import time
 
+from procs import state, wait_until
+
 # One of three threads waits in posix_spawn until the script opens the pipe. That's a wait which
 # SIGSTOP doesn't end, like one for a device. The thread then stops, and notes when it runs again.
 member = """
@@ -29,20 +31,12 @@ os.mkfifo("pipe")
 
 
 def states(pid):
-    return [open(f"/proc/{pid}/task/{thread}/stat").read().rpartition(") ")[2][0]
-            for thread in os.listdir(f"/proc/{pid}/task")]
+    return [state(f"{pid}/task/{thread}") for thread in os.listdir(f"/proc/{pid}/task")]
 
 
 def is_asked_to_stop(pid):
     pending = int(re.search(r"ShdPnd:\s*(\w+)", open(f"/proc/{pid}/status").read())[1], 16)
     return "T" in states(pid) or pending >> (signal.SIGSTOP - 1) & 1
-
-
-def wait_until(condition):
-    deadline = time.monotonic() + 30
-    while not condition():
-        assert time.monotonic() < deadline
-        time.sleep(0.005)
 
 
 def survey(slow_thread, pause, meddle):
