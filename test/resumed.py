@@ -1,8 +1,8 @@
 #!/usr/bin/env python3
 """A pause in which the member ran is never shown as tolerated, even if it was stopped again."""
-from rov import Survey, is_full, timing
+from rov import Survey, imu_and_nav, is_full, timing
 
-members = {"imu": "publish('imu', os.getpid()); beat()", "nav": "wait_for_silence(); os._exit(1)"}
+members = imu_and_nav()
 start = "imu = int(look_up('imu'))\n"
 resumed = "imu is resumed by another process"
 

@@ -22,7 +22,8 @@ with open("launches", "a") as file:
     file.write(".")
 pipe = os.pipe()
 os.environ.update(LAUNCH=str(os.path.getsize("launches")), PIPE="%d %d" % pipe)
-members = [subprocess.Popen([sys.executable, "-S", name], pass_fds=pipe) for name in sys.argv[1:]]
+members = [subprocess.Popen([sys.executable, "-S", *each.split()], pass_fds=pipe)
+           for each in sys.argv[1:]]
 signal.pause()
 """
 
@@ -59,6 +60,12 @@ def idle():
 """
 
 
+def imu_and_nav(timeout=0.2):
+    """Returns an imu that others can watch, and a nav that exits if it's silent for this long."""
+    return {"imu": "publish('imu', os.getpid()); beat()",
+            "nav": f"wait_for_silence({timeout}); os._exit(1)"}
+
+
 def rows_of(table):
     return [re.split(r"  +", line) for line in table.split("\n\n")[0].splitlines()[1:]]
 
@@ -87,13 +94,16 @@ class Run:
 
 class Survey(Run):
     def __init__(self, paused, members, options=timing, log="", code=0):
-        """`log` is what the log holds at first, or None for no log."""
+        """`members` has each one's source, under its name and any arguments, as in "motor left".
+
+        `log` is what the log holds at first, or None for no log.
+        """
         self.folder = tempfile.mkdtemp(dir=".")
         with open(f"{self.folder}/log", "w") as file:
             file.write(log or "")
         options += "" if log is None else " --log log"
-        for name, source in members.items():
-            with open(f"{self.folder}/{name}", "w") as file:
+        for command, source in members.items():
+            with open(f"{self.folder}/{command.split()[0]}", "w") as file:
                 file.write(f"{prelude}{source}\nidle()\n")
         with open(f"{self.folder}/launch", "w") as file:
             file.write(launcher)
