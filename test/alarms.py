@@ -3,7 +3,8 @@
 from navs import answering, depth, warning
 from rov import Survey, timing
 
-options = timing + " --alarm FAILSAFE --alarm failsafe --alarm FAILSAFE"
+alarms = " --alarm FAILSAFE --alarm failsafe --alarm FAILSAFE"
+options = timing() + alarms
 row = {'output says "FAILSAFE"': "LASTING"}
 for stream in [1, 2]:
     Survey("imu", {"imu": "beat()", "nav": warning(stream)}, options).expect(row)
@@ -25,7 +26,7 @@ assert lines.count("FAILSAFE: dropping ballast") == warnings
 
 # An exit hides neither an alarm nor a check.
 gives_up = answering % "" + warning(1) + "hears(0.15) or os._exit(1)"
-longer = options.replace("400ms --longest 400ms", "600ms --longest 600ms") + depth
+longer = timing(quick=(600, 600)) + alarms + depth
 Survey("imu", {"imu": "beat()", "nav": gives_up}, longer).expect(
     {**row, "nav exits": "LASTING", "check depth fails": "LASTING"},
     at={"nav exits": 400, "check depth fails": 400})

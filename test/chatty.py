@@ -19,7 +19,7 @@ in_one_piece = 'wait_for_silence(); os.write(1, b"FAILSAFE: dropping ballast")'
 
 for nav, stream in [(warning(1), 2), (warning(2), 1), (in_one_piece, 1)]:
     members = {"imu": "beat()", "nav": nav, "logger": logger % stream}
-    survey = Survey("imu", members, timing + " --alarm FAILSAFE", log=None)
+    survey = Survey("imu", members, timing() + " --alarm FAILSAFE", log=None)
     survey.expect({'output says "FAILSAFE"': "LASTING"})
     paces = [float(line) for line in open(f"{survey.folder}/paces")]
     assert len(paces) == survey.trials[-1][0] and min(paces) > 0.9, paces

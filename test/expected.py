@@ -48,17 +48,17 @@ def check_only_expected(survey, planned, showing):
 
 planned, showing = ([40, 80, 160, 320, 640, 700, 700], 4) if is_full else ([400, 400], 2)
 for others in [[], ["nav"]]:
-    survey = Survey("dvl", pair, timing + both + " -p nav" * len(others))
+    survey = Survey("dvl", pair, timing() + both + " -p nav" * len(others))
     check_only_expected(survey, planned, showing)
     assert len(survey.trials) == len(planned) * (1 + len(others))
     assert [row[:2] for row in survey.rows[1:]] == [[name, "none seen"] for name in others]
 
-survey = Survey("dvl", pair, timing + f" --expect '{reopens}'" * 2)
+survey = Survey("dvl", pair, timing() + f" --expect '{reopens}'" * 2)
 survey.expect({accepts: "passes"})
 assert expected_lines(survey) == [tally(survey, reopens)]
 
 typos = ["nav reopens", "Nav reopens a connection"]
-survey = Survey("dvl", pair, timing + "".join(f" --expect '{typo}'" for typo in typos))
+survey = Survey("dvl", pair, timing() + "".join(f" --expect '{typo}'" for typo in typos))
 survey.expect({reopens: "passes", accepts: "passes"})
 assert expected_lines(survey) == [f"Expected, but never seen: {typo}." for typo in typos]
 
@@ -70,7 +70,7 @@ while True:
         %s if monotonic() - running > %s else sleep(0.005)
     sleep(0.005)
 """
-longer = timing.replace("400ms --longest 400ms", "800ms --longest 800ms")
+longer = timing(quick=(800, 800))
 survey = Survey("dvl", {"dvl": dvl, "nav": nav % 0.5, "helm": waiting % (None, 0.2)},
                 longer + " --expect 'helm spins'")
 survey.expect({reopens: "passes", accepts: "passes"}, at={reopens: 500, accepts: 500})
@@ -88,7 +88,7 @@ def interrupt(pid=os.getpid()):
 signal.signal(signal.SIGINT, signal.SIG_DFL)
 planned, delay = ([40, 80, 160, 320], 0.45) if is_full else ([400], 0.6)
 survey = Survey("dvl", {**pair, "user": interrupt + waiting % ("interrupt()", delay)},
-                timing.replace("--longest 400ms", "--longest 800ms") + both, code=-signal.SIGINT)
+                timing(quick=(400, 800)) + both, code=-signal.SIGINT)
 check_only_expected(survey, planned, 1)
 assert len(survey.trials) == len(planned) and len(survey.rows) == 1
 assert survey.report.endswith("The search for dvl is unfinished: interrupted.\n")

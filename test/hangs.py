@@ -3,7 +3,7 @@
 from navs import answering, depth
 from rov import Survey, is_full, timing
 
-options = timing + depth + " --check fine=true" + (" --check-timeout 500ms" if is_full else "")
+options = timing() + depth + " --check fine=true" + (" --check-timeout 500ms" if is_full else "")
 hangs = "hung = False" + answering % "hung and idle()" + "wait_for_silence(); hung = True"
 Survey("imu", {"imu": "beat()", "nav": hangs}, options).expect({"check depth fails": "LASTING"})
 

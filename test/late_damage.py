@@ -24,7 +24,7 @@ check = " --check ok=true"
 
 
 def survey_of(nav, options=""):
-    return Survey("imu", {"imu": "beat()", "nav": start + nav}, timing + options)
+    return Survey("imu", {"imu": "beat()", "nav": start + nav}, timing() + options)
 
 
 for delay, options in [(0.4, ""), (0.55, ""), (0.4, check)]:

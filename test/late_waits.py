@@ -23,7 +23,7 @@ def serve():
 threading.Thread(target=serve, daemon=True).start()
 """
 for period in [0.5, 3]:
-    survey = Survey("imu", {"imu": "beat()", "nav": nav % period}, timing + depth)
+    survey = Survey("imu", {"imu": "beat()", "nav": nav % period}, timing() + depth)
     survey.expect({})
     assert survey.trials[-1][0] == 1
 
@@ -32,5 +32,5 @@ while True:
     wait_for_silence()
     subprocess.run(["true"])
 """
-Survey("imu", {"imu": "beat()", "nav": nav % 0.5 + quick}, timing + depth).expect(
+Survey("imu", {"imu": "beat()", "nav": nav % 0.5 + quick}, timing() + depth).expect(
     {"nav runs a short-lived process": "passes"})

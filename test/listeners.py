@@ -11,7 +11,7 @@ def job():
         sleep(0.4)
 threading.Thread(target=job).start()
 """
-options = timing.replace("--learn 1s", "--learn 2s")
+options = timing(learn=2000)
 
 # With this many trials, some end while the job is listening.
 Survey("imu", {"imu": "", "logger": logger}, options + " --repeats 8").expect({})

@@ -21,7 +21,7 @@ for name in ["/dev/stderr", "/dev/stdout"]:
 
 members = {"imu": "beat()", "nav": "print('up', flush=True); wait_for_silence(); os._exit(1)"}
 for alarm in ["", " --alarm FAILSAFE"]:
-    options = timing + " --check 'a=echo fine > /dev/stderr'" + alarm
+    options = timing() + " --check 'a=echo fine > /dev/stderr'" + alarm
     survey = Survey("imu", members, options, log="old\n")
     survey.expect({"nav exits": "LASTING"})
     lines, launches = survey.log.splitlines(), survey.trials[-1][0]

@@ -9,16 +9,16 @@ row = {"nav exits": "LASTING"}
 # Each of these leaves a dot for every time that it fails.
 fails = " --check 'late=%s || { printf . >> failed; false; }'"
 once = fails % '[ "$(cat launches)" != .. ] || [ -e failed ]'
-survey = Survey("imu", members, timing + once)
+survey = Survey("imu", members, timing() + once)
 survey.expect(row)
 assert open(f"{survey.folder}/failed").read() == "."
 
-always = Survey("imu", members, timing + fails % '[ "$(cat launches)" = . ]', code=1)
+always = Survey("imu", members, timing() + fails % '[ "$(cat launches)" = . ]', code=1)
 assert "check late exited with 1" in always.message
 assert open(f"{always.folder}/failed").read() == "..."
 
 warns = "launch == 2 and (sleep(1.1), print('LEAK', flush=True))\n"
-alarmed = Survey("imu", {**members, "nav": warns + nav}, timing + " --alarm LEAK", code=1)
+alarmed = Survey("imu", {**members, "nav": warns + nav}, timing() + " --alarm LEAK", code=1)
 assert 'alarm "LEAK"' in alarmed.message
 
 for survey in [always, alarmed]:

@@ -20,8 +20,7 @@ while True:
     sleep(0.01)
 """
 system = members if is_full else {"imu": members["imu"]}
-survey = Survey("imu", system | {"limiter": limiter},
-                timing.replace("400ms --longest 400ms", "450ms --longest 450ms"))
+survey = Survey("imu", system | {"limiter": limiter}, timing(quick=(450, 450)))
 assert all(seen == resumed for _, length, seen in survey.trials if length >= 160)
 assert [row[1] for row in survey.rows] == [resumed] and tolerated(survey.rows[0]) <= 110
 
@@ -31,11 +30,11 @@ while True:
     sleep(0.1)
     os.kill(imu, signal.SIGCONT)
 """
-survey = Survey("imu", system | {"rescuer": rescuer}, timing + f" --expect '{resumed}'")
+survey = Survey("imu", system | {"rescuer": rescuer}, timing() + f" --expect '{resumed}'")
 assert survey.rows[0][1] == "only expected" and tolerated(survey.rows[0]) // 10 == 8 * is_full
 assert f"Expected: {resumed}, in {5 if is_full else 2} trials of imu." in survey.report
 
-survey = Survey("imu", members, timing + " --expect 'nav exits'")
+survey = Survey("imu", members, timing() + " --expect 'nav exits'")
 assert survey.rows[0][1] == "only expected" and tolerated(survey.rows[0]) // 10 == 16 * is_full
 count = 4 if is_full else 2
 assert f"Expected: nav exits, in {count} trials of imu ({count} lasting)." in survey.report
@@ -58,8 +57,7 @@ sleep(0.2)
 imu.kill()
 imu.wait()
 """
-survey = Survey("imu", {"parent": parent},
-                "--shortest 700ms --longest 700ms --settle 1s --learn 1s --recovery 600ms")
+survey = Survey("imu", {"parent": parent}, timing(quick=(700, 700), full=(700, 700)))
 both = f"imu exits (lasting), {resumed}"
 assert [(launch, seen) for launch, _, seen in survey.trials] == [(1, both), (2, both)]
 assert [(row[1], row[2], row[4]) for row in survey.rows] == [

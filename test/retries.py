@@ -16,7 +16,7 @@ while True:
 """
 reopens = "nav reopens a connection"
 
-survey = Survey("imu", {"imu": "beat()", "nav": nav % True, "spare": ""}, timing + " -p spare")
+survey = Survey("imu", {"imu": "beat()", "nav": nav % True, "spare": ""}, timing() + " -p spare")
 assert survey.rows.pop()[:2] == ["spare", "none seen"]
 survey.trials = survey.trials_of("imu")
 survey.expect({reopens: "LASTING"})

@@ -1,7 +1,7 @@
 """Surveys a vehicle whose members are a few lines of Python each. The scripts here import this.
 
-A survey is two pauses of 400 ms, so that a busy machine can't change its outcome. With FULL_SEARCH
-set, as slow/thresholds.sh does, it's a whole search, and each range is checked too.
+A quick survey is two pauses of 400 ms, so that a busy machine can't change its outcome. With
+FULL_SEARCH set, as slow/thresholds.sh does, it's a full search, and each range is checked too.
 """
 import os
 import re
@@ -12,9 +12,18 @@ import tempfile
 import procs  # The members import it too.
 
 is_full = "FULL_SEARCH" in os.environ
-timing = "--learn 1s --recovery 600ms " + (
-    "--shortest 40ms --longest 700ms --settle 400ms" if is_full
-    else "--shortest 400ms --longest 400ms --settle 1s")
+
+
+def timing(quick=(400, 400), full=(40, 700), learn=1000):
+    """Returns the options for a survey's times, which are all given in milliseconds.
+
+    Each pair is the shortest pause and the longest. `full` is for a full search, which ignores
+    `quick`, and `quick` is for any other survey.
+    """
+    shortest, longest = full if is_full else quick
+    return (f"--shortest {shortest}ms --longest {longest}ms --settle {400 if is_full else 1000}ms"
+            f" --learn {learn}ms --recovery 600ms")
+
 
 launcher = """
 import os, signal, subprocess, sys
@@ -93,7 +102,7 @@ class Run:
 
 
 class Survey(Run):
-    def __init__(self, paused, members, options=timing, log="", code=0):
+    def __init__(self, paused, members, options=timing(), log="", code=0):
         """`members` has each one's source, under its name and any arguments, as in "motor left".
 
         `log` is what the log holds at first, or None for no log.

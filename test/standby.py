@@ -15,8 +15,8 @@ while True:
 start = "standby = int(look_up('standby'))\n"
 for_good = start + "os.kill(standby, signal.SIGSTOP)"
 
-survey = Survey("standby", {"standby": standby, "supervisor": for_good}, timing + " -p supervisor",
-                code=1)
+survey = Survey("standby", {"standby": standby, "supervisor": for_good},
+                timing() + " -p supervisor", code=1)
 assert not os.path.exists(f"{survey.folder}/thrusters")
 assert [row[:2] for row in survey.rows] == [["standby", "none seen"], ["supervisor", "none seen"]]
 assert survey.rows[0][2] == "no pause"
@@ -37,12 +37,13 @@ assert survey.trials and "unfinished" not in survey.report
 # The survey goes on in a new launch, and the "Expected" lines come before the note.
 supervisor = """
 import subprocess
-standby, spare = (subprocess.Popen([name, "600"], executable="sleep") for name in ["standby", "spare"])
+standby = subprocess.Popen(["standby", "600"], executable="sleep")
+spare = subprocess.Popen(["spare", "600"], executable="sleep")
 sleep(0.1)
 standby.send_signal(signal.SIGSTOP)
 """
-survey = Survey("standby", {"supervisor": supervisor}, "--shortest 40ms --longest 700ms --settle 1s"
-                " --learn 1s --recovery 600ms -p spare --expect 'nav exits'", code=1)
+survey = Survey("standby", {"supervisor": supervisor},
+                timing(quick=(40, 700)) + " -p spare --expect 'nav exits'", code=1)
 assert survey.trials == survey.trials_of("spare")
 assert [launch for launch, _, _ in survey.trials] == [2] * 7
 assert survey.report.endswith("""
