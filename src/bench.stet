@@ -14,8 +14,7 @@ pub port Bench {
   // Asks a process to stop. That takes effect some time later.
   freeze(id: ProcessId) -> done | gone | failed(Text)
 
-  // `partly` means that a stop has reached only some of its threads. One that's dying is gone.
-  is_frozen(id: ProcessId) within forever -> yes(StopMark?) | partly | no | gone | failed(Text)
+  state_of(id: ProcessId) within forever -> ok(State) | failed(Text)
 
   thaw(id: ProcessId) -> done | gone | failed(Text)
 
@@ -25,6 +24,12 @@ pub port Bench {
   // Returns the alarms that the system has written since the last call.
   take_alarms() -> List<Text>
 }
+
+pub type State =
+  | running
+  | partly_stopped  // A stop has reached only some of its threads.
+  | stopped(StopMark?)
+  | gone  // One that's dying counts as gone.
 
 // Tells one stop of a process from the next. A resumption wakes every thread, and each has to give
 // up the CPU once more to be stopped again. A traced process has no mark, since its tracer takes it
@@ -56,6 +61,14 @@ pub fn shut_down() {
 pub fn sample() -> List<Process> {
   match Bench.sample() {
     :ok(processes) => processes
+    :failed(why) => fail Halt.trouble(why)
+    :timed_out | :canceled | :malformed => fail Halt.interrupted
+  }
+}
+
+pub fn state_of(id: ProcessId) -> State {
+  match Bench.state_of(id) {
+    :ok(state) => state
     :failed(why) => fail Halt.trouble(why)
     :timed_out | :canceled | :malformed => fail Halt.interrupted
   }

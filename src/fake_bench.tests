@@ -1,7 +1,7 @@
 // A made-up system in simulated time: a sonar, and a helm that reacts when the sonar is stopped.
 import sim
 import tasks
-import ./bench { Bench, StopMark }
+import ./bench { Bench, State, StopMark }
 import ./process { Link, Process, ProcessId }
 import ./scenes { running, tcp_to }
 
@@ -61,6 +61,17 @@ fn FakeBench.processes(self) -> List<Process> {
   [@sonar(), Process { ..helm, cpu: @helm_cpu() }]
 }
 
+fn FakeBench.state(self, id: ProcessId) -> State {
+  if not @processes().any(each => each.id == id) { return :gone }
+  time = @stopped_so_far() else return :running
+  if 0s <= time < @habits.resumed_after {
+    return :stopped(StopMark { thread: id.pid, switches: 1 })
+  }
+
+  if time - @habits.resumed_after < @habits.resumed_for { return :running }
+  :stopped(StopMark { thread: id.pid, switches: 2 })
+}
+
 pub FakeBench is Bench {
   fn launch(edit self) -> Bench.launch {
     if @launched_at is not none { @misuses.push("launched twice") }
@@ -90,13 +101,9 @@ pub FakeBench is Bench {
     :done
   }
 
-  fn is_frozen(self, id: ProcessId) -> Bench.is_frozen {
+  fn state_of(self, id: ProcessId) -> Bench.state_of {
     if @habits.check_time > 0s { Sim.delay(@habits.check_time.ms()) }
-    if not @processes().any(each => each.id == id) { return :gone }
-    time = @stopped_so_far() else return :no
-    if 0s <= time < @habits.resumed_after { return :yes(StopMark { thread: id.pid, switches: 1 }) }
-    if time - @habits.resumed_after < @habits.resumed_for { return :no }
-    :yes(StopMark { thread: id.pid, switches: 2 })
+    :ok(@state(id))
   }
 
   fn thaw(edit self, _id: ProcessId) -> Bench.thaw {

@@ -181,10 +181,10 @@ pub FakeVehicle is Bench {
     :done
   }
 
-  fn is_frozen(self, asked: ProcessId) -> Bench.is_frozen {
+  fn state_of(self, asked: ProcessId) -> Bench.state_of {
     all = Part.all.flat_map(part => @processes_of(part))
-    found = all.first_where(each => each.id == asked) else return :gone
-    if found.is_stopped { :yes(none) } else { :no }
+    found = all.first_where(each => each.id == asked) else return :ok(:gone)
+    :ok(if found.is_stopped { :stopped(none) } else { :running })
   }
 
   fn thaw(edit self, _id: ProcessId) -> Bench.thaw {

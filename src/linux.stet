@@ -5,7 +5,7 @@ import net
 import sockets
 import tasks
 import unix
-import ./bench { Bench, Ending, Halt, StopMark }
+import ./bench { Bench, Ending, Halt, State, StopMark }
 import ./family
 import ./output { Output }
 import ./proc_text { Stat }
@@ -265,6 +265,14 @@ fn Tree.has_lost_keeper(self) -> Bool {
   keeper.parent != unix.Process.pid() or keeper.exit_status != 0
 }
 
+fn read_state(id: ProcessId) -> State {
+  threads = procfs.threads(id.pid)
+  if not threads.any(thread => thread.id == id) { return :gone }
+  if proc_text.are_all_stopped(threads) { return :stopped(mark_of(id.pid, threads)) }
+  if threads.all(thread => thread.is_dead() or thread.is_dying) { return :gone }
+  if threads.any(thread => thread.state == 'T') { :partly_stopped } else { :running }
+}
+
 fn mark_of(pid: Pid, threads: [Stat]) -> StopMark? {
   thread = try threads.first_where(each => each.state == 'T')?.id.pid
   StopMark { thread, switches: try procfs.switches(pid, thread) }
@@ -360,9 +368,9 @@ pub Linux is Bench {
     }
   }
 
-  fn is_frozen(self, id: ProcessId) -> Bench.is_frozen {
+  fn state_of(self, id: ProcessId) -> Bench.state_of {
     // A stop is confirmed only if none of the threads that were just read can still run.
-    claim if result is :yes(_) {
+    claim if result is :ok(:stopped(_)) {
       last procfs.threads(id.pid) returned threads
         and threads.any(thread => thread.id == id)
         and every thread in threads { thread.state is 'T' | 't' | 'Z' | 'X' }
@@ -371,22 +379,16 @@ pub Linux is Bench {
     // And it's confirmed as soon as they're all stopped.
     claim after procfs.threads(_) returned threads {
       if threads.any(thread => thread.id == id) and threads.all(thread => thread.state == 'T') {
-        result is :yes(_) or procfs.switches failed _
+        result is :ok(:stopped(_)) or procfs.switches failed _
       }
     }
 
     // A member only counts as running if a stop has reached none of its threads.
-    claim if result is :no {
+    claim if result is :ok(:running) {
       last procfs.threads(id.pid) returned threads and threads.all(thread => thread.state != 'T')
     }
 
-    {
-      threads = procfs.threads(id.pid)
-      if not threads.any(thread => thread.id == id) { return :gone }
-      if proc_text.are_all_stopped(threads) { return :yes(mark_of(id.pid, threads)) }
-      if threads.all(thread => thread.is_dead() or thread.is_dying) { return :gone }
-      if threads.any(thread => thread.state == 'T') { :partly } else { :no }
-    } catch e {
+    :ok(read_state(id)) catch e {
       if e.reason is :canceled { :canceled } else { :failed("can't read {e}") }
     }
   }

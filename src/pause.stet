@@ -127,7 +127,7 @@ pub fn run(id: ProcessId, length: Duration, recovery: Duration, baseline: Baseli
   claim after Bench.freeze(frozen) returned :done { Bench.thaw(frozen) called }
 
   // Only its own stop is undone, so nobody is set running that was found stopped.
-  claim before Bench.freeze(frozen) { last Bench.is_frozen(frozen) returned :no }
+  claim before Bench.freeze(frozen) { last Bench.state_of(frozen) returned :ok(:running) }
   claim before Bench.thaw(thawed) { Bench.freeze(thawed) returned :done }
 
   // The survey only goes on once the member has been told to.
@@ -181,11 +181,11 @@ pub fn run(id: ProcessId, length: Duration, recovery: Duration, baseline: Baseli
 }
 
 fn wait_until_running(id: ProcessId) {
-  claim if succeeds { last Bench.is_frozen(id) returned :no }
+  claim if succeeds { last Bench.state_of(id) returned :ok(:running) }
 
   deadline = Clock.monotonic() + start_patience
   loop {
-    match state_of(id) {
+    match bench.state_of(id) {
       :running => return
       :gone => fail Unpausable { why: "it had exited" }
       :stopped(_) | :partly_stopped => {}
@@ -209,8 +209,8 @@ fn hold(id: ProcessId, length: Duration, edit recorder: Recorder) -> Held {
   // It was resumed, unless the last look found it still in the stop that was confirmed, or dead.
   claim if succeeds and not result.was_resumed {
     last confirm_stop(id) returned stop
-      and (last Bench.is_frozen(id) returned :gone
-        or (last Bench.is_frozen(id) returned :yes(mark) and mark == stop.mark))
+      and (last Bench.state_of(id) returned :ok(:gone)
+        or (last Bench.state_of(id) returned :ok(:stopped(mark)) and mark == stop.mark))
   }
 
   stop = confirm_stop(id)
@@ -223,23 +223,23 @@ data Stop { id: ProcessId, at: MonotonicTime, mark: StopMark? }
 // A process has to run in order to die, so that isn't a resumption. It takes a second look to tell,
 // since the kill may have come in the middle of the first.
 fn Stop.is_broken(self) -> Bool {
-  state_of(@id) != :stopped(@mark) and state_of(@id) is not :gone
+  bench.state_of(@id) != :stopped(@mark) and bench.state_of(@id) is not :gone
 }
 
 fn confirm_stop(id: ProcessId) -> Stop {
   // The pause's clock starts only after the member has been seen to be stopped.
   claim if succeeds {
-    last Bench.is_frozen(id) returned :yes(mark) and mark == result.mark
+    last Bench.state_of(id) returned :ok(:stopped(mark)) and mark == result.mark
   }
 
   claim if succeeds { last Clock.monotonic returned now and now == result.at }
   claim if succeeds {
-    after Bench.is_frozen(_) returned :yes(_) { Clock.monotonic called }
+    after Bench.state_of(_) returned :ok(:stopped(_)) { Clock.monotonic called }
   }
 
   deadline = Clock.monotonic() + stop_patience
   loop {
-    match state_of(id) {
+    match bench.state_of(id) {
       :stopped(mark) => return Stop { id, at: Clock.monotonic(), mark }
       :gone => fail Unpausable { why: "it exited before it had stopped" }
       :running | :partly_stopped => {}
@@ -250,19 +250,6 @@ fn confirm_stop(id: ProcessId) -> Stop {
     }
 
     sleep(100us)
-  }
-}
-
-type State = stopped(StopMark?) | partly_stopped | running | gone
-
-fn state_of(id: ProcessId) -> State {
-  match Bench.is_frozen(id) {
-    :yes(mark) => :stopped(mark)
-    :partly => :partly_stopped
-    :no => :running
-    :gone => :gone
-    :failed(why) => fail Halt.trouble(why)
-    :timed_out | :canceled | :malformed => fail Halt.interrupted
   }
 }
 

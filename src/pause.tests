@@ -55,7 +55,10 @@ test "a pause that someone else ends is marked"
 test "but not if one look caught the member as it was being killed"
     with Bench = FakeBench(Habits {}) {
   sonar = launch_sonar()
-  for look in [Bench.is_frozen.no, :yes(none), :partly, :gone] { Bench.is_frozen.answer_next(look) }
+  for look in [bench.State.running, :stopped(none), :partly_stopped, :gone] {
+    Bench.state_of.answer_next(:ok(look))
+  }
+
   expect not run(sonar, 10ms, 1s, unlearned).was_resumed
 }
 
@@ -92,8 +95,8 @@ test "a member that's stopped gets 5 s to run again, or else no signal" {
 test "nor is one signaled while a stop has reached only some of its threads"
     with Bench = FakeBench(Habits {}) {
   sonar = launch_sonar()
-  Bench.is_frozen.answer_next(:partly)
-  Bench.is_frozen.answer_next(:gone)
+  Bench.state_of.answer_next(:ok(:partly_stopped))
+  Bench.state_of.answer_next(:ok(:gone))
   expect run(sonar, 10ms, 1s, unlearned) fails Unpausable { why: "it had exited" }
   expect Bench.freeze never called
 }

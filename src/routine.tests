@@ -195,7 +195,7 @@ test "a survey that breaks off just after a relaunch shows what that taught"
     with Bench = FakeVehicle([when_quiet(2, :logger, :runs("df"), 300ms)]) {
   var findings = Findings {}
   survey.run(request, edit findings, message => {
-    if message.starts_with("trial 3,") { Bench.is_frozen.answer_next(each(:canceled, :gone)) }
+    if message.starts_with("trial 3,") { Bench.state_of.answer_next(each(:canceled, :ok(:gone))) }
   }) catch e {
     expect e is :interrupted
   }

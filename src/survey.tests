@@ -93,7 +93,7 @@ test "a bench that fails after any trial stops the survey, and leaves nothing be
       match breakdown {
         :launching => Bench.launch.answer_next(:failed(breakdown.why))
         :sampling => Bench.sample.answer_next(:failed(breakdown.why))
-        :checking => Bench.is_frozen.answer_next(:failed(breakdown.why))
+        :checking => Bench.state_of.answer_next(:failed(breakdown.why))
       }
     }
   }) fails Halt.trouble(breakdown.why)
