@@ -6,7 +6,8 @@ limits src/main.stet
   may edit $--log
   may run anything
   only src/procfs, src/devfs may use files
-  only src/linux may use ProcessControl
+  only src/signals may use ProcessControl
+  only src/linux, src/tree may use src/signals.send
   only src/pause may use src/bench.Bench.freeze
   only src/pause may use src/bench.Bench.thaw
   only src/round may use src/bench.run_check

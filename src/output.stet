@@ -150,6 +150,9 @@ pub fn relay(log: Logbook?) -> Bool {
   })
 }
 
+// Reading a file blocks every task, and a large system's sample takes longer than a pipe to fill.
+pub fn let_be_read() { _ = tasks.yield_now() }
+
 // Nothing more is read while `write` waits, so a slow log can't make the output pile up here.
 fn pass_on(write: fn([u8])) {
   loop {
