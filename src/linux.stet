@@ -1,9 +1,11 @@
 // The real bench, which runs the system as a tree of child processes and watches it through /proc.
+// It holds the launch that's running, and passes most of the work on to the modules that it
+// imports.
 import exec
 import io
 import net
-import tasks
 import ./bench { Bench, Ending, Halt, State, StopMark }
+import ./check_runner
 import ./output { Output }
 import ./proc_text { Stat }
 import ./process { Pid, ProcessId }
@@ -15,8 +17,6 @@ import ./tree { Tree, plant }
 
 // How long the system gets to exit after SIGTERM, before it's killed.
 const grace = 3s
-
-const follow_interval = 20ms
 
 pub type Linux {
   command: Command,
@@ -56,35 +56,9 @@ fn Linux.start(self) -> Tree {
 }
 
 fn Linux.check(edit self, command: Str, timeout: Duration) -> Ending {
-  options = @logged(:tree(0s))
-  var tree = plant(exec.any_program("sh", ["-c", "--", command]), options)
-  has_ended = @wait_for(edit tree, timeout) catch e {
-    _ = tree.kill()
-    fail e
-  }
-
-  outcome = tree.kill() else fail Halt.trouble("part of it can't be killed")
-  match outcome {
-    :exited(code) if has_ended => :exited(code)
-    :killed(signal) if has_ended => :killed(signal)
-    else => :ran_out
-  }
-}
-
-// Returns whether a check has ended in time. Its processes and the system's are followed meanwhile,
-// so that they can be killed even if their keepers are.
-fn Linux.wait_for(edit self, edit check: Tree, timeout: Duration) -> Bool {
-  deadline = Clock.monotonic() + timeout
-  loop {
-    wait = min(deadline - Clock.monotonic(), follow_interval)
-    _ = tasks.limit_waits(wait, () => Exec.wait_without_reaping(check.child))
-    if tasks.is_canceled() { fail Halt.interrupted }
-    has_ended = Exec.has_ended(check.child)
-    if check.has_lost_keeper() { fail Halt.trouble("its helper process stet-exec was killed") }
-    if has_ended or Clock.monotonic() >= deadline { return has_ended }
-    _ = check.follow()
+  check_runner.run(command, @logged(:tree(0s)), timeout, () => {
     if edit @running is some(system) { _ = system.tree.follow() }
-  }
+  })
 }
 
 fn read_state(id: ProcessId) -> State {
