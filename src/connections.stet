@@ -17,7 +17,7 @@ pub spec fn is_unusual(member: Member, kind: Kind, whole: Recording, tail: Recor
 
 spec fn opened_unusual(member: Member, recorded: Recording) -> Bool {
   recorded.lives.get(member.id) is some(life) and any inode, socket in life.sockets {
-    not member.steady.has(inode) and not member.is_routine(socket.link)
+    not member.steady.has(inode) and not member.is_routine_socket(socket.link)
   }
 }
 
@@ -96,11 +96,11 @@ fn reconnections(
 // even if they were closed again.
 fn retries(member: Member, life: Life) -> List<Socket> {
   claim result.is_empty() or any inode, socket in life.sockets {
-    not member.steady.has(inode) and not member.is_routine(socket.link)
+    not member.steady.has(inode) and not member.is_routine_socket(socket.link)
   }
 
   life.sockets.filter_map((inode, fresh) => {
-    if member.steady.has(inode) or member.is_routine(fresh.link) { return none }
+    if member.steady.has(inode) or member.is_routine_socket(fresh.link) { return none }
     is_retry = member.steady.any((old_inode, link) => {
       was_closed_first =
         life.sockets.get(old_inode) is not some(earlier) or earlier.seen.last < fresh.seen.last
@@ -169,8 +169,9 @@ pub fn take_inventory(member: Member, held: Map<Inode, Link>) -> Inventory {
   gone = find_gone(member, held)
   var renewed = List<Link>(), missing = List<Link>()
   for lost in gone.lost {
-    heir = spare.find_where(((_, link)) => link == lost)
-      else spare.find_where(((_, link)) => is_alike(link, lost) and not member.is_routine(link))
+    heir = spare.find_where(((_, link)) => link == lost) else spare.find_where(
+      ((_, link)) => is_alike(link, lost) and not member.is_routine_socket(link)
+    )
     if heir is some(at) {
       (new_inode, link) = spare.remove(at)
       steady[new_inode] = link
@@ -198,7 +199,8 @@ fn sockets_at_end(member: Member, tail: Recording, late: Life) -> Map<Inode, Lin
 
   Map.of_pairs(late.sockets.filter_map((inode, socket) => {
     has_stayed = socket.seen.last == late.seen.last and socket.seen.is_settled()
-    if tail.is_throughout(socket.seen) or (has_stayed and not member.is_routine(socket.link)) {
+    if tail.is_throughout(socket.seen)
+        or (has_stayed and not member.is_routine_socket(socket.link)) {
       (inode, socket.link)
     } else {
       none
@@ -210,7 +212,9 @@ fn sockets_at_end(member: Member, tail: Recording, late: Life) -> Map<Inode, Lin
 // extra, though it may have filled the place of a lost one with the same address.
 fn has_extra(member: Member, held: Map<Inode, Link>) -> Bool {
   claim if result {
-    any inode, link in held { not member.steady.has(inode) and not member.is_routine(link) }
+    any inode, link in held {
+      not member.steady.has(inode) and not member.is_routine_socket(link)
+    }
   }
 
   fresh = held.filter_map((inode, link) => if member.steady.has(inode) { none } else { link })
@@ -218,7 +222,7 @@ fn has_extra(member: Member, held: Map<Inode, Link>) -> Bool {
 
   var unfilled = take find_gone(member, held).lost, surplus = Map<(Protocol, Side), Int>()
   for link in fresh {
-    if not member.is_routine(link) {
+    if not member.is_routine_socket(link) {
       surplus.increment((link.protocol, link.side))
     } else if unfilled.find(link) is some(at) {
       _ = unfilled.swap_remove(at)

@@ -46,7 +46,7 @@ fn Linux.logged(self, group: exec.ProcessGroup) -> exec.Start {
 fn Linux.start(self) -> Tree {
   // A launcher may exit and leave the members running.
   options = @logged(:tree(forever))
-  if not Output.is_wanted() { return plant(@command, options) }
+  if not Output.has_alarms() { return plant(@command, options) }
 
   // With a pipe each, what's written to one stream can't come between the pieces on the other.
   tree = plant(@command, exec.Start { ..options, output: :pipe, error: :pipe })

@@ -14,7 +14,7 @@ const largest_pipe = 1 << 20
 const news = tasks.Notify.new()
 
 pub shared port Output = Listener {
-  is_wanted,
+  has_alarms,
   attach,
   detach,
   take_sounded,
@@ -30,7 +30,7 @@ type Pipe { id: net.ConnId, matchers: List<Matcher> }
 
 pub type Listener {
   alarms: List<Text>,
-  lasting: List<Pipe>,  // The log's pipe is read whichever launch is running.
+  log_pipes: List<Pipe>,  // There's one or none, and it's read whichever launch is running.
   pipes: List<Pipe>,
   sounded: Set<Text> = Set(),
   unlogged: List<u8> = [],
@@ -39,17 +39,17 @@ pub type Listener {
 
 // What comes from `log_pipe` is logged, and sounds no alarm.
 pub fn Listener.new(alarms: [Text], log_pipe: net.ConnId? = none) -> Listener {
-  var lasting = List<Pipe>()
-  if log_pipe is some(id) { lasting.push(Pipe { id, matchers: [] }) }
-  Listener { alarms: Set.of(alarms).keys(), lasting: copy lasting, pipes: lasting }
+  var log_pipes = List<Pipe>()
+  if log_pipe is some(id) { log_pipes.push(Pipe { id, matchers: [] }) }
+  Listener { alarms: Set.of(alarms).keys(), log_pipes: copy log_pipes, pipes: log_pipes }
 }
 
-fn Listener.is_wanted(self) -> Bool { not @alarms.is_empty() }
+fn Listener.has_alarms(self) -> Bool { not @alarms.is_empty() }
 
 // These are a new launch's streams.
 fn Listener.attach(edit self, ids: [net.ConnId]) {
   matchers = @alarms.map(alarm => Matcher(system.raw_name_bytes(alarm)))
-  @pipes = ids.map(id => Pipe { id, matchers }) + @lasting
+  @pipes = ids.map(id => Pipe { id, matchers }) + @log_pipes
   news.wake_all()
 }
 

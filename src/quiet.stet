@@ -17,9 +17,13 @@ pub data Member {
   stops: Bool,
   hides_sockets: Bool,
   steady: Map<Inode, Link>,  // It kept these sockets open.
-  routine: Set<Link>,        // It opened or closed sockets with these patterns.
-  closes: Map<Link, Size>,   // It closed sockets like these, and kept this many like them open.
-  upkeep: Map<Link, Upkeep>,
+
+  // These three go by a socket's pattern, and say what it may open, what it may close, and what it
+  // has to keep up even so.
+  passing_sockets: Set<Link>,  // It opened or closed sockets like these.
+  closes: Map<Link, Size>,     // It closed sockets like these, and kept this many like them open.
+  upkeep: Map<Link, Upkeep>,   // It never went without sockets like these for long.
+
   runs_helpers: Bool,  // This is true even if they were all too quick to be seen.
   helpers: Helpers,
 }
@@ -41,9 +45,9 @@ spec fn Member.describes(self, life: Life, quiet: Recording) -> Bool {
     and @stops == life.was_stopped
     and (@runs_helpers or life.endings == 0)
     and (every _, socket in life.sockets {
-      quiet.is_throughout(socket.seen) or @routine.has(socket.link.pattern())
+      quiet.is_throughout(socket.seen) or @passing_sockets.has(socket.link.pattern())
     })
-    and (every link in @routine {
+    and (every link in @passing_sockets {
       any _, socket in life.sockets { socket.link.pattern() == link }
     })
     and every _, socket in life.sockets {
@@ -110,7 +114,7 @@ fn member_of(life: Life, quiet: Recording, name: Str, take helpers: Helpers) -> 
     stops: life.was_stopped,
     hides_sockets: life.hides_sockets,
     steady: quiet.held_sockets(life),
-    routine: Set.of(life.sockets.filter_map((_, socket) => {
+    passing_sockets: Set.of(life.sockets.filter_map((_, socket) => {
       if quiet.is_throughout(socket.seen) { none } else { socket.link.pattern() }
     })),
     closes: closings(quiet, life),
@@ -145,7 +149,7 @@ pub fn Member.passing_count(self, pattern: Link) -> Int {
   max(@steady.count((_, link) => link.pattern() == pattern) - kept, 0)
 }
 
-pub fn Member.is_routine(self, link: Link) -> Bool { @routine.has(link.pattern()) }
+pub fn Member.is_routine_socket(self, link: Link) -> Bool { @passing_sockets.has(link.pattern()) }
 
 // Copies of one program are numbered. A program's name has no slash, so "a/1" can't be another's.
 fn unique_name(life: Life, all: [Life]) -> Text {
@@ -227,7 +231,7 @@ pub spec fn Member.knows(self, other: Member) -> Bool {
     and (@stops or not other.stops)
     and (@runs_helpers or not other.runs_helpers)
     and @helpers.knows(other.helpers)
-    and (every link in other.routine { @routine.has(link) })
+    and (every link in other.passing_sockets { @passing_sockets.has(link) })
     and (every link, kept in other.closes { @closes.get(link) is some(own) and own <= kept })
     and asks_no_more(@upkeep, other.upkeep)
 }
@@ -270,8 +274,9 @@ spec fn Member.knows_only(self, one: Member, other: Member) -> Bool {
     and (not @stops or one.stops or other.stops)
     and (not @runs_helpers or one.runs_helpers or other.runs_helpers)
     and @helpers.knows_only(one.helpers, other.helpers)
-    and (every link in @routine {
-      one.routine.has(link) or any known in other.routine { process.is_alike(link, known) }
+    and (every link in @passing_sockets {
+      one.passing_sockets.has(link)
+        or any known in other.passing_sockets { process.is_alike(link, known) }
     })
     and every link, kept in @closes {
       one.closes.get(link) == kept
@@ -306,9 +311,9 @@ fn Member.learn_from(edit self, namesake: Member, moves: Moves) {
   @sustained = max(@sustained, namesake.sustained)
   @restarts = @restarts or namesake.restarts
   @stops = @stops or namesake.stops
-  for link in namesake.routine {
-    @routine.add(link)
-    @routine.add(moved(link, moves))
+  for link in namesake.passing_sockets {
+    @passing_sockets.add(link)
+    @passing_sockets.add(moved(link, moves))
   }
 
   for link, kept in namesake.closes {
@@ -358,13 +363,13 @@ fn moved(link: Link, moves: Moves) -> Link {
   link
 }
 
-// A port that the kernel picks is new in each launch. This pairs each member's lasting links that
+// A port that the kernel picks is new in each launch. This pairs each member's kept links that
 // have changed, in order, and returns what each address of the other launch has become.
 fn Baseline.moves_since(self, other: Baseline) -> Moves {
   var moves: Moves = Map()
   for member in @members {
-    before = other.namesake(member.name).lasting_links()
-    now = member.lasting_links()
+    before = other.namesake(member.name).kept_links()
+    now = member.kept_links()
     var heirs = now.difference(before).keys()
     for link in before.difference(now) {
       heir = heirs.remove(heirs.find_where(each => process.is_alike(each, link)) else continue)
@@ -378,8 +383,9 @@ fn Baseline.moves_since(self, other: Baseline) -> Moves {
   moves
 }
 
-// A pattern that leaves out a picked number is no address, so it can't move.
-fn Member.lasting_links(self) -> Set<Link> {
+// Returns the links of its steady sockets, and of those that it keeps up. A pattern that leaves out
+// a picked number is no address, so it can't move.
+fn Member.kept_links(self) -> Set<Link> {
   Set.of(@steady.values() + @upkeep.keys().filter(link => not link.is_picked))
 }
 
@@ -389,14 +395,14 @@ pub fn Baseline.less_connected_than(self, first: Baseline) -> Text? {
   // Nothing lets a member off but passing sockets of its own, in one of these two quiet times.
   claim (result is none) == every member in @members {
     if first.member(member.name) is some(original) and member.steady.size < original.steady.size {
-      member.routine.size + original.routine.size > 0
+      member.passing_sockets.size + original.passing_sockets.size > 0
     }
   }
 
   lacking = @members.first_where(member => {
     first.member(member.name) is some(original)
-      and member.routine.is_empty()
-      and original.routine.is_empty()
+      and member.passing_sockets.is_empty()
+      and original.passing_sockets.is_empty()
       and member.steady.size < original.steady.size
   })
 

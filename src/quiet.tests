@@ -51,7 +51,7 @@ test "a socket that stays open is steady, and one that doesn't is routine" {
     running(10, "helm", sockets: [(1, tcp_to("sonar")), (2 + at / 300ms, tcp_to("log"))]),
   ])
   expect baseline.members[0].steady == Map.of_pairs([(1, tcp_to("sonar"))])
-  expect baseline.members[0].routine.keys() == [tcp_to("log")]
+  expect baseline.members[0].passing_sockets.keys() == [tcp_to("log")]
 }
 
 test "CPU use is that of the busiest window" {
@@ -111,7 +111,8 @@ test "a routine socket follows its own address to the next launch, and no other"
   for (before, now) in choices {
     first = networked(before, "b1", ["a1", "b1"])
     second = networked(now, none, ["a2", "b2"]).with_routine_of(first)
-    expect second.members.map(member => member.routine.keys()) == [[tcp_to("b1"), tcp_to("b2")], []]
+    expect second.members.map(member => member.passing_sockets.keys())
+      == [[tcp_to("b1"), tcp_to("b2")], []]
   }
 }
 
@@ -119,11 +120,12 @@ test "it follows a listener on every host by its port" {
   any_host = "0".repeat(each(8, 32))
   first = networked([], "0100007F:B001", ["{any_host}:A001", "{any_host}:B001"])
   second = networked([], none, ["{any_host}:A002", "{any_host}:B002"]).with_routine_of(first)
-  expect second.members[0].routine.keys() == [tcp_to("0100007F:B001"), tcp_to("0100007F:B002")]
+  expect second.members[0].passing_sockets.keys()
+    == [tcp_to("0100007F:B001"), tcp_to("0100007F:B002")]
 }
 
 test "an address that's still in use hasn't moved" {
   first = networked(["fixed", "c1"], "fixed", ["a", "b"])
   second = networked(["c2", "fixed"], none, ["a", "b"]).with_routine_of(first)
-  expect second.members[0].routine.keys() == [tcp_to("fixed")]
+  expect second.members[0].passing_sockets.keys() == [tcp_to("fixed")]
 }

@@ -11,7 +11,7 @@ const spin_margin = 30
 
 pub data Watch {
   paused: ProcessId?,
-  whole: Recording,     // This runs from the stop to the end of the recovery.
+  whole: Recording,     // This runs from a sample before the stop to the end of the recovery.
   recovery: Recording,  // This begins once the paused member has been told to go on.
   tail: Recording,      // This is the second half of the recovery. What shows here is lasting.
 }

@@ -33,7 +33,7 @@ pub fn progress(paused: Str, trial: Trial) -> Text {
 
 fn routine_of(member: Member) -> Text {
   var habits = List<Text>()
-  if not member.routine.is_empty() { habits.push("opens sockets") }
+  if not member.passing_sockets.is_empty() { habits.push("opens sockets") }
   if member.runs_helpers { habits.push("runs helpers") }
   if member.restarts { habits.push("restarts") }
   if member.stops { habits.push("stops") }

@@ -158,7 +158,7 @@ pub fn Round.carry_over(self, take baseline: Baseline) -> Baseline {
     held = @sockets_of(member) else continue
     member.steady = connections.take_inventory(member, held).steady
     for inode, link in held {
-      if not member.is_routine(link) { member.steady[inode] = link }
+      if not member.is_routine_socket(link) { member.steady[inode] = link }
     }
   }
 
