@@ -1,4 +1,8 @@
 // A made-up system in simulated time: a sonar, and a helm that reacts when the sonar is stopped.
+//
+// Use it to test a pause or a search: it can be slow to stop a member or resume one behind the
+// tool's back, its helm has several timeouts, and it notes the true pauses and any misuse. For a
+// member's own jobs, or for checks and alarms, use FakeVehicle.
 import sim
 import tasks
 import ./bench { Bench, State, StopMark }

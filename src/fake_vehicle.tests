@@ -1,5 +1,8 @@
 // A made-up vehicle in simulated time, whose parts do the jobs that a test gives them. Its
 // hidden timeouts are nav's, which by default only exits after 300 ms without the imu.
+//
+// Use it to test what's learned and blamed: routines, checks, alarms, and anything that a member
+// does at a given time. Its pauses are always perfect, so to test a pause itself, use FakeBench.
 import sim
 import ./bench { Bench }
 import ./process { Inode, Link, Pid, Process, ProcessId }
@@ -33,6 +36,30 @@ pub type Deed =
 pub type Cue = launch(Int) | trial(Int) | question(Int)
 
 pub data Job { who: Part, deed: Deed, cue: Cue, after: Duration, length: Duration }
+
+pub fn from_launch(
+  launch: Int,
+  who: Part,
+  deed: Deed,
+  length: Duration,
+  after: Duration = 0s,
+) -> Job {
+  Job { who, deed, cue: :launch(launch), after, length }
+}
+
+pub fn in_trial(
+  number: Int,
+  who: Part,
+  deed: Deed,
+  length: Duration,
+  after: Duration = 20ms,
+) -> Job {
+  Job { who, deed, cue: :trial(number), after, length }
+}
+
+pub fn when_asked(number: Int, who: Part, deed: Deed, length: Duration) -> Job {
+  Job { who, deed, cue: :question(number), after: 0s, length }
+}
 
 // How long nav has to go without the imu.
 pub data Timeouts {

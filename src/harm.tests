@@ -2,15 +2,15 @@
 import sim
 import tasks
 import ./bench { Bench, Halt }
-import ./fake_vehicle { Deed, FakeVehicle, Job, Part, Timeouts }
+import ./fake_vehicle { Deed, FakeVehicle, Job, Timeouts, from_launch, in_trial, when_asked }
 import ./quiet { Member }
 import ./report
 import ./rig { Setup }
 import ./round { Check }
 import ./scenes { lasting, passing }
 import ./search { Plan }
-import ./survey { Findings, Request }
-import ./trial { Trial }
+import ./survey { Request }
+import ./surveys { Outcome, surveyed }
 
 const depth = Check { name: "depth", command: "depth" }
 const gauge = Check { name: "gauge", command: "gauge" }
@@ -31,22 +31,6 @@ fn request_with(checks: [Check]) -> Request {
     chosen: ["imu"],
     only_lists: false,
   }
-}
-
-data Outcome { findings: Findings, halt: Halt? }
-
-fn surveyed(request: Request) -> Outcome {
-  sim.set_max_delay(0ms)
-  var findings = Findings {}
-  survey.run(request, edit findings, _ => {}) catch halt { return Outcome { findings, halt } }
-  Outcome { findings, halt: none }
-}
-
-fn Outcome.trials(self) -> List<Trial> { copy @findings.series[0].trials[1..] }
-fn Outcome.text(self) -> Text { report.tolerance_table(@findings.series) }
-
-fn from_launch(launch: Int, who: Part, deed: Deed, length: Duration, after: Duration = 0s) -> Job {
-  Job { who, deed, cue: :launch(launch), after, length }
 }
 
 with Bench = FakeVehicle([])
@@ -179,14 +163,6 @@ test "a quiet time that lacks a member has no round, and counts among the same t
     ) {
   expect surveyed(request_with([gauge])).halt is not none
   expect Bench.run_check.calls.count(call => call.result != :ended(:exited(0))) == 1
-}
-
-fn when_asked(number: Int, who: Part, deed: Deed, length: Duration) -> Job {
-  Job { who, deed, cue: :question(number), after: 0s, length }
-}
-
-fn in_trial(number: Int, who: Part, deed: Deed, length: Duration) -> Job {
-  Job { who, deed, cue: :trial(number), after: 20ms, length }
 }
 
 // Each of these is over within its round, but for being waited for, or else stays for good.

@@ -1,12 +1,12 @@
 // Surveys of a vehicle that does its routine jobs in only some of its quiet times.
-import sim
 import ./bench { Bench, Halt }
-import ./fake_vehicle { Deed, FakeVehicle, Job, Part }
+import ./fake_vehicle { Deed, FakeVehicle, Job, Part, from_launch, in_trial }
 import ./report
 import ./rig { Setup }
 import ./scenes { lasting, passing }
 import ./search { Plan }
 import ./survey { Findings, Request }
+import ./surveys
 import ./trial { Sighting, Trial }
 
 // This pauses the imu for 80, 160 and 320 ms in the first launch, and then for 240 and 280 ms in
@@ -18,32 +18,23 @@ const request = Request {
   only_lists: false,
 }
 
-fn from_launch(launch: Int, who: Part, deed: Deed, length: Duration) -> Job {
-  Job { who, deed, cue: :launch(launch), after: 0s, length }
-}
-
 fn when_quiet(launch: Int, who: Part, deed: Deed, length: Duration) -> Job {
-  Job { ..from_launch(launch, who, deed, length), after: 1200ms }
+  from_launch(launch, who, deed, length, after: 1200ms)
 }
 
-fn in_trial(number: Int, who: Part, deed: Deed, length: Duration, after: Duration = 20ms) -> Job {
-  Job { who, deed, cue: :trial(number), after, length }
-}
-
-fn surveyed(
+// This fails if the survey stops early.
+fn findings_with(
   jobs: [Job],
   plan: Plan = request.plan,
   moves_bus: Bool = false,
   recovery: Duration = 2s,
 ) -> Findings {
-  sim.set_max_delay(0ms)
-  var findings = Findings {}
   with Bench = FakeVehicle(copy jobs, moves_bus) {
-    setup = Setup { ..request.setup, recovery }
-    survey.run(Request { ..request, setup, plan }, edit findings, _ => {})
+    outcome =
+      surveys.surveyed(Request { ..request, setup: Setup { ..request.setup, recovery }, plan })
+    if outcome.halt is some(halt) { fail halt }
+    outcome.findings
   }
-
-  findings
 }
 
 fn Findings.trial(self, number: Int) -> Trial { @series[0].trials[number] }
@@ -55,8 +46,10 @@ fn Findings.quiet_row(self, name: Str) -> Text? {
 }
 
 test "a peak from the first launch isn't a spin in the second" {
-  found =
-    surveyed([when_quiet(1, :logger, :computes, 200ms), in_trial(4, :logger, :computes, 200ms)])
+  found = findings_with([
+    when_quiet(1, :logger, :computes, 200ms),
+    in_trial(4, :logger, :computes, 200ms),
+  ])
   expect found.trial(4) == Trial { number: 4, launch: 2, planned: 240, length: 240, sightings: [] }
   expect report.tolerance_table(found.series) == """
     PAUSED  REACTION   TOLERATED  HARMFUL  AFTERWARD  CONTRADICTED
@@ -66,14 +59,16 @@ test "a peak from the first launch isn't a spin in the second" {
 }
 
 test "a relaunch that's still computing after it has settled doesn't hide an endless spin" {
-  found =
-    surveyed([from_launch(2, :nav, :computes, 1300ms), in_trial(4, :nav, :computes, 1h, 200ms)])
+  found = findings_with([
+    from_launch(2, :nav, :computes, 1300ms),
+    in_trial(4, :nav, :computes, 1h, 200ms),
+  ])
   expect found.trial(4).launch == 2 and found.trial(4).sightings == [lasting("nav", :spins)]
   expect found.trial(5).launch == 3
 }
 
 test "a helper from the first launch isn't lasting harm in the second" {
-  found = surveyed([
+  found = findings_with([
     when_quiet(1, :logger, :runs("df"), 300ms),
     in_trial(4, :logger, :runs("df"), 300ms, after: 1500ms),
   ])
@@ -82,7 +77,7 @@ test "a helper from the first launch isn't lasting harm in the second" {
 }
 
 test "a passing socket from the first launch isn't a reconnection in the second" {
-  found = surveyed([
+  found = findings_with([
     when_quiet(1, :logger, :opens_socket, 500ms),
     in_trial(4, :logger, :opens_socket, 500ms),
   ])
@@ -90,7 +85,7 @@ test "a passing socket from the first launch isn't a reconnection in the second"
 }
 
 test "nor is it if the usual address is a new one in each launch" {
-  found = surveyed(
+  found = findings_with(
     [when_quiet(1, :logger, :opens_socket, 500ms), in_trial(4, :logger, :opens_socket, 500ms)],
     moves_bus: true,
   )
@@ -98,7 +93,7 @@ test "nor is it if the usual address is a new one in each launch" {
 }
 
 test "a passing socket doesn't excuse the loss of the steady one" {
-  found = surveyed([
+  found = findings_with([
     when_quiet(1, :logger, :opens_socket, 500ms),
     in_trial(4, :logger, :closes_socket, 1h),
   ])
@@ -107,7 +102,7 @@ test "a passing socket doesn't excuse the loss of the steady one" {
 
 test "a reconnection from the first launch isn't blamed in the second, and excuses nobody else" {
   after = each(20ms, 1500ms)  // The later one is in the second half of the recovery.
-  found = surveyed(
+  found = findings_with(
     [
       when_quiet(1, :logger, :reconnects, 0s),
       in_trial(4, :logger, :reconnects, 0s, after),
@@ -123,26 +118,30 @@ test "a passing socket that outlasts a later quiet time isn't a lost connection 
     when_quiet(1, :logger, :opens_socket, 500ms),
     from_launch(2, :logger, :opens_socket, 3500ms),
   ]
-  expect surveyed(jobs).trial(4).sightings == []
-  expect surveyed(jobs + [in_trial(4, :logger, :closes_socket, 1h)]).trial(4).sightings
+  expect findings_with(jobs).trial(4).sightings == []
+  expect findings_with(jobs + [in_trial(4, :logger, :closes_socket, 1h)]).trial(4).sightings
     == [lasting("logger", :drops)]
 }
 
 test "a connection that was only made late doesn't excuse a reconnection" {
-  found =
-    surveyed([from_launch(1, :logger, :closes_socket, 2s), in_trial(4, :logger, :reconnects, 0s)])
+  found = findings_with([
+    from_launch(1, :logger, :closes_socket, 2s),
+    in_trial(4, :logger, :reconnects, 0s),
+  ])
   expect found.trial(4).sightings == [passing("logger", :reopens)]
 }
 
 test "a helper from the second launch is routine in the fourth, and is in the quiet table" {
-  found =
-    surveyed([when_quiet(2, :logger, :runs("df"), 300ms), in_trial(8, :logger, :runs("df"), 300ms)])
+  found = findings_with([
+    when_quiet(2, :logger, :runs("df"), 300ms),
+    in_trial(8, :logger, :runs("df"), 300ms),
+  ])
   expect found.trial(8).launch == 4 and found.trial(8).sightings == []
   expect found.quiet_row("logger") == "logger 0% 1 runs helpers logger"
 }
 
 test "a helper excuses neither another program nor another member" {
-  found = surveyed([
+  found = findings_with([
     when_quiet(1, :logger, :runs("df"), 300ms),
     in_trial(4, :logger, :runs("alarm"), 1s),
     in_trial(4, :nav, :runs("df"), 1s),
@@ -152,7 +151,7 @@ test "a helper excuses neither another program nor another member" {
 }
 
 test "a peak stays with its own copy when the copies start in another order" {
-  found = surveyed([
+  found = findings_with([
     when_quiet(1, :left_motor, :computes, 200ms),
     in_trial(4, :left_motor, :computes, 200ms),
     in_trial(4, :right_motor, :computes, 200ms),
@@ -161,7 +160,7 @@ test "a peak stays with its own copy when the copies start in another order" {
 }
 
 test "a quiet time that's thrown away teaches nothing" {
-  found = surveyed([
+  found = findings_with([
     from_launch(2, :nav, :computes, 3s),
     from_launch(2, :imu, :is_absent, 2s),
     in_trial(4, :nav, :computes, 200ms),
@@ -172,13 +171,15 @@ test "a quiet time that's thrown away teaches nothing" {
 }
 
 test "a trial stands even if a later quiet time shows its job" {
-  found =
-    surveyed([in_trial(1, :logger, :computes, 200ms), when_quiet(2, :logger, :computes, 200ms)])
+  found = findings_with([
+    in_trial(1, :logger, :computes, 200ms),
+    when_quiet(2, :logger, :computes, 200ms),
+  ])
   expect found.trial(1).sightings == [passing("logger", :spins)]
 }
 
 test "a passing socket in another relaunch doesn't let off one that lacks a connection" {
-  expect surveyed([
+  expect findings_with([
     when_quiet(2, :logger, :opens_socket, 500ms),
     from_launch(3, :logger, :closes_socket, 1h),
   ]) fails Halt.trouble(
@@ -187,8 +188,8 @@ test "a passing socket in another relaunch doesn't let off one that lacks a conn
 }
 
 test "a relaunch has three quiet times to come up in" {
-  expect surveyed([from_launch(2, :imu, :is_absent, 4500ms)]).trial(4).launch == 2
-  expect surveyed([from_launch(2, :imu, :is_absent, 5500ms)]) fails Halt.trouble(_)
+  expect findings_with([from_launch(2, :imu, :is_absent, 4500ms)]).trial(4).launch == 2
+  expect findings_with([from_launch(2, :imu, :is_absent, 5500ms)]) fails Halt.trouble(_)
 }
 
 test "a survey that breaks off just after a relaunch shows what that taught"
@@ -237,7 +238,7 @@ test "a member spins if its recovery is 30% of a core busier than any long stret
     expected.push(Sighting { ..passing("logger", :spins), is_lasting })
   }
 
-  expect surveyed(jobs, two_launches, recovery: recovery).trial(2).sightings == expected
+  expect findings_with(jobs, two_launches, recovery: recovery).trial(2).sightings == expected
 }
 
 test "a member that computes for 1 s in every 1.9 s is never blamed" (phases: [Tenths; 2]) {
@@ -249,7 +250,7 @@ test "a member that computes for 1 s in every 1.9 s is never blamed" (phases: [T
     }
   }
 
-  found = surveyed(jobs, two_launches)
+  found = findings_with(jobs, two_launches)
   expect [1, 2].all(number => found.trial(number).sightings == [lasting("nav", :exits)])
 }
 
@@ -346,7 +347,7 @@ test "a trial blames a job unless a quiet time that was used has shown it" (
 
   // Each of the two lengths is tried up to four times, and the longer one ends a launch.
   found =
-    surveyed(jobs, Plan { shortest: 160, longest: 320, precision: 160, repeats: 4 }, moves_bus)
+    findings_with(jobs, Plan { shortest: 160, longest: 320, precision: 160, repeats: 4 }, moves_bus)
   trials = found.series[0].trials[1..]
   expect trials.any(done => done.launch == 4)
 
