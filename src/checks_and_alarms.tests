@@ -1,4 +1,4 @@
-// Surveys of a vehicle whose team has said what harm looks like.
+// Surveys of a vehicle whose team has given checks and alarms.
 import sim
 import tasks
 import ./bench { Bench, Halt }
