@@ -1,6 +1,156 @@
-// Draws the processes that come and go below a logger, and checks which of them are blamed.
+// Checks which of the processes that come and go in a trial are blamed.
 import ./process { Pid, Process }
-import ./scenes { id, lasting, record, running }
+import ./reactions
+import ./scenes { baseline_of, id, lasting, passing, record, running, seen_in, watch_of }
+
+// A watchdog and its paused sonar, with whatever else is there from 300 ms until `end`.
+fn watched(at: Duration, end: Duration, others: [Process]) -> List<Process> {
+  all: List<Process> = [running(10, "watchdog"), running(11, "sonar", 10)]
+  if 300ms <= at < end { all + others } else { all }
+}
+
+test "a replacement is lasting if it stays beside the original" {
+  expect seen_in(at => watched(at, 1h, [running(20, "sonar", 10)]))
+    == [lasting("watchdog", :replaces("sonar"))]
+  expect seen_in(at => watched(at, 320ms, [running(20, "sonar", 10)]))
+    == [passing("watchdog", :replaces("sonar"))]
+}
+
+test "a replacement that gives up at once counts, even if its starter runs helpers" {
+  expect seen_in(at => {
+    var all = watched(at, 360ms, [running(20, "sonar", 10)])
+    all[0].child_faults = at / 100ms
+    all
+  }) == [passing("watchdog", :replaces("sonar"))]
+}
+
+test "a replacement is found behind a wrapper, and after its starter has let go of it" {
+  expect seen_in(at => watched(at, 1h, [running(20, "sh -c x", 10), running(21, "sonar", 20)]))
+    == [lasting("watchdog", :replaces("sonar"))]
+  expect seen_in(at => watched(at, 1h, [running(21, "sonar", 1)]))
+    == [lasting("(unknown)", :replaces("sonar"))]
+}
+
+test "a replacement is matched to the copy that has its arguments" {
+  expect seen_in(at => {
+    if at < 300ms {
+      [running(10, "watchdog"), running(11, "motor left", 10), running(12, "motor right", 10)]
+    } else {
+      [
+        Process { ..running(10, "watchdog"), child_faults: 9 },
+        running(11, "motor left", 10),
+        running(20, "motor right", 10),
+      ]
+    }
+  }) == [lasting("motor/2", :exits), lasting("watchdog", :replaces("motor/2"))]
+}
+
+test "any other program is named if it stays long enough" {
+  expect seen_in(at => watched(at, 1h, [running(20, "surface", 10)]))
+    == [lasting("watchdog", :starts("surface"))]
+  expect seen_in(at => watched(at, 340ms, [running(20, "env", 10)]))
+    == [passing("watchdog", :runs_briefly)]
+}
+
+test "a child that no sample caught is noticed, unless it's a member that exited" {
+  expect seen_in(at => [
+    Process { ..running(10, "watchdog"), child_faults: if at < 300ms { 0 } else { 9 } },
+  ]) == [passing("watchdog", :runs_briefly)]
+  expect seen_in(at => {
+    if at < 300ms {
+      watched(at, 0s, [])
+    } else {
+      [Process { ..running(10, "watchdog"), child_faults: 9 }]
+    }
+  }) == [lasting("sonar", :exits)]
+}
+
+test "a process that shows anywhere in the tail is lasting, even if no sample caught it" {
+  expect seen_in(at => watched(at, 1100ms, [running(20, "surface", 10)]))
+    == [lasting("watchdog", :starts("surface"))]
+  expect seen_in(at => [
+    Process { ..running(10, "watchdog"), child_faults: if at < 1100ms { 0 } else { 9 } },
+  ]) == [lasting("watchdog", :runs_briefly)]
+}
+
+// A watchdog that runs `program` from 300 ms to `end`, and collects a child at each of `reapings`.
+fn reaping(at: Duration, program: Str, end: Duration, reapings: [Duration]) -> List<Process> {
+  var all = watched(at, end, [running(20, program, 10)])
+  all[0].child_faults = reapings.count(time => time <= at)
+  all
+}
+
+test "quick processes in the tail are lasting, even if an earlier one was caught" {
+  expect seen_in(at => reaping(at, "ping", 400ms, [400ms, 800ms, 1200ms, 1600ms]))
+    == [lasting("watchdog", :runs_briefly)]
+}
+
+test "a child that's only collected in the tail isn't another one" {
+  expect seen_in(at => reaping(at, "alarm", 700ms, [1500ms]))
+    == [passing("watchdog", :starts("alarm"))]
+}
+
+test "the end of an ignored program isn't a short-lived process" {
+  baseline = quiet.learn(record(-1s, -20ms, at => watched(at, 0s, [])), ["backup"])
+  expect reactions.judge(baseline, watch_of(at => reaping(at, "backup", 700ms, [700ms]))) == []
+}
+
+test "an ignored program isn't a reaction, even if no quiet time showed it" {
+  others = [running(20, "backup", each(10, 1))]
+  baseline = quiet.learn(record(-1s, -20ms, at => watched(at, 1h, others)), ["backup"])
+  expect reactions.judge(baseline, watch_of(at => watched(at, 1h, others))).is_empty()
+}
+
+test "nor is what an ignored program runs" {
+  others = [running(20, "backup", 10), running(21, "sh", 20), running(22, "tar", 21)]
+  baseline = quiet.learn(record(-1s, -20ms, at => watched(at, 1h, others)), ["backup"])
+  expect reactions.judge(baseline, watch_of(at => watched(at, 1h, others))).is_empty()
+}
+
+test "routine helpers aren't a reaction, even when one is caught before it becomes its program" {
+  expect seen_in(at => [
+    running(10, "sh loop.sh"),
+    running(11, "sh loop.sh"),
+    running(100 + at / 300ms, "sleep 0.3", 10),
+    if at == 500ms { running(20, "sh loop.sh", 10) } else { running(500 + at / 20ms, "date", 10) },
+  ]).is_empty()
+}
+
+test "a routine helper isn't blamed by a trial that begins after its starter has ended" {
+  expect seen_in(at => {
+    if -900ms <= at < -800ms {
+      [running(10, "logger"), running(20, "sh", 10), running(21, "upload", 20)]
+    } else if -800ms <= at < 500ms {
+      [running(10, "logger"), running(21, "upload")]
+    } else {
+      [running(10, "logger")]
+    }
+  }) == []
+}
+
+test "nor by one that ends before it has become its last program" {
+  expect seen_in(at => {
+    if -900ms <= at < -400ms {
+      [running(10, "logger"), running(20, if at < -500ms { "sh job.sh" } else { "upload" }, 10)]
+    } else if at >= 1700ms {
+      [running(10, "logger"), running(21, "sh job.sh", 10)]
+    } else {
+      [running(10, "logger")]
+    }
+  }) == []
+}
+
+test "a new program isn't excused by the routine shell that runs it" {
+  expect seen_in(at => {
+    if -900ms <= at < -800ms {
+      watched(at, 0s, []) + [running(20, "sh -c df", 10), running(21, "df", 20)]
+    } else {
+      watched(at, 1h, [running(22, "sh -c surface", 10), running(23, "surface", 22)])
+    }
+  }) == [lasting("watchdog", :starts("surface"))]
+}
+
+// The rest of this file draws the processes.
 
 table Stay | time: Duration {
   fleeting | 5ms

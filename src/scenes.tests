@@ -1,5 +1,7 @@
-// Helpers that make up samples of a system.
+// Helpers that make up samples of a system, and judge them.
 import ./process { Inode, Link, Pid, Process, ProcessId }
+import ./quiet { Baseline }
+import ./reactions { Watch }
 import ./recording { Recording }
 import ./trial { Kind, Millis, Reaction, Sighting, Trial }
 
@@ -25,6 +27,21 @@ pub fn record(from: Duration, to: Duration, scene: fn(Duration) -> List<Process>
   }
 
   recorded
+}
+
+// A scene is quiet before time 0. The trial ends at 2 s, and its tail begins at 1 s. The paused
+// process is number 11.
+pub fn baseline_of(scene: fn(Duration) -> List<Process>) -> Baseline {
+  quiet.learn(record(-1s, -20ms, scene), [])
+}
+
+pub fn watch_of(scene: fn(Duration) -> List<Process>) -> Watch {
+  whole = record(0s, 2s, scene)
+  Watch { paused: id(11), whole, recovery: whole, tail: record(1s, 2s, scene) }
+}
+
+pub fn seen_in(scene: fn(Duration) -> List<Process>) -> List<Sighting> {
+  reactions.judge(baseline_of(scene), watch_of(scene))
 }
 
 pub fn passing(who: Str, kind: Kind) -> Sighting {
