@@ -16,6 +16,10 @@ pub fn running(pid: Pid, command: Str, parent: Int = 1, sockets: [(Inode, Link)]
   }
 }
 
+pub fn helm_with(sockets: [(Inode, Link)]) -> List<Process> {
+  [running(10, "helm", sockets: sockets)]
+}
+
 pub fn tcp_to(address: Str) -> Link { Link { protocol: :tcp, side: :outgoing, address } }
 
 // Records a sample every 20 ms, from one time up to another.
