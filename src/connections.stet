@@ -222,6 +222,8 @@ fn has_extra(member: Member, held: Map<Inode, Link>) -> Bool {
 
   var unfilled = take find_gone(member, held).lost, surplus = Map<(Protocol, Side), Int>()
   for link in fresh {
+    invariant surplus.is_empty() or any other in fresh { not member.is_routine_socket(other) }
+
     if not member.is_routine_socket(link) {
       surplus.increment((link.protocol, link.side))
     } else if unfilled.find(link) is some(at) {

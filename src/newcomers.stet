@@ -225,6 +225,21 @@ fn Brood.reactions(
 
   var replacements = List<(Kind, Life)>(), programs = List<Life>()
   for at, life in @lives {
+    invariant every shown in replacements { @can_be_blamed(baseline, shown.0, absent) }
+    invariant every program in programs {
+      @can_be_blamed(baseline, :starts(program.program()), absent)
+        and (program.seen.is_settled() or @can_be_blamed(baseline, :runs_briefly, absent))
+    }
+
+    invariant if @starter is some(member) {
+      replacements.size + programs.size > 0 or every index, done in @lives[..at] {
+        member.helpers.programs.has(done.program())
+          or not done.seen.is_settled()
+          or baseline.bystanders.has(done.id)
+          or (index > 0 and @excused.has(done.id))
+      }
+    }
+
     match @role_of(at, baseline, absent) {
       :blameless => {}
       :replacement(name) => replacements.push((:replaces(name), life))
@@ -234,7 +249,10 @@ fn Brood.reactions(
 
   // A new program may count as part of a replacement, or of the new program that ran it.
   var others = List<(Kind, Life)>()
-  for life in take programs {
+  for at, life in programs {
+    invariant every shown in others { @can_be_blamed(baseline, shown.0, absent) }
+    invariant at == 0 or replacements.size + others.size > 0
+
     if replacements.any(((_, replacement)) => is_part_of(replacement, life, whole)) { continue }
     kind: Kind = match others.first_where(((_, elder)) => elder.id == life.parent) {
       some((:starts(program), _)) => :starts(program)
