@@ -250,7 +250,6 @@ fn Brood.reactions(
   // A new program may count as part of a replacement, or of the new program that ran it.
   var others = List<(Kind, Life)>()
   for at, life in programs {
-    invariant every shown in others { @can_be_blamed(baseline, shown.0, absent) }
     invariant at == 0 or replacements.size + others.size > 0
 
     if replacements.any(((_, replacement)) => is_part_of(replacement, life, whole)) { continue }

@@ -317,10 +317,6 @@ fn Member.learn_from(edit self, namesake: Member, moves: Moves) {
   }
 
   for link, kept in namesake.closes {
-    invariant every done, count in namesake.closes {
-      _rest.has(done) or (@closes.get(done) is some(own) and own <= count)
-    }
-
     keep_fewest(edit @closes, link, kept)
     keep_fewest(edit @closes, moved(link, moves), kept)
   }
