@@ -31,8 +31,6 @@
 These are the ones that neither SPEC.md nor README.md gives.
 
 ### Members and launches
-- A member is a process that's there for the whole quiet time. It's named for its program, or for an
-  interpreter's script. Copies are `motor/1` and `motor/2`, and `--pause motor` means all of them.
 - After a relaunch, copies keep their names, and so their routines, by their arguments, or else by
   their order.
 - A relaunch has three quiet times to show the same members, with as many steady sockets, and then
@@ -42,28 +40,24 @@ These are the ones that neither SPEC.md nor README.md gives.
 - Ctrl-Z is ignored.
 
 ### Pauses and ranges
-- A pause is SIGSTOP and SIGCONT, so a member's parent can notice it at once.
 - A member gets 5 s for its stop to be confirmed. One that's already stopped when its pause is due,
   in even one thread, first gets 5 s to run again, and is sent no signal if it doesn't. If either
   wait runs out, its search is unfinished, and the survey goes on after a relaunch.
-- If the trial with no pause shows a reaction, the survey is refused. That trial is the tolerated
-  end of a range whose shortest pause already did harm.
-- When trials disagree, the harmful end of the range is the shortest pause that ever caused the
-  reaction. Longer pauses that didn't are the contradictions.
+- The trial with no pause is the tolerated end of a range whose shortest pause already did harm.
 - A trial counts neither for nor against a reaction that it may have hidden: the member exited,
   restarted or lost the connection for good, or someone else ended the pause. Only the last of those
   hides a failed check or an alarm. It makes no difference if the reaction that hid it was expected.
 
 ### Reactions
-- A reaction is lasting if it can still be seen in the second half of the recovery. In detail:
-  - A restart always is.
-  - A spin that was found by its average is, if that half alone is as busy.
-  - A retry is if it's opened or accepted in that half, however many connections the member keeps.
-    An earlier one isn't, if the member has as many as it had all through that half. One clean
-    reconnection in that half shows as a lost connection too.
-  - A new connection or program that isn't routine is, if it's there when the recovery ends and
-    lives 200 ms in all. The tool only watches longer while that could change what the trial shows,
-    and only for how long such a one lives and what it turns out to be.
+- Whether a reaction is lasting goes by the second half of the recovery, with these details:
+  - A restart is always lasting.
+  - A spin that was found by its average is lasting if that half alone is as busy.
+  - A retry is lasting if it's opened or accepted in that half, however many connections the member
+    keeps. An earlier one isn't, if the member has as many as it had all through that half. One
+    clean reconnection in that half shows as a lost connection too.
+  - A new connection or program that isn't routine is lasting if it's there when the recovery ends,
+    and lives 200 ms in all. The tool only watches longer while that could change what the trial
+    shows, and only for how long such a one lives and what it turns out to be.
 - "Exits" includes being killed. If a paused member is killed, its pause still runs its full length.
 - A member "is resumed by another process" if it ran at all during its pause, even if it was then
   stopped again or exited. Dying isn't running.

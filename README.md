@@ -1,58 +1,95 @@
 # stallprobe
 
-How long a pause does your system survive? stallprobe launches it, learns its quiet behavior, and
-then freezes one process at a time for growing intervals. Through /proc it watches for members that
-exit, restart, spin, get stopped, reopen connections or start a replacement, and narrows down the
-pause at which each reaction begins. Your own checks and alarms can show it other harm. It needs
-Linux 5.14 or later, and no privileges.
+How long a pause does your system survive? A system of several processes, such as a robot's control
+software, is full of timeouts that nobody has written down. stallprobe finds them. It launches your
+system, freezes one process at a time for longer and longer, and watches through /proc what the
+others do about it. Then it prints the length of pause at which each reaction begins.
 
-A connection is a socket or a terminal, such as a serial port or a pseudo-terminal. What's said of
-sockets, here and in the tool's output, goes for terminals too. The tool never opens one.
+It needs Linux 5.14 or later, and no privileges. It really stops and kills processes, so use it on a
+bench and not on a vehicle in the water.
 
-It really stops and kills processes, so use it on a bench and not on a vehicle in the water.
+## How it works
+You give the tool the command that starts your system. One run of the tool is a **survey**.
+
+1. The tool launches the system and gives it a second to start. Then it watches for a **quiet
+   time**, in which nobody is paused.
+2. Each process that's there for the whole quiet time is a **member**. One that comes or goes is a
+   **helper**. Whatever a member does in a quiet time is its **routine**, and is never blamed on a
+   pause. That includes its peak CPU use, its helpers, and the sockets that it opens and closes.
+3. In a **trial**, the tool pauses one member with SIGSTOP, and resumes it with SIGCONT. It goes on
+   watching for a while afterward, which is the **recovery**.
+4. A **reaction** is something in a trial that isn't routine. A member may exit, restart, spin, be
+   stopped or resumed by another process, reopen, lose or add a connection, or start a replacement
+   or another program. A connection is a socket or a terminal, such as a serial port.
+5. A reaction is **lasting** if it can still be seen in the second half of the recovery. The system
+   is then relaunched, with a new quiet time, so that the next trial doesn't run on a damaged one.
+
+Each member's pauses double from trial to trial, and then the tool narrows down where each reaction
+begins. Before any of that, it makes one trial with no pause, and refuses to go on if that shows a
+reaction.
 
 ## Running it
+The folder demo/ has a pretend vehicle, in which a sonar feeds a helm, and the helm drives the
+thrusters. These commands build the tool and survey the demo, which needs Python 3:
 
     stet release -o out/stallprobe
-    out/stallprobe --list python3 demo/launch.py
     out/stallprobe --longest 2s python3 demo/launch.py
 
-`--list` shows the members and pauses nobody. The last command takes about four minutes, prints each
-trial on standard error, and ends with a table like this:
+The survey takes about four minutes, and prints each trial on standard error. It ends with two
+tables, whose numbers and paths will be a little different on your machine:
 
+    Quiet behavior
+    MEMBER        PEAK CPU  SOCKETS  ROUTINE  COMMAND
+    launch.py           9%        1  -        python3 demo/launch.py
+    sonar.py            9%        2  -        /usr/bin/python3 /rov/demo/sonar.py 3
+    helm.py             4%        1  -        /usr/bin/python3 /rov/demo/helm.py 46237
+    thrusters.py        9%        0  -        /usr/bin/python3 /rov/demo/thrusters.py
+
+    Tolerances
     PAUSED        REACTION                                     TOLERATED  HARMFUL  AFTERWARD  CONTRADICTED
-    launch.py     none seen                                      2001 ms        -  -          -
-    sonar.py      helm.py spins                                   211 ms   220 ms  passes     by 1 trial
+    launch.py     none seen                                      2000 ms        -  -          -
+    sonar.py      helm.py spins                                   210 ms   220 ms  passes     no
     sonar.py      sonar.py accepts a new connection               481 ms   501 ms  passes     no
     sonar.py      helm.py reopens a connection                    481 ms   501 ms  passes     no
     sonar.py      sonar.py exits                                  981 ms  1001 ms  LASTING    no
     sonar.py      launch.py starts a replacement for sonar.py     981 ms  1001 ms  LASTING    no
-    helm.py       thrusters.py exits                              281 ms   300 ms  LASTING    no
+    helm.py       thrusters.py exits                              280 ms   300 ms  LASTING    no
     thrusters.py  none seen                                      2000 ms        -  -          -
+
+The first table lists the members, with each one's highest CPU use when quiet, the number of
+connections that it keeps open, and its other routines. Look at it first, to see that no part of
+your system is missing. With `--list`, the tool prints only that table, within a few seconds.
+
+The second table is the answer. Its helm.py row says that the helm can stall for 280 ms, but that
+after 300 ms the thrusters exit, and don't come back.
+
+| Column | What it says |
+|-|-|
+| PAUSED | This member was paused. |
+| REACTION | This is what happened, and to whom. "None seen" means that no trial showed anything. |
+| TOLERATED | A pause of this length didn't cause the reaction. |
+| HARMFUL | This is the shortest pause that did, so the hidden timeout is between the two. |
+| AFTERWARD | The reaction either passes or is LASTING. |
+| CONTRADICTED | This counts the trials that were at least as long as HARMFUL, but didn't show it. |
+
+Trials often disagree near a threshold, since a timeout starts at the last heartbeat and not at the
+stop. They're then listed under the table, like this:
 
     Trials of sonar.py disagree on whether helm.py spins:
       yes after 220 ms (trial 28), 221 ms (trial 26), 240 ms (trial 24)
       no after 240 ms (trial 20)
 
-Each row is one reaction, which begins between its two pauses. LASTING damage was still there in the
-second half of the recovery time, and the system is relaunched after it. Trials often disagree near
-a threshold, since a timeout starts at the last heartbeat and not at the stop.
-
-Each launch begins with a quiet time, and whatever is routine in one stays routine for the rest of
-the survey: a member's peak CPU, helpers, restarts, stops and passing sockets, and programs that
-come and go below no member. The table of quiet behavior shows each member's highest peak, and its
-routines from any launch. A quiet time that's thrown away, because the relaunch hadn't come up yet,
-teaches nothing.
-
+### Options
 | Option | Default | |
 |-|-|-|
-| `-p`, `--pause MEMBER` | all | Pause only this member. It can be repeated |
+| `--list` | | Show the members and their quiet behavior, and pause nobody |
+| `-p`, `--pause MEMBER` | all | Pause only this member, or all the copies of this program. It can be repeated |
 | `--shortest`, `--longest` | 10ms, 5s | Pauses double from one to the other |
 | `--precision` | 20ms | Narrow each range to this width |
 | `--repeats` | 2 | Try each end of a range this many times |
 | `--settle` | 1s | How long the system takes to start |
-| `--learn` | 2s | How long to learn after each launch. Make it longer than the system's slowest cycle |
-| `--recovery` | 2s | How long to watch after a pause, or up to 200 ms more to see whether a new connection or program stays. A later reaction is blamed on the next trial |
+| `--learn` | 2s | The length of a quiet time. Make it longer than the system's slowest cycle |
+| `--recovery` | 2s | The length of a recovery. The tool may watch for up to 200 ms more, to see whether a new connection or program stays |
 | `--ignore PROGRAM` | | Neither pause nor watch this program, such as a script's long `sleep`. Give its name, and not its path |
 | `--check NAME=COMMAND` | | A line for `sh` that has to pass after each trial. It can be repeated |
 | `--check-timeout` | 2s | How long a check may take |
@@ -61,18 +98,31 @@ teaches nothing.
 | `--log FILE` | | Add the output of the system and the checks to this file. Otherwise it's discarded |
 | `-q`, `--quiet` | | Don't print each trial |
 
-It exits with 0 if the survey finished, whatever it found, 1 if it couldn't finish, 2 for a wrong
-command line and 3 if the report couldn't be written. Ctrl-C shuts the system down and prints what
-has been found so far. If the tool is killed, its helper process, stet-exec, kills the system. If
-that helper is killed, the tool stops and kills the processes that it has seen. Parts of the system
-can be left behind if both are killed, or if the helper is killed during `--settle` or a round's
-rest. Each check has a helper of its own, which works in the same way. The log passes through the
-tool, so it can lack its last lines if the tool is killed.
+### The fine points
+A member is named for its program, or for an interpreter's script. Copies of one program are
+numbered, as in `motor/1` and `motor/2`. Since a pause is a real stop, a member's parent can notice
+it at once.
+
+Whatever is routine in one launch stays routine for the rest of the survey, and the quiet table
+shows the routines of every launch. That goes for a member's restarts and stops too, and for
+programs that come and go below no member. A quiet time that's thrown away, because the relaunch
+hadn't come up yet, teaches nothing.
+
+What's said of sockets, here and in the tool's output, goes for serial ports and pseudo-terminals
+too. The tool never opens one.
+
+The tool exits with 0 if the survey finished, whatever it found. It exits with 1 if it couldn't
+finish, with 2 for a wrong command line, and with 3 if the report couldn't be written. Ctrl-C shuts
+the system down and prints what has been found so far.
+
+If the tool is killed, a process of its own called stet-exec kills the system. If stet-exec is
+killed, the tool stops and kills the processes that it has seen. Each check has its own stet-exec,
+which works in the same way.
 
 ## Expected reactions
-In the demo, helm is meant to reconnect, and the launcher is meant to replace a silent sonar. Say
-so, and the time and the table go to the surprises. This takes about half as many trials, and under
-a minute:
+In the demo, the helm is meant to reconnect, and the launcher is meant to replace a silent sonar. Say
+so with `--expect`, and the tool spends its time and its table on the surprises. This example takes
+about half as many trials as it would without that, and under a minute:
 
     out/stallprobe -p sonar.py --longest 2s \
       --expect 'helm.py reopens a connection' --expect 'sonar.py accepts a new connection' \
