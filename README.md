@@ -179,7 +179,7 @@ An **alarm** is text that appears, with its case, in the system's standard outpu
 | A relaunch's quiet time and its round | throws that quiet time away | stops the tool with 1, unless it's thrown away |
 | `--settle` and shutdown | isn't run | is ignored |
 
-Their limits:
+Checks and alarms have limits of their own:
 - A check misses harm that's over before its round.
 - What a check causes after the rest can be blamed on the next pause, as when a member closes the
   check's connection a second later.
@@ -195,44 +195,122 @@ Their limits:
   almost the same moment can change places. That goes for a check's lines too.
 
 ## What it can't see
-- Processes that aren't descendants of the command, such as those that systemd or Docker starts.
-- Harm that doesn't show in /proc, such as a wrong output or a member that waits forever, unless a
-  check or an alarm shows it.
-- Pipes, since only sockets and terminals count as connections.
-- That a member is left stopped, if any quiet time has shown it stopped or it's under a debugger.
-- A stop that the system sends to a member during its pause, or at the same moment. The end of the
-  pause undoes that too. A member that's stopped already is left alone, and its search is unfinished
-  unless it runs again within 5 s.
-- That a paused member was resumed, if it then exits before the next sample. Nor if it's under a
-  debugger or strace, and is stopped again by then. And where the kernel wouldn't let the tool trace
-  a member, a busy machine can very rarely make it look resumed when it wasn't.
-- A terminal that's reopened between two samples, or opened again while it's still held. Nor one
-  whose device file isn't directly in /dev or /dev/pts, though a link to it may be anywhere.
-- State that doesn't show in /proc, such as a count of retries. It can carry into the next trial,
-  since the system isn't relaunched after a reaction that passes, such as a clean reconnection.
-- A spin that uses under 60 ms of CPU, so a spin's threshold reads about that much late. Nor one in
-  a single-threaded member that already uses over 70% of a core.
-- That a spin or the loss of a swapped connection has begun, if the recovery ends too soon to tell
-  it from routine. The next trial is then blamed, so give `--recovery` some room.
-- A retry by a member that has no steady connection, or one that's over between samples. Those are
-  20 ms apart, or more if the system has hundreds of processes or descriptors.
-- A replacement whose starter routinely runs the same program, if it has other arguments than the
-  original, is gone within 200 ms or has a whole command that's routine too. Nor any that's gone
-  within 200 ms, if both its starter and the original run helpers.
-- The name of a process that's over between samples, so `--ignore` can't excuse one. Nor that it ran
-  at all, if its parent ignores SIGCHLD.
-- A restart of a member whose sockets are hidden, or maybe of one that runs under a debugger.
-- The reopening of a connection that a quiet time has shown the member closing by itself. Nor its
-  loss, unless one has shown it replaced, and none has shown the member without it for 100 ms.
-- That a connection to a passing listener is routine, if that has a new port each time. Nor which
-  listener on a picked port was lost, while a passing one that outlasted a quiet time is still open.
-- An extra listener on a picked port, or an extra pseudo-terminal, in a member with passing ones.
-- That a job is routine, before any quiet time has shown it. Until then it can be blamed on a pause,
-  and those trials stand. Make `--learn` longer than the system's slowest cycle.
-- That a launch is still starting, once all its members are there. A burst of CPU or a connection
-  that comes after `--settle` is taken for routine, and can hide that member's short spins, retries
-  or leaks for the rest of the survey. A burst hides an endless spin too, if it fills over 70% of
-  half a recovery, or of a quiet time if that's shorter.
+"None seen" doesn't mean that a pause did no harm, and a row can be misleading. The likeliest
+reasons come first, both among these groups and within each.
+
+### Harm that doesn't show in /proc
+A check or an alarm is the way to show the tool any of these.
+- It can't see a wrong output, or a member that waits forever.
+- It doesn't follow pipes, since only sockets and terminals count as connections.
+- It can't tell that a connection is dead while both ends keep it open, as after a `shutdown`.
+- It can't see a member's own state, such as a count of timeouts. The system isn't relaunched after
+  a reaction that passes, so that state carries into the next trial. A member that exits at its
+  third timeout of 200 ms gets a range at whichever pause came third, with no contradiction. Have a
+  check fail as soon as the count has gone up.
+
+### Members and their names
+- The tool only sees descendants of the command, and not what systemd or Docker starts for it. Have
+  the command start those programs itself.
+- A process that starts just after `--settle` is taken for a helper, so it's never paused and its
+  exit isn't reported. The only sign is that it's missing from the quiet table. Raise `--settle`.
+- Copies with the very same command are told apart by their order. If that changes between launches,
+  one row mixes the trials of both, and its range may be neither's. Give each its own argument.
+- A member whose title keeps changing, as in "nav: 261 frames", has another name after a relaunch.
+  The survey then stops with 1, and no range is narrowed. Keep its title fixed on the bench.
+- A script that's a folder has an empty name if it's run as `python3 nav/`. Leave out the slash.
+
+### Telling routine from reaction
+- A job isn't routine until a quiet time has shown it. Before then it can be blamed on a pause, and
+  those trials stand. Make `--learn` longer than the system's slowest cycle.
+- The tool can't tell that a launch is still starting, once all its members are there. A burst of
+  CPU or a connection that comes after `--settle` is taken for routine, and can hide that member's
+  short spins, retries or leaks for the rest of the survey. A burst hides an endless spin too, if it
+  fills over 70% of half a recovery, or of a quiet time if that's shorter. Raise `--settle` if the
+  quiet table shows a peak or a routine that surprises you.
+- A reaction that comes after the recovery is blamed on the next trial. So is a spin, or the loss of
+  a connection that the member routinely swaps for a new one, if it begins too late in the recovery
+  to be told from routine. Give `--recovery` some room.
+- A routine job can be too quick for any sample, as when a member asks another a question. Pausing
+  the other makes the job wait until it's seen, so it gets a row such as "reopens a connection" or
+  "starts ask", though there's no timeout. A longer `--learn` doesn't help. Use `--expect` for that
+  row, or `--ignore` for the job's program.
+- Damage can outlast a relaunch, as when a member leaves a file that makes it spin from then on. The
+  next quiet time learns that as routine, with no note, and later trials contradict the range. Have
+  your command clear such files before it starts the system.
+
+### Spins
+A member spins when it uses 30% of a core more than it did when quiet. For a spin that this misses,
+add a check that looks at the load, or at how promptly the member answers.
+- A spin isn't seen until it has used 60 ms of CPU, so its threshold reads about that much late.
+- A high peak hides spins. None is seen in a single-threaded member that always uses over 70% of a
+  core. In one that has bursts, such as 160 ms in each second, a short spin is missed or its
+  threshold reads far too late. Distrust the spins of a member with a high PEAK CPU.
+- A helper's CPU use isn't watched, so a routine job that loops forever isn't reported, and later
+  trials run beside it.
+- Members that share a core may each get too little of it, as when four spin on one core. Survey
+  them on a machine with more cores.
+
+### Connections and serial ports
+The tool takes a sample every 20 ms, or less often if the system has hundreds of processes or
+descriptors. If a member logs what it does with its connections, an alarm on that line catches what's
+missed here.
+- A terminal that's closed and opened again between two samples isn't seen, though that's the plain
+  way to reopen a serial port. One that's opened again while it's still held isn't seen either.
+- A retry isn't seen if it's over between two samples, or if the member has no steady connection,
+  which is one that it kept for a whole quiet time.
+- A failover for good, to another address, counts as a reconnection that passes. So there's no
+  relaunch, later trials can't show it again, and they contradict a range that's too high. An alarm
+  makes it lasting.
+- A passing connection to a backup isn't reported, if the member keeps its usual one meanwhile.
+- If a quiet time has shown a member closing a connection by itself, reopening it isn't reported.
+  Its loss is only reported if a quiet time has also shown it replaced, and none has shown the
+  member without it for 100 ms.
+- Routine sockets hide others that look the same. The clients of Unix sockets all do, so a member
+  that briefly connects to a logger can leak Unix connections to any path unseen. In the same way,
+  passing listeners on ports that the kernel picks hide an extra one, and passing pseudo-terminals
+  hide an extra pseudo-terminal.
+- A routine connection to a passing listener can be blamed on a pause, if that listener has a new
+  port each time. The tool also can't tell which listener on a picked port was lost, while a passing
+  one that outlasted a quiet time is still open. Give those listeners fixed ports.
+- A terminal isn't followed unless its device file is directly in /dev or /dev/pts, though a link to
+  it may be anywhere.
+
+### New programs and restarts
+Here too, an alarm on what the starter prints catches what's missed.
+- A process that's over between two samples has no name, so `--ignore` can't excuse it. You can
+  `--expect` its "runs a short-lived process". If its parent ignores SIGCHLD, it isn't seen at all.
+- If a starter routinely runs a member's program, its replacement for that member is missed when it
+  has other arguments than the original, is gone within 200 ms, or has a whole command that's
+  routine too. Any replacement that's gone within 200 ms is missed if both its starter and the
+  original run helpers.
+- A program with a new name each time, such as a temporary script, gets a row for each trial. The
+  search then sweeps every length up to `--longest`, which can take hundreds of trials, and neither
+  `--expect` nor `--ignore` can name it. Give it a fixed name, or widen `--precision`.
+- A restart by exec is missed where addresses aren't randomized, as under `setarch -R`, and may be
+  missed under a debugger. Survey the system without those. It's also missed in a member whose
+  sockets the quiet table shows as "hidden".
+
+### Members that the system stops and resumes
+A check can look at whether each member is stopped or running, as it should be.
+- A member that's left stopped isn't reported if any quiet time has shown it stopped, or if it's
+  under a debugger.
+- A standby that the system keeps stopped, and then itself resumes for good, isn't reported.
+- A member that's stopped already can't be paused. It's left alone, and its search is unfinished
+  unless it runs again within 5 s. Use `-p` to pause only the others.
+- If the system stops a member during its pause, or at the same moment, the end of the pause undoes
+  that stop too.
+- The tool can miss that someone else resumed a paused member. That happens if the member exits
+  before the next sample, or if it's under a debugger or strace and is stopped again by then. Where
+  the kernel wouldn't let the tool trace a member, a busy machine can very rarely make it look
+  resumed when it wasn't.
+
+### The log, and being killed
+- `--log` refuses /dev/stdout and /dev/stderr, and the tool exits with 1. To watch the output as it
+  comes, log to a file and follow that with `tail -f`.
+- The log passes through the tool, so it can lack its last lines if the tool is killed. Stop a
+  survey with Ctrl-C instead.
+- Parts of the system can be left behind if both the tool and stet-exec are killed, or if stet-exec
+  is killed during `--settle` or a round's rest. Look for leftovers after either.
 
 ## What's proved
 The numbers are those of the rules in NOTES.md.
@@ -240,7 +318,7 @@ The numbers are those of the rules in NOTES.md.
 The tool watches by taking samples of /proc, and the proofs begin with what it made of them: which
 processes stayed, exited, restarted or stopped, how much CPU they used and which sockets they had.
 That work is only tested, and so is sampling for the whole of a pause and its recovery. So it isn't
-proved that a pause shown as tolerated did no harm. REVIEWS.md has cases where harm was missed.
+proved that a pause shown as tolerated did no harm.
 
 1. **Timing.** A stop is confirmed only if every thread that was read is stopped or dead. A trial's
    length runs from a clock reading after that to one before the member is told to go on, and that
