@@ -313,125 +313,106 @@ A check can look at whether each member is stopped or running, as it should be.
   is killed during `--settle` or a round's rest. Look for leftovers after either.
 
 ## What's proved
-The numbers are those of the rules in NOTES.md.
-
-The tool watches by taking samples of /proc, and the proofs begin with what it made of them: which
-processes stayed, exited, restarted or stopped, how much CPU they used and which sockets they had.
-That work is only tested, and so is sampling for the whole of a pause and its recovery. So it isn't
-proved that a pause shown as tolerated did no harm.
+The compiler proves these for every run. They begin with what the tool made of its samples of /proc,
+so it isn't proved that a pause shown as tolerated did no harm. The next section has what's
+[only tested](#whats-only-tested). In both, the numbers are those of the rules in NOTES.md.
 
 1. **Timing.** A stop is confirmed only if every thread that was read is stopped or dead. A trial's
    length runs from a clock reading after that to one before the member is told to go on, and that
-   measured length is the one that's recorded and shown. Listing and reading the threads, and
-   holding the pause for as long as was planned, are only tested.
+   measured length is the one that's recorded and shown.
 2. **Ranges.** Every completed trial is kept, and every reaction in one has a row in the table,
    unless it's expected. The row shows a trial without the reaction and a longer one with it. No
    shorter pause showed that reaction, and every longer pause that tolerated it is listed as a
    contradiction. For a LASTING row, a trial in which the reaction passed counts as one without it.
-   "None seen" means that no trial showed anything. A member's search isn't finished until:
+   "None seen" means that no trial showed anything. No pause is asked for outside `--shortest` and
+   `--longest`, or more than `--repeats` times. A member's search isn't finished until:
    - its pauses have doubled from `--shortest` to `--longest`, with no gap
    - both ends of each range have been asked for `--repeats` times, unless the end is "no pause"
    - each range is within `--precision`, or else its middle is out of bounds or has been asked for
      `--repeats` times, as happens when pauses run late or another reaction hides this one
-
-   No pause is asked for outside those bounds, or more than `--repeats` times. These are only
-   tested: the wording and layout, the "yes after" lists, the note that a search is unfinished,
-   which reactions hide others, and that a member with no range gets a row.
 3. **Relaunches.** After a trial with a lasting reaction, or one that broke off, the system is shut
-   down and launched again before anyone is paused. Deciding what's lasting is only tested, and
-   so is that a late retry, connection or program is its own trial's.
+   down and launched again before anyone is paused.
 4. **Who's paused.** Only members that were chosen are paused, and none while another is frozen. The
    process that's signaled, by its pid and start time, is the one with that name in the running
    launch, and a name always goes to the same program. It's checked before every pause that the
-   latest sample lists it, and a sample lists only descendants of a child of the tool. That names
-   are unique, and that each copy of a program keeps its own, are only tested.
+   latest sample lists it, and a sample lists only descendants of a child of the tool.
 5. **Cleanup.** A trial that stops a member also tells it to go on, and a survey asks for its last
-   launch to be shut down, even if it fails or is interrupted. That the processes then really end,
-   that a check's are killed, and what happens if the tool is killed, are only tested.
+   launch to be shut down, even if it fails or is interrupted.
 6. **Routine isn't blamed.** A member's peaks, restarts, stops and passing sockets are those that
    its own process showed. No routine that a launch teaches is forgotten, and every later trial is
    judged by it. A quiet time that's thrown away teaches nothing. To be blamed:
    - a spin needs more CPU than the member's peak, or a recovery busier than its busiest stretch
    - a restart or a stop needs a member that never had one when quiet
-   - a new process needs a program, or a member's whole command, that its starter never ran then
+   - a new process needs a program, or a member's whole command, that wasn't learned as a helper of
+     its starter, and a short-lived one needs a starter that has no helpers
    - a connection's reaction needs a socket that isn't routine, the loss of more than are, or the
      lapse of a swapped one
-
-   Finding whose helper a process is, counting the sockets that stay open, recognizing a swap and
-   its lapse, knowing a socket again under another address, and telling the tool's own pause from
-   another stop are only tested.
 7. **A routine stays with its member.** A member learns only from the member of the same name. Its
    exit, restart, stop, CPU and sockets are judged with no sight of anyone else's routine. These are
    always reported if a trial's samples show them in a member, though not in one of its helpers:
    - an exit
    - 30% of a core above its own peak, or a recovery that's 30% above its own busiest stretch
    - a stop that isn't routine, and a restart that isn't routine and that it survives
-
-   Reporting a lost, reopened or extra connection, or a new program, is only tested.
 8. **The relaunch check.** A relaunch is used only if its own quiet time passes the check against
    the first launch's, which never changes. It has as many members, running the first launch's
    programs. None has fewer steady sockets, unless it has passing ones in one of those two quiet
    times.
 9. **Serial ports.** The code that looks in /dev only opens a folder, lists it and asks what each
-   name is. That no other code touches a port is only tested.
+   name is.
 10. **Checks.** Nobody is paused until every check has exited with 0 in that launch, since the last
     pause. A round runs each check once, in order, and none runs while a member is frozen. A failed
-    check is a lasting reaction of its trial, and no member's exit hides it. That no check runs in a
-    recovery or a quiet time, the rest, and running and timing a command are only tested.
-11. **What a check causes.** A round changes no member's routine. That nothing it leaves in the
-    system is blamed, or learned by a later quiet time, is only tested.
+    check is a lasting reaction of its trial, and no member's exit hides it.
+11. **What a check causes.** A round changes no member's routine.
 12. **Alarms.** Each alarm that's collected after a trial is a lasting reaction of that trial, and
     no member's exit hides it. A launch isn't used if one is collected after its last quiet time.
-    Finding the text, and dropping what came during `--settle` or a shutdown, are only tested.
 13. **A chatty system.** The search for an alarm keeps less of a stream than that alarm's length.
-    The pipes, the log and the effect on a pause are only tested.
 14. **Expected reactions.** An expected reaction has no row, and no pause is spent on narrowing or
     repeating its range. It has a line under the table for each paused member whose trials showed
     it, and is called "never seen" just when none did. "Only expected" means that the member's
-    trials showed something, and all of it was expected. These are only tested: the wording and
-    counts in a member's line, leaving out the list of trials that disagree, and matching the text
-    as the table prints it. Without `--expect`, it's proved that no reaction is left out of the
-    search or the table, and that there are no "Expected" lines.
+    trials showed something, and all of it was expected. Without `--expect`, there are no "Expected"
+    lines.
 15. **A stopped member.** A member is only sent a stop if the last look at its threads found it
-    running, with none stopped by a signal, and it's only told to go on after that stop. The 5 s
-    that it gets are only tested.
+    running, with none stopped by a signal, and it's only told to go on after that stop.
 16. **Tolerated pauses.** A trial shows that its member was resumed, unless the last look in its
     pause found that member dead, or in the stop that was confirmed. No row shows such a trial as
     tolerated. A row with no range shows the longest pause that's below all such trials, and all
-    with a lasting reaction. Telling one stop from the next, or dying from running, is only tested.
+    with a lasting reaction.
 
 ## What's only tested
-- The parts that are named above, reading /proc, and the way from the command line to the survey and
-  from its findings to the report.
-- That each kind of reaction is recognized in the samples.
-- That the search ends, and that its ranges really bracket a hidden timeout.
-- On real processes:
-  - the demo's timeouts
-  - the length of a pause as its threads feel it, even if one thread is slow to stop or never does,
-    or the tool itself is stalled
-  - that only the named copy is paused, and no stranger with the same command
-  - that a routine helper, socket or burst of CPU outlasts a relaunch, and that the burst doesn't
-    excuse another member's
-  - that a routine socket isn't blamed when the kernel picks another port for it
-  - that each kind of terminal is followed, and no other file, though no test has a real serial port
-  - that a member is seen to be stopped, to lose a connection that it swaps, or to be replaced by a
-    watchdog that also checks it
-  - that endless retries beside a steady connection are lasting, and aren't blamed on another member
-  - that a connection or a program that comes late in a recovery is found, with or without a check
-  - that a resumption is seen if the member is stopped again, and that being killed isn't one
-  - that the log keeps what it had, and its order, however the output is opened and written to
-  - that a child which answers a check isn't blamed when it's waited for, and hides no other
-  - that a standby which is kept stopped stays stopped
-  - that a check finds a hang, and leaves nothing running after SIGINT, SIGTERM or SIGKILL, or if its
-    stet-exec is killed
-  - that an alarm is found beside a logger that writes 1 MB a second, and the log gets everything
-  - that expected reactions are left out and counted, even if the survey is interrupted
-  - that a restart is seen, and so is a brief reconnection among 60 other members with sockets
-  - that nothing is left behind after SIGINT, SIGTERM, SIGHUP, SIGQUIT or SIGKILL, or if stet-exec
-    is killed, and that a killed stet-exec is told from the exit of a system's only process
+Whatever isn't listed above is only tested, on simulated systems or on real processes. No test has a
+real serial port. These are the jobs that matter most:
 
-Before any pause, the tool also checks that a trial with no pause shows no reaction.
+- **Watching.** The tool reads /proc, takes samples all through a pause and its recovery, and works
+  out which processes stayed, exited, restarted or stopped, how much CPU they used, and which
+  sockets and terminals they had. All of that is only tested.
+- **Recognizing reactions (3, 7).** It's only tested that a lost, reopened or extra connection is
+  reported, and a new program or a replacement. So is deciding what's lasting, and that a late
+  retry, connection or program belongs to its own trial.
+- **Recognizing routine (6).** Finding whose helper a process is, counting the sockets that stay
+  open, recognizing a swap and its lapse, knowing a socket again under another address, and telling
+  the tool's own pause from another stop are only tested.
+- **The search (2).** It's only tested that the search ends, that its ranges really bracket a hidden
+  timeout, and which reactions hide others.
+- **The pause itself (1, 15, 16).** Listing and reading a member's threads, holding the pause for as
+  long as was planned, and the 5 s that a stopped member gets are only tested. So is telling one
+  stop from the next, or dying from running.
+- **Cleanup (5).** It's only tested that the processes of the system and the checks really end, and
+  what happens if the tool or stet-exec is killed.
+- **Names (4).** It's only tested that names are unique, and that each copy of a program keeps its
+  own.
+- **Serial ports (9).** It's only tested that no other code touches a port.
+- **Checks (10, 11).** Running and timing a command, the rest after a round, and that no check runs
+  in a recovery or a quiet time are only tested. So is that nothing a check leaves in the system is
+  blamed, or learned by a later quiet time.
+- **Alarms and the log (12, 13).** Finding the text, dropping what came during `--settle` or a
+  shutdown, the pipes, the log, and their effect on a pause are only tested.
+- **The command line and the report (2, 14).** The way from the options to the survey, and from its
+  findings to the report, is only tested. So are the wording and layout, the "yes after" lists, the
+  note that a search is unfinished, and that a member with no range gets a row. For an expected
+  reaction, so are the counts in its line, leaving out the trials that disagree, and matching its
+  text as the table prints it.
 
+`stet prove --thorough` checks the proofs, and `stet test --thorough --scripts` runs the tests.
 `PROGRAM=$PWD/out/stallprobe slow/thresholds.sh` checks more ranges against real timeouts, a flood
 of output, and the examples of `--expect`, `--check` and `--alarm`. It needs an idle machine, so
-`stet test` doesn't run it.
+`stet test` doesn't run it. AGENTS.md says where things are in the code and the tests.
