@@ -35,6 +35,7 @@ These are the ones that neither SPEC.md nor README.md gives.
   their order.
 - A relaunch has three quiet times to show the same members, with as many steady sockets, and then
   to pass its checks. One that doesn't is thrown away, and after the third the survey stops.
+  README.md's rule 8 says who's let off the count of sockets.
 - The quiet table's sockets and commands are those of the first launch.
 - The system is shut down by SIGTERM, and SIGKILL 3 s later.
 - Ctrl-Z is ignored.
@@ -85,8 +86,7 @@ These are the ones that neither SPEC.md nor README.md gives.
 - A child counts when it ends, however late it's waited for. So one from a round is no reaction.
 
 ### Connections
-- A socket that a member has for a whole quiet time is steady. One that it opens or closes then is
-  passing, and others like it are routine for that member.
+- A passing socket makes others like it routine for its member.
   - Once a quiet time has shown a member closing a socket, it only has to keep as many like it as
     stayed open then. Any more are passing, even if they last through a later quiet time.
   - UDP ports in the range that the kernel picks from aren't told apart. A passing TCP listener in

@@ -15,7 +15,8 @@ You give the tool the command that starts your system. One run of the tool is a 
    time**, in which nobody is paused.
 2. Each process that's there for the whole quiet time is a **member**. One that comes or goes is a
    **helper**. Whatever a member does in a quiet time is its **routine**, and is never blamed on a
-   pause. That includes its peak CPU use, its helpers, and the sockets that it opens and closes.
+   later pause. That includes its peak CPU use, its helpers, and the sockets that it opens or
+   closes. Those are **passing** sockets, and the ones that it keeps open are **steady**.
 3. In a **trial**, the tool pauses one member with SIGSTOP, and resumes it with SIGCONT. It goes on
    watching for a while afterward, which is the **recovery**.
 4. A **reaction** is something in a trial that isn't routine. A member may exit, restart, spin, be
@@ -120,9 +121,9 @@ killed, the tool stops and kills the processes that it has seen. Each check has 
 which works in the same way.
 
 ## Expected reactions
-In the demo, the helm is meant to reconnect, and the launcher is meant to replace a silent sonar. Say
-so with `--expect`, and the tool spends its time and its table on the surprises. This example takes
-about half as many trials as it would without that, and under a minute:
+In the demo, the helm is meant to reconnect, and the launcher is meant to replace a silent sonar.
+Say so with `--expect`, and the tool spends its time and its table on the surprises. This example
+takes about half as many trials as it would without that, and under a minute:
 
     out/stallprobe -p sonar.py --longest 2s \
       --expect 'helm.py reopens a connection' --expect 'sonar.py accepts a new connection' \
@@ -149,8 +150,9 @@ one in the trial with no pause still refuses the survey. An expected reaction ca
 surprise, since a member that has exited can't show what it would have done next.
 
 ## Checks and alarms
-The worst harm doesn't show in /proc. This demo's nav drops its ballast after 200 ms without the
-imu, and hangs after 400 ms. Each example takes under a minute.
+The worst harm doesn't show in /proc, so you can tell the tool what it looks like. In a second demo,
+an imu feeds a nav, which drops its ballast after 200 ms without a reading, and hangs after 400 ms.
+Each example takes under a minute.
 
 A **check** is a command that exits with 0 if all is well:
 
@@ -252,16 +254,15 @@ add a check that looks at the load, or at how promptly the member answers.
 
 ### Connections and serial ports
 The tool takes a sample every 20 ms, or less often if the system has hundreds of processes or
-descriptors. If a member logs what it does with its connections, an alarm on that line catches what's
-missed here.
+descriptors. If a member logs what it does with its connections, an alarm on that line catches
+what's missed here.
 - A terminal that's closed and opened again between two samples isn't seen, though that's the plain
   way to reopen a serial port. One that's opened again while it's still held isn't seen either.
-- A retry isn't seen if it's over between two samples, or if the member has no steady connection,
-  which is one that it kept for a whole quiet time.
+- A retry isn't seen if it's over between two samples, or if the member has no steady connection.
 - A failover for good, to another address, counts as a reconnection that passes. So there's no
   relaunch, later trials can't show it again, and they contradict a range that's too high. An alarm
   makes it lasting.
-- A passing connection to a backup isn't reported, if the member keeps its usual one meanwhile.
+- A brief connection to a backup isn't reported, if the member keeps its usual one meanwhile.
 - If a quiet time has shown a member closing a connection by itself, reopening it isn't reported.
   Its loss is only reported if a quiet time has also shown it replaced, and none has shown the
   member without it for 100 ms.
@@ -276,7 +277,8 @@ missed here.
   it may be anywhere.
 
 ### New programs and restarts
-Here too, an alarm on what the starter prints catches what's missed.
+A new process is put down to its starter, which is the nearest member above it. Here too, an alarm
+on what the starter prints catches what's missed.
 - A process that's over between two samples has no name, so `--ignore` can't excuse it. You can
   `--expect` its "runs a short-lived process". If its parent ignores SIGCHLD, it isn't seen at all.
 - If a starter routinely runs a member's program, its replacement for that member is missed when it
@@ -344,7 +346,8 @@ so it isn't proved that a pause shown as tolerated did no harm. The next section
    - a spin needs more CPU than the member's peak, or a recovery busier than its busiest stretch
    - a restart or a stop needs a member that never had one when quiet
    - a new process needs a program, or a member's whole command, that wasn't learned as a helper of
-     its starter, and a short-lived one needs a starter that has no helpers
+     its starter
+   - "runs a short-lived process" needs a member that runs no helpers
    - a connection's reaction needs a socket that isn't routine, the loss of more than are, or the
      lapse of a swapped one
 7. **A routine stays with its member.** A member learns only from the member of the same name. Its
